@@ -1,0 +1,270 @@
+// The Go side of decoding.stet. stet adds its types and a main function to this package.
+package main
+
+import (
+	"bytes"
+	"encoding/xml"
+	"errors"
+	"fmt"
+	"html"
+	"io"
+	"slices"
+	"strings"
+)
+
+const (
+	xmlSpace        = "http://www.w3.org/XML/1998/namespace"
+	atomSpace       = "http://www.w3.org/2005/Atom"
+	rdfSpace        = "http://www.w3.org/1999/02/22-rdf-syntax-ns#"
+	rss1Space       = "http://purl.org/rss/1.0/"
+	contentSpace    = "http://purl.org/rss/1.0/modules/content/"
+	dublinSpace     = "http://purl.org/dc/elements/1.1/"
+	dublinTermSpace = "http://purl.org/dc/terms/"
+	feedburnerSpace = "http://rssnamespace.org/feedburner/ext/1.0"
+
+	// The same limit as xml.Unmarshal's, which keeps a hostile file from exhausting the stack.
+	maxDepth = 10000
+)
+
+func Decode(file []byte) (Document, error) {
+	root, err := parse(file)
+	if err != nil {
+		return Document{}, NotAFeed{Reason: strings.ToValidUTF8(err.Error(), "\uFFFD")}
+	}
+
+	switch space := root.name.Space; {
+	case root.name.Local == "rss" && root.child(space, "channel") != nil:
+		channel := root.child(space, "channel")
+		return rssDocument(channel, channel.children(space, "item")), nil
+	case root.is(rdfSpace, "RDF") && root.child(rss1Space, "channel") != nil:
+		return rssDocument(root.child(rss1Space, "channel"), root.children(rss1Space, "item")), nil
+	}
+	return Document{}, NotAFeed{Reason: "it's XML, but not an RSS or Atom feed"}
+}
+
+// RSS 0.9x, 1.0 and 2.0
+
+func rssDocument(channel *node, items []*node) Document {
+	document := Document{HomePages: textLinks(channel.children(channel.name.Space, "link"))}
+	for _, item := range items {
+		document.Items = append(document.Items, rssItem(item))
+	}
+	return document
+}
+
+func rssItem(item *node) Item {
+	space := item.name.Space
+	guid := item.child(space, "guid")
+	links := textLinks(slices.Concat(item.children(feedburnerSpace, "origLink"), item.children(space, "link")))
+	if len(links) == 0 && isPermalink(guid) {
+		links = textLinks([]*node{guid})
+	}
+
+	authors := texts(item.children(dublinSpace, "creator"))
+	if len(authors) == 0 {
+		authors = texts(item.children(space, "author"))
+	}
+
+	return Item{
+		ID:         firstOf(guid.text(), item.attribute(rdfSpace, "about")),
+		Links:      links,
+		Published:  firstOf(item.child(space, "pubDate").text(), item.child(dublinSpace, "date").text()),
+		Updated:    firstOf(item.child(atomSpace, "updated").text(), item.child(dublinTermSpace, "modified").text()),
+		Title:      Passage{Text: item.child(space, "title").text()},
+		Summary:    htmlPassage(item.child(space, "description")),
+		Content:    htmlPassage(item.child(contentSpace, "encoded")),
+		Authors:    authors,
+		Categories: texts(item.children(space, "category")),
+	}
+}
+
+// A guid is a link unless it says otherwise, but many feeds forget to say so of a plain number.
+func isPermalink(guid *node) bool {
+	return !strings.EqualFold(guid.attribute("", "isPermaLink"), "false") &&
+		(strings.Contains(guid.text(), "://") || strings.HasPrefix(guid.text(), "/"))
+}
+
+func textLinks(elements []*node) (links []Reference) {
+	for _, element := range elements {
+		if target := element.text(); target != "" {
+			links = append(links, Reference{Target: target, Bases: element.bases()})
+		}
+	}
+	return links
+}
+
+// HTML should be escaped in a feed, but some feeds write it as elements.
+func htmlPassage(element *node) Passage {
+	if element == nil {
+		return Passage{}
+	}
+	text := element.text()
+	if slices.ContainsFunc(element.contents, (*node).isElement) {
+		text = element.markup()
+	}
+	return Passage{Text: text, IsHTML: true, Bases: element.bases()}
+}
+
+func texts(elements []*node) (all []string) {
+	for _, element := range elements {
+		if text := element.text(); text != "" {
+			all = append(all, text)
+		}
+	}
+	return all
+}
+
+func firstOf(preferred, fallback string) string {
+	if preferred != "" {
+		return preferred
+	}
+	return fallback
+}
+
+// The document as a tree
+
+// A node is an element, or a run of characters if it has no name. Struct tags aren't used, since a
+// tag such as `xml:"title"` would match media:title too. A nil node reads as an empty element.
+type node struct {
+	name       xml.Name
+	attributes []xml.Attr
+	characters string
+	parent     *node
+	contents   []*node
+}
+
+// parse is strict, so that a download that was cut short isn't taken for a shorter feed.
+func parse(file []byte) (*node, error) {
+	decoder := xml.NewDecoder(bytes.NewReader(file))
+	decoder.Entity = xml.HTMLEntity
+
+	top := &node{}
+	open, depth := top, 0
+	for {
+		token, err := decoder.Token()
+		if err == io.EOF {
+			break
+		} else if err != nil {
+			return nil, err
+		}
+
+		switch token := token.(type) {
+		case xml.StartElement:
+			if depth++; depth > maxDepth {
+				return nil, fmt.Errorf("its elements are nested more than %d deep", maxDepth)
+			}
+			element := &node{name: token.Name, attributes: token.Attr, parent: open}
+			open.contents = append(open.contents, element)
+			open = element
+		case xml.EndElement:
+			open, depth = open.parent, depth-1
+		case xml.CharData:
+			if open != top {
+				open.contents = append(open.contents, &node{characters: string(token)})
+			}
+		}
+	}
+
+	if len(top.contents) != 1 {
+		return nil, errors.New("it isn't one XML document")
+	}
+	return top.contents[0], nil
+}
+
+func (n *node) isElement() bool { return n.name.Local != "" }
+
+func (n *node) is(space, name string) bool { return n.name == xml.Name{Space: space, Local: name} }
+
+func (n *node) children(space, name string) (found []*node) {
+	if n == nil {
+		return nil
+	}
+	for _, child := range n.contents {
+		if child.is(space, name) {
+			found = append(found, child)
+		}
+	}
+	return found
+}
+
+func (n *node) child(space, name string) *node {
+	if found := n.children(space, name); len(found) > 0 {
+		return found[0]
+	}
+	return nil
+}
+
+func (n *node) attribute(space, name string) string {
+	if n == nil {
+		return ""
+	}
+	for _, attribute := range n.attributes {
+		if attribute.Name == (xml.Name{Space: space, Local: name}) {
+			return strings.TrimSpace(attribute.Value)
+		}
+	}
+	return ""
+}
+
+// bases returns the xml:base values of the element and those around it, outermost first.
+func (n *node) bases() (bases []string) {
+	for ; n != nil; n = n.parent {
+		if base := n.attribute(xmlSpace, "base"); base != "" {
+			bases = append(bases, base)
+		}
+	}
+	slices.Reverse(bases)
+	return bases
+}
+
+// text returns all the characters in the element, trimmed.
+func (n *node) text() string {
+	if n == nil {
+		return ""
+	}
+	var out strings.Builder
+	n.writeText(&out)
+	return strings.TrimSpace(out.String())
+}
+
+func (n *node) writeText(out *strings.Builder) {
+	out.WriteString(n.characters)
+	for _, child := range n.contents {
+		child.writeText(out)
+	}
+}
+
+// markup returns what's in the element as HTML, trimmed.
+func (n *node) markup() string {
+	var out strings.Builder
+	n.writeMarkup(&out)
+	return strings.TrimSpace(out.String())
+}
+
+var voidElements = strings.Fields("area base br col embed hr img input link meta source track wbr")
+
+func (n *node) writeMarkup(out *strings.Builder) {
+	for _, child := range n.contents {
+		if !child.isElement() {
+			out.WriteString(html.EscapeString(child.characters))
+			continue
+		}
+
+		out.WriteString("<" + child.name.Local)
+		for _, attribute := range child.attributes {
+			name := attribute.Name.Local
+			if name == "xmlns" || attribute.Name.Space == "xmlns" {
+				continue
+			} else if attribute.Name.Space == xmlSpace {
+				name = "xml:" + name
+			}
+			fmt.Fprintf(out, ` %s="%s"`, name, html.EscapeString(attribute.Value))
+		}
+		out.WriteString(">")
+
+		child.writeMarkup(out)
+		if !slices.Contains(voidElements, child.name.Local) {
+			out.WriteString("</" + child.name.Local + ">")
+		}
+	}
+}

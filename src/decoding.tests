@@ -1,0 +1,95 @@
+fn rss(items: Str) -> Text {
+  """
+    <rss version="2.0" xmlns:atom="http://www.w3.org/2005/Atom"
+        xmlns:dc="http://purl.org/dc/elements/1.1/" xmlns:media="http://search.yahoo.com/mrss/"
+        xmlns:content="http://purl.org/rss/1.0/modules/content/"
+        xmlns:feedburner="http://rssnamespace.org/feedburner/ext/1.0">
+      <channel>
+        <atom:link rel="self" href="https://a.example/rss"/><link>https://a.example/</link>
+        {items}
+      </channel>
+    </rss>
+    """
+}
+
+fn rss_item(fields: Str) -> Item { Decoding.decode(rss("<item>{fields}</item>")).items[0] }
+
+fn targets(links: [Reference]) -> List<Text> { links.map(link => copy link.target) }
+
+test "an RSS item is read, and elements of other namespaces aren't taken for its own" {
+  document = Decoding.decode(rss("""
+    <item>
+      <media:title>A photo</media:title><title> Fish &amp; chips&nbsp;again </title>
+      <link>/fish</link><guid isPermaLink="false">17</guid>
+      <pubDate>Mon, 04 Jan 2027 10:00:00 GMT</pubDate>
+      <atom:updated>2027-01-05T10:00:00Z</atom:updated>
+      <description>&lt;b&gt;Short&lt;/b&gt;</description>
+      <content:encoded><![CDATA[<p>Long</p>]]></content:encoded>
+      <dc:creator>Ann</dc:creator><category>food</category>
+    </item>
+    """))
+
+  expect targets(document.home_pages) == ["https://a.example/"]
+  expect document.items == [
+    Item {
+      id: "17",
+      links: [Reference { target: "/fish" }],
+      published: "Mon, 04 Jan 2027 10:00:00 GMT",
+      updated: "2027-01-05T10:00:00Z",
+      title: Passage { text: "Fish & chips\u{a0}again" },
+      summary: Passage { text: "<b>Short</b>", is_html: true },
+      content: Passage { text: "<p>Long</p>", is_html: true },
+      authors: ["Ann"],
+      categories: ["food"],
+    },
+  ]
+}
+
+test "a guid stands in for a missing link only if it's a permalink" {
+  expect targets(rss_item("<guid>https://a.example/1</guid>").links) == ["https://a.example/1"]
+  expect rss_item(`<guid isPermaLink="false">https://a.example/1</guid>`).links.is_empty()
+  expect rss_item("<guid>17</guid>").links.is_empty()
+}
+
+test "FeedBurner's original link comes before its redirect" {
+  item = rss_item("<link>/redirect</link><feedburner:origLink>/post</feedburner:origLink>")
+  expect targets(item.links) == ["/post", "/redirect"]
+}
+
+test "HTML that was written as elements is kept" {
+  expect rss_item(`<description>1 &lt; 2<br/><a href="x?a&amp;b">x</a></description>`).summary.text
+    == `1 &lt; 2<br><a href="x?a&amp;b">x</a>`
+}
+
+test "RSS 1.0 is read" {
+  document = Decoding.decode("""
+    <rdf:RDF xmlns:rdf="http://www.w3.org/1999/02/22-rdf-syntax-ns#"
+        xmlns="http://purl.org/rss/1.0/" xmlns:dc="http://purl.org/dc/elements/1.1/">
+      <channel><link>https://a.example/</link></channel>
+      <item rdf:about="https://a.example/1"><title>One</title><dc:date>2027-01-04</dc:date></item>
+    </rdf:RDF>
+    """)
+
+  expect document.items
+    == [Item { id: "https://a.example/1", published: "2027-01-04", title: Passage { text: "One" } }]
+}
+
+test "what isn't one whole feed is refused" {
+  file = each(
+    "",
+    "Not found",
+    "<html><body>Sign in</body></html>",
+    "<rss/>",
+    "<rss><channel><item></item>",
+    "<rss><channel/></rss><rss><channel/></rss>",
+    `<!DOCTYPE rss [<!ENTITY x SYSTEM "secrets">]><rss><channel>&x;</channel></rss>`,
+  )
+
+  expect Decoding.decode(file) fails NotAFeed { .. }
+}
+
+test "deep nesting is refused" {
+  expect Decoding.decode(rss("<a>".repeat(20_000) + "</a>".repeat(20_000))) fails NotAFeed {
+    reason: "its elements are nested more than 10000 deep",
+  }
+}
