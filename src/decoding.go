@@ -15,6 +15,7 @@ import (
 const (
 	xmlSpace        = "http://www.w3.org/XML/1998/namespace"
 	atomSpace       = "http://www.w3.org/2005/Atom"
+	xhtmlSpace      = "http://www.w3.org/1999/xhtml"
 	rdfSpace        = "http://www.w3.org/1999/02/22-rdf-syntax-ns#"
 	rss1Space       = "http://purl.org/rss/1.0/"
 	contentSpace    = "http://purl.org/rss/1.0/modules/content/"
@@ -38,6 +39,8 @@ func Decode(file []byte) (Document, error) {
 		return rssDocument(channel, channel.children(space, "item")), nil
 	case root.is(rdfSpace, "RDF") && root.child(rss1Space, "channel") != nil:
 		return rssDocument(root.child(rss1Space, "channel"), root.children(rss1Space, "item")), nil
+	case root.is(atomSpace, "feed"):
+		return atomDocument(root), nil
 	}
 	return Document{}, NotAFeed{Reason: "it's XML, but not an RSS or Atom feed"}
 }
@@ -55,7 +58,7 @@ func rssDocument(channel *node, items []*node) Document {
 func rssItem(item *node) Item {
 	space := item.name.Space
 	guid := item.child(space, "guid")
-	links := textLinks(slices.Concat(item.children(feedburnerSpace, "origLink"), item.children(space, "link")))
+	links := slices.Concat(originalLinks(item), textLinks(item.children(space, "link")))
 	if len(links) == 0 && isPermalink(guid) {
 		links = textLinks([]*node{guid})
 	}
@@ -82,6 +85,90 @@ func rssItem(item *node) Item {
 func isPermalink(guid *node) bool {
 	return !strings.EqualFold(guid.attribute("", "isPermaLink"), "false") &&
 		(strings.Contains(guid.text(), "://") || strings.HasPrefix(guid.text(), "/"))
+}
+
+// Atom 1.0
+
+func atomDocument(feed *node) Document {
+	document := Document{HomePages: atomLinks(feed, "alternate")}
+	feedAuthors := atomAuthors(feed)
+	for _, entry := range feed.children(atomSpace, "entry") {
+		document.Items = append(document.Items, atomItem(entry, feedAuthors))
+	}
+	return document
+}
+
+func atomItem(entry *node, feedAuthors []string) Item {
+	authors := atomAuthors(entry)
+	if len(authors) == 0 {
+		authors = atomAuthors(entry.child(atomSpace, "source"))
+	}
+	if len(authors) == 0 {
+		authors = feedAuthors
+	}
+
+	var categories []string
+	for _, category := range entry.children(atomSpace, "category") {
+		if term := category.attribute("", "term"); term != "" {
+			categories = append(categories, term)
+		}
+	}
+
+	return Item{
+		ID:         entry.child(atomSpace, "id").text(),
+		Links:      slices.Concat(originalLinks(entry), atomLinks(entry, "alternate")),
+		Published:  entry.child(atomSpace, "published").text(),
+		Updated:    entry.child(atomSpace, "updated").text(),
+		Title:      atomPassage(entry.child(atomSpace, "title")),
+		Summary:    atomPassage(entry.child(atomSpace, "summary")),
+		Content:    atomPassage(entry.child(atomSpace, "content")),
+		Authors:    authors,
+		Categories: categories,
+	}
+}
+
+func atomAuthors(element *node) []string {
+	var names []*node
+	for _, author := range element.children(atomSpace, "author") {
+		names = append(names, author.child(atomSpace, "name"))
+	}
+	return texts(names)
+}
+
+// atomLinks returns the first link to a page that has this relation. The others are usually
+// translations, which a feed may also list as entries of their own.
+func atomLinks(element *node, relation string) []Reference {
+	for _, link := range element.children(atomSpace, "link") {
+		target := link.attribute("", "href")
+		isPage := strings.Contains(firstOf(link.attribute("", "type"), "text/html"), "html")
+		if target != "" && isPage && firstOf(link.attribute("", "rel"), "alternate") == relation {
+			return []Reference{{Target: target, Bases: link.bases()}}
+		}
+	}
+	return nil
+}
+
+func atomPassage(element *node) Passage {
+	switch kind := firstOf(element.attribute("", "type"), "text"); {
+	case kind == "html" || kind == "text/html":
+		return htmlPassage(element)
+	case kind == "xhtml" || kind == "application/xhtml+xml":
+		// The div around XHTML isn't part of it (RFC 4287, 3.1.1.3).
+		if div := element.child(xhtmlSpace, "div"); div != nil {
+			element = div
+		}
+		return Passage{Text: element.markup(), IsHTML: true, Bases: element.bases()}
+	case kind == "text" || strings.HasPrefix(kind, "text/"):
+		return Passage{Text: element.text()}
+	}
+	return Passage{} // It's an embedded file, such as a picture.
+}
+
+// What both formats use
+
+// originalLinks returns the links by which a copy names the page that it's a copy of.
+func originalLinks(item *node) []Reference {
+	return slices.Concat(atomLinks(item, "canonical"), textLinks(item.children(feedburnerSpace, "origLink")))
 }
 
 func textLinks(elements []*node) (links []Reference) {

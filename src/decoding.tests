@@ -93,3 +93,52 @@ test "deep nesting is refused" {
     reason: "its elements are nested more than 10000 deep",
   }
 }
+
+fn atom(entry: Str) -> Document {
+  Decoding.decode("""
+    <feed xmlns="http://www.w3.org/2005/Atom" xml:base="https://a.example/">
+      <link rel="self" href="atom"/><link href="blog/"/><author><name>The team</name></author>
+      <entry xml:base="2027/">{entry}</entry>
+    </feed>
+    """)
+}
+
+test "an Atom entry is read, with the bases that its links depend on" {
+  document = atom("""
+    <id>tag:a.example,2027:1</id><title>1 &lt; 2</title>
+    <link rel="enclosure" href="talk.mp3"/><link type="application/pdf" href="one.pdf"/>
+    <link href="one"/><link hreflang="fr" href="un"/>
+    <published>2027-01-04T10:00:00Z</published><updated>2027-01-05T10:00:00Z</updated>
+    <summary type="html">&lt;b>Short&lt;/b></summary><category term="maths"/>
+    <content type="xhtml">
+      <x:div xmlns:x="http://www.w3.org/1999/xhtml" xml:base="one/"><x:p/>&amp;<x:br/></x:div>
+    </content>
+    """)
+
+  bases: List<Text> = ["https://a.example/", "2027/"]
+  expect targets(document.home_pages) == ["blog/"]
+  expect document.items == [
+    Item {
+      id: "tag:a.example,2027:1",
+      links: [Reference { target: "one", bases }],
+      published: "2027-01-04T10:00:00Z",
+      updated: "2027-01-05T10:00:00Z",
+      title: Passage { text: "1 < 2" },
+      summary: Passage { text: "<b>Short</b>", is_html: true, bases },
+      content: Passage { text: "<p></p>&amp;<br>", is_html: true, bases: bases + ["one/"] },
+      authors: ["The team"],
+      categories: ["maths"],
+    },
+  ]
+}
+
+test "a canonical link comes first, and a related one isn't the article's" {
+  entry = `<link href="copy"/><link rel="related" href="other"/><link rel="canonical" href="own"/>`
+  expect targets(atom(entry).items[0].links) == ["own", "copy"]
+}
+
+test "an entry's source gives its authors, but not its id or its title" {
+  source = "<source><id>urn:feed</id><title>B</title><author><name>Bo</name></author></source>"
+  expect atom(source).items == [Item { authors: ["Bo"] }]
+  expect atom("{source}<author><name>Ann</name></author>").items == [Item { authors: ["Ann"] }]
+}
