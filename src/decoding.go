@@ -3,6 +3,7 @@ package main
 
 import (
 	"bytes"
+	"encoding/binary"
 	"encoding/xml"
 	"errors"
 	"fmt"
@@ -10,6 +11,7 @@ import (
 	"io"
 	"slices"
 	"strings"
+	"unicode/utf16"
 )
 
 const (
@@ -222,7 +224,10 @@ type node struct {
 
 // parse is strict, so that a download that was cut short isn't taken for a shorter feed.
 func parse(file []byte) (*node, error) {
-	decoder := xml.NewDecoder(bytes.NewReader(file))
+	decoder, err := newDecoder(file)
+	if err != nil {
+		return nil, err
+	}
 	decoder.Entity = xml.HTMLEntity
 
 	top := &node{}
@@ -354,4 +359,65 @@ func (n *node) writeMarkup(out *strings.Builder) {
 			out.WriteString("</" + child.name.Local + ">")
 		}
 	}
+}
+
+// Character encodings, since encoding/xml itself only reads UTF-8
+
+// newDecoder goes by the file's byte order mark if it has one, and otherwise by its declaration.
+func newDecoder(file []byte) (*xml.Decoder, error) {
+	var err error
+	hasMark := true
+	switch {
+	case bytes.HasPrefix(file, []byte("\xef\xbb\xbf")):
+		file = file[3:]
+	case bytes.HasPrefix(file, []byte("\xff\xfe")):
+		file, err = fromUTF16(file[2:], binary.LittleEndian)
+	case bytes.HasPrefix(file, []byte("\xfe\xff")):
+		file, err = fromUTF16(file[2:], binary.BigEndian)
+	default:
+		hasMark = false
+	}
+
+	decoder := xml.NewDecoder(bytes.NewReader(file))
+	decoder.CharsetReader = func(label string, rest io.Reader) (io.Reader, error) {
+		if hasMark || strings.EqualFold(label, "utf8") {
+			return rest, nil
+		} else if !slices.Contains(windows1252Labels, strings.ToLower(label)) {
+			return nil, errors.New("only UTF-8, UTF-16, Latin-1 and Windows-1252 can be read")
+		}
+		encoded, err := io.ReadAll(rest)
+		return strings.NewReader(fromWindows1252(encoded)), err
+	}
+	return decoder, err
+}
+
+func fromUTF16(encoded []byte, order binary.ByteOrder) ([]byte, error) {
+	units := make([]uint16, len(encoded)/2)
+	for i := range units {
+		units[i] = order.Uint16(encoded[2*i:])
+	}
+	characters := utf16.Decode(units)
+	if len(encoded)%2 != 0 || !slices.Equal(utf16.Encode(characters), units) {
+		return nil, errors.New("it isn't valid UTF-16")
+	}
+	return []byte(string(characters)), nil
+}
+
+// As in a browser, Latin-1 and ASCII are read as Windows-1252, which is what they usually mean.
+var windows1252Labels = strings.Fields("windows-1252 cp1252 iso-8859-1 iso8859-1 latin1 us-ascii ascii")
+
+// The bytes 0x80 to 0x9f. Every other byte is the character with its number.
+var windows1252Extras = []rune("\u20ac\u0081\u201a\u0192\u201e\u2026\u2020\u2021\u02c6\u2030\u0160\u2039\u0152\u008d\u017d\u008f" +
+	"\u0090\u2018\u2019\u201c\u201d\u2022\u2013\u2014\u02dc\u2122\u0161\u203a\u0153\u009d\u017e\u0178")
+
+func fromWindows1252(encoded []byte) string {
+	var out strings.Builder
+	for _, b := range encoded {
+		if 0x80 <= b && b <= 0x9f {
+			out.WriteRune(windows1252Extras[b-0x80])
+		} else {
+			out.WriteRune(rune(b))
+		}
+	}
+	return out.String()
 }

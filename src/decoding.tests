@@ -142,3 +142,45 @@ test "an entry's source gives its authors, but not its id or its title" {
   expect atom(source).items == [Item { authors: ["Bo"] }]
   expect atom("{source}<author><name>Ann</name></author>").items == [Item { authors: ["Ann"] }]
 }
+
+fn declaration(encoding: Str) -> Text { "<?xml version=\"1.0\" encoding=\"{encoding}\"?>" }
+
+fn file_with_title(encoding: Str, title: [u8]) -> List<u8> {
+  concat([
+    declaration(encoding),
+    "<rss><channel><item><title>",
+    title,
+    "</title></item></channel></rss>",
+  ])
+}
+
+fn first_title(file: [u8]) -> Text { copy Decoding.decode(file).items[0].title.text }
+
+test "Latin-1 and Windows-1252 are read" {
+  encoding = each("ISO-8859-1", "windows-1252")
+  expect first_title(file_with_title(encoding, [0x93, 0xe9, 0x94, 0x80, 0x9f])) == "“é”€Ÿ"
+}
+
+test "a byte order mark decides the encoding" {
+  expect first_title(concat([[0xef, 0xbb, 0xbf], file_with_title("latin1", "é")])) == "é"
+
+  var little: List<u8> = [0xff, 0xfe], big: List<u8> = [0xfe, 0xff]
+  for byte in file_with_title("UTF-16", [0xe9]) {
+    little.put_le16(byte)
+    big.put_be16(byte)
+  }
+
+  expect first_title(little) == "é" and first_title(big) == "é"
+  expect Decoding.decode(little + [0]) fails NotAFeed { reason: "it isn't valid UTF-16" }
+}
+
+test "an unknown encoding, or bytes that don't fit theirs, are refused and not guessed at" {
+  expect Decoding.decode(file_with_title("Shift_JIS", "a")) fails NotAFeed { .. }
+  expect Decoding.decode(file_with_title("UTF-8", [0xe9])) fails NotAFeed { .. }
+}
+
+test "damage anywhere in a file is read or refused, and never a crash" (position: u16, byte: u8) {
+  var file = copy rss("<item><title>A</title><description>a<b>c</b></description></item>").bytes
+  file[Int(position) % file.size] = byte
+  _ = Decoding.decode(file) catch NotAFeed(_) { Document {} }
+}
