@@ -1,0 +1,108 @@
+// Resolves links, and cleans them into addresses that can be compared.
+import charset
+import url
+
+// What's left of a link once the differences that don't change its page are gone. It's only for
+// comparing, and isn't a URL.
+pub type Address = distinct Text
+
+// Returns the absolute URL that `reference` means in a document at `base`, or none if it's invalid.
+pub fn resolve(base: Str, reference: Str) -> Text? {
+  target = reference.trim()
+  url.resolve(base, target) else url.resolve(base, try charset.url_with_ascii_host(target))
+}
+
+// Returns the base that's in force inside these nested xml:base values. It's none if one of them is
+// invalid and no absolute one comes after it.
+pub fn innermost_base(document_url: Str, bases: [Text]) -> Text? {
+  var current: Text? = document_url
+  for base in bases { current = resolve_within(current, base) }
+  current
+}
+
+// Like `resolve`, but with no base it only accepts an absolute URL.
+pub fn resolve_within(base: Str?, reference: Str) -> Text? {
+  if base is some(known) { return resolve(known, reference) }
+  link = try resolve("unknown:/", reference)
+  if link.starts_with("unknown:") { none } else { link }
+}
+
+// Returns none unless `link` is an http or https URL.
+pub fn clean(link: Str) -> Address? {
+  absolute = try resolve_within(none, link)
+  parts = try url.parse(absolute)
+  default_port: u16 = match try parts.normalized_scheme() {
+    "http" => 80
+    "https" => 443
+    else => return none
+  }
+
+  host = try parts.normalized_host()
+  var address = copy host.trim_prefix("www.")
+  if parts.port is some(port) and port != default_port { address.add(":{port}") }
+  address.add(clean_path(parts.path))
+
+  query = clean_query(parts.query else "")
+  if not query.is_empty() { address.add("?{query}") }
+
+  // A fragment counts, since a changelog's entries often differ in nothing else.
+  fragment = normalize_escapes(parts.fragment else "")
+  if not is_incidental_fragment(fragment) { address.add("#{fragment}") }
+
+  Address(address)
+}
+
+// Whether this is a site's front page, which many articles may link to.
+pub fn is_front_page(address: Address) -> Bool { "{address}".find_in(ascii_set("/?#")) is none }
+
+fn clean_path(path: Str) -> Text {
+  normalized = normalize_escapes(path)
+  (folder, name) = normalized.cut_last('/')
+  if name is some("" | "index.html" | "index.htm" | "index.php") { folder } else { normalized }
+}
+
+fn clean_query(query: Str) -> Text {
+  var pairs = query.split('&').map(pair => normalize_escapes(pair))
+  pairs.retain(pair => not pair.is_empty() and not is_tracking(pair))
+
+  // Only names are sorted, since the order of one name's values can matter.
+  pairs.sort_by(pair => pair.cut('=').0)
+  pairs.join("&")
+}
+
+fn is_incidental_fragment(fragment: Str) -> Bool {
+  fragment is "" | "top" | "comments" | "more"
+    or (fragment.strip_prefix("more-") is some(post) and post.to_u64() is not none)
+    or fragment.split('&').all(pair => is_tracking(pair))
+}
+
+// Whether a `name=value` pair only says how the reader got to the page.
+fn is_tracking(pair: Str) -> Bool {
+  lowered = pair.lower_ascii()
+  (name, value) = lowered.cut('=')
+  match name {
+    "fbclid" | "gclid" | "dclid" | "msclkid" | "yclid" | "igshid" | "twclid" => true
+    "mc_cid" | "mc_eid" | "mkt_tok" | "_hsenc" | "_hsmi" | "_ga" | "_gl" => true
+
+    // These names can choose a page too, as in ?ref=main.
+    "ref" | "source" | "src" | "from" => (value else "").cut('-').0 is "rss" | "atom" | "feed"
+    else => name.starts_with("utm_")
+  }
+}
+
+// Decodes the escapes that are never needed, and writes the rest in capitals (RFC 3986, 6.2.2).
+fn normalize_escapes(text: Str) -> Text {
+  var normalized = ""
+  for index, piece in text.split('%').list() {
+    if index == 0 {
+      normalized.add(piece)
+    } else if piece.slice(0, 2) is some(digits) and digits.parse_digits(16) is some(code) {
+      normalized.add([u8(code)].percent_encode())
+      normalized.add(piece[2..])
+    } else {
+      normalized.add("%25{piece}")
+    }
+  }
+
+  normalized
+}
