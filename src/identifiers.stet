@@ -1,0 +1,55 @@
+// Gives every entry one identifier, which is also fit to publish as an Atom id.
+import json
+import sha256
+import url
+import uuid
+
+// For an entry that states an id. Only a URL, a tag, a URN or a UUID means the same on every blog.
+// Another id, such as 17, is only unique within its own.
+pub fn of_stated(blog: Str, id: Str) -> Text {
+  if uuid.parse(id.trim_prefix("urn:uuid:")) is some(parsed) { return "urn:uuid:{parsed}" }
+  repaired = url.repair(id) else return derived(["id", blog, id])
+  if is_worldwide(repaired) { repaired } else { derived(["id", blog, id]) }
+}
+
+// For an entry with no id, but with a page of its own.
+pub fn of_address(blog: Str, address: Str) -> Text { derived(["address", blog, address]) }
+
+// For an entry with neither, which can only be known by all that it says.
+pub fn of_contents(blog: Str, contents: Str) -> Text { derived(["contents", blog, contents]) }
+
+fn is_worldwide(id: Str) -> Bool {
+  parts = url.parse(id) else return false
+  match parts.normalized_scheme() {
+    some("tag" | "urn") => true
+
+    // Every blog that was drafted on a laptop has a http://localhost/?p=1.
+    some("http" | "https") => parts.normalized_host() is not some("localhost" | "127.0.0.1")
+    else => false
+  }
+}
+
+// Saved records hold these, so changing how they're made would make old articles look new.
+fn derived(parts: [Str]) -> Text {
+  "urn:uuid:{uuid.of_version(8, sha256.sha256(json.encode(parts.map(part => copy part))))}"
+}
+
+test "a worldwide id is the same on every blog, and is published as it is" {
+  id = each("https://a.example/?p=17", "tag:a.example,2027:17", "urn:isbn:0451450523")
+  expect of_stated("A", id) == id and of_stated("B", id) == id
+}
+
+test "a UUID has one spelling" {
+  expect of_stated("A", "60A76C80-D399-11D9-B93C-0003939E0AF6")
+    == of_stated("B", "urn:uuid:60a76c80-d399-11d9-b93c-0003939e0af6")
+}
+
+test "any other id belongs to its blog" {
+  id = each("17", "post:17", "/posts/17", "a b", "http://localhost:4000/?p=17")
+  expect of_stated("A", id) != of_stated("B", id)
+  expect of_stated("A", "17") != of_stated("A1", "7")
+}
+
+test "a derived identifier is the same in every release" {
+  expect of_stated("A", "17") == "urn:uuid:c36cd9b5-e537-8b13-98a0-88f26b84b8ed"
+}
