@@ -55,6 +55,11 @@ pub fn clean(link: Str) -> Address? {
 // Whether this is a site's front page, which many articles may link to.
 pub fn is_front_page(address: Address) -> Bool { "{address}".find_in(ascii_set("/?#")) is none }
 
+// Whether `address` is a page of the site, or the part of a site, that starts at `home`.
+pub fn is_below(address: Address, home: Address) -> Bool {
+  "{address}".strip_prefix("{home}") is some(rest) and rest.get(0) is some('/' | '?' | '#')
+}
+
 fn clean_path(path: Str) -> Text {
   normalized = normalize_escapes(path)
   (folder, name) = normalized.cut_last('/')

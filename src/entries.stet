@@ -1,0 +1,133 @@
+// Turns a saved file into entries, with their links resolved and their dates read.
+import json
+import ./body_links
+import ./dates
+import ./decoding { Decoding, Item, Passage, Reference }
+import ./identifiers
+import ./links { Address }
+
+// A saved file: whose it is, its name, and the URL that it was saved from.
+pub data Source { blog: Text, file: Text, url: Text }
+
+pub data Prose { text: Text = "", is_html: Bool = false }
+
+// All that a subscriber reads of an article, as it stood at one time.
+pub data Revision {
+  title: Prose,
+  link: Text? = none,
+  summary: Prose = Prose {},
+  content: Prose = Prose {},
+  authors: List<Text> = [],
+  categories: List<Text> = [],
+}
+
+// One file's copy of an article.
+pub data Entry {
+  blog: Text,
+  file: Text,
+  identifier: Text,
+  addresses: List<Address> = [],
+  is_on_own_site: Bool = true,  // whether its link is to a page of the blog that lists it
+  published: Moment? = none,
+  changed: Moment? = none,  // the latest of the dates that it gives
+  revision: Revision,
+}
+
+// The warnings are about links and dates that had to be left out.
+pub data Feed { entries: List<Entry> = [], warnings: List<Text> = [] }
+
+type Reader {
+  source: Source,
+  home_pages: List<Address> = [],
+  repeats: Map<Text, Int> = Map(),  // how often each entry with no id or address has been met
+  feed: Feed = Feed {},
+}
+
+pub fn read(source: Source, saved: [u8]) -> Feed {
+  document = Decoding.decode(saved)
+  home_pages = document.home_pages.filter_map(page => links.clean(try resolve(source, page)))
+  var reader = Reader { source, home_pages }
+  for item in document.items { reader.add(item) }
+  reader.feed
+}
+
+fn resolve(source: Source, reference: Reference) -> Text? {
+  links.resolve_within(links.innermost_base(source.url, reference.bases), reference.target)
+}
+
+fn Reader.add(edit self, item: Item) {
+  pages = item.links.filter_map(reference => @web_page(reference))
+  link: Text? = pages.first()
+  published = @date(item.published)
+  updated = @date(item.updated)
+
+  // An id that's a URL is an address too, since a copy's id is often the original's link.
+  var addresses = (pages + [item.id]).filter_map(page => links.clean(page))
+  addresses.retain(address => not @home_pages.has(address) and not links.is_front_page(address))
+
+  identifier = @identifier(item, addresses)
+  entry = Entry {
+    blog: @source.blog,
+    file: @source.file,
+    identifier,
+    addresses,
+    is_on_own_site: link is some(page) and @is_own_page(page),
+    published: published else updated,
+    changed: [published, updated].filter_map(date => date).max(),
+    revision: Revision {
+      title: @prose(item.title, link),
+      link,
+      summary: @prose(item.summary, link),
+      content: @prose(item.content, link),
+      authors: item.authors,
+      categories: item.categories,
+    },
+  }
+
+  @feed.entries.push(entry)
+}
+
+fn Reader.identifier(edit self, item: Item, addresses: [Address]) -> Text {
+  is_home_page = links.clean(item.id) is some(address) and @home_pages.has(address)
+  if item.id != "" and not is_home_page { return identifiers.of_stated(@source.blog, item.id) }
+  if addresses.first() is some(address) { return identifiers.of_address(@source.blog, "{address}") }
+
+  // A title alone mustn't merge two entries, whether they're in one file or in two.
+  var contents: List<Text> = [item.summary.text, item.content.text, item.published]
+  if contents.all(part => part.is_empty()) { contents.push(@source.file) }
+  contents.push(item.title.text)
+
+  fingerprint = json.encode(contents)
+  @repeats.increment(fingerprint)
+  identifiers.of_contents(@source.blog, "{fingerprint}{@repeats[fingerprint]}")
+}
+
+fn Reader.is_own_page(self, link: Str) -> Bool {
+  address = links.clean(link) else return false
+  @home_pages.any(home => links.is_below(address, home))
+}
+
+fn Reader.web_page(edit self, reference: Reference) -> Text? {
+  if resolve(@source, reference) is some(link) and links.clean(link) is not none { return link }
+  @feed.warnings.push("left out a link that isn't a web address: {reference.target}")
+  none
+}
+
+fn Reader.date(edit self, text: Str) -> Moment? {
+  date = dates.parse(text)
+  if date is none and text != "" { @feed.warnings.push("left out an unreadable date: {text}") }
+  date
+}
+
+// Without xml:base, a body's links were written for the article's own page and not for the feed.
+fn Reader.prose(self, passage: Passage, link: Str?) -> Prose {
+  if not passage.is_html { return Prose { text: passage.text } }
+
+  base: Text? = if passage.bases.is_empty() and link is some(page) {
+    page
+  } else {
+    links.innermost_base(@source.url, passage.bases)
+  }
+
+  Prose { text: body_links.made_absolute(passage.text, base), is_html: true }
+}

@@ -1,0 +1,81 @@
+import time
+
+fn read_rss(items: Str, blog: Str = "A", file: Str = "a.xml") -> Feed {
+  source = Source { blog, file, url: "https://a.example/blog/feed.xml" }
+  read(source, "<rss><channel><link>./</link>{items}</channel></rss>")
+}
+
+fn identifiers_in(feed: Feed) -> List<Text> { feed.entries.map(entry => copy entry.identifier) }
+
+test "an item's link is resolved against the feed, and its body's links against that" {
+  feed = read_rss("""
+    <item>
+      <title>One</title><link>one/?utm_source=rss</link><guid>https://a.example/?p=1</guid>
+      <pubDate>4 Jan 2027 10:00 GMT</pubDate><description>&lt;img src="a.png"></description>
+    </item>
+    """)
+
+  expect feed == Feed {
+    entries: [
+      Entry {
+        blog: "A",
+        file: "a.xml",
+        identifier: "https://a.example/?p=1",
+        addresses: [Address("a.example/blog/one"), Address("a.example?p=1")],
+        published: time.parse("2027-01-04T10:00:00Z"),
+        changed: time.parse("2027-01-04T10:00:00Z"),
+        revision: Revision {
+          title: Prose { text: "One" },
+          link: "https://a.example/blog/one/?utm_source=rss",
+          summary: Prose { text: `<img src="https://a.example/blog/one/a.png">`, is_html: true },
+        },
+      },
+    ],
+  }
+}
+
+test "xml:base decides for both the link and the body" {
+  [entry] = read_rss("""
+    <item xml:base="/old/"><link>one/</link><description>&lt;img src="a.png"></description></item>
+    """).entries
+    else panic("there's one item")
+
+  expect entry.revision.link == "https://a.example/old/one/" and not entry.is_on_own_site
+  expect entry.revision.summary.text == `<img src="https://a.example/old/a.png">`
+}
+
+test "a bad link or date is left out with a warning, and the entry stays" {
+  feed = read_rss("<item><link>javascript:alert(1)</link><pubDate>soon</pubDate></item>")
+  expect feed.entries is [Entry { published: none, revision: Revision { link: none, .. }, .. }]
+  expect feed.warnings == [
+    "left out a link that isn't a web address: javascript:alert(1)",
+    "left out an unreadable date: soon",
+  ]
+}
+
+test "with no id, the link identifies an entry through an edit" {
+  expect identifiers_in(read_rss("<item><title>Draft</title><link>one</link></item>"))
+    == identifiers_in(read_rss("<item><title>Final</title><link>one/#more</link></item>"))
+}
+
+test "a home page identifies nothing" {
+  key = each("<link>./</link>", "<link>/</link>", "<guid>https://a.example/blog</guid>")
+  feed = read_rss("<item><title>1</title>{key}</item><item><title>2</title>{key}</item>")
+  expect Set.of(identifiers_in(feed)).size == 2
+  expect feed.entries.all(entry => entry.addresses.is_empty())
+}
+
+test "entries that have only a title never share an identifier" {
+  item = "<item><title>Weekly update</title></item>"
+  all = identifiers_in(read_rss(item + item))
+    + identifiers_in(read_rss(item, file: "older.xml"))
+    + identifiers_in(read_rss(item, blog: "B"))
+
+  expect Set.of(all).size == 4
+}
+
+test "an entry with no id or link is known by its text, in any of its blog's files" {
+  item = "<item><title>Weekly update</title><description>All well</description></item>"
+  expect identifiers_in(read_rss(item)) == identifiers_in(read_rss(item, file: "older.xml"))
+  expect identifiers_in(read_rss(item)) != identifiers_in(read_rss(item.replace("well", "bad")))
+}
