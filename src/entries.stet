@@ -1,5 +1,5 @@
 // Turns a saved file into entries, with their links resolved and their dates read.
-import json
+import json { Json }
 import ./body_links
 import ./dates
 import ./decoding { Decoding, Item, Passage, Reference }
@@ -20,6 +20,8 @@ pub data Revision {
   authors: List<Text> = [],
   categories: List<Text> = [],
 }
+
+pub Revision is Json
 
 // One file's copy of an article.
 pub data Entry {

@@ -1,0 +1,17 @@
+// Values that several modules' tests share.
+import ./entries { Entry, Prose, Revision }
+
+pub fn day(number: Int) -> Moment { Moment.epoch() + 24h * number }
+
+// An entry whose title is `text`, and whose only date is the day `dated`.
+pub fn entry(blog: Str, identifier: Str, text: Str, dated: Int?) -> Entry {
+  date = dated.map(number => day(number))
+  Entry {
+    blog,
+    file: "{blog}.xml",
+    identifier,
+    published: date,
+    changed: date,
+    revision: Revision { title: Prose { text } },
+  }
+}
