@@ -4,6 +4,7 @@ import json { Json }
 import sha256
 import ./entries { Entry, Revision }
 import ./links { Address }
+import ./origins { Origin }
 
 // The last copy that one blog was seen to have. `date` is the latest believable one that it gave.
 pub data Sighting { digest: Text, date: Moment? }
@@ -13,6 +14,7 @@ pub type Article {
   pub readonly other_ids: Set<Text> = Set(),
   pub readonly addresses: Set<Address> = Set(),
   pub readonly was_published: Bool = false,  // whether it has ever been in the merged feed
+  pub readonly home: Origin,
   pub readonly published: Moment,
   pub readonly updated: Moment,
   pub readonly revision: Revision,
@@ -33,6 +35,7 @@ pub fn Article.new(first: Entry, now: Moment) -> Article {
   updated = believable(first.changed, now) else now
   Article {
     id: first.identifier,
+    home: origins.of(first),
     published: believable(first.published, now) else updated,
     updated,
     revision: first.revision,
@@ -55,8 +58,14 @@ pub fn Article.add_keys(edit self, ids: [Text], addresses: [Address]) {
 
 pub fn Article.mark_published(edit self) { @was_published = true }
 
-// Takes in a blog's present copy. `is_home` says that the article is that blog's own.
-pub fn Article.revise(edit self, entry: Entry, is_home: Bool, now: Moment) {
+// The home stays when the article leaves that blog's file, so that a copy can't inherit it. It only
+// goes to a blog with better grounds, or when it's no longer one of `blogs`.
+pub fn Article.settle_home(edit self, rival: Origin, blogs: Set<Text>) {
+  if rival.rank() < @home.rank() or not blogs.has(@home.blog) { @home = rival }
+}
+
+// Takes in a blog's present copy.
+pub fn Article.revise(edit self, entry: Entry, now: Moment) {
   spec seen = old @sightings.get(entry.blog)
   claim @reads_as(old self) or (@revision == entry.revision and @updated <= max(now, old @updated))
 
@@ -81,7 +90,7 @@ pub fn Article.revise(edit self, entry: Entry, is_home: Bool, now: Moment) {
   claim @sightings.has(entry.blog) and not @is_edit(entry)
 
   if @is_stale(entry) { return }
-  if @time_of_revision(entry, is_home, now) is some(time) {
+  if @time_of_revision(entry, now) is some(time) {
     @updated = time
     @revision = entry.revision
     @revised_by = entry.blog
@@ -96,7 +105,7 @@ spec fn Article.reads_as(self, other: Article) -> Bool {
 }
 
 // Returns when the article was revised to say what `entry` does, or none if that's no advance.
-fn Article.time_of_revision(self, entry: Entry, is_home: Bool, now: Moment) -> Moment? {
+fn Article.time_of_revision(self, entry: Entry, now: Moment) -> Moment? {
   seen = @sightings.get(entry.blog)
   if seen is not none and not @is_edit(entry) { return none }
 
@@ -106,6 +115,7 @@ fn Article.time_of_revision(self, entry: Entry, is_home: Bool, now: Moment) -> M
 
   // RSS has no date for an edit, so one counts from when it's noticed. That isn't so for a blog
   // that only has an old copy, or a change to its footer would bring the old text back.
+  is_home = entry.blog == @home.blog
   is_undated = date is none or date == seen?.date
   if entry.blog == @revised_by or (is_home and is_undated) { max(now, @updated) } else { none }
 }
@@ -136,6 +146,7 @@ pub fn Article.absorb(edit self, other: Article) {
   }
 
   @add_keys([other.id] + other.other_ids.keys(), other.addresses.keys())
+  if other.home.rank() < @home.rank() { @home = other.home }
   if other.updated > @updated {
     @updated = other.updated
     @revision = other.revision

@@ -1,3 +1,4 @@
+import ./origins
 import ./samples { day, entry }
 
 // An article that the blog "home" dated on day 1, and that was first seen on day 10.
@@ -8,7 +9,7 @@ fn original(dated: Int? = 1) -> Article {
 }
 
 fn Article.see(edit self, blog: Str, text: Str, dated: Int?, today: Int = 20) {
-  @revise(entry(blog, "id", text, dated), blog == "home", day(today))
+  @revise(entry(blog, "id", text, dated), day(today))
 }
 
 fn Article.shows(self, text: Str, updated: Int) -> Bool {
@@ -76,4 +77,21 @@ test "absorbing an article keeps its identifier as an alias, and the later revis
   article.see("home", "first", 1)
   article.see("mirror", "older", 1)
   expect article.shows("second", 2)
+}
+
+test "an article belongs to the blog that hosts it, and then to the one that published first" {
+  blogs = Set.of<Text>(["home", "mirror"])
+  var article = original(dated: 5)
+  article.settle_home(origins.of(entry("mirror", "id", "", each(5, 6, none))), blogs)
+  article.settle_home(Origin { blog: "mirror", is_on_own_site: false, published: day(1) }, blogs)
+  expect article.home.blog == "home"
+
+  article.settle_home(origins.of(entry("mirror", "id", "", 4)), blogs)
+  expect article.home.blog == "mirror"
+}
+
+test "an article follows its blog to a new name" {
+  var article = original()
+  article.settle_home(origins.of(entry("renamed", "id", "", 1)), Set.of<Text>(["renamed"]))
+  expect article.home.blog == "renamed"
 }

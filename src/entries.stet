@@ -45,9 +45,12 @@ type Reader {
   feed: Feed = Feed {},
 }
 
+const site_root: List<Reference> = [Reference { target: "/" }]
+
 pub fn read(source: Source, saved: [u8]) -> Feed {
   document = Decoding.decode(saved)
-  home_pages = document.home_pages.filter_map(page => links.clean(try resolve(source, page)))
+  stated = if document.home_pages.is_empty() { site_root } else { document.home_pages }
+  home_pages = stated.filter_map(page => links.clean(try resolve(source, page)))
   var reader = Reader { source, home_pages }
   for item in document.items { reader.add(item) }
   reader.feed

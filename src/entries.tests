@@ -79,3 +79,10 @@ test "an entry with no id or link is known by its text, in any of its blog's fil
   expect identifiers_in(read_rss(item)) == identifiers_in(read_rss(item, file: "older.xml"))
   expect identifiers_in(read_rss(item)) != identifiers_in(read_rss(item.replace("well", "bad")))
 }
+
+test "a feed that names no home page owns the site that it came from" {
+  source = Source { blog: "A", file: "a.xml", url: "https://a.example/feeds/all.xml" }
+  items = "<item><link>/one</link></item><item><link>//a.example.org/two</link></item>"
+  feed = read(source, "<rss><channel>{items}</channel></rss>")
+  expect feed.entries.map(entry => entry.is_on_own_site) == [true, false]
+}

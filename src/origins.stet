@@ -1,0 +1,14 @@
+// Decides which of the blogs that carry an article it belongs to.
+import ./entries { Entry }
+
+// A blog's grounds for being an article's home.
+pub data Origin { blog: Text, is_on_own_site: Bool, published: Moment? }
+
+pub fn of(entry: Entry) -> Origin {
+  Origin { blog: entry.blog, is_on_own_site: entry.is_on_own_site, published: entry.published }
+}
+
+// The lowest rank wins: a blog that links to its own site, and then the one that published first.
+pub fn Origin.rank(self) -> (Bool, Bool, Moment) {
+  (not @is_on_own_site, @published is none, @published else Moment.epoch())
+}
