@@ -1,0 +1,105 @@
+// The record of past decisions, and how a run's entries are merged into it.
+import json { Json }
+import ./articles { Article }
+import ./entries { Entry }
+import ./links { Address }
+import ./matching { Keys }
+import ./origins
+import ./selection { Candidate, Limits }
+
+// No article is ever dropped, since one that came back would look new.
+pub type Record { articles: List<Article> = [], ambiguous_addresses: Set<Address> = Set() }
+
+pub Record is Json { is_saved = true }
+
+pub fn Record.new() -> Record { Record {} }
+
+// Takes in all that the files list now, and returns the merged feed's articles in order.
+pub fn Record.merge(edit self, listed: [Entry], limits: Limits, now: Moment) -> List<Article> {
+  recorded = replace(edit @articles, [])
+  keys =
+    recorded.map(article => keys_of_article(article)) + listed.map(entry => keys_of_entry(entry))
+  blogs = Set.of(listed.map(entry => copy entry.blog))
+
+  var candidates = List<Candidate>()
+  for members in matching.group(keys, edit @ambiguous_addresses) {
+    first_entry = members.partition_point(member => member < recorded.size)
+    known = joined(members[..first_entry].map(member => recorded[member]))
+    copies = members[first_entry..].map(member => listed[member - recorded.size])
+    if copies.is_empty() {
+      @articles.push(known else panic("a group has a member"))
+      continue
+    }
+
+    article = with_copies(known, copies, blogs, now)
+    candidates.push(Candidate {
+      article: @articles.size,
+      blog: article.home.blog,
+      published: article.published,
+    })
+
+    @articles.push(article)
+  }
+
+  picks = selection.choose(candidates, limits)
+  for pick in picks { @articles[pick.article].mark_published() }
+  picks.map(pick => @articles[pick.article])
+}
+
+fn keys_of_article(article: Article) -> Keys {
+  Keys { identifiers: [article.id] + article.other_ids.keys(), addresses: article.addresses.keys() }
+}
+
+fn keys_of_entry(entry: Entry) -> Keys {
+  Keys { file: entry.file, identifiers: [entry.identifier], addresses: entry.addresses }
+}
+
+// Makes one article of recorded ones that are the same. There's nearly always one or none.
+fn joined(same: [Article]) -> Article? {
+  claim (result is none) == same.is_empty()
+
+  // The identifier that lasts is one that subscribers have seen, if they've seen any.
+  claim if result is some(one) {
+    any article in same {
+      article.id == one.id and (article.was_published or same.all(other => not other.was_published))
+    }
+  }
+
+  if same.is_empty() { return none }
+  kept = same.find_where(article => article.was_published) else 0
+  var survivor = copy same[kept]
+  for position, article in same {
+    invariant survivor.id == same[kept].id
+
+    if position != kept { survivor.absorb(article) }
+  }
+
+  survivor
+}
+
+fn with_copies(take known: Article?, copies: [Entry], blogs: Set<Text>, now: Moment) -> Article {
+  require not copies.is_empty()
+
+  // A recorded article keeps its identifier, whatever its copies now say.
+  claim if old known is some(was) { result.id == was.id and result.published == was.published }
+
+  latest = latest_of_each_blog(copies).sorted_by(entry => origins.of(entry).rank())
+  var article = known else Article.new(latest[0], now)
+  article.settle_home(origins.of(latest[0]), blogs)
+  for entry in copies { article.add_keys([entry.identifier], entry.addresses) }
+  for entry in latest { article.revise(entry, now) }
+  article
+}
+
+// Only one copy speaks for each blog, or two that differ would look like an edit on every run.
+fn latest_of_each_blog(copies: [Entry]) -> List<Entry> {
+  var latest = Map<Text, Entry>()
+  for entry in copies {
+    edit best = latest.get_or_insert(entry.blog, entry)
+    if entry.changed is some(date) and not (best.changed is some(had) and had >= date) {
+      best = entry
+    }
+  }
+
+  latest.values()
+}
