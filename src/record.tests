@@ -68,3 +68,83 @@ test "of one blog's copies, the latest wins in either order" {
   if each(true, false) { posts.reverse() }
   expect record.run(posts) == "1=new"
 }
+
+// The tests below draw whole histories, from few enough values that entries often meet.
+type Few = u8 where it < 4
+type Several = u8 where it < 7
+data Drawn { blog: Few, file: Bool, id: Several, address: Several?, text: Few, dated: Several? }
+type Listing = List<Drawn> where it.size <= 10
+type History = List<Listing> where it.size <= 5
+
+const tight = Limits { max_entries: 3, max_per_blog: 2 }
+
+fn entries_of(listing: [Drawn]) -> List<Entry> {
+  listing.map(drawn => Entry {
+    ..samples.entry("{drawn.blog}", "{drawn.id}", "{drawn.text}", drawn.dated.map(n => Int(n))),
+    file: "{drawn.blog} {drawn.file}",
+    addresses: [drawn.address].filter_map(address => Address("{try address}")),
+  })
+}
+
+fn Article.answers_to(self, identifier: Str) -> Bool {
+  @id == identifier or @other_ids.has(identifier)
+}
+
+// Run n is on day n, so some of the drawn dates are in the future, and pass between two runs.
+test "running again gives the same feed, at any later time" (history: History, delay: Several) {
+  var record = Record.new()
+  for today, listing in history {
+    feed = record.merge(entries_of(listing), tight, day(today))
+
+    var reloaded = json.decode_saved<Record>(json.encode(record))
+    again = reloaded.merge(entries_of(listing), tight, day(today + delay))
+    expect again.map(one => (copy one.id, one.home, one.published, one.updated, one.revision))
+      == feed.map(one => (copy one.id, one.home, one.published, one.updated, one.revision))
+  }
+}
+
+test "every listed entry is in the feed exactly once, given room" (history: History) {
+  var record = Record.new()
+  for today, listing in history {
+    listed = entries_of(listing)
+    feed = record.merge(listed, roomy, day(today))
+    expect listed.all(entry => feed.count(article => article.answers_to(entry.identifier)) == 1)
+    expect feed.all(article => listed.any(entry => article.answers_to(entry.identifier)))
+    expect Set.of(feed.map(article => copy article.id)).size == feed.size
+  }
+}
+
+test "a published id lasts, unless it gives way to another published one" (history: History) {
+  var record = Record.new(), published = Set<Text>()
+  for today, listing in history {
+    feed = record.merge(entries_of(listing), tight, day(today))
+    for id in published {
+      [heir] = record.articles.filter(article => article.answers_to(id)) else panic("{id} is lost")
+      expect published.has(heir.id)
+    }
+
+    for article in feed { published.add(article.id) }
+  }
+}
+
+test "titles never affect which articles there are" (history: History) {
+  var varied = Record.new(), uniform = Record.new()
+  for today, listing in history {
+    same_titles = listing.map(drawn => Drawn { ..drawn, text: 0 })
+    expect varied.merge(entries_of(listing), roomy, day(today)).map(one => copy one.id)
+      == uniform.merge(entries_of(same_titles), roomy, day(today)).map(one => copy one.id)
+  }
+}
+
+data Carried { blog: Few, version: Several }
+type Carryings = List<List<Carried>> where it.size <= 6
+
+test "whichever blogs carry whichever versions, the latest yet seen is shown" (runs: Carryings) {
+  var record = Record.new(), latest = -1
+  for copies in runs {
+    if copies.is_empty() { continue }
+    listed = copies.map(one => post("{one.blog}", "1", "x", "{one.version}", Int(one.version)))
+    for one in copies { latest = max(latest, one.version) }
+    expect record.run(listed) == "1={latest}"
+  }
+}
