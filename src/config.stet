@@ -1,0 +1,28 @@
+// The operator's list of feeds, and the merged feed's settings.
+import json { Json }
+import url
+import ./selection { Limit, Limits }
+
+type Name = Text where not it.is_blank(), "can't be blank"
+type WebUrl = Text where is_web_url(it), "must be an http or https URL"
+
+// Several files may have one `blog`, and then they have one share between them.
+pub data SavedFeed { blog: Name, file: Path, url: WebUrl }
+
+pub data Config {
+  title: Name,
+  url: WebUrl,
+  max_entries: Limit = 50,
+  max_per_blog: Limit = 10,
+  feeds: List<SavedFeed>,
+}
+
+pub Config is Json
+
+pub fn Config.limits(self) -> Limits {
+  Limits { max_entries: @max_entries, max_per_blog: @max_per_blog }
+}
+
+fn is_web_url(text: Str) -> Bool {
+  url.parse(text)?.normalized_scheme() is some("http" | "https")
+}
