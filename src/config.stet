@@ -9,12 +9,14 @@ type WebUrl = Text where is_web_url(it), "must be an http or https URL"
 // Several files may have one `blog`, and then they have one share between them.
 pub data SavedFeed { blog: Name, file: Path, url: WebUrl }
 
+type SavedFeeds = List<SavedFeed> where has_each_file_once(it), "lists a file twice"
+
 pub data Config {
   title: Name,
   url: WebUrl,
   max_entries: Limit = 50,
   max_per_blog: Limit = 10,
-  feeds: List<SavedFeed>,
+  feeds: SavedFeeds,
 }
 
 pub Config is Json
@@ -26,3 +28,9 @@ pub fn Config.limits(self) -> Limits {
 fn is_web_url(text: Str) -> Bool {
   url.parse(text)?.normalized_scheme() is some("http" | "https")
 }
+
+fn has_each_file_once(feeds: [SavedFeed]) -> Bool {
+  Set.of(feeds.map(saved => saved.name())).size == feeds.size
+}
+
+pub fn SavedFeed.name(self) -> Text { "{@file}" }

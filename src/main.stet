@@ -36,7 +36,7 @@ fn load_config() -> Config {
 fn read_entries(config: Config) -> List<Entry> {
   var listed = List<Entry>()
   for saved in config.feeds {
-    source = Source { blog: saved.blog, file: "{saved.file}", url: saved.url }
+    source = Source { blog: saved.blog, file: saved.name(), url: saved.url }
     bytes = io.read(saved.file) catch e { fail Failure.bad_input(e.unquoted()) }
     feed = entries.read(source, bytes) catch NotAFeed(e) {
       fail Failure.bad_input("{source.file}: {e.reason}")
@@ -59,9 +59,23 @@ fn load_record(path: Path) -> Record {
   json.decode_saved<Record>(saved) catch e { fail Failure.bad_input("{path}: {e}") }
 }
 
-fn run(config: Config, state: Path, out: Path?) {
+fn refuse_overwriting(out: Path, config_path: Path, config: Config, state: Path) {
+  if io.is_within(out, state) {
+    fail Failure.bad_usage("--out can't be in the --state folder")
+  }
+
+  if io.is_same_file(out, config_path)
+      or config.feeds.any(saved => io.is_same_file(out, saved.file)) {
+    fail Failure.bad_usage("--out is one of the inputs")
+  }
+}
+
+fn run(config_path: Path, state: Path, out: Path?) {
   // No feed goes out until the record is saved, so a crash can't forget a published identifier.
   claim before io.save_or_print(_, _) { io.save returned _ }
+
+  config = load_config()
+  if out is some(path) { refuse_overwriting(path, config_path, config, state) }
 
   io.make_folders(state)
   _lock = io.lock("{state}/")
@@ -81,7 +95,7 @@ fn report(exit_code: u8, message: Str) -> u8 {
 
 fn main() -> u8 {
   options = cli.read<Options>("onefeed") catch e { return cli.report(e) }
-  run(load_config(), options.state.path(), options.out?.path()) catch e {
+  run(options.config.path(), options.state.path(), options.out?.path()) catch e {
     return match e {
       Failure(:bad_input(message)) => report(1, message)
       Failure(:bad_usage(message)) => report(2, message)

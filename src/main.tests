@@ -1,6 +1,6 @@
 // These tests run the real main, and the real Go decoder, on a simulated machine.
 import tasks
-import server/scenarios { CommandResult, read_file, run_command, write_file }
+import server/scenarios { CommandResult, check_concurrent, read_file, run_command, write_file }
 import ./decoding { Decoding }
 
 const feeds_json = """
@@ -91,6 +91,7 @@ test "a mistake in the config is explained" with scenarios {
     ("max_per_blog", "max_per_blogs", "max_per_blogs"),
     ("https://a.example/rss", "a.example", "must be an http or https URL"),
     ("\"B\"", "\" \"", "can't be blank"),
+    ("b.xml", "a.xml", "lists a file twice"),
   )
 
   with_tool(() => {
@@ -108,5 +109,35 @@ test "files that can't be read or written" with scenarios {
     write_file("feeds.json", feeds_json.replace("b.xml", "c.xml"))
     expect run_command(merge)
       == CommandResult { exit_code: 1, stderr: "onefeed: c.xml: no such file or folder\n" }
+  })
+}
+
+test "the output can't overwrite an input or the record" with scenarios {
+  out = each("a.xml", "./feeds.json", "state/record.json")
+  with_tool(() => {
+    before = read_file(out)
+    expect run_command("feeds.json --state state --out {out}").exit_code == 2
+    expect read_file(out) == before
+  })
+}
+
+test "two runs at once act as if one ran after the other" with scenarios {
+  with_tool(() => {
+    write_file("c.xml", b_xml.replace("news", "other").replace("<id>3", "<id>5"))
+    write_file("other.json", feeds_json.replace("b.xml", "c.xml"))
+    check_concurrent(merge, "other.json --state state --out all.xml")
+  })
+}
+
+// Without the record, the new guids would give new identifiers.
+test "whatever fails, an identifier that went out is kept" with scenarios {
+  with_tool(() => {
+    simulate(() => { _ = run_command(merge) })
+    went_out =
+      read_file("all.xml").map(saved => Decoding.decode(saved).items.map(one => copy one.id))
+
+    write_file("a.xml", a_xml.replace("<guid>", "<guid>new-"))
+    ids = merged().map(entry => copy entry.0)
+    if went_out is some(earlier) { expect ids == earlier }
   })
 }
