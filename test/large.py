@@ -1,0 +1,73 @@
+#!/usr/bin/env python3
+"""Runs the built program, $PROGRAM, on many blogs, and reads its output with another XML parser.
+
+Every blog also carries an old copy of each tenth post of the next one. An argument sets the number
+of posts on each blog.
+"""
+import json
+import os
+import subprocess
+import sys
+import time
+from collections import Counter
+from xml.etree import ElementTree
+
+BLOGS = 100
+POSTS = int(sys.argv[1]) if len(sys.argv) > 1 else 200
+SHARE = POSTS // 2
+ATOM = "{http://www.w3.org/2005/Atom}"
+BODY = '<p>Some words, and <a href="../other">a link</a>. ' + "More words. " * 160 + "</p>"
+
+
+def item(guid, link, post, title):
+    date = time.strftime("%a, %d %b %Y %H:%M:%S GMT", time.gmtime(1_600_000_000 + 3600 * post))
+    return (
+        f"<item><guid>{guid}</guid><link>{link}</link><title>{title}</title>"
+        f"<pubDate>{date}</pubDate><description><![CDATA[{BODY}]]></description></item>"
+    )
+
+
+def save_blogs(title):
+    for blog in range(BLOGS):
+        other = f"http://www.b{(blog + 1) % BLOGS}.example"
+        own = [item(post, f"/{post}/", post, title) for post in range(POSTS)]
+        copies = [
+            item(f"copy{post}", f"{other}/{post}?utm_source=rss", post, "Old")
+            for post in range(0, POSTS, 10)
+        ]
+        with open(f"{blog}.xml", "w") as file:
+            file.write(f"<rss><channel>{''.join(own + copies)}</channel></rss>")
+
+
+def run():
+    start = time.monotonic()
+    command = [os.environ["PROGRAM"], "feeds.json", "--state", "state"]
+    output = subprocess.run(command, check=True, stdout=subprocess.PIPE).stdout
+    print(f"{time.monotonic() - start:.1f} s")
+    return output
+
+
+def column(feed, *names):
+    path = "/".join(ATOM + name for name in ("entry", *names))
+    return [element.text for element in ElementTree.fromstring(feed).findall(path)]
+
+
+feeds = [
+    {"blog": f"b{blog}", "file": f"{blog}.xml", "url": f"https://b{blog}.example/rss"}
+    for blog in range(BLOGS)
+]
+with open("feeds.json", "w") as file:
+    limits = {"max_entries": BLOGS * POSTS, "max_per_blog": SHARE}
+    json.dump({"title": "All", "url": "https://all.example/", "feeds": feeds, **limits}, file)
+
+save_blogs("First")
+first = run()
+assert Counter(column(first, "source", "title")) == {feed["blog"]: SHARE for feed in feeds}
+assert len(set(column(first, "id"))) == BLOGS * SHARE
+assert set(column(first, "title")) == {"First"}
+assert run() == first
+
+save_blogs("Edited")
+edited = run()
+assert column(edited, "id") == column(first, "id")
+assert set(column(edited, "title")) == {"Edited"}
