@@ -7,7 +7,11 @@ import ./links { Address }
 import ./origins { Origin }
 
 // The last copy that one blog was seen to have. `date` is the latest believable one that it gave.
-pub data Sighting { digest: Text, date: Moment? }
+pub data Sighting {
+  digest: Text,
+  date: Moment?,
+  passed_over: Set<(Text, Text)> = Set(),  // the file and digest of each other copy that it had
+}
 
 pub type Article {
   pub readonly id: Text,
@@ -100,6 +104,14 @@ pub fn Article.revise(edit self, entry: Entry, now: Moment) {
   @sightings[entry.blog] = Sighting { digest: digest(entry.revision), date }
 }
 
+// Notes a copy that was outranked by another from its blog, so that it doesn't look like an edit
+// once it's the only one left.
+pub fn Article.pass_over(edit self, entry: Entry) {
+  edit seen = @sightings.get(entry.blog) else panic("the blog's best copy was taken in first")
+  copy_digest = digest(entry.revision)
+  if copy_digest != seen.digest { seen.passed_over.add((entry.file, copy_digest)) }
+}
+
 spec fn Article.reads_as(self, other: Article) -> Bool {
   @revision == other.revision and @updated == other.updated
 }
@@ -124,6 +136,7 @@ fn Article.time_of_revision(self, entry: Entry, now: Moment) -> Moment? {
 fn Article.is_edit(self, entry: Entry) -> Bool {
   @sightings.get(entry.blog) is some(seen)
     and seen.digest != digest(entry.revision)
+    and not seen.passed_over.has((entry.file, digest(entry.revision)))
     and not @is_stale(entry)
 }
 

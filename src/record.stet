@@ -88,6 +88,7 @@ fn with_copies(take known: Article?, copies: [Entry], blogs: Set<Text>, now: Mom
   article.settle_home(origins.of(latest[0]), blogs)
   for entry in copies { article.add_keys([entry.identifier], entry.addresses) }
   for entry in latest { article.revise(entry, now) }
+  for entry in copies { article.pass_over(entry) }
   article
 }
 

@@ -69,6 +69,21 @@ test "of one blog's copies, the latest wins in either order" {
   expect record.run(posts) == "1=new"
 }
 
+test "an archive's copy doesn't undo an undated edit when the post leaves the current file" {
+  var record = Record.new()
+  archived = Entry { ..post("a", "1", "x", "old", 1), file: "archive.xml" }
+  expect record.run([post("a", "1", "x", "new", 1), archived]) == "1=new"
+  expect record.run([archived]) == "1=new"
+  expect record.run([archived]) == "1=new"
+}
+
+test "an undated edit counts though it reached the blog's second file first" {
+  var record = Record.new()
+  second = Entry { ..post("a", "1", "x", "new", 1), file: "second.xml" }
+  _ = record.run([post("a", "1", "x", "old", 1), second])
+  expect record.run([post("a", "1", "x", "new", 1), second]) == "1=new"
+}
+
 // The tests below draw whole histories, from few enough values that entries often meet.
 type Few = u8 where it < 4
 type Several = u8 where it < 7
