@@ -20,3 +20,34 @@ SPEC.md is a short brief. These are the choices that the owner is most likely to
 4. An old copy never replaces a newer revision.
 5. No blog gets more than its share, and no post is left out while there's room for it.
 6. Running again on unchanged files gives the same entries in the same order.
+
+## Other rules
+**Reading**
+- RSS 0.9x, 1.0 and 2.0 and Atom 1.0 are read, in UTF-8, UTF-16, Latin-1 or Windows-1252. The XML has
+  to be well formed and nested no more than 10,000 deep, but it may use HTML 4's named entities.
+- An unreadable date, or an entry's link that isn't http or https, is left out with a warning.
+- A date with no zone, or an unknown one, is in UTC.
+- Links in a body are resolved against xml:base, or else the entry's link, or else the file's URL.
+- An entry keeps its title, link, authors, categories, summary and content. Enclosures are dropped.
+  With no author, it's credited to its blog.
+
+**Matching**
+- Ids that are URLs (but not on localhost), `tag:` URIs, URNs or UUIDs count across blogs. They're
+  published as they are, and any other becomes a UUID made from it and the blog's name. So after a
+  blog is renamed in the config, only addresses link such entries to the record.
+- An entry's addresses are its link, a canonical or FeedBurner original link, and an id that's a URL.
+  A site's front page and the blog's home page don't count.
+- A fragment is part of an address, except for tracking, `#top`, `#comments` and `#more`.
+- An entry with no id and no address is known by its text and date, so an edit makes it a new one.
+- Entries that have been merged are never split again.
+
+**Revisions and shares**
+- An article belongs to the blog on whose own site its link is, then to the one that dated it
+  earliest, then to the first in the config. It counts against that blog's share, even while only
+  another blog carries it.
+- A repost with a later date counts as a later revision, since nothing tells the two apart.
+- Another blog's undated edit only counts if its copy is the one being shown.
+- A new date with no change of text isn't a revision. A copy dated before one that its blog has
+  already had is ignored, so backdating a post hides that edit.
+- A missing or future date is replaced by the time of the run that first sees it.
+- Articles with the same date stay in the order in which they were first listed.
