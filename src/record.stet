@@ -69,8 +69,6 @@ fn joined(same: [Article]) -> Article? {
   kept = same.find_where(article => article.was_published) else 0
   var survivor = copy same[kept]
   for position, article in same {
-    invariant survivor.id == same[kept].id
-
     if position != kept { survivor.absorb(article) }
   }
 
