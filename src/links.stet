@@ -1,6 +1,6 @@
 // Resolves links, and cleans them into addresses that can be compared.
-import charset
 import url
+import ./punycode
 
 // What's left of a link once the differences that don't change its page are gone. It's only for
 // comparing, and isn't a URL.
@@ -9,7 +9,7 @@ pub type Address = distinct Text
 // Returns the absolute URL that `reference` means in a document at `base`, or none if it's invalid.
 pub fn resolve(base: Str, reference: Str) -> Text? {
   target = reference.trim()
-  url.resolve(base, target) else url.resolve(base, try charset.url_with_ascii_host(target))
+  url.resolve(base, target) else url.resolve(base, try punycode.with_ascii_host(target))
 }
 
 // Returns the base that's in force inside these nested xml:base values. It's none if one of them is
