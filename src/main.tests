@@ -141,3 +141,101 @@ test "whatever fails, an identifier that went out is kept" with scenarios {
     if went_out is some(earlier) { expect ids == earlier }
   })
 }
+
+// In the tests below, Digest carries Payments' posts. Their dates are days of March 2026.
+data Post {
+  id: Str,
+  title: Str,
+  link: Str,
+  published: Int,
+  updated: Int,
+  author: Str,
+  summary: Str,
+}
+
+const retries = Post {
+  id: "tag:pay.example,2026:retries",
+  title: "Retries",
+  link: "https://pay.example/retries",
+  published: 1,
+  updated: 1,
+  author: "Ann",
+  summary: "Keys last for an hour.",
+}
+
+const repost = Post { ..retries, id: "tag:digest.example,2026:7", published: 3, updated: 3 }
+
+fn march(day: Int) -> Text { "2026-03-{day.zero_pad(2)}T09:00:00.000Z" }
+
+// The entry as the merged feed writes it, which does for a blog's file too.
+fn Post.under(self, blog: Str) -> Text {
+  """
+      <entry>
+        <id>{@id}</id>
+        <title>{@title}</title>
+        <link href="{@link}"/>
+        <published>{march(@published)}</published>
+        <updated>{march(@updated)}</updated>
+        <author><name>{@author}</name></author>
+        <source><title>{blog}</title></source>
+        <summary>{@summary}</summary>
+      </entry>
+
+    """
+}
+
+// Runs the command, and returns what it prints. A blog that's none is left out of the config.
+fn feed_from(payments: [Post]?, digest: [Post]) -> Text {
+  var feeds = List<Text>()
+  if payments is some(posts) { feeds.push(save_blog("Payments", "pay", posts)) }
+  feeds.push(save_blog("Digest", "digest", digest))
+  write_file(
+    "feeds.json",
+    """
+      \{"title": "All", "url": "https://all.example/feed.xml", "feeds": [{feeds.join(", ")}]}
+      """,
+  )
+
+  result = run_command("feeds.json --state state")
+  expect result.exit_code == 0 and result.stderr == ""
+  result.stdout
+}
+
+// Returns the file's part of the config.
+fn save_blog(blog: Str, site: Str, posts: [Post]) -> Text {
+  write_file(
+    "{site}.xml",
+    """
+      <feed xmlns="http://www.w3.org/2005/Atom"><link href="https://{site}.example/"/>
+      {posts.map(post => post.under(blog)).join("")}</feed>
+      """,
+  )
+
+  """
+    \{"blog": "{blog}", "file": "{site}.xml", "url": "https://{site}.example/feed.xml"}
+    """
+}
+
+// The whole merged feed, if it has these posts under that blog's name.
+fn feed_of(blog: Str, posts: [Post]) -> Text {
+  """
+    <?xml version="1.0" encoding="utf-8"?>
+    <feed xmlns="http://www.w3.org/2005/Atom">
+      <id>https://all.example/feed.xml</id>
+      <title>All</title>
+      <link rel="self" href="https://all.example/feed.xml"/>
+      <updated>{march(posts.map(post => post.updated).max() else panic("there's a post"))}</updated>
+    {posts.map(post => post.under(blog)).join("")}</feed>
+
+    """
+}
+
+test "an article stays with a blog whose file is empty, until it leaves the config" with scenarios {
+  with_tool(() => {
+    expect feed_from([retries], []) == feed_of("Payments", [retries])
+
+    carried = Post { ..retries, id: repost.id }
+    expect feed_from([], [carried]) == feed_of("Payments", [retries])
+    expect feed_from(none, [carried]) == feed_of("Digest", [retries])
+  })
+}
