@@ -25,6 +25,8 @@ pub fn Config.limits(self) -> Limits {
   Limits { max_entries: @max_entries, max_per_blog: @max_per_blog }
 }
 
+pub fn Config.blogs(self) -> Set<Text> { Set.of<Text>(@feeds.map(saved => copy saved.blog)) }
+
 fn is_web_url(text: Str) -> Bool {
   url.parse(text)?.normalized_scheme() is some("http" | "https")
 }

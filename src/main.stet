@@ -83,7 +83,8 @@ fn run(config_path: Path, state: Path, out: Path?) {
   record_path: Path = "{state}/record.json"
   var history = load_record(record_path)
   listed = read_entries(config)
-  feed = history.merge(listed, config.limits(), Moment.from_seconds(Clock.now().seconds()))
+  now = Moment.from_seconds(Clock.now().seconds())
+  feed = history.merge(listed, config.blogs(), config.limits(), now)
 
   io.save(record_path, json.pretty(json.encode(history)) + "\n")
   io.save_or_print(out, add => add(atom.write(config.title, config.url, feed)))

@@ -14,8 +14,15 @@ pub Record is Json { is_saved = true }
 
 pub fn Record.new() -> Record { Record {} }
 
-// Takes in all that the files list now, and returns the merged feed's articles in order.
-pub fn Record.merge(edit self, listed: [Entry], limits: Limits, now: Moment) -> List<Article> {
+// Takes in all that the files list now, and returns the merged feed's articles in order. `blogs`
+// are all those in the config, whether or not they list anything.
+pub fn Record.merge(
+  edit self,
+  listed: [Entry],
+  _blogs: Set<Text>,
+  limits: Limits,
+  now: Moment,
+) -> List<Article> {
   recorded = replace(edit @articles, [])
   keys =
     recorded.map(article => keys_of_article(article)) + listed.map(entry => keys_of_entry(entry))

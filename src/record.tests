@@ -1,6 +1,7 @@
 import ./samples { day }
 
 const roomy = Limits { max_entries: 99, max_per_blog: 99 }
+const everyone = Set.of<Text>(["a", "b", "c", "mirror", "0", "1", "2", "3"])
 
 fn post(blog: Str, identifier: Str, address: Str, text: Str, dated: Int?) -> Entry {
   Entry { ..samples.entry(blog, identifier, text, dated), addresses: [Address(address)] }
@@ -9,7 +10,7 @@ fn post(blog: Str, identifier: Str, address: Str, text: Str, dated: Int?) -> Ent
 // Returns the feed as "id=text" words. The record goes through its saved form first.
 fn Record.run(edit self, listed: [Entry], limits: Limits = roomy) -> Text {
   self = json.decode_saved<Record>(json.encode(self))
-  feed = @merge(listed, limits, day(100))
+  feed = @merge(listed, everyone, limits, day(100))
   feed.map(article => "{article.id}={article.revision.title.text}").join(" ")
 }
 
@@ -109,10 +110,10 @@ fn Article.answers_to(self, identifier: Str) -> Bool {
 test "running again gives the same feed, at any later time" (history: History, delay: Several) {
   var record = Record.new()
   for today, listing in history {
-    feed = record.merge(entries_of(listing), tight, day(today))
+    feed = record.merge(entries_of(listing), everyone, tight, day(today))
 
     var reloaded = json.decode_saved<Record>(json.encode(record))
-    again = reloaded.merge(entries_of(listing), tight, day(today + delay))
+    again = reloaded.merge(entries_of(listing), everyone, tight, day(today + delay))
     expect again.map(one => (copy one.id, one.home, one.published, one.updated, one.revision))
       == feed.map(one => (copy one.id, one.home, one.published, one.updated, one.revision))
   }
@@ -122,7 +123,7 @@ test "every listed entry is in the feed exactly once, given room" (history: Hist
   var record = Record.new()
   for today, listing in history {
     listed = entries_of(listing)
-    feed = record.merge(listed, roomy, day(today))
+    feed = record.merge(listed, everyone, roomy, day(today))
     expect listed.all(entry => feed.count(article => article.answers_to(entry.identifier)) == 1)
     expect feed.all(article => listed.any(entry => article.answers_to(entry.identifier)))
     expect Set.of(feed.map(article => copy article.id)).size == feed.size
@@ -132,7 +133,7 @@ test "every listed entry is in the feed exactly once, given room" (history: Hist
 test "a published id lasts, unless it gives way to another published one" (history: History) {
   var record = Record.new(), published = Set<Text>()
   for today, listing in history {
-    feed = record.merge(entries_of(listing), tight, day(today))
+    feed = record.merge(entries_of(listing), everyone, tight, day(today))
     for id in published {
       [heir] = record.articles.filter(article => article.answers_to(id)) else panic("{id} is lost")
       expect published.has(heir.id)
@@ -146,8 +147,44 @@ test "titles never affect which articles there are" (history: History) {
   var varied = Record.new(), uniform = Record.new()
   for today, listing in history {
     same_titles = listing.map(drawn => Drawn { ..drawn, text: 0 })
-    expect varied.merge(entries_of(listing), roomy, day(today)).map(one => copy one.id)
-      == uniform.merge(entries_of(same_titles), roomy, day(today)).map(one => copy one.id)
+    expect varied.merge(entries_of(listing), everyone, roomy, day(today)).map(one => copy one.id)
+      == uniform.merge(entries_of(same_titles), everyone, roomy, day(today)).map(one => copy one.id)
+  }
+}
+
+// In these histories, blogs also leave the config and come back, and have all kinds of grounds.
+data Grounded { drawn: Drawn, is_on_own_site: Bool, published: Several? }
+type GroundedListing = List<Grounded> where it.size <= 10
+data Run { listing: GroundedListing, taken_out: Few? }
+type Runs = List<Run> where it.size <= 6
+
+fn Run.blogs(self) -> Set<Text> {
+  var blogs = copy everyone
+  if @taken_out is some(blog) { _ = blogs.swap_remove("{blog}") }
+  blogs
+}
+
+fn Run.listed(self) -> List<Entry> {
+  @listing.filter(one => one.drawn.blog != @taken_out).map(one => Entry {
+    ..entries_of([one.drawn])[0],
+    is_on_own_site: one.is_on_own_site,
+    published: one.published.map(number => day(number)),
+  })
+}
+
+test "an article stays with a blog in the config, unless another has better grounds" (runs: Runs) {
+  var record = Record.new()
+  for today, run in runs {
+    before = copy record.articles
+    for article in record.merge(run.listed(), run.blogs(), roomy, day(today)) {
+      expect run.blogs().has(article.home.blog)
+
+      // When several turn out to be one, it can only stay with one of their blogs.
+      homes = before.filter(was => article.answers_to(was.id)).map(was => copy was.home)
+      staying = homes.filter(home => run.blogs().has(home.blog))
+      expect staying.all(home => article.home.rank() <= home.rank())
+      expect staying.has(article.home) or staying.all(home => article.home.rank() < home.rank())
+    }
   }
 }
 
