@@ -20,6 +20,8 @@ SPEC.md is a short brief. These are the choices that the owner is most likely to
 4. An old copy never replaces a newer revision.
 5. No blog gets more than its share, and no post is left out while there's room for it.
 6. Running again on unchanged files gives the same entries in the same order.
+7. An article stays with its blog while that blog is in the config, unless another has better
+   grounds.
 
 ## Other rules
 **Reading**
@@ -44,7 +46,7 @@ SPEC.md is a short brief. These are the choices that the owner is most likely to
 **Revisions and shares**
 - An article belongs to the blog on whose own site its link is, then to the one that dated it
   earliest, then to the first in the config. It counts against that blog's share, even while only
-  another blog carries it.
+  another blog carries it, or its own blog's file is empty.
 - A repost with a later date counts as a later revision, since nothing tells the two apart.
 - Another blog's undated edit only counts if its copy is the one being shown.
 - A new date with no change of text isn't a revision. A copy dated before one that its blog has

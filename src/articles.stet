@@ -148,7 +148,7 @@ fn Article.is_stale(self, entry: Entry) -> Bool {
 fn digest(revision: Revision) -> Text { codec.hex(sha256.sha256(json.encode(revision))) }
 
 // Takes in an article that has turned out to be this one.
-pub fn Article.absorb(edit self, other: Article) {
+pub fn Article.absorb(edit self, other: Article, blogs: Set<Text>) {
   claim @revision == if other.updated > old @updated { other.revision } else { old @revision }
 
   for blog, theirs in other.sightings {
@@ -159,7 +159,7 @@ pub fn Article.absorb(edit self, other: Article) {
   }
 
   @add_keys([other.id] + other.other_ids.keys(), other.addresses.keys())
-  if other.home.rank() < @home.rank() { @home = other.home }
+  if blogs.has(other.home.blog) { @settle_home(other.home, blogs) }
   if other.updated > @updated {
     @updated = other.updated
     @revision = other.revision

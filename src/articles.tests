@@ -1,6 +1,8 @@
 import ./origins
 import ./samples { day, entry }
 
+const blogs = Set.of<Text>(["home", "mirror", "another"])
+
 // An article that the blog "home" dated on day 1, and that was first seen on day 10.
 fn original(dated: Int? = 1) -> Article {
   var article = Article.new(entry("home", "id", "first", dated), day(10))
@@ -71,7 +73,7 @@ test "a date in the future neither pins an article nor blocks its correction" {
 test "absorbing an article keeps its identifier as an alias, and the later revision" {
   var article = original(), other = Article.new(entry("mirror", "alias", "second", 2), day(10))
   other.see("mirror", "second", 2)
-  article.absorb(other)
+  article.absorb(other, blogs)
   expect article.id == "id" and article.other_ids.keys() == ["alias"]
 
   article.see("home", "first", 1)
@@ -80,7 +82,6 @@ test "absorbing an article keeps its identifier as an alias, and the later revis
 }
 
 test "an article belongs to the blog that hosts it, and then to the one that published first" {
-  blogs = Set.of<Text>(["home", "mirror"])
   var article = original(dated: 5)
   article.settle_home(origins.of(entry("mirror", "id", "", each(5, 6, none))), blogs)
   article.settle_home(Origin { blog: "mirror", is_on_own_site: false, published: day(1) }, blogs)

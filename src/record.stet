@@ -19,19 +19,18 @@ pub fn Record.new() -> Record { Record {} }
 pub fn Record.merge(
   edit self,
   listed: [Entry],
-  _blogs: Set<Text>,
+  blogs: Set<Text>,
   limits: Limits,
   now: Moment,
 ) -> List<Article> {
   recorded = replace(edit @articles, [])
   keys =
     recorded.map(article => keys_of_article(article)) + listed.map(entry => keys_of_entry(entry))
-  blogs = Set.of(listed.map(entry => copy entry.blog))
 
   var candidates = List<Candidate>()
   for members in matching.group(keys, edit @ambiguous_addresses) {
     first_entry = members.partition_point(member => member < recorded.size)
-    known = joined(members[..first_entry].map(member => recorded[member]))
+    known = joined(members[..first_entry].map(member => recorded[member]), blogs)
     copies = members[first_entry..].map(member => listed[member - recorded.size])
     if copies.is_empty() {
       @articles.push(known else panic("a group has a member"))
@@ -62,7 +61,7 @@ fn keys_of_entry(entry: Entry) -> Keys {
 }
 
 // Makes one article of recorded ones that are the same. There's nearly always one or none.
-fn joined(same: [Article]) -> Article? {
+fn joined(same: [Article], blogs: Set<Text>) -> Article? {
   claim (result is none) == same.is_empty()
 
   // The identifier that lasts is one that subscribers have seen, if they've seen any.
@@ -76,7 +75,7 @@ fn joined(same: [Article]) -> Article? {
   kept = same.find_where(article => article.was_published) else 0
   var survivor = copy same[kept]
   for position, article in same {
-    if position != kept { survivor.absorb(article) }
+    if position != kept { survivor.absorb(article, blogs) }
   }
 
   survivor

@@ -45,6 +45,16 @@ test "when two articles turn out to be one, the published identifier lasts" {
   expect record.run(posts) == expected
 }
 
+test "a blog that has left the config can't take an article that turns out to be its own" {
+  var record = Record.new()
+  var posts = [post("gone", "1", "x", "text", 1), post("a", "2", "y", "text", 2)]
+  if each(true, false) { posts.reverse() }
+  _ = record.merge(posts, everyone.union(Set.of<Text>(["gone"])), roomy, day(100))
+
+  feed = record.merge([post("b", "1", "y", "text", 3)], everyone, roomy, day(100))
+  expect feed.map(article => copy article.home.blog) == ["a"]
+}
+
 test "a copy counts against the original's blog" {
   var record = Record.new()
   posts = [
@@ -153,10 +163,11 @@ test "titles never affect which articles there are" (history: History) {
 }
 
 // In these histories, blogs also leave the config and come back, and have all kinds of grounds.
+// The runs are many and small, so that articles are often recorded before they turn out to be one.
 data Grounded { drawn: Drawn, is_on_own_site: Bool, published: Several? }
-type GroundedListing = List<Grounded> where it.size <= 10
+type GroundedListing = List<Grounded> where it.size <= 3
 data Run { listing: GroundedListing, taken_out: Few? }
-type Runs = List<Run> where it.size <= 6
+type Runs = List<Run> where it.size <= 20
 
 fn Run.blogs(self) -> Set<Text> {
   var blogs = copy everyone
