@@ -164,6 +164,15 @@ const retries = Post {
 }
 
 const repost = Post { ..retries, id: "tag:digest.example,2026:7", published: 3, updated: 3 }
+const corrected = Post { ..retries, updated: 2, summary: "Keys last for a day." }
+
+const teaser = Post {
+  ..repost,
+  title: "Worth reading",
+  link: "https://pay.example/retries?utm_source=digest",
+  author: "Bo",
+  summary: "Ann on retries.",
+}
 
 fn march(day: Int) -> Text { "2026-03-{day.zero_pad(2)}T09:00:00.000Z" }
 
@@ -237,5 +246,118 @@ test "an article stays with a blog whose file is empty, until it leaves the conf
     carried = Post { ..retries, id: repost.id }
     expect feed_from([], [carried]) == feed_of("Payments", [retries])
     expect feed_from(none, [carried]) == feed_of("Digest", [retries])
+  })
+}
+
+test "a repost doesn't undo a correction, even once the original has left its file" with scenarios {
+  with_tool(() => {
+    expect feed_from([corrected], [repost]) == feed_of("Payments", [corrected])
+
+    refunds = Post {
+      ..retries,
+      id: "tag:pay.example,2026:refunds",
+      title: "Refunds",
+      link: "https://pay.example/refunds",
+      published: 5,
+      updated: 5,
+      summary: "Refunds fell.",
+    }
+
+    edited = Post { ..repost, updated: 6, summary: "Keys last for an hour. Subscribe!" }
+    expect feed_from([refunds], [edited]) == feed_of("Payments", [refunds, corrected])
+    expect feed_from([], [edited]) == feed_of("Payments", [corrected])
+  })
+}
+
+test "a teaser neither replaces a post nor holds back its correction" with scenarios {
+  with_tool(() => {
+    expect feed_from([retries], [teaser]) == feed_of("Payments", [retries])
+    expect feed_from([corrected], [teaser]) == feed_of("Payments", [corrected])
+  })
+}
+
+test "an original that turns up after a teaser is shown, under the teaser's id" with scenarios {
+  with_tool(() => {
+    expect feed_from([], [teaser]) == feed_of("Digest", [teaser])
+    expect feed_from([retries], [teaser])
+      == feed_of("Payments", [Post { ..retries, id: teaser.id, published: 3, updated: 3 }])
+  })
+}
+
+test "of two posts about another site's page, the earlier one is shown" with scenarios {
+  mention = Post {
+    id: "tag:pay.example,2026:talk",
+    title: "A good talk",
+    link: "https://talks.example/2026/queues",
+    published: 7,
+    updated: 7,
+    author: "Ann",
+    summary: "Watch this.",
+  }
+
+  talk = Post {
+    id: "tag:digest.example,2026:8",
+    title: "Our talk",
+    link: mention.link,
+    published: 1,
+    updated: 4,
+    author: "Bo",
+    summary: "Slides and video.",
+  }
+
+  with_tool(() => {
+    expect feed_from([mention], [talk]) == feed_of("Digest", [talk])
+  })
+}
+
+// An earlier release wrote this for `corrected` and `teaser`. It has only the teaser's words.
+const earlier_record = """
+  \{"articles": [\{
+    "id": "tag:pay.example,2026:retries", "other_ids": ["tag:digest.example,2026:7"],
+    "addresses": ["pay.example/retries"], "was_published": true,
+    "home": \{"blog": "Payments", "is_on_own_site": true, "published": "2026-03-01T09:00:00.000Z"},
+    "published": "2026-03-01T09:00:00.000Z", "updated": "2026-03-03T09:00:00.000Z",
+    "revision": \{
+      "title": \{"text": "Worth reading", "is_html": false},
+      "link": "https://pay.example/retries?utm_source=digest",
+      "summary": \{"text": "Ann on retries.", "is_html": false},
+      "content": \{"text": "", "is_html": false}, "authors": ["Bo"], "categories": []
+    },
+    "revised_by": "Digest",
+    "sightings": \{
+      "Payments": \{
+        "digest": "f4f7e466cd560eac81e8fbcc6e5fbd2501dc70392bcf032bc8b10992243b7778",
+        "date": "2026-03-02T09:00:00.000Z", "passed_over": []
+      },
+      "Digest": \{
+        "digest": "b760c0609510eb91c6c9a5869f9273c55e64a212a29a3dee7c3a494fdf865a98",
+        "date": "2026-03-03T09:00:00.000Z", "passed_over": []
+      }
+    }
+  }], "ambiguous_addresses": []}
+  """
+
+test "an earlier record's article goes back to its blog's words once they're listed"
+    with scenarios {
+  with_tool(() => {
+    write_file("state/record.json", earlier_record)
+    edited = Post { ..teaser, updated: 6, summary: "Subscribe!" }
+    expect feed_from([], [edited])
+      == feed_of("Payments", [Post { ..teaser, id: retries.id, published: 1 }])
+
+    // The first copy to be listed may be a cache's old one, and then the correction still counts.
+    first = each(corrected, retries)
+    expect feed_from([first], [edited]) == feed_of("Payments", [Post { ..first, updated: 3 }])
+    expect feed_from([corrected], [edited]).contains(corrected.summary)
+  })
+}
+
+test "an earlier record's article can pass to the blog whose words it has" with scenarios {
+  with_tool(() => {
+    write_file("state/record.json", earlier_record)
+    edited = Post { ..teaser, updated: each(3, 6), summary: each(teaser.summary, "Subscribe!") }
+    if each(true, false) { _ = feed_from([], [edited]) }
+    expect feed_from(none, [edited])
+      == feed_of("Digest", [Post { ..edited, id: retries.id, published: 1 }])
   })
 }
