@@ -29,6 +29,9 @@ pub type Article {
   claim every method { @id == old @id and @published == old @published }
   claim every method { @updated >= old @updated }
 
+  // Whatever changes what subscribers read gives them the words of the article's own blog.
+  claim every method { @reads_as(old self) or @revised_by == @home.blog }
+
 pub Article is Json
 
 // `now` stands in for a missing date, once, so that later runs don't move the article.

@@ -199,6 +199,64 @@ test "an article stays with a blog in the config, unless another has better grou
   }
 }
 
+// Each text says who wrote it and when, so the right one can be told from the listings alone.
+test "under a blog's name is the latest that it wrote, however articles join or pass" (runs: Runs) {
+  var record = Record.new(), ever_listed = List<Entry>()
+  for run in runs {
+    listed = run.listed().filter_map(entry => Entry {
+      ..entry,
+      revision: samples.entry("", "", "{entry.blog} at {try entry.changed}", none).revision,
+    })
+
+    ever_listed.extend(listed)
+    record = json.decode_saved<Record>(json.encode(record))
+    for article in record.merge(listed, run.blogs(), roomy, day(100)) {
+      own = ever_listed
+        .filter(entry => entry.blog == article.home.blog)
+        .filter(entry => article.answers_to(entry.identifier))
+
+      expect own.max_by(entry => entry.changed else Moment.epoch())?.revision == article.revision
+    }
+  }
+}
+
+// A model of one article's text and `updated`. It's told which blog the article belongs to.
+data Kept { text: Text, date: Moment? }
+data Model { kept: Map<Text, Kept> = Map(), blog: Text? = none, updated: Moment? = none }
+
+fn Model.run(edit self, listed: [Entry], blog: Str, now: Moment) {
+  before = @kept.get(blog).map(kept => copy kept.text)
+  for entry in listed {
+    had = @kept.get(entry.blog)?.date
+    if had is some(later) and entry.changed is some(date) and date < later { continue }
+    date = if entry.changed is some(date) and date <= now { some(date) } else { had }
+    @kept[entry.blog] = Kept { text: entry.revision.title.text, date }
+  }
+
+  own = @kept[blog]
+  @updated = match (@updated, own.date) {
+    (none, date) => date else now
+    (some(was), _) if @blog == blog and own.text == before => was
+    (some(was), some(date)) if date > was => date
+    (some(was), _) => if @blog == blog { now } else { was }
+  }
+
+  @blog = blog
+}
+
+test "one article's text and date are those of a model, whoever edits it" (runs: Runs) {
+  var record = Record.new(), model = Model {}
+  for today, run in runs {
+    copies = run.listed().map(entry => Entry { ..entry, identifier: "1" })
+    listed = Map.of(copies, entry => (copy entry.blog, copy entry)).values()
+    for article in record.merge(listed, run.blogs(), roomy, day(today)) {
+      model.run(listed, article.home.blog, day(today))
+      expect article.revision.title.text == model.kept[article.home.blog].text
+      expect article.updated == model.updated
+    }
+  }
+}
+
 data Carried { blog: Few, version: Several }
 type Carryings = List<List<Carried>> where it.size <= 6
 
