@@ -26,12 +26,12 @@
   </entry>
   <entry>
     <id>urn:uuid:de41daa6-539a-80b3-b0d9-8b7331e22ee4</id>
-    <title>Retries without double charges (corrected)</title>
-    <link href="http://pay.acme.example/posts/retries?utm_source=search"/>
+    <title>Retries without double charges</title>
+    <link href="https://pay.acme.example/posts/retries/"/>
     <published>2025-12-15T09:00:00.000Z</published>
-    <updated>2025-12-18T09:00:00.000Z</updated>
-    <author><name>Ann</name></author>
+    <updated>2025-12-15T09:00:00.000Z</updated>
+    <author><name>Payments</name></author>
     <source><title>Payments</title></source>
-    <summary>Keys last for a day.</summary>
+    <summary type="html">Keys last for a day.</summary>
   </entry>
 </feed>

@@ -15,7 +15,7 @@
       <link>/posts/retries/</link>
       <guid isPermaLink="false">2</guid>
       <pubDate>Mon, 15 Dec 2025 09:00:00 GMT</pubDate>
-      <description>Keys last for an hour.</description>
+      <description>Keys last for a day.</description>
     </item>
     <item>
       <title>Hello from Payments</title>

@@ -14,10 +14,10 @@
   </entry>
   <entry>
     <id>tag:search.acme.example,2025:retries</id>
-    <title>Retries without double charges (corrected)</title>
+    <title>Worth reading: Payments on retries</title>
     <link href="http://pay.acme.example/posts/retries?utm_source=search"/>
     <updated>2025-12-18T09:00:00Z</updated>
-    <author><name>Ann</name></author>
-    <summary>Keys last for a day.</summary>
+    <author><name>Bo</name></author>
+    <summary>This repost is later than the original, and leaves it alone.</summary>
   </entry>
 </feed>

@@ -1,4 +1,4 @@
-// An article as the record remembers it, and the rule for which revision of it is the latest.
+// An article as the record remembers it, and the rules for whose text it shows, and which.
 import codec
 import json { Json }
 import sha256
@@ -13,6 +13,9 @@ pub data Sighting {
   passed_over: Set<(Text, Text)> = Set(),  // the file and digest of each other copy that it had
 }
 
+// What a blog last wrote. `written` only orders it among that blog's own texts.
+data Version { revision: Revision, written: Moment }
+
 pub type Article {
   pub readonly id: Text,
   pub readonly other_ids: Set<Text> = Set(),
@@ -22,7 +25,15 @@ pub type Article {
   pub readonly published: Moment,
   pub readonly updated: Moment,
   pub readonly revision: Revision,
-  revised_by: Text,  // the blog that `revision` came from
+  written: Moment? = none,  // when `revision` was written, if that's before `updated`
+
+  // The blog that `revision` came from, or none if the article has passed to another since. In a
+  // record from an earlier release, it may be a blog that only reposted the article.
+  revised_by: Text?,
+
+  // Each blog's latest text that's yet to be shown. It's kept in case the article passes to that
+  // blog, whose file may only have an older copy by then.
+  unshown: Map<Text, Version> = Map(),
   sightings: Map<Text, Sighting> = Map(),
 }
   // Nothing changes an article's identifier or its place in the order, or turns its clock back.
@@ -30,7 +41,10 @@ pub type Article {
   claim every method { @updated >= old @updated }
 
   // Whatever changes what subscribers read gives them the words of the article's own blog.
-  claim every method { @reads_as(old self) or @revised_by == @home.blog }
+  claim every method {
+    @reads_as(old self)
+      or (@revised_by == @home.blog and (old self).text_of(@home.blog) == @revision)
+  }
 
 pub Article is Json
 
@@ -68,43 +82,113 @@ pub fn Article.mark_published(edit self) { @was_published = true }
 // The home stays when the article leaves that blog's file, so that a copy can't inherit it. It only
 // goes to a blog with better grounds, or when it's no longer one of `blogs`.
 pub fn Article.settle_home(edit self, rival: Origin, blogs: Set<Text>) {
-  if rival.rank() < @home.rank() or not blogs.has(@home.blog) { @home = rival }
+  spec may_stay = blogs.has(old @home.blog) and (old @home).rank() <= rival.rank()
+  claim @home == if may_stay { old @home } else { rival }
+  claim @reads_as(old self) and every blog: Text { @text_of(blog) == (old self).text_of(blog) }
+
+  if rival.rank() >= @home.rank() and blogs.has(@home.blog) { return }
+  if rival.blog != @home.blog { @set_aside() }
+  @home = rival
 }
 
-// Takes in a blog's present copy.
-pub fn Article.revise(edit self, entry: Entry, now: Moment) {
-  spec seen = old @sightings.get(entry.blog)
-  claim @reads_as(old self) or (@revision == entry.revision and @updated <= max(now, old @updated))
+// Keeps the text that's shown for the blog that wrote it, unless that blog has a later one.
+fn Article.set_aside(edit self) {
+  blog = @revised_by.take() else return
+  if not @unshown.has(blog) {
+    @unshown[blog] = Version { revision: @revision, written: @written else @updated }
+  }
+}
 
-  // A copy with a later date wins, if it's from a new blog or is an edit of what its blog had.
-  claim if entry.changed is some(date) and old @updated < date <= now {
-    if seen is none or (old self).is_edit(entry) {
-      @revision == entry.revision and @updated == date
+// When the blog wrote its latest text, or none if the record has no text of that blog's.
+fn Article.last_wrote(self, blog: Text) -> Moment? {
+  if @unshown.get(blog) is some(version) { return version.written }
+  if @revised_by == blog { @written else @updated } else { none }
+}
+
+// Takes in a blog's present copy, without showing it.
+pub fn Article.see(edit self, entry: Entry, now: Moment) {
+  spec had_text = (old self).text_of(entry.blog)
+  spec had_date = old @sightings.get(entry.blog)?.date
+  claim @reads_as(old self) and @home == old @home
+  claim every blog: Text {
+    blog == entry.blog or @text_of(blog) == (old self).text_of(blog)
+  }
+
+  // A blog's first copy is kept, and so is an edit, but not a copy that it had last time.
+  claim @text_of(entry.blog)
+    == if had_text is none or (old self).is_edit(entry) { some(entry.revision) } else { had_text }
+
+  // Nor is an old copy, from a blog that had a later one before.
+  claim if had_text is not none and had_date is some(had) and entry.changed is some(date) {
+    if date < had { @text_of(entry.blog) == had_text }
+  }
+
+  // An edit with a later date counts from that date, and no date in the future counts.
+  claim if (old self).last_wrote(entry.blog) is some(had) and entry.changed is some(date) {
+    if max(had, @updated) < date <= now and (old self).is_edit(entry) {
+      @last_wrote(entry.blog) == date
     }
   }
 
-  // An old copy doesn't, whether it's from a new blog or from one that had a later copy before.
-  claim if seen is none and entry.changed is some(date) and date <= old @updated {
-    @reads_as(old self)
-  }
+  claim @last_wrote(entry.blog) is some(written)
+    and (written <= max(now, @updated) or written == (old self).last_wrote(entry.blog))
 
-  claim if seen?.date is some(had) and entry.changed is some(date) and date < had {
-    @reads_as(old self)
-  }
-
-  // Nor does a copy that its blog had last time, which this one now is.
-  claim if seen is not none and not (old self).is_edit(entry) { @reads_as(old self) }
   claim @sightings.has(entry.blog) and not @is_edit(entry)
 
-  if @is_stale(entry) { return }
-  if @time_of_revision(entry, now) is some(time) {
-    @updated = time
-    @revision = entry.revision
-    @revised_by = entry.blog
+  date = believable(entry.changed, now)
+  if @last_wrote(entry.blog) is some(had) {
+    if @is_stale(entry) { return }
+
+    // An edit has to move `updated`, which may date from when another blog had the article.
+    previous = if @revised_by == entry.blog { max(had, @updated) } else { had }
+    if @is_edit(entry) { @keep(entry, time_of_edit(date, previous, now)) }
+  } else {
+    @keep(entry, date else now)
   }
 
-  date = believable(entry.changed, now) else @sightings.get(entry.blog)?.date
-  @sightings[entry.blog] = Sighting { digest: digest(entry.revision), date }
+  @sightings[entry.blog] = Sighting {
+    digest: digest(entry.revision),
+    date: date else @sightings.get(entry.blog)?.date,
+  }
+}
+
+fn Article.keep(edit self, entry: Entry, written: Moment) {
+  @unshown[entry.blog] = Version { revision: entry.revision, written }
+}
+
+// RSS has no date for an edit, so one with no later date counts from when it's noticed.
+fn time_of_edit(date: Moment?, previous: Moment, now: Moment) -> Moment {
+  if date is some(moment) and moment > previous { moment } else { max(now, previous) }
+}
+
+// Shows what the article's own blog last wrote. Nothing else changes what subscribers read.
+pub fn Article.revise(edit self) {
+  claim @home == old @home
+  claim @revision == ((old self).text_of(@home.blog) else old @revision)
+  claim every blog: Text { @text_of(blog) == (old self).text_of(blog) }
+
+  // `updated` only moves for a text of its own blog's that hasn't been shown.
+  claim if not (old @unshown).has(@home.blog) { @updated == old @updated }
+  claim if old @unshown.get(@home.blog) is some(latest) {
+    if old @revised_by == @home.blog {
+      @updated == max(old @updated, latest.written)
+    } else {
+      @updated == max(old @updated, @sightings.get(@home.blog)?.date else old @updated)
+    }
+  }
+
+  latest = @unshown.swap_remove(@home.blog) else return
+  if @revised_by == @home.blog {
+    @updated = max(@updated, latest.written)
+  } else {
+    // It's changing hands, which only moves `updated` if the new blog's copy gives a later date.
+    @set_aside()
+    if @sightings.get(@home.blog)?.date is some(date) { @updated = max(@updated, date) }
+  }
+
+  @revision = latest.revision
+  @revised_by = @home.blog
+  @written = if latest.written < @updated { latest.written } else { none }
 }
 
 // Notes a copy that was outranked by another from its blog, so that it doesn't look like an edit
@@ -115,25 +199,18 @@ pub fn Article.pass_over(edit self, entry: Entry) {
   if copy_digest != seen.digest { seen.passed_over.add((entry.file, copy_digest)) }
 }
 
-spec fn Article.reads_as(self, other: Article) -> Bool {
+pub spec fn Article.reads_as(self, other: Article) -> Bool {
   @revision == other.revision and @updated == other.updated
 }
 
-// Returns when the article was revised to say what `entry` does, or none if that's no advance.
-fn Article.time_of_revision(self, entry: Entry, now: Moment) -> Moment? {
-  seen = @sightings.get(entry.blog)
-  if seen is not none and not @is_edit(entry) { return none }
-
-  date = believable(entry.changed, now)
-  if date is some(moment) and moment > @updated { return moment }
-  if seen is none { return none }
-
-  // RSS has no date for an edit, so one counts from when it's noticed. That isn't so for a blog
-  // that only has an old copy, or a change to its footer would bring the old text back.
-  is_home = entry.blog == @home.blog
-  is_undated = date is none or date == seen?.date
-  if entry.blog == @revised_by or (is_home and is_undated) { max(now, @updated) } else { none }
+// The latest text that the record has of a blog's.
+pub spec fn Article.text_of(self, blog: Text) -> Revision? {
+  if @unshown.get(blog) is some(version) { return version.revision }
+  if @revised_by == blog { @revision } else { none }
 }
+
+// Whether its own blog has a text that's yet to be shown.
+pub spec fn Article.is_behind(self) -> Bool { @unshown.has(@home.blog) }
 
 // Whether the entry's blog had another text last time. A new date alone isn't an edit.
 fn Article.is_edit(self, entry: Entry) -> Bool {
@@ -150,22 +227,37 @@ fn Article.is_stale(self, entry: Entry) -> Bool {
 
 fn digest(revision: Revision) -> Text { codec.hex(sha256.sha256(json.encode(revision))) }
 
-// Takes in an article that has turned out to be this one.
+// Takes in an article that has turned out to be this one, without showing its text.
 pub fn Article.absorb(edit self, other: Article, blogs: Set<Text>) {
-  claim @revision == if other.updated > old @updated { other.revision } else { old @revision }
+  claim @reads_as(old self)
+  claim if blogs.has(old @home.blog) {
+    @home == old @home or (@home == other.home and other.home.rank() < (old @home).rank())
+  }
 
-  for blog, theirs in other.sightings {
-    edit ours = @sightings.get_or_insert(blog, theirs)
-    if theirs.date is some(date) and (ours.date is none or ours.date is some(had) and had < date) {
-      ours = theirs
-    }
+  // Of each blog's two texts, the later is kept.
+  claim every blog: Text {
+    @text_of(blog)
+      == if is_before((old self).last_wrote(blog), other.last_wrote(blog)) {
+        other.text_of(blog)
+      } else {
+        (old self).text_of(blog)
+      }
   }
 
   @add_keys([other.id] + other.other_ids.keys(), other.addresses.keys())
   if blogs.has(other.home.blog) { @settle_home(other.home, blogs) }
-  if other.updated > @updated {
-    @updated = other.updated
-    @revision = other.revision
-    @revised_by = other.revised_by
+
+  var theirs = copy other
+  theirs.set_aside()
+  for blog, version in theirs.unshown {
+    seen = theirs.sightings.get(blog) else panic("a blog's text came from a copy that was seen")
+    had = @last_wrote(blog)
+    if had is none or is_before(@sightings.get(blog)?.date, seen.date) { @sightings[blog] = seen }
+    if is_before(had, version.written) { @unshown[blog] = version }
   }
+}
+
+// No date comes before any date.
+fn is_before(first: Moment?, second: Moment?) -> Bool {
+  second is some(later) and not (first is some(earlier) and earlier >= later)
 }

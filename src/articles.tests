@@ -6,59 +6,63 @@ const blogs = Set.of<Text>(["home", "mirror", "another"])
 // An article that the blog "home" dated on day 1, and that was first seen on day 10.
 fn original(dated: Int? = 1) -> Article {
   var article = Article.new(entry("home", "id", "first", dated), day(10))
-  article.see("home", "first", dated, today: 10)
+  article.take_in("home", "first", dated, today: 10)
   article
 }
 
-fn Article.see(edit self, blog: Str, text: Str, dated: Int?, today: Int = 20) {
-  @revise(entry(blog, "id", text, dated), day(today))
+fn Article.take_in(edit self, blog: Str, text: Str, dated: Int?, today: Int = 20) {
+  @see(entry(blog, "id", text, dated), day(today))
+  @revise()
 }
 
 fn Article.shows(self, text: Str, updated: Int) -> Bool {
   @revision.title.text == text and @updated == day(updated)
 }
 
-test "a later revision wins from any blog, and an old copy doesn't undo it" {
+test "a later revision wins only from the article's blog, and an old copy doesn't undo it" {
   var article = original()
-  article.see(each("home", "mirror"), "second", 3)
+  article.take_in("mirror", "second", 3)
+  expect article.shows("first", 1)
+
+  article.take_in("home", "second", 3)
   expect article.shows("second", 3) and article.published == day(1)
 
-  article.see(each("home", "mirror", "another"), "first", 1)
+  article.take_in(each("home", "mirror", "another"), "first", 1)
   expect article.shows("second", 3)
 }
 
 test "an edit with no new date counts from when it's noticed, and only once" {
   dated: Int? = each(1, none)
   var article = original(dated)
-  article.see("home", "second", dated, today: 20)
-  article.see("home", "second", dated, today: 30)
+  article.take_in("home", "second", dated, today: 20)
+  article.take_in("home", "second", dated, today: 30)
   expect article.shows("second", 20)
 }
 
-test "the home blog's undated edit beats a repost, but its earlier dated one doesn't" {
+test "the home blog's edits count, dated or not, after a later repost" {
   var article = original()
-  article.see("mirror", "repost", 5)
-  article.see("home", "second", 2)
-  expect article.shows("repost", 5)
+  article.take_in("mirror", "repost", 5)
+  article.take_in("home", "second", 2)
+  expect article.shows("second", 2)
 
-  article.see("home", "third", 2)
+  article.take_in("home", "third", 2)
   expect article.shows("third", 20)
 }
 
 test "an old copy doesn't come back by changing its footer or its date" {
   var article = original()
-  article.see("mirror", "first", 1)
-  article.see("home", "second", 3)
-  article.see("mirror", "first, with a new footer", 1)
-  article.see("mirror", "first, with a new footer", 15)
-  article.see("another", "first", none)
+  article.take_in("mirror", "first", 1)
+  article.take_in("home", "second", 3)
+  article.take_in("mirror", "first, with a new footer", 1)
+  article.take_in("mirror", "first, with a new footer", 15)
+  article.take_in("another", "first", none)
   expect article.shows("second", 3)
 }
 
 test "a dated edit that arrives after an undated one still wins" {
   var article = original()
-  article.see("home", "second", 1, today: 20)
-  article.see("home", "third", 19, today: 21)
+  article.take_in("home", "second", 1, today: 20)
+  article.take_in("home", "third", 19, today: 21)
   expect article.shows("third", 21)
 }
 
@@ -66,19 +70,20 @@ test "a date in the future neither pins an article nor blocks its correction" {
   var article = original(dated: 9000)
   expect article.published == day(10) and article.shows("first", 10)
 
-  article.see("home", "corrected", 9)
+  article.take_in("home", "corrected", 9)
   expect article.shows("corrected", 20)
 }
 
-test "absorbing an article keeps its identifier as an alias, and the later revision" {
-  var article = original(), other = Article.new(entry("mirror", "alias", "second", 2), day(10))
-  other.see("mirror", "second", 2)
+test "absorbing an article keeps its identifier as an alias, and its own blog's later revision" {
+  blog = each("home", "mirror")
+  var article = original(), other = Article.new(entry(blog, "alias", "second", 2), day(10))
+  other.take_in(blog, "second", 2)
   article.absorb(other, blogs)
   expect article.id == "id" and article.other_ids.keys() == ["alias"]
 
-  article.see("home", "first", 1)
-  article.see("mirror", "older", 1)
-  expect article.shows("second", 2)
+  article.take_in("home", "first", 1)
+  article.take_in("mirror", "older", 1)
+  expect if blog == "home" { article.shows("second", 2) } else { article.shows("first", 1) }
 }
 
 test "an article belongs to the blog that hosts it, and then to the one that published first" {

@@ -45,7 +45,7 @@ fn merged() -> List<(Text, Text)> {
 test "two blogs are merged, and an edit keeps its identifier and its place" with scenarios {
   with_tool(() => {
     before = merged()
-    expect before.map(entry => entry.1) == ["News", "News", "Two, revised"]
+    expect before.map(entry => entry.1) == ["News", "News", "Two"]
 
     write_file("a.xml", a_xml.replace("News</title><link>/3", "Big news</title><link>/moved"))
     expect merged() == [before[0], (before[1].0, "Big news"), before[2]]

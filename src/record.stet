@@ -87,17 +87,42 @@ fn with_copies(take known: Article?, copies: [Entry], blogs: Set<Text>, now: Mom
   // A recorded article keeps its identifier, whatever its copies now say.
   claim if old known is some(was) { result.id == was.id and result.published == was.published }
 
+  // It stays with a blog that's in the config, unless another has better grounds.
+  claim if old known is some(was) and blogs.has(was.home.blog) {
+    result.home == was.home or result.home.rank() < was.home.rank()
+  }
+
+  // It's shown in its own blog's latest words, if the record has any.
+  claim result.revision == (result.text_of(result.home.blog) else result.revision)
+
+  // While it stays with its blog, other blogs' copies change neither its text nor its date.
+  claim if old known is some(was) and result.home.blog == was.home.blog and not was.is_behind() {
+    copies.any(entry => entry.blog == was.home.blog) or result.reads_as(was)
+  }
+
   latest = latest_of_each_blog(copies).sorted_by(entry => origins.of(entry).rank())
   var article = known else Article.new(latest[0], now)
   article.settle_home(origins.of(latest[0]), blogs)
   for entry in copies { article.add_keys([entry.identifier], entry.addresses) }
-  for entry in latest { article.revise(entry, now) }
+
+  spec settled = article
+  for entry in latest {
+    invariant article.reads_as(settled) and article.home == settled.home
+    invariant article.is_behind() == settled.is_behind()
+      or latest.any(one => one.blog == settled.home.blog)
+
+    article.see(entry, now)
+  }
+
   for entry in copies { article.pass_over(entry) }
+  article.revise()
   article
 }
 
 // Only one copy speaks for each blog, or two that differ would look like an edit on every run.
 fn latest_of_each_blog(copies: [Entry]) -> List<Entry> {
+  claim every entry in result { copies.has(entry) }
+
   var latest = Map<Text, Entry>()
   for entry in copies {
     edit best = latest.get_or_insert(entry.blog, entry)

@@ -14,10 +14,10 @@ fn Record.run(edit self, listed: [Entry], limits: Limits = roomy) -> Text {
   feed.map(article => "{article.id}={article.revision.title.text}").join(" ")
 }
 
-test "a syndicated article appears once, at its latest revision, under the original's id" {
+test "a syndicated article appears once, in the original's words and under its id" {
   var record = Record.new()
   expect record.run([post("mirror", "m", "x", "revised", 3), post("a", "1", "x", "first", 1)])
-    == "1=revised"
+    == "1=first"
 }
 
 test "an article keeps its identifier as its id, its address and its text change" {
@@ -40,7 +40,7 @@ test "when two articles turn out to be one, the published identifier lasts" {
   is_roomy = each(true, false)
   _ = record.run(posts, if is_roomy { roomy } else { Limits { max_entries: 1, max_per_blog: 1 } })
 
-  expected = if is_roomy { "1=newer" } else { "2=newer" }
+  expected = if is_roomy { "1=older" } else { "2=older" }
   expect record.run(posts + [post("c", "1", "y", "older", 1)]) == expected
   expect record.run(posts) == expected
 }
@@ -53,6 +53,49 @@ test "a blog that has left the config can't take an article that turns out to be
 
   feed = record.merge([post("b", "1", "y", "text", 3)], everyone, roomy, day(100))
   expect feed.map(article => copy article.home.blog) == ["a"]
+}
+
+// Returns the feed's one article as "blog: text, day", where that's the day of its `updated`.
+fn Record.shown(edit self, listed: [Entry], blogs: Set<Text> = everyone) -> Text {
+  self = json.decode_saved<Record>(json.encode(self))
+  [article] = @merge(listed, blogs, roomy, day(100)) else panic("there's one article")
+  days = (article.updated - day(0)).seconds() / 86_400
+  "{article.home.blog}: {article.revision.title.text}, {days}"
+}
+
+test "an article that passes to a blog shows its latest copy, though its file now has an older" {
+  var record = Record.new()
+  expect record.shown([post("a", "1", "x", "own", 1), post("b", "1", "x", "new", 5)]) == "a: own, 1"
+
+  older = Entry { ..post("b", "1", "x", "old", 3), file: each("b.xml", "archive.xml") }
+  expect record.shown([older], Set.of<Text>(["b"])) == "b: new, 5"
+  expect record.shown([post("a", "1", "x", "own", 1), older]) == "a: own, 5"
+}
+
+test "joined articles show the winning blog's copy, and take no date from the others" {
+  var record = Record.new()
+  own = Entry { ..post("a", "3", "z", "own", 1), changed: day(each(2, 6)) }
+  _ = record.run([post("b", "1", "x", "teaser", 4), post("c", "2", "y", "repost", 3), own])
+  _ = record.run([post("c", "2", "y", "repost, edited", 9)])
+
+  link = Entry { ..post("mirror", "1", "y", "link", 8), addresses: [Address("y"), Address("z")] }
+  expect record.shown([link]) == if own.changed == day(6) { "a: own, 6" } else { "a: own, 4" }
+}
+
+test "of one blog's joined articles, a repost's date doesn't make the older text look newer" {
+  var record = Record.new()
+  _ = record.run([post("b", "1", "x", "teaser", 9)])
+  _ = record.run([post("a", "1", "x", "old", 1), post("a", "2", "y", "new", 2)])
+  expect record.shown([post("c", "1", "y", "link", 10)]) == "a: new, 9"
+}
+
+test "of one blog's joined articles, an undated edit is as late as the run that noticed it" {
+  var record = Record.new()
+  var posts = [post("a", "1", "x", "old", 1), post("a", "2", "y", "other", 5)]
+  if each(true, false) { posts.reverse() }
+  _ = record.run(posts)
+  _ = record.run([post("a", "1", "x", "edited", 1)])
+  expect record.shown([post("c", "1", "y", "link", 10)]) == "a: edited, 100"
 }
 
 test "a copy counts against the original's blog" {
@@ -260,12 +303,13 @@ test "one article's text and date are those of a model, whoever edits it" (runs:
 data Carried { blog: Few, version: Several }
 type Carryings = List<List<Carried>> where it.size <= 6
 
-test "whichever blogs carry whichever versions, the latest yet seen is shown" (runs: Carryings) {
-  var record = Record.new(), latest = -1
+test "whoever carries whichever versions, its own blog's latest is shown" (runs: Carryings) {
+  var record = Record.new(), latest = [-1; 4]
   for copies in runs {
     if copies.is_empty() { continue }
     listed = copies.map(one => post("{one.blog}", "1", "x", "{one.version}", Int(one.version)))
-    for one in copies { latest = max(latest, one.version) }
-    expect record.run(listed) == "1={latest}"
+    for one in copies { latest[one.blog] = max(latest[one.blog], one.version) }
+    shown = record.run(listed)
+    expect shown == "1={latest[record.articles[0].home.blog.to_int() else panic("it's a number")]}"
   }
 }

@@ -1,8 +1,8 @@
 #!/usr/bin/env python3
 """Runs the built program, $PROGRAM, on many blogs, and reads its output with another XML parser.
 
-Every blog also carries an old copy of each tenth post of the next one. An argument sets the number
-of posts on each blog.
+Every blog also carries an old copy of each tenth post of the next one, and dates half of them later
+than the original. An argument sets the number of posts on each blog.
 """
 import json
 import os
@@ -32,7 +32,7 @@ def save_blogs(title):
         other = f"http://www.b{(blog + 1) % BLOGS}.example"
         own = [item(post, f"/{post}/", post, title) for post in range(POSTS)]
         copies = [
-            item(f"copy{post}", f"{other}/{post}?utm_source=rss", post, "Old")
+            item(f"copy{post}", f"{other}/{post}?utm_source=rss", post + post % 20, "Old")
             for post in range(0, POSTS, 10)
         ]
         with open(f"{blog}.xml", "w") as file:
