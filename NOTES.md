@@ -11,13 +11,16 @@ SPEC.md is a short brief. These are the choices that the owner is most likely to
   only the blogs that have reached it have more to offer.
 - **Does a post stay once no file lists it?** No, so that a team can withdraw one. The record
   remembers it, and it has the same identifier if it comes back.
+- **An article passes to a blog whose file now has an older copy than it once had.** The later copy
+  is shown, as what that blog last wrote. So the record keeps the text of reposts too.
 - **Does one damaged file stop the run?** Yes, and the last feed and record stay as they were.
 
 ## Rules that must always hold
 1. I see each article once, however many blogs carry it and however often it's edited.
 2. An article keeps the identifier that it was published with, even after a crash.
 3. No post vanishes because another has the same title.
-4. An old copy never replaces a newer revision.
+4. What I read under a blog's name is what that blog last wrote, whatever other blogs do with their
+   copies. An old copy never replaces a newer revision from the same blog.
 5. No blog gets more than its share, and no post is left out while there's room for it.
 6. Running again on unchanged files gives the same entries in the same order.
 7. An article stays with its blog while that blog is in the config, unless another has better
@@ -47,8 +50,11 @@ SPEC.md is a short brief. These are the choices that the owner is most likely to
 - An article belongs to the blog on whose own site its link is, then to the one that dated it
   earliest, then to the first in the config. It counts against that blog's share, even while only
   another blog carries it, or its own blog's file is empty.
-- A repost with a later date counts as a later revision, since nothing tells the two apart.
-- Another blog's undated edit only counts if its copy is the one being shown.
+- When two articles turn out to be one, it belongs to whichever of their blogs has better grounds and
+  is still in the config. On a tie, it stays with the one whose identifier lasts.
+- When an article passes to a copy with a missing or future date, its `updated` stays.
+- A record from an earlier release may have only a repost's words for an article. Those stay as they
+  are until its own blog's copy is listed, which then takes over as if the article had passed to it.
 - A new date with no change of text isn't a revision. A copy dated before one that its blog has
   already had is ignored, so backdating a post hides that edit.
 - A missing or future date is replaced by the time of the run that first sees it.

@@ -10,9 +10,9 @@ Building needs Go 1.23 or later and a C compiler. Keep main.foreign beside the p
     stet build
     tmp/main example/feeds.json --state tmp/state --out tmp/all.xml
 
-That writes the same as example/expected.xml. Without `--out`, the feed is printed. **Keep the
-`--state` folder between runs.** Its record.json is how articles keep their identifiers, and it holds
-the latest text of every article ever seen.
+That writes the same as example/expected.xml, where Search's repost leaves Payments' original alone.
+Without `--out`, the feed is printed. **Keep the `--state` folder between runs.** Its record.json is
+how articles keep their identifiers, and it holds each blog's latest text of every article ever seen.
 
 The config, such as [example/feeds.json](example/feeds.json), has:
 
@@ -34,8 +34,14 @@ record. It exits with 2 for a mistake in the command or the config, and with 3 i
 - **The same article.** Entries are the same if they share an identifier or a cleaned address, now
   or in any earlier run. An id such as `17` only counts within its blog. Cleaning ignores http or
   https, `www.`, a trailing slash, the order of parameters, and tracking such as `utm_source`.
-- **The latest revision** is the one with the latest date. If the article's own blog edits it without
-  a new date, as RSS does, the edit counts from the run that notices it.
+- **Only the blog that an article belongs to can revise it.** Another blog's copy keeps the article
+  in the feed, but changes neither its text nor its `updated`. So **a correction that's made only in
+  another blog's copy isn't shown.**
+- **The latest revision** is that blog's copy with the latest date. If it's edited without a new
+  date, as RSS does, the edit counts from the run that notices it.
+- **An article passes to another blog** if that has better grounds, as when the original turns up
+  after a repost, or if its own is taken out of the config. It then shows the new blog's copy, and
+  keeps its identifier and its `published`. Its `updated` becomes that copy's date, if that's later.
 - **The order** is newest first, by the date that the article had when it was first seen.
 
 [NOTES.md](NOTES.md) has the finer rules and the open questions.
@@ -47,15 +53,22 @@ record. It exits with 2 for a mistake in the command or the config, and with 3 i
 - Taking in copies never changes an article's identifier or its publication date, or moves its
   `updated` back. When recorded articles are joined, the result has one of their identifiers, and a
   published one if there is one. Finding the recorded article for an entry is only tested.
-- An article's text isn't replaced by a newly seen blog's copy with an earlier date, or by a copy
-  dated before one that the same blog has had. It is replaced by an edit, or a newly seen blog's copy,
-  whose date is later and not in the future. Telling whether a copy has been edited is only tested.
+- An article that takes in a run's copies shows the text that the record has for its own blog, if it
+  has one. While it stays with that blog, other blogs' copies alone change neither its text nor its
+  `updated`. Writing that as Atom is only tested.
+- A blog's text in the record is its first copy, and then each edit, but not a copy dated before one
+  that it has had. When articles are joined, each blog's later text is kept. Telling whether a copy
+  has been edited, and choosing among one blog's copies in a run, are only tested.
+- Taking in copies leaves an article with a blog that's in the config, unless another has better
+  grounds. Working out the grounds, and the list of blogs, is only tested.
 - The feed isn't written until saving the record has succeeded.
 
 ## What's only tested
 Decoding, links, dates and the Atom output are tested on examples and generated text. Matching is
 compared with a slow model. Generated histories of runs test that each article appears once, that
 published identifiers last, that titles don't affect matching, and that a second run changes nothing.
-Crashes, disk failures and simultaneous runs are simulated.
+They also test whose words are shown as articles join and pass between blogs, and compare `updated`
+with a model. A record from an earlier release is tested on examples. Crashes, disk failures and
+simultaneous runs are simulated.
 
-A run on 100,000 posts (240 MB) took about 8 seconds and 0.9 GB of memory.
+A run on 100,000 posts (240 MB) took about 7 seconds and 1 GB of memory.
