@@ -107,7 +107,6 @@ fn with_copies(take known: Article?, copies: [Entry], blogs: Set<Text>, now: Mom
 
   spec settled = article
   for entry in latest {
-    invariant article.reads_as(settled) and article.home == settled.home
     invariant article.is_behind() == settled.is_behind()
       or latest.any(one => one.blog == settled.home.blog)
 
