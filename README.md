@@ -54,8 +54,8 @@ record. It exits with 2 for a mistake in the command or the config, and with 3 i
   `updated` back. When recorded articles are joined, the result has one of their identifiers, and a
   published one if there is one. Finding the recorded article for an entry is only tested.
 - An article that takes in a run's copies shows the text that the record has for its own blog, if it
-  has one. While it stays with that blog, other blogs' copies alone change neither its text nor its
-  `updated`. Writing that as Atom is only tested.
+  has one. Unless it's joined with another or passes to another blog, other blogs' copies alone change
+  neither its text nor its `updated`. Writing that as Atom is only tested.
 - A blog's text in the record is its first copy, and then each edit, but not a copy dated before one
   that it has had. When articles are joined, each blog's later text is kept. Telling whether a copy
   has been edited, and choosing among one blog's copies in a run, are only tested.

@@ -115,12 +115,15 @@ pub fn Article.see(edit self, entry: Entry, now: Moment) {
   }
 
   // A blog's first copy is kept, and so is an edit, but not a copy that it had last time.
-  claim @text_of(entry.blog)
-    == if had_text is none or (old self).is_edit(entry) { some(entry.revision) } else { had_text }
+  claim if had_text is none or (old self).is_edit(entry) {
+    @unshown.get(entry.blog)?.revision == entry.revision
+  } else {
+    identical(@unshown, old @unshown)
+  }
 
   // Nor is an old copy, from a blog that had a later one before.
   claim if had_text is not none and had_date is some(had) and entry.changed is some(date) {
-    if date < had { @text_of(entry.blog) == had_text }
+    if date < had { identical(@unshown, old @unshown) }
   }
 
   // An edit with a later date counts from that date, and no date in the future counts.
@@ -163,7 +166,7 @@ fn time_of_edit(date: Moment?, previous: Moment, now: Moment) -> Moment {
 
 // Shows what the article's own blog last wrote. Nothing else changes what subscribers read.
 pub fn Article.revise(edit self) {
-  claim @home == old @home
+  claim @home == old @home and not @is_behind()
   claim @revision == ((old self).text_of(@home.blog) else old @revision)
   claim every blog: Text { @text_of(blog) == (old self).text_of(blog) }
 
@@ -236,12 +239,11 @@ pub fn Article.absorb(edit self, other: Article, blogs: Set<Text>) {
 
   // Of each blog's two texts, the later is kept.
   claim every blog: Text {
-    @text_of(blog)
-      == if is_before((old self).last_wrote(blog), other.last_wrote(blog)) {
-        other.text_of(blog)
-      } else {
-        (old self).text_of(blog)
-      }
+    @text_of(blog) == match ((old self).last_wrote(blog), other.last_wrote(blog)) {
+      (none, _) => other.text_of(blog)
+      (some(mine), some(others)) if mine < others => other.text_of(blog)
+      else => (old self).text_of(blog)
+    }
   }
 
   @add_keys([other.id] + other.other_ids.keys(), other.addresses.keys())
