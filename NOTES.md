@@ -52,10 +52,11 @@ SPEC.md is a short brief. These are the choices that the owner is most likely to
   another blog carries it, or its own blog's file is empty.
 - When two articles turn out to be one, it belongs to whichever of their blogs has better grounds and
   is still in the config. On a tie, it stays with the one whose identifier lasts.
-- When an article passes to a copy with a missing or future date, its `updated` stays.
+- When an article passes to a copy with a missing or future date, the last date that its blog gave
+  it counts. If there's none, `updated` stays.
 - A record from an earlier release may have only a repost's words for an article. Those stay as they
   are until its own blog's copy is listed, which then takes over as if the article had passed to it.
 - A new date with no change of text isn't a revision. A copy dated before one that its blog has
-  already had is ignored, so backdating a post hides that edit.
+  already had is ignored, so backdating a post hides that edit, even if its date is then put right.
 - A missing or future date is replaced by the time of the run that first sees it.
 - Articles with the same date stay in the order in which they were first listed.

@@ -89,6 +89,14 @@ test "of one blog's joined articles, a repost's date doesn't make the older text
   expect record.shown([post("c", "1", "y", "link", 10)]) == "a: new, 9"
 }
 
+test "of one blog's joined articles, a repost's date doesn't make an older edit look newer" {
+  var record = Record.new()
+  _ = record.run([post("b", "1", "x", "teaser", 9)])
+  _ = record.run([post("a", "1", "x", "old", 1), post("a", "2", "y", "new", 3)])
+  expect record.shown([post("a", "1", "x", "edited", 2)]) == "a: edited, 100"
+  expect record.shown([post("c", "1", "y", "link", 10)]) == "a: new, 100"
+}
+
 test "of one blog's joined articles, an undated edit is as late as the run that noticed it" {
   var record = Record.new()
   var posts = [post("a", "1", "x", "old", 1), post("a", "2", "y", "other", 5)]
@@ -129,6 +137,13 @@ test "an archive's copy doesn't undo an undated edit when the post leaves the cu
   expect record.run([post("a", "1", "x", "new", 1), archived]) == "1=new"
   expect record.run([archived]) == "1=new"
   expect record.run([archived]) == "1=new"
+}
+
+test "a cache's old copy doesn't come back by losing its date" {
+  var record = Record.new()
+  _ = record.run([post("a", "1", "x", "new", 2)])
+  expect record.run([post("a", "1", "x", "old", 1)]) == "1=new"
+  expect record.run([post("a", "1", "x", "old", none)]) == "1=new"
 }
 
 test "an undated edit counts though it reached the blog's second file first" {
@@ -264,24 +279,39 @@ test "under a blog's name is the latest that it wrote, however articles join or 
 }
 
 // A model of one article's text and `updated`. It's told which blog the article belongs to.
-data Kept { text: Text, date: Moment? }
+data Kept { text: Text, last_listed: Text, date: Moment?, ignored: List<(Text, Text)> = [] }
 data Model { kept: Map<Text, Kept> = Map(), blog: Text? = none, updated: Moment? = none }
 
-fn Model.run(edit self, listed: [Entry], blog: Str, now: Moment) {
-  before = @kept.get(blog).map(kept => copy kept.text)
-  for entry in listed {
-    had = @kept.get(entry.blog)?.date
-    if had is some(later) and entry.changed is some(date) and date < later { continue }
-    date = if entry.changed is some(date) and date <= now { some(date) } else { had }
-    @kept[entry.blog] = Kept { text: entry.revision.title.text, date }
+// Returns whether the entry is an edit.
+fn Kept.read(edit self, entry: Entry, now: Moment) -> Bool {
+  text = entry.revision.title.text
+  if @date is some(had) and entry.changed is some(date) and date < had {
+    @ignored.push((entry.file, text))
+    return false
   }
 
-  own = @kept[blog]
-  @updated = match (@updated, own.date) {
-    (none, date) => date else now
-    (some(was), _) if @blog == blog and own.text == before => was
-    (some(was), some(date)) if date > was => date
-    (some(was), _) => if @blog == blog { now } else { was }
+  is_edit = text != @last_listed and not @ignored.has((entry.file, text))
+  if is_edit { @text = text }
+  if entry.changed is some(date) and date <= now { @date = date }
+  @last_listed = text
+  @ignored.clear()
+  is_edit
+}
+
+fn Model.run(edit self, listed: [Entry], blog: Str, now: Moment) {
+  var own_edit: Entry? = none
+  for entry in listed {
+    text = entry.revision.title.text
+    edit kept = @kept.get_or_insert(entry.blog, Kept { text, last_listed: text, date: none })
+    if kept.read(entry, now) and entry.blog == blog { own_edit = entry }
+  }
+
+  date = @kept[blog].date
+  @updated = match @updated {
+    none => date else now
+    some(was) if @blog != blog => max(was, date else was)
+    some(was) if own_edit is none => was
+    some(was) => if own_edit?.changed is some(given) and was < given <= now { given } else { now }
   }
 
   @blog = blog
