@@ -13,8 +13,12 @@ pub data Sighting {
   passed_over: Set<(Text, Text)> = Set(),  // the file and digest of each other copy that it had
 }
 
-// What a blog last wrote. `written` only orders it among that blog's own texts.
-data Version { revision: Revision, written: Moment }
+// What a blog last wrote.
+data Version {
+  revision: Revision,
+  written: Moment,  // orders it among that blog's texts, so no other blog's date goes into it
+  updated: Moment? = none,  // if it's an edit of the text that's shown, the article's new `updated`
+}
 
 pub type Article {
   pub readonly id: Text,
@@ -25,7 +29,7 @@ pub type Article {
   pub readonly published: Moment,
   pub readonly updated: Moment,
   pub readonly revision: Revision,
-  written: Moment? = none,  // when `revision` was written, if that's before `updated`
+  written: Moment? = none,  // when `revision` was written, unless that's `updated`
 
   // The blog that `revision` came from, or none if the article has passed to another since. In a
   // record from an earlier release, it may be a blog that only reposted the article.
@@ -128,35 +132,43 @@ pub fn Article.see(edit self, entry: Entry, now: Moment) {
 
   // An edit with a later date counts from that date, and no date in the future counts.
   claim if (old self).last_wrote(entry.blog) is some(had) and entry.changed is some(date) {
-    if max(had, @updated) < date <= now and (old self).is_edit(entry) {
-      @last_wrote(entry.blog) == date
-    }
+    if had < date <= now and (old self).is_edit(entry) { @last_wrote(entry.blog) == date }
   }
 
   claim @last_wrote(entry.blog) is some(written)
-    and (written <= max(now, @updated) or written == (old self).last_wrote(entry.blog))
+    and (written <= now or written == (old self).last_wrote(entry.blog))
+
+  // An edit of the text that's shown will move `updated` to its date if that's later, or else to
+  // now.
+  claim if @revised_by == entry.blog and (old self).is_edit(entry) {
+    @unshown.get(entry.blog)?.updated
+      == if entry.changed is some(date) and @updated < date <= now {
+        date
+      } else {
+        max(now, @updated)
+      }
+  }
 
   claim @sightings.has(entry.blog) and not @is_edit(entry)
 
   date = believable(entry.changed, now)
   if @last_wrote(entry.blog) is some(had) {
     if @is_stale(entry) { return }
-
-    // An edit has to move `updated`, which may date from when another blog had the article.
-    previous = if @revised_by == entry.blog { max(had, @updated) } else { had }
-    if @is_edit(entry) { @keep(entry, time_of_edit(date, previous, now)) }
+    if @is_edit(entry) {
+      @unshown[entry.blog] = Version {
+        revision: entry.revision,
+        written: time_of_edit(date, had, now),
+        updated: if @revised_by == entry.blog { time_of_edit(date, @updated, now) } else { none },
+      }
+    }
   } else {
-    @keep(entry, date else now)
+    @unshown[entry.blog] = Version { revision: entry.revision, written: date else now }
   }
 
   @sightings[entry.blog] = Sighting {
     digest: digest(entry.revision),
     date: date else @sightings.get(entry.blog)?.date,
   }
-}
-
-fn Article.keep(edit self, entry: Entry, written: Moment) {
-  @unshown[entry.blog] = Version { revision: entry.revision, written }
 }
 
 // RSS has no date for an edit, so one with no later date counts from when it's noticed.
@@ -174,7 +186,7 @@ pub fn Article.revise(edit self) {
   claim if not (old @unshown).has(@home.blog) { @updated == old @updated }
   claim if old @unshown.get(@home.blog) is some(latest) {
     if old @revised_by == @home.blog {
-      @updated == max(old @updated, latest.written)
+      @updated == max(old @updated, latest.updated else latest.written)
     } else {
       @updated == max(old @updated, @sightings.get(@home.blog)?.date else old @updated)
     }
@@ -182,7 +194,7 @@ pub fn Article.revise(edit self) {
 
   latest = @unshown.swap_remove(@home.blog) else return
   if @revised_by == @home.blog {
-    @updated = max(@updated, latest.written)
+    @updated = max(@updated, latest.updated else latest.written)
   } else {
     // It's changing hands, which only moves `updated` if the new blog's copy gives a later date.
     @set_aside()
@@ -191,7 +203,7 @@ pub fn Article.revise(edit self) {
 
   @revision = latest.revision
   @revised_by = @home.blog
-  @written = if latest.written < @updated { latest.written } else { none }
+  @written = if latest.written != @updated { latest.written } else { none }
 }
 
 // Notes a copy that was outranked by another from its blog, so that it doesn't look like an edit
