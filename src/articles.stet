@@ -140,7 +140,9 @@ pub fn Article.see(edit self, entry: Entry, now: Moment) {
 
   // An edit of the text that's shown will move `updated` to its date if that's later, or else to
   // now.
-  claim if @revised_by == entry.blog and (old self).is_edit(entry) {
+  claim if @revised_by == entry.blog
+      and not (old @unshown).has(entry.blog)
+      and (old self).is_edit(entry) {
     @unshown.get(entry.blog)?.updated
       == if entry.changed is some(date) and @updated < date <= now {
         date
@@ -155,10 +157,11 @@ pub fn Article.see(edit self, entry: Entry, now: Moment) {
   if @last_wrote(entry.blog) is some(had) {
     if @is_stale(entry) { return }
     if @is_edit(entry) {
+      is_shown = @revised_by == entry.blog and not @unshown.has(entry.blog)
       @unshown[entry.blog] = Version {
         revision: entry.revision,
         written: time_of_edit(date, had, now),
-        updated: if @revised_by == entry.blog { time_of_edit(date, @updated, now) } else { none },
+        updated: if is_shown { time_of_edit(date, @updated, now) } else { none },
       }
     }
   } else {

@@ -106,6 +106,12 @@ test "of one blog's joined articles, an undated edit is as late as the run that 
   expect record.shown([post("c", "1", "y", "link", 10)]) == "a: edited, 100"
 }
 
+test "an edit in the run that joins one blog's articles is no earlier than either of them" {
+  var record = Record.new()
+  _ = record.run([post("a", "1", "x", "dated", 1), post("a", "2", "y", "undated", none)])
+  expect record.shown([post("a", "1", "y", "edited", 5)]) == "a: edited, 100"
+}
+
 test "a copy counts against the original's blog" {
   var record = Record.new()
   posts = [
