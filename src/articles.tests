@@ -1,3 +1,4 @@
+import ./entries { Prose }
 import ./origins
 import ./samples { day, entry }
 
@@ -37,6 +38,54 @@ test "an edit with no new date counts from when it's noticed, and only once" {
   article.take_in("home", "second", dated, today: 20)
   article.take_in("home", "second", dated, today: 30)
   expect article.shows("second", 20)
+}
+
+// Whether `second` is shown when it follows `first` with no new date, and counts as an edit.
+fn is_shown_as_edit(first: Revision, second: Revision) -> Bool {
+  listed = Entry { ..entry("home", "id", "", 1), revision: first }
+  var article = Article.new(listed, day(10))
+  article.see(listed, day(10))
+  article.see(Entry { ..listed, revision: second }, day(20))
+  article.revise()
+  article.revision == second and article.updated == day(20)
+}
+
+test "an edit to any one part of an article is shown" {
+  text = Prose { text: "a" }
+  first = Revision {
+    title: text,
+    link: "https://a.example/a",
+    summary: text,
+    content: text,
+    authors: ["Ann", "Bo"],
+    categories: ["a", "b"],
+  }
+
+  prose = each(Prose { text: "A" }, Prose { text: "a", is_html: true }, Prose {})
+  expect is_shown_as_edit(first, Revision { ..first, title: prose })
+  expect is_shown_as_edit(first, Revision { ..first, summary: prose })
+  expect is_shown_as_edit(first, Revision { ..first, content: prose })
+  expect is_shown_as_edit(first, Revision { ..first, link: "https://a.example/a/" })
+  expect is_shown_as_edit(first, Revision { ..first, authors: ["Bo", "Ann"] })
+  expect is_shown_as_edit(first, Revision { ..first, categories: ["a"] })
+}
+
+test "any two texts that differ are an edit" (first: Revision, second: Revision) {
+  expect is_shown_as_edit(first, second) == (first != second)
+}
+
+// Records hold digests, so a change in how they're made would look like an edit of every article.
+test "a digest is the same in every release" {
+  revision = Revision {
+    title: Prose { text: "Title" },
+    link: "https://a.example/a",
+    summary: Prose { text: "Summary" },
+    content: Prose { text: "<p>Body</p>", is_html: true },
+    authors: ["Ann"],
+    categories: ["news"],
+  }
+
+  expect digest(revision) == "0fe3cd039c9dd17025005a0497b7864089a6bb08d8820fff45ee7cf3c07b8917"
 }
 
 test "the home blog's edits count, dated or not, after a later repost" {
