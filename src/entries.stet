@@ -61,6 +61,12 @@ fn resolve(source: Source, reference: Reference) -> Text? {
 }
 
 fn Reader.add(edit self, item: Item) {
+  // Every item becomes one entry of this blog's, and leaves the earlier ones alone.
+  claim @feed.entries.last() is some(added)
+    and @feed.entries == old @feed.entries + [added]
+    and added.blog == @source.blog
+    and is_dated(added, dates.parse(item.published), dates.parse(item.updated))
+
   pages = item.links.filter_map(reference => @web_page(reference))
   link: Text? = pages.first()
   published = @date(item.published)
@@ -90,6 +96,15 @@ fn Reader.add(edit self, item: Item) {
   }
 
   @feed.entries.push(entry)
+}
+
+// A scheduled post is often published after its last edit, so either date may be the later.
+spec fn is_dated(entry: Entry, published: Moment?, updated: Moment?) -> Bool {
+  match (published, updated) {
+    (some(first), some(second)) => entry.published == first and entry.changed == max(first, second)
+    (some(only), none) | (none, some(only)) => entry.published == only and entry.changed == only
+    (none, none) => entry.published is none and entry.changed is none
+  }
 }
 
 fn Reader.identifier(edit self, item: Item, addresses: [Address]) -> Text {

@@ -5,6 +5,10 @@ fn read_rss(items: Str, blog: Str = "A", file: Str = "a.xml") -> Feed {
   read(source, "<rss><channel><link>./</link>{items}</channel></rss>")
 }
 
+fn updated_on(date: Str) -> Text {
+  "<updated xmlns=\"http://www.w3.org/2005/Atom\">{date}</updated>"
+}
+
 fn identifiers_in(feed: Feed) -> List<Text> { feed.entries.map(entry => copy entry.identifier) }
 
 test "an item's link is resolved against the feed, and its body's links against that" {
@@ -51,6 +55,21 @@ test "a bad link or date is left out with a warning, and the entry stays" {
     "left out a link that isn't a web address: javascript:alert(1)",
     "left out an unreadable date: soon",
   ]
+}
+
+test "an entry last changed at the later of its dates, and either stands in for the other" {
+  (published, updated, expected) = each(
+    ("2027-01-01", "2027-01-02", ("2027-01-01", "2027-01-02")),
+    ("2027-01-02", "2027-01-01", ("2027-01-02", "2027-01-02")),
+    ("2027-01-01", "", ("2027-01-01", "2027-01-01")),
+    ("soon", "2027-01-01", ("2027-01-01", "2027-01-01")),
+  )
+
+  [entry] = read_rss("<item><pubDate>{published}</pubDate>{updated_on(updated)}</item>").entries
+    else panic("there's one item")
+
+  expect entry.published == time.parse("{expected.0}T00:00:00Z")
+  expect entry.changed == time.parse("{expected.1}T00:00:00Z")
 }
 
 test "with no id, the link identifies an entry through an edit" {
