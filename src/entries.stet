@@ -108,6 +108,16 @@ spec fn is_dated(entry: Entry, published: Moment?, updated: Moment?) -> Bool {
 }
 
 fn Reader.identifier(edit self, item: Item, addresses: [Address]) -> Text {
+  // An entry that has an id or an address is known by that, so its title plays no part.
+  claim if addresses.first() is some(address) {
+    result == identifiers.of_stated(@source.blog, item.id)
+      or result == identifiers.of_address(@source.blog, "{address}")
+  }
+
+  claim if item.id != "" and not (links.clean(item.id) is some(page) and @home_pages.has(page)) {
+    result == identifiers.of_stated(@source.blog, item.id)
+  }
+
   is_home_page = links.clean(item.id) is some(address) and @home_pages.has(address)
   if item.id != "" and not is_home_page { return identifiers.of_stated(@source.blog, item.id) }
   if addresses.first() is some(address) { return identifiers.of_address(@source.blog, "{address}") }

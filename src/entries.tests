@@ -1,3 +1,4 @@
+import arrays
 import time
 
 fn read_rss(items: Str, blog: Str = "A", file: Str = "a.xml") -> Feed {
@@ -7,6 +8,10 @@ fn read_rss(items: Str, blog: Str = "A", file: Str = "a.xml") -> Feed {
 
 fn updated_on(date: Str) -> Text {
   "<updated xmlns=\"http://www.w3.org/2005/Atom\">{date}</updated>"
+}
+
+fn body(text: Str) -> Text {
+  "<encoded xmlns=\"http://purl.org/rss/1.0/modules/content/\">{text}</encoded>"
 }
 
 fn identifiers_in(feed: Feed) -> List<Text> { feed.entries.map(entry => copy entry.identifier) }
@@ -97,6 +102,60 @@ test "an entry with no id or link is known by its text, in any of its blog's fil
   item = "<item><title>Weekly update</title><description>All well</description></item>"
   expect identifiers_in(read_rss(item)) == identifiers_in(read_rss(item, file: "older.xml"))
   expect identifiers_in(read_rss(item)) != identifiers_in(read_rss(item.replace("well", "bad")))
+}
+
+// Records hold these, so making them another way would make old articles look new.
+test "an entry with no id has the same identifier in every release" {
+  feed = read_rss("""
+    <item><title>Hi</title><link>one</link></item>
+    <item>
+      <title>Hi</title><description>Short</description><pubDate>1 Jan 2027</pubDate>{body("Long")}
+    </item>
+    <item><title>Hi</title></item>
+    <item><title>Hi</title></item>
+    """)
+
+  expect identifiers_in(feed) == [
+    "urn:uuid:9320d6dd-1d16-8105-93db-3a1cfb915ffb",
+    "urn:uuid:34189a10-b51d-80fb-87fc-ede9bf15de1f",
+    "urn:uuid:91887b39-cedd-83b5-9eb9-713c02d318f5",
+    "urn:uuid:7d5f64a1-b339-8b7e-bbf3-0f545bc85cf9",
+  ]
+}
+
+// An item with no id and no address. Each part is missing, or has one of two values.
+type Choice = u8 where it < 3
+data Nameless { title: Choice, summary: Choice, content: Choice, published: Choice }
+
+fn Nameless.item(self) -> Text {
+  parts = [
+    (@title, "<title>{@title}</title>"),
+    (@summary, "<description>{@summary}</description>"),
+    (@content, body("{@content}")),
+    (@published, "<pubDate>{@published} Jan 2027</pubDate>"),
+  ]
+
+  "<item>{parts.filter(part => part.0 > 0).map(part => copy part.1).join("")}</item>"
+}
+
+// Each is read alone, as in successive runs, where its place in the file can't tell it apart.
+test "entries with no id or link are the same only if their text and their date are" {
+  var seen = Set<Text>()
+  for number in 0..81 {
+    [title, summary, content, published] = arrays.map([1, 3, 9, 27], unit => u8(number / unit % 3))
+    seen.extend(identifiers_in(read_rss(Nameless { title, summary, content, published }.item())))
+  }
+
+  expect seen.size == 81
+}
+
+test "an entry with an id or a link is known by that, whatever it says" (drawn: Nameless) {
+  key = each("<guid>17</guid>", "<guid>tag:a.example,2027:17</guid>", "<link>one</link>")
+  item = drawn.item().replace("<item>", "<item>{key}")
+  expect identifiers_in(read_rss(item)) == identifiers_in(read_rss("<item>{key}</item>"))
+
+  other = item.replace("17<", "18<").replace(">one<", ">two<")
+  expect identifiers_in(read_rss(item)) != identifiers_in(read_rss(other))
 }
 
 test "a feed that names no home page owns the site that it came from" {

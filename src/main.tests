@@ -64,6 +64,30 @@ test "a later run gives the same bytes, even for entries with no date" with scen
   })
 }
 
+test "posts with one title and no id or link stay apart, from one run to the next" with scenarios {
+  part = each(
+    "<description>N</description>",
+    `<encoded xmlns="http://purl.org/rss/1.0/modules/content/">N</encoded>`,
+    "<pubDate>N Feb 2020</pubDate>",
+  )
+
+  item = "<item><title>Weekly update</title>{part}</item>"
+  (first, second) = (item.replace("N", "1"), item.replace("N", "2"))
+  with_tool(() => {
+    write_file("b.xml", "<rss><channel/></rss>")
+    earlier = ids_after(first)
+    later = ids_after(second)
+    expect earlier != later
+    expect Set.of(ids_after(second + first)) == Set.of(earlier + later)
+  })
+}
+
+// Runs the command with these items in A's file, and returns the ids that it saves.
+fn ids_after(items: Str) -> List<Text> {
+  write_file("a.xml", "<rss><channel>{items}</channel></rss>")
+  merged().map(entry => copy entry.0)
+}
+
 test "a bad date is a warning" with scenarios {
   with_tool(() => {
     write_file("a.xml", a_xml.replace("1 Jan 2020", "soon"))
