@@ -44,6 +44,9 @@ SPEC.md is a short brief. These are the choices that the owner is most likely to
   A site's front page and the blog's home page don't count.
 - A fragment is part of an address, except for tracking, `#top`, `#comments` and `#more`.
 - An entry with no id and no address is known by its text and date, so an edit makes it a new one.
+  With only a title, it's known by its file, link, authors and categories too. Entries that are alike
+  in all of that are told apart by their order in the file, so one that takes another's place between
+  two runs looks like the same post.
 - Entries that have been merged are never split again.
 
 **Revisions and shares**

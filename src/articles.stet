@@ -230,6 +230,13 @@ pub spec fn Article.text_of(self, blog: Text) -> Revision? {
 // Whether its own blog has a text that's yet to be shown.
 pub spec fn Article.is_behind(self) -> Bool { @unshown.has(@home.blog) }
 
+// Whether the entry is the text that its blog last had, with a date that it was recorded with.
+pub fn Article.was_listed_as(self, entry: Entry) -> Bool {
+  @sightings.get(entry.blog) is some(seen)
+    and seen.digest == digest(entry.revision)
+    and (seen.date == entry.changed or @home.published == entry.published)
+}
+
 // Whether the entry's blog had another text last time. A new date alone isn't an edit.
 fn Article.is_edit(self, entry: Entry) -> Bool {
   @sightings.get(entry.blog) is some(seen)

@@ -28,6 +28,7 @@ pub data Entry {
   blog: Text,
   file: Text,
   identifier: Text,
+  former_identifier: Text? = none,  // an earlier release's, which other posts may have had too
   addresses: List<Address> = [],
   is_on_own_site: Bool = true,  // whether its link is to a page of the blog that lists it
   published: Moment? = none,
@@ -76,23 +77,30 @@ fn Reader.add(edit self, item: Item) {
   var addresses = (pages + [item.id]).filter_map(page => links.clean(page))
   addresses.retain(address => not @home_pages.has(address) and not links.is_front_page(address))
 
-  identifier = @identifier(item, addresses)
+  revision = Revision {
+    title: @prose(item.title, link),
+    link,
+    summary: @prose(item.summary, link),
+    content: @prose(item.content, link),
+    authors: item.authors,
+    categories: item.categories,
+  }
+
+  (identifier, former_identifier) = match @key(item.id, addresses) {
+    some(key) => (key, none)
+    none => @identifiers_by_contents(item, link, if published is none { updated } else { none })
+  }
+
   entry = Entry {
     blog: @source.blog,
     file: @source.file,
     identifier,
+    former_identifier,
     addresses,
     is_on_own_site: link is some(page) and @is_own_page(page),
     published: published else updated,
     changed: [published, updated].filter_map(date => date).max(),
-    revision: Revision {
-      title: @prose(item.title, link),
-      link,
-      summary: @prose(item.summary, link),
-      content: @prose(item.content, link),
-      authors: item.authors,
-      categories: item.categories,
-    },
+    revision,
   }
 
   @feed.entries.push(entry)
@@ -107,26 +115,51 @@ spec fn is_dated(entry: Entry, published: Moment?, updated: Moment?) -> Bool {
   }
 }
 
-fn Reader.identifier(edit self, item: Item, addresses: [Address]) -> Text {
-  // An entry that has an id or an address is known by that, so its title plays no part.
+// The identifier of an entry that has an id or an address. It's never given a title.
+fn Reader.key(self, id: Str, addresses: [Address]) -> Text? {
   claim if addresses.first() is some(address) {
-    result == identifiers.of_stated(@source.blog, item.id)
+    result == identifiers.of_stated(@source.blog, id)
       or result == identifiers.of_address(@source.blog, "{address}")
   }
 
-  claim if item.id != "" and not (links.clean(item.id) is some(page) and @home_pages.has(page)) {
-    result == identifiers.of_stated(@source.blog, item.id)
+  claim if id != "" and not (links.clean(id) is some(page) and @home_pages.has(page)) {
+    result == identifiers.of_stated(@source.blog, id)
   }
 
-  is_home_page = links.clean(item.id) is some(address) and @home_pages.has(address)
-  if item.id != "" and not is_home_page { return identifiers.of_stated(@source.blog, item.id) }
-  if addresses.first() is some(address) { return identifiers.of_address(@source.blog, "{address}") }
+  is_home_page = links.clean(id) is some(address) and @home_pages.has(address)
+  if id != "" and not is_home_page { return identifiers.of_stated(@source.blog, id) }
+  identifiers.of_address(@source.blog, "{try addresses.first()}")
+}
 
+// Returns the identifier of an entry that has neither, and its former one if that's different.
+// `other_date` is what stands in for a missing publication date.
+fn Reader.identifiers_by_contents(
+  edit self,
+  item: Item,
+  link: Text?,
+  other_date: Moment?,
+) -> (Text, Text?) {
   // A title alone mustn't merge two entries, whether they're in one file or in two.
   var contents: List<Text> = [item.summary.text, item.content.text, item.published]
-  if contents.all(part => part.is_empty()) { contents.push(@source.file) }
+  has_only_title = contents.all(part => part.is_empty())
+  if has_only_title { contents.push(@source.file) }
   contents.push(item.title.text)
+  plain = @numbered(contents)
 
+  // Nor may it merge two from successive runs.
+  if other_date is some(date) {
+    contents.push("{date}")
+  } else if has_only_title and (link is not none or item.authors + item.categories != []) {
+    contents.extend([link else "", json.encode(item.authors), json.encode(item.categories)])
+  } else {
+    return (plain, none)
+  }
+
+  (@numbered(contents), plain)
+}
+
+// Entries that say exactly the same in one file are told apart by their order.
+fn Reader.numbered(edit self, contents: List<Text>) -> Text {
   fingerprint = json.encode(contents)
   @repeats.increment(fingerprint)
   identifiers.of_contents(@source.blog, "{fingerprint}{@repeats[fingerprint]}")

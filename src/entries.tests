@@ -3,12 +3,11 @@ import time
 
 fn read_rss(items: Str, blog: Str = "A", file: Str = "a.xml") -> Feed {
   source = Source { blog, file, url: "https://a.example/blog/feed.xml" }
-  read(source, "<rss><channel><link>./</link>{items}</channel></rss>")
+  namespace = `xmlns:atom="http://www.w3.org/2005/Atom"`
+  read(source, "<rss {namespace}><channel><link>./</link>{items}</channel></rss>")
 }
 
-fn updated_on(date: Str) -> Text {
-  "<updated xmlns=\"http://www.w3.org/2005/Atom\">{date}</updated>"
-}
+fn updated_on(date: Str) -> Text { "<atom:updated>{date}</atom:updated>" }
 
 fn body(text: Str) -> Text {
   "<encoded xmlns=\"http://purl.org/rss/1.0/modules/content/\">{text}</encoded>"
@@ -113,6 +112,8 @@ test "an entry with no id has the same identifier in every release" {
     </item>
     <item><title>Hi</title></item>
     <item><title>Hi</title></item>
+    <item><title>Hi</title>{updated_on("2027-01-01")}</item>
+    <item><title>Hi</title><link>/</link><author>Ann</author><category>news</category></item>
     """)
 
   expect identifiers_in(feed) == [
@@ -120,6 +121,8 @@ test "an entry with no id has the same identifier in every release" {
     "urn:uuid:34189a10-b51d-80fb-87fc-ede9bf15de1f",
     "urn:uuid:91887b39-cedd-83b5-9eb9-713c02d318f5",
     "urn:uuid:7d5f64a1-b339-8b7e-bbf3-0f545bc85cf9",
+    "urn:uuid:a6f4f21e-2600-8f52-9039-21506e8d1a10",
+    "urn:uuid:0163bc71-45ad-8ed8-aafa-fc25503a936c",
   ]
 }
 
@@ -140,13 +143,22 @@ fn Nameless.item(self) -> Text {
 
 // Each is read alone, as in successive runs, where its place in the file can't tell it apart.
 test "entries with no id or link are the same only if their text and their date are" {
+  date_element = each("pubDate", "atom:updated")
   var seen = Set<Text>()
   for number in 0..81 {
     [title, summary, content, published] = arrays.map([1, 3, 9, 27], unit => u8(number / unit % 3))
-    seen.extend(identifiers_in(read_rss(Nameless { title, summary, content, published }.item())))
+    item = Nameless { title, summary, content, published }.item()
+    seen.extend(identifiers_in(read_rss(item.replace("pubDate", date_element))))
   }
 
   expect seen.size == 81
+}
+
+test "a new `updated`, author or category doesn't make a dated entry a new one" {
+  item = "<item><title>Hi</title><pubDate>1 Jan 2027</pubDate></item>"
+  more = each(updated_on("2027-01-02"), "<author>Ann</author>", "<category>news</category>")
+  expect identifiers_in(read_rss(item.replace("</item>", "{more}</item>")))
+    == identifiers_in(read_rss(item))
 }
 
 test "an entry with an id or a link is known by that, whatever it says" (drawn: Nameless) {

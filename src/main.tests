@@ -69,6 +69,10 @@ test "posts with one title and no id or link stay apart, from one run to the nex
     "<description>N</description>",
     `<encoded xmlns="http://purl.org/rss/1.0/modules/content/">N</encoded>`,
     "<pubDate>N Feb 2020</pubDate>",
+    `<updated xmlns="http://www.w3.org/2005/Atom">2020-02-0N</updated>`,
+    "<link>https://siteN.example/</link>",
+    "<author>N</author>",
+    "<category>N</category>",
   )
 
   item = "<item><title>Weekly update</title>{part}</item>"
@@ -383,5 +387,50 @@ test "an earlier record's article can pass to the blog whose words it has" with 
     if each(true, false) { _ = feed_from([], [edited]) }
     expect feed_from(none, [edited])
       == feed_of("Digest", [Post { ..edited, id: retries.id, published: 1 }])
+  })
+}
+
+// An earlier release wrote this for a post that has only a title and an `updated`. It gave the same
+// identifier to any such post with that title.
+const record_by_title = """
+  \{"articles": [\{
+    "id": "urn:uuid:0cf84846-9e82-8ab8-bb76-cfa617531e64", "was_published": true,
+    "home": \{"blog": "A", "is_on_own_site": false, "published": "2020-02-01T00:00:00.000Z"},
+    "published": "2020-02-01T00:00:00.000Z", "updated": "2020-02-01T00:00:00.000Z",
+    "revision": \{"title": \{"text": "Weekly update"}}, "revised_by": "A",
+    "sightings": \{"A": \{
+      "digest": "133eaa570e72015d42b68429280cd4ba7b60ab790b6590e36bbd3011a367c4ff",
+      "date": "2020-02-01T00:00:00.000Z"
+    }}
+  }]}
+  """
+
+test "a post that an earlier release knew by its title keeps that identifier to itself"
+    with scenarios {
+  published_id = "urn:uuid:0cf84846-9e82-8ab8-bb76-cfa617531e64"
+  first = """
+    <item>
+      <title>Weekly update</title><updated xmlns="http://www.w3.org/2005/Atom">2020-02-01</updated>
+    </item>
+    """
+
+  second = first.replace("02-01", "02-08")
+  record = each(
+    record_by_title,
+
+    // A date that was still in the future wasn't recorded for the blog.
+    record_by_title.replace(`"date": "2020-02-01T00:00:00.000Z"`, `"date": null`),
+
+    // The post had already been taken for one from January.
+    record_by_title.replace(`false, "published": "2020-02`, `false, "published": "2020-01`),
+  )
+
+  with_tool(() => {
+    write_file("b.xml", "<rss><channel/></rss>")
+    write_file("state/record.json", record)
+    [second_id] = ids_after(second) else panic("there's one post")
+    expect second_id != published_id
+    expect ids_after(first) == [published_id]
+    expect ids_after(second + first) == [second_id, published_id]
   })
 }

@@ -24,8 +24,7 @@ pub fn Record.merge(
   now: Moment,
 ) -> List<Article> {
   recorded = replace(edit @articles, [])
-  keys =
-    recorded.map(article => keys_of_article(article)) + listed.map(entry => keys_of_entry(entry))
+  keys = keys_of(recorded, listed)
 
   var candidates = List<Candidate>()
   for members in matching.group(keys, edit @ambiguous_addresses) {
@@ -52,12 +51,29 @@ pub fn Record.merge(
   picks.map(pick => @articles[pick.article])
 }
 
+// Returns the keys of each recorded article, and then those of each entry.
+fn keys_of(recorded: [Article], listed: [Entry]) -> List<Keys> {
+  var without_address = Map<Text, Size>()
+  for position, article in recorded {
+    if article.addresses.is_empty() { without_address[article.id] = position }
+  }
+
+  recorded.map(article => keys_of_article(article))
+    + listed.map(entry => keys_of_entry(entry, recorded, without_address))
+}
+
 fn keys_of_article(article: Article) -> Keys {
   Keys { identifiers: [article.id] + article.other_ids.keys(), addresses: article.addresses.keys() }
 }
 
-fn keys_of_entry(entry: Entry) -> Keys {
-  Keys { file: entry.file, identifiers: [entry.identifier], addresses: entry.addresses }
+// A former identifier only leads to an article that was this very post.
+fn keys_of_entry(entry: Entry, recorded: [Article], positions: Map<Text, Size>) -> Keys {
+  var identifiers: List<Text> = [entry.identifier]
+  if entry.former_identifier is some(former) and positions.get(former) is some(position) {
+    if recorded[position].was_listed_as(entry) { identifiers.push(former) }
+  }
+
+  Keys { file: entry.file, identifiers, addresses: entry.addresses }
 }
 
 // Makes one article of recorded ones that are the same. There's nearly always one or none.
