@@ -3,6 +3,9 @@
 ## Open questions
 SPEC.md is a short brief. These are the choices that the owner is most likely to want changed.
 
+- **A blog goes back to an earlier text, and gives it no later date.** That looks exactly like a stale
+  file, so the two halves of rule 4 can't both hold. It's taken for an old copy, and **the text that
+  the blog meant to undo stays in the feed** until the post gets a later date or any new wording.
 - **Two articles that were both published turn out to be one.** "Each one once" and "keeps its
   identifier" can't both hold. They become one, under the identifier of the one recorded first.
 - **One file lists two entries with different identifiers and the same address.** They stay apart,
@@ -20,7 +23,9 @@ SPEC.md is a short brief. These are the choices that the owner is most likely to
 2. An article keeps the identifier that it was published with, even after a crash.
 3. No post vanishes because another has the same title.
 4. What I read under a blog's name is what that blog last wrote, whatever other blogs do with their
-   copies. An old copy never replaces a newer revision from the same blog.
+   copies. An old copy never replaces a newer revision from the same blog, even one that had no new
+   date. A copy is old if it's dated before one that its blog has had, or if its text has since been
+   replaced and it has no later date than it had then.
 5. No blog gets more than its share, and no post is left out while there's room for it.
 6. Running again on unchanged files gives the same entries in the same order.
 7. An article stays with its blog while that blog is in the config, unless another has better
@@ -61,5 +66,9 @@ SPEC.md is a short brief. These are the choices that the owner is most likely to
   are until its own blog's copy is listed, which then takes over as if the article had passed to it.
 - A new date with no change of text isn't a revision. A copy dated before one that its blog has
   already had is ignored, so backdating a post hides that edit, even if its date is then put right.
+- Of a blog's copies in one run, the one with the latest date counts, and then the first listed. One
+  that lost isn't an edit when it's the only one left, but is if it reaches another of the blog's files.
+- A text that the record has never had is an edit unless it's backdated, even if it's really from a
+  stale file. An earlier release's record doesn't have the texts that were replaced before.
 - A missing or future date is replaced by the time of the run that first sees it.
 - Articles with the same date stay in the order in which they were first listed.

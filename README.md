@@ -38,7 +38,8 @@ record. It exits with 2 for a mistake in the command or the config, and with 3 i
   in the feed, but changes neither its text nor its `updated`. So **a correction that's made only in
   another blog's copy isn't shown.**
 - **The latest revision** is that blog's copy with the latest date. If it's edited without a new
-  date, as RSS does, the edit counts from the run that notices it.
+  date, as RSS does, the edit counts from the run that notices it. A stale file can't bring back a
+  text that has been replaced, so **to undo an edit, give the post a later date or change a word.**
 - **An article passes to another blog** if that has better grounds, as when the original turns up
   after a repost, or if its own is taken out of the config. It then shows the new blog's copy, and
   keeps its identifier and its `published`. Its `updated` becomes that copy's date, if that's later.

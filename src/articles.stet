@@ -1,17 +1,9 @@
 // An article as the record remembers it, and the rules for whose text it shows, and which.
-import codec
 import json { Json }
-import sha256
 import ./entries { Entry, Revision }
 import ./links { Address }
 import ./origins { Origin }
-
-// The last copy that one blog was seen to have. `date` is the latest believable one that it gave.
-pub data Sighting {
-  digest: Text,
-  date: Moment?,
-  passed_over: Set<(Text, Text)> = Set(),  // the file and digest of each other copy that it had
-}
+import ./sightings { Sighting, Stamp, believable, is_before, stamp_of }
 
 // What a blog last wrote.
 data Version {
@@ -50,6 +42,13 @@ pub type Article {
       or (@revised_by == @home.blog and (old self).text_of(@home.blog) == @revision)
   }
 
+  // Nothing makes it forget a copy that a blog has had, which could then pass for an edit.
+  claim every method {
+    every blog: Text {
+      every stamp: Stamp { not (old self).has_had(blog, stamp) or @has_had(blog, stamp) }
+    }
+  }
+
 pub Article is Json
 
 // `now` stands in for a missing date, once, so that later runs don't move the article.
@@ -66,11 +65,6 @@ pub fn Article.new(first: Entry, now: Moment) -> Article {
     revision: first.revision,
     revised_by: first.blog,
   }
-}
-
-// A date in the future would keep an article on top, and outrank every real edit until then.
-fn believable(date: Moment?, now: Moment) -> Moment? {
-  if date is some(moment) and moment <= now { moment } else { none }
 }
 
 pub fn Article.add_keys(edit self, ids: [Text], addresses: [Address]) {
@@ -151,26 +145,35 @@ pub fn Article.see(edit self, entry: Entry, now: Moment) {
       }
   }
 
-  claim @sightings.has(entry.blog) and not @is_edit(entry)
+  // A copy that the blog has had before never replaces its text, and now it has had this one.
+  claim if (old self).has_had(entry.blog, stamp_of(entry)) { identical(@unshown, old @unshown) }
+  claim @has_had(entry.blog, stamp_of(entry))
 
+  stamp = stamp_of(entry)
   date = believable(entry.changed, now)
-  if @last_wrote(entry.blog) is some(had) {
-    if @is_stale(entry) { return }
-    if @is_edit(entry) {
-      is_shown = @revised_by == entry.blog and not @unshown.has(entry.blog)
-      @unshown[entry.blog] = Version {
-        revision: entry.revision,
-        written: time_of_edit(date, had, now),
-        updated: if is_shown { time_of_edit(date, @updated, now) } else { none },
-      }
-    }
-  } else {
+  had = @last_wrote(entry.blog) else {
     @unshown[entry.blog] = Version { revision: entry.revision, written: date else now }
+
+    // An earlier release may have kept a blog's last date without its text.
+    var first = Sighting.new(stamp, now)
+    if date is none and @sightings.get(entry.blog) is some(earlier) {
+      first.absorb(earlier, is_earlier: false)
+    }
+
+    @sightings[entry.blog] = first
+    return
   }
 
-  @sightings[entry.blog] = Sighting {
-    digest: digest(entry.revision),
-    date: date else @sightings.get(entry.blog)?.date,
+  edit seen = @sightings.get_or_insert(entry.blog, Sighting.new(stamp, now))
+  is_edit = seen.is_edit(stamp)
+  seen.see(stamp, now)
+  if is_edit {
+    is_shown = @revised_by == entry.blog and not @unshown.has(entry.blog)
+    @unshown[entry.blog] = Version {
+      revision: entry.revision,
+      written: time_of_edit(date, had, now),
+      updated: if is_shown { time_of_edit(date, @updated, now) } else { none },
+    }
   }
 }
 
@@ -209,12 +212,10 @@ pub fn Article.revise(edit self) {
   @written = if latest.written != @updated { latest.written } else { none }
 }
 
-// Notes a copy that was outranked by another from its blog, so that it doesn't look like an edit
-// once it's the only one left.
+// Notes a copy that may have been outranked by another from its blog.
 pub fn Article.pass_over(edit self, entry: Entry) {
   edit seen = @sightings.get(entry.blog) else panic("the blog's best copy was taken in first")
-  copy_digest = digest(entry.revision)
-  if copy_digest != seen.digest { seen.passed_over.add((entry.file, copy_digest)) }
+  seen.pass_over(stamp_of(entry))
 }
 
 pub spec fn Article.reads_as(self, other: Article) -> Bool {
@@ -233,24 +234,18 @@ pub spec fn Article.is_behind(self) -> Bool { @unshown.has(@home.blog) }
 // Whether the entry is the text that its blog last had, with a date that it was recorded with.
 pub fn Article.was_listed_as(self, entry: Entry) -> Bool {
   @sightings.get(entry.blog) is some(seen)
-    and seen.digest == digest(entry.revision)
+    and seen.digest == stamp_of(entry).digest
     and (seen.date == entry.changed or @home.published == entry.published)
 }
 
-// Whether the entry's blog had another text last time. A new date alone isn't an edit.
+// Whether the record has a text of the blog's, and has had this copy of the blog's or a later one.
+pub spec fn Article.has_had(self, blog: Text, stamp: Stamp) -> Bool {
+  @text_of(blog) is not none and @sightings.get(blog) is some(seen) and seen.has_had(stamp)
+}
+
 fn Article.is_edit(self, entry: Entry) -> Bool {
-  @sightings.get(entry.blog) is some(seen)
-    and seen.digest != digest(entry.revision)
-    and not seen.passed_over.has((entry.file, digest(entry.revision)))
-    and not @is_stale(entry)
+  @sightings.get(entry.blog) is some(seen) and seen.is_edit(stamp_of(entry))
 }
-
-// Whether the entry's blog has had a later copy, as when a cache serves an old file.
-fn Article.is_stale(self, entry: Entry) -> Bool {
-  @sightings.get(entry.blog)?.date is some(had) and entry.changed is some(date) and date < had
-}
-
-fn digest(revision: Revision) -> Text { codec.hex(sha256.sha256(json.encode(revision))) }
 
 // Takes in an article that has turned out to be this one, without showing its text.
 pub fn Article.absorb(edit self, other: Article, blogs: Set<Text>) {
@@ -268,20 +263,74 @@ pub fn Article.absorb(edit self, other: Article, blogs: Set<Text>) {
     }
   }
 
+  // It has had the other's copies too, unless there's no telling which of a blog's texts is later.
+  claim every blog: Text {
+    every stamp: Stamp {
+      if other.has_had(blog, stamp) and other.last_wrote(blog) != (old self).last_wrote(blog) {
+        @has_had(blog, stamp)
+      }
+    }
+  }
+
   @add_keys([other.id] + other.other_ids.keys(), other.addresses.keys())
   if blogs.has(other.home.blog) { @settle_home(other.home, blogs) }
 
   var theirs = copy other
   theirs.set_aside()
   for blog, version in theirs.unshown {
+    invariant every one: Text {
+      if theirs.unshown.get(one) is some(done)
+          and not _rest.has(one)
+          and is_before((old self).last_wrote(one), done.written) {
+        @text_of(one) == done.revision
+      } else {
+        @text_of(one) == (old self).text_of(one)
+      }
+    }
+
+    invariant every done, _ in theirs.unshown {
+      if _rest.has(done) {
+        @last_wrote(done) == (old self).last_wrote(done)
+      } else if other.last_wrote(done) != (old self).last_wrote(done) {
+        every stamp: Stamp { not other.has_had(done, stamp) or @has_had(done, stamp) }
+      } else {
+        true
+      }
+    }
+
     seen = theirs.sightings.get(blog) else panic("a blog's text came from a copy that was seen")
-    had = @last_wrote(blog)
-    if had is none or is_before(@sightings.get(blog)?.date, seen.date) { @sightings[blog] = seen }
-    if is_before(had, version.written) { @unshown[blog] = version }
+    @absorb_version(blog, version, seen)
   }
 }
 
-// No date comes before any date.
-fn is_before(first: Moment?, second: Moment?) -> Bool {
-  second is some(later) and not (first is some(earlier) and earlier >= later)
+// Takes in what another article had of one blog's.
+fn Article.absorb_version(edit self, blog: Text, version: Version, seen: Sighting) {
+  claim @text_of(blog)
+    == if is_before((old self).last_wrote(blog), version.written) {
+      version.revision
+    } else {
+      (old self).text_of(blog)
+    }
+
+  claim every other: Text {
+    other == blog
+      or (@text_of(other) == (old self).text_of(other)
+        and @last_wrote(other) == (old self).last_wrote(other))
+  }
+
+  claim every stamp: Stamp {
+    if seen.has_had(stamp) and (old self).last_wrote(blog) != version.written {
+      @has_had(blog, stamp)
+    }
+  }
+
+  had = @last_wrote(blog)
+  edit mine = @sightings.get_or_insert(blog, seen)
+  if is_before(had, version.written) {
+    earlier = replace(edit mine, seen)
+    mine.absorb(earlier, is_earlier: had is not none)
+    @unshown[blog] = version
+  } else {
+    mine.absorb(seen, is_earlier: is_before(version.written, had))
+  }
 }

@@ -85,7 +85,8 @@ test "a digest is the same in every release" {
     categories: ["news"],
   }
 
-  expect digest(revision) == "0fe3cd039c9dd17025005a0497b7864089a6bb08d8820fff45ee7cf3c07b8917"
+  expect stamp_of(Entry { ..entry("home", "id", "", 1), revision }).digest
+    == "0fe3cd039c9dd17025005a0497b7864089a6bb08d8820fff45ee7cf3c07b8917"
 }
 
 test "the home blog's edits count, dated or not, after a later repost" {

@@ -152,6 +152,66 @@ test "a cache's old copy doesn't come back by losing its date" {
   expect record.run([post("a", "1", "x", "old", none)]) == "1=new"
 }
 
+test "a stale file doesn't undo an edit that had no later date" {
+  (first, second) = each((1, 1), (1, none), (none, none), (none, 2), (900, 2))
+  var record = Record.new()
+  _ = record.run([post("a", "1", "x", "old", first)])
+  _ = record.run([post("a", "1", "x", "new", second)])
+
+  stale = Entry { ..post("a", "1", "x", "old", first), file: each("a.xml", "archive.xml") }
+  expect record.shown([stale]) == "a: new, 100"
+  expect record.shown([Entry { ..stale, changed: none }]) == "a: new, 100"
+}
+
+test "a blog can go back to an earlier text by giving it a later date" {
+  var record = Record.new()
+  _ = record.run([post("a", "1", "x", "first", 1)])
+  expect record.run([post("a", "1", "x", "mistake", each(1, 2, none))]) == "1=mistake"
+  if each(true, false) {
+    expect record.run([post("a", "1", "x", "first", 1)]) == "1=mistake"
+  }
+
+  expect record.run([post("a", "1", "x", "first", 2)]) == "1=first"
+}
+
+test "an archive's copy doesn't undo an edit by getting the edit's date" {
+  var record = Record.new()
+  _ = record.run([post("a", "1", "x", "old", 1)])
+  archived = Entry { ..post("a", "1", "x", "old", 2), file: "archive.xml" }
+  expect record.run([post("a", "1", "x", "new", 2), archived]) == "1=new"
+  expect record.run([archived]) == "1=new"
+}
+
+test "a text that comes back after an old copy isn't an edit" {
+  var record = Record.new()
+  archived = Entry { ..post("a", "1", "x", "old", 1), file: "archive.xml" }
+  _ = record.run([post("a", "1", "x", "new", 1), archived])
+  _ = record.run([archived])
+  expect record.shown([Entry { ..archived, file: "moved.xml" }]) == "a: new, 1"
+  expect record.shown([post("a", "1", "x", "new", 1)]) == "a: new, 1"
+}
+
+test "joining a blog's articles doesn't let an old text of either come back" {
+  var record = Record.new(), ids = [("1", "x"), ("2", "y")]
+  if each(true, false) { ids.reverse() }
+  for today, text in ["first", "second", "third", "fourth"] {
+    (id, address) = ids[today % 2]
+    _ = record.merge([post("a", id, address, text, none)], everyone, roomy, day(today))
+  }
+
+  expect record.shown([post("c", "1", "y", "link", none)]) == "a: fourth, 3"
+  expect record.shown([post("a", "1", "x", each("first", "second", "third"), none)])
+    == "a: fourth, 3"
+}
+
+test "of a blog's joined articles with one date, the one that it still lists is shown" {
+  var record = Record.new()
+  _ = record.run([post("a", "1", "x", "withdrawn", 1)])
+  _ = record.run([post("a", "2", "y", "posted again", 1)])
+  expect record.run([post("a", "2", "y", "posted again", 1), post("c", "1", "y", "link", 2)])
+    == "1=posted again"
+}
+
 test "an undated edit counts though it reached the blog's second file first" {
   var record = Record.new()
   second = Entry { ..post("a", "1", "x", "new", 1), file: "second.xml" }
@@ -285,22 +345,44 @@ test "under a blog's name is the latest that it wrote, however articles join or 
 }
 
 // A model of one article's text and `updated`. It's told which blog the article belongs to.
-data Kept { text: Text, last_listed: Text, date: Moment?, ignored: List<(Text, Text)> = [] }
+data Kept {
+  text: Text,
+  date: Moment? = none,
+  text_dates: List<Moment?> = [],        // each date that `text` has been listed with
+  replaced: List<(Text, Moment?)> = [],  // each earlier text, with each date that it had
+  ignored: List<(Text, Text)> = [],
+}
+
 data Model { kept: Map<Text, Kept> = Map(), blog: Text? = none, updated: Moment? = none }
+
+fn time_of(date: Moment?) -> Moment { date else day(-1) }
 
 // Returns whether the entry is an edit.
 fn Kept.read(edit self, entry: Entry, now: Moment) -> Bool {
   text = entry.revision.title.text
-  if @date is some(had) and entry.changed is some(date) and date < had {
-    @ignored.push((entry.file, text))
+  earlier_dates = @replaced.filter(one => one.0 == text).map(one => time_of(one.1))
+  is_backdated = entry.changed is some(date) and date < time_of(@date)
+  if is_backdated or earlier_dates.any(had => had >= time_of(entry.changed)) {
+    if text != @text and earlier_dates.is_empty() { @ignored.push((entry.file, text)) }
     return false
   }
 
-  is_edit = text != @last_listed and not @ignored.has((entry.file, text))
-  if is_edit { @text = text }
+  is_ignored = earlier_dates.is_empty() and @ignored.has((entry.file, text))
+  is_edit = text != @text and not is_ignored
+  if is_edit {
+    for date in @text_dates + [@date] { @replaced.push((copy @text, date)) }
+    @text = text
+    @text_dates.clear()
+  }
+
   if entry.changed is some(date) and date <= now { @date = date }
-  @last_listed = text
-  @ignored.clear()
+  if text == @text {
+    @text_dates.push(entry.changed)
+    @ignored.clear()
+  } else {
+    @replaced.push((text, entry.changed))
+  }
+
   is_edit
 }
 
@@ -308,7 +390,7 @@ fn Model.run(edit self, listed: [Entry], blog: Str, now: Moment) {
   var own_edit: Entry? = none
   for entry in listed {
     text = entry.revision.title.text
-    edit kept = @kept.get_or_insert(entry.blog, Kept { text, last_listed: text, date: none })
+    edit kept = @kept.get_or_insert(entry.blog, Kept { text })
     if kept.read(entry, now) and entry.blog == blog { own_edit = entry }
   }
 
@@ -347,5 +429,27 @@ test "whoever carries whichever versions, its own blog's latest is shown" (runs:
     for one in copies { latest[one.blog] = max(latest[one.blog], one.version) }
     shown = record.run(listed)
     expect shown == "1={latest[record.articles[0].home.blog.to_int() else panic("it's a number")]}"
+  }
+}
+
+// Each version has a text of its own and one date, or none, whatever file serves it. A run lists
+// any versions in any of the blog's files, so nothing says what order they were written in.
+data Served { version: Few, file: Bool }
+type Servings = List<List<Served>> where it.size <= 12
+
+test "a text that has been replaced never comes back" (dates: [Several?; 4], runs: Servings) {
+  var record = Record.new(), shown = List<Text>()
+  for today, served in runs {
+    listed = served.map(one => Entry {
+      ..post("a", "1", "x", "{one.version}", dates[one.version].map(date => Int(date))),
+      file: "{one.file}",
+    })
+
+    record = json.decode_saved<Record>(json.encode(record))
+    for article in record.merge(listed, everyone, roomy, day(today)) {
+      text = article.revision.title.text
+      expect shown.last() == text or not shown.has(text)
+      shown.push(text)
+    }
   }
 }

@@ -1,0 +1,146 @@
+// What the record remembers of one blog's copies of an article, to tell an edit from an old copy.
+import codec
+import json
+import sha256
+import ./entries { Entry, Revision }
+
+// What tells one of a blog's copies from another.
+pub data Stamp { file: Text, digest: Text, date: Moment? }
+
+pub fn stamp_of(entry: Entry) -> Stamp {
+  Stamp { file: entry.file, digest: digest(entry.revision), date: entry.changed }
+}
+
+fn digest(revision: Revision) -> Text { codec.hex(sha256.sha256(json.encode(revision))) }
+
+pub type Sighting {
+  pub readonly digest: Text,  // of the blog's latest text
+  pub readonly date: Moment?,  // the latest believable one that it gave
+  future_date: Moment? = none,  // the latest that it gave that text before that time had come
+  passed_over: Set<(Text, Text)> = Set(),  // the file and digest of each other copy that it had
+
+  // The digest of each text that has given way to another, and the latest date that it had.
+  replaced: Map<Text, Moment?> = Map(),
+}
+  claim every method {
+    every stamp: Stamp { not (old self).has_had(stamp) or @has_had(stamp) }
+  }
+
+pub Sighting is json.Json
+
+pub fn Sighting.new(first: Stamp, now: Moment) -> Sighting {
+  claim result.has_had(first) and result.date == believable(first.date, now)
+
+  date = believable(first.date, now)
+  Sighting { digest: first.digest, date, future_date: if date is none { first.date } else { none } }
+}
+
+// A date in the future would keep an article on top, and outrank every real edit until then.
+pub fn believable(date: Moment?, now: Moment) -> Moment? {
+  if date is some(moment) and moment <= now { moment } else { none }
+}
+
+// Whether a copy says nothing new: it's an old one, or the latest text with no later date.
+pub spec fn Sighting.has_had(self, stamp: Stamp) -> Bool {
+  @is_old(stamp)
+    or (stamp.digest == @digest and not is_before(later(@date, @future_date), stamp.date))
+}
+
+// Whether the blog has moved on from this copy, as when a cache serves an old file. RSS gives an
+// edit no date, so a text that has been replaced is old too, unless it comes back with a later
+// date.
+pub fn Sighting.is_old(self, stamp: Stamp) -> Bool {
+  (stamp.date is not none and is_before(stamp.date, @date))
+    or (@replaced.get(stamp.digest) is some(had) and not is_before(had, stamp.date))
+}
+
+// A new date alone isn't an edit, and nor is a copy that was there all along in another file.
+pub fn Sighting.is_edit(self, stamp: Stamp) -> Bool {
+  claim if @has_had(stamp) { not result }
+
+  // Any other text is an edit, unless it's dated before the latest or was passed over.
+  claim if stamp.digest != @digest and not @has_had(stamp) {
+    result or @passed_over.has((stamp.file, stamp.digest))
+  }
+
+  stamp.digest != @digest
+    and not @is_old(stamp)
+    and (@replaced.has(stamp.digest) or not @passed_over.has((stamp.file, stamp.digest)))
+}
+
+// Takes in the blog's best copy of a run.
+pub fn Sighting.see(edit self, stamp: Stamp, now: Moment) {
+  claim @has_had(stamp)
+  claim @digest == if (old self).is_edit(stamp) { stamp.digest } else { old @digest }
+  claim @date == old @date or @date == believable(stamp.date, now)
+
+  // The only other text that becomes old is the one that an edit replaces.
+  claim every other: Text {
+    other == old @digest
+      or other == stamp.digest
+      or @replaced.has(other) == (old @replaced).has(other)
+  }
+
+  if @is_old(stamp) { return }
+  if @is_edit(stamp) {
+    @retire(copy @digest, later(@date, @future_date))
+    @digest = stamp.digest
+    @future_date = none
+  }
+
+  date = believable(stamp.date, now)
+  @date = later(@date, date)
+  if stamp.digest == @digest {
+    if date is none { @future_date = later(@future_date, stamp.date) }
+    @passed_over.clear()
+  } else {
+    @retire(stamp.digest, stamp.date)
+  }
+}
+
+// Notes a copy that was outranked by another from its blog, so that it doesn't look like an edit
+// once it's the only one left.
+pub fn Sighting.pass_over(edit self, stamp: Stamp) {
+  claim not @is_edit(stamp) and @digest == old @digest and @date == old @date
+
+  if stamp.digest == @digest { return }
+  if @replaced.has(stamp.digest) {
+    @retire(stamp.digest, stamp.date)
+  } else {
+    @passed_over.add((stamp.file, stamp.digest))
+  }
+}
+
+// Takes in what's known of the same blog's copies from elsewhere, but keeps its own latest text.
+// The other's latest only becomes old if it's known to be earlier.
+pub fn Sighting.absorb(edit self, other: Sighting, is_earlier: Bool) {
+  claim @digest == old @digest and @date == later(old @date, other.date)
+  claim every stamp: Stamp {
+    if other.has_had(stamp) and (is_earlier or stamp.digest != other.digest) { @has_had(stamp) }
+  }
+
+  for text, date in other.replaced {
+    invariant every done, had in other.replaced {
+      _rest.has(done) or (@replaced.get(done) is some(now_had) and not is_before(now_had, had))
+    }
+
+    @retire(text, date)
+  }
+
+  if is_earlier { @retire(other.digest, later(other.date, other.future_date)) }
+  @date = later(@date, other.date)
+  @passed_over.add_all(other.passed_over)
+}
+
+fn Sighting.retire(edit self, text: Text, date: Moment?) {
+  @replaced[text] = later(@replaced.get(text) else none, date)
+}
+
+// No date comes before any date.
+pub fn is_before(first: Moment?, second: Moment?) -> Bool {
+  second is some(end) and not (first is some(start) and start >= end)
+}
+
+fn later(first: Moment?, second: Moment?) -> Moment? {
+  if is_before(first, second) { second } else { first }
+}
