@@ -1,6 +1,7 @@
 // These tests run the real main, and the real Go decoder, on a simulated machine.
 import tasks
 import server/scenarios { CommandResult, check_concurrent, read_file, run_command, write_file }
+import ./blogs { Blogs, Step }
 import ./decoding { Decoding }
 
 const feeds_json = """
@@ -168,6 +169,60 @@ test "whatever fails, an identifier that went out is kept" with scenarios {
     ids = merged().map(entry => copy entry.0)
     if went_out is some(earlier) { expect ids == earlier }
   })
+}
+
+// Runs the command an hour after each step, and compares the entries that it prints with the
+// model's.
+fn check_history(steps: [Step]) {
+  first: List<Step> = [
+    :publish(:cy, :id_and_link, 1),
+    :publish(:bo, :id_and_link, 1),
+    :publish(:cy, :link, 2),
+  ]
+
+  with_tool(() => {
+    var model = Blogs.new(), now = Moment.from_seconds(Clock.now().seconds())
+    for step in first + steps {
+      now = now + 1h
+      _ = tasks.sleep(now - Clock.now())
+      for (name, text) in model.files_after(step, now) { write_file(name, text) }
+
+      result = run_command("feeds.json --state state")
+      ids = Decoding.decode(result.stdout).items.map(item => copy item.id)
+      expect result.exit_code == 0 and result.stderr == ""
+      expect result.stdout.cut_text("</updated>\n").1 == model.expected_entries(ids) + "</feed>\n"
+    }
+  })
+}
+
+type Steps = List<Step> where it.size <= 16
+
+test "whatever blogs do with their RSS and Atom files, the feed is a model's" (steps: Steps)
+    with scenarios {
+  set_time_limit(120s)
+  check_history(steps)
+}
+
+// A quick test run draws few histories, so this one has every kind of step.
+test "a history of edits, reposts, stale files and limits gives the model's feeds" with scenarios {
+  check_history([
+    :repost_or_drop(0, :ann, 3),
+    :publish(:cy, :id, 3),
+    :publish(:ann, :nothing, 1),
+    :publish(:ann, :nothing, 1),
+    :set_limits(3, 3),
+    :revise(0, :content, false),
+    :serve_stale(:cy, 0),
+    :revise(0, :link, false),
+    :change_id(0),
+    :revise(1, :author, true),
+    :serve_stale(:bo, 0),
+    :withdraw_or_restore(0),
+    :repost_or_drop(0, :ann, 0),
+    :withdraw_or_restore(0),
+    :set_limits(0, 3),
+    :set_limits(3, 0),
+  ])
 }
 
 // In the tests below, Digest carries Payments' posts. Their dates are days of March 2026.

@@ -1,0 +1,223 @@
+// Three blogs that write RSS and Atom files, and a model of the feed that should come of them. The
+// model knows which post each copy is of, so it needs none of the program's matching.
+import ./samples { day }
+
+pub table Blog | is_atom: Bool {
+  ann          | false
+  bo           | true
+  cy           | false
+}
+
+pub type Few = u8 where it < 4
+pub type Part = title | link | summary | content | author | category
+pub type KnownBy = id_and_link | link | id | nothing
+
+// A post is chosen by its number, modulo how many there are.
+pub type Step =
+  | publish(Blog, KnownBy, published: Few)
+  | revise(post: u8, Part, is_dated: Bool)
+  | change_id(post: u8)
+  | withdraw_or_restore(post: u8)
+  | repost_or_drop(post: u8, Blog, published: Few)
+  | serve_stale(Blog, runs_ago: Few)
+  | set_limits(entries: Few, per_blog: Few)
+
+// Every post begins with the same title, and no edit goes back to an earlier text.
+data Copy {
+  post: Size,
+  blog: Blog,
+  id: Text?,
+  link: Text?,
+  published: Moment,
+  updated: Moment? = none,
+  title: Text = "News",
+  summary: Text = "Short",
+  content: Text,
+  author: Text? = none,
+  category: Text = "news",
+}
+
+// `updated` is what subscribers should be told, and `id` is the one that they first saw.
+data Post { latest: Copy, updated: Moment, is_listed: Bool = true, id: Text? = none }
+
+pub type Blogs {
+  posts: List<Post> = [],
+  reposts: List<Copy> = [],
+  served: List<List<Copy>> = [],  // what the files had in each run
+  max_entries: Int = 4,
+  max_per_blog: Int = 2,
+}
+
+pub fn Blogs.new() -> Blogs { Blogs {} }
+
+// Takes the step, and returns the name and the text of each input of the run that follows it.
+pub fn Blogs.files_after(edit self, step: Step, now: Moment) -> List<(Text, Text)> {
+  @apply(step, now)
+  var copies = @reposts + @posts.filter(post => post.is_listed).map(post => copy post.latest)
+  if step is :serve_stale(blog, runs_ago)
+      and @served.get(@served.size - 2 - runs_ago) is some(then) {
+    copies = copies.filter(one => one.blog != blog) + then.filter(one => one.blog == blog)
+  }
+
+  @served.push(copies)
+  feeds = Blog.all.map(blog => """
+    \{"blog": "{blog}", "file": "{blog}.xml", "url": "https://{blog}.example/feed"}
+    """)
+
+  config = """
+    \{"title": "All", "url": "https://all.example/", "feeds": [{feeds.join(", ")}],
+    "max_entries": {@max_entries}, "max_per_blog": {@max_per_blog}}
+    """
+
+  Blog.all.map(blog => ("{blog}.xml", file_of(blog, copies))) + [("feeds.json", config)]
+}
+
+fn Blogs.apply(edit self, step: Step, now: Moment) {
+  fresh = "v{@served.size}"
+  match step {
+    :publish(blog, known_by, published) => {
+      latest = Copy {
+        post: @posts.size,
+        blog,
+        id: if known_by is :id_and_link | :id {
+          "{@posts.count(post => post.latest.blog == blog)}"
+        } else {
+          none
+        },
+        link: if known_by is :id_and_link | :link { "/{fresh}" } else { none },
+        published: day(published),
+        content: fresh,
+      }
+
+      @posts.push(Post { latest, updated: latest.published })
+    }
+    :revise(number, part, is_dated) =>
+      @posts[number % @posts.size].revise(part, fresh, is_dated, now)
+    :change_id(number) => {
+      edit post = @posts[number % @posts.size]
+      if post.is_listed and post.latest.link is not none { post.latest.id = fresh }
+    }
+    :withdraw_or_restore(number) => {
+      edit post = @posts[number % @posts.size]
+      post.is_listed = not post.is_listed
+    }
+    :repost_or_drop(number, blog, published) => {
+      original = @posts[number % @posts.size].latest
+      if @reposts.find_where(one => one.post == original.post and one.blog == blog) is some(at) {
+        _ = @reposts.remove(at)
+      } else if blog != original.blog and original.link is some(path) {
+        link = "http://www.{original.blog}.example{path}/?utm_source={blog}"
+        @reposts.push(Copy {
+          ..original,
+          blog,
+          id: fresh,
+          link,
+          published: day(published),
+          content: "Read this",
+        })
+      }
+    }
+    :serve_stale(_, _) => {}
+    :set_limits(entries, per_blog) => {
+      @max_entries = 1 + 2 * entries
+      @max_per_blog = 1 + per_blog
+    }
+  }
+}
+
+// It's only edited in ways that leave it something to be known by.
+fn Post.revise(edit self, part: Part, text: Str, is_dated: Bool, now: Moment) {
+  if not @is_listed or (@latest.id is none and (@latest.link is none or part == :link)) { return }
+  match part {
+    :title => @latest.title = text
+    :link => @latest.link = "/{text}"
+    :summary => @latest.summary = text
+    :content => @latest.content = text
+    :author => @latest.author = text
+    :category => @latest.category = text
+  }
+
+  @updated = if is_dated { now - 1m } else { now }
+  if is_dated { @latest.updated = @updated }
+}
+
+fn file_of(blog: Blog, copies: [Copy]) -> Text {
+  own = copies.filter(one => one.blog == blog)
+  atom = "http://www.w3.org/2005/Atom"
+  if blog.is_atom {
+    return "<feed xmlns=\"{atom}\">{own.map(one => one.as_atom()).join("")}</feed>"
+  }
+
+  """
+    <rss xmlns:atom="{atom}" xmlns:content="http://purl.org/rss/1.0/modules/content/"><channel>
+    {own.map(one => one.as_rss()).join("")}</channel></rss>
+    """
+}
+
+fn Copy.as_rss(self) -> Text {
+  """
+    <item>
+      {@id.map(id => "<guid>{id}</guid>") else ""}
+      {@link.map(link => "<link>{link}</link>") else ""}
+      <title>{@title}</title><category>{@category}</category>
+      <pubDate>{1 + (@published - day(0)).seconds() / 86_400} Jan 1970 01:00 +0100</pubDate>
+      {@updated.map(date => "<atom:updated>{date}</atom:updated>") else ""}
+      {@author.map(name => "<author>{name}</author>") else ""}
+      <description>{@summary}</description><content:encoded>{@content}</content:encoded>
+    </item>
+    """
+}
+
+fn Copy.as_atom(self) -> Text {
+  """
+    <entry>
+      {@id.map(id => "<id>{id}</id>") else ""}
+      {@link.map(link => "<link href=\"{link}\"/>") else ""}
+      <title>{@title}</title><category term="{@category}"/>
+      <published>{@published}</published><updated>{@updated else @published}</updated>
+      {@author.map(name => "<author><name>{name}</name></author>") else ""}
+      <summary type="html">{@summary}</summary><content type="html">{@content}</content>
+    </entry>
+    """
+}
+
+// Returns the entries that the feed should have now. `ids` are those that it does have, in order.
+// Only a post that's in the feed for the first time takes its id from there, if no other has it.
+pub fn Blogs.expected_entries(edit self, ids: [Text]) -> Text {
+  listed = @served.last() else panic("there has been a run")
+  var chosen = List<Size>()
+  for date in reverse 0..4 {
+    for number, post in @posts {
+      is_due = post.latest.published == day(date) and listed.any(one => one.post == number)
+      share = chosen.count(other => @posts[other].latest.blog == post.latest.blog)
+      if is_due and chosen.size < @max_entries and share < @max_per_blog { chosen.push(number) }
+    }
+  }
+
+  for place, number in chosen {
+    if @posts[number].id is none and ids.get(place) is some(id) {
+      if @posts.all(post => post.id != id) { @posts[number].id = id }
+    }
+  }
+
+  chosen.map(number => @posts[number].as_merged()).join("")
+}
+
+fn Post.as_merged(self) -> Text {
+  blog = @latest.blog
+  link = @latest.link.map(path => "\n    <link href=\"https://{blog}.example{path}\"/>") else ""
+  """
+      <entry>
+        <id>{@id else "one of its own"}</id>
+        <title>{@latest.title}</title>{link}
+        <published>{@latest.published}</published>
+        <updated>{@updated}</updated>
+        <author><name>{@latest.author else "{blog}"}</name></author>
+        <category term="{@latest.category}"/>
+        <source><title>{blog}</title></source>
+        <summary type="html">{@latest.summary}</summary>
+        <content type="html">{@latest.content}</content>
+      </entry>
+
+    """
+}
