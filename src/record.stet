@@ -23,32 +23,92 @@ pub fn Record.merge(
   limits: Limits,
   now: Moment,
 ) -> List<Article> {
+  // The feed isn't too long, no blog has more than its share, and the newest comes first.
+  claim result.size <= limits.max_entries
+  claim every blog: Text {
+    result.count(article => article.home.blog == blog) <= limits.max_per_blog
+  }
+
+  claim every i in 1..result.size { result[i - 1].published >= result[i].published }
+
+  // What goes out is in the record, which knows that it has gone out.
+  claim every article in result { article.was_published and @articles.has(article) }
+
+  candidates = @take_in(listed, blogs, now)
+  @publish(selection.choose(candidates, limits))
+}
+
+// Returns a candidate for each article that's listed.
+fn Record.take_in(edit self, listed: [Entry], blogs: Set<Text>, now: Moment) -> List<Candidate> {
+  claim every candidate in result { describes(candidate, @articles) }
+
   recorded = replace(edit @articles, [])
-  keys = keys_of(recorded, listed)
+  groups = matching.group(keys_of(recorded, listed), edit @ambiguous_addresses)
 
   var candidates = List<Candidate>()
-  for members in matching.group(keys, edit @ambiguous_addresses) {
-    first_entry = members.partition_point(member => member < recorded.size)
-    known = joined(members[..first_entry].map(member => recorded[member]), blogs)
-    copies = members[first_entry..].map(member => listed[member - recorded.size])
-    if copies.is_empty() {
-      @articles.push(known else panic("a group has a member"))
-      continue
-    }
+  for members in groups {
+    invariant every candidate in candidates { describes(candidate, @articles) }
 
-    article = with_copies(known, copies, blogs, now)
-    candidates.push(Candidate {
-      article: @articles.size,
-      blog: article.home.blog,
-      published: article.published,
-    })
+    article = article_of(members, recorded, listed, blogs, now)
+    if members.any(member => member >= recorded.size) {
+      candidates.push(Candidate {
+        article: @articles.size,
+        blog: article.home.blog,
+        published: article.published,
+      })
+    }
 
     @articles.push(article)
   }
 
-  picks = selection.choose(candidates, limits)
-  for pick in picks { @articles[pick.article].mark_published() }
+  candidates
+}
+
+// A candidate counts against its article's own blog, whichever blogs list it.
+spec fn describes(candidate: Candidate, all: [Article]) -> Bool {
+  candidate.article < all.size
+    and all[candidate.article].home.blog == candidate.blog
+    and all[candidate.article].published == candidate.published
+}
+
+fn Record.publish(edit self, picks: [Candidate]) -> List<Article> {
+  proved require every pick in picks { describes(pick, @articles) }
+
+  claim @articles.size == (old @articles).size and result.size == picks.size
+  claim every pick in picks { describes(pick, @articles) }
+  claim every i in 0..picks.size {
+    identical(result[i], @articles[picks[i].article]) and result[i].was_published
+  }
+
+  claim every blog: Text {
+    result.count(article => article.home.blog == blog) == picks.count(pick => pick.blog == blog)
+  }
+
+  for at, pick in picks {
+    invariant @articles.size == (old @articles).size
+    invariant every one in picks { describes(one, @articles) }
+    invariant every done in picks[..at] { @articles[done.article].was_published }
+
+    @articles[pick.article].mark_published()
+  }
+
   picks.map(pick => @articles[pick.article])
+}
+
+// Makes one article of a group's members, which are positions in `recorded` followed by `listed`.
+fn article_of(
+  members: [Size],
+  recorded: [Article],
+  listed: [Entry],
+  blogs: Set<Text>,
+  now: Moment,
+) -> Article {
+  same = members.filter(member => member < recorded.size).map(member => recorded[member])
+  copies =
+    members.filter(member => member >= recorded.size).map(member => listed[member - recorded.size])
+  known = joined(same, blogs)
+  if copies.is_empty() { return known else panic("a group has a member") }
+  with_copies(known, copies, blogs, now)
 }
 
 // Returns the keys of each recorded article, and then those of each entry.
