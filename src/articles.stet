@@ -68,6 +68,10 @@ pub fn Article.new(first: Entry, now: Moment) -> Article {
 }
 
 pub fn Article.add_keys(edit self, ids: [Text], addresses: [Address]) {
+  claim every id: Text {
+    @is_known_as(id) == ((old self).is_known_as(id) or ids.has(id))
+  }
+
   for id in ids {
     if id != @id { @other_ids.add(id) }
   }
@@ -218,6 +222,14 @@ pub fn Article.pass_over(edit self, entry: Entry) {
   seen.pass_over(stamp_of(entry))
 }
 
+pub spec fn Article.is_known_as(self, id: Text) -> Bool { @id == id or @other_ids.has(id) }
+
+// Whether it's `earlier`, except that it may have been published since.
+pub spec fn Article.is_same_but_for_publishing(self, earlier: Article) -> Bool {
+  identical(self, Article { ..earlier, was_published: @was_published })
+    and (@was_published or not earlier.was_published)
+}
+
 pub spec fn Article.reads_as(self, other: Article) -> Bool {
   @revision == other.revision and @updated == other.updated
 }
@@ -249,7 +261,11 @@ fn Article.is_edit(self, entry: Entry) -> Bool {
 
 // Takes in an article that has turned out to be this one, without showing its text.
 pub fn Article.absorb(edit self, other: Article, blogs: Set<Text>) {
-  claim @reads_as(old self)
+  claim @reads_as(old self) and @was_published == old @was_published
+  claim every id: Text {
+    @is_known_as(id) == ((old self).is_known_as(id) or other.is_known_as(id))
+  }
+
   claim if blogs.has(old @home.blog) {
     @home == old @home or (@home == other.home and other.home.rank() < (old @home).rank())
   }

@@ -34,20 +34,104 @@ pub fn Record.merge(
   // What goes out is in the record, which knows that it has gone out.
   claim every article in result { article.was_published and @articles.has(article) }
 
+  // No identifier leads to two articles, and no article is in the feed twice.
+  claim are_distinct(@articles) and are_distinct(result)
+
+  // Only what's listed is in the feed, and only for want of room is anything listed left out.
+  claim every article in result { is_listed(article, listed) }
+  claim every entry in listed {
+    any article in @articles {
+      article.is_known_as(entry.identifier)
+        and (result.has(article) or has_no_room(article, result, limits))
+    }
+  }
+
   candidates = @take_in(listed, blogs, now)
-  @publish(selection.choose(candidates, limits))
+  picks = selection.choose(candidates, limits)
+  prove every n: Size { picks.count(pick => pick.article == n) <= 1 }
+  proof none_is_repeated(picks)
+
+  @publish(picks)
+}
+
+pub spec fn are_distinct(all: [Article]) -> Bool {
+  every i in 0..all.size {
+    every j in 0..all.size {
+      every id: Text {
+        i == j or not all[i].is_known_as(id) or not all[j].is_known_as(id)
+      }
+    }
+  }
+}
+
+pub spec fn is_listed(article: Article, listed: [Entry]) -> Bool {
+  any entry in listed { article.is_known_as(entry.identifier) }
+}
+
+// Whether the feed, or the article's blog's share, is full of articles that are at least as new.
+pub spec fn has_no_room(article: Article, feed: [Article], limits: Limits) -> Bool {
+  feed.count(other => other.published >= article.published) >= limits.max_entries
+    or feed.count(
+      other => other.published >= article.published and other.home.blog == article.home.blog
+    ) >= limits.max_per_blog
+}
+
+proof fn none_is_repeated(picks: [Candidate]) {
+  require every n: Size { picks.count(pick => pick.article == n) <= 1 }
+  claim every i in 0..picks.size {
+    every j in 0..i { picks[i].article != picks[j].article }
+  }
+
+  if not picks.is_empty() { none_is_repeated(picks[..picks.size - 1]) }
 }
 
 // Returns a candidate for each article that's listed.
 fn Record.take_in(edit self, listed: [Entry], blogs: Set<Text>, now: Moment) -> List<Candidate> {
-  claim every candidate in result { describes(candidate, @articles) }
+  claim are_distinct(@articles)
+  claim every candidate in result {
+    describes(candidate, @articles) and is_listed(@articles[candidate.article], listed)
+  }
+
+  claim every n: Size { result.count(candidate => candidate.article == n) <= 1 }
+  claim every entry in listed {
+    any candidate in result { @articles[candidate.article].is_known_as(entry.identifier) }
+  }
 
   recorded = replace(edit @articles, [])
-  groups = matching.group(keys_of(recorded, listed), edit @ambiguous_addresses)
+  keys = keys_of(recorded, listed)
+  groups = matching.group(keys, edit @ambiguous_addresses)
+  prove every i in 0..groups.size {
+    every j in 0..groups.size {
+      every id: Text {
+        i == j
+          or not has_id(groups[i], id, recorded, listed)
+          or not has_id(groups[j], id, recorded, listed)
+      }
+    }
+  }
 
   var candidates = List<Candidate>()
-  for members in groups {
-    invariant every candidate in candidates { describes(candidate, @articles) }
+  for at, members in groups {
+    invariant @articles.size == at
+    invariant every i in 0..at {
+      every id: Text {
+        @articles[i].is_known_as(id) == has_id(groups[i], id, recorded, listed)
+      }
+    }
+
+    invariant every candidate in candidates {
+      describes(candidate, @articles) and is_listed(@articles[candidate.article], listed)
+    }
+
+    invariant every n: Size {
+      candidates.count(candidate => candidate.article == n) <= if n < at { 1 } else { 0 }
+    }
+
+    invariant every i in 0..at {
+      every member in groups[i] {
+        member < recorded.size or any candidate in candidates { candidate.article == i }
+      }
+    }
 
     article = article_of(members, recorded, listed, blogs, now)
     if members.any(member => member >= recorded.size) {
@@ -61,7 +145,30 @@ fn Record.take_in(edit self, listed: [Entry], blogs: Set<Text>, now: Moment) -> 
     @articles.push(article)
   }
 
+  prove every k in 0..listed.size {
+    any i in 0..groups.size { groups[i].has(recorded.size + k) }
+  }
+
+  prove every k in 0..listed.size {
+    any candidate in candidates {
+      @articles[candidate.article].is_known_as(listed[k].identifier)
+    }
+  }
+
   candidates
+}
+
+// Whether the recorded article or the entry at this position of the two lists has the identifier.
+spec fn member_has_id(member: Int, id: Text, recorded: [Article], listed: [Entry]) -> Bool {
+  if member < recorded.size {
+    recorded.get(member) is some(article) and article.is_known_as(id)
+  } else {
+    listed.get(member - recorded.size) is some(entry) and entry.identifier == id
+  }
+}
+
+spec fn has_id(members: [Size], id: Text, recorded: [Article], listed: [Entry]) -> Bool {
+  any member in members { member_has_id(member, id, recorded, listed) }
 }
 
 // A candidate counts against its article's own blog, whichever blogs list it.
@@ -74,8 +181,7 @@ spec fn describes(candidate: Candidate, all: [Article]) -> Bool {
 fn Record.publish(edit self, picks: [Candidate]) -> List<Article> {
   proved require every pick in picks { describes(pick, @articles) }
 
-  claim @articles.size == (old @articles).size and result.size == picks.size
-  claim every pick in picks { describes(pick, @articles) }
+  claim differs_only_in_publishing(@articles, old @articles) and result.size == picks.size
   claim every i in 0..picks.size {
     identical(result[i], @articles[picks[i].article]) and result[i].was_published
   }
@@ -84,15 +190,31 @@ fn Record.publish(edit self, picks: [Candidate]) -> List<Article> {
     result.count(article => article.home.blog == blog) == picks.count(pick => pick.blog == blog)
   }
 
+  claim every since: Moment {
+    result.count(article => article.published >= since)
+      == picks.count(pick => pick.published >= since)
+  }
+
+  claim every since: Moment {
+    every blog: Text {
+      result.count(article => article.published >= since and article.home.blog == blog)
+        == picks.count(pick => pick.published >= since and pick.blog == blog)
+    }
+  }
+
   for at, pick in picks {
-    invariant @articles.size == (old @articles).size
-    invariant every one in picks { describes(one, @articles) }
+    invariant differs_only_in_publishing(@articles, old @articles)
     invariant every done in picks[..at] { @articles[done.article].was_published }
 
     @articles[pick.article].mark_published()
   }
 
   picks.map(pick => @articles[pick.article])
+}
+
+spec fn differs_only_in_publishing(after: [Article], before: [Article]) -> Bool {
+  after.size == before.size
+    and every i in 0..after.size { after[i].is_same_but_for_publishing(before[i]) }
 }
 
 // Makes one article of a group's members, which are positions in `recorded` followed by `listed`.
@@ -103,6 +225,10 @@ fn article_of(
   blogs: Set<Text>,
   now: Moment,
 ) -> Article {
+  claim every id: Text {
+    result.is_known_as(id) == has_id(members, id, recorded, listed)
+  }
+
   same = members.filter(member => member < recorded.size).map(member => recorded[member])
   copies =
     members.filter(member => member >= recorded.size).map(member => listed[member - recorded.size])
@@ -113,6 +239,13 @@ fn article_of(
 
 // Returns the keys of each recorded article, and then those of each entry.
 fn keys_of(recorded: [Article], listed: [Entry]) -> List<Keys> {
+  claim result.size == recorded.size + listed.size
+  claim every member in 0..result.size {
+    every id: Text {
+      not member_has_id(member, id, recorded, listed) or result[member].identifiers.has(id)
+    }
+  }
+
   var without_address = Map<Text, Size>()
   for position, article in recorded {
     if article.addresses.is_empty() { without_address[article.id] = position }
@@ -139,6 +272,11 @@ fn keys_of_entry(entry: Entry, recorded: [Article], positions: Map<Text, Size>) 
 // Makes one article of recorded ones that are the same. There's nearly always one or none.
 fn joined(same: [Article], blogs: Set<Text>) -> Article? {
   claim (result is none) == same.is_empty()
+  claim if result is some(one) {
+    every id: Text {
+      one.is_known_as(id) == any article in same { article.is_known_as(id) }
+    }
+  }
 
   // The identifier that lasts is one that subscribers have seen, if they've seen any.
   claim if result is some(one) {
@@ -151,6 +289,11 @@ fn joined(same: [Article], blogs: Set<Text>) -> Article? {
   kept = same.find_where(article => article.was_published) else 0
   var survivor = copy same[kept]
   for position, article in same {
+    invariant every id: Text {
+      survivor.is_known_as(id)
+        == (same[kept].is_known_as(id) or any done in same[..position] { done.is_known_as(id) })
+    }
+
     if position != kept { survivor.absorb(article, blogs) }
   }
 
@@ -162,6 +305,12 @@ fn with_copies(take known: Article?, copies: [Entry], blogs: Set<Text>, now: Mom
 
   // A recorded article keeps its identifier, whatever its copies now say.
   claim if old known is some(was) { result.id == was.id and result.published == was.published }
+
+  claim every id: Text {
+    result.is_known_as(id)
+      == ((old known is some(was) and was.is_known_as(id))
+        or any entry in copies { entry.identifier == id })
+  }
 
   // It stays with a blog that's in the config, unless another has better grounds.
   claim if old known is some(was) and blogs.has(was.home.blog) {
@@ -179,7 +328,15 @@ fn with_copies(take known: Article?, copies: [Entry], blogs: Set<Text>, now: Mom
   latest = latest_of_each_blog(copies).sorted_by(entry => origins.of(entry).rank())
   var article = known else Article.new(latest[0], now)
   article.settle_home(origins.of(latest[0]), blogs)
-  for entry in copies { article.add_keys([entry.identifier], entry.addresses) }
+  spec before = article
+  for at, entry in copies {
+    invariant every id: Text {
+      article.is_known_as(id)
+        == (before.is_known_as(id) or any done in copies[..at] { done.identifier == id })
+    }
+
+    article.add_keys([entry.identifier], entry.addresses)
+  }
 
   spec settled = article
   for entry in latest {
