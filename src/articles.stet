@@ -35,6 +35,7 @@ pub type Article {
   // Nothing changes an article's identifier or its place in the order, or turns its clock back.
   claim every method { @id == old @id and @published == old @published }
   claim every method { @updated >= old @updated }
+  claim every method { @was_published or not old @was_published }
 
   // Whatever changes what subscribers read gives them the words of the article's own blog.
   claim every method {
@@ -230,6 +231,22 @@ pub spec fn Article.is_same_but_for_publishing(self, earlier: Article) -> Bool {
     and (@was_published or not earlier.was_published)
 }
 
+// Whether it has the identifier and the place of `earlier`, and has forgotten none of its past.
+pub spec fn Article.goes_on_from(self, earlier: Article) -> Bool {
+  @id == earlier.id
+    and @published == earlier.published
+    and @updated >= earlier.updated
+    and (@was_published or not earlier.was_published)
+    and every blog: Text {
+      every stamp: Stamp { not earlier.has_had(blog, stamp) or @has_had(blog, stamp) }
+    }
+}
+
+// Whether it's in the latest words that the record has of its own blog's, if there are any.
+pub spec fn Article.shows_own_words(self) -> Bool {
+  @revision == (@text_of(@home.blog) else @revision)
+}
+
 pub spec fn Article.reads_as(self, other: Article) -> Bool {
   @revision == other.revision and @updated == other.updated
 }
@@ -268,6 +285,11 @@ pub fn Article.absorb(edit self, other: Article, blogs: Set<Text>) {
 
   claim if blogs.has(old @home.blog) {
     @home == old @home or (@home == other.home and other.home.rank() < (old @home).rank())
+  }
+
+  claim @home == old @home or (@home == other.home and blogs.has(other.home.blog))
+  claim if blogs.has(other.home.blog) {
+    blogs.has(@home.blog) and @home.rank() <= other.home.rank()
   }
 
   // Of each blog's two texts, the later is kept.

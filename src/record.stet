@@ -46,6 +46,14 @@ pub fn Record.merge(
     }
   }
 
+  // No article is forgotten, and each keeps its identifier and its blog.
+  claim every was in old @articles {
+    any heir in @articles { continues(heir, was, old @articles, blogs) }
+  }
+
+  // The feed has each article in the latest words that the record has of its own blog's.
+  claim every article in result { article.shows_own_words() }
+
   candidates = @take_in(listed, blogs, now)
   picks = selection.choose(candidates, limits)
   prove every n: Size { picks.count(pick => pick.article == n) <= 1 }
@@ -68,6 +76,29 @@ pub spec fn is_listed(article: Article, listed: [Entry]) -> Bool {
   any entry in listed { article.is_known_as(entry.identifier) }
 }
 
+// Whether `heir` is what has become of `was`, which is one of `recorded`.
+pub spec fn continues(heir: Article, was: Article, recorded: [Article], blogs: Set<Text>) -> Bool {
+  (every id: Text { not was.is_known_as(id) or heir.is_known_as(id) })
+    and keeps_identifier(heir, was, recorded)
+    and keeps_blog(heir, was, recorded, blogs)
+}
+
+// If several turn out to be one, it goes on as one of them, and a published one if `was` is.
+pub spec fn keeps_identifier(heir: Article, was: Article, recorded: [Article]) -> Bool {
+  any kept in recorded {
+    heir.goes_on_from(kept) and (kept.was_published or not was.was_published)
+  }
+}
+
+// It leaves a blog in the config only for better grounds, or for those of a joined article's blog
+// if they're as good.
+pub spec fn keeps_blog(heir: Article, was: Article, recorded: [Article], blogs: Set<Text>) -> Bool {
+  not blogs.has(was.home.blog)
+    or heir.home.rank() < was.home.rank()
+    or (heir.home.rank() == was.home.rank()
+      and any other in recorded { other.home == heir.home and heir.is_known_as(other.id) })
+}
+
 // Whether the feed, or the article's blog's share, is full of articles that are at least as new.
 pub spec fn has_no_room(article: Article, feed: [Article], limits: Limits) -> Bool {
   feed.count(other => other.published >= article.published) >= limits.max_entries
@@ -88,6 +119,11 @@ proof fn none_is_repeated(picks: [Candidate]) {
 // Returns a candidate for each article that's listed.
 fn Record.take_in(edit self, listed: [Entry], blogs: Set<Text>, now: Moment) -> List<Candidate> {
   claim are_distinct(@articles)
+  claim every was in old @articles {
+    any heir in @articles { continues(heir, was, old @articles, blogs) }
+  }
+
+  claim every candidate in result { @articles[candidate.article].shows_own_words() }
   claim every candidate in result {
     describes(candidate, @articles) and is_listed(@articles[candidate.article], listed)
   }
@@ -113,6 +149,16 @@ fn Record.take_in(edit self, listed: [Entry], blogs: Set<Text>, now: Moment) -> 
   var candidates = List<Candidate>()
   for at, members in groups {
     invariant @articles.size == at
+    invariant every candidate in candidates {
+      candidate.article < at and @articles[candidate.article].shows_own_words()
+    }
+
+    invariant every i in 0..at {
+      every member in groups[i] {
+        member >= recorded.size or continues(@articles[i], recorded[member], recorded, blogs)
+      }
+    }
+
     invariant every i in 0..at {
       every id: Text {
         @articles[i].is_known_as(id) == has_id(groups[i], id, recorded, listed)
@@ -153,6 +199,10 @@ fn Record.take_in(edit self, listed: [Entry], blogs: Set<Text>, now: Moment) -> 
     any candidate in candidates {
       @articles[candidate.article].is_known_as(listed[k].identifier)
     }
+  }
+
+  prove every k in 0..recorded.size {
+    any i in 0..groups.size { groups[i].has(k) }
   }
 
   candidates
@@ -229,12 +279,26 @@ fn article_of(
     result.is_known_as(id) == has_id(members, id, recorded, listed)
   }
 
+  claim every member in members {
+    member >= recorded.size or continues(result, recorded[member], recorded, blogs)
+  }
+
+  claim every member in members { member < recorded.size or result.shows_own_words() }
+
   same = members.filter(member => member < recorded.size).map(member => recorded[member])
   copies =
     members.filter(member => member >= recorded.size).map(member => listed[member - recorded.size])
   known = joined(same, blogs)
   if copies.is_empty() { return known else panic("a group has a member") }
-  with_copies(known, copies, blogs, now)
+  spec survivor = known
+  article = with_copies(known, copies, blogs, now)
+  prove every kept in same {
+    if survivor is some(one) and one.goes_on_from(kept) { article.goes_on_from(kept) }
+  }
+
+  prove every was in same { keeps_identifier(article, was, same) }
+  prove every was in same { keeps_identifier(article, was, recorded) }
+  article
 }
 
 // Returns the keys of each recorded article, and then those of each entry.
@@ -285,6 +349,16 @@ fn joined(same: [Article], blogs: Set<Text>) -> Article? {
     }
   }
 
+  claim if result is some(one) {
+    every was in same {
+      keeps_identifier(one, was, same) and keeps_blog(one, was, same, blogs)
+    }
+  }
+
+  claim if result is some(one) {
+    blogs.has(one.home.blog) or same.all(was => not blogs.has(was.home.blog))
+  }
+
   if same.is_empty() { return none }
   kept = same.find_where(article => article.was_published) else 0
   var survivor = copy same[kept]
@@ -293,6 +367,19 @@ fn joined(same: [Article], blogs: Set<Text>) -> Article? {
       survivor.is_known_as(id)
         == (same[kept].is_known_as(id) or any done in same[..position] { done.is_known_as(id) })
     }
+
+    invariant survivor.goes_on_from(same[kept])
+    invariant any other in same {
+      other.home == survivor.home and survivor.is_known_as(other.id)
+    }
+
+    invariant every done in same[..position] {
+      not blogs.has(done.home.blog)
+        or (blogs.has(survivor.home.blog) and survivor.home.rank() <= done.home.rank())
+    }
+
+    invariant not blogs.has(same[kept].home.blog)
+      or (blogs.has(survivor.home.blog) and survivor.home.rank() <= same[kept].home.rank())
 
     if position != kept { survivor.absorb(article, blogs) }
   }
@@ -304,7 +391,7 @@ fn with_copies(take known: Article?, copies: [Entry], blogs: Set<Text>, now: Mom
   require not copies.is_empty()
 
   // A recorded article keeps its identifier, whatever its copies now say.
-  claim if old known is some(was) { result.id == was.id and result.published == was.published }
+  claim if old known is some(was) { result.goes_on_from(was) }
 
   claim every id: Text {
     result.is_known_as(id)
@@ -318,7 +405,7 @@ fn with_copies(take known: Article?, copies: [Entry], blogs: Set<Text>, now: Mom
   }
 
   // It's shown in its own blog's latest words, if the record has any.
-  claim result.revision == (result.text_of(result.home.blog) else result.revision)
+  claim result.shows_own_words()
 
   // While it stays with its blog, other blogs' copies change neither its text nor its date.
   claim if old known is some(was) and result.home.blog == was.home.blog and not was.is_behind() {
