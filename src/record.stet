@@ -6,6 +6,7 @@ import ./links { Address }
 import ./matching { Keys }
 import ./origins
 import ./selection { Candidate, Limits }
+import ./sightings { is_before, stamp_of }
 
 // No article is ever dropped, since one that came back would look new.
 pub type Record { articles: List<Article> = [], ambiguous_addresses: Set<Address> = Set() }
@@ -407,9 +408,12 @@ fn with_copies(take known: Article?, copies: [Entry], blogs: Set<Text>, now: Mom
   // It's shown in its own blog's latest words, if the record has any.
   claim result.shows_own_words()
 
-  // While it stays with its blog, other blogs' copies change neither its text nor its date.
+  // While it stays with its blog, neither other blogs' copies nor those that its own has had before
+  // change its text or its date.
   claim if old known is some(was) and result.home.blog == was.home.blog and not was.is_behind() {
-    copies.any(entry => entry.blog == was.home.blog) or result.reads_as(was)
+    result.reads_as(was) or any entry in copies {
+      entry.blog == was.home.blog and not was.has_had(entry.blog, stamp_of(entry))
+    }
   }
 
   latest = latest_of_each_blog(copies).sorted_by(entry => origins.of(entry).rank())
@@ -427,8 +431,10 @@ fn with_copies(take known: Article?, copies: [Entry], blogs: Set<Text>, now: Mom
 
   spec settled = article
   for entry in latest {
-    invariant article.is_behind() == settled.is_behind()
-      or latest.any(one => one.blog == settled.home.blog)
+    invariant article.goes_on_from(settled)
+    invariant article.is_behind() == settled.is_behind() or any one in latest {
+      one.blog == settled.home.blog and not settled.has_had(one.blog, stamp_of(one))
+    }
 
     article.see(entry, now)
   }
@@ -441,9 +447,19 @@ fn with_copies(take known: Article?, copies: [Entry], blogs: Set<Text>, now: Mom
 // Only one copy speaks for each blog, or two that differ would look like an edit on every run.
 fn latest_of_each_blog(copies: [Entry]) -> List<Entry> {
   claim every entry in result { copies.has(entry) }
+  claim every entry in copies {
+    any best in result {
+      best.blog == entry.blog and not is_before(best.changed, entry.changed)
+    }
+  }
 
   var latest = Map<Text, Entry>()
-  for entry in copies {
+  for at, entry in copies {
+    invariant every blog, one in latest { one.blog == blog and copies.has(one) }
+    invariant every done in copies[..at] {
+      latest.get(done.blog) is some(one) and not is_before(one.changed, done.changed)
+    }
+
     edit best = latest.get_or_insert(entry.blog, entry)
     if entry.changed is some(date) and not (best.changed is some(had) and had >= date) {
       best = entry
