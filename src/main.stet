@@ -6,6 +6,7 @@ import io
 import json
 import settings
 import system
+import ./articles { Article }
 import ./atom
 import ./config { Config }
 import ./decoding { NotAFeed }
@@ -74,6 +75,16 @@ fn run(config_path: Path, state: Path, out: Path?) {
   // No feed goes out until the record is saved, so a crash can't forget a published identifier.
   claim before io.save_or_print(_, _) { io.save returned _ }
 
+  // The record is only saved with this run's decisions in it.
+  claim before io.save(_, _) { Record.merge returned _ }
+
+  // The feed that's written is the one that was merged, and it keeps to the config's own limits.
+  claim before atom.write(_, _, articles) {
+    (last Record.merge returned merged and identical(articles, merged))
+      and last load_config returned settings_read
+      and keeps_to(articles, settings_read)
+  }
+
   config = load_config()
   if out is some(path) { refuse_overwriting(path, config_path, config, state) }
 
@@ -88,6 +99,12 @@ fn run(config_path: Path, state: Path, out: Path?) {
 
   io.save(record_path, json.pretty(json.encode(history)) + "\n")
   io.save_or_print(out, add => add(atom.write(config.title, config.url, feed)))
+}
+
+spec fn keeps_to(feed: [Article], config: Config) -> Bool {
+  feed.size <= config.max_entries and every blog: Text {
+    feed.count(article => article.home.blog == blog) <= config.max_per_blog
+  }
 }
 
 fn report(exit_code: u8, message: Str) -> u8 {
