@@ -93,6 +93,36 @@ fn ids_after(items: Str) -> List<Text> {
   merged().map(entry => copy entry.0)
 }
 
+test "posts that one file gives the same link stay apart, and so do later ones" with scenarios {
+  item = "<item><title>Outage</title><link>/status</link><guid>N</guid></item>"
+  with_tool(() => {
+    write_file("b.xml", "<rss><channel/></rss>")
+    earlier = ids_after(item.replace("N", "1") + item.replace("N", "2"))
+    later = ids_after(item.replace("N", "3"))
+    expect Set.of(earlier + later).size == 3
+  })
+}
+
+test "a post that has different ids in its blog's RSS and Atom files appears once" with scenarios {
+  with_tool(() => {
+    write_file("feeds.json", feeds_json.replace("\"B\"", "\"A\"").replace(": 2,", ": 9,"))
+    write_file("b.xml", b_xml.replace("<id>3", "<id>5"))
+    expect merged().map(entry => copy entry.1) == ["Two, revised", "News", "News", "One"]
+  })
+}
+
+test "an entry shows its original link, and is known by its redirect too" with scenarios {
+  original = `<origLink xmlns="http://rssnamespace.org/feedburner/ext/1.0">/post</origLink>`
+  with_tool(() => {
+    write_file("b.xml", "<rss><channel/></rss>")
+    ids = ids_after("<item><guid>1</guid><link>/redirect</link>{original}</item>")
+    expect read_file("all.xml")?.contains(`<link href="https://a.example/post"/>`) == true
+
+    link = each("/post", "/redirect")
+    expect ids_after("<item><guid>2</guid><link>{link}</link></item>") == ids
+  })
+}
+
 test "a bad date is a warning" with scenarios {
   with_tool(() => {
     write_file("a.xml", a_xml.replace("1 Jan 2020", "soon"))

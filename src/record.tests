@@ -45,6 +45,13 @@ test "when two articles turn out to be one, the published identifier lasts" {
   expect record.run(posts) == expected
 }
 
+test "an article is still known by the addresses of one that it was joined with" {
+  var record = Record.new()
+  _ = record.run([post("a", "1", "x", "text", 1), post("b", "2", "y", "text", 2)])
+  expect record.run([post("b", "2", "x", "text", 2)]) == "1=text"
+  expect record.run([post("c", "3", "y", "text", 3)]) == "1=text"
+}
+
 test "a blog that has left the config can't take an article that turns out to be its own" {
   var record = Record.new()
   var posts = [post("gone", "1", "x", "text", 1), post("a", "2", "y", "text", 2)]
