@@ -73,6 +73,10 @@ pub fn Article.add_keys(edit self, ids: [Text], addresses: [Address]) {
     @is_known_as(id) == ((old self).is_known_as(id) or ids.has(id))
   }
 
+  claim every address: Address {
+    @addresses.has(address) == ((old @addresses).has(address) or addresses.has(address))
+  }
+
   for id in ids {
     if id != @id { @other_ids.add(id) }
   }
@@ -281,6 +285,10 @@ pub fn Article.absorb(edit self, other: Article, blogs: Set<Text>) {
   claim @reads_as(old self) and @was_published == old @was_published
   claim every id: Text {
     @is_known_as(id) == ((old self).is_known_as(id) or other.is_known_as(id))
+  }
+
+  claim every address: Address {
+    @addresses.has(address) == ((old @addresses).has(address) or other.addresses.has(address))
   }
 
   claim if blogs.has(old @home.blog) {

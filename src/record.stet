@@ -38,12 +38,15 @@ pub fn Record.merge(
   // No identifier leads to two articles, and no article is in the feed twice.
   claim are_distinct(@articles) and are_distinct(result)
 
+  // Nor does an address, unless it's ambiguous, and then it stays so.
+  claim share_only(@ambiguous_addresses, @articles)
+  claim every address in old @ambiguous_addresses { @ambiguous_addresses.has(address) }
+
   // Only what's listed is in the feed, and only for want of room is anything listed left out.
   claim every article in result { is_listed(article, listed) }
   claim every entry in listed {
     any article in @articles {
-      article.is_known_as(entry.identifier)
-        and (result.has(article) or has_no_room(article, result, limits))
+      has_keys_of(article, entry) and (result.has(article) or has_no_room(article, result, limits))
     }
   }
 
@@ -73,6 +76,21 @@ pub spec fn are_distinct(all: [Article]) -> Bool {
   }
 }
 
+pub spec fn share_only(ambiguous: Set<Address>, all: [Article]) -> Bool {
+  every i in 0..all.size {
+    every j in 0..all.size {
+      every address in all[i].addresses {
+        i == j or not all[j].addresses.has(address) or ambiguous.has(address)
+      }
+    }
+  }
+}
+
+pub spec fn has_keys_of(article: Article, entry: Entry) -> Bool {
+  article.is_known_as(entry.identifier)
+    and every address in entry.addresses { article.addresses.has(address) }
+}
+
 pub spec fn is_listed(article: Article, listed: [Entry]) -> Bool {
   any entry in listed { article.is_known_as(entry.identifier) }
 }
@@ -80,8 +98,13 @@ pub spec fn is_listed(article: Article, listed: [Entry]) -> Bool {
 // Whether `heir` is what has become of `was`, which is one of `recorded`.
 pub spec fn continues(heir: Article, was: Article, recorded: [Article], blogs: Set<Text>) -> Bool {
   (every id: Text { not was.is_known_as(id) or heir.is_known_as(id) })
+    and keeps_addresses(heir, was)
     and keeps_identifier(heir, was, recorded)
     and keeps_blog(heir, was, recorded, blogs)
+}
+
+pub spec fn keeps_addresses(heir: Article, was: Article) -> Bool {
+  every address in was.addresses { heir.addresses.has(address) }
 }
 
 // If several turn out to be one, it goes on as one of them, and a published one if `was` is.
@@ -119,7 +142,8 @@ proof fn none_is_repeated(picks: [Candidate]) {
 
 // Returns a candidate for each article that's listed.
 fn Record.take_in(edit self, listed: [Entry], blogs: Set<Text>, now: Moment) -> List<Candidate> {
-  claim are_distinct(@articles)
+  claim are_distinct(@articles) and share_only(@ambiguous_addresses, @articles)
+  claim every address in old @ambiguous_addresses { @ambiguous_addresses.has(address) }
   claim every was in old @articles {
     any heir in @articles { continues(heir, was, old @articles, blogs) }
   }
@@ -131,7 +155,7 @@ fn Record.take_in(edit self, listed: [Entry], blogs: Set<Text>, now: Moment) -> 
 
   claim every n: Size { result.count(candidate => candidate.article == n) <= 1 }
   claim every entry in listed {
-    any candidate in result { @articles[candidate.article].is_known_as(entry.identifier) }
+    any candidate in result { has_keys_of(@articles[candidate.article], entry) }
   }
 
   recorded = replace(edit @articles, [])
@@ -143,6 +167,17 @@ fn Record.take_in(edit self, listed: [Entry], blogs: Set<Text>, now: Moment) -> 
         i == j
           or not has_id(groups[i], id, recorded, listed)
           or not has_id(groups[j], id, recorded, listed)
+      }
+    }
+  }
+
+  prove every i in 0..groups.size {
+    every j in 0..groups.size {
+      every address: Address {
+        i == j
+          or not has_address(groups[i], address, recorded, listed)
+          or not has_address(groups[j], address, recorded, listed)
+          or @ambiguous_addresses.has(address)
       }
     }
   }
@@ -163,6 +198,12 @@ fn Record.take_in(edit self, listed: [Entry], blogs: Set<Text>, now: Moment) -> 
     invariant every i in 0..at {
       every id: Text {
         @articles[i].is_known_as(id) == has_id(groups[i], id, recorded, listed)
+      }
+    }
+
+    invariant every i in 0..at {
+      every address: Address {
+        @articles[i].addresses.has(address) == has_address(groups[i], address, recorded, listed)
       }
     }
 
@@ -197,9 +238,7 @@ fn Record.take_in(edit self, listed: [Entry], blogs: Set<Text>, now: Moment) -> 
   }
 
   prove every k in 0..listed.size {
-    any candidate in candidates {
-      @articles[candidate.article].is_known_as(listed[k].identifier)
-    }
+    any candidate in candidates { has_keys_of(@articles[candidate.article], listed[k]) }
   }
 
   prove every k in 0..recorded.size {
@@ -220,6 +259,28 @@ spec fn member_has_id(member: Int, id: Text, recorded: [Article], listed: [Entry
 
 spec fn has_id(members: [Size], id: Text, recorded: [Article], listed: [Entry]) -> Bool {
   any member in members { member_has_id(member, id, recorded, listed) }
+}
+
+spec fn member_has_address(
+  member: Int,
+  address: Address,
+  recorded: [Article],
+  listed: [Entry],
+) -> Bool {
+  if member < recorded.size {
+    recorded.get(member) is some(article) and article.addresses.has(address)
+  } else {
+    listed.get(member - recorded.size) is some(entry) and entry.addresses.has(address)
+  }
+}
+
+spec fn has_address(
+  members: [Size],
+  address: Address,
+  recorded: [Article],
+  listed: [Entry],
+) -> Bool {
+  any member in members { member_has_address(member, address, recorded, listed) }
 }
 
 // A candidate counts against its article's own blog, whichever blogs list it.
@@ -280,6 +341,10 @@ fn article_of(
     result.is_known_as(id) == has_id(members, id, recorded, listed)
   }
 
+  claim every address: Address {
+    result.addresses.has(address) == has_address(members, address, recorded, listed)
+  }
+
   claim every member in members {
     member >= recorded.size or continues(result, recorded[member], recorded, blogs)
   }
@@ -299,6 +364,9 @@ fn article_of(
 
   prove every was in same { keeps_identifier(article, was, same) }
   prove every was in same { keeps_identifier(article, was, recorded) }
+  prove every was in same { keeps_addresses(article, was) }
+  prove every was in same { keeps_blog(article, was, recorded, blogs) }
+  prove every was in same { continues(article, was, recorded, blogs) }
   article
 }
 
@@ -308,6 +376,12 @@ fn keys_of(recorded: [Article], listed: [Entry]) -> List<Keys> {
   claim every member in 0..result.size {
     every id: Text {
       not member_has_id(member, id, recorded, listed) or result[member].identifiers.has(id)
+    }
+  }
+
+  claim every member in 0..result.size {
+    every address: Address {
+      result[member].addresses.has(address) == member_has_address(member, address, recorded, listed)
     }
   }
 
@@ -321,11 +395,17 @@ fn keys_of(recorded: [Article], listed: [Entry]) -> List<Keys> {
 }
 
 fn keys_of_article(article: Article) -> Keys {
+  // Matching is given nothing else, such as a title, in an identifier's place.
+  claim every id in result.identifiers { article.is_known_as(id) }
+
   Keys { identifiers: [article.id] + article.other_ids.keys(), addresses: article.addresses.keys() }
 }
 
 // A former identifier only leads to an article that was this very post.
 fn keys_of_entry(entry: Entry, recorded: [Article], positions: Map<Text, Size>) -> Keys {
+  claim every id in result.identifiers { id == entry.identifier or id == entry.former_identifier }
+  claim result.file == entry.file
+
   var identifiers: List<Text> = [entry.identifier]
   if entry.former_identifier is some(former) and positions.get(former) is some(position) {
     if recorded[position].was_listed_as(entry) { identifiers.push(former) }
@@ -340,6 +420,12 @@ fn joined(same: [Article], blogs: Set<Text>) -> Article? {
   claim if result is some(one) {
     every id: Text {
       one.is_known_as(id) == any article in same { article.is_known_as(id) }
+    }
+  }
+
+  claim if result is some(one) {
+    every address: Address {
+      one.addresses.has(address) == any article in same { article.addresses.has(address) }
     }
   }
 
@@ -367,6 +453,12 @@ fn joined(same: [Article], blogs: Set<Text>) -> Article? {
     invariant every id: Text {
       survivor.is_known_as(id)
         == (same[kept].is_known_as(id) or any done in same[..position] { done.is_known_as(id) })
+    }
+
+    invariant every address: Address {
+      survivor.addresses.has(address)
+        == (same[kept].addresses.has(address)
+          or any done in same[..position] { done.addresses.has(address) })
     }
 
     invariant survivor.goes_on_from(same[kept])
@@ -400,6 +492,12 @@ fn with_copies(take known: Article?, copies: [Entry], blogs: Set<Text>, now: Mom
         or any entry in copies { entry.identifier == id })
   }
 
+  claim every address: Address {
+    result.addresses.has(address)
+      == ((old known is some(was) and was.addresses.has(address))
+        or any entry in copies { entry.addresses.has(address) })
+  }
+
   // It stays with a blog that's in the config, unless another has better grounds.
   claim if old known is some(was) and blogs.has(was.home.blog) {
     result.home == was.home or result.home.rank() < was.home.rank()
@@ -424,6 +522,12 @@ fn with_copies(take known: Article?, copies: [Entry], blogs: Set<Text>, now: Mom
     invariant every id: Text {
       article.is_known_as(id)
         == (before.is_known_as(id) or any done in copies[..at] { done.identifier == id })
+    }
+
+    invariant every address: Address {
+      article.addresses.has(address)
+        == (before.addresses.has(address)
+          or any done in copies[..at] { done.addresses.has(address) })
     }
 
     article.add_keys([entry.identifier], entry.addresses)
