@@ -475,6 +475,12 @@ test "an earlier record's article can pass to the blog whose words it has" with 
   })
 }
 
+const weekly_update = """
+  <item>
+    <title>Weekly update</title><updated xmlns="http://www.w3.org/2005/Atom">2020-02-01</updated>
+  </item>
+  """
+
 // An earlier release wrote this for a post that has only a title and an `updated`. It gave the same
 // identifier to any such post with that title.
 const record_by_title = """
@@ -493,12 +499,7 @@ const record_by_title = """
 test "a post that an earlier release knew by its title keeps that identifier to itself"
     with scenarios {
   published_id = "urn:uuid:0cf84846-9e82-8ab8-bb76-cfa617531e64"
-  first = """
-    <item>
-      <title>Weekly update</title><updated xmlns="http://www.w3.org/2005/Atom">2020-02-01</updated>
-    </item>
-    """
-
+  first = weekly_update
   second = first.replace("02-01", "02-08")
   record = each(
     record_by_title,
@@ -508,6 +509,9 @@ test "a post that an earlier release knew by its title keeps that identifier to 
 
     // The post had already been taken for one from January.
     record_by_title.replace(`false, "published": "2020-02`, `false, "published": "2020-01`),
+
+    // Another blog had carried it under that identifier, with an address of its own.
+    record_by_title.replace(`"was_published"`, `"addresses": ["b.example/7"], "was_published"`),
   )
 
   with_tool(() => {
@@ -517,5 +521,17 @@ test "a post that an earlier release knew by its title keeps that identifier to 
     expect second_id != published_id
     expect ids_after(first) == [published_id]
     expect ids_after(second + first) == [second_id, published_id]
+  })
+}
+
+test "a post that an earlier release knew by its title stays joined to another" with scenarios {
+  record = record_by_title
+    .replace(`"id": `, `"id": "urn:x:1", "other_ids": [`)
+    .replace(`, "was_published"`, `], "was_published"`)
+
+  with_tool(() => {
+    write_file("b.xml", "<rss><channel/></rss>")
+    write_file("state/record.json", record)
+    expect ids_after(weekly_update) == ["urn:x:1"]
   })
 }

@@ -385,13 +385,14 @@ fn keys_of(recorded: [Article], listed: [Entry]) -> List<Keys> {
     }
   }
 
-  var without_address = Map<Text, Size>()
+  var positions = Map<Text, Size>()
   for position, article in recorded {
-    if article.addresses.is_empty() { without_address[article.id] = position }
+    positions[article.id] = position
+    for id in article.other_ids { positions[id] = position }
   }
 
   recorded.map(article => keys_of_article(article))
-    + listed.map(entry => keys_of_entry(entry, recorded, without_address))
+    + listed.map(entry => keys_of_entry(entry, recorded, positions))
 }
 
 fn keys_of_article(article: Article) -> Keys {
