@@ -88,13 +88,23 @@ test "a home page identifies nothing" {
   expect feed.entries.all(entry => entry.addresses.is_empty())
 }
 
+test "a feed may name several home pages" {
+  feed = read_rss("""
+    <link>https://b.example/team/</link>
+    <item><link>https://b.example/team/</link></item>
+    <item><link>https://b.example/team/one</link></item>
+    """)
+
+  expect feed.entries[0].addresses.is_empty() and feed.entries[1].is_on_own_site
+}
+
 test "entries that have only a title never share an identifier" {
   item = "<item><title>Weekly update</title></item>"
-  all = identifiers_in(read_rss(item + item))
+  all = identifiers_in(read_rss(item.repeat(3)))
     + identifiers_in(read_rss(item, file: "older.xml"))
     + identifiers_in(read_rss(item, blog: "B"))
 
-  expect Set.of(all).size == 4
+  expect Set.of(all).size == 5
 }
 
 test "an entry with no id or link is known by its text, in any of its blog's files" {

@@ -45,9 +45,15 @@ test "a UUID has one spelling" {
 }
 
 test "any other id belongs to its blog" {
-  id = each("17", "post:17", "/posts/17", "a b", "http://localhost:4000/?p=17")
+  id = each("17", "post:17", "/posts/17", "a b", "http://localhost:4000/?p=17", "http://127.0.0.1/")
   expect of_stated("A", id) != of_stated("B", id)
   expect of_stated("A", "17") != of_stated("A1", "7")
+}
+
+test "ids and addresses that differ only in case stay apart, as short links' do" {
+  start = each("", "https://a.example/", "tag:a.example,2027:")
+  expect of_stated("A", "{start}aB") != of_stated("A", "{start}Ab")
+  expect of_address("A", "a.example/aB") != of_address("A", "a.example/Ab")
 }
 
 test "a derived identifier is the same in every release" {

@@ -45,8 +45,10 @@ test "different pages have different addresses" {
     "https://a.example/post?p=2&p=1",
     "https://a.example/post?p=1%26p=2",
     "https://a.example/post?ref=main",
+    "https://a.example/post?ref=Main",
     "https://a.example/post?source=feedback",
     "https://a.example/post#v1",
+    "https://a.example/post#V1",
     "https://a.example/post#v2",
     "https://a.example/post#more-tests",
   ]
