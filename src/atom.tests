@@ -43,6 +43,12 @@ test "an entry with no link has content" {
   expect feed_of(revision).contains("<content>Short</content>")
 }
 
+test "the feed is as new as its latest edit, wherever that article is in it" {
+  feed = [1, 5, 3].map(date => Article.new(entry("A", "urn:x:{date}", "", date), day(9)))
+  head = write("All", "https://all.example/", feed).cut_text("<entry>").0
+  expect head.contains("<updated>{day(5)}</updated>")
+}
+
 test "a feed with no entries is still a feed" {
   expect Decoding.decode(write("All", "https://all.example/", [])).items.is_empty()
 }

@@ -36,3 +36,8 @@ fn has_each_file_once(feeds: [SavedFeed]) -> Bool {
 }
 
 pub fn SavedFeed.name(self) -> Text { "{@file}" }
+
+test "the limits that a config leaves out are the README's" {
+  config = Config { title: "All", url: "https://all.example/", feeds: [] }
+  expect config.limits() == Limits { max_entries: 50, max_per_blog: 10 }
+}

@@ -1,6 +1,8 @@
 // These tests run the real main, and the real Go decoder, on a simulated machine.
 import tasks
-import server/scenarios { CommandResult, check_concurrent, read_file, run_command, write_file }
+import server/scenarios {
+  CommandResult, check_concurrent, main_host, read_file, run_command, write_file,
+}
 import ./blogs { Blogs, Step }
 import ./decoding { Decoding }
 
@@ -123,6 +125,16 @@ test "an entry shows its original link, and is known by its redirect too" with s
   })
 }
 
+test "all of an entry's authors and categories reach the feed" with scenarios {
+  parts = "<author>Bo</author><author>Ann</author><category>b</category><category>a</category>"
+  with_tool(() => {
+    write_file("b.xml", "<rss><channel/></rss>")
+    _ = ids_after("<item>{parts}</item>")
+    item = Decoding.decode(read_file("all.xml") else panic("the feed was saved")).items[0]
+    expect item.authors == ["Bo", "Ann"] and item.categories == ["b", "a"]
+  })
+}
+
 test "a bad date is a warning" with scenarios {
   with_tool(() => {
     write_file("a.xml", a_xml.replace("1 Jan 2020", "soon"))
@@ -141,6 +153,15 @@ test "a damaged feed or record is named, and nothing is overwritten" with scenar
     result = run_command(merge)
     expect result.exit_code == 1 and result.stderr.starts_with("onefeed: {damaged}: ")
     expect (read_file("all.xml"), read_file("state/record.json")) == before
+  })
+}
+
+test "a record that can't be read isn't taken for a first run" with scenarios {
+  with_tool(() => {
+    _ = merged()
+    main_host().edit_disk(disk => { disk.denied = ["state/record.json"] })
+    expect run_command("feeds.json --state state")
+      == CommandResult { exit_code: 1, stderr: "onefeed: state/record.json: access is denied\n" }
   })
 }
 
