@@ -68,6 +68,7 @@ SPEC.md is a short brief. These are the choices that the owner is most likely to
   already had is ignored, so backdating a post hides that edit, even if its date is then put right.
 - Of a blog's copies in one run, the one with the latest date counts, and then the first listed. One
   that lost isn't an edit when it's the only one left, but is if it reaches another of the blog's files.
+  Once a run has listed the winner without it, a later date makes it an edit too.
 - A text that the record has never had is an edit unless it's backdated, even if it's really from a
   stale file. An earlier release's record doesn't have the texts that were replaced before.
 - A missing or future date is replaced by the time of the run that first sees it.

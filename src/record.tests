@@ -152,6 +152,22 @@ test "an archive's copy doesn't undo an undated edit when the post leaves the cu
   expect record.run([archived]) == "1=new"
 }
 
+test "an archive's copy doesn't undo an undated edit once its article is joined with another" {
+  var record = Record.new()
+  archived = Entry { ..post("a", "1", "x", "old", 1), file: "archive.xml" }
+  _ = record.run([post("a", "1", "x", "new", 1), archived, post("a", "2", "y", "new", none)])
+  expect record.run([archived, post("c", "1", "y", "link", 2)]) == "1=new"
+}
+
+test "an archive's copy doesn't undo an undated edit by missing a run, unless it's redated" {
+  var record = Record.new()
+  archived = Entry { ..post("a", "1", "x", "old", 1), file: "archive.xml" }
+  _ = record.run([post("a", "1", "x", "new", 1), archived])
+  _ = record.run([post("a", "1", "x", "new", 1)])
+  (date, expected) = each((1, "1=new"), (2, "1=old"))
+  expect record.run([Entry { ..archived, changed: day(date) }]) == expected
+}
+
 test "a cache's old copy doesn't come back by losing its date" {
   var record = Record.new()
   _ = record.run([post("a", "1", "x", "new", 2)])
@@ -358,6 +374,7 @@ data Kept {
   text_dates: List<Moment?> = [],        // each date that `text` has been listed with
   replaced: List<(Text, Moment?)> = [],  // each earlier text, with each date that it had
   ignored: List<(Text, Text)> = [],
+  ever_ignored: List<(Text, Text)> = [],
 }
 
 data Model { kept: Map<Text, Kept> = Map(), blog: Text? = none, updated: Moment? = none }
@@ -370,11 +387,17 @@ fn Kept.read(edit self, entry: Entry, now: Moment) -> Bool {
   earlier_dates = @replaced.filter(one => one.0 == text).map(one => time_of(one.1))
   is_backdated = entry.changed is some(date) and date < time_of(@date)
   if is_backdated or earlier_dates.any(had => had >= time_of(entry.changed)) {
-    if text != @text and earlier_dates.is_empty() { @ignored.push((entry.file, text)) }
+    if text != @text and earlier_dates.is_empty() {
+      @ignored.push((entry.file, text))
+      @ever_ignored.push((entry.file, text))
+    }
+
     return false
   }
 
-  is_ignored = earlier_dates.is_empty() and @ignored.has((entry.file, text))
+  is_latest = (@text_dates + [@date]).all(date => time_of(date) < time_of(entry.changed))
+  held_back = if is_latest { @ignored } else { @ever_ignored }
+  is_ignored = earlier_dates.is_empty() and held_back.has((entry.file, text))
   is_edit = text != @text and not is_ignored
   if is_edit {
     for date in @text_dates + [@date] { @replaced.push((copy @text, date)) }

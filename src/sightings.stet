@@ -18,12 +18,18 @@ pub type Sighting {
   pub readonly date: Moment?,  // the latest believable one that it gave
   future_date: Moment? = none,  // the latest that it gave that text before that time had come
   passed_over: Set<(Text, Text)> = Set(),  // the file and digest of each other copy that it had
+  passed_over_earlier: Set<(Text, Text)> = Set(),  // those from before its text was last listed
 
   // The digest of each text that has given way to another, and the latest date that it had.
   replaced: Map<Text, Moment?> = Map(),
 }
   claim every method {
     every stamp: Stamp { not (old self).has_had(stamp) or @has_had(stamp) }
+  }
+
+  // A copy that lost to another is never forgotten, however many runs go by without it.
+  claim every method {
+    every stamp: Stamp { not (old self).has_lost(stamp) or @has_lost(stamp) }
   }
 
 pub Sighting is json.Json
@@ -54,18 +60,29 @@ pub fn Sighting.is_old(self, stamp: Stamp) -> Bool {
     or (@replaced.get(stamp.digest) is some(had) and not is_before(had, stamp.date))
 }
 
+spec fn Sighting.has_lost(self, stamp: Stamp) -> Bool {
+  @passed_over.has((stamp.file, stamp.digest))
+    or @passed_over_earlier.has((stamp.file, stamp.digest))
+}
+
 // A new date alone isn't an edit, and nor is a copy that was there all along in another file.
 pub fn Sighting.is_edit(self, stamp: Stamp) -> Bool {
   claim if @has_had(stamp) { not result }
 
   // Any other text is an edit, unless it's dated before the latest or was passed over.
-  claim if stamp.digest != @digest and not @has_had(stamp) {
-    result or @passed_over.has((stamp.file, stamp.digest))
+  claim if stamp.digest != @digest and not @has_had(stamp) { result or @has_lost(stamp) }
+
+  // One that lost needs a later date than the latest text has, or than it had itself.
+  claim if result and @has_lost(stamp) {
+    is_before(@replaced.get(stamp.digest) else @date, stamp.date)
   }
 
-  stamp.digest != @digest
-    and not @is_old(stamp)
-    and (@replaced.has(stamp.digest) or not @passed_over.has((stamp.file, stamp.digest)))
+  if stamp.digest == @digest or @is_old(stamp) { return false }
+  if @replaced.has(stamp.digest) { return true }
+  if @passed_over.has((stamp.file, stamp.digest)) { return false }
+
+  not @passed_over_earlier.has((stamp.file, stamp.digest))
+    or is_before(later(@date, @future_date), stamp.date)
 }
 
 // Takes in the blog's best copy of a run.
@@ -92,6 +109,7 @@ pub fn Sighting.see(edit self, stamp: Stamp, now: Moment) {
   @date = later(@date, date)
   if stamp.digest == @digest {
     if date is none { @future_date = later(@future_date, stamp.date) }
+    @passed_over_earlier.add_all(@passed_over)
     @passed_over.clear()
   } else {
     @retire(stamp.digest, stamp.date)
@@ -115,6 +133,7 @@ pub fn Sighting.pass_over(edit self, stamp: Stamp) {
 // The other's latest only becomes old if it's known to be earlier.
 pub fn Sighting.absorb(edit self, other: Sighting, is_earlier: Bool) {
   claim @digest == old @digest and @date == later(old @date, other.date)
+  claim every stamp: Stamp { not other.has_lost(stamp) or @has_lost(stamp) }
   claim every stamp: Stamp {
     if other.has_had(stamp) and (is_earlier or stamp.digest != other.digest) { @has_had(stamp) }
   }
@@ -130,6 +149,7 @@ pub fn Sighting.absorb(edit self, other: Sighting, is_earlier: Bool) {
   if is_earlier { @retire(other.digest, later(other.date, other.future_date)) }
   @date = later(@date, other.date)
   @passed_over.add_all(other.passed_over)
+  @passed_over_earlier.add_all(other.passed_over_earlier)
 }
 
 fn Sighting.retire(edit self, text: Text, date: Moment?) {
