@@ -137,13 +137,8 @@ fn join<K: Key + Copy + Owned>(edit sets: UnionFind, lists: [List<K>]) {
   var first_with = Map<K, Size>()
   for position, keys in lists {
     invariant every key, first in first_with { first < lists.size and lists[first].has(key) }
-    invariant every a in 0..position { is_joined(sets, first_with, a, lists[a]) }
-    invariant every side: Set<Int> {
-      if is_closed(side, lists) and keeps_to(old sets, side) { keeps_to(sets, side) }
-    }
 
     for at, key in keys {
-      invariant every one, first in first_with { first < lists.size and lists[first].has(one) }
       invariant every a in 0..position { is_joined(sets, first_with, a, lists[a]) }
       invariant is_joined(sets, first_with, position, keys[..at])
       invariant every side: Set<Int> {
@@ -187,16 +182,10 @@ fn add_ambiguous(groups: [List<Size>], all: [Keys], edit ambiguous: Set<Address>
 
   var listed = Set<(Text, Address)>()
   for members in groups {
-    invariant every had in old ambiguous { ambiguous.has(had) }
-
     files = Set.of(members.filter_map(member => copy all[member].file))
     addresses = Set.of(members.flat_map(member => copy all[member].addresses))
     for file in files {
-      invariant every had in old ambiguous { ambiguous.has(had) }
-
       for address in addresses {
-        invariant every had in old ambiguous { ambiguous.has(had) }
-
         if listed.has((file, address)) {
           ambiguous.add(address)
         } else {

@@ -60,7 +60,6 @@ pub fn Record.merge(
 
   candidates = @take_in(listed, blogs, now)
   picks = selection.choose(candidates, limits)
-  prove every n: Size { picks.count(pick => pick.article == n) <= 1 }
   proof none_is_repeated(picks)
 
   @publish(picks)
@@ -315,7 +314,6 @@ fn Record.publish(edit self, picks: [Candidate]) -> List<Article> {
   }
 
   for at, pick in picks {
-    invariant differs_only_in_publishing(@articles, old @articles)
     invariant every done in picks[..at] { @articles[done.article].was_published }
 
     @articles[pick.article].mark_published()
