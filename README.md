@@ -13,6 +13,7 @@ Building needs Go 1.23 or later and a C compiler. Keep main.foreign beside the p
 That writes the same as example/expected.xml, where Search's repost leaves Payments' original alone.
 Without `--out`, the feed is printed. **Keep the `--state` folder between runs.** Its record.json is
 how articles keep their identifiers, and it holds each blog's latest text of every article ever seen.
+An earlier release refuses a record that this one has saved.
 
 The config, such as [example/feeds.json](example/feeds.json), has:
 
@@ -48,28 +49,47 @@ record. It exits with 2 for a mistake in the command or the config, and with 3 i
 [NOTES.md](NOTES.md) has the finer rules and the open questions.
 
 ## What's proved
-- The chosen articles are never more than `max_entries`, or than `max_per_blog` of one blog. They're
-  newest first, and the choosing repeats none. One is only left out if the feed, or its blog's share,
-  is full of articles that are at least as new. Finding its blog is only tested.
-- Taking in copies never changes an article's identifier or its publication date, or moves its
-  `updated` back. When recorded articles are joined, the result has one of their identifiers, and a
-  published one if there is one. Finding the recorded article for an entry is only tested.
-- An article that takes in a run's copies shows the text that the record has for its own blog, if it
-  has one. Unless it's joined with another or passes to another blog, other blogs' copies alone change
-  neither its text nor its `updated`. Writing that as Atom is only tested.
-- A blog's text in the record is its first copy, and then each edit, but not a copy dated before one
-  that it has had. When articles are joined, each blog's later text is kept. Telling whether a copy
-  has been edited, and choosing among one blog's copies in a run, are only tested.
-- Taking in copies leaves an article with a blog that's in the config, unless another has better
-  grounds. Working out the grounds, and the list of blogs, is only tested.
-- The feed isn't written until saving the record has succeeded.
+The proofs are about one run, from any record. They stop at the files: decoding XML, writing Atom,
+and saving and reloading the record are only tested.
+
+- **The length, the shares and the order.** The articles that the command gives its Atom writer are
+  never more than the config's `max_entries`, or than its `max_per_blog` of the blog that they belong
+  to. They're newest first, and each is listed in a file. A listed one is only left out if the feed,
+  or its blog's share, is full of articles that are at least as new.
+- **Each article once.** No identifier leads to two articles, in the record or the feed. Nor does an
+  address, unless it has been found ambiguous, and then it stays so. No identifier or address is
+  forgotten. Cleaning addresses, and finding the ambiguous ones, are only tested.
+- **Titles.** Matching only joins entries through a chain of identifiers and addresses that they
+  share. Making the identifier of an entry that has neither uses its title, and is only tested.
+- **Identifiers.** An article keeps its identifier and its publication date, and its `updated` never
+  moves back. When recorded articles are joined, the result goes on as one of them, and a published
+  one if there is one. That a post is read with the same identifier in each run is only tested.
+- **Its blog.** An article stays with a blog that's in the config, unless another has better grounds,
+  or it's joined with an article whose blog's are as good. Working out and ranking the grounds, the
+  list of blogs, and that a new article goes to the best of them, are only tested.
+- **Whose words.** Each article in the feed shows the text that the record has for its own blog, if
+  it has one. Unless it's joined with another or passes to another blog, other blogs' copies alone
+  change neither its text nor its `updated`.
+- **Old copies.** A blog's text in the record is its first copy, and then each edit. A copy that has
+  once spoken for its blog never counts as an edit again, and nor does one dated before a copy that
+  has, unless that date was in the future. When articles are joined, each blog's later text is kept.
+  That different texts have different digests, choosing among one blog's copies in a run, and that
+  the old texts of both joined articles stay old, are only tested.
+- **Dates.** An entry last changed at the later of its two dates. Reading a date is only tested.
+- **Crashes.** The feed isn't written until saving the record has succeeded.
 
 ## What's only tested
+That a second run on unchanged files gives the same feed isn't proved. It's tested on generated
+histories of runs, through the command, and on 20,000 posts.
+
+Generated histories also go from RSS and Atom files, through the real command and Go's decoder, to
+the printed entries, which have to be a model's. In them blogs publish, edit, withdraw, repost and
+serve stale files. Others test whose words are shown as articles join and pass between blogs, and
+compare `updated` with a model.
+
 Decoding, links, dates and the Atom output are tested on examples and generated text. Matching is
-compared with a slow model. Generated histories of runs test that each article appears once, that
-published identifiers last, that titles don't affect matching, and that a second run changes nothing.
-They also test whose words are shown as articles join and pass between blogs, and compare `updated`
-with a model. A record from an earlier release is tested on examples. Crashes, disk failures and
+compared with a slow model. Digests and made-up identifiers are compared with fixed values, since
+records hold them. A record from an earlier release is tested on examples. Crashes, disk failures and
 simultaneous runs are simulated.
 
-A run on 100,000 posts (240 MB) took about 7 seconds and 1 GB of memory.
+A run on 100,000 posts (240 MB) took 7 to 13 seconds, by the machine, and 1 GB of memory.

@@ -75,7 +75,7 @@ fn run(config_path: Path, state: Path, out: Path?) {
   // No feed goes out until the record is saved, so a crash can't forget a published identifier.
   claim before io.save_or_print(_, _) { io.save returned _ }
 
-  // The record is only saved with this run's decisions in it.
+  // The record is only saved once this run's entries have been merged.
   claim before io.save(_, _) { Record.merge returned _ }
 
   // The feed that's written is the one that was merged, and it keeps to the config's own limits.
