@@ -1,4 +1,3 @@
-import arrays
 import time
 
 fn read_rss(items: Str, blog: Str = "A", file: Str = "a.xml") -> Feed {
@@ -156,7 +155,8 @@ test "entries with no id or link are the same only if their text and their date 
   date_element = each("pubDate", "atom:updated")
   var seen = Set<Text>()
   for number in 0..81 {
-    [title, summary, content, published] = arrays.map([1, 3, 9, 27], unit => u8(number / unit % 3))
+    [title, summary, content, published] =
+      [1, 3, 9, 27].map(unit => u8(number / unit % 3)) else panic("there are four parts")
     item = Nameless { title, summary, content, published }.item()
     seen.extend(identifiers_in(read_rss(item.replace("pubDate", date_element))))
   }
