@@ -327,11 +327,15 @@ fn Post.under(self, blog: Str) -> Text {
     """
 }
 
-// Runs the command, and returns what it prints. A blog that's none is left out of the config.
-fn feed_from(payments: [Post]?, digest: [Post]) -> Text {
+// Runs the command, and returns what it prints. A file that's none is left out of the config.
+fn feed_from(payments: [Post]?, digest: [Post], archive: [Post]? = none) -> Text {
   var feeds = List<Text>()
-  if payments is some(posts) { feeds.push(save_blog("Payments", "pay", posts)) }
-  feeds.push(save_blog("Digest", "digest", digest))
+  if payments is some(posts) { feeds.push(save_blog("Payments", "pay", "pay.xml", posts)) }
+  feeds.push(save_blog("Digest", "digest", "digest.xml", digest))
+  if archive is some(posts) {
+    feeds.push(save_blog("Digest", "digest", "archive.xml", posts))
+  }
+
   write_file(
     "feeds.json",
     """
@@ -345,17 +349,14 @@ fn feed_from(payments: [Post]?, digest: [Post]) -> Text {
 }
 
 // Returns the file's part of the config.
-fn save_blog(blog: Str, site: Str, posts: [Post]) -> Text {
-  write_file(
-    "{site}.xml",
-    """
-      <feed xmlns="http://www.w3.org/2005/Atom"><link href="https://{site}.example/"/>
-      {posts.map(post => post.under(blog)).join("")}</feed>
-      """,
-  )
+fn save_blog(blog: Str, site: Str, file: Str, posts: [Post]) -> Text {
+  write_file(file, """
+    <feed xmlns="http://www.w3.org/2005/Atom"><link href="https://{site}.example/"/>
+    {posts.map(post => post.under(blog)).join("")}</feed>
+    """)
 
   """
-    \{"blog": "{blog}", "file": "{site}.xml", "url": "https://{site}.example/feed.xml"}
+    \{"blog": "{blog}", "file": "{file}", "url": "https://{site}.example/{file}"}
     """
 }
 
@@ -441,6 +442,146 @@ test "of two posts about another site's page, the earlier one is shown" with sce
 
   with_tool(() => {
     expect feed_from([mention], [talk]) == feed_of("Digest", [talk])
+  })
+}
+
+test "a repost's undone edit shows once the article passes, and old copies don't" with scenarios {
+  tools = Post {
+    id: "tag:digest.example,2026:9",
+    title: "Tools",
+    link: "https://digest.example/tools",
+    published: 6,
+    updated: 6,
+    author: "Bo",
+    summary: "Use version 2.",
+  }
+
+  picks = Post {
+    id: "tag:digest.example,2026:8",
+    title: "Picks",
+    link: "https://digest.example/picks",
+    published: 4,
+    updated: 5,
+    author: "Bo",
+    summary: "Four picks.",
+  }
+
+  old_tools = Post { ..tools, summary: "Use version 1." }
+  old_picks = Post { ..picks, updated: 4, summary: "Three picks." }
+  original = Post { ..retries, summary: "Keys last for a day." }
+  carried = Post { ..repost, summary: "Ann explains how long keys last." }
+  with_name = Post { ..repost, summary: "Ann explains how long keys last at Acme." }
+  digests_own = feed_of("Digest", [tools, picks])
+  before = digests_own.replace("</feed>", original.under("Payments") + "</feed>")
+  after = feed_of("Digest", [tools, picks, Post { ..carried, id: original.id, published: 1 }])
+  with_tool(() => {
+    expect feed_from([original], [tools, picks, carried], [old_tools]) == before
+    expect feed_from([original], [tools, picks, with_name], []) == before
+    expect feed_from([original], [old_picks, carried], [old_tools]) == before
+    expect feed_from(none, [old_picks, carried], [old_tools]) == after
+    expect feed_from(none, [old_picks, carried], [old_tools]) == after
+  })
+}
+
+// Runs the command a day later, on an RSS file whose one post of 1 March links to that host. It
+// returns the time of the run.
+fn run_with_link_to(host: Str) -> Moment {
+  write_file(
+    "feeds.json",
+    """
+      \{"title": "All", "url": "https://all.example/feed.xml", "feeds": [
+        \{"blog": "Payments", "file": "pay.xml", "url": "https://pay.example/feed.xml"}
+      ]}
+      """,
+  )
+
+  write_file(
+    "pay.xml",
+    """
+      <rss version="2.0"><channel><title>pay</title><link>https://pay.example/</link>
+      <item>
+        <guid isPermaLink="false">tag:pay.example,2026:retries</guid><title>Retries</title>
+        <link>https://{host}/retries</link><pubDate>Sun, 01 Mar 2026 09:00:00 GMT</pubDate>
+        <description>Keys last for a day.</description>
+      </item>
+      </channel></rss>
+      """,
+  )
+
+  now = Moment.from_seconds(Clock.now().seconds()) + 24h
+  _ = tasks.sleep(now - Clock.now())
+  expect run_command(merge) == CommandResult {}
+  now
+}
+
+fn feed_with_link_to(host: Str, updated: Str) -> Text {
+  """
+    <?xml version="1.0" encoding="utf-8"?>
+    <feed xmlns="http://www.w3.org/2005/Atom">
+      <id>https://all.example/feed.xml</id>
+      <title>All</title>
+      <link rel="self" href="https://all.example/feed.xml"/>
+      <updated>{updated}</updated>
+      <entry>
+        <id>tag:pay.example,2026:retries</id>
+        <title>Retries</title>
+        <link href="https://{host}/retries"/>
+        <published>2026-03-01T09:00:00.000Z</published>
+        <updated>{updated}</updated>
+        <author><name>Payments</name></author>
+        <source><title>Payments</title></source>
+        <summary type="html">Keys last for a day.</summary>
+      </entry>
+    </feed>
+
+    """
+}
+
+test "a link that's rolled back is put right, as of the run that notices" with scenarios {
+  with_tool(() => {
+    _ = run_with_link_to("pay.example")
+    expect read_file("all.xml") == feed_with_link_to("pay.example", march(1))
+
+    for host in ["staging.pay.example", "pay.example", "staging.pay.example", "pay.example"] {
+      noticed = run_with_link_to(host)
+      expect read_file("all.xml") == feed_with_link_to(host, "{noticed}")
+
+      _ = run_with_link_to(host)
+      expect read_file("all.xml") == feed_with_link_to(host, "{noticed}")
+    }
+  })
+}
+
+// An earlier release wrote this after the link had gone to the staging site and back.
+const stuck_record = """
+  \{"articles": [\{
+    "id": "tag:pay.example,2026:retries", "other_ids": [],
+    "addresses": ["pay.example/retries", "staging.pay.example/retries"], "was_published": true,
+    "home": \{"blog": "Payments", "is_on_own_site": true, "published": "2026-03-01T09:00:00.000Z"},
+    "published": "2026-03-01T09:00:00.000Z", "updated": "2026-03-02T09:00:00.000Z",
+    "revision": \{
+      "title": \{"text": "Retries", "is_html": false},
+      "link": "https://staging.pay.example/retries",
+      "summary": \{"text": "Keys last for a day.", "is_html": true},
+      "content": \{"text": "", "is_html": false}, "authors": [], "categories": []
+    },
+    "revised_by": "Payments", "unshown": \{},
+    "sightings": \{"Payments": \{
+      "digest": "38cbf8c077d58b3577afb23e9263eed3b94f123a49622e9069d7c92beb047b31",
+      "date": "2026-03-01T09:00:00.000Z", "passed_over": [], "passed_over_earlier": [],
+      "replaced": \{
+        "61826e10492139a8f3834c98190e2d08dac4b8463afa20ba815ff49899366076":
+          "2026-03-01T09:00:00.000Z"
+      }
+    }}
+  }], "ambiguous_addresses": []}
+  """
+
+test "a post that an earlier release left stuck is put right by the next run" with scenarios {
+  with_tool(() => {
+    write_file("state/record.json", stuck_record)
+    noticed = run_with_link_to("pay.example")
+    expect read_file("all.xml") == feed_with_link_to("pay.example", "{noticed}")
   })
 }
 
