@@ -128,7 +128,10 @@ pub fn Article.see(edit self, entry: Entry, now: Moment) {
     identical(@unshown, old @unshown)
   }
 
-  // Nor is an old copy, from a blog that had a later one before.
+  // A text is kept even if the blog wrote the same before.
+  claim if (old self).must_count(entry) { @text_of(entry.blog) == entry.revision }
+
+  // An old copy isn't kept, from a blog that had a later one before.
   claim if had_text is not none and had_date is some(had) and entry.changed is some(date) {
     if date < had { identical(@unshown, old @unshown) }
   }
@@ -274,6 +277,10 @@ pub fn Article.was_listed_as(self, entry: Entry) -> Bool {
 // Whether the record has a text of the blog's, and has had this copy of the blog's or a later one.
 pub spec fn Article.has_had(self, blog: Text, stamp: Stamp) -> Bool {
   @text_of(blog) is not none and @sightings.get(blog) is some(seen) and seen.has_had(stamp)
+}
+
+pub spec fn Article.must_count(self, entry: Entry) -> Bool {
+  @sightings.get(entry.blog) is some(seen) and seen.must_count(stamp_of(entry))
 }
 
 fn Article.is_edit(self, entry: Entry) -> Bool {

@@ -16,13 +16,14 @@ pub type KnownBy = id_and_link | link | id | nothing
 pub type Step =
   | publish(Blog, KnownBy, published: Few)
   | revise(post: u8, Part, is_dated: Bool)
+  | undo(post: u8, is_dated: Bool)
   | change_id(post: u8)
   | withdraw_or_restore(post: u8)
   | repost_or_drop(post: u8, Blog, published: Few)
   | serve_stale(Blog, runs_ago: Few)
   | set_limits(entries: Few, per_blog: Few)
 
-// Every post begins with the same title, and no edit goes back to an earlier text.
+// Every post begins with the same title.
 data Copy {
   post: Size,
   blog: Blog,
@@ -37,8 +38,16 @@ data Copy {
   category: Text = "news",
 }
 
-// `updated` is what subscribers should be told, and `id` is the one that they first saw.
-data Post { latest: Copy, updated: Moment, is_listed: Bool = true, id: Text? = none }
+data Post {
+  latest: Copy,
+  previous: Copy,  // from before its last edit
+  is_listed: Bool = true,
+
+  // What subscribers should be told. The id is the one that they first saw.
+  shown: Copy,
+  updated: Moment,
+  id: Text? = none,
+}
 
 pub type Blogs {
   posts: List<Post> = [],
@@ -59,6 +68,7 @@ pub fn Blogs.files_after(edit self, step: Step, now: Moment) -> List<(Text, Text
     copies = copies.filter(one => one.blog != blog) + then.filter(one => one.blog == blog)
   }
 
+  for one in copies { @posts[one.post].read(one, now) }
   @served.push(copies)
   feeds = Blog.all.map(blog => """
     \{"blog": "{blog}", "file": "{blog}.xml", "url": "https://{blog}.example/feed"}
@@ -89,10 +99,11 @@ fn Blogs.apply(edit self, step: Step, now: Moment) {
         content: fresh,
       }
 
-      @posts.push(Post { latest, updated: latest.published })
+      @posts.push(Post { latest, previous: latest, shown: latest, updated: latest.published })
     }
     :revise(number, part, is_dated) =>
       @posts[number % @posts.size].revise(part, fresh, is_dated, now)
+    :undo(number, is_dated) => @posts[number % @posts.size].undo(is_dated, now)
     :change_id(number) => {
       edit post = @posts[number % @posts.size]
       if post.is_listed and post.latest.link is not none { post.latest.id = fresh }
@@ -128,6 +139,7 @@ fn Blogs.apply(edit self, step: Step, now: Moment) {
 // It's only edited in ways that leave it something to be known by.
 fn Post.revise(edit self, part: Part, text: Str, is_dated: Bool, now: Moment) {
   if not @is_listed or (@latest.id is none and (@latest.link is none or part == :link)) { return }
+  @previous = @latest
   match part {
     :title => @latest.title = text
     :link => @latest.link = "/{text}"
@@ -137,8 +149,27 @@ fn Post.revise(edit self, part: Part, text: Str, is_dated: Bool, now: Moment) {
     :category => @latest.category = text
   }
 
-  @updated = if is_dated { now - 1m } else { now }
-  if is_dated { @latest.updated = @updated }
+  if is_dated { @latest.updated = now - 1m }
+}
+
+// A second undo makes the edit again.
+fn Post.undo(edit self, is_dated: Bool, now: Moment) {
+  if not @is_listed { return }
+  undone = Copy { ..@previous, id: @latest.id, updated: @latest.updated }
+  @previous = replace(edit @latest, undone)
+  if is_dated { @latest.updated = now - 1m }
+}
+
+// Whatever its own blog serves is shown, even from a stale file, unless it's backdated.
+fn Post.read(edit self, served: Copy, now: Moment) {
+  date = served.updated else served.published
+  had = @shown.updated else @shown.published
+  if served.blog != @shown.blog or date < had { return }
+  if (Copy { ..served, id: @shown.id, updated: @shown.updated }) != @shown {
+    @updated = if date > had { date } else { now }
+  }
+
+  @shown = served
 }
 
 fn file_of(blog: Blog, copies: [Copy]) -> Text {
@@ -204,19 +235,19 @@ pub fn Blogs.expected_entries(edit self, ids: [Text]) -> Text {
 }
 
 fn Post.as_merged(self) -> Text {
-  blog = @latest.blog
-  link = @latest.link.map(path => "\n    <link href=\"https://{blog}.example{path}\"/>") else ""
+  blog = @shown.blog
+  link = @shown.link.map(path => "\n    <link href=\"https://{blog}.example{path}\"/>") else ""
   """
       <entry>
         <id>{@id else "one of its own"}</id>
-        <title>{@latest.title}</title>{link}
-        <published>{@latest.published}</published>
+        <title>{@shown.title}</title>{link}
+        <published>{@shown.published}</published>
         <updated>{@updated}</updated>
-        <author><name>{@latest.author else "{blog}"}</name></author>
-        <category term="{@latest.category}"/>
+        <author><name>{@shown.author else "{blog}"}</name></author>
+        <category term="{@shown.category}"/>
         <source><title>{blog}</title></source>
-        <summary type="html">{@latest.summary}</summary>
-        <content type="html">{@latest.content}</content>
+        <summary type="html">{@shown.summary}</summary>
+        <content type="html">{@shown.content}</content>
       </entry>
 
     """

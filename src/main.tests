@@ -265,9 +265,13 @@ test "a history of edits, reposts, stale files and limits gives the model's feed
     :revise(0, :content, false),
     :serve_stale(:cy, 0),
     :revise(0, :link, false),
+    :undo(0, false),
+    :undo(0, false),
     :change_id(0),
     :revise(1, :author, true),
     :serve_stale(:bo, 0),
+    :undo(1, false),
+    :undo(1, true),
     :withdraw_or_restore(0),
     :repost_or_drop(0, :ann, 0),
     :withdraw_or_restore(0),

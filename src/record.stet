@@ -505,6 +505,13 @@ fn with_copies(take known: Article?, copies: [Entry], blogs: Set<Text>, now: Mom
   // It's shown in its own blog's latest words, if the record has any.
   claim result.shows_own_words()
 
+  // What a blog's files agree on is its text, unless it's backdated or has lost in each of them.
+  claim every entry in copies {
+    if old known is some(was) and was.must_count(entry) and is_undisputed(entry, copies) {
+      result.text_of(entry.blog) == entry.revision
+    }
+  }
+
   // While it stays with its blog, neither other blogs' copies nor those that its own has had before
   // change its text or its date.
   claim if old known is some(was) and result.home.blog == was.home.blog and not was.is_behind() {
@@ -545,6 +552,13 @@ fn with_copies(take known: Article?, copies: [Entry], blogs: Set<Text>, now: Mom
   for entry in copies { article.pass_over(entry) }
   article.revise()
   article
+}
+
+spec fn is_undisputed(entry: Entry, copies: [Entry]) -> Bool {
+  every other in copies {
+    other.blog != entry.blog
+      or (other.revision == entry.revision and other.changed == entry.changed)
+  }
 }
 
 // Only one copy speaks for each blog, or two that differ would look like an edit on every run.

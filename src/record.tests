@@ -483,3 +483,87 @@ test "a text that has been replaced never comes back" (dates: [Several?; 4], run
     }
   }
 }
+
+// In these histories, a blog's two files go back and forth among a few texts and dates.
+type Three = u8 where it < 3
+data Fetched { text: Three, dated: Three? }
+type Fetch = both(Fetched) | each_file(Fetched?, Fetched?) | same_date(Three, Three, Three?)
+type Fetches = List<Fetch> where it.size <= 30
+
+fn Fetch.listed(self) -> List<Entry> {
+  files: List<Fetched?> = match self {
+    :both(one) => [one, one]
+    :each_file(first, second) => [first, second]
+    :same_date(first, second, dated) => [
+      Fetched { text: first, dated },
+      Fetched { text: second, dated },
+    ]
+  }
+
+  var listed = List<Entry>()
+  for file, fetched in files {
+    some(one) = fetched else continue
+    entry = post("a", "1", "x", "{one.text}", one.dated.map(date => Int(date)))
+    listed.push(Entry { ..entry, file: "{file}" })
+  }
+
+  listed
+}
+
+test "what a blog last wrote is shown, even if it wrote the same before" (fetches: Fetches) {
+  var record = Record.new(), latest_date = day(-1), shown: Article? = none
+  var disagreeing = Set<Text>()  // the files whose last copy wasn't the text that was then shown
+  for today, fetch in fetches {
+    listed = fetch.listed()
+    record = json.decode_saved<Record>(json.encode(record))
+    [article] = record.merge(listed, everyone, roomy, day(today)) else continue
+
+    first = listed[0]
+    if listed.all(entry => entry.revision == first.revision and entry.changed == first.changed)
+        and listed.any(entry => not disagreeing.has(entry.file))
+        and (first.changed else latest_date) >= latest_date {
+      expect article.revision == first.revision
+    }
+
+    if shown is some(was) {
+      expect article.id == was.id and article.published == was.published
+      expect if article.revision == was.revision {
+        article.updated == was.updated
+      } else {
+        article.updated == day(today)
+          or (article.updated > was.updated and listed.any(one => one.changed == article.updated))
+      }
+    }
+
+    for entry in listed {
+      if entry.changed is some(date) and date <= day(today) { latest_date = max(latest_date, date) }
+      _ = disagreeing.swap_remove(entry.file)
+      if entry.revision != article.revision { disagreeing.add(entry.file) }
+    }
+
+    shown = article
+  }
+}
+
+test "a copy that lost to another file's is no edit when it's the only one left" (
+  fetches: Fetches,
+) {
+  var record = Record.new(), losers = Map<Text, Entry>()
+  for today, fetch in fetches {
+    listed = fetch.listed()
+    [article] = record.merge(listed, everyone, roomy, day(today)) else continue
+    for entry in listed {
+      _ = losers.swap_remove(entry.file)
+      if entry.revision != article.revision
+          and listed.any(one => one.revision == article.revision) {
+        losers[entry.file] = entry
+      }
+    }
+
+    for _, loser in losers {
+      var later = json.decode_saved<Record>(json.encode(record))
+      feed = later.merge([loser], everyone, roomy, day(today + 1))
+      expect feed.map(one => (one.revision, one.updated)) == [(article.revision, article.updated)]
+    }
+  }
+}

@@ -65,6 +65,14 @@ spec fn Sighting.has_lost(self, stamp: Stamp) -> Bool {
     or @passed_over_earlier.has((stamp.file, stamp.digest))
 }
 
+// Whether a copy has to count: its text isn't the latest, and it's neither backdated nor one that
+// lost. What the blog wrote before has no say in it.
+pub spec fn Sighting.must_count(self, stamp: Stamp) -> Bool {
+  stamp.digest != @digest
+    and not (stamp.date is some(date) and @date is some(latest) and date < latest)
+    and not @has_lost(stamp)
+}
+
 // A new date alone isn't an edit, and nor is a copy that was there all along in another file.
 pub fn Sighting.is_edit(self, stamp: Stamp) -> Bool {
   claim if @has_had(stamp) { not result }
