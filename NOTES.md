@@ -3,9 +3,13 @@
 ## Open questions
 SPEC.md is a short brief. These are the choices that the owner is most likely to want changed.
 
-- **A blog goes back to an earlier text, and gives it no later date.** That looks exactly like a stale
-  file, so the two halves of rule 4 can't both hold. It's taken for an old copy, and **the text that
-  the blog meant to undo stays in the feed** until the post gets a later date or any new wording.
+- **An earlier release's record can't always tell a stuck post from an archive's old copy.** It didn't
+  note that a copy had lost if its text had already been replaced. If such a copy is the only one
+  left at the first run of this release, it's taken for an undone edit, and **its text comes back.**
+  The other way round, a post stays stuck if that record has its text as having once lost in the same
+  file, until it gets a later date or any new wording.
+- **A file's copy lost, the file caught up, and now it has that copy again.** That's both a text that
+  comes back and a copy that lost. It's an edit, since the file has changed.
 - **Two articles that were both published turn out to be one.** "Each one once" and "keeps its
   identifier" can't both hold. They become one, under the identifier of the one recorded first.
 - **One file lists two entries with different identifiers and the same address.** They stay apart,
@@ -14,18 +18,16 @@ SPEC.md is a short brief. These are the choices that the owner is most likely to
   only the blogs that have reached it have more to offer.
 - **Does a post stay once no file lists it?** No, so that a team can withdraw one. The record
   remembers it, and it has the same identifier if it comes back.
-- **An article passes to a blog whose file now has an older copy than it once had.** The later copy
-  is shown, as what that blog last wrote. So the record keeps the text of reposts too.
 - **Does one damaged file stop the run?** Yes, and the last feed and record stay as they were.
 
 ## Rules that must always hold
 1. I see each article once, however many blogs carry it and however often it's edited.
 2. An article keeps the identifier that it was published with, even after a crash.
 3. No post vanishes because another has the same title.
-4. What I read under a blog's name is what that blog last wrote, whatever other blogs do with their
-   copies. An old copy never replaces a newer revision from the same blog, even one that had no new
-   date. A copy is old if it's dated before one that its blog has had, or if its text has since been
-   replaced and it has no later date than it had then.
+4. What I read under a blog's name is what that blog last wrote, even if it wrote the same before,
+   and whatever other blogs do with their copies. A text that comes back is an edit like any other.
+   A copy dated before one that its blog has had is ignored, and one that lost to another of its
+   blog's files isn't an edit when it's the only one left.
 5. No blog gets more than its share, and no post is left out while there's room for it.
 6. Running again on unchanged files gives the same entries in the same order.
 7. An article stays with its blog while that blog is in the config, unless another has better
@@ -64,12 +66,17 @@ SPEC.md is a short brief. These are the choices that the owner is most likely to
   it counts. If there's none, `updated` stays.
 - A record from an earlier release may have only a repost's words for an article. Those stay as they
   are until its own blog's copy is listed, which then takes over as if the article had passed to it.
-- A new date with no change of text isn't a revision. A copy dated before one that its blog has
-  already had is ignored, so backdating a post hides that edit, even if its date is then put right.
+- An article that passes to a blog shows what that blog last wrote, even if its file now has an
+  earlier-dated copy. So the record keeps the text of reposts too.
+- A new date with no change of text isn't a revision. Backdating a post hides a new text, even if its
+  date is then put right, until it gets a later date still or its file has the shown text again.
 - Of a blog's copies in one run, the one with the latest date counts, and then the first listed. One
-  that lost isn't an edit when it's the only one left, but is if it reaches another of the blog's files.
-  Once a run has listed the winner without it, a later date makes it an edit too.
-- A text that the record has never had is an edit unless it's backdated, even if it's really from a
-  stale file. An earlier release's record doesn't have the texts that were replaced before.
+  that lost isn't an edit when it's the only one left, however many runs it misses. It is one if it
+  reaches another of the blog's files, or comes back after its own file has had the latest text.
+- A later date makes a copy that lost an edit too, if its text was once the blog's latest, or once a
+  run has listed the winner without it.
+- A text that was once the blog's latest doesn't lose for good to a second copy in its own file.
+- When two of a blog's articles are joined, its later text is shown. If the blog lists only the
+  earlier one, that has come back, unless it's backdated or has lost.
 - A missing or future date is replaced by the time of the run that first sees it.
 - Articles with the same date stay in the order in which they were first listed.

@@ -43,10 +43,12 @@ pub type Article {
       or (@revised_by == @home.blog and (old self).text_of(@home.blog) == @revision)
   }
 
-  // Nothing makes it forget a copy that a blog has had, which could then pass for an edit.
+  // Nothing makes it forget a blog's date, or an earlier-dated copy could then pass for an edit.
   claim every method {
     every blog: Text {
-      every stamp: Stamp { not (old self).has_had(blog, stamp) or @has_had(blog, stamp) }
+      every stamp: Stamp {
+        not (old self).is_backdated(blog, stamp) or @is_backdated(blog, stamp)
+      }
     }
   }
 
@@ -157,9 +159,14 @@ pub fn Article.see(edit self, entry: Entry, now: Moment) {
       }
   }
 
-  // A copy that the blog has had before never replaces its text, and now it has had this one.
+  // A copy that says nothing new never replaces the blog's text, and now this one is such a copy.
   claim if (old self).has_had(entry.blog, stamp_of(entry)) { identical(@unshown, old @unshown) }
   claim @has_had(entry.blog, stamp_of(entry))
+  claim every blog: Text {
+    if blog != entry.blog or (old self).has_had(blog, stamp_of(entry)) {
+      every stamp: Stamp { not (old self).has_had(blog, stamp) or @has_had(blog, stamp) }
+    }
+  }
 
   stamp = stamp_of(entry)
   date = believable(entry.changed, now)
@@ -224,10 +231,18 @@ pub fn Article.revise(edit self) {
   @written = if latest.written != @updated { latest.written } else { none }
 }
 
-// Notes a copy that may have been outranked by another from its blog.
-pub fn Article.pass_over(edit self, entry: Entry) {
-  edit seen = @sightings.get(entry.blog) else panic("the blog's best copy was taken in first")
-  seen.pass_over(stamp_of(entry))
+// Notes which of the copies from `best`'s blog have lost, and which of its files have caught up.
+pub fn Article.pass_over(edit self, copies: [Entry], best: Entry) {
+  edit seen = @sightings.get(best.blog) else panic("the blog's best copy was taken in first")
+  stamps = copies.filter_map(entry => if entry.blog == best.blog { stamp_of(entry) } else { none })
+  seen.catch_up(stamps)
+  for stamp in stamps { seen.pass_over(stamp, best.file) }
+}
+
+// Notes that a copy has lost, if its text has given way to that of an article joined with its own.
+pub fn Article.hold_back(edit self, entry: Entry) {
+  edit seen = @sightings.get(entry.blog) else panic("a blog's text came from a copy that was seen")
+  seen.hold_back(stamp_of(entry))
 }
 
 pub spec fn Article.is_known_as(self, id: Text) -> Bool { @id == id or @other_ids.has(id) }
@@ -245,7 +260,9 @@ pub spec fn Article.goes_on_from(self, earlier: Article) -> Bool {
     and @updated >= earlier.updated
     and (@was_published or not earlier.was_published)
     and every blog: Text {
-      every stamp: Stamp { not earlier.has_had(blog, stamp) or @has_had(blog, stamp) }
+      every stamp: Stamp {
+        not earlier.is_backdated(blog, stamp) or @is_backdated(blog, stamp)
+      }
     }
 }
 
@@ -267,6 +284,12 @@ pub spec fn Article.text_of(self, blog: Text) -> Revision? {
 // Whether its own blog has a text that's yet to be shown.
 pub spec fn Article.is_behind(self) -> Bool { @unshown.has(@home.blog) }
 
+// Whether the entry says just what its blog last wrote.
+pub fn Article.is_latest(self, entry: Entry) -> Bool {
+  if @unshown.get(entry.blog) is some(version) { return version.revision == entry.revision }
+  @revised_by == entry.blog and @revision == entry.revision
+}
+
 // Whether the entry is the text that its blog last had, with a date that it was recorded with.
 pub fn Article.was_listed_as(self, entry: Entry) -> Bool {
   @sightings.get(entry.blog) is some(seen)
@@ -274,16 +297,26 @@ pub fn Article.was_listed_as(self, entry: Entry) -> Bool {
     and (seen.date == entry.changed or @home.published == entry.published)
 }
 
-// Whether the record has a text of the blog's, and has had this copy of the blog's or a later one.
+// Whether the record has a text of the blog's, and this copy of the blog's says nothing new.
 pub spec fn Article.has_had(self, blog: Text, stamp: Stamp) -> Bool {
   @text_of(blog) is not none and @sightings.get(blog) is some(seen) and seen.has_had(stamp)
+}
+
+// Whether the record has a text of the blog's, and has had a later-dated copy than this.
+pub spec fn Article.is_backdated(self, blog: Text, stamp: Stamp) -> Bool {
+  @text_of(blog) is not none and @sightings.get(blog) is some(seen) and seen.is_backdated(stamp)
+}
+
+// Whether the record has a text of the blog's, and the blog has moved on from this copy.
+spec fn Article.is_old(self, blog: Text, stamp: Stamp) -> Bool {
+  @text_of(blog) is not none and @sightings.get(blog) is some(seen) and seen.is_old(stamp)
 }
 
 pub spec fn Article.must_count(self, entry: Entry) -> Bool {
   @sightings.get(entry.blog) is some(seen) and seen.must_count(stamp_of(entry))
 }
 
-fn Article.is_edit(self, entry: Entry) -> Bool {
+pub fn Article.is_edit(self, entry: Entry) -> Bool {
   @sightings.get(entry.blog) is some(seen) and seen.is_edit(stamp_of(entry))
 }
 
@@ -316,12 +349,10 @@ pub fn Article.absorb(edit self, other: Article, blogs: Set<Text>) {
     }
   }
 
-  // It has had the other's copies too, unless there's no telling which of a blog's texts is later.
+  // The old copies of both stay old.
   claim every blog: Text {
     every stamp: Stamp {
-      if other.has_had(blog, stamp) and other.last_wrote(blog) != (old self).last_wrote(blog) {
-        @has_had(blog, stamp)
-      }
+      if (old self).is_old(blog, stamp) or other.is_old(blog, stamp) { @is_old(blog, stamp) }
     }
   }
 
@@ -344,11 +375,13 @@ pub fn Article.absorb(edit self, other: Article, blogs: Set<Text>) {
     invariant every done, _ in theirs.unshown {
       if _rest.has(done) {
         @last_wrote(done) == (old self).last_wrote(done)
-      } else if other.last_wrote(done) != (old self).last_wrote(done) {
-        every stamp: Stamp { not other.has_had(done, stamp) or @has_had(done, stamp) }
       } else {
-        true
+        every stamp: Stamp { not other.is_old(done, stamp) or @is_old(done, stamp) }
       }
+    }
+
+    invariant every one: Text {
+      every stamp: Stamp { not (old self).is_old(one, stamp) or @is_old(one, stamp) }
     }
 
     seen = theirs.sightings.get(blog) else panic("a blog's text came from a copy that was seen")
@@ -371,10 +404,9 @@ fn Article.absorb_version(edit self, blog: Text, version: Version, seen: Sightin
         and @last_wrote(other) == (old self).last_wrote(other))
   }
 
-  claim every stamp: Stamp {
-    if seen.has_had(stamp) and (old self).last_wrote(blog) != version.written {
-      @has_had(blog, stamp)
-    }
+  claim every stamp: Stamp { not seen.is_old(stamp) or @is_old(blog, stamp) }
+  claim every one: Text {
+    every stamp: Stamp { not (old self).is_old(one, stamp) or @is_old(one, stamp) }
   }
 
   had = @last_wrote(blog)

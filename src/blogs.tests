@@ -166,7 +166,7 @@ fn Post.read(edit self, served: Copy, now: Moment) {
   had = @shown.updated else @shown.published
   if served.blog != @shown.blog or date < had { return }
   if (Copy { ..served, id: @shown.id, updated: @shown.updated }) != @shown {
-    @updated = if date > had { date } else { now }
+    @updated = if date > @updated { date } else { now }
   }
 
   @shown = served

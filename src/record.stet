@@ -352,7 +352,7 @@ fn article_of(
   same = members.filter(member => member < recorded.size).map(member => recorded[member])
   copies =
     members.filter(member => member >= recorded.size).map(member => listed[member - recorded.size])
-  known = joined(same, blogs)
+  known = joined(same, copies, blogs)
   if copies.is_empty() { return known else panic("a group has a member") }
   spec survivor = known
   article = with_copies(known, copies, blogs, now)
@@ -414,7 +414,7 @@ fn keys_of_entry(entry: Entry, recorded: [Article], positions: Map<Text, Size>) 
 }
 
 // Makes one article of recorded ones that are the same. There's nearly always one or none.
-fn joined(same: [Article], blogs: Set<Text>) -> Article? {
+fn joined(same: [Article], copies: [Entry], blogs: Set<Text>) -> Article? {
   claim (result is none) == same.is_empty()
   claim if result is some(one) {
     every id: Text {
@@ -476,7 +476,18 @@ fn joined(same: [Article], blogs: Set<Text>) -> Article? {
     if position != kept { survivor.absorb(article, blogs) }
   }
 
+  if same.size > 1 { keep_later_texts(edit survivor, same, copies) }
   survivor
+}
+
+// Joining doesn't bring a text back. If a blog still lists the later of its texts, the others lose.
+fn keep_later_texts(edit survivor: Article, same: [Article], copies: [Entry]) {
+  listing = Set.of(copies.filter(entry => survivor.is_latest(entry)).map(entry => copy entry.blog))
+  for entry in copies {
+    if listing.has(entry.blog) and same.any(was => was.is_latest(entry)) {
+      survivor.hold_back(entry)
+    }
+  }
 }
 
 fn with_copies(take known: Article?, copies: [Entry], blogs: Set<Text>, now: Moment) -> Article {
@@ -512,7 +523,7 @@ fn with_copies(take known: Article?, copies: [Entry], blogs: Set<Text>, now: Mom
     }
   }
 
-  // While it stays with its blog, neither other blogs' copies nor those that its own has had before
+  // While it stays with its blog, neither other blogs' copies nor its own that say nothing new
   // change its text or its date.
   claim if old known is some(was) and result.home.blog == was.home.blog and not was.is_behind() {
     result.reads_as(was) or any entry in copies {
@@ -540,18 +551,27 @@ fn with_copies(take known: Article?, copies: [Entry], blogs: Set<Text>, now: Mom
   }
 
   spec settled = article
-  for entry in latest {
+  for best in latest {
     invariant article.goes_on_from(settled)
     invariant article.is_behind() == settled.is_behind() or any one in latest {
       one.blog == settled.home.blog and not settled.has_had(one.blog, stamp_of(one))
     }
 
-    article.see(entry, now)
+    // A copy that lost in its own file is still an edit if another file has changed to the same.
+    twin = copies.first_where(entry => is_twin(entry, best) and article.is_edit(entry))
+    article.see(twin else best, now)
   }
 
-  for entry in copies { article.pass_over(entry) }
+  for best in latest { article.pass_over(copies, best) }
   article.revise()
   article
+}
+
+fn is_twin(entry: Entry, other: Entry) -> Bool {
+  entry.blog == other.blog
+    and entry.file != other.file
+    and entry.changed == other.changed
+    and entry.revision == other.revision
 }
 
 spec fn is_undisputed(entry: Entry, copies: [Entry]) -> Bool {

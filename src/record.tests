@@ -175,26 +175,71 @@ test "a cache's old copy doesn't come back by losing its date" {
   expect record.run([post("a", "1", "x", "old", none)]) == "1=new"
 }
 
-test "a stale file doesn't undo an edit that had no later date" {
+test "after an edit with no later date, a stale file's text is shown until a fresh one is saved" {
   (first, second) = each((1, 1), (1, none), (none, none), (none, 2), (900, 2))
   var record = Record.new()
   _ = record.run([post("a", "1", "x", "old", first)])
   _ = record.run([post("a", "1", "x", "new", second)])
 
   stale = Entry { ..post("a", "1", "x", "old", first), file: each("a.xml", "archive.xml") }
-  expect record.shown([stale]) == "a: new, 100"
-  expect record.shown([Entry { ..stale, changed: none }]) == "a: new, 100"
+  expect record.shown([stale]) == "a: old, 100"
+  expect record.shown([Entry { ..stale, changed: none }]) == "a: old, 100"
+  expect record.shown([post("a", "1", "x", "new", second)]) == "a: new, 100"
 }
 
-test "a blog can go back to an earlier text by giving it a later date" {
+test "a blog can go back to an earlier text, unless it's dated before the mistake" {
   var record = Record.new()
   _ = record.run([post("a", "1", "x", "first", 1)])
-  expect record.run([post("a", "1", "x", "mistake", each(1, 2, none))]) == "1=mistake"
+  (dated, expected) = each((1, "1=first"), (2, "1=mistake"), (none, "1=first"))
+  expect record.run([post("a", "1", "x", "mistake", dated)]) == "1=mistake"
   if each(true, false) {
-    expect record.run([post("a", "1", "x", "first", 1)]) == "1=mistake"
+    expect record.run([post("a", "1", "x", "first", 1)]) == expected
   }
 
   expect record.run([post("a", "1", "x", "first", 2)]) == "1=first"
+}
+
+test "a stale file with an earlier date doesn't keep its text from coming back" {
+  var record = Record.new()
+  _ = record.run([post("a", "1", "x", "first", 2)])
+  _ = record.run([post("a", "1", "x", "mistake", 2)])
+  expect record.run([post("a", "1", "x", "first", 1)]) == "1=mistake"
+  expect record.run([post("a", "1", "x", "first", 2)]) == "1=first"
+}
+
+test "a text comes back once its file no longer has a second copy above it" {
+  var record = Record.new()
+  (first, mistake) = (post("a", "1", "x", "first", 1), post("a", "1", "x", "mistake", 1))
+  _ = record.run([first])
+  expect record.run([mistake, first]) == "1=mistake"
+  expect record.run([first]) == "1=first"
+}
+
+test "an archive's copy of a replaced text is only an edit once it has changed there" {
+  var record = Record.new()
+  archived = Entry { ..post("a", "1", "x", "old", 1), file: "archive.xml" }
+  edited = post("a", "1", "x", "new", 1)
+  _ = record.run([post("a", "1", "x", "old", 1), archived])
+  expect record.run([edited, archived]) == "1=new"
+  if each(true, false) { _ = record.run([edited]) }
+  if each(true, false) { expect record.run([archived]) == "1=new" }
+
+  if each(true, false) {
+    _ = record.run([Entry { ..edited, file: archived.file }])
+    expect record.run([archived]) == "1=old"
+  } else {
+    expect record.run([Entry { ..archived, changed: day(2) }]) == "1=old"
+  }
+}
+
+test "an undo counts though an earlier file had that text all along" {
+  var record = Record.new()
+  first = post("a", "1", "x", "first", 1)
+  second = Entry { ..first, file: "second.xml" }
+  mistake = Entry { ..post("a", "1", "x", "mistake", 900), file: second.file }
+  _ = record.run([first, second])
+  expect record.run([first, mistake]) == "1=mistake"
+  expect record.run([first, second]) == "1=first"
 }
 
 test "an archive's copy doesn't undo an edit by getting the edit's date" {
@@ -205,16 +250,16 @@ test "an archive's copy doesn't undo an edit by getting the edit's date" {
   expect record.run([archived]) == "1=new"
 }
 
-test "a text that comes back after an old copy isn't an edit" {
+test "a copy that lost is only an edit once it reaches another file" {
   var record = Record.new()
   archived = Entry { ..post("a", "1", "x", "old", 1), file: "archive.xml" }
   _ = record.run([post("a", "1", "x", "new", 1), archived])
   _ = record.run([archived])
-  expect record.shown([Entry { ..archived, file: "moved.xml" }]) == "a: new, 1"
   expect record.shown([post("a", "1", "x", "new", 1)]) == "a: new, 1"
+  expect record.shown([Entry { ..archived, file: each("a.xml", "moved.xml") }]) == "a: old, 100"
 }
 
-test "joining a blog's articles doesn't let an old text of either come back" {
+test "joined articles show their blog's later text, until it goes back to one of either's" {
   var record = Record.new(), ids = [("1", "x"), ("2", "y")]
   if each(true, false) { ids.reverse() }
   for today, text in ["first", "second", "third", "fourth"] {
@@ -223,8 +268,20 @@ test "joining a blog's articles doesn't let an old text of either come back" {
   }
 
   expect record.shown([post("c", "1", "y", "link", none)]) == "a: fourth, 3"
-  expect record.shown([post("a", "1", "x", each("first", "second", "third"), none)])
-    == "a: fourth, 3"
+  earlier = each("first", "second", "third")
+  expect record.shown([post("a", "1", "x", earlier, none)]) == "a: {earlier}, 100"
+}
+
+test "joining a blog's articles doesn't bring back the earlier text while it lists the later" {
+  var record = Record.new()
+  earlier = Entry { ..post("a", "1", "x", "earlier", 1), file: "second.xml" }
+  later = post("a", "2", "y", "later", 1)
+  _ = record.run([earlier, post("a", "2", "y", "draft", 1)])
+  _ = record.run([earlier, later])
+
+  expect record.run([earlier, later, post("c", "1", "y", "link", 2)]) == "1=later"
+  expect record.run([earlier, later]) == "1=later"
+  expect record.run([earlier]) == "1=later"
 }
 
 test "of a blog's joined articles with one date, the one that it still lists is shown" {
@@ -386,7 +443,8 @@ fn Kept.read(edit self, entry: Entry, now: Moment) -> Bool {
   text = entry.revision.title.text
   earlier_dates = @replaced.filter(one => one.0 == text).map(one => time_of(one.1))
   is_backdated = entry.changed is some(date) and date < time_of(@date)
-  if is_backdated or earlier_dates.any(had => had >= time_of(entry.changed)) {
+  has_lost = @ever_ignored.has((entry.file, text))
+  if is_backdated or (has_lost and earlier_dates.any(had => had >= time_of(entry.changed))) {
     if text != @text and earlier_dates.is_empty() {
       @ignored.push((entry.file, text))
       @ever_ignored.push((entry.file, text))
@@ -422,6 +480,12 @@ fn Model.run(edit self, listed: [Entry], blog: Str, now: Moment) {
     text = entry.revision.title.text
     edit kept = @kept.get_or_insert(entry.blog, Kept { text })
     if kept.read(entry, now) and entry.blog == blog { own_edit = entry }
+
+    // A file that has caught up starts afresh.
+    if text == kept.text {
+      kept.ignored.retain(one => one.0 != entry.file)
+      kept.ever_ignored.retain(one => one.0 != entry.file)
+    }
   }
 
   date = @kept[blog].date
@@ -467,8 +531,8 @@ test "whoever carries whichever versions, its own blog's latest is shown" (runs:
 data Served { version: Few, file: Bool }
 type Servings = List<List<Served>> where it.size <= 12
 
-test "a text that has been replaced never comes back" (dates: [Several?; 4], runs: Servings) {
-  var record = Record.new(), shown = List<Text>()
+test "a text never replaces one with a later date" (dates: [Several?; 4], runs: Servings) {
+  var record = Record.new(), shown: entries.Revision? = none, latest_date = day(-1)
   for today, served in runs {
     listed = served.map(one => Entry {
       ..post("a", "1", "x", "{one.version}", dates[one.version].map(date => Int(date))),
@@ -477,9 +541,12 @@ test "a text that has been replaced never comes back" (dates: [Several?; 4], run
 
     record = json.decode_saved<Record>(json.encode(record))
     for article in record.merge(listed, everyone, roomy, day(today)) {
-      text = article.revision.title.text
-      expect shown.last() == text or not shown.has(text)
-      shown.push(text)
+      own = listed.first_where(entry => entry.revision == article.revision)
+      expect shown == article.revision
+        or (own is some(entry) and (entry.changed else latest_date) >= latest_date)
+
+      shown = article.revision
+      if own?.changed is some(date) and date <= day(today) { latest_date = max(latest_date, date) }
     }
   }
 }
@@ -565,5 +632,21 @@ test "a copy that lost to another file's is no edit when it's the only one left"
       feed = later.merge([loser], everyone, roomy, day(today + 1))
       expect feed.map(one => (one.revision, one.updated)) == [(article.revision, article.updated)]
     }
+  }
+}
+
+// Two fetches in one run give a file two copies of the post.
+type DoubleFetches = List<(Fetch, Fetch?)> where it.size <= 30
+
+test "running again changes nothing, however texts go back and forth" (runs: DoubleFetches) {
+  var record = Record.new()
+  for today, (fetch, extra) in runs {
+    listed = fetch.listed() + (extra?.listed() else [])
+    feed = record.merge(listed, everyone, roomy, day(today))
+
+    var reloaded = json.decode_saved<Record>(json.encode(record))
+    again = reloaded.merge(listed, everyone, roomy, day(today + 2))
+    expect again.map(one => (one.revision, one.updated))
+      == feed.map(one => (one.revision, one.updated))
   }
 }

@@ -20,17 +20,12 @@ pub type Sighting {
   passed_over: Set<(Text, Text)> = Set(),  // the file and digest of each other copy that it had
   passed_over_earlier: Set<(Text, Text)> = Set(),  // those from before its text was last listed
 
-  // The digest of each text that has given way to another, and the latest date that it had.
+  // The digest of each text that has given way to another, and the latest date that it had. A copy
+  // of one that has also been passed over needs a later date than that.
   replaced: Map<Text, Moment?> = Map(),
 }
-  claim every method {
-    every stamp: Stamp { not (old self).has_had(stamp) or @has_had(stamp) }
-  }
-
-  // A copy that lost to another is never forgotten, however many runs go by without it.
-  claim every method {
-    every stamp: Stamp { not (old self).has_lost(stamp) or @has_lost(stamp) }
-  }
+  // A copy that's backdated stays so.
+  claim every method { not is_before(@date, old @date) }
 
 pub Sighting is json.Json
 
@@ -52,15 +47,20 @@ pub spec fn Sighting.has_had(self, stamp: Stamp) -> Bool {
     or (stamp.digest == @digest and not is_before(later(@date, @future_date), stamp.date))
 }
 
-// Whether the blog has moved on from this copy, as when a cache serves an old file. RSS gives an
-// edit no date, so a text that has been replaced is old too, unless it comes back with a later
-// date.
+// Whether the blog has moved on from this copy. A replaced text is only old in a file where it has
+// lost to another copy, as in an archive. Anywhere else, the blog has gone back to it.
 pub fn Sighting.is_old(self, stamp: Stamp) -> Bool {
-  (stamp.date is not none and is_before(stamp.date, @date))
-    or (@replaced.get(stamp.digest) is some(had) and not is_before(had, stamp.date))
+  @is_backdated(stamp)
+    or (@has_lost(stamp)
+      and @replaced.get(stamp.digest) is some(had)
+      and not is_before(had, stamp.date))
 }
 
-spec fn Sighting.has_lost(self, stamp: Stamp) -> Bool {
+pub fn Sighting.is_backdated(self, stamp: Stamp) -> Bool {
+  stamp.date is not none and is_before(stamp.date, @date)
+}
+
+fn Sighting.has_lost(self, stamp: Stamp) -> Bool {
   @passed_over.has((stamp.file, stamp.digest))
     or @passed_over_earlier.has((stamp.file, stamp.digest))
 }
@@ -76,9 +76,7 @@ pub spec fn Sighting.must_count(self, stamp: Stamp) -> Bool {
 // A new date alone isn't an edit, and nor is a copy that was there all along in another file.
 pub fn Sighting.is_edit(self, stamp: Stamp) -> Bool {
   claim if @has_had(stamp) { not result }
-
-  // Any other text is an edit, unless it's dated before the latest or was passed over.
-  claim if stamp.digest != @digest and not @has_had(stamp) { result or @has_lost(stamp) }
+  claim if @must_count(stamp) { result }
 
   // One that lost needs a later date than the latest text has, or than it had itself.
   claim if result and @has_lost(stamp) {
@@ -98,8 +96,14 @@ pub fn Sighting.see(edit self, stamp: Stamp, now: Moment) {
   claim @has_had(stamp)
   claim @digest == if (old self).is_edit(stamp) { stamp.digest } else { old @digest }
   claim @date == old @date or @date == believable(stamp.date, now)
+  claim every other: Stamp { @has_lost(other) == (old self).has_lost(other) }
 
-  // The only other text that becomes old is the one that an edit replaces.
+  // Until there's an edit, a copy that it has had says nothing new.
+  claim if not (old self).is_edit(stamp) {
+    every other: Stamp { not (old self).has_had(other) or @has_had(other) }
+  }
+
+  // The only other text that gives way is the one that an edit replaces.
   claim every other: Text {
     other == old @digest
       or other == stamp.digest
@@ -124,26 +128,78 @@ pub fn Sighting.see(edit self, stamp: Stamp, now: Moment) {
   }
 }
 
-// Notes a copy that was outranked by another from its blog, so that it doesn't look like an edit
-// once it's the only one left.
-pub fn Sighting.pass_over(edit self, stamp: Stamp) {
-  claim not @is_edit(stamp) and @digest == old @digest and @date == old @date
+// Notes a copy that was outranked by its blog's best, which is in `best_file`, so that it doesn't
+// look like an edit once it's the only one left. A replaced text has to lose to another file.
+pub fn Sighting.pass_over(edit self, stamp: Stamp, best_file: Text) {
+  claim @digest == old @digest and @date == old @date
+  claim if stamp.file != best_file or not (old @replaced).has(stamp.digest) { not @is_edit(stamp) }
+  claim every other: Stamp { not (old self).has_lost(other) or @has_lost(other) }
+
+  // No other copy loses.
+  claim every other: Stamp {
+    if @has_lost(other) and not (old self).has_lost(other) {
+      other.file == stamp.file and other.digest == stamp.digest and stamp.digest != @digest
+    }
+  }
 
   if stamp.digest == @digest { return }
   if @replaced.has(stamp.digest) {
     @retire(stamp.digest, stamp.date)
-  } else {
+    if stamp.file == best_file { return }
+  }
+
+  @passed_over.add((stamp.file, stamp.digest))
+}
+
+// A file that lists the latest text has caught up, so an earlier text would be an edit there too.
+pub fn Sighting.catch_up(edit self, listed: [Stamp]) {
+  claim @digest == old @digest and @date == old @date
+
+  // Nothing else makes it forget a copy that lost, however many runs go by without it.
+  claim every stamp: Stamp {
+    @has_lost(stamp) == ((old self).has_lost(stamp) and not @has_caught_up(stamp, listed))
+  }
+
+  if @passed_over.is_empty() and @passed_over_earlier.is_empty() { return }
+  var files = Set<Text>(), still_losing = Set<(Text, Text)>()
+  for stamp in listed {
+    if stamp.digest == @digest {
+      files.add(stamp.file)
+    } else {
+      still_losing.add((stamp.file, stamp.digest))
+    }
+  }
+
+  @passed_over.retain(lost => not files.has(lost.0) or still_losing.has(lost))
+  @passed_over_earlier.retain(lost => not files.has(lost.0) or still_losing.has(lost))
+}
+
+// Whether the copy's file lists the latest text, and doesn't have the copy beside it.
+spec fn Sighting.has_caught_up(self, stamp: Stamp, listed: [Stamp]) -> Bool {
+  (any one in listed { one.file == stamp.file and one.digest == @digest })
+    and (stamp.digest == @digest
+      or not any one in listed { one.file == stamp.file and one.digest == stamp.digest })
+}
+
+// Notes that a copy has lost, if its text has given way to another.
+pub fn Sighting.hold_back(edit self, stamp: Stamp) {
+  claim every other: Stamp { not (old self).has_lost(other) or @has_lost(other) }
+
+  if stamp.digest != @digest and @replaced.has(stamp.digest) {
     @passed_over.add((stamp.file, stamp.digest))
   }
 }
 
 // Takes in what's known of the same blog's copies from elsewhere, but keeps its own latest text.
-// The other's latest only becomes old if it's known to be earlier.
+// The other's latest only gives way if it's known to be earlier.
 pub fn Sighting.absorb(edit self, other: Sighting, is_earlier: Bool) {
   claim @digest == old @digest and @date == later(old @date, other.date)
-  claim every stamp: Stamp { not other.has_lost(stamp) or @has_lost(stamp) }
   claim every stamp: Stamp {
-    if other.has_had(stamp) and (is_earlier or stamp.digest != other.digest) { @has_had(stamp) }
+    @has_lost(stamp) == ((old self).has_lost(stamp) or other.has_lost(stamp))
+  }
+
+  claim every stamp: Stamp {
+    if (old self).is_old(stamp) or other.is_old(stamp) { @is_old(stamp) }
   }
 
   for text, date in other.replaced {
