@@ -168,6 +168,14 @@ test "an archive's copy doesn't undo an undated edit by missing a run, unless it
   expect record.run([Entry { ..archived, changed: day(date) }]) == expected
 }
 
+test "an archive's copy doesn't undo an edit by having had a date in the future all along" {
+  var record = Record.new()
+  archived = Entry { ..post("a", "1", "x", "old", 900), file: "archive.xml" }
+  _ = record.run([post("a", "1", "x", "new", 900), archived])
+  expect record.run([post("a", "1", "x", "newer", each(1, none))]) == "1=newer"
+  expect record.run([archived]) == "1=newer"
+}
+
 test "a cache's old copy doesn't come back by losing its date" {
   var record = Record.new()
   _ = record.run([post("a", "1", "x", "new", 2)])

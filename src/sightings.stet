@@ -65,6 +65,11 @@ fn Sighting.has_lost(self, stamp: Stamp) -> Bool {
     or @passed_over_earlier.has((stamp.file, stamp.digest))
 }
 
+// Whether a copy has lost, with a date that can't make it an edit, whatever text comes after.
+spec fn Sighting.stays_out(self, stamp: Stamp) -> Bool {
+  @has_lost(stamp) and not is_before(@replaced.get(stamp.digest) else @date, stamp.date)
+}
+
 // Whether a copy has to count: its text isn't the latest, and it's neither backdated nor one that
 // lost. What the blog wrote before has no say in it.
 pub spec fn Sighting.must_count(self, stamp: Stamp) -> Bool {
@@ -134,6 +139,7 @@ pub fn Sighting.pass_over(edit self, stamp: Stamp, best_file: Text) {
   claim @digest == old @digest and @date == old @date
   claim if stamp.file != best_file or not (old @replaced).has(stamp.digest) { not @is_edit(stamp) }
   claim every other: Stamp { not (old self).has_lost(other) or @has_lost(other) }
+  claim if stamp.file != best_file and stamp.digest != @digest { @stays_out(stamp) }
 
   // No other copy loses.
   claim every other: Stamp {
