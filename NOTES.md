@@ -73,8 +73,8 @@ SPEC.md is a short brief. These are the choices that the owner is most likely to
 - Of a blog's copies in one run, the one with the latest date counts, and then the first listed. One
   that lost isn't an edit when it's the only one left, however many runs it misses. It is one if it
   reaches another of the blog's files, or comes back after its own file has had the latest text.
-- A later date makes a copy that lost an edit too, if its text was once the blog's latest, or once a
-  run has listed the winner without it.
+- A later date makes a copy that lost an edit too, if its text was once the blog's latest, if it lost
+  to a date in the future, or once a run has listed the winner without it.
 - A text that was once the blog's latest doesn't lose for good to a second copy in its own file.
 - When two of a blog's articles are joined, its later text is shown. If the blog lists only the
   earlier one, that has come back, unless it's backdated or has lost.

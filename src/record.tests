@@ -176,6 +176,23 @@ test "an archive's copy doesn't undo an edit by having had a date in the future 
   expect record.run([archived]) == "1=newer"
 }
 
+test "once its date has come, a copy that lost keeps out earlier-dated ones" {
+  var record = Record.new()
+  (winner, loser) = (post("a", "1", "x", "new", 50), post("a", "1", "x", "old", 50))
+  _ = record.merge([winner, loser], everyone, roomy, day(10))
+  expect record.run([loser, winner]) == "1=new"
+  expect record.run([post("a", "1", "x", "older", 1)]) == "1=new"
+}
+
+test "an archive's copy doesn't undo an edit because a cache served its text with no date" {
+  var record = Record.new()
+  archived = Entry { ..post("a", "1", "x", "old", 2), file: "archive.xml" }
+  _ = record.run([post("a", "1", "x", "new", 2), archived])
+  _ = record.run([post("a", "1", "x", "old", 1)])
+  _ = record.run([post("a", "1", "x", "old", none)])
+  expect record.run([archived]) == "1=new"
+}
+
 test "a cache's old copy doesn't come back by losing its date" {
   var record = Record.new()
   _ = record.run([post("a", "1", "x", "new", 2)])
@@ -450,9 +467,7 @@ fn time_of(date: Moment?) -> Moment { date else day(-1) }
 fn Kept.read(edit self, entry: Entry, now: Moment) -> Bool {
   text = entry.revision.title.text
   earlier_dates = @replaced.filter(one => one.0 == text).map(one => time_of(one.1))
-  is_backdated = entry.changed is some(date) and date < time_of(@date)
-  has_lost = @ever_ignored.has((entry.file, text))
-  if is_backdated or (has_lost and earlier_dates.any(had => had >= time_of(entry.changed))) {
+  if entry.changed is some(date) and date < time_of(@date) {
     if text != @text and earlier_dates.is_empty() {
       @ignored.push((entry.file, text))
       @ever_ignored.push((entry.file, text))
@@ -463,7 +478,13 @@ fn Kept.read(edit self, entry: Entry, now: Moment) -> Bool {
 
   is_latest = (@text_dates + [@date]).all(date => time_of(date) < time_of(entry.changed))
   held_back = if is_latest { @ignored } else { @ever_ignored }
-  is_ignored = earlier_dates.is_empty() and held_back.has((entry.file, text))
+  is_ignored = if earlier_dates.is_empty() {
+    held_back.has((entry.file, text))
+  } else {
+    @ever_ignored.has((entry.file, text))
+      and earlier_dates.any(had => had >= time_of(entry.changed))
+  }
+
   is_edit = text != @text and not is_ignored
   if is_edit {
     for date in @text_dates + [@date] { @replaced.push((copy @text, date)) }
@@ -477,6 +498,7 @@ fn Kept.read(edit self, entry: Entry, now: Moment) -> Bool {
     @ignored.clear()
   } else {
     @replaced.push((text, entry.changed))
+    if earlier_dates.is_empty() { @replaced.push((text, @date)) }
   }
 
   is_edit

@@ -100,8 +100,9 @@ pub fn Sighting.is_edit(self, stamp: Stamp) -> Bool {
 pub fn Sighting.see(edit self, stamp: Stamp, now: Moment) {
   claim @has_had(stamp)
   claim @digest == if (old self).is_edit(stamp) { stamp.digest } else { old @digest }
-  claim @date == old @date or @date == believable(stamp.date, now)
+  claim @date == later(old @date, believable(stamp.date, now))
   claim every other: Stamp { @has_lost(other) == (old self).has_lost(other) }
+  claim every other: Stamp { not (old self).stays_out(other) or @stays_out(other) }
 
   // Until there's an edit, a copy that it has had says nothing new.
   claim if not (old self).is_edit(stamp) {
@@ -115,7 +116,7 @@ pub fn Sighting.see(edit self, stamp: Stamp, now: Moment) {
       or @replaced.has(other) == (old @replaced).has(other)
   }
 
-  if @is_old(stamp) { return }
+  if @is_backdated(stamp) { return }
   if @is_edit(stamp) {
     @retire(copy @digest, later(@date, @future_date))
     @digest = stamp.digest
@@ -129,7 +130,8 @@ pub fn Sighting.see(edit self, stamp: Stamp, now: Moment) {
     @passed_over_earlier.add_all(@passed_over)
     @passed_over.clear()
   } else {
-    @retire(stamp.digest, stamp.date)
+    // The same text may have lost in another file, with any date up to the latest.
+    @retire(stamp.digest, later(@replaced.get(stamp.digest) else @date, stamp.date))
   }
 }
 
@@ -139,6 +141,7 @@ pub fn Sighting.pass_over(edit self, stamp: Stamp, best_file: Text) {
   claim @digest == old @digest and @date == old @date
   claim if stamp.file != best_file or not (old @replaced).has(stamp.digest) { not @is_edit(stamp) }
   claim every other: Stamp { not (old self).has_lost(other) or @has_lost(other) }
+  claim every other: Stamp { not (old self).stays_out(other) or @stays_out(other) }
   claim if stamp.file != best_file and stamp.digest != @digest { @stays_out(stamp) }
 
   // No other copy loses.
@@ -149,12 +152,11 @@ pub fn Sighting.pass_over(edit self, stamp: Stamp, best_file: Text) {
   }
 
   if stamp.digest == @digest { return }
-  if @replaced.has(stamp.digest) {
-    @retire(stamp.digest, stamp.date)
-    if stamp.file == best_file { return }
-  }
+  is_replaced = @replaced.has(stamp.digest)
+  if not is_replaced or stamp.file != best_file { @passed_over.add((stamp.file, stamp.digest)) }
 
-  @passed_over.add((stamp.file, stamp.digest))
+  // When the winner's date is in the future, this one's may be later than any that's recorded.
+  if is_replaced or is_before(@date, stamp.date) { @retire(stamp.digest, stamp.date) }
 }
 
 // A file that lists the latest text has caught up, so an earlier text would be an edit there too.
