@@ -114,14 +114,56 @@ fn Article.last_wrote(self, blog: Text) -> Moment? {
   if @revised_by == blog { @written else @updated } else { none }
 }
 
+// Takes in the copies from `best`'s blog, of which that one ranks first, without showing any.
+pub fn Article.see_blog(edit self, best: Entry, copies: [Entry], now: Moment) {
+  proved require copies.has(best)
+
+  claim @reads_as(old self) and @home == old @home
+  claim every blog: Text { blog == best.blog or @has_same_of(blog, old self) }
+  claim identical(@unshown, old @unshown) or any entry in copies {
+    entry.blog == best.blog and not (old self).has_had(entry.blog, stamp_of(entry))
+  }
+
+  claim every entry in copies {
+    if is_twin(entry, best) and (old self).must_count(entry) {
+      @text_of(entry.blog) == entry.revision
+    }
+  }
+
+  @see(@speaker(best, copies), now)
+  @pass_over(best, copies)
+}
+
+// A text that has lost in one file is still an edit if another file has changed to the same.
+fn Article.speaker(self, best: Entry, copies: [Entry]) -> read Entry {
+  claim is_twin(result, best) and (result == best or copies.has(result))
+  claim if result.file != best.file { @is_edit(result) }
+  claim result.file != best.file or every entry in copies {
+    if entry.file != best.file and is_twin(entry, best) { not @must_count(entry) }
+  }
+
+  for at, entry in copies {
+    invariant every done in copies[..at] {
+      if done.file != best.file and is_twin(done, best) { not @must_count(done) }
+    }
+
+    if entry.file != best.file and is_twin(entry, best) and @is_edit(entry) { return entry }
+  }
+
+  best
+}
+
+// Whether they're one blog's copies, with the same text and date.
+fn is_twin(entry: Entry, other: Entry) -> Bool {
+  entry.blog == other.blog and entry.changed == other.changed and entry.revision == other.revision
+}
+
 // Takes in a blog's present copy, without showing it.
-pub fn Article.see(edit self, entry: Entry, now: Moment) {
+fn Article.see(edit self, entry: Entry, now: Moment) {
   spec had_text = (old self).text_of(entry.blog)
   spec had_date = old @sightings.get(entry.blog)?.date
   claim @reads_as(old self) and @home == old @home
-  claim every blog: Text {
-    blog == entry.blog or @text_of(blog) == (old self).text_of(blog)
-  }
+  claim every blog: Text { blog == entry.blog or @has_same_of(blog, old self) }
 
   // A blog's first copy is kept, and so is an edit, but not a copy that it had last time.
   claim if had_text is none or (old self).is_edit(entry) {
@@ -162,11 +204,6 @@ pub fn Article.see(edit self, entry: Entry, now: Moment) {
   // A copy that says nothing new never replaces the blog's text, and now this one is such a copy.
   claim if (old self).has_had(entry.blog, stamp_of(entry)) { identical(@unshown, old @unshown) }
   claim @has_had(entry.blog, stamp_of(entry))
-  claim every blog: Text {
-    if blog != entry.blog or (old self).has_had(blog, stamp_of(entry)) {
-      every stamp: Stamp { not (old self).has_had(blog, stamp) or @has_had(blog, stamp) }
-    }
-  }
 
   stamp = stamp_of(entry)
   date = believable(entry.changed, now)
@@ -232,7 +269,10 @@ pub fn Article.revise(edit self) {
 }
 
 // Notes which of the copies from `best`'s blog have lost, and which of its files have caught up.
-pub fn Article.pass_over(edit self, copies: [Entry], best: Entry) {
+fn Article.pass_over(edit self, best: Entry, copies: [Entry]) {
+  claim identical(self, Article { ..old self, sightings: @sightings })
+  claim every blog: Text { blog == best.blog or @has_same_of(blog, old self) }
+
   edit seen = @sightings.get(best.blog) else panic("the blog's best copy was taken in first")
   stamps = copies.filter_map(entry => if entry.blog == best.blog { stamp_of(entry) } else { none })
   seen.catch_up(stamps)
@@ -281,6 +321,13 @@ pub spec fn Article.text_of(self, blog: Text) -> Revision? {
   if @revised_by == blog { @revision } else { none }
 }
 
+// Whether it knows just what `other` does of the blog's copies.
+pub spec fn Article.has_same_of(self, blog: Text, other: Article) -> Bool {
+  @text_of(blog) == other.text_of(blog)
+    and @unshown.has(blog) == other.unshown.has(blog)
+    and identical(@sightings.get(blog), other.sightings.get(blog))
+}
+
 // Whether its own blog has a text that's yet to be shown.
 pub spec fn Article.is_behind(self) -> Bool { @unshown.has(@home.blog) }
 
@@ -316,7 +363,7 @@ pub spec fn Article.must_count(self, entry: Entry) -> Bool {
   @sightings.get(entry.blog) is some(seen) and seen.must_count(stamp_of(entry))
 }
 
-pub fn Article.is_edit(self, entry: Entry) -> Bool {
+fn Article.is_edit(self, entry: Entry) -> Bool {
   @sightings.get(entry.blog) is some(seen) and seen.is_edit(stamp_of(entry))
 }
 

@@ -550,28 +550,53 @@ fn with_copies(take known: Article?, copies: [Entry], blogs: Set<Text>, now: Mom
     article.add_keys([entry.identifier], entry.addresses)
   }
 
-  spec settled = article
-  for best in latest {
-    invariant article.goes_on_from(settled)
-    invariant article.is_behind() == settled.is_behind() or any one in latest {
-      one.blog == settled.home.blog and not settled.has_had(one.blog, stamp_of(one))
-    }
-
-    // A copy that lost in its own file is still an edit if another file has changed to the same.
-    twin = copies.first_where(entry => is_twin(entry, best) and article.is_edit(entry))
-    article.see(twin else best, now)
-  }
-
-  for best in latest { article.pass_over(copies, best) }
+  see_each_blog(edit article, latest, copies, now)
   article.revise()
   article
 }
 
-fn is_twin(entry: Entry, other: Entry) -> Bool {
-  entry.blog == other.blog
-    and entry.file != other.file
-    and entry.changed == other.changed
-    and entry.revision == other.revision
+fn see_each_blog(edit article: Article, latest: [Entry], copies: [Entry], now: Moment) {
+  proved require has_one_per_blog(latest) and every best in latest { copies.has(best) }
+  proved require every entry in copies {
+    any best in latest { best.blog == entry.blog }
+  }
+
+  claim article.goes_on_from(old article) and article.reads_as(old article)
+  claim article.is_behind() == (old article).is_behind() or any entry in copies {
+    entry.blog == article.home.blog and not (old article).has_had(entry.blog, stamp_of(entry))
+  }
+
+  claim every entry in copies {
+    if (old article).must_count(entry) and is_undisputed(entry, copies) {
+      article.text_of(entry.blog) == entry.revision
+    }
+  }
+
+  for at, best in latest {
+    invariant article.goes_on_from(old article) and article.reads_as(old article)
+    invariant every i in at..latest.size { article.has_same_of(latest[i].blog, old article) }
+    invariant article.is_behind() == (old article).is_behind() or any entry in copies {
+      entry.blog == article.home.blog and not (old article).has_had(entry.blog, stamp_of(entry))
+    }
+
+    invariant every i in 0..at {
+      every entry in copies {
+        if entry.blog == latest[i].blog
+            and (old article).must_count(entry)
+            and is_undisputed(entry, copies) {
+          article.text_of(entry.blog) == entry.revision
+        }
+      }
+    }
+
+    article.see_blog(best, copies, now)
+  }
+}
+
+spec fn has_one_per_blog(some_copies: [Entry]) -> Bool {
+  every i in 0..some_copies.size {
+    every j in 0..i { some_copies[i].blog != some_copies[j].blog }
+  }
 }
 
 spec fn is_undisputed(entry: Entry, copies: [Entry]) -> Bool {
@@ -583,7 +608,7 @@ spec fn is_undisputed(entry: Entry, copies: [Entry]) -> Bool {
 
 // Only one copy speaks for each blog, or two that differ would look like an edit on every run.
 fn latest_of_each_blog(copies: [Entry]) -> List<Entry> {
-  claim every entry in result { copies.has(entry) }
+  claim has_one_per_blog(result) and every entry in result { copies.has(entry) }
   claim every entry in copies {
     any best in result {
       best.blog == entry.blog and not is_before(best.changed, entry.changed)

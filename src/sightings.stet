@@ -170,7 +170,17 @@ pub fn Sighting.catch_up(edit self, listed: [Stamp]) {
 
   if @passed_over.is_empty() and @passed_over_earlier.is_empty() { return }
   var files = Set<Text>(), still_losing = Set<(Text, Text)>()
-  for stamp in listed {
+  for at, stamp in listed {
+    invariant every file: Text {
+      files.has(file) == any one in listed[..at] { one.file == file and one.digest == @digest }
+    }
+
+    invariant every lost: (Text, Text) {
+      still_losing.has(lost)
+        == (lost.1 != @digest
+          and any one in listed[..at] { one.file == lost.0 and one.digest == lost.1 })
+    }
+
     if stamp.digest == @digest {
       files.add(stamp.file)
     } else {
@@ -213,6 +223,10 @@ pub fn Sighting.absorb(edit self, other: Sighting, is_earlier: Bool) {
   for text, date in other.replaced {
     invariant every done, had in other.replaced {
       _rest.has(done) or (@replaced.get(done) is some(now_had) and not is_before(now_had, had))
+    }
+
+    invariant every mine, had in old @replaced {
+      @replaced.get(mine) is some(now_had) and not is_before(now_had, had)
     }
 
     @retire(text, date)
