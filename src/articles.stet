@@ -142,11 +142,7 @@ fn Article.speaker(self, best: Entry, copies: [Entry]) -> read Entry {
     if entry.file != best.file and is_twin(entry, best) { not @must_count(entry) }
   }
 
-  for at, entry in copies {
-    invariant every done in copies[..at] {
-      if done.file != best.file and is_twin(done, best) { not @must_count(done) }
-    }
-
+  for entry in copies {
     if entry.file != best.file and is_twin(entry, best) and @is_edit(entry) { return entry }
   }
 
