@@ -71,3 +71,8 @@ save_blogs("Edited")
 edited = run()
 assert column(edited, "id") == column(first, "id")
 assert set(column(edited, "title")) == {"Edited"}
+
+save_blogs("First")
+undone = run()
+assert column(undone, "id") == column(first, "id")
+assert set(column(undone, "title")) == {"First"}
