@@ -13,7 +13,7 @@ Building needs Go 1.23 or later and a C compiler. Keep main.foreign beside the p
 That writes the same as example/expected.xml, where Search's repost leaves Payments' original alone.
 Without `--out`, the feed is printed. **Keep the `--state` folder between runs.** Its record.json is
 how articles keep their identifiers, and it holds each blog's latest text of every article ever seen.
-An earlier release refuses a record that this one has saved.
+An earlier release may refuse a record that this one has saved.
 
 The config, such as [example/feeds.json](example/feeds.json), has:
 
@@ -39,8 +39,11 @@ record. It exits with 2 for a mistake in the command or the config, and with 3 i
   in the feed, but changes neither its text nor its `updated`. So **a correction that's made only in
   another blog's copy isn't shown.**
 - **The latest revision** is that blog's copy with the latest date. If it's edited without a new
-  date, as RSS does, the edit counts from the run that notices it. A stale file can't bring back a
-  text that has been replaced, so **to undo an edit, give the post a later date or change a word.**
+  date, as RSS does, the edit counts from the run that notices it. A text that comes back is an edit
+  like any other, so **after an edit with no new date, a stale file brings back the earlier text
+  until a fresh one is saved.**
+- **Old copies.** A copy dated before one that its blog has had is ignored. One that lost to another
+  of its blog's files, as an archive's may, isn't an edit when it's the only one left.
 - **An article passes to another blog** if that has better grounds, as when the original turns up
   after a repost, or if its own is taken out of the config. It then shows the new blog's copy, and
   keeps its identifier and its `published`. Its `updated` becomes that copy's date, if that's later.
@@ -70,11 +73,15 @@ and saving and reloading the record are only tested.
 - **Whose words.** Each article in the feed shows the text that the record has for its own blog, if
   it has one. Unless it's joined with another or passes to another blog, other blogs' copies alone
   change neither its text nor its `updated`.
-- **Old copies.** A blog's text in the record is its first copy, and then each edit. A copy that has
-  once spoken for its blog never counts as an edit again, and nor does one dated before a copy that
-  has, unless that date was in the future. When articles are joined, each blog's later text is kept.
-  That different texts have different digests, choosing among one blog's copies in a run, and that
-  the old texts of both joined articles stay old, are only tested.
+- **Edits.** A blog's text in the record is its first copy, and then each edit. If its copies in a run
+  have one text and one date, that's its text afterwards, even if it wrote the same before, unless
+  it's backdated or is noted as having lost in each of those files. When articles are joined, each
+  blog's later text is kept. That different texts have different digests, and choosing among copies
+  that disagree, are only tested.
+- **Old copies.** A copy dated before one that has spoken for its blog never counts as an edit, unless
+  that date was in the future. One that's noted as having lost needs a later date than the record has
+  for it. The note is only dropped when its file lists the blog's latest text, and joining articles
+  keeps it. That's proved of each step, but that a run notes just the copies that lost is only tested.
 - **Dates.** An entry last changed at the later of its two dates. Reading a date is only tested.
 - **Crashes.** The feed isn't written until saving the record has succeeded.
 
@@ -83,9 +90,9 @@ That a second run on unchanged files gives the same feed isn't proved. It's test
 histories of runs, through the command, and on 20,000 posts.
 
 Generated histories also go from RSS and Atom files, through the real command and Go's decoder, to
-the printed entries, which have to be a model's. In them blogs publish, edit, withdraw, repost and
-serve stale files. Others test whose words are shown as articles join and pass between blogs, and
-compare `updated` with a model.
+the printed entries, which have to be a model's. In them blogs publish, edit, undo, withdraw, repost
+and serve stale files. Others test whose words are shown as articles join and pass between blogs, or
+as a blog's two files go back and forth among a few texts, and compare `updated` with a model.
 
 Decoding, links, dates and the Atom output are tested on examples and generated text. Matching is
 compared with a slow model. Digests and made-up identifiers are compared with fixed values, since
