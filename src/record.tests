@@ -240,6 +240,33 @@ test "a text comes back once its file no longer has a second copy above it" {
   expect record.run([first]) == "1=first"
 }
 
+test "a new text that was backdated is shown once its date is put right" {
+  var record = Record.new()
+  _ = record.run([post("a", "1", "x", "first", 5)])
+  backdated = post("a", "1", "x", "corrected", 1)
+  twin = Entry { ..backdated, file: each("a.xml", "second.xml") }
+  expect record.shown([backdated, twin]) == "a: first, 5"
+  expect record.shown([Entry { ..twin, changed: day(5) }]) == "a: corrected, 100"
+}
+
+test "a new text is shown once its file no longer has the earlier one above it" {
+  var record = Record.new()
+  (first, corrected) = (post("a", "1", "x", "first", 1), post("a", "1", "x", "corrected", 1))
+  expect record.shown([first, corrected]) == "a: first, 1"
+  expect record.shown([corrected]) == "a: corrected, 100"
+}
+
+test "of two posts in one file that were joined, the one that's left is shown" {
+  var record = Record.new()
+  (kept, withdrawn) = (post("a", "1", "x", "kept", 1), post("a", "2", "y", "withdrawn", 1))
+  _ = record.run([kept, post("a", "2", "y", "draft", 1)])
+  _ = record.run([kept, withdrawn])
+
+  link = Entry { ..post("c", "3", "x", "link", 2), addresses: [Address("x"), Address("y")] }
+  _ = record.run([kept, withdrawn, link])
+  expect record.run([kept]) == "1=kept"
+}
+
 test "an archive's copy of a replaced text is only an edit once it has changed there" {
   var record = Record.new()
   archived = Entry { ..post("a", "1", "x", "old", 1), file: "archive.xml" }
