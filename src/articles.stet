@@ -269,6 +269,13 @@ fn Article.pass_over(edit self, best: Entry, copies: [Entry]) {
   claim identical(self, Article { ..old self, sightings: @sightings })
   claim every blog: Text { blog == best.blog or @has_same_of(blog, old self) }
 
+  // A copy only loses to a different text in another of its blog's files.
+  claim every stamp: Stamp {
+    if @has_lost(best.blog, stamp) and not (old self).has_lost(best.blog, stamp) {
+      stamp.file != best.file and stamp.digest != stamp_of(best).digest
+    }
+  }
+
   edit seen = @sightings.get(best.blog) else panic("the blog's best copy was taken in first")
   stamps = copies.filter_map(entry => if entry.blog == best.blog { stamp_of(entry) } else { none })
   seen.catch_up(stamps)
@@ -353,6 +360,10 @@ pub spec fn Article.is_backdated(self, blog: Text, stamp: Stamp) -> Bool {
 // Whether the record has a text of the blog's, and the blog has moved on from this copy.
 spec fn Article.is_old(self, blog: Text, stamp: Stamp) -> Bool {
   @text_of(blog) is not none and @sightings.get(blog) is some(seen) and seen.is_old(stamp)
+}
+
+spec fn Article.has_lost(self, blog: Text, stamp: Stamp) -> Bool {
+  @sightings.get(blog) is some(seen) and seen.has_lost(stamp)
 }
 
 pub spec fn Article.must_count(self, entry: Entry) -> Bool {

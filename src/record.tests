@@ -476,6 +476,28 @@ test "under a blog's name is the latest that it wrote, however articles join or 
   }
 }
 
+// With one file, a copy has no other file's to lose to.
+test "a blog with one file shows its first copy with the latest date, unless it's backdated" (
+  runs: Runs,
+) {
+  var record = Record.new(), ever_listed = List<Entry>()
+  for run in runs {
+    listed = run.listed().map(entry => Entry { ..entry, blog: "a", file: "a.xml" })
+    ever_listed.extend(listed)
+    for article in record.merge(listed, everyone, roomy, day(100)) {
+      own = listed.filter(entry => article.answers_to(entry.identifier))
+      date = own.filter_map(entry => entry.changed).max()
+      is_backdated = date is not none
+        and ever_listed.any(
+          had => article.answers_to(had.identifier) and is_before(date, had.changed)
+        )
+
+      expect is_backdated
+        or own.first_where(entry => entry.changed == date)?.revision == article.revision
+    }
+  }
+}
+
 // A model of one article's text and `updated`. It's told which blog the article belongs to.
 data Kept {
   text: Text,

@@ -60,7 +60,7 @@ pub fn Sighting.is_backdated(self, stamp: Stamp) -> Bool {
   stamp.date is not none and is_before(stamp.date, @date)
 }
 
-fn Sighting.has_lost(self, stamp: Stamp) -> Bool {
+pub fn Sighting.has_lost(self, stamp: Stamp) -> Bool {
   @passed_over.has((stamp.file, stamp.digest))
     or @passed_over_earlier.has((stamp.file, stamp.digest))
 }
