@@ -279,7 +279,8 @@ fn Article.pass_over(edit self, best: Entry, copies: [Entry]) {
   edit seen = @sightings.get(best.blog) else panic("the blog's best copy was taken in first")
   stamps = copies.filter_map(entry => if entry.blog == best.blog { stamp_of(entry) } else { none })
   seen.catch_up(stamps)
-  for stamp in stamps { seen.pass_over(stamp, best.file) }
+  winner = stamp_of(best)
+  for stamp in stamps { seen.pass_over(stamp, winner) }
 }
 
 // Notes that a copy has lost, if its text has given way to that of an article joined with its own.

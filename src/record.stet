@@ -480,11 +480,16 @@ fn joined(same: [Article], copies: [Entry], blogs: Set<Text>) -> Article? {
   survivor
 }
 
-// Joining doesn't bring a text back. If a blog still lists the later of its texts, the others lose.
+// Joining doesn't bring a text back. If a blog still lists the later of its texts, those in its
+// other files lose.
 fn keep_later_texts(edit survivor: Article, same: [Article], copies: [Entry]) {
-  listing = Set.of(copies.filter(entry => survivor.is_latest(entry)).map(entry => copy entry.blog))
+  later = copies.filter(entry => survivor.is_latest(entry))
+  blogs = Set.of(later.map(entry => copy entry.blog))
+  files = Set.of(later.map(entry => copy entry.file))
   for entry in copies {
-    if listing.has(entry.blog) and same.any(was => was.is_latest(entry)) {
+    if blogs.has(entry.blog)
+        and not files.has(entry.file)
+        and same.any(was => was.is_latest(entry)) {
       survivor.hold_back(entry)
     }
   }

@@ -178,26 +178,31 @@ test "an archive's copy doesn't undo an edit by having had a date in the future 
 
 test "once its date has come, a copy that lost keeps out earlier-dated ones" {
   var record = Record.new()
-  (winner, loser) = (post("a", "1", "x", "new", 50), post("a", "1", "x", "old", 50))
+  (file, expected) = each(("archive.xml", "1=new"), ("a.xml", "1=old"))
+  (winner, loser) =
+    (post("a", "1", "x", "new", 50), Entry { ..post("a", "1", "x", "old", 50), file })
   _ = record.merge([winner, loser], everyone, roomy, day(10))
-  expect record.run([loser, winner]) == "1=new"
-  expect record.run([post("a", "1", "x", "older", 1)]) == "1=new"
+  expect record.run([loser, winner]) == expected
+  expect record.run([post("a", "1", "x", "older", 1)]) == expected
 }
 
 test "an archive's copy doesn't undo an edit because a cache served its text with no date" {
   var record = Record.new()
   archived = Entry { ..post("a", "1", "x", "old", 2), file: "archive.xml" }
-  _ = record.run([post("a", "1", "x", "new", 2), archived])
-  _ = record.run([post("a", "1", "x", "old", 1)])
+  fresh = Entry { ..post("a", "1", "x", "new", 2), file: "fresh.xml" }
+  _ = record.run([fresh, archived])
+  _ = record.run([fresh, post("a", "1", "x", "old", 1)])
   _ = record.run([post("a", "1", "x", "old", none)])
   expect record.run([archived]) == "1=new"
 }
 
-test "a cache's old copy doesn't come back by losing its date" {
+test "a cache's old copy comes back by losing its date, unless it lost to another file" {
   var record = Record.new()
-  _ = record.run([post("a", "1", "x", "new", 2)])
-  expect record.run([post("a", "1", "x", "old", 1)]) == "1=new"
-  expect record.run([post("a", "1", "x", "old", none)]) == "1=new"
+  (file, expected) = each(("fresh.xml", "1=new"), ("a.xml", "1=old"))
+  cached = post("a", "1", "x", "old", 1)
+  _ = record.run([Entry { ..post("a", "1", "x", "new", 2), file }, cached])
+  expect record.run([cached]) == "1=new"
+  expect record.run([post("a", "1", "x", "old", none)]) == expected
 }
 
 test "after an edit with no later date, a stale file's text is shown until a fresh one is saved" {
@@ -498,59 +503,20 @@ test "a blog with one file shows its first copy with the latest date, unless it'
   }
 }
 
-// A model of one article's text and `updated`. It's told which blog the article belongs to.
-data Kept {
-  text: Text,
-  date: Moment? = none,
-  text_dates: List<Moment?> = [],        // each date that `text` has been listed with
-  replaced: List<(Text, Moment?)> = [],  // each earlier text, with each date that it had
-  ignored: List<(Text, Text)> = [],
-  ever_ignored: List<(Text, Text)> = [],
-}
-
+// A model of one article's text and `updated`. It's told which blog the article belongs to. Each
+// blog lists one copy at a time, so none loses to another.
+data Kept { text: Text, date: Moment? = none }
 data Model { kept: Map<Text, Kept> = Map(), blog: Text? = none, updated: Moment? = none }
-
-fn time_of(date: Moment?) -> Moment { date else day(-1) }
 
 // Returns whether the entry is an edit.
 fn Kept.read(edit self, entry: Entry, now: Moment) -> Bool {
+  if entry.changed is some(date) {
+    if date < (@date else date) { return false }
+    if date <= now { @date = date }
+  }
+
   text = entry.revision.title.text
-  earlier_dates = @replaced.filter(one => one.0 == text).map(one => time_of(one.1))
-  if entry.changed is some(date) and date < time_of(@date) {
-    if text != @text and earlier_dates.is_empty() {
-      @ignored.push((entry.file, text))
-      @ever_ignored.push((entry.file, text))
-    }
-
-    return false
-  }
-
-  is_latest = (@text_dates + [@date]).all(date => time_of(date) < time_of(entry.changed))
-  held_back = if is_latest { @ignored } else { @ever_ignored }
-  is_ignored = if earlier_dates.is_empty() {
-    held_back.has((entry.file, text))
-  } else {
-    @ever_ignored.has((entry.file, text))
-      and earlier_dates.any(had => had >= time_of(entry.changed))
-  }
-
-  is_edit = text != @text and not is_ignored
-  if is_edit {
-    for date in @text_dates + [@date] { @replaced.push((copy @text, date)) }
-    @text = text
-    @text_dates.clear()
-  }
-
-  if entry.changed is some(date) and date <= now { @date = date }
-  if text == @text {
-    @text_dates.push(entry.changed)
-    @ignored.clear()
-  } else {
-    @replaced.push((text, entry.changed))
-    if earlier_dates.is_empty() { @replaced.push((text, @date)) }
-  }
-
-  is_edit
+  replace(edit @text, text) != text
 }
 
 fn Model.run(edit self, listed: [Entry], blog: Str, now: Moment) {
@@ -559,12 +525,6 @@ fn Model.run(edit self, listed: [Entry], blog: Str, now: Moment) {
     text = entry.revision.title.text
     edit kept = @kept.get_or_insert(entry.blog, Kept { text })
     if kept.read(entry, now) and entry.blog == blog { own_edit = entry }
-
-    // A file that has caught up starts afresh.
-    if text == kept.text {
-      kept.ignored.retain(one => one.0 != entry.file)
-      kept.ever_ignored.retain(one => one.0 != entry.file)
-    }
   }
 
   date = @kept[blog].date

@@ -135,28 +135,27 @@ pub fn Sighting.see(edit self, stamp: Stamp, now: Moment) {
   }
 }
 
-// Notes a copy that was outranked by its blog's best, which is in `best_file`, so that it doesn't
-// look like an edit once it's the only one left. A replaced text has to lose to another file.
-pub fn Sighting.pass_over(edit self, stamp: Stamp, best_file: Text) {
+// Notes a copy that was outranked by its blog's best, so that it doesn't look like an edit once
+// it's the only one left. It only loses if the best is another text, in another file.
+pub fn Sighting.pass_over(edit self, stamp: Stamp, best: Stamp) {
+  spec loses =
+    stamp.file != best.file and stamp.digest != best.digest and stamp.digest != old @digest
   claim @digest == old @digest and @date == old @date
-  claim if stamp.file != best_file or not (old @replaced).has(stamp.digest) { not @is_edit(stamp) }
-  claim every other: Stamp { not (old self).has_lost(other) or @has_lost(other) }
   claim every other: Stamp { not (old self).stays_out(other) or @stays_out(other) }
-  claim if stamp.file != best_file and stamp.digest != @digest { @stays_out(stamp) }
-
-  // No other copy loses.
+  claim if loses { @stays_out(stamp) and not @is_edit(stamp) }
   claim every other: Stamp {
-    if @has_lost(other) and not (old self).has_lost(other) {
-      other.file == stamp.file and other.digest == stamp.digest and stamp.digest != @digest
-    }
+    @has_lost(other)
+      == ((old self).has_lost(other)
+        or (loses and other.file == stamp.file and other.digest == stamp.digest))
   }
 
-  if stamp.digest == @digest { return }
-  is_replaced = @replaced.has(stamp.digest)
-  if not is_replaced or stamp.file != best_file { @passed_over.add((stamp.file, stamp.digest)) }
+  if stamp.file == best.file or stamp.digest == best.digest or stamp.digest == @digest { return }
+  @passed_over.add((stamp.file, stamp.digest))
 
   // When the winner's date is in the future, this one's may be later than any that's recorded.
-  if is_replaced or is_before(@date, stamp.date) { @retire(stamp.digest, stamp.date) }
+  if @replaced.has(stamp.digest) or is_before(@date, stamp.date) {
+    @retire(stamp.digest, stamp.date)
+  }
 }
 
 // A file that lists the latest text has caught up, so an earlier text would be an edit there too.
