@@ -105,6 +105,14 @@ test "posts that one file gives the same link stay apart, and so do later ones" 
   })
 }
 
+test "posts that two blogs drafted at the same address on localhost stay apart" with scenarios {
+  item = "<item><guid>http://localhost/?p=1</guid><link>/hello</link></item>"
+  with_tool(() => {
+    write_file("b.xml", "<rss><channel>{item}</channel></rss>")
+    expect ids_after(item).size == 2
+  })
+}
+
 test "a post that has different ids in its blog's RSS and Atom files appears once" with scenarios {
   with_tool(() => {
     write_file("feeds.json", feeds_json.replace("\"B\"", "\"A\"").replace(": 2,", ": 9,"))
