@@ -97,6 +97,31 @@ test "a feed may name several home pages" {
   expect feed.entries[0].addresses.is_empty() and feed.entries[1].is_on_own_site
 }
 
+test "a URL on localhost gives keys that only its own blog shares, wherever an entry has it" {
+  page = each("http://localhost/?p=1", "https://LOCALHOST:4000/one/", "http://127.0.0.1:1313/one")
+  part = each(
+    "<guid>{page}</guid>",
+    "<guid isPermaLink=\"false\">{page}</guid>",
+    "<link>{page}</link>",
+    "<atom:link rel=\"canonical\" href=\"{page}\"/>",
+  )
+
+  item = "<item>{part}</item>"
+  (own, other) = (read_rss(item).entries[0], read_rss(item, blog: "B").entries[0])
+  expect own.identifier != other.identifier
+  expect not own.addresses.any(address => other.addresses.has(address))
+
+  archived = read_rss("<item><guid>7</guid><link>{page}</link></item>", file: "older.xml")
+  expect own.addresses.has(archived.entries[0].addresses[0])
+}
+
+test "blogs that were saved from localhost share its addresses" {
+  saved = "<rss><channel><item><link>/a/one</link></item></channel></rss>"
+  source = Source { blog: "A", file: "a.xml", url: "http://localhost:8080/a/feed" }
+  expect read(source, saved).entries[0].addresses
+    == read(Source { ..source, blog: "B" }, saved).entries[0].addresses
+}
+
 test "entries that have only a title never share an identifier" {
   item = "<item><title>Weekly update</title></item>"
   all = identifiers_in(read_rss(item.repeat(3)))
