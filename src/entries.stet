@@ -96,7 +96,7 @@ fn Reader.add(edit self, item: Item) {
     file: @source.file,
     identifier,
     former_identifier,
-    addresses,
+    addresses: addresses.map(address => @scoped(address)),
     is_on_own_site: link is some(page) and @is_own_page(page),
     published: published else updated,
     changed: [published, updated].filter_map(date => date).max(),
@@ -163,6 +163,13 @@ fn Reader.numbered(edit self, contents: List<Text>) -> Text {
   fingerprint = json.encode(contents)
   @repeats.increment(fingerprint)
   identifiers.of_contents(@source.blog, "{fingerprint}{@repeats[fingerprint]}")
+}
+
+// A local address only counts within its blog, unless the file itself was saved from one.
+fn Reader.scoped(self, address: Address) -> Address {
+  if not links.is_local(address) { return address }
+  if links.clean(@source.url) is some(feed) and links.is_local(feed) { return address }
+  Address("{address} of {@source.blog}")
 }
 
 fn Reader.is_own_page(self, link: Str) -> Bool {

@@ -55,6 +55,12 @@ pub fn clean(link: Str) -> Address? {
 // Whether this is a site's front page, which many articles may link to.
 pub fn is_front_page(address: Address) -> Bool { "{address}".find_in(ascii_set("/?#")) is none }
 
+// Whether it's on its writer's own machine. Every blog that was drafted on a laptop has a
+// http://localhost/?p=1.
+pub fn is_local(address: Address) -> Bool {
+  "{address}".split_in(ascii_set(":/?#")).first() is some("localhost" | "127.0.0.1")
+}
+
 // Whether `address` is a page of the site, or the part of a site, that starts at `home`.
 pub fn is_below(address: Address, home: Address) -> Bool {
   "{address}".strip_prefix("{home}") is some(rest) and rest.get(0) is some('/' | '?' | '#')
