@@ -161,6 +161,10 @@ test "Latin-1 and Windows-1252 are read" {
   expect first_title(file_with_title(encoding, [0x93, 0xe9, 0x94, 0x80, 0x9f])) == "“é”€Ÿ"
 }
 
+test "a repeated declaration doesn't garble the text" {
+  expect first_title(concat([declaration("latin1"), file_with_title("latin1", [0xe9])])) == "é"
+}
+
 test "a byte order mark decides the encoding" {
   expect first_title(concat([[0xef, 0xbb, 0xbf], file_with_title("latin1", "é")])) == "é"
 
