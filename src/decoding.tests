@@ -165,6 +165,16 @@ test "a repeated declaration doesn't garble the text" {
   expect first_title(concat([declaration("latin1"), file_with_title("latin1", [0xe9])])) == "é"
 }
 
+test "a later declaration changes nothing, wherever it is and whatever it names" {
+  (start, is_utf8) = each(("", true), (declaration("UTF-8"), true), (declaration("latin1"), false))
+  letter: List<u8> = if is_utf8 { copy "é".bytes } else { [0xe9] }
+  later = declaration(each("latin1", "UTF-8", "UTF-16", "Shift_JIS")).repeat(each(1, 8))
+
+  var tags: List<Text> = [start, "<rss>", "<channel>", "<item>", "<title>"]
+  tags.insert(each((if start == "" { 2 } else { 1 })..=tags.size), later)
+  expect first_title(concat([tags.join(""), letter, "</title></item></channel></rss>"])) == "é"
+}
+
 test "a byte order mark decides the encoding" {
   expect first_title(concat([[0xef, 0xbb, 0xbf], file_with_title("latin1", "é")])) == "é"
 
