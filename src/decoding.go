@@ -241,7 +241,12 @@ func parse(file []byte) (*node, error) {
 		}
 
 		switch token := token.(type) {
+		case xml.ProcInst:
+			if token.Target == "xml" {
+				decoder.CharsetReader = keepEncoding
+			}
 		case xml.StartElement:
+			decoder.CharsetReader = keepEncoding
 			if depth++; depth > maxDepth {
 				return nil, fmt.Errorf("its elements are nested more than %d deep", maxDepth)
 			}
@@ -390,6 +395,9 @@ func newDecoder(file []byte) (*xml.Decoder, error) {
 	}
 	return decoder, err
 }
+
+// encoding/xml acts on every declaration that it meets, but only one at the start is the file's own.
+func keepEncoding(_ string, rest io.Reader) (io.Reader, error) { return rest, nil }
 
 func fromUTF16(encoded []byte, order binary.ByteOrder) ([]byte, error) {
 	units := make([]uint16, len(encoded)/2)
