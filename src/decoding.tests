@@ -61,10 +61,11 @@ test "HTML that was written as elements is kept" {
     == `1 &lt; 2<br><a href="x?a&amp;b">x</a>`
 }
 
-test "RSS 1.0 is read" {
+test "RSS 1.0 and 0.90 are read" {
+  space = each("http://purl.org/rss/1.0/", "http://my.netscape.com/rdf/simple/0.9/")
   document = Decoding.decode("""
     <rdf:RDF xmlns:rdf="http://www.w3.org/1999/02/22-rdf-syntax-ns#"
-        xmlns="http://purl.org/rss/1.0/" xmlns:dc="http://purl.org/dc/elements/1.1/">
+        xmlns="{space}" xmlns:dc="http://purl.org/dc/elements/1.1/">
       <channel><link>https://a.example/</link></channel>
       <item rdf:about="https://a.example/1"><title>One</title><dc:date>2027-01-04</dc:date></item>
     </rdf:RDF>
