@@ -75,6 +75,28 @@ test "RSS 1.0 and 0.90 are read" {
     == [Item { id: "https://a.example/1", published: "2027-01-04", title: Passage { text: "One" } }]
 }
 
+test "every version of RSS gives the same document" {
+  home = "<link>/</link>"
+  item = "<item><title>One</title><link>/1</link></item>"
+  rdf = `rdf:RDF xmlns:rdf="http://www.w3.org/1999/02/22-rdf-syntax-ns#"`
+  beside = "<channel>{home}</channel>{item}</rdf:RDF>"
+  inside = "<channel>{home}{item}</channel></rss>"
+  doctype = `<!DOCTYPE rss PUBLIC "-//Netscape Communications//DTD RSS 0.91//EN" "rss-0.91.dtd">`
+  file = each(
+    "<{rdf} xmlns=\"http://my.netscape.com/rdf/simple/0.9/\">{beside}",
+    "{doctype}<rss version=\"0.91\">{inside}",
+    "<rss version=\"0.92\">{inside}",
+    "<{rdf} xmlns=\"http://purl.org/rss/1.0/\">{beside}",
+    "<rss version=\"2.0\">{inside}",
+    "<rss version=\"2.0\" xmlns=\"http://backend.userland.com/rss2\">{inside}",
+  )
+
+  expect Decoding.decode(file) == Document {
+    home_pages: [Reference { target: "/" }],
+    items: [Item { links: [Reference { target: "/1" }], title: Passage { text: "One" } }],
+  }
+}
+
 test "what isn't one whole feed is refused" {
   file = each(
     "",
