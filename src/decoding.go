@@ -19,6 +19,7 @@ const (
 	atomSpace       = "http://www.w3.org/2005/Atom"
 	xhtmlSpace      = "http://www.w3.org/1999/xhtml"
 	rdfSpace        = "http://www.w3.org/1999/02/22-rdf-syntax-ns#"
+	rss090Space     = "http://my.netscape.com/rdf/simple/0.9/"
 	rss1Space       = "http://purl.org/rss/1.0/"
 	contentSpace    = "http://purl.org/rss/1.0/modules/content/"
 	dublinSpace     = "http://purl.org/dc/elements/1.1/"
@@ -39,6 +40,8 @@ func Decode(file []byte) (Document, error) {
 	case root.name.Local == "rss" && root.child(space, "channel") != nil:
 		channel := root.child(space, "channel")
 		return rssDocument(channel, channel.children(space, "item")), nil
+	case root.is(rdfSpace, "RDF") && root.child(rss090Space, "channel") != nil:
+		return rssDocument(root.child(rss090Space, "channel"), root.children(rss090Space, "item")), nil
 	case root.is(rdfSpace, "RDF") && root.child(rss1Space, "channel") != nil:
 		return rssDocument(root.child(rss1Space, "channel"), root.children(rss1Space, "item")), nil
 	case root.is(atomSpace, "feed"):
