@@ -133,6 +133,15 @@ test "an entry shows its original link, and is known by its redirect too" with s
   })
 }
 
+test "the password that a feed was saved with isn't published" with scenarios {
+  with_tool(() => {
+    write_file("feeds.json", feeds_json.replace("//a.example", "//bot:secret@a.example"))
+    _ = merged()
+    expect read_file("all.xml")?.contains(`<link href="https://a.example/3"/>`) == true
+    expect read_file(each("all.xml", "state/record.json"))?.contains("secret") == false
+  })
+}
+
 test "all of an entry's authors and categories reach the feed" with scenarios {
   parts = "<author>Bo</author><author>Ann</author><category>b</category><category>a</category>"
   with_tool(() => {
