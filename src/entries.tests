@@ -51,6 +51,21 @@ test "xml:base decides for both the link and the body" {
   expect entry.revision.summary.text == `<img src="https://a.example/old/a.png">`
 }
 
+test "the login in a file's URL changes nothing that's read from it" (password: Text) {
+  link = each("one", "/one", "?p=1", "#one", "//b.example/one", "https://ann@b.example/one")
+  base = each("", "old/", "/old/")
+  saved = """
+    <rss xml:base="{base}"><channel><link>{link}</link>
+      <item><link>{link}</link><description>&lt;img src="a.png"></description></item>
+      <item><description>&lt;a href="{link}">&lt;img srcset="{link} 2x"></description></item>
+    </channel></rss>
+    """
+
+  source = Source { blog: "A", file: "a.xml", url: "https://a.example/feed" }
+  url = "https://bot:{password.percent_encode()}@a.example/feed"
+  expect read(Source { ..source, url }, saved) == read(source, saved)
+}
+
 test "a bad link or date is left out with a warning, and the entry stays" {
   feed = read_rss("<item><link>javascript:alert(1)</link><pubDate>soon</pubDate></item>")
   expect feed.entries is [Entry { published: none, revision: Revision { link: none, .. }, .. }]
