@@ -15,9 +15,15 @@ pub fn resolve(base: Str, reference: Str) -> Text? {
 // Returns the base that's in force inside these nested xml:base values. It's none if one of them is
 // invalid and no absolute one comes after it.
 pub fn innermost_base(document_url: Str, bases: [Text]) -> Text? {
-  var current: Text? = document_url
+  var current: Text? = without_login(document_url)
   for base in bases { current = resolve_within(current, base) }
   current
+}
+
+// Relative links would inherit the user and the password that a file was fetched with.
+fn without_login(link: Str) -> Text? {
+  parts = try url.parse(link)
+  (url.Parts { ..parts, userinfo: none }).text()
 }
 
 // Like `resolve`, but with no base it only accepts an absolute URL.
