@@ -160,6 +160,14 @@ test "a canonical link comes first, and a related one isn't the article's" {
   expect targets(atom(entry).items[0].links) == ["own", "copy"]
 }
 
+test "an entry whose only link is to a PDF keeps it" {
+  expect targets(atom(`<link type="application/pdf" href="a.pdf"/>`).items[0].links) == ["a.pdf"]
+}
+
+test "HTML whose type names a charset is still HTML" {
+  expect atom(`<content type="text/html; charset=utf-8">a</content>`).items[0].content.is_html
+}
+
 test "an entry's source gives its authors, but not its id or its title" {
   source = "<source><id>urn:feed</id><title>B</title><author><name>Bo</name></author></source>"
   expect atom(source).items == [Item { authors: ["Bo"] }]
