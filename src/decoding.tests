@@ -168,6 +168,31 @@ test "HTML whose type names a charset is still HTML" {
   expect atom(`<content type="text/html; charset=utf-8">a</content>`).items[0].content.is_html
 }
 
+test "an entry's own link is found however RFC 4287 lets it be written, and a page comes first" {
+  relation = each("", `rel="alternate"`, `rel="http://www.iana.org/assignments/relation/alternate"`)
+
+  (kind, is_page) = each(
+    ("", true),
+    (`type="Text/HTML; charset=utf-8"`, true),
+    (`type="application/xhtml+xml"`, true),
+    (`type="video/mp4"`, false),
+  )
+
+  link = "<link {relation} {kind} href=\"own\"/>"
+  expect targets(atom(link).items[0].links) == ["own"]
+  expect targets(atom(`<link type="application/pdf" href="a.pdf"/>` + link).items[0].links)
+    == [if is_page { "own" } else { "a.pdf" }]
+}
+
+test "a media type's case and parameters don't change how a body is read" {
+  (short, long) =
+    each(("text", "text/plain"), ("html", "text/html"), ("xhtml", "application/xhtml+xml"))
+
+  spelled = (if each(true, false) { long.upper_ascii() } else { "{long}" }) + each("", " ; a=b")
+  expect atom("<content type=\"{spelled}\">&lt;b></content>")
+    == atom("<content type=\"{short}\">&lt;b></content>")
+}
+
 test "an entry's source gives its authors, but not its id or its title" {
   source = "<source><id>urn:feed</id><title>B</title><author><name>Bo</name></author></source>"
   expect atom(source).items == [Item { authors: ["Bo"] }]
