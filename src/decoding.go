@@ -26,6 +26,9 @@ const (
 	dublinTermSpace = "http://purl.org/dc/terms/"
 	feedburnerSpace = "http://rssnamespace.org/feedburner/ext/1.0"
 
+	// A link's relation means the same with this before it (RFC 4287, 4.2.7.2).
+	relationPrefix = "http://www.iana.org/assignments/relation/"
+
 	// The same limit as xml.Unmarshal's, which keeps a hostile file from exhausting the stack.
 	maxDepth = 10000
 )
@@ -121,7 +124,7 @@ func atomItem(entry *node, feedAuthors []string) Item {
 
 	return Item{
 		ID:         entry.child(atomSpace, "id").text(),
-		Links:      slices.Concat(originalLinks(entry), atomLinks(entry, "alternate")),
+		Links:      slices.Concat(originalLinks(entry), entryLinks(entry)),
 		Published:  entry.child(atomSpace, "published").text(),
 		Updated:    entry.child(atomSpace, "updated").text(),
 		Title:      atomPassage(entry.child(atomSpace, "title")),
@@ -143,18 +146,37 @@ func atomAuthors(element *node) []string {
 // atomLinks returns the first link to a page that has this relation. The others are usually
 // translations, which a feed may also list as entries of their own.
 func atomLinks(element *node, relation string) []Reference {
+	return firstLink(element, relation, "html")
+}
+
+// An entry that has no page may be about a paper or a video.
+func entryLinks(entry *node) []Reference {
+	if page := atomLinks(entry, "alternate"); page != nil {
+		return page
+	}
+	return firstLink(entry, "alternate", "")
+}
+
+// firstLink returns the first link that has this relation, and `kind` in its media type.
+func firstLink(element *node, relation, kind string) []Reference {
 	for _, link := range element.children(atomSpace, "link") {
 		target := link.attribute("", "href")
-		isPage := strings.Contains(firstOf(link.attribute("", "type"), "text/html"), "html")
-		if target != "" && isPage && firstOf(link.attribute("", "rel"), "alternate") == relation {
+		stated := strings.TrimPrefix(firstOf(link.attribute("", "rel"), "alternate"), relationPrefix)
+		if target != "" && stated == relation && strings.Contains(mediaType(link, "text/html"), kind) {
 			return []Reference{{Target: target, Bases: link.bases()}}
 		}
 	}
 	return nil
 }
 
+// mediaType returns the element's type in lowercase, without its parameters.
+func mediaType(element *node, fallback string) string {
+	kind, _, _ := strings.Cut(firstOf(element.attribute("", "type"), fallback), ";")
+	return strings.ToLower(strings.TrimSpace(kind))
+}
+
 func atomPassage(element *node) Passage {
-	switch kind := firstOf(element.attribute("", "type"), "text"); {
+	switch kind := mediaType(element, "text"); {
 	case kind == "html" || kind == "text/html":
 		return htmlPassage(element)
 	case kind == "xhtml" || kind == "application/xhtml+xml":
