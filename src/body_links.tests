@@ -24,6 +24,11 @@ test "everything else is left as it was written" {
   expect made_absolute(body, page) == body
 }
 
+test "a diagram's references to its own parts stay, and its pictures are resolved" {
+  expect made_absolute(`<svg><use href="#dot"/><image xlink:href="/a.png"></image></svg>`, page)
+    == `<svg><use href="#dot"/><image xlink:href="https://a.example/a.png"></image></svg>`
+}
+
 test "xml:base holds until its element ends" {
   expect made_absolute(`<p xml:base="/in/"><b>x</b><br><img src="a"></p><img src="b">`, page)
     == `<p><b>x</b><br><img src="https://a.example/in/a"></p><img src="https://a.example/blog/post/b">`

@@ -61,6 +61,11 @@ test "HTML that was written as elements is kept" {
     == `1 &lt; 2<br><a href="x?a&amp;b">x</a>`
 }
 
+test "a style sheet that was written as an element isn't escaped" {
+  expect rss_item(`<description><style>a > b</style></description>`).summary.text
+    == `<style>a > b</style>`
+}
+
 test "RSS 1.0 and 0.90 are read" {
   space = each("http://purl.org/rss/1.0/", "http://my.netscape.com/rdf/simple/0.9/")
   document = Decoding.decode("""
