@@ -29,6 +29,28 @@ test "a diagram's references to its own parts stay, and its pictures are resolve
     == `<svg><use href="#dot"/><image xlink:href="https://a.example/a.png"></image></svg>`
 }
 
+test "each of HTML's links is resolved, unless it loads nothing or a part of the body itself" {
+  (name, attribute, is_loaded) = each(
+    ("a", "href", false),
+    ("a", "xlink:href", false),
+    ("area", "href", false),
+    ("q", "cite", false),
+    ("form", "action", false),
+    ("button", "formaction", false),
+    ("img", "src", true),
+    ("video", "poster", true),
+    ("object", "data", true),
+    ("td", "background", true),
+    ("use", "href", true),
+    ("textpath", "xlink:href", true),
+  )
+
+  link = each("a.png", "a.svg#dot", "#dot", "")
+  expected = if is_loaded and link is "#dot" | "" { "{link}" } else { "{page}{link}" }
+  expect made_absolute("<{name} {attribute}=\"{link}\">", page)
+    == "<{name} {attribute}=\"{expected}\">"
+}
+
 test "xml:base holds until its element ends" {
   expect made_absolute(`<p xml:base="/in/"><b>x</b><br><img src="a"></p><img src="b">`, page)
     == `<p><b>x</b><br><img src="https://a.example/in/a"></p><img src="https://a.example/blog/post/b">`

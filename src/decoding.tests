@@ -160,6 +160,21 @@ test "an Atom entry is read, with the bases that its links depend on" {
   ]
 }
 
+test "XHTML's text is escaped just where HTML will decode it, or it could end its element" {
+  svg = `svg xmlns="http://www.w3.org/2000/svg"`
+  name = each("style", "script")
+  (written, expected) = each(
+    ("<{name}>a &lt; b &amp; c</{name}>", "<{name}>a < b & c</{name}>"),
+    ("<{name}>&lt;/{name}></{name}>", "<{name}>&lt;/{name}&gt;</{name}>"),
+    ("<{svg}><{name}>a &lt; b</{name}></svg>", "<svg><{name}>a &lt; b</{name}></svg>"),
+    ("<{name}/><pre>a &lt; b</pre>", "<{name}></{name}><pre>a &lt; b</pre>"),
+  )
+
+  div = `div xmlns="http://www.w3.org/1999/xhtml"`
+  expect atom("<content type=\"xhtml\"><{div}>{written}</div></content>").items[0].content.text
+    == expected
+}
+
 test "a canonical link comes first, and a related one isn't the article's" {
   entry = `<link href="copy"/><link rel="related" href="other"/><link rel="canonical" href="own"/>`
   expect targets(atom(entry).items[0].links) == ["own", "copy"]
