@@ -43,8 +43,11 @@ fn with_absolute_links(tag: Tag, base: Str?) -> Tag {
   var attributes = List<(Text, Text)>()
   for (name, value) in tag.attributes {
     match name {
-      "href" | "src" | "poster" | "cite" | "action" | "data" => {
-        attributes.push((name, absolute(base, value)))
+      "cite" | "action" | "formaction" => attributes.push((name, absolute(base, value)))
+      "href" | "xlink:href" | "src" | "poster" | "data" | "background" => {
+        // An empty source loads nothing, and a diagram's `<use href="#dot">` is in the body itself.
+        stays = tag.name is not "a" | "area" and value.trim().cut('#').0.is_empty()
+        attributes.push((name, if stays { value } else { absolute(base, value) }))
       }
       "srcset" => attributes.push((name, absolute_candidates(base, value)))
       "xml:base" => {}

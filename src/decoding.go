@@ -18,6 +18,7 @@ const (
 	xmlSpace        = "http://www.w3.org/XML/1998/namespace"
 	atomSpace       = "http://www.w3.org/2005/Atom"
 	xhtmlSpace      = "http://www.w3.org/1999/xhtml"
+	svgSpace        = "http://www.w3.org/2000/svg"
 	rdfSpace        = "http://www.w3.org/1999/02/22-rdf-syntax-ns#"
 	rss090Space     = "http://my.netscape.com/rdf/simple/0.9/"
 	rss1Space       = "http://purl.org/rss/1.0/"
@@ -384,11 +385,23 @@ func (n *node) writeMarkup(out *strings.Builder) {
 		}
 		out.WriteString(">")
 
-		child.writeMarkup(out)
+		if child.isRawText() {
+			child.writeText(out)
+		} else {
+			child.writeMarkup(out)
+		}
 		if !slices.Contains(voidElements, child.name.Local) {
 			out.WriteString("</" + child.name.Local + ">")
 		}
 	}
+}
+
+// HTML doesn't decode what's in a style sheet or a script, except in SVG. Text that could end the
+// element, or keep it from ending, is escaped all the same.
+func (n *node) isRawText() bool {
+	return (n.name.Local == "style" || n.name.Local == "script") && n.name.Space != svgSpace &&
+		!slices.ContainsFunc(n.contents, (*node).isElement) &&
+		!strings.Contains(n.text(), "</") && !strings.Contains(n.text(), "<!--")
 }
 
 // Character encodings, since encoding/xml itself only reads UTF-8
