@@ -8,6 +8,12 @@ test "a relative link is resolved" {
   expect resolve(base, "https://a b/") is none
 }
 
+test "a login or a port beside an international host isn't taken for part of it" {
+  (login, port) = (each("", "Ann@", "Ann:pw@"), each("", ":81"))
+  expect resolve("https://a.example/", "https://{login}münchen.example{port}/@bo")
+    == "https://{login}xn--mnchen-3ya.example{port}/@bo"
+}
+
 test "each base is resolved against the one around it" {
   feed = "https://a.example/feed.xml"
   expect innermost_base(feed, []) == feed
