@@ -6,7 +6,10 @@ const max_label_size = 63  // DNS's limit
 
 // Returns none if the link has no host, or one that DNS couldn't hold.
 pub fn with_ascii_host(link: Str) -> Text? {
-  (scheme, some(rest)) = link.cut_text("//") else return none
+  (scheme, some(after)) = link.cut_text("//") else return none
+  authority = after[..after.find_in(ascii_set("/?#")) else after.size]
+  host_start = if authority.find_last('@') is some(at) { at + 1 } else { 0 }
+  (login, rest) = (after[..host_start], after[host_start..])
   host_end = rest.find_in(ascii_set(":/?#")) else rest.size
   host = unicode.lower(rest[..host_end])
 
@@ -16,7 +19,7 @@ pub fn with_ascii_host(link: Str) -> Text? {
     labels.push(if label.is_ascii() { label } else { "xn--{encoded(label)}" })
   }
 
-  "{scheme}//{labels.join(".")}{rest[host_end..]}"
+  "{scheme}//{login}{labels.join(".")}{rest[host_end..]}"
 }
 
 // Follows section 6.3 of the RFC, and has its names and constants.
