@@ -209,6 +209,15 @@ test "files that can't be read or written" with scenarios {
   })
 }
 
+test "a feed that can't be read exits with 1, whether or not there's an output yet" with scenarios {
+  with_tool(() => {
+    if each(true, false) { _ = merged() }
+    main_host().edit_disk(disk => { disk.denied = ["b.xml"] })
+    expect run_command(each(merge, "feeds.json --state state"))
+      == CommandResult { exit_code: 1, stderr: "onefeed: b.xml: access is denied\n" }
+  })
+}
+
 test "the output can't overwrite an input or the record" with scenarios {
   out = each("a.xml", "./feeds.json", "state/record.json")
   with_tool(() => {
