@@ -60,6 +60,16 @@ fn load_record(path: Path) -> Record {
   json.decode_saved<Record>(saved) catch e { fail Failure.bad_input("{path}: {e}") }
 }
 
+fn save_record(history: Record, path: Path, out: Path?) {
+  claim if succeeds { io.save returned _ }
+
+  // The feed won't be written over it. A link to a file can only be told once the file exists.
+  claim before io.is_same_file(_, _) { io.save returned _ }
+  claim if succeeds and out is some(feed) { io.is_same_file(feed, path) returned false }
+
+  io.save(path, json.pretty(json.encode(history)) + "\n")
+}
+
 fn refuse_overwriting(out: Path, config_path: Path, config: Config, state: Path) {
   if io.is_within(out, state) {
     fail Failure.bad_usage("--out can't be in the --state folder")
@@ -97,7 +107,7 @@ fn run(config_path: Path, state: Path, out: Path?) {
   now = Moment.from_seconds(Clock.now().seconds())
   feed = history.merge(listed, config.blogs(), config.limits(), now)
 
-  io.save(record_path, json.pretty(json.encode(history)) + "\n")
+  save_record(history, record_path, out)
   io.save_or_print(out, add => add(atom.write(config.title, config.url, feed)))
 }
 
