@@ -68,11 +68,19 @@ fn save_record(history: Record, path: Path, out: Path?) {
   claim if succeeds and out is some(feed) { io.is_same_file(feed, path) returned false }
 
   io.save(path, json.pretty(json.encode(history)) + "\n")
+  if out is some(feed) and io.is_same_file(feed, path) {
+    fail Failure.bad_usage("--out is a link to the record")
+  }
 }
 
 fn refuse_overwriting(out: Path, config_path: Path, config: Config, state: Path) {
   if io.is_within(out, state) {
     fail Failure.bad_usage("--out can't be in the --state folder")
+  }
+
+  // A feed that can't be looked at is bad input, and not a failure to write.
+  for saved in config.feeds {
+    _ = io.stat(saved.file) catch e { fail Failure.bad_input(e.unquoted()) }
   }
 
   if io.is_same_file(out, config_path)
