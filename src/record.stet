@@ -42,6 +42,14 @@ pub fn Record.merge(
   claim share_only(@ambiguous_addresses, @articles)
   claim every address in old @ambiguous_addresses { @ambiguous_addresses.has(address) }
 
+  // Nothing else joins two, whatever their titles: no article has both what's on one side and
+  // what's on the other, unless a key leads across.
+  claim every side: Set<Int> {
+    if shares_no_key(side, old @articles, listed, @ambiguous_addresses) {
+      every article in @articles { is_on_one_side(article, side, old @articles, listed) }
+    }
+  }
+
   // Only what's listed is in the feed, and only for want of room is anything listed left out.
   claim every article in result { is_listed(article, listed) }
   claim every entry in listed {
@@ -147,6 +155,12 @@ fn Record.take_in(edit self, listed: [Entry], blogs: Set<Text>, now: Moment) -> 
     any heir in @articles { continues(heir, was, old @articles, blogs) }
   }
 
+  claim every side: Set<Int> {
+    if shares_no_key(side, old @articles, listed, @ambiguous_addresses) {
+      every article in @articles { is_on_one_side(article, side, old @articles, listed) }
+    }
+  }
+
   claim every candidate in result { @articles[candidate.article].shows_own_words() }
   claim every candidate in result {
     describes(candidate, @articles) and is_listed(@articles[candidate.article], listed)
@@ -244,6 +258,18 @@ fn Record.take_in(edit self, listed: [Entry], blogs: Set<Text>, now: Moment) -> 
     any i in 0..groups.size { groups[i].has(k) }
   }
 
+  prove every side: Set<Int> {
+    if shares_no_key(side, recorded, listed, @ambiguous_addresses) {
+      matching.stands_apart(side, keys, @ambiguous_addresses)
+    }
+  }
+
+  prove every i in 0..groups.size {
+    every member in 0..keys.size {
+      not is_part_of(member, @articles[i], recorded, listed) or groups[i].has(member)
+    }
+  }
+
   candidates
 }
 
@@ -280,6 +306,56 @@ spec fn has_address(
   listed: [Entry],
 ) -> Bool {
   any member in members { member_has_address(member, address, recorded, listed) }
+}
+
+// Whether no member in `side` has an identifier, a former one or an unambiguous address in common
+// with one outside it.
+pub spec fn shares_no_key(
+  side: Set<Int>,
+  recorded: [Article],
+  listed: [Entry],
+  ambiguous: Set<Address>,
+) -> Bool {
+  every a in 0..recorded.size + listed.size {
+    every b in 0..recorded.size + listed.size {
+      if side.has(a) != side.has(b) {
+        (every id: Text {
+          not (member_had_id(a, id, recorded, listed) and member_had_id(b, id, recorded, listed))
+        })
+          and every address: Address {
+            ambiguous.has(address)
+              or not member_has_address(a, address, recorded, listed)
+              or not member_has_address(b, address, recorded, listed)
+          }
+      }
+    }
+  }
+}
+
+spec fn member_had_id(member: Int, id: Text, recorded: [Article], listed: [Entry]) -> Bool {
+  member_has_id(member, id, recorded, listed)
+    or (listed.get(member - recorded.size) is some(entry) and entry.former_identifier == id)
+}
+
+pub spec fn is_on_one_side(
+  article: Article,
+  side: Set<Int>,
+  recorded: [Article],
+  listed: [Entry],
+) -> Bool {
+  every a in 0..recorded.size + listed.size {
+    every b in 0..recorded.size + listed.size {
+      if is_part_of(a, article, recorded, listed) and is_part_of(b, article, recorded, listed) {
+        side.has(a) == side.has(b)
+      }
+    }
+  }
+}
+
+spec fn is_part_of(member: Int, article: Article, recorded: [Article], listed: [Entry]) -> Bool {
+  any id: Text {
+    member_has_id(member, id, recorded, listed) and article.is_known_as(id)
+  }
 }
 
 // A candidate counts against its article's own blog, whichever blogs list it.
@@ -375,6 +451,10 @@ fn keys_of(recorded: [Article], listed: [Entry]) -> List<Keys> {
     every id: Text {
       not member_has_id(member, id, recorded, listed) or result[member].identifiers.has(id)
     }
+  }
+
+  claim every member in 0..result.size {
+    every id in result[member].identifiers { member_had_id(member, id, recorded, listed) }
   }
 
   claim every member in 0..result.size {
