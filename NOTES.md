@@ -7,7 +7,25 @@ SPEC.md is a short brief. These are the choices that the owner is most likely to
   note that a copy had lost if its text had already been replaced. If such a copy is the only one
   left at the first run of this release, it's taken for an undone edit, and **its text comes back.**
   The other way round, a post stays stuck if that record has its text as having once lost in the same
-  file, until it gets a later date or any new wording.
+  file, or as having been backdated there, until it gets a later date or any new wording.
+- **One entry can join two different posts for good, and so hide one.** That happens if a repost has
+  one post's URL as its id and another's as its link, if it keeps its id and moves its link on from a
+  post that has left its blog's file, or if a new post takes over the address of one that has left,
+  such as /latest. The alternative is to part them again when one file lists both, and risk repeats.
+- **A post whose date is moved back for good never shows another edit,** since each copy is
+  backdated. The alternative is to count a text that the blog has never had, whatever its date.
+- **A copy dated in the future outranks its blog's other files for as long as it's listed.** So an
+  archive with 2062 for 2026 hides corrections. Ranking it last would let unchanged files give another
+  feed once that date comes.
+- **A blog's own site is what's below the home page that its feed names.** If that's the feed's own
+  URL or a tag's page, it owns none of its posts, and a repost with the same id on another blog's site
+  takes the article. The alternative is to give each blog's site in the config.
+- **Entries with no id and the same link are one article,** even in one file, as a status page's may
+  be. Telling them apart by date would repeat a post whose date changes.
+- **An entry with no address can get a new identifier,** as under Matching below: when its blog is
+  renamed, or if it has no id either, when it's edited or a like entry is put above it. A lasting key
+  for each blog in the config would mend the first. The others would need matching by title, or new
+  identifiers for posts that are already published.
 - **A file's copy lost, the file caught up, and now it has that copy again.** That's both a text that
   comes back and a copy that lost. It's an edit, since the file has changed.
 - **Two articles that were both published turn out to be one.** "Each one once" and "keeps its
@@ -40,6 +58,8 @@ SPEC.md is a short brief. These are the choices that the owner is most likely to
 - An unreadable date, or an entry's link that isn't http or https, is left out with a warning.
 - A date with no zone, or an unknown one, is in UTC.
 - Links in a body are resolved against xml:base, or else the entry's link, or else the file's URL.
+  A diagram's references to its own parts stay as they are.
+- An Atom entry's link is its first to a page, or else its first of any type, such as a PDF.
 - An entry keeps its title, link, authors, categories, summary and content. Enclosures are dropped.
   With no author, it's credited to its blog.
 
@@ -48,12 +68,14 @@ SPEC.md is a short brief. These are the choices that the owner is most likely to
   published as they are, and any other becomes a UUID made from it and the blog's name. So after a
   blog is renamed in the config, only addresses link such entries to the record.
 - An entry's addresses are its link, a canonical or FeedBurner original link, and an id that's a URL.
-  A site's front page and the blog's home page don't count.
+  A site's front page and the blog's home page don't count. One on localhost only counts within its
+  blog, unless the file was saved from there too.
 - A fragment is part of an address, except for tracking, `#top`, `#comments` and `#more`.
 - An entry with no id and no address is known by its text and date, so an edit makes it a new one.
   With only a title, it's known by its file, link, authors and categories too. Entries that are alike
   in all of that are told apart by their order in the file, so one that takes another's place between
-  two runs looks like the same post.
+  two runs looks like the same post. One with nothing but a title is numbered among all that have that
+  title and no text or publication date.
 - Entries that have been merged are never split again.
 
 **Revisions and shares**
@@ -68,15 +90,16 @@ SPEC.md is a short brief. These are the choices that the owner is most likely to
   are until its own blog's copy is listed, which then takes over as if the article had passed to it.
 - An article that passes to a blog shows what that blog last wrote, even if its file now has an
   earlier-dated copy. So the record keeps the text of reposts too.
-- A new date with no change of text isn't a revision. Backdating a post hides a new text, even if its
-  date is then put right, until it gets a later date still or its file has the shown text again.
+- A new date with no change of text isn't a revision. Backdating a post hides a new text until its
+  date is put right, or for longer if it has lost to another file meanwhile.
 - Of a blog's copies in one run, the one with the latest date counts, and then the first listed. One
   that lost isn't an edit when it's the only one left, however many runs it misses. It is one if it
   reaches another of the blog's files, or comes back after its own file has had the latest text.
 - A later date makes a copy that lost an edit too, if its text was once the blog's latest, if it lost
   to a date in the future, or once a run has listed the winner without it.
-- A text that was once the blog's latest doesn't lose for good to a second copy in its own file.
-- When two of a blog's articles are joined, its later text is shown. If the blog lists only the
-  earlier one, that has come back, unless it's backdated or has lost.
+- A copy only loses to a different text in another file, and never to a second copy in its own.
+- When two of a blog's articles are joined, its later text is shown, unless one file lists both and
+  they rank the other way there. If the blog lists only the earlier one, that has come back, unless
+  it's backdated or has lost.
 - A missing or future date is replaced by the time of the run that first sees it.
 - Articles with the same date stay in the order in which they were first listed.

@@ -24,7 +24,8 @@ The config, such as [example/feeds.json](example/feeds.json), has:
 | `max_per_blog` | The most from one blog (10 by default) |
 | `feeds` | For each saved file, its `blog`'s name, the `file` (from the working folder), and the `url` that it was saved from, which relative links need |
 
-A blog may have several files. List the freshest first.
+A blog may have several files. List the freshest first. A user and password in a file's `url` aren't
+published, but **a link such as `#note` can inherit its query,** so leave any token out.
 
 It exits with 1 if a feed or the record can't be read, and then changes neither the output nor the
 record. It exits with 2 for a mistake in the command or the config, and with 3 if it can't write.
@@ -53,7 +54,9 @@ record. It exits with 2 for a mistake in the command or the config, and with 3 i
 
 ## What's proved
 The proofs are about one run, from any record. They stop at the files: decoding XML, writing Atom,
-and saving and reloading the record are only tested.
+and saving and reloading the record are only tested. What's said of other blogs' copies, edits and old
+copies is proved of the steps that take in one article's copies. That a run hands them every copy,
+and keeps their result, is only tested.
 
 - **The length, the shares and the order.** The articles that the command gives its Atom writer are
   never more than the config's `max_entries`, or than its `max_per_blog` of the blog that they belong
@@ -62,8 +65,9 @@ and saving and reloading the record are only tested.
 - **Each article once.** No identifier leads to two articles, in the record or the feed. Nor does an
   address, unless it has been found ambiguous, and then it stays so. No identifier or address is
   forgotten. Cleaning addresses, and finding the ambiguous ones, are only tested.
-- **Titles.** Matching only joins entries through a chain of identifiers and addresses that they
-  share. Making the identifier of an entry that has neither uses its title, and is only tested.
+- **Titles.** A run only joins entries and recorded articles through a chain of identifiers and
+  addresses that they share. Making an entry's identifier and addresses is only tested, and uses its
+  title if it has no id or link.
 - **Identifiers.** An article keeps its identifier and its publication date, and its `updated` never
   moves back. When recorded articles are joined, the result goes on as one of them, and a published
   one if there is one. That a post is read with the same identifier in each run is only tested.
@@ -81,9 +85,11 @@ and saving and reloading the record are only tested.
 - **Old copies.** A copy dated before one that has spoken for its blog never counts as an edit, unless
   that date was in the future. One that's noted as having lost needs a later date than the record has
   for it. The note is only dropped when its file lists the blog's latest text, and joining articles
-  keeps it. That's proved of each step, but that a run notes just the copies that lost is only tested.
+  keeps it. An outranked copy is only noted if the winner is a different text in another file. That a
+  run notes every copy that lost, and which ones it notes as it joins articles, are only tested.
 - **Dates.** An entry last changed at the later of its two dates. Reading a date is only tested.
-- **Crashes.** The feed isn't written until saving the record has succeeded.
+- **Crashes.** The feed isn't written until saving the record has succeeded, and `--out` has been
+  found to be another file.
 
 ## What's only tested
 That a second run on unchanged files gives the same feed isn't proved. It's tested on generated
