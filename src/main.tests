@@ -392,6 +392,10 @@ fn save_blog(blog: Str, site: Str, file: Str, posts: [Post]) -> Text {
 
 // The whole merged feed, if it has these posts under that blog's name.
 fn feed_of(blog: Str, posts: [Post]) -> Text {
+  feed_around(posts, posts.map(post => post.under(blog)))
+}
+
+fn feed_around(posts: [Post], written: [Text]) -> Text {
   """
     <?xml version="1.0" encoding="utf-8"?>
     <feed xmlns="http://www.w3.org/2005/Atom">
@@ -399,7 +403,7 @@ fn feed_of(blog: Str, posts: [Post]) -> Text {
       <title>All</title>
       <link rel="self" href="https://all.example/feed.xml"/>
       <updated>{march(posts.map(post => post.updated).max() else panic("there's a post"))}</updated>
-    {posts.map(post => post.under(blog)).join("")}</feed>
+    {written.join("")}</feed>
 
     """
 }
@@ -725,5 +729,111 @@ test "a post that an earlier release knew by its title stays joined to another" 
     write_file("b.xml", "<rss><channel/></rss>")
     write_file("state/record.json", record)
     expect ids_after(weekly_update) == ["urn:x:1"]
+  })
+}
+
+// In the tests below, several teams write RSS. A post's author is the blog that it's credited to.
+const pay_retries = Post { ..retries, author: "Payments" }
+
+const pay_refunds = Post {
+  id: "tag:pay.example,2026:refunds",
+  title: "Refunds",
+  link: "https://pay.example/refunds",
+  published: 5,
+  updated: 5,
+  author: "Payments",
+  summary: "Refunds fell.",
+}
+
+const ranking = Post {
+  id: "tag:search.example,2026:ranking",
+  title: "Ranking",
+  link: "https://search.example/ranking",
+  published: 2,
+  updated: 2,
+  author: "Search",
+  summary: "Fresh pages rank higher.",
+}
+
+const pick = Post {
+  ..repost,
+  title: "Pick of the week",
+  author: "Digest",
+  summary: "Worth reading.",
+}
+
+table Team | blog: Str  | path: Str {
+  pay      | "Payments" | "pay.example/feed.xml"
+  search   | "Search"   | "search.example/feed.xml"
+  digest   | "Digest"   | "digest.example/feed.xml"
+  weekly   | "Weekly"   | "weekly.example/feed.xml"
+}
+
+fn configure(teams: [Team]) {
+  feeds = teams.map(team => """
+    \{"blog": "{team.blog}", "file": "{team}.xml", "url": "https://{team.path}"}
+    """)
+
+  write_file(
+    "feeds.json",
+    """
+      \{"title": "All", "url": "https://all.example/feed.xml", "feeds": [{feeds.join(", ")}]}
+      """,
+  )
+}
+
+fn Team.rss(self, posts: [Post]) -> Text {
+  items = posts.map(post => """
+    <item>
+      <guid isPermaLink="false">{post.id}</guid><title>{post.title}</title><link>{post.link}</link>
+      <pubDate>{post.published} Mar 2026 09:00:00 GMT</pubDate>
+      <description>{post.summary}</description>
+    </item>
+    """)
+
+  """
+    <rss version="2.0"><channel><link>https://{@path.cut('/').0}/</link>
+    {items.join("")}</channel></rss>
+    """
+}
+
+fn Team.lists(self, posts: [Post]) { write_file("{self}.xml", @rss(posts)) }
+
+// Runs the command twice, and expects these posts each time.
+fn expect_feed(posts: [Post]) {
+  written = posts.map(post => post.under(post.author).replace("<summary", `<summary type="html"`))
+  for _ in 0..2 {
+    expect run_command("feeds.json --state state")
+      == CommandResult { stdout: feed_around(posts, written) }
+  }
+}
+
+test "a digest that corrects its link hides no post, and makes no address ambiguous"
+    with scenarios {
+  with_tool(() => {
+    configure([:pay, :search, :digest])
+    Team.pay.lists([pay_retries])
+    Team.search.lists([ranking])
+    Team.digest.lists([pick])
+    expect_feed([ranking, pay_retries])
+
+    Team.digest.lists([Post { ..pick, link: ranking.link }])
+    expect_feed([ranking, pay_retries])
+
+    on_refunds = Post {
+      id: "tag:weekly.example,2026:1",
+      title: "On refunds",
+      link: "https://pay.example/refunds?utm_source=weekly",
+      published: 6,
+      updated: 6,
+      author: "Weekly",
+      summary: "Good news.",
+    }
+
+    configure([:pay, :search, :digest, :weekly])
+    Team.pay.lists([pay_refunds, pay_retries])
+    Team.digest.lists([Post { ..pick, link: pay_refunds.link }])
+    Team.weekly.lists([on_refunds])
+    expect_feed([pay_refunds, ranking, pay_retries])
   })
 }
