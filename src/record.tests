@@ -689,3 +689,83 @@ test "running again changes nothing, however texts go back and forth" (runs: Dou
       == feed.map(one => (one.revision, one.updated))
   }
 }
+
+// In these histories, post n is at address n, and belongs to blog n % 4. Another blog's pick links
+// to its post when it's first listed, and to any address after that.
+data Pick { blog: Few, post: Several, later_link: Several }
+type Picks = List<Pick> where it.size <= 6
+data Edition { posts: List<Several>, picks: Picks }
+type Editions = List<Edition> where it.size <= 6
+
+fn original(number: Int) -> Entry {
+  post("{number % 4}", "post {number}", "{number}", "original {number}", 1)
+}
+
+fn Pick.identifier(self) -> Text { "{@blog} on {@post}" }
+
+fn Pick.linking_to(self, address: Int) -> Entry {
+  Entry {
+    ..post("{@blog}", @identifier(), "{address}", "pick", 2),
+    is_on_own_site: address % 4 == @blog,
+  }
+}
+
+// Expects the posts that are listed or picked, each once, under its own id and in its own words.
+// Only a post whose blog has left the config is in the words of a pick.
+fn Record.expect_posts(edit self, posts: [Several], picks: [Pick], left: Few? = none) {
+  own = posts.filter(number => number % 4 != left)
+  picked = picks.filter(pick => pick.blog != left)
+  listed =
+    own.map(number => original(number)) + picked.map(pick => pick.linking_to(pick.later_link))
+  expected = Set.of(own + picked.map(pick => pick.post)).map(number => {
+    ("post {number}", if number % 4 == left { "pick" } else { "original {number}" })
+  })
+
+  blogs = Run { listing: [], taken_out: left }.blogs()
+  for _ in 0..2 {
+    self = json.decode_saved<Record>(json.encode(self))
+    feed = @merge(listed, blogs, roomy, day(100))
+    expect feed.map(one => (copy one.id, copy one.revision.title.text)).sorted()
+      == expected.sorted()
+  }
+}
+
+test "whatever reposts link to later, each post is in the feed once, under its own id" (
+  editions: Editions,
+  left: Few,
+) {
+  var record = Record.new(), published = Set<Several>(), seen = Set<Text>(), picks = List<Pick>()
+  for edition in editions {
+    published.extend(edition.posts)
+    drawn = edition.picks
+      .filter(pick => published.has(pick.post) and pick.blog != pick.post % 4)
+      .map(pick => if seen.has(pick.identifier()) {
+        pick
+      } else {
+        Pick { ..pick, later_link: pick.post }
+      })
+
+    // Each earlier pick moves to the next address, or leaves its file after the last.
+    moved =
+      picks.filter_map(pick => Pick { ..pick, later_link: try Several.of(pick.later_link + 1) })
+    picks = drawn + moved
+    seen.extend(picks.map(pick => pick.identifier()))
+    record.expect_posts(edition.posts, picks)
+  }
+
+  // Articles then pass to the picks' blogs, and the posts that were yet to come are published.
+  record.expect_posts(published.keys(), picks, left)
+  record.expect_posts([0, 1, 2, 3, 4, 5, 6], picks, left)
+}
+
+test "running again gives the same feed, however articles pass between blogs" (runs: Runs) {
+  var record = Record.new()
+  for today, run in runs {
+    feed = record.merge(run.listed(), run.blogs(), roomy, day(today))
+
+    var reloaded = json.decode_saved<Record>(json.encode(record))
+    again = reloaded.merge(run.listed(), run.blogs(), roomy, day(today + 1))
+    expect again.map(one => (copy one.id, one.home, one.published, one.updated, one.revision))
+      == feed.map(one => (copy one.id, one.home, one.published, one.updated, one.revision))
+  }
+}
