@@ -8,10 +8,6 @@ SPEC.md is a short brief. These are the choices that the owner is most likely to
   left at the first run of this release, it's taken for an undone edit, and **its text comes back.**
   The other way round, a post stays stuck if that record has its text as having once lost in the same
   file, or as having been backdated there, until it gets a later date or any new wording.
-- **One entry can join two different posts for good, and so hide one.** That happens if a repost has
-  one post's URL as its id and another's as its link, if it keeps its id and moves its link on from a
-  post that has left its blog's file, or if a new post takes over the address of one that has left,
-  such as /latest. The alternative is to part them again when one file lists both, and risk repeats.
 - **A post whose date is moved back for good never shows another edit,** since each copy is
   backdated. The alternative is to count a text that the blog has never had, whatever its date.
 - **A copy dated in the future outranks its blog's other files for as long as it's listed.** So an
@@ -50,6 +46,7 @@ SPEC.md is a short brief. These are the choices that the owner is most likely to
 6. Running again on unchanged files gives the same entries in the same order.
 7. An article stays with its blog while that blog is in the config, unless another has better
    grounds.
+8. Whatever a repost links to later, no other post is hidden or changes its identifier.
 
 ## Other rules
 **Reading**
@@ -77,6 +74,12 @@ SPEC.md is a short brief. These are the choices that the owner is most likely to
   two runs looks like the same post. One with nothing but a title is numbered among all that have that
   title and no text or publication date.
 - Entries that have been merged are never split again.
+- An entry is a repost if its identifier leads to another blog's article, and an earlier run has
+  matched any entry of its blog's with that. A renamed blog's entries are seen for the first time.
+- When an article passes to a repost's blog, an address that the repost gave later still counts for
+  nothing, unless its link was on its own site and no other article had that address or was about to.
+  Such an address, and any new one, counts from the next run.
+- An address that an earlier release took from a repost's later link stays with the article.
 
 **Revisions and shares**
 - An article belongs to the blog on whose own site its link is, then to the one that dated it

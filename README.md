@@ -36,6 +36,9 @@ record. It exits with 2 for a mistake in the command or the config, and with 3 i
 - **The same article.** Entries are the same if they share an identifier or a cleaned address, now
   or in any earlier run. An id such as `17` only counts within its blog. Cleaning ignores http or
   https, `www.`, a trailing slash, the order of parameters, and tracking such as `utm_source`.
+- **Reposts.** Once a run has matched an entry with another blog's article, it's a repost. It stays
+  with that article while it keeps its identifier, and an address that it only gives later joins
+  nothing and makes nothing ambiguous. It stops being a repost if the article passes to its blog.
 - **Only the blog that an article belongs to can revise it.** Another blog's copy keeps the article
   in the feed, but changes neither its text nor its `updated`. So **a correction that's made only in
   another blog's copy isn't shown.**
@@ -51,6 +54,10 @@ record. It exits with 2 for a mistake in the command or the config, and with 3 i
 - **The order** is newest first, by the date that the article had when it was first seen.
 
 [NOTES.md](NOTES.md) has the finer rules and the open questions.
+
+## Limits
+- An entry can still join two posts if it gives both addresses when first seen, or changes its link
+  before it's a repost. A new post at a departed one's address is taken for an edit.
 
 ## What's proved
 The proofs are about one run, from any record. They stop at the files: decoding XML, writing Atom,

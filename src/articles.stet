@@ -70,6 +70,17 @@ pub fn Article.new(first: Entry, now: Moment) -> Article {
   }
 }
 
+// Returns the position of the article that each identifier leads to.
+pub fn positions(all: [Article]) -> Map<Text, Size> {
+  var found = Map<Text, Size>()
+  for position, article in all {
+    found[article.id] = position
+    for id in article.other_ids { found[id] = position }
+  }
+
+  found
+}
+
 pub fn Article.add_keys(edit self, ids: [Text], addresses: [Address]) {
   claim every id: Text {
     @is_known_as(id) == ((old self).is_known_as(id) or ids.has(id))
@@ -334,6 +345,11 @@ pub spec fn Article.has_same_of(self, blog: Text, other: Article) -> Bool {
 
 // Whether its own blog has a text that's yet to be shown.
 pub spec fn Article.is_behind(self) -> Bool { @unshown.has(@home.blog) }
+
+// Whether a run has matched a copy of the blog's with it, and it belongs to another blog.
+pub fn Article.is_reposted_by(self, blog: Text) -> Bool {
+  blog != @home.blog and @sightings.has(blog)
+}
 
 // Whether the entry says just what its blog last wrote.
 pub fn Article.is_latest(self, entry: Entry) -> Bool {

@@ -837,3 +837,29 @@ test "a digest that corrects its link hides no post, and makes no address ambigu
     expect_feed([pay_refunds, ranking, pay_retries])
   })
 }
+
+test "a repost in an earlier release's record can correct its link at once" with scenarios {
+  with_tool(() => {
+    write_file("state/record.json", earlier_record)
+    configure([:pay, :search, :digest])
+    Team.pay.lists([Post { ..pay_retries, published: 2 }])
+    Team.search.lists([ranking])
+    Team.digest.lists([Post { ..pick, link: ranking.link }])
+    expect_feed([ranking, Post { ..pay_retries, updated: 3 }])
+  })
+}
+
+test "a corrected link hides no post when the article passes to the digest" with scenarios {
+  with_tool(() => {
+    configure([:pay, :search, :digest])
+    Team.pay.lists([pay_retries])
+    Team.search.lists([ranking])
+    Team.digest.lists([pick])
+    expect_feed([ranking, pay_retries])
+
+    moved = Post { ..pick, link: ranking.link }
+    configure([:search, :digest])
+    Team.digest.lists([moved])
+    expect_feed([ranking, Post { ..moved, id: retries.id, published: 1 }])
+  })
+}

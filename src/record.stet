@@ -5,11 +5,16 @@ import ./entries { Entry }
 import ./links { Address }
 import ./matching { Keys }
 import ./origins
+import ./reposts { Stray }
 import ./selection { Candidate, Limits }
 import ./sightings { is_before, stamp_of }
 
 // No article is ever dropped, since one that came back would look new.
-pub type Record { articles: List<Article> = [], ambiguous_addresses: Set<Address> = Set() }
+pub type Record {
+  articles: List<Article> = [],
+  ambiguous_addresses: Set<Address> = Set(),
+  strays: Set<Stray> = Set(),
+}
 
 pub Record is Json { is_saved = true }
 
@@ -66,7 +71,8 @@ pub fn Record.merge(
   // The feed has each article in the latest words that the record has of its own blog's.
   claim every article in result { article.shows_own_words() }
 
-  candidates = @take_in(listed, blogs, now)
+  candidates = @take_in(reposts.counted(listed, @articles, @strays), blogs, now)
+  reposts.note_strays(edit @strays, listed, @articles)
   picks = selection.choose(candidates, limits)
   proof none_is_repeated(picks)
 
@@ -463,12 +469,7 @@ fn keys_of(recorded: [Article], listed: [Entry]) -> List<Keys> {
     }
   }
 
-  var positions = Map<Text, Size>()
-  for position, article in recorded {
-    positions[article.id] = position
-    for id in article.other_ids { positions[id] = position }
-  }
-
+  positions = articles.positions(recorded)
   recorded.map(article => keys_of_article(article))
     + listed.map(entry => keys_of_entry(entry, recorded, positions))
 }

@@ -356,6 +356,63 @@ test "an undated edit counts though it reached the blog's second file first" {
   expect record.run([post("a", "1", "x", "new", 1), second]) == "1=new"
 }
 
+// A record in which blog c has reposted a's post 1 under that identifier, and b has a post 2.
+fn with_repost(identifier: Str) -> Record {
+  var record = Record.new()
+  _ = record.run([
+    post("a", "1", "x", "one", 1),
+    post("b", "2", "y", "two", 2),
+    post("c", identifier, "x", "pick", 3),
+  ])
+
+  record
+}
+
+test "a repost stays with its article while it keeps its identifier, and no longer" {
+  identifier = each("1", "7")
+  var record = with_repost(identifier)
+  expect record.run([post("c", identifier, "y", "pick", 3)]) == "1=one"
+  expect record.run([post("c", "8", "y", "pick", 3)]) == "2=two"
+}
+
+test "an address that a repost gives later leads nowhere, and isn't made ambiguous" {
+  var record = with_repost("7")
+  moved = post("c", "7", "z", "pick", 3)
+  expect record.run([moved]) == "1=one"
+  expect record.run([moved, post("c", "8", "z", "own", 4)]) == "8=own 1=one"
+  expect record.run([post("b", "9", "z", "pick", 5)]) == "8=own"
+}
+
+test "an entry's new address counts once the article has passed to its blog" {
+  var record = with_repost("7")
+  blogs = Set.of<Text>(["b", "c"])
+  expect record.shown([post("c", "7", "x", "pick", 3)], blogs) == "c: pick, 3"
+
+  moved = Entry { ..post("c", "7", "z", "pick", 3), is_on_own_site: each(true, false) }
+  expect record.shown([moved], blogs) == "c: pick, 3"
+  expect record.shown([post("b", "9", "z", "link", 5)], blogs) == "c: pick, 3"
+}
+
+test "an author who corrects a link gets the article from a mirror, and is then found there" {
+  var record = Record.new()
+  staged = Entry { ..post("a", "1", "staging", "own", 1), is_on_own_site: false }
+  expect record.shown([staged, post("mirror", "1", "y", "copy", 2)]) == "mirror: copy, 2"
+
+  corrected = post("a", "1", "x", "own", 1)
+  expect record.shown([corrected]) == "a: own, 2"
+  expect record.shown([corrected, post("c", "7", "x", "pick", 3)]) == "a: own, 2"
+}
+
+test "articles that pass to their reposts aren't joined by an address that both gave later" {
+  var record = with_repost("7")
+  _ = record.run([post("mirror", "8", "y", "pick", 3)])
+  moved = [post("c", "7", "z", "pick", 3), post("mirror", "8", "z", "pick", 3)]
+  for _ in 0..3 {
+    feed = record.merge(moved, Set.of<Text>(["c", "mirror"]), roomy, day(100))
+    expect feed.map(article => copy article.id) == ["2", "1"]
+  }
+}
+
 // The tests below draw whole histories, from few enough values that entries often meet.
 type Few = u8 where it < 4
 type Several = u8 where it < 7
