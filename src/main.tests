@@ -767,6 +767,7 @@ table Team | blog: Str  | path: Str {
   search   | "Search"   | "search.example/feed.xml"
   digest   | "Digest"   | "digest.example/feed.xml"
   weekly   | "Weekly"   | "weekly.example/feed.xml"
+  mirror   | "Mirror"   | "mirror.example/feed.xml"
 }
 
 fn configure(teams: [Team]) {
@@ -861,5 +862,21 @@ test "a corrected link hides no post when the article passes to the digest" with
     configure([:search, :digest])
     Team.digest.lists([moved])
     expect_feed([ranking, Post { ..moved, id: retries.id, published: 1 }])
+  })
+}
+
+test "a feed that names itself as its home page keeps its post from a mirror" with scenarios {
+  mirrored = Post {
+    ..pay_retries,
+    link: "https://mirror.example/copies/1",
+    published: 3,
+    summary: "Keys last for an hour. Subscribe!",
+  }
+
+  with_tool(() => {
+    configure([:pay, :mirror])
+    write_file("pay.xml", Team.pay.rss([pay_retries]).replace("example/<", "example/feed.xml<"))
+    Team.mirror.lists([mirrored])
+    expect_feed([pay_retries])
   })
 }
