@@ -226,3 +226,38 @@ test "a feed that names no home page owns the site that it came from" {
   feed = read(source, "<rss><channel>{items}</channel></rss>")
   expect feed.entries.map(entry => entry.is_on_own_site) == [true, false]
 }
+
+test "naming the file's own URL as a home page doesn't change whose site a link is on" {
+  source = Source { blog: "A", file: "a.xml", url: "https://bot:key@a.example/blog/feed?a=1&b=2" }
+  own_url = each(
+    "https://a.example/blog/feed?a=1&amp;b=2",
+    "http://www.a.example/blog/feed/?b=2&amp;a=1&amp;utm_source=rss",
+    "feed?a=1&amp;b=2",
+    "#top",
+  )
+
+  others = each("", "<link>/blog/</link>", "<link>//b.example/</link>", "<link>mailto:a@b</link>")
+  items = ["/one", "/blog/one", "/blog/feed?a=1&amp;b=2#one", "//b.example/one"]
+    .map(link => "<item><link>{link}</link></item>")
+    .join("")
+
+  named = read(source, "<rss><channel><link>{own_url}</link>{others}{items}</channel></rss>")
+  unnamed = read(source, "<rss><channel>{others}{items}</channel></rss>")
+  expect named == unnamed
+}
+
+test "the file's own URL identifies nothing if it's named as the home page" {
+  key = each("<link>feed</link>", "<guid>https://a.example/feed</guid>")
+  source = Source { blog: "A", file: "a.xml", url: "https://a.example/feed" }
+  items = "<item><title>1</title>{key}</item><item><title>2</title>{key}</item>"
+  feed = read(source, "<rss><channel><link>feed</link>{items}</channel></rss>")
+  expect Set.of(identifiers_in(feed)).size == 2
+  expect feed.entries.all(entry => entry.addresses.is_empty())
+}
+
+test "the site's front page is still an id in a feed that names itself as its home page" {
+  source = Source { blog: "A", file: "a.xml", url: "https://a.example/feed" }
+  item = "<item><guid>https://a.example/</guid></item>"
+  expect identifiers_in(read(source, "<rss><channel><link>feed</link>{item}</channel></rss>"))
+    == ["https://a.example/"]
+}
