@@ -13,9 +13,6 @@ SPEC.md is a short brief. These are the choices that the owner is most likely to
 - **A copy dated in the future outranks its blog's other files for as long as it's listed.** So an
   archive with 2062 for 2026 hides corrections. Ranking it last would let unchanged files give another
   feed once that date comes.
-- **A blog's own site is what's below the home page that its feed names.** If that's the feed's own
-  URL or a tag's page, it owns none of its posts, and a repost with the same id on another blog's site
-  takes the article. The alternative is to give each blog's site in the config.
 - **Entries with no id and the same link are one article,** even in one file, as a status page's may
   be. Telling them apart by date would repeat a post whose date changes.
 - **An entry with no address can get a new identifier,** as under Matching below: when its blog is
@@ -85,6 +82,8 @@ SPEC.md is a short brief. These are the choices that the owner is most likely to
 - An article belongs to the blog on whose own site its link is, then to the one that dated it
   earliest, then to the first in the config. It counts against that blog's share, even while only
   another blog carries it, or its own blog's file is empty.
+- A blog's own site is what's below the home pages that its feed names, leaving out one whose cleaned
+  address is that of the file's `url`. If it names no other, it's the host that the file came from.
 - When two articles turn out to be one, it belongs to whichever of their blogs has better grounds and
   is still in the config. On a tie, it stays with the one whose identifier lasts.
 - When an article passes to a copy with a missing or future date, the last date that its blog gave

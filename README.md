@@ -58,6 +58,7 @@ record. It exits with 2 for a mistake in the command or the config, and with 3 i
 ## Limits
 - An entry can still join two posts if it gives both addresses when first seen, or changes its link
   before it's a repost. A new post at a departed one's address is taken for an edit.
+- A feed that names a tag's page or another host as its home page may lose a post to a mirror.
 
 ## What's proved
 The proofs are about one run, from any record. They stop at the files: decoding XML, writing Atom,

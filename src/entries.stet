@@ -42,6 +42,7 @@ pub data Feed { entries: List<Entry> = [], warnings: List<Text> = [] }
 type Reader {
   source: Source,
   home_pages: List<Address> = [],
+  sites: List<Address> = [],        // the home pages that the blog's own links are below
   repeats: Map<Text, Int> = Map(),  // how often each entry with no id or address has been met
   feed: Feed = Feed {},
 }
@@ -50,11 +51,27 @@ const site_root: List<Reference> = [Reference { target: "/" }]
 
 pub fn read(source: Source, saved: [u8]) -> Feed {
   document = Decoding.decode(saved)
-  stated = if document.home_pages.is_empty() { site_root } else { document.home_pages }
-  home_pages = stated.filter_map(page => links.clean(try resolve(source, page)))
-  var reader = Reader { source, home_pages }
+
+  // A feed that names itself as its home page hasn't said where its posts are.
+  own_url = links.clean(source.url)
+  sites = document.home_pages.filter(page => address_of(source, page) != own_url)
+  var reader = Reader {
+    source,
+    home_pages: home_addresses(source, document.home_pages),
+    sites: home_addresses(source, sites),
+  }
+
   for item in document.items { reader.add(item) }
   reader.feed
+}
+
+fn home_addresses(source: Source, named: [Reference]) -> List<Address> {
+  stated = if named.is_empty() { site_root } else { named }
+  stated.filter_map(page => address_of(source, page))
+}
+
+fn address_of(source: Source, reference: Reference) -> Address? {
+  links.clean(try resolve(source, reference))
 }
 
 fn resolve(source: Source, reference: Reference) -> Text? {
@@ -174,7 +191,7 @@ fn Reader.scoped(self, address: Address) -> Address {
 
 fn Reader.is_own_page(self, link: Str) -> Bool {
   address = links.clean(link) else return false
-  @home_pages.any(home => links.is_below(address, home))
+  @sites.any(home => links.is_below(address, home))
 }
 
 fn Reader.web_page(edit self, reference: Reference) -> Text? {
