@@ -800,12 +800,12 @@ fn Team.rss(self, posts: [Post]) -> Text {
 
 fn Team.lists(self, posts: [Post]) { write_file("{self}.xml", @rss(posts)) }
 
-// Runs the command twice, and expects these posts each time.
-fn expect_feed(posts: [Post]) {
+// Runs the command twice, and expects these posts and warnings each time.
+fn expect_feed(posts: [Post], warnings: Str = "") {
   written = posts.map(post => post.under(post.author).replace("<summary", `<summary type="html"`))
   for _ in 0..2 {
     expect run_command("feeds.json --state state")
-      == CommandResult { stdout: feed_around(posts, written) }
+      == CommandResult { stdout: feed_around(posts, written), stderr: warnings }
   }
 }
 
@@ -878,5 +878,23 @@ test "a feed that names itself as its home page keeps its post from a mirror" wi
     write_file("pay.xml", Team.pay.rss([pay_retries]).replace("example/<", "example/feed.xml<"))
     Team.mirror.lists([mirrored])
     expect_feed([pay_retries])
+  })
+}
+
+fn backdated(file: Str, id: Str) -> Text {
+  "onefeed: {file}: warning: ignored a backdated copy of {id}\n"
+}
+
+test "a correction whose date has moved back is ignored, with a warning in each run"
+    with scenarios {
+  with_tool(() => {
+    configure([:pay, :search])
+    Team.pay.lists([pay_refunds, pay_retries])
+    Team.search.lists([ranking])
+    expect_feed([pay_refunds, ranking, pay_retries])
+
+    saved = Team.pay.rss([pay_refunds, Post { ..pay_retries, summary: "Keys last for a day." }])
+    write_file("pay.xml", saved.replace("1 Mar 2026 09", "1 Mar 2026 03"))
+    expect_feed([pay_refunds, ranking, pay_retries], backdated("pay.xml", retries.id))
   })
 }
