@@ -165,11 +165,22 @@ fn Post.read(edit self, served: Copy, now: Moment) {
   date = served.updated else served.published
   had = @shown.updated else @shown.published
   if served.blog != @shown.blog or date < had { return }
-  if (Copy { ..served, id: @shown.id, updated: @shown.updated }) != @shown {
-    @updated = if date > @updated { date } else { now }
-  }
-
+  if @differs_from(served) { @updated = if date > @updated { date } else { now } }
   @shown = served
+}
+
+fn Post.differs_from(self, served: Copy) -> Bool {
+  (Copy { ..served, id: @shown.id, updated: @shown.updated }) != @shown
+}
+
+// Returns the file and the id of each post that isn't shown as its own blog now serves it. The id
+// is none if the post has never been in the feed.
+pub fn Blogs.expected_warnings(self) -> List<(Text, Text?)> {
+  listed = @served.last() else panic("there has been a run")
+  Blog.all
+    .flat_map(blog => listed.filter(one => one.blog == blog))
+    .filter(one => one.blog == @posts[one.post].shown.blog and @posts[one.post].differs_from(one))
+    .map(one => ("{one.blog}.xml", copy @posts[one.post].id))
 }
 
 fn file_of(blog: Blog, copies: [Copy]) -> Text {

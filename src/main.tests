@@ -248,8 +248,8 @@ test "whatever fails, an identifier that went out is kept" with scenarios {
   })
 }
 
-// Runs the command an hour after each step, and compares the entries that it prints with the
-// model's.
+// Runs the command an hour after each step, and compares the entries and the warnings that it
+// prints with the model's.
 fn check_history(steps: [Step]) {
   first: List<Step> = [
     :publish(:cy, :id_and_link, 1),
@@ -266,8 +266,15 @@ fn check_history(steps: [Step]) {
 
       result = run_command("feeds.json --state state")
       ids = Decoding.decode(result.stdout).items.map(item => copy item.id)
-      expect result.exit_code == 0 and result.stderr == ""
+      expect result.exit_code == 0
       expect result.stdout.cut_text("</updated>\n").1 == model.expected_entries(ids) + "</feed>\n"
+
+      warnings = model.expected_warnings()
+      lines = result.stderr.lines()
+      expect lines.size == warnings.size
+      for at, (file, id) in warnings {
+        expect "{lines[at]}\n" == backdated(file, id else lines[at].cut_last(' ').1 else "")
+      }
     }
   })
 }
@@ -358,7 +365,12 @@ fn Post.under(self, blog: Str) -> Text {
 }
 
 // Runs the command, and returns what it prints. A file that's none is left out of the config.
-fn feed_from(payments: [Post]?, digest: [Post], archive: [Post]? = none) -> Text {
+fn feed_from(
+  payments: [Post]?,
+  digest: [Post],
+  archive: [Post]? = none,
+  warnings: Str = "",
+) -> Text {
   var feeds = List<Text>()
   if payments is some(posts) { feeds.push(save_blog("Payments", "pay", "pay.xml", posts)) }
   feeds.push(save_blog("Digest", "digest", "digest.xml", digest))
@@ -374,7 +386,7 @@ fn feed_from(payments: [Post]?, digest: [Post], archive: [Post]? = none) -> Text
   )
 
   result = run_command("feeds.json --state state")
-  expect result.exit_code == 0 and result.stderr == ""
+  expect result.exit_code == 0 and result.stderr == warnings
   result.stdout
 }
 
@@ -505,15 +517,16 @@ test "a repost's undone edit shows once the article passes, and old copies don't
   original = Post { ..retries, summary: "Keys last for a day." }
   carried = Post { ..repost, summary: "Ann explains how long keys last." }
   with_name = Post { ..repost, summary: "Ann explains how long keys last at Acme." }
+  warning = backdated("digest.xml", picks.id)
   digests_own = feed_of("Digest", [tools, picks])
   before = digests_own.replace("</feed>", original.under("Payments") + "</feed>")
   after = feed_of("Digest", [tools, picks, Post { ..carried, id: original.id, published: 1 }])
   with_tool(() => {
     expect feed_from([original], [tools, picks, carried], [old_tools]) == before
     expect feed_from([original], [tools, picks, with_name], []) == before
-    expect feed_from([original], [old_picks, carried], [old_tools]) == before
-    expect feed_from(none, [old_picks, carried], [old_tools]) == after
-    expect feed_from(none, [old_picks, carried], [old_tools]) == after
+    expect feed_from([original], [old_picks, carried], [old_tools], warning) == before
+    expect feed_from(none, [old_picks, carried], [old_tools], warning) == after
+    expect feed_from(none, [old_picks, carried], [old_tools], warning) == after
   })
 }
 
