@@ -8,8 +8,6 @@ SPEC.md is a short brief. These are the choices that the owner is most likely to
   left at the first run of this release, it's taken for an undone edit, and **its text comes back.**
   The other way round, a post stays stuck if that record has its text as having once lost in the same
   file, or as having been backdated there, until it gets a later date or any new wording.
-- **A post whose date is moved back for good never shows another edit,** since each copy is
-  backdated. The alternative is to count a text that the blog has never had, whatever its date.
 - **A copy dated in the future outranks its blog's other files for as long as it's listed.** So an
   archive with 2062 for 2026 hides corrections. Ranking it last would let unchanged files give another
   feed once that date comes.
@@ -94,6 +92,7 @@ SPEC.md is a short brief. These are the choices that the owner is most likely to
   earlier-dated copy. So the record keeps the text of reposts too.
 - A new date with no change of text isn't a revision. Backdating a post hides a new text until its
   date is put right, or for longer if it has lost to another file meanwhile.
+- A backdated copy is warned of even if the feed has no room for its article.
 - Of a blog's copies in one run, the one with the latest date counts, and then the first listed. One
   that lost isn't an edit when it's the only one left, however many runs it misses. It is one if it
   reaches another of the blog's files, or comes back after its own file has had the latest text.

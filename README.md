@@ -48,6 +48,9 @@ record. It exits with 2 for a mistake in the command or the config, and with 3 i
   until a fresh one is saved.**
 - **Old copies.** A copy dated before one that its blog has had is ignored. One that lost to another
   of its blog's files, as an archive's may, isn't an edit when it's the only one left.
+  A backdated correction looks just like a stale file, so each run warns of each article whose own
+  blog's best copy is backdated and differs from the text shown, unless it has lost to another file:
+  `onefeed: pay.xml: warning: ignored a backdated copy of tag:pay.example,2026:retries`.
 - **An article passes to another blog** if that has better grounds, as when the original turns up
   after a repost, or if its own is taken out of the config. It then shows the new blog's copy, and
   keeps its identifier and its `published`. Its `updated` becomes that copy's date, if that's later.
@@ -58,6 +61,8 @@ record. It exits with 2 for a mistake in the command or the config, and with 3 i
 ## Limits
 - An entry can still join two posts if it gives both addresses when first seen, or changes its link
   before it's a repost. A new post at a departed one's address is taken for an edit.
+- A post whose date has moved back shows no edits until its date catches up, and a copy dated in the
+  future outranks its blog's other files.
 - A feed that names a tag's page or another host as its home page may lose a post to a mirror.
 
 ## What's proved

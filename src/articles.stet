@@ -351,6 +351,13 @@ pub fn Article.is_reposted_by(self, blog: Text) -> Bool {
   blog != @home.blog and @sightings.has(blog)
 }
 
+// Whether a copy that differs from the text that's shown is kept out by its date alone.
+pub fn Article.ignores_as_backdated(self, entry: Entry) -> Bool {
+  if entry.revision == @revision { return false }
+  stamp = stamp_of(entry)
+  @sightings.get(entry.blog) is some(seen) and seen.is_backdated(stamp) and not seen.has_lost(stamp)
+}
+
 // Whether the entry says just what its blog last wrote.
 pub fn Article.is_latest(self, entry: Entry) -> Bool {
   if @unshown.get(entry.blog) is some(version) { return version.revision == entry.revision }

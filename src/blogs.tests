@@ -165,7 +165,10 @@ fn Post.read(edit self, served: Copy, now: Moment) {
   date = served.updated else served.published
   had = @shown.updated else @shown.published
   if served.blog != @shown.blog or date < had { return }
-  if @differs_from(served) { @updated = if date > @updated { date } else { now } }
+  if @differs_from(served) {
+    @updated = if date > @updated { date } else { now }
+  }
+
   @shown = served
 }
 

@@ -43,7 +43,7 @@ fn read_entries(config: Config) -> List<Entry> {
       fail Failure.bad_input("{source.file}: {e.reason}")
     }
 
-    for warning in feed.warnings { _ = report(0, "{source.file}: warning: {warning}") }
+    for warning in feed.warnings { warn(source.file, warning) }
     listed.append(feed.entries)
   }
 
@@ -114,6 +114,9 @@ fn run(config_path: Path, state: Path, out: Path?) {
   listed = read_entries(config)
   now = Moment.from_seconds(Clock.now().seconds())
   feed = history.merge(listed, config.blogs(), config.limits(), now)
+  for ignored in history.backdated(listed) {
+    warn(ignored.file, "ignored a backdated copy of {ignored.id}")
+  }
 
   save_record(history, record_path, out)
   io.save_or_print(out, add => add(atom.write(config.title, config.url, feed)))
@@ -128,6 +131,8 @@ spec fn keeps_to(feed: [Article], config: Config) -> Bool {
 fn report(exit_code: u8, message: Str) -> u8 {
   io.report(exit_code, "onefeed: {system.unquoted_line(message)}")
 }
+
+fn warn(file: Str, message: Str) { _ = report(0, "{file}: warning: {message}") }
 
 fn main() -> u8 {
   options = cli.read<Options>("onefeed") catch e { return cli.report(e) }

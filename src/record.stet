@@ -79,6 +79,27 @@ pub fn Record.merge(
   @publish(picks)
 }
 
+// A copy that may be a correction, in that file, of the article with that identifier.
+pub data Backdated { file: Text, id: Text }
+
+// Returns each article whose own blog's best copy was ignored for its date, once `listed` is
+// merged.
+pub fn Record.backdated(self, listed: [Entry]) -> List<Backdated> {
+  positions = articles.positions(@articles)
+  var best_copies = Map<Size, Size>()  // from a position in the record to one in `listed`
+  for at, entry in listed {
+    position = positions.get(entry.identifier) else panic("each entry was merged")
+    if entry.blog != @articles[position].home.blog { continue }
+    edit best = best_copies.get_or_insert(position, at)
+    if is_before(listed[best].changed, entry.changed) { best = at }
+  }
+
+  best_copies.filter_map((position, best) => {
+    if not @articles[position].ignores_as_backdated(listed[best]) { return none }
+    Backdated { file: listed[best].file, id: @articles[position].id }
+  })
+}
+
 pub spec fn are_distinct(all: [Article]) -> Bool {
   every i in 0..all.size {
     every j in 0..all.size {
