@@ -781,6 +781,7 @@ table Team | blog: Str  | path: Str {
   digest   | "Digest"   | "digest.example/feed.xml"
   weekly   | "Weekly"   | "weekly.example/feed.xml"
   mirror   | "Mirror"   | "mirror.example/feed.xml"
+  archive  | "Search"   | "search.example/archive.xml"
 }
 
 fn configure(teams: [Team]) {
@@ -909,5 +910,67 @@ test "a correction whose date has moved back is ignored, with a warning in each 
     saved = Team.pay.rss([pay_refunds, Post { ..pay_retries, summary: "Keys last for a day." }])
     write_file("pay.xml", saved.replace("1 Mar 2026 09", "1 Mar 2026 03"))
     expect_feed([pay_refunds, ranking, pay_retries], backdated("pay.xml", retries.id))
+  })
+}
+
+// The blog's post of 1 March with that number.
+fn notes(site: Str, number: Int, summary: Str) -> Text {
+  """
+    <item>
+      <guid isPermaLink="false">tag:{site}.example,2026:{number}</guid><title>Notes</title>
+      <link>https://{site}.example/{number}</link><pubDate>Sun, 01 Mar 2026 09:00:00 GMT</pubDate>
+      <description>{summary}</description>
+    </item>
+    """
+}
+
+// Its link is the first post's and its id is the second's address, so it joins the two.
+fn joining_notes(site: Str, summary: Str) -> Text {
+  notes(site, 1, summary).replace("tag:{site}.example,2026:1", "https://{site}.example/2")
+}
+
+// Runs the command on these items, and returns the id and the summary of each entry that it saves.
+fn summaries_after(pay: Str, search: Str, archive: Str) -> List<Text> {
+  for (team, items) in [(Team.pay, pay), (Team.search, search), (Team.archive, archive)] {
+    write_file("{team}.xml", team.rss([]).replace("</channel>", "{items}</channel>"))
+  }
+
+  expect run_command(merge) == CommandResult {}
+  saved = read_file("all.xml") else panic("the feed was saved")
+  Decoding.decode(saved).items.map(item => "{item.id} {item.summary.text}")
+}
+
+test "a text that comes back in the run of a join is shown" with scenarios {
+  with_tool(() => {
+    configure([:pay, :search, :archive])
+    expect summaries_after(
+      notes("pay", 1, "First.") + notes("pay", 2, "Second."),
+      notes("search", 1, "First."),
+      "",
+    )
+      == [
+        "tag:pay.example,2026:1 First.",
+        "tag:pay.example,2026:2 Second.",
+        "tag:search.example,2026:1 First.",
+      ]
+
+    expect summaries_after(
+      notes("pay", 2, "Third."),
+      notes("search", 1, "Second.") + notes("search", 2, "Other."),
+      "",
+    )
+      == [
+        "tag:pay.example,2026:2 Third.",
+        "tag:search.example,2026:1 Second.",
+        "tag:search.example,2026:2 Other.",
+      ]
+
+    for _ in 0..2 {
+      expect summaries_after(
+        joining_notes("pay", "First."),
+        joining_notes("search", "First."),
+        notes("search", 1, "Second."),
+      ) == ["tag:pay.example,2026:1 First.", "tag:search.example,2026:1 First."]
+    }
   })
 }

@@ -341,6 +341,22 @@ test "joining a blog's articles doesn't bring back the earlier text while it lis
   expect record.run([earlier]) == "1=later"
 }
 
+test "if a blog lists only the earlier of its joined articles' texts, that has come back" {
+  var record = Record.new()
+  _ = record.run([post("a", "1", "x", "earlier", 1), post("a", "2", "y", "draft", 1)])
+  _ = record.run([post("a", "2", "y", "later", 1)])
+  expect record.run([post("a", "1", "y", "earlier", 1)]) == "1=earlier"
+}
+
+test "an edit that's undone in the run of a join is still an edit" {
+  var record = Record.new()
+  mistake = post("a", "1", "x", "mistake", 1)
+  _ = record.run([post("a", "1", "x", "first", 1)])
+  _ = record.run([mistake, post("a", "2", "y", "other", 1)])
+  expect record.run([post("a", "1", "y", "first", 1), Entry { ..mistake, file: "archive.xml" }])
+    == "1=first"
+}
+
 test "of a blog's joined articles with one date, the one that it still lists is shown" {
   var record = Record.new()
   _ = record.run([post("a", "1", "x", "withdrawn", 1)])
