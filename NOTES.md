@@ -1,33 +1,12 @@
 # Notes
 
 ## Open questions
-SPEC.md is a short brief. These are the choices that the owner is most likely to want changed.
-
-- **An earlier release's record can't always tell a stuck post from an archive's old copy.** It didn't
-  note that a copy had lost if its text had already been replaced. If such a copy is the only one
-  left at the first run of this release, it's taken for an undone edit, and **its text comes back.**
-  The other way round, a post stays stuck if that record has its text as having once lost in the same
-  file, or as having been backdated there, until it gets a later date or any new wording.
-- **A copy dated in the future outranks its blog's other files for as long as it's listed.** So an
-  archive with 2062 for 2026 hides corrections. Ranking it last would let unchanged files give another
-  feed once that date comes.
-- **Entries with no id and the same link are one article,** even in one file, as a status page's may
-  be. Telling them apart by date would repeat a post whose date changes.
-- **An entry with no address can get a new identifier,** as under Matching below: when its blog is
-  renamed, or if it has no id either, when it's edited or a like entry is put above it. A lasting key
-  for each blog in the config would mend the first. The others would need matching by title, or new
-  identifiers for posts that are already published.
-- **A file's copy lost, the file caught up, and now it has that copy again.** That's both a text that
-  comes back and a copy that lost. It's an edit, since the file has changed.
-- **Two articles that were both published turn out to be one.** "Each one once" and "keeps its
-  identifier" can't both hold. They become one, under the identifier of the one recorded first.
-- **One file lists two entries with different identifiers and the same address.** They stay apart,
-  since hiding a post is worse than repeating one, and that address never merges anything again.
-- **Is a share a count or a fraction?** It's a count, `max_per_blog`. The feed stays short when
-  only the blogs that have reached it have more to offer.
-- **Does a post stay once no file lists it?** No, so that a team can withdraw one. The record
-  remembers it, and it has the same identifier if it comes back.
-- **Does one damaged file stop the run?** Yes, and the last feed and record stay as they were.
+- **Does a repost's later link count as grounds?** It does, though it joins nothing. So a repost that
+  moves its link to its own site takes the article if it's dated earlier, or if the original's link
+  isn't on its own site. Otherwise an author who corrects a link could never get a post from a mirror.
+- **Does a repost's later address count once the article has passed to its blog?** Only if the link
+  was on its own site, and no other article had that address or another article's repost gave it
+  first. Counting the rest would hide a post. Counting none would repeat the author's corrected one.
 
 ## Rules that must always hold
 1. I see each article once, however many blogs carry it and however often it's edited.
@@ -45,6 +24,7 @@ SPEC.md is a short brief. These are the choices that the owner is most likely to
 
 ## Other rules
 **Reading**
+- One damaged file stops the run.
 - RSS 0.9x, 1.0 and 2.0 and Atom 1.0 are read, in UTF-8, UTF-16, Latin-1 or Windows-1252. The XML has
   to be well formed and nested no more than 10,000 deep, but it may use HTML 4's named entities.
 - An unreadable date, or an entry's link that isn't http or https, is left out with a warning.
@@ -68,12 +48,14 @@ SPEC.md is a short brief. These are the choices that the owner is most likely to
   in all of that are told apart by their order in the file, so one that takes another's place between
   two runs looks like the same post. One with nothing but a title is numbered among all that have that
   title and no text or publication date.
+- Entries that one file lists with different identifiers and the same address stay apart, and that
+  address never merges anything again.
+- Two published articles that turn out to be one keep the identifier of the one recorded first.
 - Entries that have been merged are never split again.
 - An entry is a repost if its identifier leads to another blog's article, and an earlier run has
   matched any entry of its blog's with that. A renamed blog's entries are seen for the first time.
-- When an article passes to a repost's blog, an address that the repost gave later still counts for
-  nothing, unless its link was on its own site and no other article had that address or was about to.
-  Such an address, and any new one, counts from the next run.
+- Once an article has passed to a repost's blog, that entry's addresses count from the next run,
+  except for the later ones that the open question above rules out.
 - An address that an earlier release took from a repost's later link stays with the article.
 
 **Revisions and shares**
@@ -102,5 +84,10 @@ SPEC.md is a short brief. These are the choices that the owner is most likely to
 - When two of a blog's articles are joined, its later text is shown, unless one file lists both and
   they rank the other way there. If the blog lists only the earlier one, that has come back, unless
   it's backdated or has lost.
+- An earlier release didn't note that a copy had lost if its text had already been replaced. If such
+  a copy is the only one left at the first run after it, its text comes back. A text that it noted as
+  lost in the same file, or as backdated there, needs a later date or new wording, and isn't warned of.
+- A post leaves the feed once no file lists it, and has the same identifier if it comes back.
+- A share is a count. The feed stays short when only blogs that have reached it have more to offer.
 - A missing or future date is replaced by the time of the run that first sees it.
 - Articles with the same date stay in the order in which they were first listed.

@@ -64,6 +64,8 @@ record. It exits with 2 for a mistake in the command or the config, and with 3 i
 - A post whose date has moved back shows no edits until its date catches up, and a copy dated in the
   future outranks its blog's other files.
 - A feed that names a tag's page or another host as its home page may lose a post to a mirror.
+- Entries with no id and one link are one article, and an entry with no address may get a new
+  identifier.
 
 ## What's proved
 The proofs are about one run, from any record. They stop at the files: decoding XML, writing Atom,
