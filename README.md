@@ -78,11 +78,15 @@ and keeps their result, is only tested.
   to. They're newest first, and each is listed in a file. A listed one is only left out if the feed,
   or its blog's share, is full of articles that are at least as new.
 - **Each article once.** No identifier leads to two articles, in the record or the feed. Nor does an
-  address, unless it has been found ambiguous, and then it stays so. No identifier or address is
-  forgotten. Cleaning addresses, and finding the ambiguous ones, are only tested.
+  address, unless it has been found ambiguous, and then it stays so. No identifier is forgotten, nor
+  any address that counts. Cleaning addresses, and finding the ambiguous ones, are only tested.
 - **Titles.** A run only joins entries and recorded articles through a chain of identifiers and
   addresses that they share. Making an entry's identifier and addresses is only tested, and uses its
   title if it has no id or link.
+- **Reposts.** No address that a repost gives is part of such a chain, if no identifier leads to two
+  articles in the record, as after any run. Any other entry's addresses all count, unless they were
+  noted while it was a repost. Telling which blogs have reposted an article, which addresses are
+  noted, and that a repost's later address isn't kept or made ambiguous, are only tested.
 - **Identifiers.** An article keeps its identifier and its publication date, and its `updated` never
   moves back. When recorded articles are joined, the result goes on as one of them, and a published
   one if there is one. That a post is read with the same identifier in each run is only tested.
@@ -112,8 +116,10 @@ histories of runs, through the command, and on 20,000 posts.
 
 Generated histories also go from RSS and Atom files, through the real command and Go's decoder, to
 the printed entries, which have to be a model's. In them blogs publish, edit, undo, withdraw, repost
-and serve stale files. Others test whose words are shown as articles join and pass between blogs, or
-as a blog's two files go back and forth among a few texts, and compare `updated` with a model.
+and serve stale files, and the warnings of backdated copies have to be the model's too. Others test
+whose words are shown as articles join and pass between blogs, or as a blog's two files go back and
+forth among a few texts, and compare `updated` with a model. In others again, reposts keep changing
+their links, and each post has to stay in the feed under its own identifier.
 
 Decoding, links, dates and the Atom output are tested on examples and generated text. Matching is
 compared with a slow model. Digests and made-up identifiers are compared with fixed values, since

@@ -72,10 +72,25 @@ pub fn Article.new(first: Entry, now: Moment) -> Article {
 
 // Returns the position of the article that each identifier leads to.
 pub fn positions(all: [Article]) -> Map<Text, Size> {
+  claim every id, position in result { position < all.size and all[position].is_known_as(id) }
+  claim every article in all {
+    every id: Text { not article.is_known_as(id) or result.has(id) }
+  }
+
   var found = Map<Text, Size>()
   for position, article in all {
+    invariant every done in all[..position] {
+      every id: Text { not done.is_known_as(id) or found.has(id) }
+    }
+
     found[article.id] = position
-    for id in article.other_ids { found[id] = position }
+    spec before = found
+    for id in article.other_ids {
+      invariant every had, _ in before { found.has(had) }
+      invariant every done in article.other_ids { _rest.has(done) or found.has(done) }
+
+      found[id] = position
+    }
   }
 
   found

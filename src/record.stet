@@ -29,6 +29,9 @@ pub fn Record.merge(
   limits: Limits,
   now: Moment,
 ) -> List<Article> {
+  // The entries, without the addresses that count for nothing.
+  spec counted = reposts.counted(listed, old @articles, old @strays)
+
   // The feed isn't too long, no blog has more than its share, and the newest comes first.
   claim result.size <= limits.max_entries
   claim every blog: Text {
@@ -47,17 +50,17 @@ pub fn Record.merge(
   claim share_only(@ambiguous_addresses, @articles)
   claim every address in old @ambiguous_addresses { @ambiguous_addresses.has(address) }
 
-  // Nothing else joins two, whatever their titles: no article has both what's on one side and
-  // what's on the other, unless a key leads across.
+  // Nothing else joins two, whatever their titles and whatever reposts link to: no article has both
+  // what's on one side and what's on the other, unless a key that counts leads across.
   claim every side: Set<Int> {
-    if shares_no_key(side, old @articles, listed, @ambiguous_addresses) {
-      every article in @articles { is_on_one_side(article, side, old @articles, listed) }
+    if shares_no_key(side, old @articles, counted, @ambiguous_addresses) {
+      every article in @articles { is_on_one_side(article, side, old @articles, counted) }
     }
   }
 
   // Only what's listed is in the feed, and only for want of room is anything listed left out.
   claim every article in result { is_listed(article, listed) }
-  claim every entry in listed {
+  claim every entry in counted {
     any article in @articles {
       has_keys_of(article, entry) and (result.has(article) or has_no_room(article, result, limits))
     }

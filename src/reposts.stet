@@ -3,6 +3,7 @@ import json { Json }
 import ./articles { Article }
 import ./entries { Entry }
 import ./links { Address }
+import ./record
 
 // An address that a repost gave later, and that won't count even if the article passes to its blog.
 pub data Stray { blog: Text, identifier: Text, address: Address }
@@ -16,14 +17,37 @@ fn stray_of(entry: Entry, address: Address) -> Stray {
 // Returns the entries with only the addresses that count. None of a repost's do, since its article
 // already has those that it gave at first.
 pub fn counted(listed: [Entry], recorded: [Article], strays: Set<Stray>) -> List<Entry> {
+  claim result.size == listed.size and every i in 0..listed.size {
+    identical(result[i], Entry { ..listed[i], addresses: result[i].addresses })
+  }
+
+  // A repost has no address, and any other entry has all of its own but for strays.
+  claim if record.are_distinct(recorded) {
+    every i in 0..listed.size {
+      not is_repost(listed[i], recorded) or result[i].addresses.is_empty()
+    }
+  }
+
+  claim every i in 0..listed.size {
+    is_repost(listed[i], recorded) or every address: Address {
+      result[i].addresses.has(address)
+        == (listed[i].addresses.has(address) and not strays.has(stray_of(listed[i], address)))
+    }
+  }
+
   positions = articles.positions(recorded)
   listed.map(entry => {
-    is_repost =
-      positions.get(entry.identifier) is some(at) and recorded[at].is_reposted_by(entry.blog)
+    stays = positions.get(entry.identifier) is some(at) and recorded[at].is_reposted_by(entry.blog)
     addresses =
-      entry.addresses.filter(address => not is_repost and not strays.has(stray_of(entry, address)))
+      entry.addresses.filter(address => not stays and not strays.has(stray_of(entry, address)))
     Entry { ..entry, addresses }
   })
+}
+
+spec fn is_repost(entry: Entry, recorded: [Article]) -> Bool {
+  any article in recorded {
+    article.is_known_as(entry.identifier) and article.is_reposted_by(entry.blog)
+  }
 }
 
 // Notes the strays among the addresses that a run didn't count. The only address that's spared is
