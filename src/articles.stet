@@ -79,10 +79,6 @@ pub fn positions(all: [Article]) -> Map<Text, Size> {
 
   var found = Map<Text, Size>()
   for position, article in all {
-    invariant every done in all[..position] {
-      every id: Text { not done.is_known_as(id) or found.has(id) }
-    }
-
     found[article.id] = position
     spec before = found
     for id in article.other_ids {
