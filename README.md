@@ -126,4 +126,4 @@ compared with a slow model. Digests and made-up identifiers are compared with fi
 records hold them. A record from an earlier release is tested on examples. Crashes, disk failures and
 simultaneous runs are simulated.
 
-A run on 100,000 posts (240 MB) took 7 to 13 seconds, by the machine, and 1 GB of memory.
+A run on 100,000 posts (240 MB) took 7 to 16 seconds, by the machine, and 1.3 GB of memory.

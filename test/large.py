@@ -27,12 +27,12 @@ def item(guid, link, post, title):
     )
 
 
-def save_blogs(title):
+def save_blogs(title, shift=0):
     for blog in range(BLOGS):
         other = f"http://www.b{(blog + 1) % BLOGS}.example"
         own = [item(post, f"/{post}/", post, title) for post in range(POSTS)]
         copies = [
-            item(f"copy{post}", f"{other}/{post}?utm_source=rss", post + post % 20, "Old")
+            item(f"copy{post}", f"{other}/{post + shift}?utm_source=rss", post + post % 20, "Old")
             for post in range(0, POSTS, 10)
         ]
         with open(f"{blog}.xml", "w") as file:
@@ -76,3 +76,7 @@ save_blogs("First")
 undone = run()
 assert column(undone, "id") == column(first, "id")
 assert set(column(undone, "title")) == {"First"}
+
+# Each copy now links to the post after its own.
+save_blogs("First", shift=1)
+assert run() == undone
