@@ -49,7 +49,8 @@
   two runs looks like the same post. One with nothing but a title is numbered among all that have that
   title and no text or publication date.
 - Entries that one file lists with different identifiers and the same address stay apart, and that
-  address never merges anything again.
+  address never merges anything again. For this, an entry has each address that its article has, even
+  if it's a repost and wherever it links now.
 - Two published articles that turn out to be one keep the identifier of the one recorded first.
 - Entries that have been merged are never split again.
 - An entry is a repost if its identifier leads to another blog's article, and an earlier run has
