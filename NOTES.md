@@ -1,12 +1,9 @@
 # Notes
 
 ## Open questions
-- **Does a repost's later link count as grounds?** It does, though it joins nothing. So a repost that
-  moves its link to its own site takes the article if it's dated earlier, or if the original's link
-  isn't on its own site. Otherwise an author who corrects a link could never get a post from a mirror.
-- **Does a repost's later address count once the article has passed to its blog?** Only if the link
-  was on its own site, and no other article had that address or another article's repost gave it
-  first. Counting the rest would hide a post. Counting none would repeat the author's corrected one.
+- **What if a down file's last good contents are damaged, or gone from the state folder?** The run
+  stops with 1, as for an unreadable record, until the file can be read or leaves the config. Going
+  on would take the blog's posts off the page. The next run that reads the file mends them.
 
 ## Rules that must always hold
 1. I see each article once, however many blogs carry it and however often it's edited.
@@ -21,10 +18,13 @@
 7. An article stays with its blog while that blog is in the config, unless another has better
    grounds.
 8. Whatever a repost links to later, no other post is hidden or changes its identifier.
+9. While last good contents stand in, I get the very feed that I'd have had if the file hadn't
+   changed, even after a crash.
+10. One blog's posts never stand in for another's.
 
 ## Other rules
 **Reading**
-- One damaged file stops the run.
+- One down file stops the run, unless it has `--keep-going`.
 - RSS 0.9x, 1.0 and 2.0 and Atom 1.0 are read, in UTF-8, UTF-16, Latin-1 or Windows-1252. The XML has
   to be well formed and nested no more than 10,000 deep, but it may use HTML 4's named entities.
 - An unreadable date, or an entry's link that isn't http or https, is left out with a warning.
@@ -34,6 +34,17 @@
 - An Atom entry's link is its first to a page, or else its first of any type, such as a PDF.
 - An entry keeps its title, link, authors, categories, summary and content. Enclosures are dropped.
   With no author, it's credited to its blog.
+
+**Down files**
+- A `blog`, `file` and `url` are compared as they're written, so a file whose `url` gets a new
+  password or token has no last good contents until it's read.
+- A down file gets no warning of the links, dates or backdated copies in its last good contents.
+- If every file is down, the message names the first.
+- Old contents that can't be removed from the state folder get a warning, and the run goes on.
+- `entries` counts every entry, and `shown` counts an article once for each of its blog's files that
+  lists it, however often.
+- A `--report` that can't even be looked up, such as one below a plain file, stops the run with 3
+  before anything is written, as `--out` does.
 
 **Matching**
 - Ids that are URLs (but not on localhost), `tag:` URIs, URNs or UUIDs count across blogs. They're
@@ -55,8 +66,12 @@
 - Entries that have been merged are never split again.
 - An entry is a repost if its identifier leads to another blog's article, and an earlier run has
   matched any entry of its blog's with that. A renamed blog's entries are seen for the first time.
-- Once an article has passed to a repost's blog, that entry's addresses count from the next run,
-  except for the later ones that the open question above rules out.
+- A repost's later link counts as grounds, though it joins nothing. So a repost that moves its link
+  to its own site takes the article if it's dated earlier, or if the original's link isn't on its own
+  site.
+- Once an article has passed to a repost's blog, that entry's addresses count from the next run. One
+  that it gave later, as a repost, only counts if the link was on its own site, no other article had
+  that address, and no other article's repost gave it first.
 - An address that an earlier release took from a repost's later link stays with the article.
 
 **Revisions and shares**
@@ -88,7 +103,8 @@
 - An earlier release didn't note that a copy had lost if its text had already been replaced. If such
   a copy is the only one left at the first run after it, its text comes back. A text that it noted as
   lost in the same file, or as backdated there, needs a later date or new wording, and isn't warned of.
-- A post leaves the feed once no file lists it, and has the same identifier if it comes back.
+- A post leaves the feed once no file lists it, and has the same identifier if it comes back. A down
+  file lists what its last good contents do.
 - A share is a count. The feed stays short when only blogs that have reached it have more to offer.
 - A missing or future date is replaced by the time of the run that first sees it.
 - Articles with the same date stay in the order in which they were first listed.
