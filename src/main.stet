@@ -1,16 +1,18 @@
-// onefeed CONFIG --state FOLDER [--out FILE]
+// onefeed CONFIG --state FOLDER [--out FILE] [--keep-going]
 //
 // Merges the saved feeds that CONFIG lists into one Atom feed.
 import cli
+import file_details
 import io
 import json
 import settings
 import system
 import ./articles { Article }
 import ./atom
-import ./config { Config }
+import ./config { Config, SavedFeed }
 import ./decoding { NotAFeed }
-import ./entries { Entry, Source }
+import ./entries { Entry, Feed, Source }
+import ./file_states { FileStates, Finding, Problem }
 import ./record { Record }
 
 // Merges saved RSS and Atom feeds into one Atom feed, with each article in it once.
@@ -18,6 +20,7 @@ data Options {
   config: cli.File,  // a JSON file that lists the saved feeds
   state: cli.File,   // the folder that keeps the record of past decisions
   out: cli.File?,    // save the feed here instead of printing it
+  keep_going: Bool,  // go on without a file that's missing, unreadable or not a feed
 }
 
 Options is cli.Cli {
@@ -33,21 +36,50 @@ fn load_config() -> Config {
   }
 }
 
-// One bad file stops the run, since going on would take all of its blog's posts off the page.
-fn read_entries(config: Config) -> List<Entry> {
-  var listed = List<Entry>()
+// The entries and the findings are both in the config's order.
+data Inputs { listed: List<Entry> = [], findings: List<Finding> = [] }
+
+fn read_inputs(config: Config, keep_going: Bool) -> Inputs {
+  var inputs = Inputs {}
   for saved in config.feeds {
     source = Source { blog: saved.blog, file: saved.name(), url: saved.url }
-    bytes = io.read(saved.file) catch e { fail Failure.bad_input(e.unquoted()) }
-    feed = entries.read(source, bytes) catch NotAFeed(e) {
-      fail Failure.bad_input("{source.file}: {e.reason}")
+    feed = read_feed(saved.file, source) catch problem {
+      if not keep_going { fail Failure.bad_input(problem.message) }
+      inputs.findings.push(Finding { source, problem })
+      continue
     }
 
     for warning in feed.warnings { warn(source.file, warning) }
-    listed.append(feed.entries)
+    inputs.findings.push(Finding { source, problem: none })
+    inputs.listed.append(feed.entries)
   }
 
-  listed
+  problems = inputs.findings.filter_map(finding => finding.problem)
+  if problems.size == config.feeds.size and problems.first() is some(first) {
+    fail Failure.bad_input(first.message)
+  }
+
+  inputs
+}
+
+fn read_feed(path: Path, source: Source) -> Feed {
+  bytes = io.read(path) catch e { fail Problem { reason: "{e.reason}", message: e.unquoted() } }
+  entries.read(source, bytes) catch NotAFeed(e) {
+    fail Problem { reason: e.reason, message: "{source.file}: {e.reason}" }
+  }
+}
+
+// Returns the names of the files that are down.
+fn warn_of_down_files(findings: [Finding], states: FileStates) -> Set<Text> {
+  var down = Set<Text>()
+  for finding in findings {
+    problem = finding.problem else continue
+    since = states.of(finding.source).down_since else panic("each finding was noted")
+    warn(finding.source.file, "down since {since}: {problem.reason}")
+    down.add(finding.source.file)
+  }
+
+  down
 }
 
 // Only a missing record means a first run. Starting afresh after damage would change identifiers.
@@ -73,23 +105,40 @@ fn save_record(history: Record, path: Path, out: Path?) {
   }
 }
 
-fn refuse_overwriting(out: Path, config_path: Path, config: Config, state: Path) {
-  if io.is_within(out, state) {
+fn refuse_overwriting(out: Path, options: Options, config: Config) {
+  if options.keep_going and config.feeds.any(saved => names_one_file(out, saved.file)) {
+    fail Failure.bad_usage("--out is one of the inputs")
+  }
+
+  if io.is_within(out, options.state.path()) {
     fail Failure.bad_usage("--out can't be in the --state folder")
   }
 
   // A feed that can't be looked at is bad input, and not a failure to write.
-  for saved in config.feeds {
+  needed: [SavedFeed] = if options.keep_going { [] } else { config.feeds }
+  for saved in needed {
     _ = io.stat(saved.file) catch e { fail Failure.bad_input(e.unquoted()) }
   }
 
-  if io.is_same_file(out, config_path)
-      or config.feeds.any(saved => io.is_same_file(out, saved.file)) {
+  if io.is_same_file(out, options.config.path())
+      or needed.any(saved => io.is_same_file(out, saved.file)) {
     fail Failure.bad_usage("--out is one of the inputs")
   }
 }
 
-fn run(config_path: Path, state: Path, out: Path?) {
+// Neither has to exist, even at the end of a link. A path that can't be looked up leads to no file,
+// so only its spelling is compared.
+fn names_one_file(first: Path, second: Path) -> Bool {
+  {
+    (one, other) = (file_details.resolve_link(first), file_details.resolve_link(second))
+    io.is_same_file(one, other) or (io.is_within(one, other) and io.is_within(other, one))
+  } catch _ {
+    "{first}" == "{second}"
+  }
+}
+
+// Returns the exit code.
+fn run(options: Options) -> u8 {
   // No feed goes out until the record is saved, so a crash can't forget a published identifier.
   claim before io.save_or_print(_, _) { io.save returned _ }
 
@@ -104,15 +153,19 @@ fn run(config_path: Path, state: Path, out: Path?) {
   }
 
   config = load_config()
-  if out is some(path) { refuse_overwriting(path, config_path, config, state) }
+  (state, out) = (options.state.path(), options.out?.path())
+  if out is some(path) { refuse_overwriting(path, options, config) }
 
   io.make_folders(state)
   _lock = io.lock("{state}/")
 
   record_path: Path = "{state}/record.json"
   var history = load_record(record_path)
-  listed = read_entries(config)
+  Inputs { listed, findings } = read_inputs(config, options.keep_going)
   now = Moment.from_seconds(Clock.now().seconds())
+  history.files.note(findings, now)
+  down = warn_of_down_files(findings, history.files)
+
   feed = history.merge(listed, config.blogs(), config.limits(), now)
   for ignored in history.backdated(listed) {
     warn(ignored.file, "ignored a backdated copy of {ignored.id}")
@@ -120,6 +173,7 @@ fn run(config_path: Path, state: Path, out: Path?) {
 
   save_record(history, record_path, out)
   io.save_or_print(out, add => add(atom.write(config.title, config.url, feed)))
+  if down.is_empty() { 0 } else { 4 }
 }
 
 spec fn keeps_to(feed: [Article], config: Config) -> Bool {
@@ -136,13 +190,11 @@ fn warn(file: Str, message: Str) { _ = report(0, "{file}: warning: {message}") }
 
 fn main() -> u8 {
   options = cli.read<Options>("onefeed") catch e { return cli.report(e) }
-  run(options.config.path(), options.state.path(), options.out?.path()) catch e {
-    return match e {
+  run(options) catch e {
+    match e {
       Failure(:bad_input(message)) => report(1, message)
       Failure(:bad_usage(message)) => report(2, message)
       io.Error(error) => report(3, error.unquoted())
     }
   }
-
-  0
 }

@@ -1,7 +1,8 @@
 // These tests run the real main, and the real Go decoder, on a simulated machine.
+import file_details
 import tasks
 import server/scenarios {
-  CommandResult, check_concurrent, main_host, read_file, run_command, write_file,
+  CommandResult, check_concurrent, main_host, read_file, remove_file, run_command, write_file,
 }
 import ./blogs { Blogs, Step }
 import ./decoding { Decoding }
@@ -220,9 +221,10 @@ test "a feed that can't be read exits with 1, whether or not there's an output y
 
 test "the output can't overwrite an input or the record" with scenarios {
   out = each("a.xml", "./feeds.json", "state/record.json")
+  command = each("feeds.json --state state", keep_going)
   with_tool(() => {
     before = read_file(out)
-    expect run_command("feeds.json --state state --out {out}").exit_code == 2
+    expect run_command("{command} --out {out}").exit_code == 2
     expect read_file(out) == before
   })
 }
@@ -814,12 +816,16 @@ fn Team.rss(self, posts: [Post]) -> Text {
 
 fn Team.lists(self, posts: [Post]) { write_file("{self}.xml", @rss(posts)) }
 
+fn feed_from_rss(posts: [Post]) -> Text {
+  written = posts.map(post => post.under(post.author).replace("<summary", `<summary type="html"`))
+  feed_around(posts, written)
+}
+
 // Runs the command twice, and expects these posts and warnings each time.
 fn expect_feed(posts: [Post], warnings: Str = "") {
-  written = posts.map(post => post.under(post.author).replace("<summary", `<summary type="html"`))
   for _ in 0..2 {
     expect run_command("feeds.json --state state")
-      == CommandResult { stdout: feed_around(posts, written), stderr: warnings }
+      == CommandResult { stdout: feed_from_rss(posts), stderr: warnings }
   }
 }
 
@@ -972,5 +978,148 @@ test "a text that comes back in the run of a join is shown" with scenarios {
         notes("search", 1, "Second."),
       ) == ["tag:pay.example,2026:1 First.", "tag:search.example,2026:1 First."]
     }
+  })
+}
+
+// In the tests below, files go down.
+const keep_going = "feeds.json --state state --keep-going"
+const error_page = "<html><body><h1>502 Bad Gateway</h1></body></html>\n"
+const not_a_feed = "it's XML, but not an RSS or Atom feed"
+
+fn Team.goes_down(self) { write_file("{self}.xml", error_page) }
+
+fn down(file: Str, since: Moment, reason: Str = not_a_feed) -> Text {
+  "onefeed: {file}: warning: down since {since}: {reason}\n"
+}
+
+// Waits for the next run, and returns its time.
+fn an_hour_later() -> Moment {
+  now = Moment.from_seconds(Clock.now().seconds()) + 1h
+  _ = tasks.sleep(now - Clock.now())
+  now
+}
+
+// Runs the command twice, and expects it to go on with these posts and warnings each time.
+fn expect_going_on(posts: [Post], warnings: Str) {
+  for _ in 0..2 {
+    expect run_command(keep_going)
+      == CommandResult { exit_code: 4, stdout: feed_from_rss(posts), stderr: warnings }
+  }
+}
+
+test "a run goes on without a down file, and gives the reason that would have stopped it"
+    with scenarios {
+  with_tool(() => {
+    configure([:pay, :search])
+    Team.pay.lists([pay_retries])
+    whole = Team.search.rss([ranking])
+    match each("missing", "denied", "folder", "loop", "error page", "ampersand", "cut short") {
+      "missing" => {}
+      "denied" => {
+        Team.search.lists([ranking])
+        main_host().edit_disk(disk => { disk.denied = ["search.xml"] })
+      }
+      "folder" => write_file("search.xml/feed", whole)
+      "loop" => link("search.xml", to: "search.xml")
+      "error page" => Team.search.goes_down()
+      "ampersand" => write_file("search.xml", whole.replace("Ranking", "R&D"))
+      else => write_file("search.xml", whole.trim_suffix("</rss>"))
+    }
+
+    stopped = run_command("feeds.json --state state")
+    expect stopped.exit_code == 1
+    reason = stopped.stderr.trim().strip_prefix("onefeed: search.xml: ") else panic("it's named")
+
+    warning = down("search.xml", an_hour_later(), reason)
+    expect_going_on([pay_retries], warning)
+    for _ in 0..2 {
+      expect run_command("{merge} --keep-going") == CommandResult { exit_code: 4, stderr: warning }
+      expect read_file("all.xml") == feed_from_rss([pay_retries])
+    }
+  })
+}
+
+fn link(name: Path, to: Path) {
+  main_host().edit_disk(disk => {
+    with Fs, Disk, FileInfo, FileControl = edit disk { file_details.make_symlink(to, name) }
+  })
+}
+
+test "a feed with no entries isn't down, and nor is a config with no files" with scenarios {
+  with_tool(() => {
+    configure([Team.pay][..each(0, 1)])
+    Team.pay.lists([])
+    result = run_command(keep_going)
+    expect result.exit_code == 0 and result.stderr == ""
+  })
+}
+
+test "a run stops as ever if all the files are down, or the record is" with scenarios {
+  with_tool(() => {
+    _ = merged()
+    write_file("a.xml", error_page)
+    write_file(each("b.xml", "state/record.json"), error_page)
+    before = (read_file("all.xml"), read_file("state/record.json"))
+
+    stopped = run_command(merge)
+    expect stopped.exit_code == 1 and run_command("{merge} --keep-going") == stopped
+    expect (read_file("all.xml"), read_file("state/record.json")) == before
+  })
+}
+
+test "a file is down since the first saved run to find it so, after it was last read or added"
+    with scenarios {
+  with_tool(() => {
+    configure([:pay, :search])
+    Team.pay.lists([pay_retries])
+    Team.search.goes_down()
+    expect run_command(merge).exit_code == 1
+
+    first = an_hour_later()
+    expect_going_on([pay_retries], down("search.xml", first))
+
+    // This run reads it, but saves nothing.
+    _ = an_hour_later()
+    Team.pay.goes_down()
+    Team.search.lists([])
+    expect run_command(merge).exit_code == 1
+
+    Team.pay.lists([pay_retries])
+    remove_file("search.xml")
+    expect_going_on([pay_retries], down("search.xml", first, "no such file or folder"))
+
+    if each(true, false) { Team.search.lists([]) } else { configure([:pay]) }
+    expect_feed([pay_retries])
+
+    configure([:pay, :search])
+    Team.search.goes_down()
+    expect_going_on([pay_retries], down("search.xml", an_hour_later()))
+  })
+}
+
+test "a failure to write outranks a down file" with scenarios {
+  with_tool(() => {
+    remove_file("b.xml")
+    expect run_command("{keep_going} --out missing/all.xml").exit_code == 3
+  })
+}
+
+test "the output can't take a down file's place, by any name" with scenarios {
+  with_tool(() => {
+    remove_file("b.xml")
+    out = each("b.xml", "./b.xml", "to-b", "elsewhere", "a.xml")
+    link("to-b", to: "b.xml")
+    if out == "elsewhere" { link("b.xml", to: "elsewhere") }
+    expect run_command("{keep_going} --out {out}")
+      == CommandResult { exit_code: 2, stderr: "onefeed: --out is one of the inputs\n" }
+
+    expect read_file("b.xml") is none and read_file("state/record.json") is none
+  })
+}
+
+test "the output can't take the place of a file that can't be read" with scenarios {
+  with_tool(() => {
+    main_host().edit_disk(disk => { disk.denied = ["b.xml"] })
+    expect run_command("{keep_going} --out b.xml").exit_code == 2
   })
 }

@@ -2,6 +2,7 @@
 import json { Json }
 import ./articles { Article }
 import ./entries { Entry }
+import ./file_states { FileStates }
 import ./links { Address }
 import ./matching { Keys }
 import ./origins
@@ -14,6 +15,7 @@ pub type Record {
   articles: List<Article> = [],
   ambiguous_addresses: Set<Address> = Set(),
   strays: Set<Stray> = Set(),
+  pub files: FileStates = FileStates.new(),
 }
 
 pub Record is Json { is_saved = true }
