@@ -3,6 +3,7 @@
 // Merges the saved feeds that CONFIG lists into one Atom feed.
 import cli
 import file_details
+import file_trees
 import io
 import json
 import settings
@@ -20,7 +21,7 @@ data Options {
   config: cli.File,  // a JSON file that lists the saved feeds
   state: cli.File,   // the folder that keeps the record of past decisions
   out: cli.File?,    // save the feed here instead of printing it
-  keep_going: Bool,  // go on without a file that's missing, unreadable or not a feed
+  keep_going: Bool,  // if a file is down, go on with its last good contents
 }
 
 Options is cli.Cli {
@@ -37,24 +38,36 @@ fn load_config() -> Config {
 }
 
 // The entries and the findings are both in the config's order.
-data Inputs { listed: List<Entry> = [], findings: List<Finding> = [] }
+data Inputs {
+  listed: List<Entry> = [],
+  findings: List<Finding> = [],
+  unkept: Map<Text, List<u8>> = Map(),  // by digest, the good contents that have yet to be saved
+}
 
-fn read_inputs(config: Config, keep_going: Bool) -> Inputs {
+// `kept` is the folder of last good contents.
+fn read_inputs(config: Config, keep_going: Bool, states: FileStates, kept: Path) -> Inputs {
   var inputs = Inputs {}
   for saved in config.feeds {
     source = Source { blog: saved.blog, file: saved.name(), url: saved.url }
-    feed = read_feed(saved.file, source) catch problem {
+    last_good = states.of(source).last_good
+    (bytes, feed) = read_feed(saved.file, source) catch problem {
       if not keep_going { fail Failure.bad_input(problem.message) }
-      inputs.findings.push(Finding { source, problem })
+      inputs.findings.push(Finding { source, outcome: :down(problem) })
+      if last_good is some(digest) { inputs.listed.append(stand_in(source, kept, digest)) }
       continue
     }
 
     for warning in feed.warnings { warn(source.file, warning) }
-    inputs.findings.push(Finding { source, problem: none })
     inputs.listed.append(feed.entries)
+
+    // Only a saved record shows that they've reached the disk, and they may be damaged since.
+    digest = file_states.digest(bytes)
+    is_kept = last_good == digest and ((io.read("{kept}/{digest}") == bytes) catch _ { false })
+    if not is_kept { inputs.unkept[digest] = bytes }
+    inputs.findings.push(Finding { source, outcome: :good(digest) })
   }
 
-  problems = inputs.findings.filter_map(finding => finding.problem)
+  problems = inputs.findings.filter_map(finding => finding.problem())
   if problems.size == config.feeds.size and problems.first() is some(first) {
     fail Failure.bad_input(first.message)
   }
@@ -62,10 +75,39 @@ fn read_inputs(config: Config, keep_going: Bool) -> Inputs {
   inputs
 }
 
-fn read_feed(path: Path, source: Source) -> Feed {
+fn read_feed(path: Path, source: Source) -> (List<u8>, Feed) {
   bytes = io.read(path) catch e { fail Problem { reason: "{e.reason}", message: e.unquoted() } }
-  entries.read(source, bytes) catch NotAFeed(e) {
+  feed = entries.read(source, bytes) catch NotAFeed(e) {
     fail Problem { reason: e.reason, message: "{source.file}: {e.reason}" }
+  }
+
+  (bytes, feed)
+}
+
+// Last good contents are part of the record, so damage to them stops the run too.
+fn stand_in(source: Source, kept: Path, digest: Str) -> List<Entry> {
+  path: Path = "{kept}/{digest}"
+  context = "the last good contents of {source.file}: {path}"
+  bytes = io.read(path) catch e { fail Failure.bad_input("{context}: {e.reason}") }
+  if file_states.digest(bytes) != digest { fail Failure.bad_input("{context}: it's damaged") }
+
+  feed = entries.read(source, bytes) catch e { fail Failure.bad_input("{context}: {e.reason}") }
+  feed.entries
+}
+
+// New contents go beside the old, so a crash leaves either record with all that it names.
+fn keep_contents(take unkept: Map<Text, List<u8>>, kept: Path) {
+  folder = io.Folder.open_or_create(kept)
+  for digest, bytes in unkept { folder.save(digest, bytes) }
+}
+
+// Removes the contents that the record doesn't name, and any that a crash left half saved.
+fn forget_contents(states: FileStates, kept: Path) {
+  needed = states.needed()
+  folder = io.Folder.open_to_edit(kept)
+  for name in folder.list_names() {
+    is_ours = file_states.is_digest(name) or file_trees.is_unfinished(name)
+    if is_ours and not needed.has(name) { folder.remove(name, durable: false) }
   }
 }
 
@@ -73,7 +115,7 @@ fn read_feed(path: Path, source: Source) -> Feed {
 fn warn_of_down_files(findings: [Finding], states: FileStates) -> Set<Text> {
   var down = Set<Text>()
   for finding in findings {
-    problem = finding.problem else continue
+    problem = finding.problem() else continue
     since = states.of(finding.source).down_since else panic("each finding was noted")
     warn(finding.source.file, "down since {since}: {problem.reason}")
     down.add(finding.source.file)
@@ -160,18 +202,25 @@ fn run(options: Options) -> u8 {
   _lock = io.lock("{state}/")
 
   record_path: Path = "{state}/record.json"
+  kept: Path = "{state}/last-good"
   var history = load_record(record_path)
-  Inputs { listed, findings } = read_inputs(config, options.keep_going)
+  Inputs { listed, findings, unkept } = read_inputs(config, options.keep_going, history.files, kept)
   now = Moment.from_seconds(Clock.now().seconds())
   history.files.note(findings, now)
   down = warn_of_down_files(findings, history.files)
+  keep_contents(unkept, kept)
 
   feed = history.merge(listed, config.blogs(), config.limits(), now)
   for ignored in history.backdated(listed) {
+    if down.has(ignored.file) { continue }
     warn(ignored.file, "ignored a backdated copy of {ignored.id}")
   }
 
   save_record(history, record_path, out)
+  forget_contents(history.files, kept) catch e {
+    warn("{kept}", "couldn't remove old contents: {e.reason}")
+  }
+
   io.save_or_print(out, add => add(atom.write(config.title, config.url, feed)))
   if down.is_empty() { 0 } else { 4 }
 }

@@ -1123,3 +1123,162 @@ test "the output can't take the place of a file that can't be read" with scenari
     expect run_command("{keep_going} --out b.xml").exit_code == 2
   })
 }
+
+const synonyms = Post {
+  ..ranking,
+  id: "tag:search.example,2026:synonyms",
+  title: "Synonyms",
+  link: "https://search.example/synonyms",
+  published: 1,
+  updated: 1,
+  summary: "A sofa is a couch.",
+}
+
+test "the contents that stand in are those of the last run that read them and saved the record"
+    with scenarios {
+  with_tool(() => {
+    configure([:search, :pay])
+    Team.pay.lists([pay_retries])
+    Team.search.lists([ranking, synonyms])
+    expect_feed([ranking, synonyms, pay_retries])
+
+    Team.search.lists([ranking])
+    expect run_command(each(merge, keep_going)).exit_code == 0
+
+    Team.search.lists([synonyms])
+    Team.pay.goes_down()
+    expect run_command(merge).exit_code == 1
+
+    Team.search.goes_down()
+    Team.pay.lists([pay_refunds])
+    warning = down("search.xml", an_hour_later())
+    expect_going_on([pay_refunds, ranking], warning)
+
+    _ = tasks.sleep(24h * 4000)
+    expect_going_on([pay_refunds, ranking], warning)
+
+    Team.search.lists([synonyms])
+    expect_feed([pay_refunds, synonyms])
+  })
+}
+
+test "last good contents belong to a blog, a file and a URL together" with scenarios {
+  (part, changed) = each(
+    (`"Search"`, `"Other"`),
+    (`"search.xml"`, `"other.xml"`),
+    ("//search.example", "//bot:secret@search.example"),
+    ("search.example/feed.xml", "search.example/rss.xml"),
+  )
+
+  with_tool(() => {
+    configure([:pay, :search])
+    Team.pay.lists([pay_retries])
+    Team.search.lists([ranking])
+    expect_feed([ranking, pay_retries])
+
+    Team.search.goes_down()
+    write_file("other.xml", error_page)
+    expect_going_on([ranking, pay_retries], down("search.xml", an_hour_later()))
+
+    write_file(
+      "feeds.json",
+      (read_file("feeds.json") else panic("it's there")).replace(part, changed),
+    )
+    file = if part == `"search.xml"` { "other.xml" } else { "search.xml" }
+    expect_going_on([pay_retries], down(file, an_hour_later()))
+
+    configure([:pay, :search])
+    expect_going_on([pay_retries], down("search.xml", an_hour_later()))
+  })
+}
+
+test "a down file with no last good contents keeps its blog in the config" with scenarios {
+  with_tool(() => {
+    write_file("state/record.json", earlier_record)
+    configure([:pay, :digest])
+    Team.pay.goes_down()
+    Team.digest.lists([pick])
+    as_recorded = Post { ..teaser, id: retries.id, published: 1 }
+    warning = down("pay.xml", an_hour_later())
+    expect run_command(keep_going)
+      == CommandResult { exit_code: 4, stdout: feed_of("Payments", [as_recorded]), stderr: warning }
+  })
+}
+
+test "a down file gets no other warning, and the other files get theirs" with scenarios {
+  with_tool(() => {
+    configure([:pay, :search])
+    Team.pay.lists([pay_refunds])
+    Team.search.lists([ranking])
+    expect_feed([pay_refunds, ranking])
+
+    Team.pay.lists([Post { ..pay_refunds, published: 4, link: "ftp://pay.example/" }])
+    Team.search.lists([Post { ..ranking, published: 1, summary: "Old." }])
+    bad_link =
+      "onefeed: pay.xml: warning: left out a link that isn't a web address: ftp://pay.example/\n"
+    searchs = backdated("search.xml", ranking.id)
+    expect_feed([pay_refunds, ranking], bad_link + backdated("pay.xml", pay_refunds.id) + searchs)
+
+    Team.pay.goes_down()
+    expect_going_on([pay_refunds, ranking], down("pay.xml", an_hour_later()) + searchs)
+  })
+}
+
+fn kept_path(contents: Str) -> Text { "state/last-good/{file_states.digest(contents)}" }
+
+test "only the latest contents are kept, for as long as any file needs them" with scenarios {
+  edited = a_xml.replace("One", "First")
+  with_tool(() => {
+    write_file("state/last-good/notes.txt", "The operator's own")
+    write_file("b.xml", a_xml)
+    _ = merged()
+    write_file("b.xml", edited)
+    _ = merged()
+    expect read_file(kept_path(a_xml)) == a_xml and read_file(kept_path(edited)) == edited
+
+    write_file("b.xml", a_xml)
+    _ = merged()
+    expect read_file(kept_path(a_xml)) == a_xml and read_file(kept_path(edited)) is none
+
+    configure([])
+    _ = merged()
+    expect read_file(kept_path(a_xml)) is none
+    expect read_file("state/last-good/notes.txt") == "The operator's own"
+  })
+}
+
+test "old contents that can't be removed don't keep the feed from going out" with scenarios {
+  with_tool(() => {
+    write_file("{kept_path("")}/inside", "")
+    warning =
+      "onefeed: state/last-good: warning: couldn't remove old contents: the folder isn't empty\n"
+    expect run_command(merge) == CommandResult { stderr: warning }
+    expect read_file("all.xml") is not none
+  })
+}
+
+test "damaged last good contents never stand in, and are mended once the file is read"
+    with scenarios {
+  with_tool(() => {
+    _ = merged()
+    before = (read_file("all.xml"), read_file("state/record.json"))
+    match each<Str?>(none, "", b_xml) {
+      some(other) => write_file(kept_path(a_xml), other)
+      none => remove_file(kept_path(a_xml))
+    }
+
+    write_file("a.xml", error_page)
+    result = run_command("{merge} --keep-going")
+    expect result.exit_code == 1
+    expect result.stderr.starts_with(
+      "onefeed: the last good contents of a.xml: {kept_path(a_xml)}: "
+    )
+    expect (read_file("all.xml"), read_file("state/record.json")) == before
+
+    write_file("a.xml", a_xml)
+    _ = merged()
+    write_file("a.xml", error_page)
+    result_now = run_command(keep_going)
+    expect result_now.exit_code == 4 and result_now.stdout == before.0
+  })
+}
