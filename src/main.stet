@@ -1,4 +1,4 @@
-// onefeed CONFIG --state FOLDER [--out FILE] [--keep-going]
+// onefeed CONFIG --state FOLDER [--out FILE] [--keep-going] [--report FILE]
 //
 // Merges the saved feeds that CONFIG lists into one Atom feed.
 import cli
@@ -15,17 +15,19 @@ import ./decoding { NotAFeed }
 import ./entries { Entry, Feed, Source }
 import ./file_states { FileStates, Finding, Problem }
 import ./record { Record }
+import ./reports
 
 // Merges saved RSS and Atom feeds into one Atom feed, with each article in it once.
 data Options {
-  config: cli.File,  // a JSON file that lists the saved feeds
-  state: cli.File,   // the folder that keeps the record of past decisions
-  out: cli.File?,    // save the feed here instead of printing it
-  keep_going: Bool,  // if a file is down, go on with its last good contents
+  config: cli.File,   // a JSON file that lists the saved feeds
+  state: cli.File,    // the folder that keeps the record of past decisions
+  out: cli.File?,     // save the feed here instead of printing it
+  keep_going: Bool,   // if a file is down, go on with its last good contents
+  report: cli.File?,  // save how each file fared here, as JSON
 }
 
 Options is cli.Cli {
-  config as "CONFIG", state as "--state FOLDER", out as "--out FILE"
+  config as "CONFIG", state as "--state FOLDER", out as "--out FILE", report as "--report FILE"
 }
 
 // Each holds the message for the user.
@@ -134,26 +136,32 @@ fn load_record(path: Path) -> Record {
   json.decode_saved<Record>(saved) catch e { fail Failure.bad_input("{path}: {e}") }
 }
 
-fn save_record(history: Record, path: Path, out: Path?) {
+fn save_record(history: Record, path: Path, out: Path?, report_path: Path?) {
   claim if succeeds { io.save returned _ }
 
-  // The feed won't be written over it. A link to a file can only be told once the file exists.
+  // No output will be written over it. A link to a file can only be told once the file exists.
   claim before io.is_same_file(_, _) { io.save returned _ }
   claim if succeeds and out is some(feed) { io.is_same_file(feed, path) returned false }
+  claim if succeeds and report_path is some(rows) { io.is_same_file(rows, path) returned false }
 
   io.save(path, json.pretty(json.encode(history)) + "\n")
   if out is some(feed) and io.is_same_file(feed, path) {
     fail Failure.bad_usage("--out is a link to the record")
   }
+
+  if report_path is some(rows) and io.is_same_file(rows, path) {
+    fail Failure.bad_usage("--report is a link to the record")
+  }
 }
 
-fn refuse_overwriting(out: Path, options: Options, config: Config) {
+// `option` is the one that names the output.
+fn refuse_overwriting(option: Str, out: Path, options: Options, config: Config) {
   if options.keep_going and config.feeds.any(saved => names_one_file(out, saved.file)) {
-    fail Failure.bad_usage("--out is one of the inputs")
+    fail Failure.bad_usage("{option} is one of the inputs")
   }
 
   if io.is_within(out, options.state.path()) {
-    fail Failure.bad_usage("--out can't be in the --state folder")
+    fail Failure.bad_usage("{option} can't be in the --state folder")
   }
 
   // A feed that can't be looked at is bad input, and not a failure to write.
@@ -164,7 +172,7 @@ fn refuse_overwriting(out: Path, options: Options, config: Config) {
 
   if io.is_same_file(out, options.config.path())
       or needed.any(saved => io.is_same_file(out, saved.file)) {
-    fail Failure.bad_usage("--out is one of the inputs")
+    fail Failure.bad_usage("{option} is one of the inputs")
   }
 }
 
@@ -195,8 +203,14 @@ fn run(options: Options) -> u8 {
   }
 
   config = load_config()
-  (state, out) = (options.state.path(), options.out?.path())
-  if out is some(path) { refuse_overwriting(path, options, config) }
+  (state, out, report_path) = (options.state.path(), options.out?.path(), options.report?.path())
+  if out is some(path) { refuse_overwriting("--out", path, options, config) }
+  if report_path is some(path) {
+    refuse_overwriting("--report", path, options, config)
+    if out is some(other) and names_one_file(path, other) {
+      fail Failure.bad_usage("--report and --out name one file")
+    }
+  }
 
   io.make_folders(state)
   _lock = io.lock("{state}/")
@@ -216,12 +230,17 @@ fn run(options: Options) -> u8 {
     warn(ignored.file, "ignored a backdated copy of {ignored.id}")
   }
 
-  save_record(history, record_path, out)
+  save_record(history, record_path, out, report_path)
   forget_contents(history.files, kept) catch e {
     warn("{kept}", "couldn't remove old contents: {e.reason}")
   }
 
   io.save_or_print(out, add => add(atom.write(config.title, config.url, feed)))
+  if report_path is some(path) {
+    rows = reports.rows(findings, history.files, listed, feed)
+    io.save_or_print(path, add => add(json.pretty(json.encode(rows)) + "\n"))
+  }
+
   if down.is_empty() { 0 } else { 4 }
 }
 

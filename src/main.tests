@@ -1,5 +1,6 @@
 // These tests run the real main, and the real Go decoder, on a simulated machine.
 import file_details
+import json
 import tasks
 import server/scenarios {
   CommandResult, check_concurrent, main_host, read_file, remove_file, run_command, write_file,
@@ -222,9 +223,10 @@ test "a feed that can't be read exits with 1, whether or not there's an output y
 test "the output can't overwrite an input or the record" with scenarios {
   out = each("a.xml", "./feeds.json", "state/record.json")
   command = each("feeds.json --state state", keep_going)
+  option = each("--out", "--report")
   with_tool(() => {
     before = read_file(out)
-    expect run_command("{command} --out {out}").exit_code == 2
+    expect run_command("{command} {option} {out}").exit_code == 2
     expect read_file(out) == before
   })
 }
@@ -786,7 +788,7 @@ table Team | blog: Str  | path: Str {
   archive  | "Search"   | "search.example/archive.xml"
 }
 
-fn configure(teams: [Team]) {
+fn configure(teams: [Team], max_per_blog: Int = 10) {
   feeds = teams.map(team => """
     \{"blog": "{team.blog}", "file": "{team}.xml", "url": "https://{team.path}"}
     """)
@@ -794,7 +796,8 @@ fn configure(teams: [Team]) {
   write_file(
     "feeds.json",
     """
-      \{"title": "All", "url": "https://all.example/feed.xml", "feeds": [{feeds.join(", ")}]}
+      \{"title": "All", "url": "https://all.example/feed.xml", "max_per_blog": {max_per_blog},
+      "feeds": [{feeds.join(", ")}]}
       """,
   )
 }
@@ -1110,8 +1113,9 @@ test "the output can't take a down file's place, by any name" with scenarios {
     out = each("b.xml", "./b.xml", "to-b", "elsewhere", "a.xml")
     link("to-b", to: "b.xml")
     if out == "elsewhere" { link("b.xml", to: "elsewhere") }
-    expect run_command("{keep_going} --out {out}")
-      == CommandResult { exit_code: 2, stderr: "onefeed: --out is one of the inputs\n" }
+    option = each("--out", "--report")
+    expect run_command("{keep_going} {option} {out}")
+      == CommandResult { exit_code: 2, stderr: "onefeed: {option} is one of the inputs\n" }
 
     expect read_file("b.xml") is none and read_file("state/record.json") is none
   })
@@ -1120,7 +1124,7 @@ test "the output can't take a down file's place, by any name" with scenarios {
 test "the output can't take the place of a file that can't be read" with scenarios {
   with_tool(() => {
     main_host().edit_disk(disk => { disk.denied = ["b.xml"] })
-    expect run_command("{keep_going} --out b.xml").exit_code == 2
+    expect run_command("{keep_going} {each("--out", "--report")} b.xml").exit_code == 2
   })
 }
 
@@ -1280,5 +1284,172 @@ test "damaged last good contents never stand in, and are mended once the file is
     write_file("a.xml", error_page)
     result_now = run_command(keep_going)
     expect result_now.exit_code == 4 and result_now.stdout == before.0
+  })
+}
+
+// One file's object in the report.
+fn Team.row(
+  self,
+  status: Str,
+  listed: Int,
+  shown: Int,
+  since: Moment? = none,
+  why: Str = not_a_feed,
+) -> Text {
+  (problem, time) = if since is some(moment) {
+    ("\"{why}\"", "\"{moment}\"")
+  } else {
+    ("null", "null")
+  }
+
+  """
+    \{"blog": "{@blog}", "file": "{self}.xml", "status": "{status}", "problem": {problem},
+    "down_since": {time}, "entries": {listed}, "shown": {shown}}
+    """
+}
+
+fn expect_report(rows: [Text]) {
+  expect read_file("report.json") == json.pretty("[{rows.join(",")}]") + "\n"
+}
+
+test "the page keeps going through an error page, a cut download and a changed URL" with scenarios {
+  refunds = Post { ..pay_refunds, published: 4, updated: 4, summary: "Refunds take a day." }
+  facets = Post { ..ranking, id: "urn:x:facets", link: "/facets", published: 5 }
+  stemming = Post { ..synonyms, id: "urn:x:stemming", link: "https://search.example/stemming" }
+  on_ranking = Post { ..pick, link: ranking.link, published: 6 }
+  revised = Post { ..ranking, updated: 7, summary: "Fresh pages rank a little higher." }
+  with_report = "{keep_going} --report report.json"
+  with_tool(() => {
+    configure([:pay, :search, :digest], max_per_blog: 2)
+    Team.pay.lists([pay_retries])
+    Team.search.lists([ranking, synonyms, stemming])
+    Team.digest.lists([])
+    expect_feed([ranking, pay_retries, synonyms])
+
+    Team.pay.lists([refunds, pay_retries])
+    Team.search.goes_down()
+    since = an_hour_later()
+    expect_going_on([refunds, ranking, pay_retries, synonyms], down("search.xml", since))
+
+    _ = an_hour_later()
+    Team.search.lists([facets])
+    Team.digest.lists([Post { ..on_ranking, title: "R&D" }])
+    stopped = run_command("feeds.json --state state")
+    expect stopped.exit_code == 1 and stopped.stdout == ""
+    expect stopped.stderr.starts_with("onefeed: digest.xml: ")
+
+    write_file(
+      "search.xml",
+      Team.search.rss([facets, ranking]).cut_text("<title>Ranking</title><link>https").0,
+    )
+    Team.digest.lists([on_ranking])
+    cut_short = "XML syntax error on line 7: unexpected EOF"
+    expect run_command(with_report) == CommandResult {
+      exit_code: 4,
+      stdout: feed_from_rss([refunds, ranking, pay_retries, synonyms]),
+      stderr: down("search.xml", since, cut_short),
+    }
+
+    digests = Team.digest.row("ok", 1, 0)
+    expect_report([
+      Team.pay.row("ok", 2, 2),
+      Team.search.row("held", 3, 2, since, cut_short),
+      digests,
+    ])
+
+    Team.search.lists([Post { ..revised, published: 7 }, stemming])
+    expect run_command(keep_going)
+      == CommandResult { stdout: feed_from_rss([refunds, revised, pay_retries, stemming]) }
+
+    config = read_file("feeds.json") else panic("it's there")
+    write_file("feeds.json", config.replace("pay.example/", "pay.example/blog/"))
+    Team.pay.goes_down()
+    write_file("search.xml", "")
+    (again, empty) = (an_hour_later(), "it isn't one XML document")
+    expect run_command(with_report) == CommandResult {
+      exit_code: 4,
+      stdout: feed_from_rss([revised, stemming]),
+      stderr: down("pay.xml", again) + down("search.xml", again, empty),
+    }
+
+    rows = [
+      Team.pay.row("absent", 0, 0, again),
+      Team.search.row("held", 2, 2, again, empty),
+      digests,
+    ]
+    expect_report(rows)
+
+    Team.digest.goes_down()
+    expect run_command(with_report)
+      == CommandResult { exit_code: 1, stderr: "onefeed: pay.xml: {not_a_feed}\n" }
+    expect_report(rows)
+  })
+}
+
+test "an article is shown once for each of its own blog's files that lists it" with scenarios {
+  with_tool(() => {
+    configure([:search, :archive, :digest, :weekly])
+    Team.search.lists([ranking, ranking, synonyms])
+    Team.archive.lists([Post { ..ranking, id: "17" }])
+    Team.digest.lists([Post { ..pick, link: ranking.link }])
+    Team.weekly.lists([])
+    write_file("report.json", "An earlier and longer one. ".repeat(99))
+    expect run_command("{merge} --report report.json") == CommandResult {}
+    digests = Team.digest.row("ok", 1, 0)
+    expect_report([
+      Team.search.row("ok", 3, 2),
+      Team.archive.row("ok", 1, 1),
+      digests,
+      Team.weekly.row("ok", 0, 0),
+    ])
+
+    // Only the digest now carries it, and contents with no entries are held like any others.
+    configure([:weekly, :digest, :search])
+    Team.search.lists([])
+    Team.weekly.goes_down()
+    since = an_hour_later()
+    expect run_command("{keep_going} --report report.json").stdout == feed_from_rss([ranking])
+    expect_report([Team.weekly.row("held", 0, 0, since), digests, Team.search.row("ok", 0, 0)])
+  })
+}
+
+test "the report is only saved once the feed is, and failing to save it exits with 3"
+    with scenarios {
+  with_tool(() => {
+    command = each("feeds.json --state state", keep_going)
+    if command == keep_going { remove_file("b.xml") }
+    expect run_command("{command} --out missing/all.xml --report report.json").exit_code == 3
+    expect read_file("report.json") is none
+
+    expect run_command("{command} --out all.xml --report missing/report.json").exit_code == 3
+    expect read_file("all.xml") is not none
+  })
+}
+
+test "the report can't take the feed's place, whether or not there is one yet" with scenarios {
+  with_tool(() => {
+    if each(true, false) { _ = merged() }
+    before = read_file("all.xml")
+    link("to-all", to: "all.xml")
+    (out, other) = each(
+      ("all.xml", "all.xml"),
+      ("all.xml", "./all.xml"),
+      ("all.xml", "to-all"),
+      ("to-all", "all.xml"),
+    )
+    expect run_command("feeds.json --state state --out {out} --report {other}")
+      == CommandResult { exit_code: 2, stderr: "onefeed: --report and --out name one file\n" }
+    expect read_file("all.xml") == before
+  })
+}
+
+test "a link can't lead the report over the record, even in the first run" with scenarios {
+  with_tool(() => {
+    link("to-record", to: "state/record.json")
+    for _ in 0..2 {
+      expect run_command("{merge} --report to-record").exit_code == 2
+    }
+
+    expect merged().size == 3
   })
 }
