@@ -111,6 +111,8 @@ fn forget_contents(states: FileStates, kept: Path) {
     is_ours = file_states.is_digest(name) or file_trees.is_unfinished(name)
     if is_ours and not needed.has(name) { folder.remove(name, durable: false) }
   }
+
+  folder.sync()
 }
 
 // Returns the names of the files that are down.

@@ -7,6 +7,7 @@ import server/scenarios {
 }
 import ./blogs { Blogs, Step }
 import ./decoding { Decoding }
+import ./outages { Found, Mishap, Outages }
 
 const feeds_json = """
   \{"title": "All", "url": "https://all.example/feed.xml", "max_per_blog": 2, "feeds": [
@@ -1451,5 +1452,147 @@ test "a link can't lead the report over the record, even in the first run" with 
     }
 
     expect merged().size == 3
+  })
+}
+
+// Runs the command an hour after each step. Its twin has a state folder of its own, and is really
+// given the contents that the model says stand in.
+fn check_outages(steps: [(Step, Mishap, Bool)]) {
+  first: List<(Step, Mishap, Bool)> = [
+    (:publish(:cy, :id_and_link, 1), :go_down_or_up(:ann), true),
+    (:publish(:bo, :link, 2), :nothing, true),
+  ]
+
+  with_tool(() => {
+    var writers = Blogs.new(), model = Outages.new()
+    for (step, mishap, may_go_on) in first + steps {
+      now = an_hour_later()
+      served = Map.of_pairs(writers.files_after(step, now))
+      model.apply(mishap)
+      found = model.find(served, now)
+      write_file("feeds.json", outages.config_of(found))
+      for one in found {
+        write_file(
+          one.line.file,
+          if one.down_since is none { served[one.line.file] } else { error_page },
+        )
+      }
+
+      command = if may_go_on { keep_going } else { "feeds.json --state state" }
+      result = run_command("{command} --report report.json")
+      down_files = found.filter(one => one.down_since is not none).map(one => copy one.line.file)
+      if down_files.first() is some(file) and (not may_go_on or down_files.size == found.size) {
+        expect result == CommandResult { exit_code: 1, stderr: "onefeed: {file}: {not_a_feed}\n" }
+        continue
+      }
+
+      model.save(found)
+      for one in found {
+        write_file(one.line.file, one.contents else "<rss><channel/></rss>")
+      }
+
+      twin = run_command("feeds.json --state twin --report twin.json")
+      expect twin.exit_code == 0
+
+      warnings = found.filter_map(one => down(one.line.file, try one.down_since))
+        + twin.stderr.lines()
+          .filter(line => not down_files.any(file => line.starts_with("onefeed: {file}:")))
+          .map(line => "{line}\n")
+
+      exit_code: Int = if down_files.is_empty() { 0 } else { 4 }
+      expect result == CommandResult { exit_code, stdout: twin.stdout, stderr: warnings.join("") }
+      expect_twins_report(found)
+    }
+  })
+}
+
+fn expect_twins_report(found: [Found]) {
+  [rows, twins] = ["report.json", "twin.json"].map(name => {
+    json.decode<List<reports.Row>>(read_file(name) else panic("it was saved"))
+  }) else panic("there are two")
+
+  expect rows.size == found.size
+  for at, one in found {
+    expect rows[at].status.name == one.status()
+    expect rows[at] == reports.Row {
+      ..twins[at],
+      status: rows[at].status,
+      problem: one.down_since.map(_ => copy not_a_feed),
+      down_since: one.down_since,
+    }
+  }
+}
+
+type Troubles = List<(Step, Mishap, Bool)> where it.size <= 12
+
+test "whatever goes down, the feed is the one that unchanged files would give" (steps: Troubles)
+    with scenarios {
+  set_time_limit(120s)
+  check_outages(steps)
+}
+
+// A quick test run draws few histories, so this one has every kind of mishap.
+test "a history of outages and config changes gives its twin's feeds" with scenarios {
+  check_outages([
+    (:publish(:ann, :nothing, 3), :go_down_or_up(:ann), false),
+    (:repost_or_drop(0, :bo, 0), :nothing, true),
+    (:revise(0, :content, true), :nothing, true),
+    (:serve_stale(:cy, 1), :nothing, false),
+    (:publish(:cy, :id, 3), :go_down_or_up(:cy), false),
+    (:withdraw_or_restore(1), :nothing, true),
+    (:withdraw_or_restore(1), :go_down_or_up(:bo), true),
+    (:undo(0, false), :go_down_or_up(:ann), true),
+    (:change_id(0), :go_down_or_up(:ann), true),
+    (:revise(1, :title, false), :rename_or_undo(:cy), true),
+    (:revise(1, :link, false), :rename_or_undo(:cy), true),
+    (:publish(:ann, :id, 0), :move_or_undo(:bo), true),
+    (:publish(:ann, :id, 1), :go_down_or_up(:cy), true),
+    (:publish(:bo, :id, 1), :leave_or_join(:cy), true),
+    (:publish(:bo, :id, 2), :go_down_or_up(:cy), true),
+    (:publish(:bo, :id, 3), :leave_or_join(:cy), true),
+    (:publish(:cy, :link, 3), :go_down_or_up(:bo), true),
+  ])
+}
+
+test "whatever fails, the contents that stand in are those of the record that was saved"
+    with scenarios {
+  set_time_limit(120s)
+  with_tool(() => {
+    configure([:pay, :search])
+    Team.pay.lists([pay_retries])
+    Team.search.lists([ranking])
+    expect run_command(merge) == CommandResult {}
+    (old_record, old_feed) = (read_file("state/record.json"), read_file("all.xml"))
+
+    Team.search.lists([synonyms])
+    simulate(() => { _ = run_command(merge) })
+
+    // A run that finishes the work has to last, whatever it found half done.
+    if each(false, true) {
+      expect run_command(merge) == CommandResult {}
+      scenarios.power_loss()
+    }
+
+    was_saved = read_file("state/record.json") != old_record
+    expect was_saved or read_file("all.xml") == old_feed
+
+    Team.search.goes_down()
+    posts = if was_saved { [pay_retries, synonyms] } else { [ranking, pay_retries] }
+    expect_going_on(posts, down("search.xml", an_hour_later()))
+    main_host().edit_disk(disk => {
+      expect disk.files.count((name, _) => name.contains("last-good/")) == 2
+    })
+  })
+}
+
+test "a run that needs last good contents and one that forgets them act as if one ran after the other"
+    with scenarios {
+  with_tool(() => {
+    _ = merged()
+    write_file("a.xml", a_xml.replace("<guid>1", "<guid>9").replace("/1<", "/9<"))
+    write_file("b.xml", error_page)
+    write_file("c.xml", b_xml)
+    write_file("other.json", feeds_json.replace("b.xml", "c.xml"))
+    check_concurrent("{merge} --keep-going", "other.json --state state --out all.xml")
   })
 }
