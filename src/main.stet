@@ -182,8 +182,11 @@ fn refuse_overwriting(option: Str, out: Path, options: Options, config: Config) 
 // so only its spelling is compared.
 fn names_one_file(first: Path, second: Path) -> Bool {
   {
+    if (io.stat(first) else io.stat(second)) is not none { return io.is_same_file(first, second) }
+
+    // Looking into a missing folder makes the runtime complain, so the names are compared first.
     (one, other) = (file_details.resolve_link(first), file_details.resolve_link(second))
-    io.is_same_file(one, other) or (io.is_within(one, other) and io.is_within(other, one))
+    one.name() == other.name() and io.is_within(one, other) and io.is_within(other, one)
   } catch _ {
     "{first}" == "{second}"
   }
@@ -232,6 +235,9 @@ fn run(options: Options) -> u8 {
     warn(ignored.file, "ignored a backdated copy of {ignored.id}")
   }
 
+  // This is the last use of `listed`, which is then freed before the record is encoded.
+  rows = reports.rows(findings, history.files, listed, feed)
+
   save_record(history, record_path, out, report_path)
   forget_contents(history.files, kept) catch e {
     warn("{kept}", "couldn't remove old contents: {e.reason}")
@@ -239,7 +245,6 @@ fn run(options: Options) -> u8 {
 
   io.save_or_print(out, add => add(atom.write(config.title, config.url, feed)))
   if report_path is some(path) {
-    rows = reports.rows(findings, history.files, listed, feed)
     io.save_or_print(path, add => add(json.pretty(json.encode(rows)) + "\n"))
   }
 

@@ -39,12 +39,13 @@ def save_blogs(title, shift=0):
             file.write(f"<rss><channel>{''.join(own + copies)}</channel></rss>")
 
 
-def run():
+def run(*options, exit_code=0):
     start = time.monotonic()
-    command = [os.environ["PROGRAM"], "feeds.json", "--state", "state"]
-    output = subprocess.run(command, check=True, stdout=subprocess.PIPE).stdout
+    command = [os.environ["PROGRAM"], "feeds.json", "--state", "state", *options]
+    result = subprocess.run(command, stdout=subprocess.PIPE)
+    assert result.returncode == exit_code
     print(f"{time.monotonic() - start:.1f} s")
-    return output
+    return result.stdout
 
 
 def column(feed, *names):
@@ -80,3 +81,13 @@ assert set(column(undone, "title")) == {"First"}
 # Each copy now links to the post after its own.
 save_blogs("First", shift=1)
 assert run() == undone
+
+# All the files but the first go down.
+for blog in range(1, BLOGS):
+    os.truncate(f"{blog}.xml", 1000)
+assert run("--keep-going", "--report", "report.json", exit_code=4) == undone
+with open("report.json") as file:
+    rows = json.load(file)
+assert [row["status"] for row in rows] == ["ok"] + ["held"] * (BLOGS - 1)
+assert {(row["entries"], row["shown"]) for row in rows} == {(POSTS + len(range(0, POSTS, 10)), SHARE)}
+assert len(os.listdir("state/last-good")) == BLOGS
