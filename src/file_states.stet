@@ -41,17 +41,61 @@ pub fn FileStates.of(self, source: Source) -> FileState {
 
 // The digests of all the last good contents.
 pub fn FileStates.needed(self) -> Set<Text> {
+  claim every source: Source {
+    if @of(source).last_good is some(contents) { result.has(contents) }
+  }
+
   Set.of(@by_key.filter_map((_, state) => state.last_good))
 }
 
 // Takes in what a run found of each file in the config, and forgets any other.
 pub fn FileStates.note(edit self, findings: [Finding], now: Moment) {
+  // A file that's read has new contents. One that's down keeps its old ones, and its first time.
+  claim every finding in findings {
+    if every other in findings { other.source.file != finding.source.file or other == finding } {
+      follows(@of(finding.source), (old self).of(finding.source), finding.outcome, now)
+    }
+  }
+
+  claim every source: Source {
+    @of(source) == FileState {} or any finding in findings { is_same(finding.source, source) }
+  }
+
+  // No file is ever given contents that were read under another blog, file name or URL.
+  claim every source: Source {
+    if @of(source).last_good is some(contents) {
+      (old self).of(source).last_good == contents or any finding in findings {
+        is_same(finding.source, source) and finding.outcome == :good(contents)
+      }
+    }
+  }
+
   var noted = Map<Key, FileState>()
-  for finding in findings {
+  for at, finding in findings {
+    invariant every done in findings[..at] { noted.has(key_of(done.source)) }
+    invariant every key, state in noted {
+      any done in findings[..at] {
+        key == key_of(done.source) and follows(state, @of(done.source), done.outcome, now)
+      }
+    }
+
     noted[key_of(finding.source)] = @of(finding.source).after(finding, now)
   }
 
   @by_key = noted
+}
+
+spec fn is_same(one: Source, other: Source) -> Bool {
+  one.blog == other.blog and one.file == other.file and digest(one.url) == digest(other.url)
+}
+
+spec fn follows(state: FileState, was: FileState, outcome: Outcome, now: Moment) -> Bool {
+  if outcome is :good(contents) {
+    return state.last_good == contents and state.down_since is none
+  }
+
+  state.last_good == was.last_good
+    and state.down_since == if was.down_since is none { now } else { was.down_since }
 }
 
 fn FileState.after(self, finding: Finding, now: Moment) -> FileState {

@@ -48,6 +48,9 @@ data Inputs {
 
 // `kept` is the folder of last good contents.
 fn read_inputs(config: Config, keep_going: Bool, states: FileStates, kept: Path) -> Inputs {
+  // Nothing stands in without --keep-going, and only what the record names for that very file.
+  claim before stand_in(source, _, digest) { keep_going and states.of(source).last_good == digest }
+
   var inputs = Inputs {}
   for saved in config.feeds {
     source = Source { blog: saved.blog, file: saved.name(), url: saved.url }
@@ -88,6 +91,10 @@ fn read_feed(path: Path, source: Source) -> (List<u8>, Feed) {
 
 // Last good contents are part of the record, so damage to them stops the run too.
 fn stand_in(source: Source, kept: Path, digest: Str) -> List<Entry> {
+  claim before entries.read(read_as, bytes) {
+    read_as == source and file_states.digest(bytes) == digest
+  }
+
   path: Path = "{kept}/{digest}"
   context = "the last good contents of {source.file}: {path}"
   bytes = io.read(path) catch e { fail Failure.bad_input("{context}: {e.reason}") }
@@ -105,6 +112,10 @@ fn keep_contents(take unkept: Map<Text, List<u8>>, kept: Path) {
 
 // Removes the contents that the record doesn't name, and any that a crash left half saved.
 fn forget_contents(states: FileStates, kept: Path) {
+  claim before io.Folder.remove(_, name) {
+    every source: Source { states.of(source).last_good != name }
+  }
+
   needed = states.needed()
   folder = io.Folder.open_to_edit(kept)
   for name in folder.list_names() {
@@ -156,6 +167,10 @@ fn save_record(history: Record, path: Path, out: Path?, report_path: Path?) {
   }
 }
 
+fn save_report(rows: [reports.Row], path: Path) {
+  io.save_or_print(path, add => add(json.pretty(json.encode(rows)) + "\n"))
+}
+
 // `option` is the one that names the output.
 fn refuse_overwriting(option: Str, out: Path, options: Options, config: Config) {
   if options.keep_going and config.feeds.any(saved => names_one_file(out, saved.file)) {
@@ -199,6 +214,13 @@ fn run(options: Options) -> u8 {
 
   // The record is only saved once this run's entries have been merged.
   claim before io.save(_, _) { Record.merge returned _ }
+
+  // New contents are saved before the record that names them, and old ones only removed after it.
+  claim before io.save(_, _) { keep_contents returned _ }
+  claim before io.Folder.remove(_, _) { io.save returned _ }
+
+  // The report is only saved once the feed is written.
+  claim before save_report(_, _) { io.save_or_print returned _ }
 
   // The feed that's written is the one that was merged, and it keeps to the config's own limits.
   claim before atom.write(_, _, articles) {
@@ -244,10 +266,7 @@ fn run(options: Options) -> u8 {
   }
 
   io.save_or_print(out, add => add(atom.write(config.title, config.url, feed)))
-  if report_path is some(path) {
-    io.save_or_print(path, add => add(json.pretty(json.encode(rows)) + "\n"))
-  }
-
+  if report_path is some(path) { save_report(rows, path) }
   if down.is_empty() { 0 } else { 4 }
 }
 
