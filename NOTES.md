@@ -45,6 +45,8 @@
   lists it, however often.
 - A `--report` that can't even be looked up, such as one below a plain file, stops the run with 3
   before anything is written, as `--out` does.
+- A run that creates `--out` or `--report` may log a "Limits: denied" line for a down file that's a
+  broken link, or that has the output's name in a missing folder. It changes nothing else.
 
 **Matching**
 - Ids that are URLs (but not on localhost), `tag:` URIs, URNs or UUIDs count across blogs. They're

@@ -13,6 +13,7 @@ Building needs Go 1.23 or later and a C compiler. Keep main.foreign beside the p
 That writes the same as example/expected.xml, where Search's repost leaves Payments' original alone.
 Without `--out`, the feed is printed. **Keep the `--state` folder between runs.** Its record.json is
 how articles keep their identifiers, and it holds each blog's latest text of every article ever seen.
+Its last-good/ has a copy of each file, which the record names, so back them up together.
 An earlier release may refuse a record that this one has saved.
 
 The config, such as [example/feeds.json](example/feeds.json), has:
@@ -28,9 +29,38 @@ A blog may have several files. List the freshest first. A user and password in a
 published, but **a link such as `#note` can inherit its query,** so leave any token out.
 
 It exits with 1 if a feed or the record can't be read, and then changes neither the output nor the
-record. It exits with 2 for a mistake in the command or the config, and with 3 if it can't write.
+record. It exits with 2 for a mistake in the command or the config, with 3 if it can't write, and with
+4 if it went on while a file was down.
 
 **Articles' HTML isn't sanitized.** The page that shows the feed has to do that.
+
+## When a file is down
+A file is down if it's missing, can't be read or isn't a feed. That stops the run, unless it has
+`--keep-going`. Then the run goes on as if the file still held its **last good contents**: what it
+held in the last run that read it and saved the record, with or without the option. A down file with
+none stands as an empty feed. Each down file gets one warning:
+
+    onefeed: search.xml: warning: down since 2026-03-04T09:00:00.000Z: no such file or folder
+
+There's no time limit, so **a dead blog's posts stay until its file leaves the config.** Last good
+contents belong to a `blog`, `file` and `url` together, and are forgotten once a run saves the record
+with a config that lacks that combination. A state folder from an earlier release has none.
+
+The run still stops with 1 if all the files are down, or if the record or a down file's last good
+contents can't be read.
+
+`--report FILE`, with or without `--keep-going`, saves a JSON array once the feed is written. It has
+an object for each file, in the config's order:
+
+| Field | Meaning |
+|-|-|
+| `blog`, `file` | As in the config |
+| `status` | `"ok"`, `"held"` (down, with last good contents) or `"absent"` (down, with none) |
+| `problem`, `down_since` | The warning's reason and time, or null if it's ok |
+| `entries` | How many entries it lists, or its last good contents do |
+| `shown` | How many articles in the feed are listed by it and belong to its blog |
+
+`--out` and `--report` can't name one file, an input or anything in the state folder.
 
 ## How it decides
 - **The same article.** Entries are the same if they share an identifier or a cleaned address, now
@@ -107,8 +137,16 @@ and keeps their result, is only tested.
   keeps it. An outranked copy is only noted if the winner is a different text in another file. That a
   run notes every copy that lost, and which ones it notes as it joins articles, are only tested.
 - **Dates.** An entry last changed at the later of its two dates. Reading a date is only tested.
-- **Crashes.** The feed isn't written until saving the record has succeeded, and `--out` has been
-  found to be another file.
+- **Down files.** When the record takes in what a run found, a file that was read gets those contents,
+  and one that's down keeps its contents and the time when it was first found down. Any other file is
+  forgotten. No file gets contents that were read under another blog, file name or URL's digest.
+  Nothing stands in without `--keep-going`, and then only what the record names for that file. That
+  the bytes have that digest is checked on every call. Telling that a file is down, handing its
+  entries to the merge, the warnings, the exit code and the report's contents are only tested.
+- **Crashes.** The feed isn't written until saving the record has succeeded, and `--out` and
+  `--report` have been found to be other files. The report comes after the feed. The step that saves
+  new contents succeeds before the record is saved. Old contents are only removed after that, and
+  never if the record names them. That the step saves all the new ones is only tested.
 
 ## What's only tested
 That a second run on unchanged files gives the same feed isn't proved. It's tested on generated
@@ -121,9 +159,14 @@ whose words are shown as articles join and pass between blogs, or as a blog's tw
 forth among a few texts, and compare `updated` with a model. In others again, reposts keep changing
 their links, and each post has to stay in the feed under its own identifier.
 
+That last good contents give the very feed that an unchanged file would isn't proved either. In
+generated histories, files go down and come back while the config changes, and each run has to match
+a twin that's really given those contents.
+
 Decoding, links, dates and the Atom output are tested on examples and generated text. Matching is
 compared with a slow model. Digests and made-up identifiers are compared with fixed values, since
 records hold them. A record from an earlier release is tested on examples. Crashes, disk failures and
 simultaneous runs are simulated.
 
-A run on 100,000 posts (240 MB) took 7 to 16 seconds, by the machine, and 1.3 GB of memory.
+A run on 100,000 posts (240 MB) took 7 to 16 seconds, by the machine, and 1.3 GB of memory,
+whether or not its files were down. Their last good contents take as much disk as the files do.
