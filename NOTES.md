@@ -1,9 +1,10 @@
 # Notes
 
 ## Open questions
-- **What if a down file's last good contents are damaged, or gone from the state folder?** The run
-  stops with 1, as for an unreadable record, until the file can be read or leaves the config. Going
-  on would take the blog's posts off the page. The next run that reads the file mends them.
+- **Does a repost's later link hide its article, once the article has passed to that blog?** It does,
+  since that's the link on the page, so a post that's shown with a hidden post's link goes too. If the
+  link is one that matching never counts, it stops hiding the article when that passes to another
+  blog, or a digest's wrong link could take the original off the page (rule 8).
 
 ## Rules that must always hold
 1. I see each article once, however many blogs carry it and however often it's edited.
@@ -13,7 +14,8 @@
    and whatever other blogs do with their copies. A text that comes back is an edit like any other.
    A copy dated before one that its blog has had is ignored, and one that lost to another of its
    blog's files isn't an edit when it's the only one left.
-5. No blog gets more than its share, and no post is left out while there's room for it.
+5. No blog gets more than its share, and no post is left out while there's room for it, unless I've
+   hidden it.
 6. Running again on unchanged files gives the same entries in the same order.
 7. An article stays with its blog while that blog is in the config, unless another has better
    grounds.
@@ -21,6 +23,8 @@
 9. While last good contents stand in, I get the very feed that I'd have had if the file hadn't
    changed, even after a crash.
 10. One blog's posts never stand in for another's.
+11. A hidden article is never in the feed, whichever file lists it.
+12. With no `hide`, or an empty one, nothing is hidden and nothing is warned of for it.
 
 ## Other rules
 **Reading**
@@ -39,6 +43,8 @@
 - A `blog`, `file` and `url` are compared as they're written, so a file whose `url` gets a new
   password or token has no last good contents until it's read.
 - A down file gets no warning of the links, dates or backdated copies in its last good contents.
+- If a down file's last good contents are damaged or missing, the run stops with 1, until the file can
+  be read or leaves the config. The next run that reads the file mends them.
 - If every file is down, the message names the first.
 - Old contents that can't be removed from the state folder get a warning, and the run goes on.
 - `entries` counts every entry, and `shown` counts an article once for each of its blog's files that
@@ -47,6 +53,16 @@
   before anything is written, as `--out` does.
 - A run that creates `--out` or `--report` may log a "Limits: denied" line for a down file that's a
   broken link, or that has the output's name in a missing folder. It changes nothing else.
+
+**Hiding**
+- An article is hidden by any address that it has ever had, as under Matching, even an ambiguous one
+  or one from before the URL was listed. A site's front page or a blog's home page hides nothing.
+- A repost's later link hides nothing while it's a repost. Once the article passes to its blog, its
+  addresses and the link that's shown hide it from that very run.
+- A URL on localhost hides the articles that have it in every blog.
+- A hidden article takes up none of the feed's length or its blog's share. It's still matched, revised
+  and warned of if it's backdated, and it doesn't count as published until it has been in the feed.
+- "Nothing to hide" comes in each run, in the list's order, and once for each way that a URL is written.
 
 **Matching**
 - Ids that are URLs (but not on localhost), `tag:` URIs, URNs or UUIDs count across blogs. They're
