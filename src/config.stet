@@ -1,10 +1,14 @@
 // The operator's list of feeds, and the merged feed's settings.
 import json { Json }
 import url
+import ./links { Address }
 import ./selection { Limit, Limits }
 
 type Name = Text where not it.is_blank(), "can't be blank"
 type WebUrl = Text where is_web_url(it), "must be an http or https URL"
+
+// It's pasted from a page, so it may be written in any way that an entry's link may.
+type Link = Text where links.clean(it) is not none, "must be an http or https URL"
 
 // Several files may have one `blog`, and then they have one share between them.
 pub data SavedFeed { blog: Name, file: Path, url: WebUrl }
@@ -16,6 +20,7 @@ pub data Config {
   url: WebUrl,
   max_entries: Limit = 50,
   max_per_blog: Limit = 10,
+  hide: List<Link> = [],
   feeds: SavedFeeds,
 }
 
@@ -26,6 +31,10 @@ pub fn Config.limits(self) -> Limits {
 }
 
 pub fn Config.blogs(self) -> Set<Text> { Set.of<Text>(@feeds.map(saved => copy saved.blog)) }
+
+pub fn Config.hidden_addresses(self) -> Set<Address> { Set.of(@hide.map(link => address_of(link))) }
+
+fn address_of(link: Link) -> Address { links.clean(link) else panic("a Link can be cleaned") }
 
 fn is_web_url(text: Str) -> Bool {
   url.parse(text)?.normalized_scheme() is some("http" | "https")

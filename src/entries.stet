@@ -189,6 +189,9 @@ fn Reader.scoped(self, address: Address) -> Address {
   Address("{address} of {@source.blog}")
 }
 
+// Takes off the blog that `scoped` may have added. A cleaned address has no space of its own.
+pub fn unscoped(address: Address) -> Address { Address("{address}".cut(' ').0) }
+
 fn Reader.is_own_page(self, link: Str) -> Bool {
   address = links.clean(link) else return false
   @sites.any(home => links.is_below(address, home))

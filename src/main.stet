@@ -251,7 +251,7 @@ fn run(options: Options) -> u8 {
   down = warn_of_down_files(findings, history.files)
   keep_contents(unkept, kept)
 
-  feed = history.merge(listed, config.blogs(), config.limits(), now)
+  feed = history.merge(listed, config.blogs(), config.limits(), now, config.hidden_addresses())
   for ignored in history.backdated(listed) {
     if down.has(ignored.file) { continue }
     warn(ignored.file, "ignored a backdated copy of {ignored.id}")

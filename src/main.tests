@@ -789,16 +789,17 @@ table Team | blog: Str  | path: Str {
   archive  | "Search"   | "search.example/archive.xml"
 }
 
-fn configure(teams: [Team], max_per_blog: Int = 10) {
+fn configure(teams: [Team], max_per_blog: Int = 10, hide: [Str]? = none) {
   feeds = teams.map(team => """
     \{"blog": "{team.blog}", "file": "{team}.xml", "url": "https://{team.path}"}
     """)
 
+  hide_field = hide.map(urls => "\"hide\": {json.encode(urls.map(one => copy one))}, ") else ""
   write_file(
     "feeds.json",
     """
       \{"title": "All", "url": "https://all.example/feed.xml", "max_per_blog": {max_per_blog},
-      "feeds": [{feeds.join(", ")}]}
+      {hide_field}"feeds": [{feeds.join(", ")}]}
       """,
   )
 }
@@ -1594,5 +1595,153 @@ test "a run that needs last good contents and one that forgets them act as if on
     write_file("c.xml", b_xml)
     write_file("other.json", feeds_json.replace("b.xml", "c.xml"))
     check_concurrent("{merge} --keep-going", "other.json --state state --out all.xml")
+  })
+}
+
+// In the tests below, the operator hides posts.
+const prices = Post {
+  id: "tag:pay.example,2026:prices",
+  title: "New prices",
+  link: "https://pay.example/prices",
+  published: 2,
+  updated: 2,
+  author: "Payments",
+  summary: "Fees fall in June.",
+}
+
+const on_prices = Post { ..pick, link: "https://pay.example/prices?utm_source=digest" }
+const fresh_ranking = Post { ..ranking, published: 4, updated: 4 }
+const three_teams: List<Team> = [:pay, :search, :digest]
+
+fn list_prices() {
+  Team.pay.lists([prices, pay_retries])
+  Team.search.lists([fresh_ranking])
+  Team.digest.lists([on_prices])
+}
+
+test "a post stays hidden as it's edited, moves and goes down, and comes back in its latest words"
+    with scenarios {
+  with_tool(() => {
+    configure(three_teams, hide: [])
+    list_prices()
+    expect_feed([fresh_ranking, prices, pay_retries])
+
+    configure(three_teams, hide: ["http://www.pay.example/prices/?utm_source=mail"])
+    expect_feed([fresh_ranking, pay_retries])
+
+    moved = Post {
+      ..prices,
+      link: "https://pay.example/2026/fees",
+      summary: "Fees fall this year.",
+    }
+
+    updated = `<updated xmlns="http://www.w3.org/2005/Atom">2026-03-06T09:00:00Z</updated>`
+    edited = Team.pay.rss([moved, pay_retries]).replace("fees</link>", "fees</link>{updated}")
+    write_file("pay.xml", edited)
+    Team.digest.lists([])
+    expect_feed([fresh_ranking, pay_retries])
+
+    Team.pay.goes_down()
+    expect_going_on([fresh_ranking, pay_retries], down("pay.xml", an_hour_later()))
+
+    configure(three_teams)
+    write_file("pay.xml", edited)
+    Team.digest.lists([on_prices])
+    expect_feed([fresh_ranking, Post { ..moved, updated: 6 }, pay_retries])
+  })
+}
+
+test "a post can be hidden while its file is down, or while only another blog carries it"
+    with scenarios {
+  with_tool(() => {
+    configure(three_teams)
+    list_prices()
+    expect_feed([fresh_ranking, prices, pay_retries])
+
+    configure(three_teams, hide: [prices.link])
+    Team.pay.goes_down()
+    expect_going_on([fresh_ranking, pay_retries], down("pay.xml", an_hour_later()))
+
+    Team.pay.lists([])
+    Team.digest.lists([Post { ..on_prices, link: "https://digest.example/picks/1" }])
+    expect_feed([fresh_ranking])
+
+    configure([:search, :digest], hide: [prices.link])
+    expect_feed([fresh_ranking])
+  })
+}
+
+test "a URL hides every post that has its address, and none below it" with scenarios {
+  changes = "https://search.example/changes"
+  why = Post { ..ranking, id: "urn:x:why", link: "{changes}/why", published: 5, updated: 5 }
+  second = Post { ..ranking, id: "urn:x:v2", link: changes, published: 3 }
+  first = Post { ..ranking, id: "urn:x:v1", link: changes }
+  with_tool(() => {
+    configure(three_teams, hide: [changes, changes])
+    Team.pay.lists([pay_retries])
+    Team.search.lists([why, fresh_ranking, second, first])
+    Team.digest.lists([])
+    expect_feed([why, fresh_ranking, pay_retries])
+  })
+}
+
+test "a post is hidden by its link as its file has it, however odd" with scenarios {
+  odd = each("https://münchen.example/Zürich 2", "http://localhost:4000/a", "https://x.example/#v1")
+  with_tool(() => {
+    configure([:pay, :search], hide: [odd])
+    Team.pay.lists([Post { ..prices, link: odd }, pay_retries])
+    Team.search.lists([Post { ..ranking, link: odd }])
+    expect_feed([pay_retries])
+  })
+}
+
+test "a hidden post leaves its room to another, and is in the report's entries but isn't shown"
+    with scenarios {
+  with_tool(() => {
+    configure(three_teams, max_per_blog: 1, hide: [prices.link])
+    list_prices()
+    expect run_command("feeds.json --state state --report report.json")
+      == CommandResult { stdout: feed_from_rss([fresh_ranking, pay_retries]) }
+    expect_report([
+      Team.pay.row("ok", 2, 1),
+      Team.search.row("ok", 1, 1),
+      Team.digest.row("ok", 1, 0),
+    ])
+  })
+}
+
+test "a digest that changes its link to a hidden post's takes no other post off the page"
+    with scenarios {
+  with_tool(() => {
+    configure(three_teams, hide: [prices.link])
+    list_prices()
+    Team.digest.lists([pick])
+    expect_feed([fresh_ranking, pay_retries])
+
+    Team.digest.lists([on_prices])
+    expect_feed([fresh_ranking, pay_retries])
+  })
+}
+
+test "anything on the list that isn't an http or https URL is a mistake in the config"
+    with scenarios {
+  wrong = each(
+    `["pay.example/prices"]`,
+    `["https://a.example/1", "ftp://a.example/1"]`,
+    `["tag:pay.example,2026:prices"]`,
+    `["//a.example/1"]`,
+    `["https://"]`,
+    `["https:prices"]`,
+    `[""]`,
+    `[17]`,
+    `[null]`,
+    `"https://a.example/1"`,
+  )
+
+  with_tool(() => {
+    write_file("feeds.json", feeds_json.replace(`"feeds"`, "\"hide\": {wrong}, \"feeds\""))
+    result = run_command("feeds.json --state state")
+    expect result.exit_code == 2 and result.stdout == "" and result.stderr.contains("hide")
+    expect read_file("state/record.json") is none
   })
 }

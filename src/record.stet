@@ -3,6 +3,7 @@ import json { Json }
 import ./articles { Article }
 import ./entries { Entry }
 import ./file_states { FileStates }
+import ./hiding
 import ./links { Address }
 import ./matching { Keys }
 import ./origins
@@ -23,13 +24,15 @@ pub Record is Json { is_saved = true }
 pub fn Record.new() -> Record { Record {} }
 
 // Takes in all that the files list now, and returns the merged feed's articles in order. `blogs`
-// are all those in the config, whether or not they list anything.
+// are all those in the config, whether or not they list anything. An article with an address in
+// `hide` is recorded like any other, but doesn't compete for room.
 pub fn Record.merge(
   edit self,
   listed: [Entry],
   blogs: Set<Text>,
   limits: Limits,
   now: Moment,
+  hide: Set<Address> = Set(),
 ) -> List<Article> {
   // The entries, without the addresses that count for nothing.
   spec counted = reposts.counted(listed, old @articles, old @strays)
@@ -60,11 +63,14 @@ pub fn Record.merge(
     }
   }
 
-  // Only what's listed is in the feed, and only for want of room is anything listed left out.
+  // Only what's listed is in the feed, and it's only left out if it's hidden or has no room.
   claim every article in result { is_listed(article, listed) }
   claim every entry in counted {
     any article in @articles {
-      has_keys_of(article, entry) and (result.has(article) or has_no_room(article, result, limits))
+      has_keys_of(article, entry)
+        and (result.has(article)
+          or hiding.is_hidden(article, hide)
+          or has_no_room(article, result, limits))
     }
   }
 
@@ -78,7 +84,8 @@ pub fn Record.merge(
 
   candidates = @take_in(reposts.counted(listed, @articles, @strays), blogs, now)
   reposts.note_strays(edit @strays, listed, @articles)
-  picks = selection.choose(candidates, limits)
+  visible = candidates.filter(one => not hiding.is_hidden(@articles[one.article], hide))
+  picks = selection.choose(visible, limits)
   proof none_is_repeated(picks)
 
   @publish(picks)

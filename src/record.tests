@@ -464,6 +464,13 @@ test "there's no warning for the text that's shown, a repost, or a copy that los
   expect record.warnings([Entry { ..archived, file: "a.xml" }]) == "a.xml:1"
 }
 
+test "a post that has only ever been hidden doesn't take a published one's identifier" {
+  var record = Record.new()
+  posts = [post("a", "1", "x", "older", 1), post("b", "2", "y", "newer", 2)]
+  _ = record.merge(posts, everyone, roomy, day(100), Set.of([Address("x")]))
+  expect record.run(posts + [post("c", "1", "y", "older", 1)]) == "2=older"
+}
+
 // The tests below draw whole histories, from few enough values that entries often meet.
 type Few = u8 where it < 4
 type Several = u8 where it < 7
