@@ -34,6 +34,11 @@ pub fn Config.blogs(self) -> Set<Text> { Set.of<Text>(@feeds.map(saved => copy s
 
 pub fn Config.hidden_addresses(self) -> Set<Address> { Set.of(@hide.map(link => address_of(link))) }
 
+// The URLs in `hide` that have one of these addresses, as they're written.
+pub fn Config.links_to(self, addresses: Set<Address>) -> Set<Text> {
+  Set.of<Text>(@hide.filter(link => addresses.has(address_of(link))))
+}
+
 fn address_of(link: Link) -> Address { links.clean(link) else panic("a Link can be cleaned") }
 
 fn is_web_url(text: Str) -> Bool {

@@ -251,10 +251,15 @@ fn run(options: Options) -> u8 {
   down = warn_of_down_files(findings, history.files)
   keep_contents(unkept, kept)
 
-  feed = history.merge(listed, config.blogs(), config.limits(), now, config.hidden_addresses())
+  hide = config.hidden_addresses()
+  feed = history.merge(listed, config.blogs(), config.limits(), now, hide)
   for ignored in history.backdated(listed) {
     if down.has(ignored.file) { continue }
     warn(ignored.file, "ignored a backdated copy of {ignored.id}")
+  }
+
+  for link in config.links_to(history.unmatched(hide)) {
+    warn("{options.config.path()}", "nothing to hide at {link}")
   }
 
   // This is the last use of `listed`, which is then freed before the record is encoded.

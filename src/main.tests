@@ -1745,3 +1745,49 @@ test "anything on the list that isn't an http or https URL is a mistake in the c
     expect read_file("state/record.json") is none
   })
 }
+
+fn nothing_at(link: Str) -> Text { "onefeed: feeds.json: warning: nothing to hide at {link}\n" }
+
+test "a URL that no article has had is warned of in each run, as it's written" with scenarios {
+  (typo, respelled) = ("https://pay.example/pricse", "HTTP://www.pay.example/pricse/?utm_id=1")
+  with_tool(() => {
+    configure(three_teams, hide: [typo])
+    list_prices()
+    expect_feed([fresh_ranking, prices, pay_retries], nothing_at(typo))
+
+    configure(three_teams, hide: [respelled, prices.link, typo, respelled])
+    expect_feed([fresh_ranking, pay_retries], nothing_at(respelled) + nothing_at(typo))
+
+    write_file("my config.json", read_file("feeds.json") else panic("it's there"))
+    warnings = (nothing_at(respelled) + nothing_at(typo)).replace("feeds.json", "./my config.json")
+    expect run_command(`"./my config.json" --state state`).stderr == warnings
+  })
+}
+
+test "there's no warning for a post that has left its file, or that has no room" with scenarios {
+  with_tool(() => {
+    configure([:pay], max_per_blog: 1)
+    Team.pay.lists([pay_refunds, prices, pay_retries])
+    expect_feed([pay_refunds])
+
+    configure([:pay], max_per_blog: 1, hide: [prices.link, retries.link])
+    Team.pay.lists([pay_refunds, pay_retries])
+    expect_feed([pay_refunds])
+  })
+}
+
+test "a home page, or a link that a repost gives later, hides nothing" with scenarios {
+  hide: List<Str> = ["https://pay.example/", "https://pay.example/blog", prices.link]
+  posts = [Post { ..pay_refunds, link: hide[0] }, Post { ..prices, link: hide[1] }, pay_retries]
+  with_tool(() => {
+    configure([:pay, :digest], hide: hide)
+    write_file(
+      "pay.xml",
+      Team.pay.rss(posts).replace("example/</link>\n<item", "example/blog</link><item"),
+    )
+    for carried in [pick, on_prices] {
+      Team.digest.lists([carried])
+      expect_feed(posts, hide.map(link => nothing_at(link)).join(""))
+    }
+  })
+}

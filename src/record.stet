@@ -91,6 +91,11 @@ pub fn Record.merge(
   @publish(picks)
 }
 
+// Returns the addresses in `hide` that no article has had, in this run or an earlier one.
+pub fn Record.unmatched(self, hide: Set<Address>) -> Set<Address> {
+  hiding.unmatched(hide, @articles)
+}
+
 // A copy that may be a correction, in that file, of the article with that identifier.
 pub data Backdated { file: Text, id: Text }
 
