@@ -362,6 +362,8 @@ pub fn Article.is_reposted_by(self, blog: Text) -> Bool {
   blog != @home.blog and @sightings.has(blog)
 }
 
+pub fn Article.has_had_several_blogs(self) -> Bool { @sightings.size > 1 }
+
 // Whether a copy that differs from the text that's shown is kept out by its date alone.
 pub fn Article.ignores_as_backdated(self, entry: Entry) -> Bool {
   if entry.revision == @revision { return false }

@@ -1791,3 +1791,70 @@ test "a home page, or a link that a repost gives later, hides nothing" with scen
     }
   })
 }
+
+test "a post is hidden by its corrected link from the run that takes it from a mirror"
+    with scenarios {
+  with_tool(() => {
+    configure([:pay, :mirror], hide: [prices.link])
+    Team.pay.lists([Post { ..prices, link: "https://staging.example/prices" }, pay_retries])
+    Team.mirror.lists([Post { ..prices, link: "https://mirror.example/1", published: 3 }])
+    expect run_command(merge) == CommandResult { stderr: nothing_at(prices.link) }
+
+    Team.pay.lists([prices, pay_retries])
+    expect run_command("feeds.json --state state")
+      == CommandResult { stdout: feed_from_rss([pay_retries]) }
+
+    // It stays hidden, whether or not there's ever another run with that link.
+    if each(true, false) {
+      Team.pay.lists([Post { ..prices, link: "/fees" }, pay_retries])
+    }
+
+    expect_feed([pay_retries])
+
+    configure([:search, :mirror], hide: [prices.link])
+    Team.search.lists([ranking])
+    expect_feed([ranking])
+  })
+}
+
+test "a digest's later link hides its article only while that belongs to the digest"
+    with scenarios {
+  link = each(ranking.link, "https://talks.example/queues")
+  others: List<Post> = if link == ranking.link { [synonyms] } else { [ranking, synonyms] }
+  with_tool(() => {
+    configure(three_teams)
+    Team.pay.lists([pay_retries])
+    Team.search.lists([ranking, synonyms])
+    Team.digest.lists([pick])
+    expect_feed([ranking, pay_retries, synonyms])
+
+    configure([:search, :digest], hide: [link])
+    Team.digest.lists([Post { ..pick, link }])
+    expect_feed(others)
+
+    Team.digest.lists([pick])
+    expect_feed(others)
+
+    configure(three_teams, hide: [link])
+    expect run_command(merge).stderr == if link == ranking.link { "" } else { nothing_at(link) }
+    expect read_file("all.xml")?.contains(pay_retries.summary) == true
+  })
+}
+
+test "a post is hidden by the link that it's shown with, though its file has an older copy"
+    with scenarios {
+  relinked = Post { ..pick, link: "https://digest.example/picks/1", published: 4 }
+  with_tool(() => {
+    configure(three_teams)
+    Team.pay.lists([pay_retries])
+    Team.search.lists([ranking])
+    for carried in [pick, relinked] {
+      Team.digest.lists([carried])
+      expect_feed([ranking, pay_retries])
+    }
+
+    configure([:search, :digest], hide: [relinked.link])
+    Team.digest.lists([pick])
+    expect_feed([ranking], backdated("digest.xml", retries.id))
+  })
+}

@@ -3,7 +3,7 @@ import json { Json }
 import ./articles { Article }
 import ./entries { Entry }
 import ./file_states { FileStates }
-import ./hiding
+import ./hiding { Aliases }
 import ./links { Address }
 import ./matching { Keys }
 import ./origins
@@ -16,6 +16,7 @@ pub type Record {
   articles: List<Article> = [],
   ambiguous_addresses: Set<Address> = Set(),
   strays: Set<Stray> = Set(),
+  aliases: Aliases = Map(),
   pub files: FileStates = FileStates.new(),
 }
 
@@ -69,7 +70,7 @@ pub fn Record.merge(
     any article in @articles {
       has_keys_of(article, entry)
         and (result.has(article)
-          or hiding.is_hidden(article, hide)
+          or hiding.is_hidden(article, @aliases, hide)
           or has_no_room(article, result, limits))
     }
   }
@@ -84,7 +85,8 @@ pub fn Record.merge(
 
   candidates = @take_in(reposts.counted(listed, @articles, @strays), blogs, now)
   reposts.note_strays(edit @strays, listed, @articles)
-  visible = candidates.filter(one => not hiding.is_hidden(@articles[one.article], hide))
+  hiding.note_aliases(edit @aliases, listed, @articles, @strays)
+  visible = candidates.filter(one => not hiding.is_hidden(@articles[one.article], @aliases, hide))
   picks = selection.choose(visible, limits)
   proof none_is_repeated(picks)
 
@@ -93,7 +95,7 @@ pub fn Record.merge(
 
 // Returns the addresses in `hide` that no article has had, in this run or an earlier one.
 pub fn Record.unmatched(self, hide: Set<Address>) -> Set<Address> {
-  hiding.unmatched(hide, @articles)
+  hiding.unmatched(hide, @articles, @aliases)
 }
 
 // A copy that may be a correction, in that file, of the article with that identifier.

@@ -10,7 +10,7 @@ pub data Stray { blog: Text, identifier: Text, address: Address }
 
 pub Stray is Json
 
-fn stray_of(entry: Entry, address: Address) -> Stray {
+pub fn stray_of(entry: Entry, address: Address) -> Stray {
   Stray { blog: entry.blog, identifier: entry.identifier, address }
 }
 
