@@ -1,5 +1,6 @@
 // Three blogs that write RSS and Atom files, and a model of the feed that should come of them. The
 // model knows which post each copy is of, so it needs none of the program's matching.
+import json
 import ./samples { day }
 
 pub table Blog | is_atom: Bool {
@@ -22,6 +23,8 @@ pub type Step =
   | repost_or_drop(post: u8, Blog, published: Few)
   | serve_stale(Blog, runs_ago: Few)
   | set_limits(entries: Few, per_blog: Few)
+  | hide_or_show(post: u8)  // by the link that it has now
+  | hide_ahead(Blog)        // the link that the next step may give one of its posts
 
 // Every post begins with the same title.
 data Copy {
@@ -47,6 +50,7 @@ data Post {
   shown: Copy,
   updated: Moment,
   id: Text? = none,
+  links: Set<Text> = Set(),  // all that it has had, as the operator would paste them
 }
 
 pub type Blogs {
@@ -55,6 +59,7 @@ pub type Blogs {
   served: List<List<Copy>> = [],  // what the files had in each run
   max_entries: Int = 4,
   max_per_blog: Int = 2,
+  pub readonly hide: List<Text> = [],
 }
 
 pub fn Blogs.new() -> Blogs { Blogs {} }
@@ -76,7 +81,7 @@ pub fn Blogs.files_after(edit self, step: Step, now: Moment) -> List<(Text, Text
 
   config = """
     \{"title": "All", "url": "https://all.example/", "feeds": [{feeds.join(", ")}],
-    "max_entries": {@max_entries}, "max_per_blog": {@max_per_blog}}
+    "max_entries": {@max_entries}, "max_per_blog": {@max_per_blog}, "hide": {json.encode(@hide)}}
     """
 
   Blog.all.map(blog => ("{blog}.xml", file_of(blog, copies))) + [("feeds.json", config)]
@@ -133,8 +138,16 @@ fn Blogs.apply(edit self, step: Step, now: Moment) {
       @max_entries = 1 + 2 * entries
       @max_per_blog = 1 + per_blog
     }
+    :hide_or_show(number) => {
+      latest = @posts[number % @posts.size].latest
+      link = pasted(latest.blog, latest.link else "/none")
+      if @hide.find(link) is some(at) { _ = @hide.remove(at) } else { @hide.push(link) }
+    }
+    :hide_ahead(blog) => @hide.push(pasted(blog, "/v{@served.size + 1}"))
   }
 }
+
+fn pasted(blog: Blog, path: Str) -> Text { "https://www.{blog}.example{path}?utm_medium=mail" }
 
 // It's only edited in ways that leave it something to be known by.
 fn Post.revise(edit self, part: Part, text: Str, is_dated: Bool, now: Moment) {
@@ -162,6 +175,10 @@ fn Post.undo(edit self, is_dated: Bool, now: Moment) {
 
 // Whatever its own blog serves is shown, even from a stale file, unless it's backdated.
 fn Post.read(edit self, served: Copy, now: Moment) {
+  if served.blog == @shown.blog and served.link is some(path) {
+    @links.add(pasted(served.blog, path))
+  }
+
   date = served.updated else served.published
   had = @shown.updated else @shown.published
   if served.blog != @shown.blog or date < had { return }
@@ -184,6 +201,11 @@ pub fn Blogs.expected_warnings(self) -> List<(Text, Text?)> {
     .flat_map(blog => listed.filter(one => one.blog == blog))
     .filter(one => one.blog == @posts[one.post].shown.blog and @posts[one.post].differs_from(one))
     .map(one => ("{one.blog}.xml", copy @posts[one.post].id))
+}
+
+// Returns the URLs on the list that no post has had.
+pub fn Blogs.expected_typos(self) -> List<Text> {
+  Set.of(@hide.filter(link => not @posts.any(post => post.links.has(link)))).keys()
 }
 
 fn file_of(blog: Blog, copies: [Copy]) -> Text {
@@ -233,6 +255,7 @@ pub fn Blogs.expected_entries(edit self, ids: [Text]) -> Text {
   var chosen = List<Size>()
   for date in reverse 0..4 {
     for number, post in @posts {
+      if @hide.any(link => post.links.has(link)) { continue }
       is_due = post.latest.published == day(date) and listed.any(one => one.post == number)
       share = chosen.count(other => @posts[other].latest.blog == post.latest.blog)
       if is_due and chosen.size < @max_entries and share < @max_per_blog { chosen.push(number) }

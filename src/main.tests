@@ -276,7 +276,9 @@ fn check_history(steps: [Step]) {
 
       warnings = model.expected_warnings()
       lines = result.stderr.lines()
-      expect lines.size == warnings.size
+      typos = model.expected_typos().map(link => nothing_at(link))
+      expect lines.size == warnings.size + typos.size
+      expect lines[warnings.size..].map(line => "{line}\n") == typos
       for at, (file, id) in warnings {
         expect "{lines[at]}\n" == backdated(file, id else lines[at].cut_last(' ').1 else "")
       }
@@ -315,6 +317,26 @@ test "a history of edits, reposts, stale files and limits gives the model's feed
     :withdraw_or_restore(0),
     :set_limits(0, 3),
     :set_limits(3, 0),
+  ])
+}
+
+test "a history of hiding and showing posts gives the model's feeds" with scenarios {
+  check_history([
+    :set_limits(3, 0),
+    :repost_or_drop(2, :ann, 3),
+    :hide_or_show(2),
+    :hide_ahead(:bo),
+    :publish(:bo, :link, 3),
+    :hide_or_show(1),
+    :revise(1, :link, true),
+    :serve_stale(:bo, 0),
+    :change_id(1),
+    :withdraw_or_restore(2),
+    :hide_or_show(2),
+    :undo(1, true),
+    :hide_or_show(1),
+    :publish(:ann, :nothing, 1),
+    :hide_or_show(4),
   ])
 }
 
@@ -1471,7 +1493,7 @@ fn check_outages(steps: [(Step, Mishap, Bool)]) {
       served = Map.of_pairs(writers.files_after(step, now))
       model.apply(mishap)
       found = model.find(served, now)
-      write_file("feeds.json", outages.config_of(found))
+      write_file("feeds.json", outages.config_of(found, writers.hide))
       for one in found {
         write_file(
           one.line.file,

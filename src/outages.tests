@@ -1,4 +1,5 @@
 // Files that go down and configs that change, and a model of what should stand in for each file.
+import json
 import ./blogs { Blog }
 
 pub type Mishap =
@@ -62,13 +63,13 @@ pub fn Found.status(self) -> Str {
   if @down_since is none { "ok" } else if @contents is none { "absent" } else { "held" }
 }
 
-pub fn config_of(found: [Found]) -> Text {
+pub fn config_of(found: [Found], hide: List<Text>) -> Text {
   feeds = found.map(one => """
     \{"blog": "{one.line.blog}", "file": "{one.line.file}", "url": "{one.line.url}"}
     """)
 
   """
     \{"title": "All", "url": "https://all.example/", "max_entries": 5, "max_per_blog": 2,
-    "feeds": [{feeds.join(", ")}]}
+    "hide": {json.encode(hide)}, "feeds": [{feeds.join(", ")}]}
     """
 }

@@ -918,3 +918,56 @@ test "running again gives the same feed, however articles pass between blogs" (r
       == feed.map(one => (copy one.id, one.home, one.published, one.updated, one.revision))
   }
 }
+
+// Each entry links to its address, and one address is hidden throughout.
+test "however articles join or pass, a hidden link is never shown, and a second run agrees" (
+  runs: Runs,
+  hidden: Several,
+) {
+  (address, link) = (Address("x.example/{hidden}"), "https://x.example/{hidden}")
+  hide = Set.of([address])
+  var record = Record.new()
+  for today, run in runs {
+    listed = run.listed().map(entry => linked(entry))
+    feed = record.merge(listed, run.blogs(), roomy, day(today), hide)
+    expect feed.all(article => article.revision.link != link)
+
+    // With room for all, nothing is left out by a URL that's warned of.
+    is_unmatched = record.unmatched(hide).has(address)
+    for entry in listed {
+      is_shown = feed.any(article => article.answers_to(entry.identifier))
+      expect is_shown or not is_unmatched
+    }
+
+    record = json.decode_saved<Record>(json.encode(record))
+    again = record.merge(listed, run.blogs(), roomy, day(today), hide)
+    expect again.map(one => (copy one.id, one.revision))
+      == feed.map(one => (copy one.id, one.revision))
+    expect record.unmatched(hide).has(address) == is_unmatched
+  }
+}
+
+fn linked(entry: Entry) -> Entry {
+  link = entry.addresses.first().map(number => "https://x.example/{number}")
+  Entry {
+    ..entry,
+    addresses: entry.addresses.map(number => Address("x.example/{number}")),
+    revision: entries.Revision { ..entry.revision, link },
+  }
+}
+
+test "whatever reposts link to later, hiding one post hides no other" (
+  picks: Picks,
+  hidden: Several,
+) {
+  posts = List.filled_by(7, number => original(number))
+  reposted = picks.filter(pick => pick.blog != pick.post % 4)
+  first = reposted.map(pick => pick.linking_to(pick.post))
+  later = reposted.map(pick => pick.linking_to(pick.later_link))
+  expected = posts.map(one => copy one.identifier).filter(id => id != "post {hidden}")
+  var record = Record.new()
+  for carried in [first, later, later] {
+    feed = record.merge(posts + carried, everyone, roomy, day(100), Set.of([Address("{hidden}")]))
+    expect feed.map(article => copy article.id) == expected
+  }
+}

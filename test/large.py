@@ -57,10 +57,15 @@ feeds = [
     {"blog": f"b{blog}", "file": f"{blog}.xml", "url": f"https://b{blog}.example/rss"}
     for blog in range(BLOGS)
 ]
-with open("feeds.json", "w") as file:
-    limits = {"max_entries": BLOGS * POSTS, "max_per_blog": SHARE}
-    json.dump({"title": "All", "url": "https://all.example/", "feeds": feeds, **limits}, file)
 
+
+def configure(**more):
+    with open("feeds.json", "w") as file:
+        fields = {"max_entries": BLOGS * POSTS, "max_per_blog": SHARE, **more}
+        json.dump({"title": "All", "url": "https://all.example/", "feeds": feeds, **fields}, file)
+
+
+configure()
 save_blogs("First")
 first = run()
 assert Counter(column(first, "source", "title")) == {feed["blog"]: SHARE for feed in feeds}
@@ -81,6 +86,13 @@ assert set(column(undone, "title")) == {"First"}
 # Each copy now links to the post after its own.
 save_blogs("First", shift=1)
 assert run() == undone
+
+# The newer half of each blog's posts is hidden, so the older half takes its place.
+newer = range(POSTS - SHARE, POSTS)
+configure(hide=[f"http://b{blog}.example/{post}" for blog in range(BLOGS) for post in newer])
+older = column(run(), "id")
+assert len(set(older)) == BLOGS * SHARE and not set(older) & set(column(first, "id"))
+configure()
 
 # All the files but the first go down.
 for blog in range(1, BLOGS):
