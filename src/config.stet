@@ -32,7 +32,13 @@ pub fn Config.limits(self) -> Limits {
 
 pub fn Config.blogs(self) -> Set<Text> { Set.of<Text>(@feeds.map(saved => copy saved.blog)) }
 
-pub fn Config.hidden_addresses(self) -> Set<Address> { Set.of(@hide.map(link => address_of(link))) }
+pub fn Config.hidden_addresses(self) -> Set<Address> {
+  claim every address: Address {
+    result.has(address) == any link in @hide { links.clean(link) == address }
+  }
+
+  Set.of(@hide.map(link => address_of(link)))
+}
 
 // The URLs in `hide` that have one of these addresses, as they're written.
 pub fn Config.links_to(self, addresses: Set<Address>) -> Set<Text> {

@@ -4,6 +4,7 @@ import ./articles { Article }
 import ./entries { Entry }
 import ./links { Address }
 import ./reposts { Stray }
+import ./selection { Candidate }
 
 // An address that an article got by passing to a repost's blog. Matching counts it from the next
 // run, if ever, but it's on the page at once.
@@ -50,28 +51,143 @@ fn address_shown_instead(article: Article, entry: Entry) -> Address? {
   if links.is_front_page(address) { none } else { address }
 }
 
-// Whether the article has, or has ever had, one of the addresses in `hide`.
-pub fn is_hidden(article: Article, aliases: Aliases, hide: Set<Address>) -> Bool {
-  addresses_of(article, aliases).any(address => hide.has(address))
-}
+// Returns the candidates whose articles have never had an address in `hide`.
+pub fn visible(
+  candidates: [Candidate],
+  all: [Article],
+  aliases: Aliases,
+  hide: Set<Address>,
+) -> List<Candidate> {
+  proved require every candidate in candidates { candidate.article < all.size }
 
-// Returns the addresses in `hide` that none of the articles has.
-pub fn unmatched(hide: Set<Address>, all: [Article], aliases: Aliases) -> Set<Address> {
-  var left = copy hide
-  for article in all {
-    if left.is_empty() { break }
-    for address in addresses_of(article, aliases) { _ = left.swap_remove(address) }
+  claim every one in result {
+    candidates.has(one) and not is_hidden(all[one.article], aliases, hide)
   }
 
-  left
+  claim every one in candidates {
+    result.has(one) or is_hidden(all[one.article], aliases, hide)
+  }
+
+  claim every n: Size {
+    result.count(one => one.article == n) <= candidates.count(one => one.article == n)
+  }
+
+  var kept = List<Candidate>()
+  for at, candidate in candidates {
+    invariant every one in kept {
+      candidates.has(one) and not is_hidden(all[one.article], aliases, hide)
+    }
+
+    invariant every one in candidates[..at] {
+      kept.has(one) or is_hidden(all[one.article], aliases, hide)
+    }
+
+    invariant every n: Size {
+      kept.count(one => one.article == n) <= candidates[..at].count(one => one.article == n)
+    }
+
+    addresses = addresses_of(all[candidate.article], aliases)
+    if not addresses.any(address => hide.has(address)) { kept.push(candidate) }
+  }
+
+  kept
 }
 
-fn addresses_of(article: Article, aliases: Aliases) -> List<Address> {
-  in_force = ([article.id] + article.other_ids.keys())
-    .flat_map(id => aliases.get(id)?.keys() else [])
-    .filter(alias => alias.only_with is none or alias.only_with == article.home.blog)
+// Returns the addresses in `hide` that none of the articles has had.
+pub fn unmatched(hide: Set<Address>, all: [Article], aliases: Aliases) -> Set<Address> {
+  claim every address: Address {
+    result.has(address)
+      == (hide.has(address) and not any article in all { has_address(article, aliases, address) })
+  }
 
-  (article.addresses.keys() + in_force.map(alias => copy alias.address)).map(
-    address => entries.unscoped(address)
-  )
+  if hide.is_empty() { return Set() }
+  var known = Set<Address>()
+  for at, article in all {
+    invariant every address: Address {
+      known.has(address) == any done in all[..at] { has_address(done, aliases, address) }
+    }
+
+    known.add_all(addresses_of(article, aliases))
+  }
+
+  hide.difference(known)
+}
+
+fn addresses_of(article: Article, aliases: Aliases) -> Set<Address> {
+  claim every address: Address {
+    result.has(address) == has_address(article, aliases, address)
+  }
+
+  var found = Set<Address>()
+  for own in article.addresses {
+    invariant every address: Address {
+      found.has(address) == any done in article.addresses {
+        not _rest.has(done) and entries.unscoped(done) == address
+      }
+    }
+
+    found.add(entries.unscoped(own))
+  }
+
+  ids = [article.id] + article.other_ids.keys()
+  for at, id in ids {
+    invariant every address: Address {
+      found.has(address)
+        == (has_own(article, address)
+          or any done in ids[..at] { is_alias(address, done, article.home.blog, aliases) })
+    }
+
+    given = aliases.get(id) else continue
+    spec before = found
+    for alias in given {
+      invariant every address: Address {
+        found.has(address)
+          == (before.has(address) or any done in given {
+            not _rest.has(done) and done.gives(address, article.home.blog)
+          })
+      }
+
+      if alias.only_with is none or alias.only_with == article.home.blog {
+        found.add(entries.unscoped(alias.address))
+      }
+    }
+  }
+
+  found
+}
+
+pub spec fn is_hidden(article: Article, aliases: Aliases, hide: Set<Address>) -> Bool {
+  any address in hide { has_address(article, aliases, address) }
+}
+
+pub proof fn publishing_hides_nothing(
+  after: Article,
+  before: Article,
+  aliases: Aliases,
+  hide: Set<Address>,
+) {
+  require after.is_same_but_for_publishing(before)
+  claim is_hidden(after, aliases, hide) == is_hidden(before, aliases, hide)
+
+  prove every address: Address {
+    has_address(after, aliases, address) == has_address(before, aliases, address)
+  }
+}
+
+spec fn has_address(article: Article, aliases: Aliases, address: Address) -> Bool {
+  has_own(article, address) or any id: Text {
+    article.is_known_as(id) and is_alias(address, id, article.home.blog, aliases)
+  }
+}
+
+spec fn has_own(article: Article, address: Address) -> Bool {
+  any own in article.addresses { entries.unscoped(own) == address }
+}
+
+spec fn is_alias(address: Address, id: Text, blog: Text, aliases: Aliases) -> Bool {
+  aliases.get(id) is some(given) and any alias in given { alias.gives(address, blog) }
+}
+
+spec fn Alias.gives(self, address: Address, blog: Text) -> Bool {
+  entries.unscoped(@address) == address and (@only_with is none or @only_with == blog)
 }

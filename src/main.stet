@@ -14,6 +14,7 @@ import ./config { Config, SavedFeed }
 import ./decoding { NotAFeed }
 import ./entries { Entry, Feed, Source }
 import ./file_states { FileStates, Finding, Problem }
+import ./links
 import ./record { Record }
 import ./reports
 
@@ -229,6 +230,11 @@ fn run(options: Options) -> u8 {
       and keeps_to(articles, settings_read)
   }
 
+  // No article that's written has had the address of a URL that the config hides.
+  claim before atom.write(_, _, articles) {
+    last load_config returned settings_read and hides_all(articles, settings_read)
+  }
+
   config = load_config()
   (state, out, report_path) = (options.state.path(), options.out?.path(), options.report?.path())
   if out is some(path) { refuse_overwriting("--out", path, options, config) }
@@ -278,6 +284,14 @@ fn run(options: Options) -> u8 {
 spec fn keeps_to(feed: [Article], config: Config) -> Bool {
   feed.size <= config.max_entries and every blog: Text {
     feed.count(article => article.home.blog == blog) <= config.max_per_blog
+  }
+}
+
+spec fn hides_all(feed: [Article], config: Config) -> Bool {
+  every article in feed {
+    every address in article.addresses {
+      every link in config.hide { links.clean(link) != entries.unscoped(address) }
+    }
   }
 }
 

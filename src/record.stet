@@ -83,14 +83,114 @@ pub fn Record.merge(
   // The feed has each article in the latest words that the record has of its own blog's.
   claim every article in result { article.shows_own_words() }
 
+  // Nothing hidden is in the feed: not what has ever had such an address, whoever lists it now and
+  // wherever it has moved, nor what's listed with one that counts.
+  claim every article in result { not hiding.is_hidden(article, @aliases, hide) }
+  claim keeps_out(hide, old @articles, result)
+  claim every entry in counted {
+    every address in entry.addresses {
+      not hide.has(entries.unscoped(address)) or is_left_out(entry.identifier, result)
+    }
+  }
+
   candidates = @take_in(reposts.counted(listed, @articles, @strays), blogs, now)
   reposts.note_strays(edit @strays, listed, @articles)
   hiding.note_aliases(edit @aliases, listed, @articles, @strays)
-  visible = candidates.filter(one => not hiding.is_hidden(@articles[one.article], @aliases, hide))
-  picks = selection.choose(visible, limits)
+  spec merged = @articles
+  feed = @fill_feed(candidates, limits, hide)
+  proof stays_hidden(hide, old @articles, merged, feed, blogs)
+  proof is_hidden_at_once(hide, counted, merged, feed)
+  feed
+}
+
+proof fn stays_hidden(
+  hide: Set<Address>,
+  recorded: [Article],
+  merged: [Article],
+  feed: [Article],
+  blogs: Set<Text>,
+) {
+  require keeps_out(hide, merged, feed)
+  require every was in recorded {
+    any heir in merged { continues(heir, was, recorded, blogs) }
+  }
+
+  claim keeps_out(hide, recorded, feed)
+}
+
+proof fn is_hidden_at_once(
+  hide: Set<Address>,
+  listed: [Entry],
+  merged: [Article],
+  feed: [Article],
+) {
+  require keeps_out(hide, merged, feed)
+  require every entry in listed {
+    any article in merged { has_keys_of(article, entry) }
+  }
+
+  claim every entry in listed {
+    every address in entry.addresses {
+      not hide.has(entries.unscoped(address)) or is_left_out(entry.identifier, feed)
+    }
+  }
+}
+
+// Publishes as many of the candidates that aren't hidden as there's room for.
+fn Record.fill_feed(
+  edit self,
+  candidates: [Candidate],
+  limits: Limits,
+  hide: Set<Address>,
+) -> List<Article> {
+  proved require are_distinct(@articles)
+  proved require every one in candidates { describes(one, @articles) }
+  proved require every n: Size { candidates.count(one => one.article == n) <= 1 }
+
+  claim differs_only_in_publishing(@articles, old @articles) and are_distinct(result)
+  claim result.size <= limits.max_entries
+  claim every blog: Text {
+    result.count(article => article.home.blog == blog) <= limits.max_per_blog
+  }
+
+  claim every i in 1..result.size { result[i - 1].published >= result[i].published }
+  claim every article in result {
+    article.was_published and any one in candidates { identical(article, @articles[one.article]) }
+  }
+
+  claim every article in result { not hiding.is_hidden(article, @aliases, hide) }
+  claim keeps_out(hide, old @articles, result)
+  claim every one in candidates {
+    result.has(@articles[one.article])
+      or hiding.is_hidden(@articles[one.article], @aliases, hide)
+      or has_no_room(@articles[one.article], result, limits)
+  }
+
+  picks = selection.choose(hiding.visible(candidates, @articles, @aliases, hide), limits)
   proof none_is_repeated(picks)
 
-  @publish(picks)
+  feed = @publish(picks)
+  prove every i in 0..@articles.size {
+    hiding.is_hidden(@articles[i], @aliases, hide)
+      == hiding.is_hidden((old @articles)[i], @aliases, hide)
+  } by {
+    hiding.publishing_hides_nothing(@articles[i], (old @articles)[i], @aliases, hide)
+  }
+
+  feed
+}
+
+// Whether no identifier of an article with one of these addresses leads into the feed.
+pub spec fn keeps_out(hide: Set<Address>, all: [Article], feed: [Article]) -> Bool {
+  every article in all {
+    every address in article.addresses {
+      every id: Text {
+        not hide.has(entries.unscoped(address))
+          or not article.is_known_as(id)
+          or is_left_out(id, feed)
+      }
+    }
+  }
 }
 
 // Returns the addresses in `hide` that no article has had, in this run or an earlier one.
@@ -146,6 +246,10 @@ pub spec fn has_keys_of(article: Article, entry: Entry) -> Bool {
 
 pub spec fn is_listed(article: Article, listed: [Entry]) -> Bool {
   any entry in listed { article.is_known_as(entry.identifier) }
+}
+
+pub spec fn is_left_out(id: Text, feed: [Article]) -> Bool {
+  every article in feed { not article.is_known_as(id) }
 }
 
 // Whether `heir` is what has become of `was`, which is one of `recorded`.
