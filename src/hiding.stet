@@ -160,20 +160,6 @@ pub spec fn is_hidden(article: Article, aliases: Aliases, hide: Set<Address>) ->
   any address in hide { has_address(article, aliases, address) }
 }
 
-pub proof fn publishing_hides_nothing(
-  after: Article,
-  before: Article,
-  aliases: Aliases,
-  hide: Set<Address>,
-) {
-  require after.is_same_but_for_publishing(before)
-  claim is_hidden(after, aliases, hide) == is_hidden(before, aliases, hide)
-
-  prove every address: Address {
-    has_address(after, aliases, address) == has_address(before, aliases, address)
-  }
-}
-
 spec fn has_address(article: Article, aliases: Aliases, address: Address) -> Bool {
   has_own(article, address) or any id: Text {
     article.is_known_as(id) and is_alias(address, id, article.home.blog, aliases)

@@ -173,8 +173,6 @@ fn Record.fill_feed(
   prove every i in 0..@articles.size {
     hiding.is_hidden(@articles[i], @aliases, hide)
       == hiding.is_hidden((old @articles)[i], @aliases, hide)
-  } by {
-    hiding.publishing_hides_nothing(@articles[i], (old @articles)[i], @aliases, hide)
   }
 
   feed
