@@ -23,6 +23,7 @@ The config, such as [example/feeds.json](example/feeds.json), has:
 | `title`, `url` | The merged feed's title, and where it will be served |
 | `max_entries` | The most entries in it (50 by default) |
 | `max_per_blog` | The most from one blog (10 by default) |
+| `hide` | The URLs of articles to leave out (none by default) |
 | `feeds` | For each saved file, its `blog`'s name, the `file` (from the working folder), and the `url` that it was saved from, which relative links need |
 
 A blog may have several files. List the freshest first. A user and password in a file's `url` aren't
@@ -33,6 +34,21 @@ record. It exits with 2 for a mistake in the command or the config, with 3 if it
 4 if it went on while a file was down.
 
 **Articles' HTML isn't sanitized.** The page that shows the feed has to do that.
+
+## Taking a post off the page
+Put its link in the config, as in `"hide": ["https://pay.example/prices"]`. Links are cleaned as usual,
+so tracking doesn't matter. Every article that has had that address is left out, even if it's edited or
+moves, whichever blogs carry it, and its room goes to another. No page below it is hidden. Once the URL
+is off the list, the article comes back in its blog's latest words, at its usual place.
+
+- **A post with no address can't be hidden.** A site's front page or a blog's home page isn't one.
+- **Subscribers keep what they've already fetched.**
+- A post with no id is known by its address, so if it moves, it's a new article and needs a new URL.
+
+Anything on the list that isn't an http or https URL exits with 2. A URL that no article has had, in
+this run or an earlier one, gets a warning, which doesn't change the exit code:
+
+    onefeed: feeds.json: warning: nothing to hide at https://pay.example/pricse
 
 ## When a file is down
 A file is down if it's missing, can't be read or isn't a feed. That stops the run, unless it has
@@ -57,7 +73,7 @@ an object for each file, in the config's order:
 | `blog`, `file` | As in the config |
 | `status` | `"ok"`, `"held"` (down, with last good contents) or `"absent"` (down, with none) |
 | `problem`, `down_since` | The warning's reason and time, or null if it's ok |
-| `entries` | How many entries it lists, or its last good contents do |
+| `entries` | How many entries it lists, or its last good contents do, even hidden ones |
 | `shown` | How many articles in the feed are listed by it and belong to its blog |
 
 `--out` and `--report` can't name one file, an input or anything in the state folder.
@@ -105,8 +121,14 @@ and keeps their result, is only tested.
 
 - **The length, the shares and the order.** The articles that the command gives its Atom writer are
   never more than the config's `max_entries`, or than its `max_per_blog` of the blog that they belong
-  to. They're newest first, and each is listed in a file. A listed one is only left out if the feed,
-  or its blog's share, is full of articles that are at least as new.
+  to. They're newest first, and each is listed in a file. A listed one is only left out if it's
+  hidden, or if the feed, or its blog's share, is full of articles that are at least as new.
+- **Hiding.** None of those articles has the address of a URL in the config's `hide`. One that the
+  record had at such an address stays out, whoever lists it now and wherever it has moved, and so does
+  one that's listed with such an address that counts. Only an article that the record has at such an
+  address is hidden, so an empty list hides nothing. The addresses that are picked out for a warning
+  are just those that hide no recorded article. Cleaning a URL, matching one on localhost, noting the
+  link that an article gets by passing to a repost's blog, and printing the warnings are only tested.
 - **Each article once.** No identifier leads to two articles, in the record or the feed. Nor does an
   address, unless it has been found ambiguous, and then it stays so. No identifier is forgotten, nor
   any address that counts. Cleaning addresses, and finding the ambiguous ones, are only tested.
@@ -154,10 +176,12 @@ histories of runs, through the command, and on 20,000 posts.
 
 Generated histories also go from RSS and Atom files, through the real command and Go's decoder, to
 the printed entries, which have to be a model's. In them blogs publish, edit, undo, withdraw, repost
-and serve stale files, and the warnings of backdated copies have to be the model's too. Others test
-whose words are shown as articles join and pass between blogs, or as a blog's two files go back and
-forth among a few texts, and compare `updated` with a model. In others again, reposts keep changing
-their links, and each post has to stay in the feed under its own identifier.
+and serve stale files while posts are hidden and shown again, and the warnings have to be the model's
+too. Others test whose words are shown as articles join and pass between blogs, or as a blog's two
+files go back and forth among a few texts, and compare `updated` with a model. In others again,
+reposts keep changing their links, and each post has to stay in the feed under its own identifier
+unless it's the hidden one. That no entry goes out with a hidden link, however articles join and pass,
+is tested on generated histories too.
 
 That last good contents give the very feed that an unchanged file would isn't proved either. In
 generated histories, files go down and come back while the config changes, and each run has to match
