@@ -59,6 +59,8 @@
   or one from before the URL was listed. A site's front page or a blog's home page hides nothing.
 - A repost's later link hides nothing while it's a repost. Once the article passes to its blog, its
   addresses and the link that's shown hide it from that very run.
+- If several blogs have carried an article, and its own doesn't list the link that's shown, that link
+  hides it even if it's the blog's home page, unless that's a site's front page.
 - A URL on localhost hides the articles that have it in every blog.
 - A hidden article takes up none of the feed's length or its blog's share. It's still matched, revised
   and warned of if it's backdated, and it doesn't count as published until it has been in the feed.

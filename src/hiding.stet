@@ -13,7 +13,7 @@ pub data Alias {
   only_with: Text? = none,  // if it may be another post's, the blog that has to hold the article
 }
 
-// By the identifier of the entry that brought them, which leads to the article through any join.
+// By the identifier that the article had then, which still leads to it after any join.
 pub type Aliases = Map<Text, Set<Alias>>
 
 pub Alias is Json
@@ -21,34 +21,37 @@ pub Alias is Json
 // Notes the addresses that articles' own blogs give them, and that matching hasn't counted.
 pub fn note_aliases(edit aliases: Aliases, listed: [Entry], merged: [Article], strays: Set<Stray>) {
   positions = articles.positions(merged)
+  var carried = Set<Size>(), listed_as_shown = Set<Size>()
   for entry in listed {
-    article = merged[positions.get(entry.identifier) else panic("each entry was merged")]
-    if entry.blog != article.home.blog { continue }
+    at = positions.get(entry.identifier) else panic("each entry was merged")
+    carried.add(at)
+    if entry.blog != merged[at].home.blog { continue }
+    if entry.revision.link == merged[at].revision.link { listed_as_shown.add(at) }
 
-    var found = entry.addresses.map(address => Alias {
-      address,
-      only_with: if strays.has(reposts.stray_of(entry, address)) { entry.blog } else { none },
-    })
-
-    if address_shown_instead(article, entry) is some(address) {
-      found.push(Alias { address, only_with: entry.blog })
+    for address in entry.addresses {
+      is_stray = strays.has(reposts.stray_of(entry, address))
+      note(edit aliases, merged[at], Alias {
+        address,
+        only_with: if is_stray { entry.blog } else { none },
+      })
     }
+  }
 
-    for alias in found {
-      if article.addresses.has(alias.address) { continue }
-      aliases.get_or_insert(entry.identifier, Set()).add(alias)
+  // An article may pass to a blog that lists an old copy or none, and show a link that's gone.
+  for at in carried.difference(listed_as_shown) {
+    article = merged[at]
+    if not article.has_had_several_blogs() { continue }
+    link = article.revision.link else continue
+    if links.clean(link) is some(address) and not links.is_front_page(address) {
+      note(edit aliases, article, Alias { address, only_with: article.home.blog })
     }
   }
 }
 
-// An article may pass to a blog whose file has an old copy, and show a link that no file has now.
-fn address_shown_instead(article: Article, entry: Entry) -> Address? {
-  if not article.has_had_several_blogs() or article.revision.link == entry.revision.link {
-    return none
+fn note(edit aliases: Aliases, article: Article, alias: Alias) {
+  if not article.addresses.has(alias.address) {
+    aliases.get_or_insert(article.id, Set()).add(alias)
   }
-
-  address = try links.clean(try article.revision.link)
-  if links.is_front_page(address) { none } else { address }
 }
 
 // Returns the candidates whose articles have never had an address in `hide`.

@@ -947,6 +947,28 @@ test "however articles join or pass, a hidden link is never shown, and a second 
   }
 }
 
+test "an article that a join gives to a blog that no longer lists it is hidden by the link shown" {
+  off_site = Entry { ..post("a", "2", "y", "second", none), is_on_own_site: false }
+  runs: List<Entry> = [
+    post("a", "1", "x", "first", none),
+    off_site,
+    post("b", "2", "z", "taken", none),
+    Entry { ..off_site, addresses: [Address("later")] },
+  ]
+
+  var record = Record.new()
+  for today, entry in runs {
+    _ = record.merge([linked(entry)], everyone, roomy, day(today))
+  }
+
+  joining = linked(Entry { ..post("b", "1", "y", "pick", none), is_on_own_site: false })
+  is_hidden = each(true, false)
+  hide = Set.of([Address(if is_hidden { "x.example/later" } else { "x.example/other" })])
+  shown = record.merge([joining], everyone, roomy, day(9), hide)
+  expect shown.size == if is_hidden { 0 } else { 1 }
+  expect shown.all(article => article.revision.link == "https://x.example/later")
+}
+
 fn linked(entry: Entry) -> Entry {
   link = entry.addresses.first().map(number => "https://x.example/{number}")
   Entry {
