@@ -43,7 +43,8 @@ is off the list, the article comes back in its blog's latest words, at its usual
 
 - **A post with no address can't be hidden.** A site's front page or a blog's home page isn't one.
 - **Subscribers keep what they've already fetched.**
-- A post with no id is known by its address, so if it moves, it's a new article and needs a new URL.
+- A post with no id, or whose id is its link, is known by its address. If it moves, it's a new article
+  and needs a new URL.
 
 Anything on the list that isn't an http or https URL exits with 2. A URL that no article has had, in
 this run or an earlier one, gets a warning, which doesn't change the exit code:
@@ -114,61 +115,74 @@ an object for each file, in the config's order:
   identifier.
 
 ## What's proved
-The proofs are about one run, from any record. They stop at the files: decoding XML, writing Atom,
-and saving and reloading the record are only tested. What's said of other blogs' copies, edits and old
-copies is proved of the steps that take in one article's copies. That a run hands them every copy,
-and keeps their result, is only tested.
+The proofs are about one run, from any record. These jobs, which several rules rely on, are only tested:
 
-- **The length, the shares and the order.** The articles that the command gives its Atom writer are
-  never more than the config's `max_entries`, or than its `max_per_blog` of the blog that they belong
-  to. They're newest first, and each is listed in a file. A listed one is only left out if it's
-  hidden, or if the feed, or its blog's share, is full of articles that are at least as new.
-- **Hiding.** None of those articles has the address of a URL in the config's `hide`. One that the
-  record had at such an address stays out, whoever lists it now and wherever it has moved, and so does
-  one that's listed with such an address that counts. Only an article that the record has at such an
-  address is hidden, so an empty list hides nothing. The addresses that are picked out for a warning
-  are just those that hide no recorded article. Cleaning a URL, matching one on localhost, noting the
-  link that an article gets by passing to a repost's blog, and printing the warnings are only tested.
+- Decoding XML, writing Atom, and saving and reloading the record.
+- Cleaning addresses, and giving a post the same identifier in each run.
+- Handing the merge every entry. The command is proved to keep within the config's limits and to hide
+  what it lists, but that it uses no tighter limits and no longer list is only tested.
+- Handing each of an article's copies to the steps that revise it, and keeping their result. What's
+  said below of other blogs' copies, edits and old copies is proved of those steps.
+
+An address is **ambiguous** once one file lists two articles that have had it, and then it joins
+nothing. An address **counts** unless a repost only gave it later. A blog's **grounds** for an article
+are a link on its own site, and then the earliest date.
+
+- **The length, the shares and the order.** The feed never has more than `max_entries` articles, or
+  more than `max_per_blog` that belong to one blog. They're newest first, and each is listed in a file.
+  A listed one is only left out if it's hidden, or if the feed, or its blog's share, is full of
+  articles that are at least as new.
+- **Hiding.** An article stays out of the feed if any address that has counted for it is in `hide`,
+  whoever lists it now and wherever it has moved. An article is only hidden if the record gives it an
+  address in `hide`, so an empty list hides nothing. The addresses picked for a warning are just
+  those that hide no recorded article. Printing the warnings, and URLs on localhost, are only tested.
+  - **It's proved of articles, and a copy that isn't matched is another article.** That one can show,
+    with no warning. It happens if a post moves and its id changes too, as when its id is its link, or
+    if a copy links to the post's new address and that's ambiguous (bug 1 in [REVIEWS.md](REVIEWS.md)).
+  - **Hiding by a repost's later link,** once the article has passed to that blog, is only tested.
+    Such a link may stop hiding the article if it passes to another blog again.
 - **Each article once.** No identifier leads to two articles, in the record or the feed. Nor does an
-  address, unless it has been found ambiguous, and then it stays so. No identifier is forgotten, nor
-  any address that counts. Cleaning addresses, and finding the ambiguous ones, are only tested.
+  address, unless it's ambiguous, and then it stays so. No identifier is forgotten, nor any address
+  that counts. Finding the ambiguous ones is only tested, and a post at one can show more than once.
 - **Titles.** A run only joins entries and recorded articles through a chain of identifiers and
   addresses that they share. Making an entry's identifier and addresses is only tested, and uses its
-  title if it has no id or link.
-- **Reposts.** No address that a repost gives is part of such a chain, if no identifier leads to two
-  articles in the record, as after any run. Any other entry's addresses all count, unless they were
-  noted while it was a repost. Telling which blogs have reposted an article, which addresses are
-  noted, and that a repost's later address isn't kept or made ambiguous, are only tested.
+  title if it has no id or address.
+- **Reposts.** Once an entry is a repost, no address that it gives joins anything. That takes a record
+  in which no identifier leads to two articles, as after any run. Any other entry's addresses all
+  count, except those that were set aside while it was a repost. Telling which blogs have reposted an
+  article, which addresses are set aside, and that a repost's later address isn't kept or made
+  ambiguous, are only tested.
 - **Identifiers.** An article keeps its identifier and its publication date, and its `updated` never
   moves back. When recorded articles are joined, the result goes on as one of them, and a published
-  one if there is one. That a post is read with the same identifier in each run is only tested.
+  one if there is one.
 - **Its blog.** An article stays with a blog that's in the config, unless another has better grounds,
-  or it's joined with an article whose blog's are as good. Working out and ranking the grounds, the
-  list of blogs, and that a new article goes to the best of them, are only tested.
+  or it's joined with an article whose blog has grounds as good. Working out and ranking the grounds,
+  the list of blogs, and that a new article goes to the best of them, are only tested.
 - **Whose words.** Each article in the feed shows the text that the record has for its own blog, if
   it has one. Unless it's joined with another or passes to another blog, other blogs' copies alone
   change neither its text nor its `updated`.
-- **Edits.** A blog's text in the record is its first copy, and then each edit. If its copies in a run
-  have one text and one date, that's its text afterwards, even if it wrote the same before, unless
-  it's backdated or is noted as having lost in each of those files. When articles are joined, each
-  blog's later text is kept. That different texts have different digests, and choosing among copies
-  that disagree, are only tested.
-- **Old copies.** A copy dated before one that has spoken for its blog never counts as an edit, unless
-  that date was in the future. One that's noted as having lost needs a later date than the record has
-  for it. The note is only dropped when its file lists the blog's latest text, and joining articles
-  keeps it. An outranked copy is only noted if the winner is a different text in another file. That a
-  run notes every copy that lost, and which ones it notes as it joins articles, are only tested.
+- **Edits.** The record keeps a blog's first copy of an article, and then each edit. If all of a blog's
+  copies in a run have one text and one date, that becomes its text, even if it wrote the same before,
+  unless they're all old copies. When articles are joined, each blog's later text is kept. That
+  different texts have different digests, and choosing among copies that disagree, are only tested.
+- **Old copies.** A copy is never an edit if it's dated before one that was taken for its blog, unless
+  that date was in the future. A copy is only noted as having lost if the winner is a different text in
+  another file. It then needs a later date to be an edit. The note is only dropped when its file lists
+  the blog's latest text, and joining articles keeps it. That a run notes every copy that lost, and
+  which ones it notes as it joins articles, are only tested.
 - **Dates.** An entry last changed at the later of its two dates. Reading a date is only tested.
-- **Down files.** When the record takes in what a run found, a file that was read gets those contents,
-  and one that's down keeps its contents and the time when it was first found down. Any other file is
-  forgotten. No file gets contents that were read under another blog, file name or URL's digest.
-  Nothing stands in without `--keep-going`, and then only what the record names for that file. That
-  the bytes have that digest is checked on every call. Telling that a file is down, handing its
-  entries to the merge, the warnings, the exit code and the report's contents are only tested.
-- **Crashes.** The feed isn't written until saving the record has succeeded, and `--out` and
-  `--report` have been found to be other files. The report comes after the feed. The step that saves
-  new contents succeeds before the record is saved. Old contents are only removed after that, and
-  never if the record names them. That the step saves all the new ones is only tested.
+- **Down files.** In the record, a file that was read gets those contents, and one that's down keeps
+  its contents and the time when it was first found down. Any other file is forgotten. No file gets
+  contents that were read under another blog, file name or URL (compared by its digest). Nothing stands
+  in without `--keep-going`, and then only what the record names for that file. That those contents are
+  undamaged is checked on every call. Telling that a file is down, the warnings, the exit code and the
+  report's contents are only tested.
+- **Crashes.** The feed isn't written until saving the record has succeeded, and the report comes after
+  the feed. The step that saves new last good contents succeeds before the record is saved. Old contents
+  are only removed after that, and never if the record names them. That the step saves all the new ones
+  is only tested.
+- **Overwriting.** The step that saves the record fails if the `--out` or `--report` that it's given is
+  the record. That the run then stops, and that neither overwrites an input or the other, are only tested.
 
 ## What's only tested
 That a second run on unchanged files gives the same feed isn't proved. It's tested on generated
