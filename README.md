@@ -166,10 +166,10 @@ are a link on its own site, and then the earliest date.
   unless they're all old copies. When articles are joined, each blog's later text is kept. That
   different texts have different digests, and choosing among copies that disagree, are only tested.
 - **Old copies.** A copy is never an edit if it's dated before one that was taken for its blog, unless
-  that date was in the future. A copy is only noted as having lost if the winner is a different text in
-  another file. It then needs a later date to be an edit. The note is only dropped when its file lists
-  the blog's latest text, and joining articles keeps it. That a run notes every copy that lost, and
-  which ones it notes as it joins articles, are only tested.
+  that date was in the future. An outranked copy is only noted as having lost if the winner is a
+  different text in another file. It then needs a later date to be an edit. The note is only dropped
+  when its file lists the blog's latest text, and joining articles keeps it. That a run notes every
+  copy that lost, and which ones it notes as it joins articles, are only tested.
 - **Dates.** An entry last changed at the later of its two dates. Reading a date is only tested.
 - **Down files.** In the record, a file that was read gets those contents, and one that's down keeps
   its contents and the time when it was first found down. Any other file is forgotten. No file gets
