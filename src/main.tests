@@ -1880,3 +1880,38 @@ test "a post is hidden by the link that it's shown with, though its file has an 
     expect_feed([ranking], backdated("digest.xml", retries.id))
   })
 }
+
+// In the tests below, a digest lists one link several times.
+fn pick_of(link: Str, number: Str, day: Int) -> Post {
+  Post { ..pick, id: number, link, published: day, updated: day }
+}
+
+test "a post that a digest links twice shows once, and stays hidden when it moves" with scenarios {
+  (status, talks) = ("https://pay.example/status", "https://talks.example/2026")
+  up = Post { ..prices, id: "urn:x:up", link: status }
+  failing = Post { ..pay_retries, id: "urn:x:down", link: status }
+  days: List<Post> = [pick_of(talks, "urn:x:day2", 7), pick_of(talks, "urn:x:day1", 6)]
+  picks = [pick_of(on_prices.link, "urn:x:8", 5), pick_of(prices.link, "urn:x:7", 4)]
+  post = Post { ..prices, published: 3, updated: 3 }
+  moved = Post { ..post, link: "https://pay.example/fees", summary: "Fees fall in July." }
+  updated = `<updated xmlns="http://www.w3.org/2005/Atom">2026-03-08T09:00:00Z</updated>`
+  teams: List<Team> = [:digest, :pay, :search]
+  with_tool(() => {
+    configure(teams)
+    Team.digest.lists(days + picks)
+    Team.pay.lists([post, up, failing])
+    Team.search.lists([])
+    expect_feed(days + [post, up, failing])
+
+    configure(teams, hide: [prices.link])
+    Team.digest.lists([pick_of(moved.link, "urn:x:9", 9)] + days + picks)
+    saved = Team.pay.rss([moved, up, failing])
+    write_file("pay.xml", saved.replace("fees</link>", "fees</link>{updated}"))
+    expect_feed(days + [up, failing])
+
+    configure(teams)
+    Team.digest.lists(days)
+    Team.search.lists([pick_of(moved.link, "urn:x:5", 10)])
+    expect_feed(days + [Post { ..moved, updated: 8 }, up, failing])
+  })
+}
