@@ -8,6 +8,7 @@ import server/scenarios {
 import ./blogs { Blogs, Step }
 import ./decoding { Decoding }
 import ./outages { Found, Mishap, Outages }
+import ./picks { Picks, Round }
 
 const feeds_json = """
   \{"title": "All", "url": "https://all.example/feed.xml", "max_per_blog": 2, "feeds": [
@@ -1891,20 +1892,20 @@ test "a post that a digest links twice shows once, and stays hidden when it move
   up = Post { ..prices, id: "urn:x:up", link: status }
   failing = Post { ..pay_retries, id: "urn:x:down", link: status }
   days: List<Post> = [pick_of(talks, "urn:x:day2", 7), pick_of(talks, "urn:x:day1", 6)]
-  picks = [pick_of(on_prices.link, "urn:x:8", 5), pick_of(prices.link, "urn:x:7", 4)]
+  twice = [pick_of(on_prices.link, "urn:x:8", 5), pick_of(prices.link, "urn:x:7", 4)]
   post = Post { ..prices, published: 3, updated: 3 }
   moved = Post { ..post, link: "https://pay.example/fees", summary: "Fees fall in July." }
   updated = `<updated xmlns="http://www.w3.org/2005/Atom">2026-03-08T09:00:00Z</updated>`
   teams: List<Team> = [:digest, :pay, :search]
   with_tool(() => {
     configure(teams)
-    Team.digest.lists(days + picks)
+    Team.digest.lists(days + twice)
     Team.pay.lists([post, up, failing])
     Team.search.lists([])
     expect_feed(days + [post, up, failing])
 
     configure(teams, hide: [prices.link])
-    Team.digest.lists([pick_of(moved.link, "urn:x:9", 9)] + days + picks)
+    Team.digest.lists([pick_of(moved.link, "urn:x:9", 9)] + days + twice)
     saved = Team.pay.rss([moved, up, failing])
     write_file("pay.xml", saved.replace("fees</link>", "fees</link>{updated}"))
     expect_feed(days + [up, failing])
@@ -1914,4 +1915,29 @@ test "a post that a digest links twice shows once, and stays hidden when it move
     Team.search.lists([pick_of(moved.link, "urn:x:5", 10)])
     expect_feed(days + [Post { ..moved, updated: 8 }, up, failing])
   })
+}
+
+// Runs the command after each round, and compares the posts that it prints with the model's.
+fn check_picks(rounds: [Round]) {
+  with_tool(() => {
+    var model = Picks.new()
+    for round in rounds {
+      for (name, text) in model.files_after(round) { write_file(name, text) }
+      result = run_command("feeds.json --state state")
+      expect result.exit_code == 0 and result.stderr == ""
+
+      items = Decoding.decode(result.stdout).items
+      expect items.map(item => "{item.id} {item.authors.join("")}: {item.title.text}")
+        == model.expected()
+    }
+  })
+}
+
+type Rounds = List<Round> where it.size <= 10
+
+test "however often blogs link to a post, it shows once in its own words, unless it's hidden" (
+  rounds: Rounds,
+) with scenarios {
+  set_time_limit(120s)
+  check_picks(rounds)
 }
