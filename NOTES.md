@@ -25,6 +25,8 @@
 10. One blog's posts never stand in for another's.
 11. A hidden article is never in the feed, whichever file lists it.
 12. With no `hide`, or an empty one, nothing is hidden and nothing is warned of for it.
+13. However often other blogs link to a post on its blog's own site, it doesn't show twice, or while
+    it's hidden, unless that address was already ambiguous.
 
 ## Other rules
 **Reading**
@@ -81,7 +83,13 @@
   title and no text or publication date.
 - Entries that one file lists with different identifiers and the same address stay apart, and that
   address never merges anything again. For this, an entry has each address that its article has, even
-  if it's a repost and wherever it links now.
+  if it's a repost and wherever it links now. Copies of a post on another blog's own site are the
+  exception (rule 13), even once that blog has moved or left the config.
+- A blog that lists one address under different ids in different files or runs has listed one post
+  there, however often others link to it.
+- A record from an earlier release doesn't say which addresses were on whose site. A blog's are those
+  of the articles that it has carried, below the home pages that it names when it's next read. If it
+  has moved or left the config, they're the links that its articles are shown with.
 - Two published articles that turn out to be one keep the identifier of the one recorded first.
 - Entries that have been merged are never split again.
 - An entry is a repost if its identifier leads to another blog's article, and an earlier run has

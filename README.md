@@ -83,6 +83,10 @@ an object for each file, in the config's order:
 - **The same article.** Entries are the same if they share an identifier or a cleaned address, now
   or in any earlier run. An id such as `17` only counts within its blog. Cleaning ignores http or
   https, `www.`, a trailing slash, the order of parameters, and tracking such as `utm_source`.
+- **One link in several entries.** If one file lists two entries with different ids and one address,
+  as a status page's feed does, they stay apart, and that address never joins anything again. But if
+  a blog has listed just one post at an address on its own site, in this run or earlier, other blogs'
+  entries with that address are copies of it, however many there are.
 - **Reposts.** Once a run has matched an entry with another blog's article, it's a repost. It stays
   with that article while it keeps its identifier, and an address that it only gives later joins
   nothing and makes nothing ambiguous. It stops being a repost if the article passes to its blog.
@@ -106,6 +110,9 @@ an object for each file, in the config's order:
 [NOTES.md](NOTES.md) has the finer rules and the open questions.
 
 ## Limits
+- **An address that's already ambiguous stays so,** and a post there can show more than once. That
+  happens if a digest links a post twice before its own blog has listed it, or did so under an earlier
+  release. If that post has moved and is hidden, put each of its links in `hide`.
 - An entry can still join two posts if it gives both addresses when first seen, or changes its link
   before it's a repost. A new post at a departed one's address is taken for an edit.
 - A post whose date has moved back shows no edits until its date catches up, and a copy dated in the
@@ -124,9 +131,10 @@ The proofs are about one run, from any record. These jobs, which several rules r
 - Handing each of an article's copies to the steps that revise it, and keeping their result. What's
   said below of other blogs' copies, edits and old copies is proved of those steps.
 
-An address is **ambiguous** once one file lists two articles that have had it, and then it joins
-nothing. An address **counts** unless a repost only gave it later. A blog's **grounds** for an article
-are a link on its own site, and then the earliest date.
+An address is **ambiguous** once one file lists two articles that have had it, unless they're copies
+of a post on another blog's site, and then it joins nothing. An address **counts** unless a repost only
+gave it later. A blog's **grounds** for an article are a link on its own site, and then the earliest
+date.
 
 - **The length, the shares and the order.** The feed never has more than `max_entries` articles, or
   more than `max_per_blog` that belong to one blog. They're newest first, and each is listed in a file.
@@ -138,7 +146,7 @@ are a link on its own site, and then the earliest date.
   those that hide no recorded article. Printing the warnings, and URLs on localhost, are only tested.
   - **It's proved of articles, and a copy that isn't matched is another article.** That one can show,
     with no warning. It happens if a post moves and its id changes too, as when its id is its link, or
-    if a copy links to the post's new address and that's ambiguous (bug 1 in [REVIEWS.md](REVIEWS.md)).
+    if a copy links to the post's new address and that's ambiguous.
   - **Hiding by a repost's later link,** once the article has passed to that blog, is only tested.
     Such a link may stop hiding the article if it passes to another blog again.
 - **Each article once.** No identifier leads to two articles, in the record or the feed. Nor does an
@@ -195,7 +203,8 @@ too. Others test whose words are shown as articles join and pass between blogs, 
 files go back and forth among a few texts, and compare `updated` with a model. In others again,
 reposts keep changing their links, and each post has to stay in the feed under its own identifier
 unless it's the hidden one. That no entry goes out with a hidden link, however articles join and pass,
-is tested on generated histories too.
+is tested on generated histories too. So is that a post shows once, however often other blogs link
+to it.
 
 That last good contents give the very feed that an unchanged file would isn't proved either. In
 generated histories, files go down and come back while the config changes, and each run has to match

@@ -364,6 +364,15 @@ pub fn Article.is_reposted_by(self, blog: Text) -> Bool {
 
 pub fn Article.has_had_several_blogs(self) -> Bool { @sightings.size > 1 }
 
+// The blogs whose copies a run has matched with it.
+pub fn Article.carriers(self) -> List<Text> { @sightings.keys() }
+
+// The address that it's shown with, if it belongs to its blog by a link on that blog's own site.
+pub fn Article.own_page(self) -> Address? {
+  address = links.clean(try @revision.link)
+  if @home.is_on_own_site and address is some(page) and @addresses.has(page) { page } else { none }
+}
+
 // Whether a copy that differs from the text that's shown is kept out by its date alone.
 pub fn Article.ignores_as_backdated(self, entry: Entry) -> Bool {
   if entry.revision == @revision { return false }

@@ -37,12 +37,15 @@ pub data Entry {
 }
 
 // The warnings are about links and dates that had to be left out.
-pub data Feed { entries: List<Entry> = [], warnings: List<Text> = [] }
+pub data Feed {
+  entries: List<Entry> = [],
+  sites: List<Address> = [],  // the home pages that the blog's own links are below
+  warnings: List<Text> = [],
+}
 
 type Reader {
   source: Source,
   home_pages: List<Address> = [],
-  sites: List<Address> = [],        // the home pages that the blog's own links are below
   repeats: Map<Text, Int> = Map(),  // how often each entry with no id or address has been met
   feed: Feed = Feed {},
 }
@@ -58,7 +61,7 @@ pub fn read(source: Source, saved: [u8]) -> Feed {
   var reader = Reader {
     source,
     home_pages: home_addresses(source, document.home_pages),
-    sites: home_addresses(source, sites),
+    feed: Feed { sites: home_addresses(source, sites) },
   }
 
   for item in document.items { reader.add(item) }
@@ -194,7 +197,7 @@ pub fn unscoped(address: Address) -> Address { Address("{address}".cut(' ').0) }
 
 fn Reader.is_own_page(self, link: Str) -> Bool {
   address = links.clean(link) else return false
-  @sites.any(home => links.is_below(address, home))
+  @feed.sites.any(home => links.is_below(address, home))
 }
 
 fn Reader.web_page(edit self, reference: Reference) -> Text? {

@@ -38,6 +38,7 @@ test "an item's link is resolved against the feed, and its body's links against 
         },
       },
     ],
+    sites: [Address("a.example/blog")],
   }
 }
 

@@ -17,6 +17,7 @@ import ./file_states { FileStates, Finding, Problem }
 import ./links
 import ./record { Record }
 import ./reports
+import ./sites { HomePages }
 
 // Merges saved RSS and Atom feeds into one Atom feed, with each article in it once.
 data Options {
@@ -43,8 +44,14 @@ fn load_config() -> Config {
 // The entries and the findings are both in the config's order.
 data Inputs {
   listed: List<Entry> = [],
+  home_pages: HomePages = Map(),
   findings: List<Finding> = [],
   unkept: Map<Text, List<u8>> = Map(),  // by digest, the good contents that have yet to be saved
+}
+
+fn Inputs.add(edit self, blog: Text, take feed: Feed) {
+  @home_pages.get_or_insert(blog, Set()).extend(feed.sites)
+  @listed.append(take feed.entries)
 }
 
 // `kept` is the folder of last good contents.
@@ -59,12 +66,12 @@ fn read_inputs(config: Config, keep_going: Bool, states: FileStates, kept: Path)
     (bytes, feed) = read_feed(saved.file, source) catch problem {
       if not keep_going { fail Failure.bad_input(problem.message) }
       inputs.findings.push(Finding { source, outcome: :down(problem) })
-      if last_good is some(digest) { inputs.listed.append(stand_in(source, kept, digest)) }
+      if last_good is some(digest) { inputs.add(source.blog, stand_in(source, kept, digest)) }
       continue
     }
 
     for warning in feed.warnings { warn(source.file, warning) }
-    inputs.listed.append(feed.entries)
+    inputs.add(source.blog, feed)
 
     // Only a saved record shows that they've reached the disk, and they may be damaged since.
     digest = file_states.digest(bytes)
@@ -91,7 +98,7 @@ fn read_feed(path: Path, source: Source) -> (List<u8>, Feed) {
 }
 
 // Last good contents are part of the record, so damage to them stops the run too.
-fn stand_in(source: Source, kept: Path, digest: Str) -> List<Entry> {
+fn stand_in(source: Source, kept: Path, digest: Str) -> Feed {
   claim before entries.read(read_as, bytes) {
     read_as == source and file_states.digest(bytes) == digest
   }
@@ -101,8 +108,7 @@ fn stand_in(source: Source, kept: Path, digest: Str) -> List<Entry> {
   bytes = io.read(path) catch e { fail Failure.bad_input("{context}: {e.reason}") }
   if file_states.digest(bytes) != digest { fail Failure.bad_input("{context}: it's damaged") }
 
-  feed = entries.read(source, bytes) catch e { fail Failure.bad_input("{context}: {e.reason}") }
-  feed.entries
+  entries.read(source, bytes) catch e { fail Failure.bad_input("{context}: {e.reason}") }
 }
 
 // New contents go beside the old, so a crash leaves either record with all that it names.
@@ -251,13 +257,15 @@ fn run(options: Options) -> u8 {
   record_path: Path = "{state}/record.json"
   kept: Path = "{state}/last-good"
   var history = load_record(record_path)
-  Inputs { listed, findings, unkept } = read_inputs(config, options.keep_going, history.files, kept)
+  Inputs { listed, home_pages, findings, unkept } =
+    read_inputs(config, options.keep_going, history.files, kept)
   now = Moment.from_seconds(Clock.now().seconds())
   history.files.note(findings, now)
   down = warn_of_down_files(findings, history.files)
   keep_contents(unkept, kept)
 
   hide = config.hidden_addresses()
+  history.note_home_pages(home_pages)
   feed = history.merge(listed, config.blogs(), config.limits(), now, hide)
   for ignored in history.backdated(listed) {
     if down.has(ignored.file) { continue }

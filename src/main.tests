@@ -1941,3 +1941,80 @@ test "however often blogs link to a post, it shows once in its own words, unless
   set_time_limit(120s)
   check_picks(rounds)
 }
+
+test "a digest's entries stay apart unless a blog has listed just one post there" with scenarios {
+  twice: List<Post> = [pick_of(prices.link, "urn:x:8", 5), pick_of(prices.link, "urn:x:7", 4)]
+  own: List<Post> = each([], [prices, Post { ..pay_retries, link: prices.link }])
+  with_tool(() => {
+    configure([:pay, :digest])
+    Team.pay.lists(own)
+    Team.digest.lists(twice)
+    expect_feed(twice + own)
+  })
+}
+
+test "a link that a repost only gave later doesn't make copies of a digest's entries"
+    with scenarios {
+  page = "https://search.example/picks"
+  twice: List<Post> = [pick_of(page, "urn:x:8", 5), pick_of(page, "urn:x:7", 4)]
+  with_tool(() => {
+    configure(three_teams)
+    Team.pay.lists([prices])
+    Team.search.lists([on_prices])
+    Team.digest.lists([])
+    expect_feed([prices])
+
+    Team.search.lists([Post { ..on_prices, link: page }])
+    Team.digest.lists(twice)
+    expect_feed(twice + [prices])
+  })
+}
+
+// Leaves the record as a release that kept nothing of blogs' sites would have.
+fn forget_sites() {
+  saved = read_file("state/record.json") else panic("it was saved")
+  (before, rest) = saved.cut_text(`"sites": `)
+  after = rest?.cut_text(`"files": `).1 else panic("the files come after the sites")
+  write_file("state/record.json", "{before}\"files\": {after}")
+}
+
+test "links to where a post once was are copies, whatever has become of its blog" with scenarios {
+  twice = [pick_of(prices.link, "urn:x:8", 5), pick_of(prices.link, "urn:x:7", 4)]
+  with_tool(() => {
+    configure([:pay, :digest])
+    Team.pay.lists([prices])
+    Team.digest.lists([])
+    expect_feed([prices])
+
+    if each(true, false) { forget_sites() }
+    Team.pay.lists([])
+    Team.digest.lists(twice)
+    match each("empty", "moved", "gone") {
+      "empty" => expect_feed([prices])
+      "moved" => {
+        write_file("pay.xml", Team.pay.rss([]).replace("pay.example", "new.example"))
+        expect_feed([prices])
+      }
+      else => {
+        configure([:digest])
+        expect_feed([Post { ..twice[0], id: prices.id, published: 2 }])
+      }
+    }
+  })
+}
+
+test "an earlier release's post can be linked twice at an address that it has left" with scenarios {
+  with_tool(() => {
+    configure([:pay, :digest], hide: [prices.link])
+    Team.digest.lists([])
+    for link in [prices.link, "/fees", "/costs"] {
+      Team.pay.lists([Post { ..prices, link }, pay_retries])
+      expect_feed([pay_retries])
+    }
+
+    forget_sites()
+    fees = "https://pay.example/fees"
+    Team.digest.lists([pick_of(fees, "urn:x:8", 5), pick_of(fees, "urn:x:7", 4)])
+    expect_feed([pay_retries])
+  })
+}

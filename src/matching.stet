@@ -9,8 +9,13 @@ pub data Keys { file: Text? = none, identifiers: List<Text>, addresses: List<Add
 // their first members, and the members are in order too.
 //
 // An identifier in common always joins two. So does an address, unless it's in `ambiguous`, which
-// gains each address that turns out to belong to several articles.
-pub fn group(all: [Keys], edit ambiguous: Set<Address>) -> List<List<Size>> {
+// gains each address that turns out to belong to several articles. `is_copy` says whether a file's
+// entries with an address are copies of a post on another blog's site.
+pub fn group(
+  all: [Keys],
+  edit ambiguous: Set<Address>,
+  is_copy: fn(Text, Address) -> Bool,
+) -> List<List<Size>> {
   claim is_grouping(result, all.size)
   claim every address in old ambiguous { ambiguous.has(address) }
 
@@ -35,7 +40,7 @@ pub fn group(all: [Keys], edit ambiguous: Set<Address>) -> List<List<Size>> {
   var sets = UnionFind.new()
   identifiers = all.map(keys => copy keys.identifiers)
   join(edit sets, identifiers)
-  add_ambiguous(groups_in(edit sets, all.size), all, edit ambiguous)
+  add_ambiguous(groups_in(edit sets, all.size), all, edit ambiguous, is_copy)
 
   addresses = all.map(keys => keys.addresses.filter(address => not ambiguous.has(address)))
   prove every a in 0..all.size {
@@ -176,8 +181,14 @@ spec fn is_closed<K: Key>(side: Set<Int>, lists: [List<K>]) -> Bool {
 }
 
 // A file that lists two entries under different identifiers is saying that they're two articles. So
-// an address that both have, or have had, is one like a status page's, and says nothing.
-fn add_ambiguous(groups: [List<Size>], all: [Keys], edit ambiguous: Set<Address>) {
+// an address that both have, or have had, is one like a status page's, and says nothing. But a
+// blog can't say that of another's post, which it may link to as often as it likes.
+fn add_ambiguous(
+  groups: [List<Size>],
+  all: [Keys],
+  edit ambiguous: Set<Address>,
+  is_copy: fn(Text, Address) -> Bool,
+) {
   claim every address in old ambiguous { ambiguous.has(address) }
 
   var listed = Set<(Text, Address)>()
@@ -186,10 +197,10 @@ fn add_ambiguous(groups: [List<Size>], all: [Keys], edit ambiguous: Set<Address>
     addresses = Set.of(members.flat_map(member => copy all[member].addresses))
     for file in files {
       for address in addresses {
-        if listed.has((file, address)) {
-          ambiguous.add(address)
-        } else {
+        if not listed.has((file, address)) {
           listed.add((file, address))
+        } else if not ambiguous.has(address) and not is_copy(file, address) {
+          ambiguous.add(address)
         }
       }
     }

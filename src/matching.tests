@@ -4,7 +4,7 @@ fn keys(file: Str?, identifier: Str, addresses: Str = "") -> Keys {
 
 fn groups_of(all: [Keys]) -> Text {
   var ambiguous = Set<Address>()
-  "{group(all, edit ambiguous)}"
+  "{group(all, edit ambiguous, (_, _) => false)}"
 }
 
 test "an identifier or an address in common joins entries, through any chain of them" {
@@ -20,10 +20,11 @@ test "a blog that changes its ids is followed by its addresses" {
 
 test "entries that one file tells apart stay apart, even after one has left it" {
   var ambiguous = Set<Address>()
-  expect group([keys("a", "1", "status"), keys("a", "2", "status")], edit ambiguous).size == 2
+  first = [keys("a", "1", "status"), keys("a", "2", "status")]
+  expect group(first, edit ambiguous, (_, _) => false).size == 2
 
   later = [keys(none, "1", "status"), keys(none, "2", "status"), keys("a", "3", "status")]
-  expect group(later, edit ambiguous).size == 3
+  expect group(later, edit ambiguous, (_, _) => false).size == 3
 }
 
 test "an address that passes to a new post doesn't take the old post with it" {
@@ -35,6 +36,7 @@ test "an address that passes to a new post doesn't take the old post with it" {
 type Few = u8 where it < 5
 data Drawn { file: Few?, identifier: Few, address: Few? }
 type Drawing = List<Drawn> where it.size <= 12
+type Copies = List<(Few, Few)> where it.size <= 8  // by file and address
 
 // Returns, for every pair, whether a chain of `is_linked` leads from one to the other.
 fn chains(size: Size, is_linked: fn(Int, Int) -> Bool) -> List<List<Bool>> {
@@ -50,12 +52,13 @@ fn chains(size: Size, is_linked: fn(Int, Int) -> Bool) -> List<List<Bool>> {
   reaches
 }
 
-test "matches a model that compares every pair" (drawn: Drawing) {
+test "matches a model that compares every pair" (drawn: Drawing, copies: Copies) {
   var in_doubt = List<Few?>()
   for a in drawn {
     for b in drawn {
       if a.file is none or a.file != b.file or a.identifier == b.identifier { continue }
       for had in drawn.filter(other => other.identifier == a.identifier) {
+        if copies.any(pair => a.file == pair.0 and had.address == pair.1) { continue }
         if drawn.any(other => other.identifier == b.identifier and other.address == had.address) {
           in_doubt.push(had.address)
         }
@@ -76,7 +79,10 @@ test "matches a model that compares every pair" (drawn: Drawing) {
     addresses: [one.address].filter_map(address => Address("{try address}")),
   })
 
-  groups = group(all, edit ambiguous)
+  groups = group(all, edit ambiguous, (file, address) => {
+    copies.any(pair => file == "{pair.0}" and address == Address("{pair.1}"))
+  })
+
   expect groups.sum(members => members.size) == drawn.size
   for a in 0..drawn.size {
     for b in 0..drawn.size {

@@ -10,6 +10,7 @@ import ./origins
 import ./reposts { Stray }
 import ./selection { Candidate, Limits }
 import ./sightings { is_before, stamp_of }
+import ./sites { HomePages, Sites }
 
 // No article is ever dropped, since one that came back would look new.
 pub type Record {
@@ -17,12 +18,18 @@ pub type Record {
   ambiguous_addresses: Set<Address> = Set(),
   strays: Set<Stray> = Set(),
   aliases: Aliases = Map(),
+  sites: Sites = Sites.new(),
   pub files: FileStates = FileStates.new(),
 }
 
 pub Record is Json { is_saved = true }
 
 pub fn Record.new() -> Record { Record {} }
+
+// Takes in the home pages that the files name now, before their entries are merged.
+pub fn Record.note_home_pages(edit self, named: HomePages) {
+  @sites.note_home_pages(named, @articles)
+}
 
 // Takes in all that the files list now, and returns the merged feed's articles in order. `blogs`
 // are all those in the config, whether or not they list anything. An article with an address in
@@ -321,7 +328,14 @@ fn Record.take_in(edit self, listed: [Entry], blogs: Set<Text>, now: Moment) -> 
 
   recorded = replace(edit @articles, [])
   keys = keys_of(recorded, listed)
-  groups = matching.group(keys, edit @ambiguous_addresses)
+  @sites.note_posts(listed)
+  blog_of = Map.of(listed, entry => (copy entry.file, copy entry.blog))
+  groups = matching.group(
+    keys,
+    edit @ambiguous_addresses,
+    (file, address) => @sites.is_copy(blog_of[file], address),
+  )
+
   prove every i in 0..groups.size {
     every j in 0..groups.size {
       every id: Text {
