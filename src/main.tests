@@ -810,6 +810,8 @@ table Team | blog: Str  | path: Str {
   weekly   | "Weekly"   | "weekly.example/feed.xml"
   mirror   | "Mirror"   | "mirror.example/feed.xml"
   archive  | "Search"   | "search.example/archive.xml"
+  acme     | "Acme"     | "acme.example/feed.xml"
+  inner    | "Payments" | "acme.example/pay/feed.xml"
 }
 
 fn configure(teams: [Team], max_per_blog: Int = 10, hide: [Str]? = none) {
@@ -837,7 +839,7 @@ fn Team.rss(self, posts: [Post]) -> Text {
     """)
 
   """
-    <rss version="2.0"><channel><link>https://{@path.cut('/').0}/</link>
+    <rss version="2.0"><channel><link>https://{@path.cut_last('/').0}/</link>
     {items.join("")}</channel></rss>
     """
 }
@@ -2016,5 +2018,51 @@ test "an earlier release's post can be linked twice at an address that it has le
     fees = "https://pay.example/fees"
     Team.digest.lists([pick_of(fees, "urn:x:8", 5), pick_of(fees, "urn:x:7", 4)])
     expect_feed([pay_retries])
+  })
+}
+
+// In the tests below, Payments' site is inside the company's.
+const payday = Post {
+  id: "tag:acme.example,2026:payday",
+  title: "Payday",
+  link: "https://acme.example/payday",
+  published: 2,
+  updated: 2,
+  author: "Acme",
+  summary: "We pay on Fridays.",
+}
+
+const team_post = Post {
+  ..prices,
+  link: "https://acme.example/pay/prices",
+  published: 4,
+  updated: 4,
+}
+
+const company_teaser = Post {
+  ..payday,
+  id: "tag:acme.example,2026:teaser",
+  title: "From our teams",
+  link: team_post.link,
+  published: 3,
+  updated: 3,
+  summary: "Read on.",
+}
+
+test "the company blog's teasers neither replace a team's post nor hold back its edit"
+    with scenarios {
+  teams: List<Team> = each([:acme, :inner], [:inner, :acme])
+  teams_pick = Post { ..pay_retries, link: payday.link }
+  again = Post { ..company_teaser, id: "tag:acme.example,2026:again", published: 6 }
+  with_tool(() => {
+    configure(teams)
+    Team.acme.lists([payday])
+    Team.inner.lists([team_post, teams_pick])
+    expect_feed([team_post, payday])
+
+    edited = Post { ..team_post, summary: "Fees fall in July." }
+    Team.acme.lists([again, company_teaser, payday][each(0, 1)..])
+    Team.inner.lists([Post { ..edited, published: 5 }, teams_pick])
+    expect_feed([Post { ..edited, updated: 5 }, payday])
   })
 }
