@@ -1929,7 +1929,7 @@ fn check_picks(rounds: [Round]) {
       expect result.exit_code == 0 and result.stderr == ""
 
       items = Decoding.decode(result.stdout).items
-      expect items.map(item => "{item.id} {item.authors.join("")}: {item.title.text}")
+      expect items.map(item => "{item.id} {item.authors.join("")}: {item.title.text}").sorted()
         == model.expected()
     }
   })

@@ -4,13 +4,17 @@ import json
 
 pub table Blog | home: Str {
   acme         | "https://acme.example/"
-  pay          | "https://pay.example/"
-  cards        | "https://cards.example/"
+  pay          | "https://acme.example/pay/"
+  cards        | "https://acme.example/pay/cards/"
   digest       | "https://digest.example/"
 }
 
 // A post, a pick or a link is chosen by its number, modulo how many there are.
-pub type Writing = publish(Blog) | revise(post: u8, moves: Bool) | withdraw_or_restore(post: u8)
+pub type Writing =
+  | publish(Blog)
+  | tease(Blog, by: Blog)  // another blog links to a post that its own has yet to list
+  | revise(post: u8, moves: Bool)
+  | withdraw_or_restore(post: u8)
 
 pub type Reading =
   | pick(post: u8, Blog, link: u8, is_early: Bool)
@@ -23,7 +27,16 @@ type Readings = List<Reading> where it.size <= 5
 pub data Round { writing: Writing, readings: Readings }
 
 data Item { id: Text, title: Text, link: Text, day: Int = 2 }
-data Post { blog: Blog, item: Item, links: List<Text>, is_listed: Bool = true }
+
+data Post {
+  id: Text,  // the one that subscribers first saw
+  blog: Blog,
+  item: Item,
+  links: List<Text>,
+  is_listed: Bool = true,
+  teased_by: Blog? = none,  // until its own blog lists it
+}
+
 data Pick { post: Size, blog: Blog, item: Item, is_listed: Bool = true }
 
 pub type Picks {
@@ -60,18 +73,27 @@ fn Picks.write(edit self, writing: Writing) {
     :publish(blog) => {
       link = "{blog.home}{fresh}"
       item = Item { id: "urn:post:{fresh}", title: fresh, link }
-      @posts.push(Post { blog, item, links: [link] })
+      @posts.push(Post { id: item.id, blog, item, links: [link] })
+    }
+    :tease(blog, by) => {
+      @write(:publish(blog))
+      if by == blog { return }
+      post = @posts.size - 1
+      item = Item { ..@posts[post].item, id: "urn:teaser:{fresh}", title: "Read this", day: 1 }
+      @posts[post] = Post { ..@posts[post], id: item.id, is_listed: false, teased_by: by }
+      @picks.push(Pick { post, blog: by, item })
     }
     :revise(number, moves) => {
       edit post = @posts[number % @posts.size]
       post.is_listed = true
       post.item.title = fresh
-      if moves { post.item.link = "{post.blog.home}{fresh}" }
+      if post.teased_by.take() is none and moves { post.item.link = "{post.blog.home}{fresh}" }
       post.links.push_unique(post.item.link)
     }
     :withdraw_or_restore(number) => {
       edit post = @posts[number % @posts.size]
       post.is_listed = not post.is_listed
+      post.teased_by = none
     }
   }
 }
@@ -80,7 +102,7 @@ fn Picks.read(edit self, reading: Reading) {
   match reading {
     :pick(number, blog, link, is_early) => {
       post = number % @posts.size
-      if blog == @posts[post].blog { return }
+      if blog == @posts[post].blog or @posts[post].teased_by is not none { return }
       item = Item {
         id: "urn:pick:{@picks.size}",
         title: "Read this",
@@ -123,9 +145,10 @@ pub fn Picks.expected(self) -> List<Text> {
   for number, post in @posts {
     is_picked = @picks.any(pick => pick.post == number and pick.is_listed)
     if (post.is_listed or is_picked) and not post.links.any(link => @hide.has(link)) {
-      shown.push("{post.item.id} {post.blog}: {post.item.title}")
+      words = post.teased_by.map(by => "{by}: Read this") else "{post.blog}: {post.item.title}"
+      shown.push("{post.id} {words}")
     }
   }
 
-  shown
+  shown.sorted()
 }
