@@ -108,6 +108,11 @@
   another blog carries it, or its own blog's file is empty.
 - A blog's own site is what's below the home pages that its feed names, leaving out one whose cleaned
   address is that of the file's `url`. If it names no other, it's the host that the file came from.
+  An address at which it has listed a post on its own site stays on that site if it moves.
+- A nearer blog only takes a link off another's site if it's in the config and has carried the article.
+  Blogs that each link to a page that no nearer one has on its site are ranked by date.
+- The blog that holds an article is judged by the links that it gives now, or else by the one that it
+  gave last. If none is on its site, it's judged by the article's addresses that are.
 - When two articles turn out to be one, it belongs to whichever of their blogs has better grounds and
   is still in the config. On a tie, it stays with the one whose identifier lasts.
 - When an article passes to a copy with a missing or future date, the last date that its blog gave

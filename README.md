@@ -90,6 +90,10 @@ an object for each file, in the config's order:
 - **Reposts.** Once a run has matched an entry with another blog's article, it's a repost. It stays
   with that article while it keeps its identifier, and an address that it only gives later joins
   nothing and makes nothing ambiguous. It stops being a repost if the article passes to its blog.
+- **One site inside another.** If two blogs carry an article and its link is on both their sites, it
+  only counts as on the one whose home page is nearer. So `acme.example/pay/prices` is the post of the
+  blog at `acme.example/pay/`, and the one at `acme.example/` has copies, whatever their dates. A post
+  that went to the outer blog comes back once its own lists it.
 - **Only the blog that an article belongs to can revise it.** Another blog's copy keeps the article
   in the feed, but changes neither its text nor its `updated`. So **a correction that's made only in
   another blog's copy isn't shown.**
@@ -204,7 +208,7 @@ files go back and forth among a few texts, and compare `updated` with a model. I
 reposts keep changing their links, and each post has to stay in the feed under its own identifier
 unless it's the hidden one. That no entry goes out with a hidden link, however articles join and pass,
 is tested on generated histories too. So is that a post shows once, however often other blogs link
-to it.
+to it, and in its own blog's words, though that blog's site is inside another's.
 
 That last good contents give the very feed that an unchanged file would isn't proved either. In
 generated histories, files go down and come back while the config changes, and each run has to match

@@ -122,6 +122,9 @@ pub fn Article.settle_home(edit self, rival: Origin, blogs: Set<Text>) {
   @home = rival
 }
 
+// Its link turns out to count as on another blog's site.
+pub fn Article.give_up_site(edit self) { @home.is_on_own_site = false }
+
 // Keeps the text that's shown for the blog that wrote it, unless that blog has a later one.
 fn Article.set_aside(edit self) {
   blog = @revised_by.take() else return
@@ -369,8 +372,14 @@ pub fn Article.carriers(self) -> List<Text> { @sightings.keys() }
 
 // The address that it's shown with, if it belongs to its blog by a link on that blog's own site.
 pub fn Article.own_page(self) -> Address? {
-  address = links.clean(try @revision.link)
-  if @home.is_on_own_site and address is some(page) and @addresses.has(page) { page } else { none }
+  page = try @revision.page()
+  if @home.is_on_own_site and @addresses.has(page) { page } else { none }
+}
+
+// Where the latest text that the record has of the blog's links to.
+pub fn Article.last_page_of(self, blog: Text) -> Address? {
+  if @unshown.get(blog) is some(version) { return version.revision.page() }
+  if @revised_by == blog { @revision.page() } else { none }
 }
 
 // Whether a copy that differs from the text that's shown is kept out by its date alone.

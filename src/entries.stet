@@ -23,6 +23,8 @@ pub data Revision {
 
 pub Revision is Json
 
+pub fn Revision.page(self) -> Address? { links.clean(try @link) }
+
 // One file's copy of an article.
 pub data Entry {
   blog: Text,

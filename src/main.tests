@@ -2066,3 +2066,94 @@ test "the company blog's teasers neither replace a team's post nor hold back its
     expect_feed([Post { ..edited, updated: 5 }, payday])
   })
 }
+
+// Payments' post as it's shown if its teaser came first.
+const teased = Post { ..team_post, id: company_teaser.id, published: 3 }
+
+test "a post goes to the team from a teaser that came first, whatever that has become"
+    with scenarios {
+  with_tool(() => {
+    configure([:acme, :inner])
+    Team.acme.lists([company_teaser])
+    Team.inner.lists([])
+    expect_feed([company_teaser])
+
+    later: List<Post> = each(
+      [company_teaser],
+      [],
+      [Post { ..company_teaser, link: "https://acme.example/" }],
+      [Post { ..company_teaser, link: "https://talks.example/2026" }],
+    )
+
+    Team.acme.lists(later)
+    Team.inner.lists([team_post])
+    expect_feed([teased])
+  })
+}
+
+test "a post that an earlier release gave to the company goes back once its team lists it"
+    with scenarios {
+  id = each(company_teaser.id, "https://acme.example/?p=17")
+  with_tool(() => {
+    // Equally near blogs are ranked by date, as all once were.
+    configure([:acme, :inner])
+    Team.acme.lists([Post { ..company_teaser, id }])
+    write_file("inner.xml", Team.inner.rss([team_post]).replace("pay/<", "<"))
+    expect_feed([Post { ..company_teaser, id }])
+    forget_sites()
+
+    if each(true, false) { Team.acme.lists([]) }
+    link = each(team_post.link, "https://acme.example/pay/fees")
+    Team.inner.lists([Post { ..team_post, link }])
+    expect_feed([Post { ..teased, id, link }])
+  })
+}
+
+test "a team keeps its post from a teaser when its file is empty, or its site has moved"
+    with scenarios {
+  with_tool(() => {
+    configure([:acme, :inner])
+    Team.acme.lists([])
+    Team.inner.lists([team_post])
+    expect_feed([team_post])
+
+    if each(true, false) {
+      forget_sites()
+      Team.inner.lists([])
+    } else {
+      configure([:acme, :pay])
+      Team.pay.lists([])
+    }
+
+    Team.acme.lists([company_teaser])
+    expect_feed([team_post])
+  })
+}
+
+test "a link stays on the company's site unless a nearer blog in the config carries the post"
+    with scenarios {
+  early_pick = pick_of(team_post.link, "urn:x:7", 1)
+  with_tool(() => {
+    configure([:digest, :acme, :inner])
+    Team.digest.lists([early_pick])
+    Team.acme.lists([company_teaser])
+    Team.inner.lists([])
+    expect_feed([company_teaser])
+
+    Team.inner.lists([team_post])
+    expect_feed([teased])
+
+    configure([:digest, :acme])
+    expect_feed([Post { ..company_teaser, updated: 4 }])
+  })
+}
+
+test "nearness doesn't rank blogs that each link to a page of their own" with scenarios {
+  mirrored = Post { ..team_post, id: payday.id }
+  with_tool(() => {
+    configure([:inner, :acme])
+    Team.acme.lists([payday])
+    Team.inner.lists([mirrored])
+    expect_feed([payday])
+  })
+}

@@ -6,6 +6,7 @@ import ./file_states { FileStates }
 import ./hiding { Aliases }
 import ./links { Address }
 import ./matching { Keys }
+import ./nesting
 import ./origins
 import ./reposts { Stray }
 import ./selection { Candidate, Limits }
@@ -396,7 +397,7 @@ fn Record.take_in(edit self, listed: [Entry], blogs: Set<Text>, now: Moment) -> 
       }
     }
 
-    article = article_of(members, recorded, listed, blogs, now)
+    article = article_of(members, recorded, listed, blogs, @sites, now)
     if members.any(member => member >= recorded.size) {
       candidates.push(Candidate {
         article: @articles.size,
@@ -571,6 +572,7 @@ fn article_of(
   recorded: [Article],
   listed: [Entry],
   blogs: Set<Text>,
+  sites: Sites,
   now: Moment,
 ) -> Article {
   claim every id: Text {
@@ -587,9 +589,10 @@ fn article_of(
 
   claim every member in members { member < recorded.size or result.shows_own_words() }
 
-  same = members.filter(member => member < recorded.size).map(member => recorded[member])
-  copies =
+  var same = members.filter(member => member < recorded.size).map(member => recorded[member])
+  var copies =
     members.filter(member => member >= recorded.size).map(member => listed[member - recorded.size])
+  nesting.regrade(edit same, edit copies, blogs, sites)
   known = joined(same, copies, blogs)
   if copies.is_empty() { return known else panic("a group has a member") }
   spec survivor = known

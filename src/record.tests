@@ -993,3 +993,47 @@ test "whatever reposts link to later, hiding one post hides no other" (
     expect feed.map(article => copy article.id) == expected
   }
 }
+
+// The blogs' home pages. The addresses are spread among their sites and another host.
+const home_pages: List<Text> = ["x.example", "x.example/a", "x.example/a/b", "x.example/a"]
+
+fn nested(entry: Entry) -> Entry {
+  number = entry.addresses.first().map(one => "{one}".to_int() else panic("it's a number"))
+  page = number.map(n => "{if n == 6 { "y.example" } else { home_pages[n % 3] }}/{n}")
+  home = home_pages[entry.blog.to_int() else panic("it's a number")]
+  Entry {
+    ..entry,
+    addresses: [page].filter_map(one => Address(try one)),
+    is_on_own_site: page?.starts_with("{home}/") == true,
+    revision: entries.Revision { ..entry.revision, link: page.map(one => "https://{one}") },
+  }
+}
+
+test "where sites are nested, a link is only grounds for the nearest, and a second run agrees" (
+  runs: Runs,
+) {
+  var record = Record.new()
+  record.note_home_pages(Map.of([0, 1, 2, 3], n => ("{n}", Set.of([Address(home_pages[n])]))))
+  for today, run in runs {
+    listed = run.listed().map(entry => nested(entry))
+    before = copy record.articles
+    feed = record.merge(listed, run.blogs(), roomy, day(today))
+    for article in feed {
+      own = listed.filter(entry => article.answers_to(entry.identifier))
+      if before.any(was => article.answers_to(was.id)) { continue }
+
+      // Of a new article's copies that all have one link, a nearest one wins.
+      if own.all(entry => entry.revision.link == own[0].revision.link) {
+        nearest = own.filter(entry => entry.is_on_own_site).map(one => home_size(one.blog)).max()
+        expect nearest is none or nearest == home_size(article.home.blog)
+      }
+    }
+
+    var reloaded = json.decode_saved<Record>(json.encode(record))
+    again = reloaded.merge(listed, run.blogs(), roomy, day(today + 1))
+    expect again.map(one => (copy one.id, one.home, one.published, one.updated, one.revision))
+      == feed.map(one => (copy one.id, one.home, one.published, one.updated, one.revision))
+  }
+}
+
+fn home_size(blog: Str) -> Size { home_pages[blog.to_int() else panic("it's a number")].size }
