@@ -2157,3 +2157,34 @@ test "nearness doesn't rank blogs that each link to a page of their own" with sc
     expect_feed([payday])
   })
 }
+
+// In the tests below, the config changes while a run waits for its turn.
+// Starts the command while another run holds the state folder, and lets it go on after `meanwhile`.
+fn run_after_waiting(command: Str, meanwhile: fn()) -> CommandResult {
+  waiting = main_host().run_function(() => {
+    _lock = io.lock("state/")
+    started = scenarios.start_command(command)
+    expect started.wait_for_exit(1s) is none
+    meanwhile()
+    started
+  })
+
+  exit_code = waiting.wait_for_exit(5s) else panic("the lock is free")
+  CommandResult { exit_code, stdout: waiting.stdout(), stderr: waiting.stderr() }
+}
+
+test "a run that has waited hides what was hidden meanwhile, and keeps a new file's contents"
+    with scenarios {
+  with_tool(() => {
+    configure([:pay])
+    list_prices()
+    expect_feed([prices, pay_retries])
+
+    result = run_after_waiting(merge, () => configure([:pay, :search], hide: [prices.link]))
+    expect result == CommandResult {}
+    expect read_file("all.xml") == feed_from_rss([fresh_ranking, pay_retries])
+
+    Team.search.goes_down()
+    expect_going_on([fresh_ranking, pay_retries], down("search.xml", an_hour_later()))
+  })
+}
