@@ -2188,3 +2188,35 @@ test "a run that has waited hides what was hidden meanwhile, and keeps a new fil
     expect_going_on([fresh_ranking, pay_retries], down("search.xml", an_hour_later()))
   })
 }
+
+test "however the config changes meanwhile, a run that has waited acts like one that starts then"
+    with scenarios {
+  (part, changed) = each(
+    (`"All"`, `"News"`),
+    ("all.example", "news.example"),
+    (": 2,", ": 1,"),
+    (`"feeds"`, `"hide": ["https://a.example/3", "https://a.example/4"], "feeds"`),
+    (`"B"`, `"C"`),
+    ("a.example/rss", "c.example/rss"),
+    ("b.xml", "missing.xml"),
+    ("b.xml", "report.json"),
+    (": 2,", ": 0,"),
+    ("]", ""),
+  )
+
+  options = "--report report.json {each("", "--keep-going")}"
+  with_tool(() => {
+    for state in ["state", "twin"] {
+      expect run_command("feeds.json --state {state} {options}").exit_code == 0
+    }
+
+    result = run_after_waiting("feeds.json --state state {options}", () => {
+      write_file("feeds.json", feeds_json.replace(part, changed))
+    })
+
+    reported = read_file("report.json")
+    twin = run_command("feeds.json --state twin {options}")
+    expect result == twin and read_file("report.json") == reported
+    expect read_file("state/record.json") == read_file("twin/record.json")
+  })
+}
