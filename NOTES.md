@@ -27,10 +27,12 @@
 12. With no `hide`, or an empty one, nothing is hidden and nothing is warned of for it.
 13. However often other blogs link to a post on its blog's own site, it doesn't show twice, or while
     it's hidden, unless that address was already ambiguous.
+14. No run writes anything from a config that was replaced while it waited.
 
 ## Other rules
 **Reading**
 - One down file stops the run, unless it has `--keep-going`.
+- A config that comes from a pipe is read once, before the run waits for its turn.
 - RSS 0.9x, 1.0 and 2.0 and Atom 1.0 are read, in UTF-8, UTF-16, Latin-1 or Windows-1252. The XML has
   to be well formed and nested no more than 10,000 deep, but it may use HTML 4's named entities.
 - An unreadable date, or an entry's link that isn't http or https, is left out with a warning.

@@ -29,6 +29,9 @@ The config, such as [example/feeds.json](example/feeds.json), has:
 A blog may have several files. List the freshest first. A user and password in a file's `url` aren't
 published, but **a link such as `#note` can inherit its query,** so leave any token out.
 
+Runs with one `--state` folder take turns. **A run that has waited goes by the config as it stands when
+its turn comes.** If that has a mistake, it stops with 2 and changes nothing.
+
 It exits with 1 if a feed or the record can't be read, and then changes neither the output nor the
 record. It exits with 2 for a mistake in the command or the config, with 3 if it can't write, and with
 4 if it went on while a file was down.

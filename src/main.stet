@@ -41,6 +41,35 @@ fn load_config() -> Config {
   }
 }
 
+// Returns the config, unless an output would overwrite something.
+fn load_checked_config(options: Options) -> Config {
+  config = load_config()
+  out = options.out?.path()
+  if out is some(path) { refuse_overwriting("--out", path, options, config) }
+  if options.report?.path() is some(path) {
+    refuse_overwriting("--report", path, options, config)
+    if out is some(other) and names_one_file(path, other) {
+      fail Failure.bad_usage("--report and --out name one file")
+    }
+  }
+
+  config
+}
+
+// Reads the config again, unless it came from a pipe, which can only be read once.
+fn config_as_it_stands(options: Options, take earlier: Config) -> Config {
+  claim if succeeds {
+    last is_stream returned true or (last load_config returned fresh and identical(result, fresh))
+  }
+
+  if is_stream(options.config.path()) { earlier } else { load_checked_config(options) }
+}
+
+// If it can't be looked up, reading it will say why.
+fn is_stream(path: Path) -> Bool {
+  (io.stat(path) catch _ { none }) is some(found) and found.kind is not (:file | :folder)
+}
+
 // The entries and the findings are both in the config's order.
 data Inputs {
   listed: List<Entry> = [],
@@ -241,18 +270,22 @@ fn run(options: Options) -> u8 {
     last load_config returned settings_read and hides_all(articles, settings_read)
   }
 
-  config = load_config()
-  (state, out, report_path) = (options.state.path(), options.out?.path(), options.report?.path())
-  if out is some(path) { refuse_overwriting("--out", path, options, config) }
-  if report_path is some(path) {
-    refuse_overwriting("--report", path, options, config)
-    if out is some(other) and names_one_file(path, other) {
-      fail Failure.bad_usage("--report and --out name one file")
-    }
+  // All that's written comes of the config as it stands once the run has its turn.
+  claim before config_as_it_stands(_, _) { io.lock returned _ }
+  claim before read_inputs(used, _, _, _) {
+    last config_as_it_stands returned current and identical(used, current)
   }
 
+  claim before atom.write(title, url, _) {
+    last config_as_it_stands returned current and title == current.title and url == current.url
+  }
+
+  // A mistake in the config is reported at once, and leaves no state folder behind.
+  earlier = load_checked_config(options)
+  (state, out, report_path) = (options.state.path(), options.out?.path(), options.report?.path())
   io.make_folders(state)
   _lock = io.lock("{state}/")
+  config = config_as_it_stands(options, earlier)
 
   record_path: Path = "{state}/record.json"
   kept: Path = "{state}/last-good"

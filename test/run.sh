@@ -7,6 +7,10 @@ cp -r "$(dirname "$0")/../example" example
 diff example/expected.xml all.xml
 "$PROGRAM" example/feeds.json --state state | cmp - all.xml
 
+# The config may come from a pipe, which can only be read once, or from standard input.
+cat example/feeds.json | "$PROGRAM" /dev/stdin --state state | cmp - all.xml
+"$PROGRAM" /dev/stdin --state state < example/feeds.json | cmp - all.xml
+
 # A link can't lead the feed over the record, whether or not there is one yet.
 ln -s fresh/record.json link
 for _ in first second; do
