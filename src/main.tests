@@ -2220,3 +2220,28 @@ test "however the config changes meanwhile, a run that has waited acts like one 
     expect read_file("state/record.json") == read_file("twin/record.json")
   })
 }
+
+// In the tests below, links have tracking after a fragment.
+const first_route = Post { ..pay_retries, link: "https://pay.example/#/posts/1" }
+const second_route = Post { ..prices, id: "urn:x:2", link: "https://pay.example/#/posts?id=2" }
+
+test "a repost with tracking after a fragment is a copy, and is hidden with its post"
+    with scenarios {
+  post = Post { ..prices, published: 3, updated: 3 }
+  third = pick_of("https://pay.example/#/posts?id=3", "urn:x:3", 4)
+  with_tool(() => {
+    configure([:pay, :digest])
+    Team.pay.lists([post, second_route, first_route])
+    Team.digest.lists([
+      pick_of("https://pay.example/prices#comments?utm_source=rss", "urn:x:9", 7),
+      pick_of("https://pay.example/#/posts?utm_medium=mail&amp;id=2", "urn:x:8", 6),
+      pick_of("https://pay.example/#/posts/1?utm_source=rss", "urn:x:7", 5),
+      third,
+    ])
+
+    expect_feed([third, post, second_route, first_route])
+
+    configure([:pay, :digest], hide: [first_route.link, "{second_route.link}&utm_source=chat"])
+    expect_feed([third, post])
+  })
+}
