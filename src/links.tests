@@ -84,3 +84,24 @@ test "any text can be cleaned or refused" (text: Text) {
   _ = clean(text)
   _ = clean("https://a.example/?{text}")
 }
+
+type Pair = utm | click | feed | post | branch | empty
+
+table written(pair: Pair) -> Str {
+  :utm    => "UTM_source=rss"
+  :click  => "fbclid=a?b"
+  :feed   => "ref=rss"
+  :post   => "id=1"
+  :branch => "ref=main"
+  :empty  => ""
+}
+
+type Pairs = List<Pair> where it.size <= 5
+
+test "wherever a link has parameters, all but tracking count" (pairs: Pairs) {
+  start = "https://a.example/" + each("post", "post?p=1#v1", "#/posts", "#!/posts", "post#top", "#")
+  kept = pairs.filter(pair => pair is :post | :branch).map(pair => copy written(pair))
+  address = clean("{start}?{pairs.map(pair => copy written(pair)).join("&")}")
+  expect address == clean(if kept.is_empty() { start } else { "{start}?{kept.join("&")}" })
+  expect (address == clean(start)) == kept.is_empty()
+}
