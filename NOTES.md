@@ -28,6 +28,8 @@
 13. However often other blogs link to a post on its blog's own site, it doesn't show twice, or while
     it's hidden, unless that address was already ambiguous.
 14. No run writes anything from a config that was replaced while it waited.
+15. With a state folder from an earlier release, published articles keep their identifiers, even those
+    with no id, and hidden ones stay hidden. Two that turn out to be one are joined as usual.
 
 ## Other rules
 **Reading**
@@ -77,7 +79,11 @@
 - An entry's addresses are its link, a canonical or FeedBurner original link, and an id that's a URL.
   A site's front page and the blog's home page don't count. One on localhost only counts within its
   blog, unless the file was saved from there too.
-- A fragment is part of an address, except for tracking, `#top`, `#comments` and `#more`.
+- A fragment is part of an address, except for tracking, `#top`, `#comments` and `#more`. After
+  a `?` in it, tracking and empty parameters are left out, but the order of the others counts.
+- The addresses in an earlier release's record lose that tracking too. One that was ambiguous with it
+  is ambiguous without, unless it's the link of the one article that has it on its own blog's site. One
+  that turns out to be a front page still hides the articles that had it.
 - An entry with no id and no address is known by its text and date, so an edit makes it a new one.
   With only a title, it's known by its file, link, authors and categories too. Entries that are alike
   in all of that are told apart by their order in the file, so one that takes another's place between

@@ -85,7 +85,8 @@ an object for each file, in the config's order:
 ## How it decides
 - **The same article.** Entries are the same if they share an identifier or a cleaned address, now
   or in any earlier run. An id such as `17` only counts within its blog. Cleaning ignores http or
-  https, `www.`, a trailing slash, the order of parameters, and tracking such as `utm_source`.
+  https, `www.`, a trailing slash, the order of a query's parameters, and tracking such as `utm_source`,
+  even after a fragment, as in `#/posts/1?utm_source=rss`.
 - **One link in several entries.** If one file lists two entries with different ids and one address,
   as a status page's feed does, they stay apart, and that address never joins anything again. But if
   a blog has listed just one post at an address on its own site, in this run or earlier, other blogs'

@@ -108,6 +108,10 @@ pub fn Article.add_keys(edit self, ids: [Text], addresses: [Address]) {
   @addresses.extend(addresses)
 }
 
+pub fn Article.renew_addresses(edit self) {
+  @addresses = Set.of(@addresses.map(address => entries.renewed(address)))
+}
+
 pub fn Article.mark_published(edit self) { @was_published = true }
 
 // The home stays when the article leaves that blog's file, so that a copy can't inherit it. It only

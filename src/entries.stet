@@ -48,7 +48,8 @@ pub data Feed {
 type Reader {
   source: Source,
   home_pages: List<Address> = [],
-  repeats: Map<Text, Int> = Map(),  // how often each entry with no id or address has been met
+  former_home_pages: List<Address> = [],  // as an earlier release cleaned them
+  repeats: Map<Text, Int> = Map(),        // how often each entry with no id or address has been met
   feed: Feed = Feed {},
 }
 
@@ -60,19 +61,21 @@ pub fn read(source: Source, saved: [u8]) -> Feed {
   // A feed that names itself as its home page hasn't said where its posts are.
   own_url = links.clean(source.url)
   sites = document.home_pages.filter(page => address_of(source, page) != own_url)
+  home_pages = home_links(source, document.home_pages)
   var reader = Reader {
     source,
-    home_pages: home_addresses(source, document.home_pages),
-    feed: Feed { sites: home_addresses(source, sites) },
+    home_pages: home_pages.filter_map(page => links.clean(page)),
+    former_home_pages: home_pages.filter_map(page => links.former_address(page)),
+    feed: Feed { sites: home_links(source, sites).filter_map(page => links.clean(page)) },
   }
 
   for item in document.items { reader.add(item) }
   reader.feed
 }
 
-fn home_addresses(source: Source, named: [Reference]) -> List<Address> {
+fn home_links(source: Source, named: [Reference]) -> List<Text> {
   stated = if named.is_empty() { site_root } else { named }
-  stated.filter_map(page => address_of(source, page))
+  stated.filter_map(page => resolve(source, page))
 }
 
 fn address_of(source: Source, reference: Reference) -> Address? {
@@ -96,7 +99,9 @@ fn Reader.add(edit self, item: Item) {
   updated = @date(item.updated)
 
   // An id that's a URL is an address too, since a copy's id is often the original's link.
-  var addresses = (pages + [item.id]).filter_map(page => links.clean(page))
+  former_addresses = (pages + [item.id]).filter_map(page => links.former_address(page))
+  var addresses = former_addresses.map(address => links.renewed(address))
+  is_as_before = addresses == former_addresses and @home_pages == @former_home_pages
   addresses.retain(address => not @home_pages.has(address) and not links.is_front_page(address))
 
   revision = Revision {
@@ -108,16 +113,17 @@ fn Reader.add(edit self, item: Item) {
     categories: item.categories,
   }
 
-  (identifier, former_identifier) = match @key(item.id, addresses) {
+  (identifier, by_title) = match @key(item.id, addresses) {
     some(key) => (key, none)
     none => @identifiers_by_contents(item, link, if published is none { updated } else { none })
   }
 
+  former_key = if is_as_before { none } else { @former_key(item.id, former_addresses) }
   entry = Entry {
     blog: @source.blog,
     file: @source.file,
     identifier,
-    former_identifier,
+    former_identifier: if former_key == identifier { none } else { former_key else by_title },
     addresses: addresses.map(address => @scoped(address)),
     is_on_own_site: link is some(page) and @is_own_page(page),
     published: published else updated,
@@ -151,6 +157,15 @@ fn Reader.key(self, id: Str, addresses: [Address]) -> Text? {
   is_home_page = links.clean(id) is some(address) and @home_pages.has(address)
   if id != "" and not is_home_page { return identifiers.of_stated(@source.blog, id) }
   identifiers.of_address(@source.blog, "{try addresses.first()}")
+}
+
+// The key that an earlier release gave it. `addresses` are that release's, with any home pages.
+fn Reader.former_key(self, id: Str, addresses: [Address]) -> Text? {
+  is_home_page = links.former_address(id) is some(page) and @former_home_pages.has(page)
+  if id != "" and not is_home_page { return identifiers.of_stated(@source.blog, id) }
+  first =
+    addresses.first_where(one => not @former_home_pages.has(one) and not links.is_front_page(one))
+  identifiers.of_address(@source.blog, "{try first}")
 }
 
 // Returns the identifier of an entry that has neither, and its former one if that's different.
@@ -196,6 +211,12 @@ fn Reader.scoped(self, address: Address) -> Address {
 
 // Takes off the blog that `scoped` may have added. A cleaned address has no space of its own.
 pub fn unscoped(address: Address) -> Address { Address("{address}".cut(' ').0) }
+
+// Like `links.renewed`, for an address that may have been scoped.
+pub fn renewed(address: Address) -> Address {
+  bare = unscoped(address)
+  Address("{links.renewed(bare)}{"{address}".trim_prefix("{bare}")}")
+}
 
 fn Reader.is_own_page(self, link: Str) -> Bool {
   address = links.clean(link) else return false

@@ -262,3 +262,20 @@ test "the site's front page is still an id in a feed that names itself as its ho
   expect identifiers_in(read(source, "<rss><channel><link>feed</link>{item}</channel></rss>"))
     == ["https://a.example/"]
 }
+
+// These are the identifiers that a release which kept tracking after a fragment gave them.
+test "an entry whose address has changed has the identifier that it had as its former one" {
+  feed = read_rss("""
+    <item><link>#/1?utm_source=rss</link></item>
+    <item><link>/#top?utm_source=rss</link></item>
+    <item><link>./#top?utm_source=rss</link></item>
+    <item><guid>https://a.example/blog#top?utm_source=rss</guid></item>
+    """)
+
+  expect feed.entries.map(entry => copy entry.former_identifier) == [
+    "urn:uuid:a86c0758-d9b1-8112-b4f2-5dc96b9df78b",
+    "urn:uuid:346ab6c6-aa46-8324-9e31-95c1d5e47a02",
+    "urn:uuid:74eef7b0-769a-8f38-a00b-deb318aba9fe",
+    "https://a.example/blog#top?utm_source=rss",
+  ]
+}

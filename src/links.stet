@@ -34,7 +34,11 @@ pub fn resolve_within(base: Str?, reference: Str) -> Text? {
 }
 
 // Returns none unless `link` is an http or https URL.
-pub fn clean(link: Str) -> Address? {
+pub fn clean(link: Str) -> Address? { renewed(try former_address(link)) }
+
+// The address that an earlier release gave the link, which has any tracking after its fragment.
+// Saved records hold these, and identifiers that were made from them.
+pub fn former_address(link: Str) -> Address? {
   absolute = try resolve_within(none, link)
   parts = try url.parse(absolute)
   default_port: u16 = match try parts.normalized_scheme() {
@@ -56,6 +60,17 @@ pub fn clean(link: Str) -> Address? {
   if not is_incidental_fragment(fragment) { address.add("#{fragment}") }
 
   Address(address)
+}
+
+// Takes the tracking out of what follows a `?` in the fragment, as in
+// `#/posts?id=1&utm_source=rss`.
+pub fn renewed(address: Address) -> Address {
+  text = "{address}"
+  (page, some(fragment)) = text.cut('#') else return address
+  (route, some(query)) = fragment.cut('?') else return address
+  pairs = query.split('&').filter(pair => not pair.is_empty() and not is_tracking(pair))
+  kept = if pairs.is_empty() { "{route}" } else { "{route}?{pairs.join("&")}" }
+  Address(if is_incidental_fragment(kept) { "{page}" } else { "{page}#{kept}" })
 }
 
 // Whether this is a site's front page, which many articles may link to.

@@ -182,7 +182,9 @@ fn load_record(path: Path) -> Record {
     fail Failure.bad_input(e.unquoted())
   }
 
-  json.decode_saved<Record>(saved) catch e { fail Failure.bad_input("{path}: {e}") }
+  var history = json.decode_saved<Record>(saved) catch e { fail Failure.bad_input("{path}: {e}") }
+  history.renew_addresses()
+  history
 }
 
 fn save_record(history: Record, path: Path, out: Path?, report_path: Path?) {

@@ -9,6 +9,7 @@ import ./blogs { Blogs, Step }
 import ./decoding { Decoding }
 import ./outages { Found, Mishap, Outages }
 import ./picks { Picks, Round }
+import ./identifiers
 
 const feeds_json = """
   \{"title": "All", "url": "https://all.example/feed.xml", "max_per_blog": 2, "feeds": [
@@ -2243,5 +2244,108 @@ test "a repost with tracking after a fragment is a copy, and is hidden with its 
 
     configure([:pay, :digest], hide: [first_route.link, "{second_route.link}&utm_source=chat"])
     expect_feed([third, post])
+  })
+}
+
+// An earlier release took `?utm_source` in a fragment for part of the address, as this one does
+// `?not_source`. So this runs the command on links with that, and puts it right in the record.
+fn run_as_earlier_release(listings: [(Team, List<Post>)]) {
+  for (team, posts) in listings {
+    write_file("{team}.xml", without_ids(team.rss(posts)).replace("?utm_", "?not_"))
+  }
+
+  expect run_command(merge).exit_code == 0
+  var saved = copy (read_file("state/record.json") else panic("it was saved"))
+  for (team, posts) in listings {
+    write_file("{team}.xml", without_ids(team.rss(posts)))
+    for post in posts {
+      saved = saved.replace(
+        team.former_id(post.link.replace("?utm_", "?not_")),
+        team.former_id(post.link),
+      )
+    }
+  }
+
+  write_file("state/record.json", saved.replace("?not_", "?utm_"))
+}
+
+fn without_ids(rss: Str) -> Text { rss.replace(`<guid isPermaLink="false"></guid>`, "") }
+
+// The identifier that an earlier release gave an entry with this link and no id.
+fn Team.former_id(self, link: Str) -> Text {
+  identifiers.of_address(@blog, "{links.former_address(link) else panic("it's a link")}")
+}
+
+fn ids_in_feed() -> List<Text> { merged().map(entry => copy entry.0) }
+
+const tracked = "https://pay.example/#/posts/1?utm_source=rss"
+
+test "an earlier release's post and its tracked copy are joined, however often that was listed"
+    with scenarios {
+  copies = [pick_of(tracked, "urn:x:8", 5), pick_of(tracked, "urn:x:7", 4)]
+  with_tool(() => {
+    configure([:pay, :digest])
+    run_as_earlier_release([(:pay, [first_route]), (:digest, copies[each(0, 1)..])])
+    forget_sites()
+    expect_feed([first_route])
+  })
+}
+
+test "an earlier release's post with no id keeps its identifier, though its address is ambiguous"
+    with scenarios {
+  nameless = Post { ..pay_retries, id: "", link: tracked }
+  others: List<Post> = each([], [Post { ..prices, link: tracked }])
+  with_tool(() => {
+    configure([:pay])
+    run_as_earlier_release([(:pay, others + [nameless])])
+    edited = Post { ..nameless, summary: "Edited." }
+    write_file("pay.xml", without_ids(Team.pay.rss([edited])))
+    for _ in 0..2 { expect ids_in_feed() == [Team.pay.former_id(tracked)] }
+
+    write_file("pay.xml", without_ids(Team.pay.rss(others + [edited])))
+    expect ids_in_feed() == others.map(post => copy post.id) + [Team.pay.former_id(tracked)]
+  })
+}
+
+test "what an earlier release hid by a tracked link stays hidden, wherever it has moved"
+    with scenarios {
+  link = each(tracked, "https://pay.example/#top?utm_source=rss", "http://localhost/#a?utm_id=1")
+  with_tool(() => {
+    configure([:pay], hide: [link])
+    run_as_earlier_release([(:pay, [Post { ..prices, link }, pay_retries])])
+    Team.pay.lists([prices, pay_retries])
+    expect_feed([pay_retries])
+  })
+}
+
+test "an earlier release's posts aren't joined by a link that turns out to be a front page"
+    with scenarios {
+  first = Post { ..prices, link: "https://pay.example/#top?utm_content=1" }
+  second = Post { ..pay_retries, link: "https://pay.example/#top?utm_content=2" }
+  with_tool(() => {
+    configure([:pay])
+    run_as_earlier_release([(:pay, [first, second])])
+    Team.pay.lists([Post { ..second, link: pay_retries.link }])
+    expect ids_in_feed() == [second.id]
+  })
+}
+
+test "a tracked link that a repost gave later hides as it did, and still joins nothing"
+    with scenarios {
+  with_tool(() => {
+    configure(three_teams)
+    searchs = Post { ..ranking, link: "https://search.example/#/ranking" }
+    run_as_earlier_release([(:pay, [pay_retries]), (:search, [searchs]), (:digest, [pick])])
+
+    relinked = Post { ..pick, link: "{searchs.link}?utm_source=rss" }
+    configure([:search, :digest])
+    run_as_earlier_release([(:digest, [relinked])])
+    if each(true, false) {
+      expect ids_in_feed() == [searchs.id, retries.id]
+    } else {
+      configure([:search, :digest], hide: [relinked.link])
+      Team.digest.lists([pick])
+      expect ids_in_feed().is_empty()
+    }
   })
 }

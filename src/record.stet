@@ -8,6 +8,7 @@ import ./links { Address }
 import ./matching { Keys }
 import ./nesting
 import ./origins
+import ./renewal
 import ./reposts { Stray }
 import ./selection { Candidate, Limits }
 import ./sightings { is_before, stamp_of }
@@ -26,6 +27,13 @@ pub type Record {
 pub Record is Json { is_saved = true }
 
 pub fn Record.new() -> Record { Record {} }
+
+// Brings the addresses that an earlier release saved up to date.
+pub fn Record.renew_addresses(edit self) {
+  renewal.renew_articles(edit @articles, edit @ambiguous_addresses)
+  renewal.renew_strays(edit @strays)
+  renewal.renew_aliases(edit @aliases)
+}
 
 // Takes in the home pages that the files name now, before their entries are merged.
 pub fn Record.note_home_pages(edit self, named: HomePages) {
@@ -640,14 +648,17 @@ fn keys_of_article(article: Article) -> Keys {
   Keys { identifiers: [article.id] + article.other_ids.keys(), addresses: article.addresses.keys() }
 }
 
-// A former identifier only leads to an article that was this very post.
+// A former identifier only leads to an article that was this very post. An entry with no address
+// is known by its text, and any other is the same post however it's edited.
 fn keys_of_entry(entry: Entry, recorded: [Article], positions: Map<Text, Size>) -> Keys {
   claim every id in result.identifiers { id == entry.identifier or id == entry.former_identifier }
   claim result.file == entry.file
 
   var identifiers: List<Text> = [entry.identifier]
   if entry.former_identifier is some(former) and positions.get(former) is some(position) {
-    if recorded[position].was_listed_as(entry) { identifiers.push(former) }
+    if not entry.addresses.is_empty() or recorded[position].was_listed_as(entry) {
+      identifiers.push(former)
+    }
   }
 
   Keys { file: entry.file, identifiers, addresses: entry.addresses }
