@@ -274,3 +274,27 @@ test "damage anywhere in a file is read or refused, and never a crash" (position
   file[Int(position) % file.size] = byte
   _ = Decoding.decode(file) catch NotAFeed(_) { Document {} }
 }
+
+// The text is in Latin-1, whose bytes are the characters' numbers.
+fn as_utf16(text: [u8], is_little: Bool) -> List<u8> {
+  var file = List<u8>()
+  for byte in text {
+    if is_little { file.put_le16(byte) } else { file.put_be16(byte) }
+  }
+
+  file
+}
+
+const cafe: List<u8> = ['c', 'a', 'f', 0xe9]
+
+test "Latin-1 is read under other names or with spaces, and UTF-16 without a mark" {
+  file = each(
+    file_with_title("latin-1", cafe),
+    file_with_title("ISO_8859-1", cafe),
+    file_with_title("ISO-8859-1", cafe).replace("encoding=", "encoding = "),
+    as_utf16(file_with_title("UTF-16LE", cafe), is_little: true),
+    as_utf16(file_with_title("UTF-16BE", cafe), is_little: false),
+  )
+
+  expect first_title(file) == "café"
+}
