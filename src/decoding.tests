@@ -298,3 +298,39 @@ test "Latin-1 is read under other names or with spaces, and UTF-16 without a mar
 
   expect first_title(file) == "café"
 }
+
+// A declaration as XML's grammar lets it be written.
+type Space = u8 where it < 4
+data Spelling { spaces: [Space; 5], has_single_quotes: Bool, is_upper: Bool, is_standalone: Bool }
+
+fn Spelling.of(self, encoding: Str) -> Text {
+  s = @spaces.map(space => ["", " ", "\t ", "\r\n"][space])
+  quote = if @has_single_quotes { "'" } else { "\"" }
+  name = if @is_upper { encoding.upper_ascii() } else { "{encoding}" }
+  rest = if @is_standalone { ` standalone="yes"` } else { "" }
+  "<?xml version{s[0]}=\"1.0\" {s[1]}encoding{s[2]}={s[3]}{quote}{name}{quote}{rest}{s[4]}?>"
+}
+
+// Those that IANA has registered, and others that browsers or Python know.
+const latin1_names = """
+  iso-8859-1 iso_8859-1 iso8859-1 iso8859_1 iso88591 iso_8859-1:1987 iso-ir-100 latin1 latin-1 latin_1
+  l1 ibm819 cp819 csisolatin1 windows-1252 cp1252 x-cp1252
+  """
+
+test "a file reads the same in each encoding, however that's declared" (spelling: Spelling) {
+  body = concat(["<rss><channel><item><title>", cafe, "</title></item></channel></rss>"])
+  var files = latin1_names.words().map(name => concat([spelling.of(name), body]))
+  files.push(concat([spelling.of("utf-8"), body.replace(cafe, "café")]))
+  for (name, is_little) in [("utf-16le", true), ("utf-16be", false)] {
+    mark: List<u8> = if is_little { [0xff, 0xfe] } else { [0xfe, 0xff] }
+    for declared in [name, "utf-16"] {
+      unmarked = as_utf16(concat([spelling.of(declared), body]), is_little)
+      files.extend([unmarked, mark + unmarked])
+    }
+  }
+
+  for file in files { expect first_title(file) == "café" }
+  for other in ["iso-8859-15", "iso-8859-2", "latin-2", "windows-1251"] {
+    expect Decoding.decode(concat([spelling.of(other), body])) fails NotAFeed { .. }
+  }
+}
