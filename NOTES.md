@@ -37,6 +37,8 @@
 - A config that comes from a pipe is read once, before the run waits for its turn.
 - RSS 0.9x, 1.0 and 2.0 and Atom 1.0 are read, in UTF-8, UTF-16, Latin-1 or Windows-1252. The XML has
   to be well formed and nested no more than 10,000 deep, but it may use HTML 4's named entities.
+- Latin-1 may be declared by any of its registered names, in any case and with any `-` or `_`. UTF-16
+  needs a byte order mark or a declaration.
 - An unreadable date, or an entry's link that isn't http or https, is left out with a warning.
 - A date with no zone, or an unknown one, is in UTC.
 - Links in a body are resolved against xml:base, or else the entry's link, or else the file's URL.

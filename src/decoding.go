@@ -9,6 +9,7 @@ import (
 	"fmt"
 	"html"
 	"io"
+	"regexp"
 	"slices"
 	"strings"
 	"unicode/utf16"
@@ -407,9 +408,10 @@ func (n *node) isRawText() bool {
 // Character encodings, since encoding/xml itself only reads UTF-8
 
 // newDecoder goes by the file's byte order mark if it has one, and otherwise by its declaration.
+// In UTF-16 with no mark, the declaration's own first bytes tell the order (XML 1.0, appendix F).
 func newDecoder(file []byte) (*xml.Decoder, error) {
 	var err error
-	hasMark := true
+	isDecoded := true
 	switch {
 	case bytes.HasPrefix(file, []byte("\xef\xbb\xbf")):
 		file = file[3:]
@@ -417,21 +419,37 @@ func newDecoder(file []byte) (*xml.Decoder, error) {
 		file, err = fromUTF16(file[2:], binary.LittleEndian)
 	case bytes.HasPrefix(file, []byte("\xfe\xff")):
 		file, err = fromUTF16(file[2:], binary.BigEndian)
+	case bytes.HasPrefix(file, []byte("<\x00?\x00")):
+		file, err = fromUTF16(file, binary.LittleEndian)
+	case bytes.HasPrefix(file, []byte("\x00<\x00?")):
+		file, err = fromUTF16(file, binary.BigEndian)
+	case isWindows1252(declaredEncoding(file)):
+		file = []byte(fromWindows1252(file))
 	default:
-		hasMark = false
+		isDecoded = false
 	}
 
 	decoder := xml.NewDecoder(bytes.NewReader(file))
 	decoder.CharsetReader = func(label string, rest io.Reader) (io.Reader, error) {
-		if hasMark || strings.EqualFold(label, "utf8") {
+		if isDecoded || strings.EqualFold(label, "utf8") {
 			return rest, nil
-		} else if !slices.Contains(windows1252Labels, strings.ToLower(label)) {
+		} else if !isWindows1252(label) {
 			return nil, errors.New("only UTF-8, UTF-16, Latin-1 and Windows-1252 can be read")
 		}
 		encoded, err := io.ReadAll(rest)
 		return strings.NewReader(fromWindows1252(encoded)), err
 	}
 	return decoder, err
+}
+
+var declaration = regexp.MustCompile(`^\s*<\?xml\s[^>]*?\bencoding\s*=\s*["']([^"'>]*)`)
+
+// encoding/xml misses an encoding that has spaces around its "=".
+func declaredEncoding(file []byte) string {
+	if found := declaration.FindSubmatch(file); found != nil {
+		return string(found[1])
+	}
+	return ""
 }
 
 // encoding/xml acts on every declaration that it meets, but only one at the start is the file's own.
@@ -450,7 +468,13 @@ func fromUTF16(encoded []byte, order binary.ByteOrder) ([]byte, error) {
 }
 
 // As in a browser, Latin-1 and ASCII are read as Windows-1252, which is what they usually mean.
-var windows1252Labels = strings.Fields("windows-1252 cp1252 iso-8859-1 iso8859-1 latin1 us-ascii ascii")
+func isWindows1252(label string) bool {
+	name := strings.NewReplacer("-", "", "_", "").Replace(strings.ToLower(label))
+	return slices.Contains(windows1252Names, name)
+}
+
+var windows1252Names = strings.Fields(`windows1252 cp1252 xcp1252 usascii ascii
+	iso88591 iso88591:1987 isoir100 latin1 l1 ibm819 cp819 csisolatin1`)
 
 // The bytes 0x80 to 0x9f. Every other byte is the character with its number.
 var windows1252Extras = []rune("\u20ac\u0081\u201a\u0192\u201e\u2026\u2020\u2021\u02c6\u2030\u0160\u2039\u0152\u008d\u017d\u008f" +
