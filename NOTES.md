@@ -1,10 +1,9 @@
 # Notes
 
 ## Open questions
-- **Does a repost's later link hide its article, once the article has passed to that blog?** It does,
-  since that's the link on the page, so a post that's shown with a hidden post's link goes too. If the
-  link is one that matching never counts, it stops hiding the article when that passes to another
-  blog, or a digest's wrong link could take the original off the page (rule 8).
+- **If a blog lists one address under two ids, in different runs or files, has it listed "just one
+  post" there?** It's taken to have, since blogs change their ids and give a post one in each file.
+  So a new post at a departed one's address is an edit, however often a digest links to it.
 
 ## Rules that must always hold
 1. I see each article once, however many blogs carry it and however often it's edited.
@@ -37,6 +36,7 @@
 - A config that comes from a pipe is read once, before the run waits for its turn.
 - RSS 0.9x, 1.0 and 2.0 and Atom 1.0 are read, in UTF-8, UTF-16, Latin-1 or Windows-1252. The XML has
   to be well formed and nested no more than 10,000 deep, but it may use HTML 4's named entities.
+  A feed that uses an entity that it declares itself is refused.
 - Latin-1 may be declared by any of its registered names, in any case and with any `-` or `_`. UTF-16
   needs a byte order mark or a declaration.
 - An unreadable date, or an entry's link that isn't http or https, is left out with a warning.
@@ -66,7 +66,8 @@
 - An article is hidden by any address that it has ever had, as under Matching, even an ambiguous one
   or one from before the URL was listed. A site's front page or a blog's home page hides nothing.
 - A repost's later link hides nothing while it's a repost. Once the article passes to its blog, its
-  addresses and the link that's shown hide it from that very run.
+  addresses and the link that's shown hide it from that very run. If that link is one that matching
+  never counts, it stops hiding the article when that passes to another blog (rule 8).
 - If several blogs have carried an article, and its own doesn't list the link that's shown, that link
   hides it even if it's the blog's home page, unless that's a site's front page.
 - A URL on localhost hides the articles that have it in every blog.
@@ -76,8 +77,9 @@
 
 **Matching**
 - Ids that are URLs (but not on localhost), `tag:` URIs, URNs or UUIDs count across blogs. They're
-  published as they are, and any other becomes a UUID made from it and the blog's name. So after a
-  blog is renamed in the config, only addresses link such entries to the record.
+  published as they are, except that one that isn't ASCII goes out percent-encoded. Any other becomes a
+  UUID made from it and the blog's name. So after a blog is renamed in the config, only addresses link
+  such entries to the record.
 - An entry's addresses are its link, a canonical or FeedBurner original link, and an id that's a URL.
   A site's front page and the blog's home page don't count. One on localhost only counts within its
   blog, unless the file was saved from there too.
@@ -95,8 +97,6 @@
   address never merges anything again. For this, an entry has each address that its article has, even
   if it's a repost and wherever it links now. Copies of a post on another blog's own site are the
   exception (rule 13), even once that blog has moved or left the config.
-- A blog that lists one address under different ids in different files or runs has listed one post
-  there, however often others link to it.
 - A record from an earlier release doesn't say which addresses were on whose site. A blog's are those
   of the articles that it has carried, below the home pages that it names when it's next read. If it
   has moved or left the config, they're the links that its articles are shown with.

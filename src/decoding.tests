@@ -111,6 +111,7 @@ test "what isn't one whole feed is refused" {
     "<rss><channel><item></item>",
     "<rss><channel/></rss><rss><channel/></rss>",
     `<!DOCTYPE rss [<!ENTITY x SYSTEM "secrets">]><rss><channel>&x;</channel></rss>`,
+    `<!DOCTYPE rss [<!ENTITY co "Acme">]><rss><channel><title>&co;</title></channel></rss>`,
   )
 
   expect Decoding.decode(file) fails NotAFeed { .. }

@@ -39,6 +39,10 @@ test "a worldwide id is the same on every blog, and is published as it is" {
   expect of_stated("A", id) == id and of_stated("B", id) == id
 }
 
+test "an id that isn't ASCII is published percent-encoded" {
+  expect of_stated("A", "https://a.example/café") == "https://a.example/caf%C3%A9"
+}
+
 test "a UUID has one spelling" {
   expect of_stated("A", "60A76C80-D399-11D9-B93C-0003939E0AF6")
     == of_stated("B", "urn:uuid:60a76c80-d399-11d9-b93c-0003939e0af6")
