@@ -132,7 +132,7 @@ an object for each file, in the config's order:
 ## What's proved
 The proofs are about one run, from any record. These jobs, which several rules rely on, are only tested:
 
-- Decoding XML, writing Atom, and saving and reloading the record.
+- Decoding XML, writing Atom, and saving and reloading the record, which cleans its addresses again.
 - Cleaning addresses, and giving a post the same identifier in each run.
 - Handing the merge every entry. The command is proved to keep within the config's limits and to hide
   what it lists, but that it uses no tighter limits and no longer list is only tested.
@@ -172,8 +172,10 @@ date.
   moves back. When recorded articles are joined, the result goes on as one of them, and a published
   one if there is one.
 - **Its blog.** An article stays with a blog that's in the config, unless another has better grounds,
-  or it's joined with an article whose blog has grounds as good. Working out and ranking the grounds,
-  the list of blogs, and that a new article goes to the best of them, are only tested.
+  or it's joined with an article whose blog has grounds as good. A blog only loses the grounds of its
+  own site if another in the config has carried the article, and is nearer to one of its links. Working
+  out and ranking the grounds, which blog is nearer, that the farther one does lose them, the list of
+  blogs, and that a new article goes to the best of them, are only tested.
 - **Whose words.** Each article in the feed shows the text that the record has for its own blog, if
   it has one. Unless it's joined with another or passes to another blog, other blogs' copies alone
   change neither its text nor its `updated`.
@@ -197,6 +199,9 @@ date.
   the feed. The step that saves new last good contents succeeds before the record is saved. Old contents
   are only removed after that, and never if the record names them. That the step saves all the new ones
   is only tested.
+- **Waiting.** The files that are read, and the feed's title, URL, limits and hidden links, are those of
+  a config that was read once the run had the state folder's lock, unless it's a pipe or a device. That
+  the lock keeps other runs out, and telling a pipe from a file, are only tested.
 - **Overwriting.** The step that saves the record fails if the `--out` or `--report` that it's given is
   the record. That the run then stops, and that neither overwrites an input or the other, are only tested.
 
@@ -220,8 +225,8 @@ a twin that's really given those contents.
 
 Decoding, links, dates and the Atom output are tested on examples and generated text. Matching is
 compared with a slow model. Digests and made-up identifiers are compared with fixed values, since
-records hold them. A record from an earlier release is tested on examples. Crashes, disk failures and
-simultaneous runs are simulated.
+records hold them. A record from an earlier release is tested on examples. Crashes, disk failures,
+simultaneous runs and a config that changes while a run waits are simulated.
 
 A run on 100,000 posts (240 MB) took 7 to 16 seconds, by the machine, and 1.3 GB of memory,
 whether or not its files were down. Their last good contents take as much disk as the files do.

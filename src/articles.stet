@@ -127,7 +127,7 @@ pub fn Article.settle_home(edit self, rival: Origin, blogs: Set<Text>) {
 }
 
 // Its link turns out to count as on another blog's site.
-pub fn Article.give_up_site(edit self) { @home.is_on_own_site = false }
+pub fn Article.give_up_site(edit self) { @home = @home.off_site() }
 
 // Keeps the text that's shown for the blog that wrote it, unless that blog has a later one.
 fn Article.set_aside(edit self) {
@@ -324,6 +324,12 @@ pub spec fn Article.is_known_as(self, id: Text) -> Bool { @id == id or @other_id
 pub spec fn Article.is_same_but_for_publishing(self, earlier: Article) -> Bool {
   identical(self, Article { ..earlier, was_published: @was_published })
     and (@was_published or not earlier.was_published)
+}
+
+// Whether it's `earlier`, except that it may have given up its site since.
+pub spec fn Article.is_same_but_for_site(self, earlier: Article) -> Bool {
+  identical(self, Article { ..earlier, home: @home })
+    and (@home == earlier.home or @home == earlier.home.off_site())
 }
 
 // Whether it has the identifier and the place of `earlier`, and has forgotten none of its past.

@@ -59,7 +59,8 @@ fn load_checked_config(options: Options) -> Config {
 // Reads the config again, unless it came from a pipe, which can only be read once.
 fn config_as_it_stands(options: Options, take earlier: Config) -> Config {
   claim if succeeds {
-    last is_stream returned true or (last load_config returned fresh and identical(result, fresh))
+    (last is_stream returned true and identical(result, old earlier))
+      or (last load_config returned fresh and identical(result, fresh))
   }
 
   if is_stream(options.config.path()) { earlier } else { load_checked_config(options) }
@@ -263,17 +264,20 @@ fn run(options: Options) -> u8 {
   // The feed that's written is the one that was merged, and it keeps to the config's own limits.
   claim before atom.write(_, _, articles) {
     (last Record.merge returned merged and identical(articles, merged))
-      and last load_config returned settings_read
+      and last config_as_it_stands returned settings_read
       and keeps_to(articles, settings_read)
   }
 
   // No article that's written has had the address of a URL that the config hides.
   claim before atom.write(_, _, articles) {
-    last load_config returned settings_read and hides_all(articles, settings_read)
+    last config_as_it_stands returned settings_read and hides_all(articles, settings_read)
   }
 
   // All that's written comes of the config as it stands once the run has its turn.
-  claim before config_as_it_stands(_, _) { io.lock returned _ }
+  claim before config_as_it_stands(_, earlier) {
+    io.lock returned _ and last load_config returned first and identical(earlier, first)
+  }
+
   claim before read_inputs(used, _, _, _) {
     last config_as_it_stands returned current and identical(used, current)
   }

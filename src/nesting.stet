@@ -7,14 +7,39 @@ import ./sites { Sites }
 // Takes a blog's grounds of a link on its own site away if another that carries the article is
 // nearer to that link. `same` and `copies` are all of one article, and `blogs` are in the config.
 pub fn regrade(edit same: List<Article>, edit copies: List<Entry>, blogs: Set<Text>, sites: Sites) {
+  claim same.size == (old same).size and every i in 0..same.size {
+    same[i].is_same_but_for_site((old same)[i])
+      and (same[i].home == (old same)[i].home
+        or is_outdone((old same)[i].home.blog, old same, old copies, blogs, sites))
+  }
+
+  claim copies.size == (old copies).size and every i in 0..copies.size {
+    identical(copies[i], Entry { ..(old copies)[i], is_on_own_site: copies[i].is_on_own_site })
+  }
+
   carriers = same.flat_map(article => article.carriers()) + copies.map(entry => copy entry.blog)
   if carriers.all(blog => blog == carriers[0]) { return }
 
   rivals = Set.of(carriers.filter(blog => blogs.has(blog)))
+  prove every rival in rivals { blogs.has(rival) and is_carrier(rival, same, copies) }
   displaced = Set.of(same.map(article => copy article.home.blog))
     .filter(blog => is_displaced(blog, same, copies, rivals, sites))
 
-  for edit article in same {
+  prove every blog: Text {
+    not displaced.has(blog) or is_outdone(blog, same, copies, rivals, sites)
+  }
+
+  prove every blog: Text {
+    not displaced.has(blog) or is_outdone(blog, old same, old copies, blogs, sites)
+  }
+
+  for at, edit article in same {
+    invariant every i in at..same.size { identical(same[i], (old same)[i]) }
+    invariant every i in 0..same.size {
+      same[i].is_same_but_for_site((old same)[i])
+        and (same[i].home == (old same)[i].home or displaced.has((old same)[i].home.blog))
+    }
+
     if displaced.has(article.home.blog) { article.give_up_site() }
   }
 
@@ -23,6 +48,36 @@ pub fn regrade(edit same: List<Article>, edit copies: List<Entry>, blogs: Set<Te
       entry.is_on_own_site = false
     }
   }
+}
+
+// Whether a blog in the config that carries the article is nearer than `blog` to one of its pages.
+pub spec fn is_outdone(
+  blog: Text,
+  same: [Article],
+  copies: [Entry],
+  blogs: Set<Text>,
+  sites: Sites,
+) -> Bool {
+  opaque
+
+  any rival in blogs {
+    any page: Address {
+      is_carrier(rival, same, copies)
+        and is_page(page, blog, same, copies)
+        and sites.is_nearer(rival, blog, page)
+    }
+  }
+}
+
+pub spec fn is_carrier(blog: Text, same: [Article], copies: [Entry]) -> Bool {
+  (any article in same { article.carriers().has(blog) })
+    or any entry in copies { entry.blog == blog }
+}
+
+pub spec fn is_page(page: Address, blog: Text, same: [Article], copies: [Entry]) -> Bool {
+  (any article in same {
+    article.addresses.has(page) or article.last_page_of(blog) == page
+  }) or any entry in copies { entry.addresses.has(page) or entry.revision.page() == page }
 }
 
 // The record doesn't say which link a blog's grounds came from. This goes by those that it gives
@@ -34,8 +89,13 @@ fn is_displaced(
   rivals: Set<Text>,
   sites: Sites,
 ) -> Bool {
+  proved require every rival in rivals { is_carrier(rival, same, copies) }
+
+  claim if result { is_outdone(blog, same, copies, rivals, sites) }
+
   addresses =
     same.flat_map(article => article.addresses.keys()) + copies.flat_map(one => copy one.addresses)
+  prove every page in addresses { is_page(page, blog, same, copies) }
   by_addresses = loses_all(blog, addresses, rivals, sites) else false
   if copies.any(entry => entry.blog == blog) {
     pages =
@@ -43,18 +103,26 @@ fn is_displaced(
     return loses_all(blog, pages, rivals, sites) else by_addresses
   }
 
-  same.any(article => {
-    page = article.last_page_of(blog) else return by_addresses
-    loses_all(blog, [page], rivals, sites) else by_addresses
-  })
+  for article in same {
+    pages = [article.last_page_of(blog)].filter_map(page => page)
+    if loses_all(blog, pages, rivals, sites) else by_addresses { return true }
+  }
+
+  false
 }
 
 // Whether a rival is nearer to each of the pages that are on the blog's site, if any is.
 fn loses_all(blog: Text, pages: [Address], rivals: Set<Text>, sites: Sites) -> Bool? {
+  claim if result == true {
+    any page in pages { has_nearer(blog, page, rivals, sites) }
+  }
+
   own = pages.filter(page => sites.is_on_site(blog, page))
   if own.is_empty() { none } else { own.all(page => has_nearer(blog, page, rivals, sites)) }
 }
 
 fn has_nearer(blog: Text, page: Address, rivals: Set<Text>, sites: Sites) -> Bool {
+  claim result == any rival in rivals { sites.is_nearer(rival, blog, page) }
+
   rivals.any(rival => sites.is_nearer(rival, blog, page))
 }

@@ -93,7 +93,7 @@ pub fn Record.merge(
 
   // No article is forgotten, and each keeps its identifier and its blog.
   claim every was in old @articles {
-    any heir in @articles { continues(heir, was, old @articles, blogs) }
+    any heir in @articles { continues(heir, was, old @articles, counted, blogs, @sites) }
   }
 
   // The feed has each article in the latest words that the record has of its own blog's.
@@ -114,21 +114,48 @@ pub fn Record.merge(
   hiding.note_aliases(edit @aliases, listed, @articles, @strays)
   spec merged = @articles
   feed = @fill_feed(candidates, limits, hide)
-  proof stays_hidden(hide, old @articles, merged, feed, blogs)
+  proof publishing_continues(old @articles, counted, merged, @articles, blogs, @sites)
+  proof stays_hidden(hide, old @articles, merged, feed)
   proof is_hidden_at_once(hide, counted, merged, feed)
   feed
 }
 
-proof fn stays_hidden(
-  hide: Set<Address>,
+proof fn publishing_continues(
   recorded: [Article],
+  listed: [Entry],
   merged: [Article],
-  feed: [Article],
+  published: [Article],
   blogs: Set<Text>,
+  sites: Sites,
 ) {
+  require differs_only_in_publishing(published, merged)
+  require every was in recorded {
+    any heir in merged { continues(heir, was, recorded, listed, blogs, sites) }
+  }
+
+  claim every was in recorded {
+    any heir in published { continues(heir, was, recorded, listed, blogs, sites) }
+  }
+
+  prove every i in 0..merged.size {
+    every blog: Text {
+      not has_nearer_carrier(blog, merged[i], recorded, listed, blogs, sites)
+        or has_nearer_carrier(blog, published[i], recorded, listed, blogs, sites)
+    }
+  }
+
+  prove every i in 0..merged.size {
+    every was in recorded {
+      not continues(merged[i], was, recorded, listed, blogs, sites)
+        or continues(published[i], was, recorded, listed, blogs, sites)
+    }
+  }
+}
+
+proof fn stays_hidden(hide: Set<Address>, recorded: [Article], merged: [Article], feed: [Article]) {
   require keeps_out(hide, merged, feed)
   require every was in recorded {
-    any heir in merged { continues(heir, was, recorded, blogs) }
+    any heir in merged { keeps_keys(heir, was) }
   }
 
   claim keeps_out(hide, recorded, feed)
@@ -267,11 +294,26 @@ pub spec fn is_left_out(id: Text, feed: [Article]) -> Bool {
 }
 
 // Whether `heir` is what has become of `was`, which is one of `recorded`.
-pub spec fn continues(heir: Article, was: Article, recorded: [Article], blogs: Set<Text>) -> Bool {
+pub spec fn continues(
+  heir: Article,
+  was: Article,
+  recorded: [Article],
+  listed: [Entry],
+  blogs: Set<Text>,
+  sites: Sites,
+) -> Bool {
+  opaque
+
+  keeps_keys(heir, was)
+    and keeps_identifier(heir, was, recorded)
+    and (keeps_blog(heir, was, recorded, blogs)
+      or (heir.home.rank() <= was.home.off_site().rank()
+        and has_nearer_carrier(was.home.blog, heir, recorded, listed, blogs, sites)))
+}
+
+pub spec fn keeps_keys(heir: Article, was: Article) -> Bool {
   (every id: Text { not was.is_known_as(id) or heir.is_known_as(id) })
     and keeps_addresses(heir, was)
-    and keeps_identifier(heir, was, recorded)
-    and keeps_blog(heir, was, recorded, blogs)
 }
 
 pub spec fn keeps_addresses(heir: Article, was: Article) -> Bool {
@@ -290,8 +332,34 @@ pub spec fn keeps_identifier(heir: Article, was: Article, recorded: [Article]) -
 pub spec fn keeps_blog(heir: Article, was: Article, recorded: [Article], blogs: Set<Text>) -> Bool {
   not blogs.has(was.home.blog)
     or heir.home.rank() < was.home.rank()
-    or (heir.home.rank() == was.home.rank()
-      and any other in recorded { other.home == heir.home and heir.is_known_as(other.id) })
+    or (heir.home.rank() == was.home.rank() and any other in recorded {
+      (other.home == heir.home or other.home.off_site() == heir.home) and heir.is_known_as(other.id)
+    })
+}
+
+// Whether a blog in the config that has carried `heir` is nearer than `blog` to one of its pages.
+pub spec fn has_nearer_carrier(
+  blog: Text,
+  heir: Article,
+  recorded: [Article],
+  listed: [Entry],
+  blogs: Set<Text>,
+  sites: Sites,
+) -> Bool {
+  opaque
+
+  any rival in blogs {
+    any page: Address {
+      sites.is_nearer(rival, blog, page)
+        and ((any was in recorded { heir.is_known_as(was.id) and was.carriers().has(rival) })
+          or any entry in listed { heir.is_known_as(entry.identifier) and entry.blog == rival })
+        and (heir.addresses.has(page)
+          or (any was in recorded { heir.is_known_as(was.id) and was.last_page_of(blog) == page })
+          or any entry in listed {
+            heir.is_known_as(entry.identifier) and entry.revision.page() == page
+          })
+    }
+  }
 }
 
 // Whether the feed, or the article's blog's share, is full of articles that are at least as new.
@@ -316,7 +384,7 @@ fn Record.take_in(edit self, listed: [Entry], blogs: Set<Text>, now: Moment) -> 
   claim are_distinct(@articles) and share_only(@ambiguous_addresses, @articles)
   claim every address in old @ambiguous_addresses { @ambiguous_addresses.has(address) }
   claim every was in old @articles {
-    any heir in @articles { continues(heir, was, old @articles, blogs) }
+    any heir in @articles { continues(heir, was, old @articles, listed, blogs, @sites) }
   }
 
   claim every side: Set<Int> {
@@ -375,7 +443,8 @@ fn Record.take_in(edit self, listed: [Entry], blogs: Set<Text>, now: Moment) -> 
 
     invariant every i in 0..at {
       every member in groups[i] {
-        member >= recorded.size or continues(@articles[i], recorded[member], recorded, blogs)
+        member >= recorded.size
+          or continues(@articles[i], recorded[member], recorded, listed, blogs, @sites)
       }
     }
 
@@ -407,6 +476,7 @@ fn Record.take_in(edit self, listed: [Entry], blogs: Set<Text>, now: Moment) -> 
 
     article = article_of(members, recorded, listed, blogs, @sites, now)
     if members.any(member => member >= recorded.size) {
+      prove is_listed(article, listed)
       candidates.push(Candidate {
         article: @articles.size,
         blog: article.home.blog,
@@ -419,6 +489,12 @@ fn Record.take_in(edit self, listed: [Entry], blogs: Set<Text>, now: Moment) -> 
 
   prove every k in 0..listed.size {
     any i in 0..groups.size { groups[i].has(recorded.size + k) }
+  }
+
+  prove every k in 0..listed.size {
+    every i in 0..groups.size {
+      not groups[i].has(recorded.size + k) or has_keys_of(@articles[i], listed[k])
+    }
   }
 
   prove every k in 0..listed.size {
@@ -592,7 +668,7 @@ fn article_of(
   }
 
   claim every member in members {
-    member >= recorded.size or continues(result, recorded[member], recorded, blogs)
+    member >= recorded.size or continues(result, recorded[member], recorded, listed, blogs, sites)
   }
 
   claim every member in members { member < recorded.size or result.shows_own_words() }
@@ -600,7 +676,96 @@ fn article_of(
   var same = members.filter(member => member < recorded.size).map(member => recorded[member])
   var copies =
     members.filter(member => member >= recorded.size).map(member => listed[member - recorded.size])
+  spec (was_same, were_copies) = (same, copies)
   nesting.regrade(edit same, edit copies, blogs, sites)
+  article = made_of(same, copies, blogs, now)
+  prove every id: Text {
+    article.is_known_as(id)
+      == ((any was in was_same { was.is_known_as(id) })
+        or any entry in were_copies { entry.identifier == id })
+  }
+
+  prove every address: Address {
+    article.addresses.has(address)
+      == ((any was in was_same { was.addresses.has(address) })
+        or any entry in were_copies { entry.addresses.has(address) })
+  }
+
+  proof continues_each(article, was_same, same, were_copies, recorded, listed, blogs, sites)
+  prove every member in members {
+    member >= recorded.size or any was in was_same { identical(was, recorded[member]) }
+  }
+
+  article
+}
+
+// What holds of the regraded articles holds of the recorded ones, but for a blog that's outdone.
+proof fn continues_each(
+  heir: Article,
+  same: [Article],
+  regraded: [Article],
+  copies: [Entry],
+  recorded: [Article],
+  listed: [Entry],
+  blogs: Set<Text>,
+  sites: Sites,
+) {
+  require every was in same {
+    keeps_keys(heir, was) and any one in recorded { identical(one, was) }
+  }
+
+  require every entry in copies {
+    has_keys_of(heir, entry) and any one in listed { identical(one, entry) }
+  }
+
+  require regraded.size == same.size and every i in 0..same.size {
+    regraded[i].is_same_but_for_site(same[i])
+      and (regraded[i].home == same[i].home
+        or nesting.is_outdone(same[i].home.blog, same, copies, blogs, sites))
+  }
+
+  require every was in regraded {
+    keeps_identifier(heir, was, regraded) and keeps_blog(heir, was, regraded, blogs)
+  }
+
+  claim every was in same { continues(heir, was, recorded, listed, blogs, sites) }
+
+  prove every i in 0..same.size {
+    not heir.goes_on_from(regraded[i]) or heir.goes_on_from(same[i])
+  }
+
+  prove every i in 0..same.size { keeps_identifier(heir, regraded[i], regraded) }
+  prove every i in 0..same.size { keeps_identifier(heir, same[i], same) }
+  prove every i in 0..same.size { keeps_identifier(heir, same[i], recorded) }
+  prove every blog: Text {
+    not nesting.is_outdone(blog, same, copies, blogs, sites)
+      or has_nearer_carrier(blog, heir, recorded, listed, blogs, sites)
+  }
+
+  prove every i in 0..same.size {
+    regraded[i].home != same[i].home or keeps_blog(heir, same[i], recorded, blogs)
+  }
+}
+
+fn made_of(same: [Article], copies: [Entry], blogs: Set<Text>, now: Moment) -> Article {
+  claim every id: Text {
+    result.is_known_as(id)
+      == ((any was in same { was.is_known_as(id) })
+        or any entry in copies { entry.identifier == id })
+  }
+
+  claim every address: Address {
+    result.addresses.has(address)
+      == ((any was in same { was.addresses.has(address) })
+        or any entry in copies { entry.addresses.has(address) })
+  }
+
+  claim every was in same {
+    keeps_identifier(result, was, same) and keeps_blog(result, was, same, blogs)
+  }
+
+  claim copies.is_empty() or result.shows_own_words()
+
   known = joined(same, copies, blogs)
   if copies.is_empty() { return known else panic("a group has a member") }
   spec survivor = known
@@ -610,10 +775,6 @@ fn article_of(
   }
 
   prove every was in same { keeps_identifier(article, was, same) }
-  prove every was in same { keeps_identifier(article, was, recorded) }
-  prove every was in same { keeps_addresses(article, was) }
-  prove every was in same { keeps_blog(article, was, recorded, blogs) }
-  prove every was in same { continues(article, was, recorded, blogs) }
   article
 }
 
