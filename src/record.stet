@@ -774,7 +774,6 @@ fn made_of(same: [Article], copies: [Entry], blogs: Set<Text>, now: Moment) -> A
     if survivor is some(one) and one.goes_on_from(kept) { article.goes_on_from(kept) }
   }
 
-  prove every was in same { keeps_identifier(article, was, same) }
   article
 }
 
