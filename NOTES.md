@@ -24,8 +24,8 @@
 10. One blog's posts never stand in for another's.
 11. A hidden article is never in the feed, whichever file lists it.
 12. With no `hide`, or an empty one, nothing is hidden and nothing is warned of for it.
-13. However often other blogs link to a post on its blog's own site, it doesn't show twice, or while
-    it's hidden, unless that address was already ambiguous.
+13. If a blog has listed just one post at an address on its own site, other blogs' copies never make
+    it show twice, or while it's hidden, unless that address was already ambiguous.
 14. No run writes anything from a config that was replaced while it waited.
 15. With a state folder from an earlier release, published articles keep their identifiers, even those
     with no id, and hidden ones stay hidden. Two that turn out to be one are joined as usual.

@@ -199,9 +199,9 @@ date.
   the feed. The step that saves new last good contents succeeds before the record is saved. Old contents
   are only removed after that, and never if the record names them. That the step saves all the new ones
   is only tested.
-- **Waiting.** The files that are read, and the feed's title, URL, limits and hidden links, are those of
-  a config that was read once the run had the state folder's lock, unless it's a pipe or a device. That
-  the lock keeps other runs out, and telling a pipe from a file, are only tested.
+- **Waiting.** The step that reads the files is given a config that was read once the run had its lock,
+  unless that comes from a pipe or a device. The feed's title, URL, limits and hidden links are that
+  config's. That the lock keeps other runs out, and telling a pipe from a file, are only tested.
 - **Overwriting.** The step that saves the record fails if the `--out` or `--report` that it's given is
   the record. That the run then stops, and that neither overwrites an input or the other, are only tested.
 
