@@ -114,7 +114,9 @@ fn Picks.read(edit self, reading: Reading) {
     }
     :drop_or_restore(number) => if not @picks.is_empty() {
       edit pick = @picks[number % @picks.size]
-      pick.is_listed = not pick.is_listed
+
+      // A teaser that no run saw would be no teaser, so it stays for its first.
+      if pick.item.id != "urn:teaser:v{@runs}" { pick.is_listed = not pick.is_listed }
     }
     :hide_or_show(number, which) => {
       link = @posts[number % @posts.size].link(which)
