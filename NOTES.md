@@ -1,13 +1,12 @@
 # Notes
 
-## Open questions
-- **If a blog lists one address under two ids, in different runs or files, has it listed "just one
-  post" there?** It's taken to have, since blogs change their ids and give a post one in each file.
-  So a new post at a departed one's address is an edit, however often a digest links to it.
-
 ## Rules that must always hold
-1. I see each article once, however many blogs carry it and however often it's edited.
-2. An article keeps the identifier that it was published with, even after a crash.
+1. I see each article once, however many blogs carry it and however often it's edited, and never
+   while it's hidden, whichever file lists it and whichever release hid it. If a blog has listed just
+   one post at an address on its own site, other blogs' copies never make it show twice, or while
+   it's hidden, unless that address was already ambiguous.
+2. An article keeps the identifier that it was published with, even if it has no id, after a crash,
+   or with a state folder from an earlier release. Two that turn out to be one keep one of theirs.
 3. No post vanishes because another has the same title.
 4. What I read under a blog's name is what that blog last wrote, even if it wrote the same before,
    and whatever other blogs do with their copies. A text that comes back is an edit like any other.
@@ -20,19 +19,11 @@
    grounds.
 8. Whatever a repost links to later, no other post is hidden or changes its identifier.
 9. While last good contents stand in, I get the very feed that I'd have had if the file hadn't
-   changed, even after a crash.
-10. One blog's posts never stand in for another's.
-11. A hidden article is never in the feed, whichever file lists it.
-12. With no `hide`, or an empty one, nothing is hidden and nothing is warned of for it.
-13. If a blog has listed just one post at an address on its own site, other blogs' copies never make
-    it show twice, or while it's hidden, unless that address was already ambiguous.
-14. No run writes anything from a config that was replaced while it waited.
-15. With a state folder from an earlier release, published articles keep their identifiers, even those
-    with no id, and hidden ones stay hidden. Two that turn out to be one are joined as usual.
+   changed, even after a crash. One blog's posts never stand in for another's.
+10. No run writes anything from a config that was replaced while it waited.
 
 ## Other rules
 **Reading**
-- One down file stops the run, unless it has `--keep-going`.
 - A config that comes from a pipe is read once, before the run waits for its turn.
 - RSS 0.9x, 1.0 and 2.0 and Atom 1.0 are read, in UTF-8, UTF-16, Latin-1 or Windows-1252. The XML has
   to be well formed and nested no more than 10,000 deep, but it may use HTML 4's named entities.
@@ -96,7 +87,9 @@
 - Entries that one file lists with different identifiers and the same address stay apart, and that
   address never merges anything again. For this, an entry has each address that its article has, even
   if it's a repost and wherever it links now. Copies of a post on another blog's own site are the
-  exception (rule 13), even once that blog has moved or left the config.
+  exception (rule 1), even once that blog has moved or left the config.
+- A blog that lists one address under two ids, in different runs or files, has listed just one post
+  there.
 - A record from an earlier release doesn't say which addresses were on whose site. A blog's are those
   of the articles that it has carried, below the home pages that it names when it's next read. If it
   has moved or left the config, they're the links that its articles are shown with.
