@@ -11,14 +11,14 @@ import ./outages { Found, Mishap, Outages }
 import ./picks { Picks, Round }
 import ./identifiers
 
-const feeds_json = """
+pub const feeds_json = """
   \{"title": "All", "url": "https://all.example/feed.xml", "max_per_blog": 2, "feeds": [
     \{"blog": "A", "file": "a.xml", "url": "https://a.example/rss"},
     \{"blog": "B", "file": "b.xml", "url": "https://b.example/atom"}
   ]}
   """
 
-const a_xml = """
+pub const a_xml = """
   <rss><channel>
     <item><title>One</title><link>/1</link><guid>1</guid><pubDate>1 Jan 2020</pubDate></item>
     <item><title>Two</title><link>/2</link><guid>2</guid><pubDate>2 Jan 2020</pubDate></item>
@@ -26,7 +26,7 @@ const a_xml = """
   </channel></rss>
   """
 
-const b_xml = """
+pub const b_xml = """
   <feed xmlns="http://www.w3.org/2005/Atom">
     <entry><id>3</id><title>News</title><link href="news"/><updated>2020-01-04</updated></entry>
     <entry>
@@ -38,7 +38,7 @@ const b_xml = """
 
 const merge = "feeds.json --state state --out all.xml"
 
-fn with_tool(scene: fn()) {
+pub fn with_tool(scene: fn()) {
   files = [("feeds.json", feeds_json.bytes), ("a.xml", a_xml.bytes), ("b.xml", b_xml.bytes)]
   scenarios.run(main, autostart: false, files: files, scene)
 }
@@ -126,67 +126,6 @@ test "a post that has different ids in its blog's RSS and Atom files appears onc
   })
 }
 
-test "an entry shows its original link, and is known by its redirect too" with scenarios {
-  original = `<origLink xmlns="http://rssnamespace.org/feedburner/ext/1.0">/post</origLink>`
-  with_tool(() => {
-    write_file("b.xml", "<rss><channel/></rss>")
-    ids = ids_after("<item><guid>1</guid><link>/redirect</link>{original}</item>")
-    expect read_file("all.xml")?.contains(`<link href="https://a.example/post"/>`) == true
-
-    link = each("/post", "/redirect")
-    expect ids_after("<item><guid>2</guid><link>{link}</link></item>") == ids
-  })
-}
-
-test "the password that a feed was saved with isn't published" with scenarios {
-  with_tool(() => {
-    write_file("feeds.json", feeds_json.replace("//a.example", "//bot:secret@a.example"))
-    _ = merged()
-    expect read_file("all.xml")?.contains(`<link href="https://a.example/3"/>`) == true
-    expect read_file(each("all.xml", "state/record.json"))?.contains("secret") == false
-  })
-}
-
-test "all of an entry's authors and categories reach the feed" with scenarios {
-  parts = "<author>Bo</author><author>Ann</author><category>b</category><category>a</category>"
-  with_tool(() => {
-    write_file("b.xml", "<rss><channel/></rss>")
-    _ = ids_after("<item>{parts}</item>")
-    item = Decoding.decode(read_file("all.xml") else panic("the feed was saved")).items[0]
-    expect item.authors == ["Bo", "Ann"] and item.categories == ["b", "a"]
-  })
-}
-
-test "a bad date is a warning" with scenarios {
-  with_tool(() => {
-    write_file("a.xml", a_xml.replace("1 Jan 2020", "soon"))
-    expect run_command(merge)
-      == CommandResult { stderr: "onefeed: a.xml: warning: left out an unreadable date: soon\n" }
-  })
-}
-
-test "a damaged feed or record is named, and nothing is overwritten" with scenarios {
-  with_tool(() => {
-    _ = merged()
-    damaged = each("a.xml", "b.xml", "state/record.json")
-    write_file(damaged, (read_file(damaged) else panic("it exists")).first_bytes(90))
-    before = (read_file("all.xml"), read_file("state/record.json"))
-
-    result = run_command(merge)
-    expect result.exit_code == 1 and result.stderr.starts_with("onefeed: {damaged}: ")
-    expect (read_file("all.xml"), read_file("state/record.json")) == before
-  })
-}
-
-test "a record that can't be read isn't taken for a first run" with scenarios {
-  with_tool(() => {
-    _ = merged()
-    main_host().edit_disk(disk => { disk.denied = ["state/record.json"] })
-    expect run_command("feeds.json --state state")
-      == CommandResult { exit_code: 1, stderr: "onefeed: state/record.json: access is denied\n" }
-  })
-}
-
 test "a mistake in the config is explained" with scenarios {
   (right, wrong, message) = each(
     (": 2,", ": 0,", "max_per_blog"),
@@ -200,26 +139,6 @@ test "a mistake in the config is explained" with scenarios {
     write_file("feeds.json", feeds_json.replace(right, wrong))
     result = run_command(merge)
     expect result.exit_code == 2 and result.stderr.contains(message)
-  })
-}
-
-test "files that can't be read or written" with scenarios {
-  with_tool(() => {
-    expect run_command("missing.json --state state").exit_code == 2
-    expect run_command("feeds.json --state state --out missing/all.xml").exit_code == 3
-
-    write_file("feeds.json", feeds_json.replace("b.xml", "c.xml"))
-    expect run_command(merge)
-      == CommandResult { exit_code: 1, stderr: "onefeed: c.xml: no such file or folder\n" }
-  })
-}
-
-test "a feed that can't be read exits with 1, whether or not there's an output yet" with scenarios {
-  with_tool(() => {
-    if each(true, false) { _ = merged() }
-    main_host().edit_disk(disk => { disk.denied = ["b.xml"] })
-    expect run_command(each(merge, "feeds.json --state state"))
-      == CommandResult { exit_code: 1, stderr: "onefeed: b.xml: access is denied\n" }
   })
 }
 
