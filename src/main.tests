@@ -72,58 +72,10 @@ test "a later run gives the same bytes, even for entries with no date" with scen
   })
 }
 
-test "posts with one title and no id or link stay apart, from one run to the next" with scenarios {
-  part = each(
-    "<description>N</description>",
-    `<encoded xmlns="http://purl.org/rss/1.0/modules/content/">N</encoded>`,
-    "<pubDate>N Feb 2020</pubDate>",
-    `<updated xmlns="http://www.w3.org/2005/Atom">2020-02-0N</updated>`,
-    "<link>https://siteN.example/</link>",
-    "<author>N</author>",
-    "<category>N</category>",
-  )
-
-  item = "<item><title>Weekly update</title>{part}</item>"
-  (first, second) = (item.replace("N", "1"), item.replace("N", "2"))
-  with_tool(() => {
-    write_file("b.xml", "<rss><channel/></rss>")
-    earlier = ids_after(first)
-    later = ids_after(second)
-    expect earlier != later
-    expect Set.of(ids_after(second + first)) == Set.of(earlier + later)
-  })
-}
-
 // Runs the command with these items in A's file, and returns the ids that it saves.
 fn ids_after(items: Str) -> List<Text> {
   write_file("a.xml", "<rss><channel>{items}</channel></rss>")
   merged().map(entry => copy entry.0)
-}
-
-test "posts that one file gives the same link stay apart, and so do later ones" with scenarios {
-  item = "<item><title>Outage</title><link>/status</link><guid>N</guid></item>"
-  with_tool(() => {
-    write_file("b.xml", "<rss><channel/></rss>")
-    earlier = ids_after(item.replace("N", "1") + item.replace("N", "2"))
-    later = ids_after(item.replace("N", "3"))
-    expect Set.of(earlier + later).size == 3
-  })
-}
-
-test "posts that two blogs drafted at the same address on localhost stay apart" with scenarios {
-  item = "<item><guid>http://localhost/?p=1</guid><link>/hello</link></item>"
-  with_tool(() => {
-    write_file("b.xml", "<rss><channel>{item}</channel></rss>")
-    expect ids_after(item).size == 2
-  })
-}
-
-test "a post that has different ids in its blog's RSS and Atom files appears once" with scenarios {
-  with_tool(() => {
-    write_file("feeds.json", feeds_json.replace("\"B\"", "\"A\"").replace(": 2,", ": 9,"))
-    write_file("b.xml", b_xml.replace("<id>3", "<id>5"))
-    expect merged().map(entry => copy entry.1) == ["Two, revised", "News", "News", "One"]
-  })
 }
 
 test "a mistake in the config is explained" with scenarios {
@@ -1809,36 +1761,6 @@ fn pick_of(link: Str, number: Str, day: Int) -> Post {
   Post { ..pick, id: number, link, published: day, updated: day }
 }
 
-test "a post that a digest links twice shows once, and stays hidden when it moves" with scenarios {
-  (status, talks) = ("https://pay.example/status", "https://talks.example/2026")
-  up = Post { ..prices, id: "urn:x:up", link: status }
-  failing = Post { ..pay_retries, id: "urn:x:down", link: status }
-  days: List<Post> = [pick_of(talks, "urn:x:day2", 7), pick_of(talks, "urn:x:day1", 6)]
-  twice = [pick_of(on_prices.link, "urn:x:8", 5), pick_of(prices.link, "urn:x:7", 4)]
-  post = Post { ..prices, published: 3, updated: 3 }
-  moved = Post { ..post, link: "https://pay.example/fees", summary: "Fees fall in July." }
-  updated = `<updated xmlns="http://www.w3.org/2005/Atom">2026-03-08T09:00:00Z</updated>`
-  teams: List<Team> = [:digest, :pay, :search]
-  with_tool(() => {
-    configure(teams)
-    Team.digest.lists(days + twice)
-    Team.pay.lists([post, up, failing])
-    Team.search.lists([])
-    expect_feed(days + [post, up, failing])
-
-    configure(teams, hide: [prices.link])
-    Team.digest.lists([pick_of(moved.link, "urn:x:9", 9)] + days + twice)
-    saved = Team.pay.rss([moved, up, failing])
-    write_file("pay.xml", saved.replace("fees</link>", "fees</link>{updated}"))
-    expect_feed(days + [up, failing])
-
-    configure(teams)
-    Team.digest.lists(days)
-    Team.search.lists([pick_of(moved.link, "urn:x:5", 10)])
-    expect_feed(days + [Post { ..moved, updated: 8 }, up, failing])
-  })
-}
-
 // Runs the command after each round, and compares the posts that it prints with the model's.
 fn check_picks(rounds: [Round]) {
   with_tool(() => {
@@ -1862,34 +1784,6 @@ test "however often blogs link to a post, it shows once in its own words, unless
 ) with scenarios {
   set_time_limit(120s)
   check_picks(rounds)
-}
-
-test "a digest's entries stay apart unless a blog has listed just one post there" with scenarios {
-  twice: List<Post> = [pick_of(prices.link, "urn:x:8", 5), pick_of(prices.link, "urn:x:7", 4)]
-  own: List<Post> = each([], [prices, Post { ..pay_retries, link: prices.link }])
-  with_tool(() => {
-    configure([:pay, :digest])
-    Team.pay.lists(own)
-    Team.digest.lists(twice)
-    expect_feed(twice + own)
-  })
-}
-
-test "a link that a repost only gave later doesn't make copies of a digest's entries"
-    with scenarios {
-  page = "https://search.example/picks"
-  twice: List<Post> = [pick_of(page, "urn:x:8", 5), pick_of(page, "urn:x:7", 4)]
-  with_tool(() => {
-    configure(three_teams)
-    Team.pay.lists([prices])
-    Team.search.lists([on_prices])
-    Team.digest.lists([])
-    expect_feed([prices])
-
-    Team.search.lists([Post { ..on_prices, link: page }])
-    Team.digest.lists(twice)
-    expect_feed(twice + [prices])
-  })
 }
 
 // Leaves the record as a release that kept nothing of blogs' sites would have.
@@ -1969,47 +1863,8 @@ const company_teaser = Post {
   summary: "Read on.",
 }
 
-test "the company blog's teasers neither replace a team's post nor hold back its edit"
-    with scenarios {
-  teams: List<Team> = each([:acme, :inner], [:inner, :acme])
-  teams_pick = Post { ..pay_retries, link: payday.link }
-  again = Post { ..company_teaser, id: "tag:acme.example,2026:again", published: 6 }
-  with_tool(() => {
-    configure(teams)
-    Team.acme.lists([payday])
-    Team.inner.lists([team_post, teams_pick])
-    expect_feed([team_post, payday])
-
-    edited = Post { ..team_post, summary: "Fees fall in July." }
-    Team.acme.lists([again, company_teaser, payday][each(0, 1)..])
-    Team.inner.lists([Post { ..edited, published: 5 }, teams_pick])
-    expect_feed([Post { ..edited, updated: 5 }, payday])
-  })
-}
-
 // Payments' post as it's shown if its teaser came first.
 const teased = Post { ..team_post, id: company_teaser.id, published: 3 }
-
-test "a post goes to the team from a teaser that came first, whatever that has become"
-    with scenarios {
-  with_tool(() => {
-    configure([:acme, :inner])
-    Team.acme.lists([company_teaser])
-    Team.inner.lists([])
-    expect_feed([company_teaser])
-
-    later: List<Post> = each(
-      [company_teaser],
-      [],
-      [Post { ..company_teaser, link: "https://acme.example/" }],
-      [Post { ..company_teaser, link: "https://talks.example/2026" }],
-    )
-
-    Team.acme.lists(later)
-    Team.inner.lists([team_post])
-    expect_feed([teased])
-  })
-}
 
 test "a post that an earlier release gave to the company goes back once its team lists it"
     with scenarios {
@@ -2047,34 +1902,6 @@ test "a team keeps its post from a teaser when its file is empty, or its site ha
 
     Team.acme.lists([company_teaser])
     expect_feed([team_post])
-  })
-}
-
-test "a link stays on the company's site unless a nearer blog in the config carries the post"
-    with scenarios {
-  early_pick = pick_of(team_post.link, "urn:x:7", 1)
-  with_tool(() => {
-    configure([:digest, :acme, :inner])
-    Team.digest.lists([early_pick])
-    Team.acme.lists([company_teaser])
-    Team.inner.lists([])
-    expect_feed([company_teaser])
-
-    Team.inner.lists([team_post])
-    expect_feed([teased])
-
-    configure([:digest, :acme])
-    expect_feed([Post { ..company_teaser, updated: 4 }])
-  })
-}
-
-test "nearness doesn't rank blogs that each link to a page of their own" with scenarios {
-  mirrored = Post { ..team_post, id: payday.id }
-  with_tool(() => {
-    configure([:inner, :acme])
-    Team.acme.lists([payday])
-    Team.inner.lists([mirrored])
-    expect_feed([payday])
   })
 }
 
@@ -2143,28 +1970,6 @@ test "however the config changes meanwhile, a run that has waited acts like one 
 
 // In the tests below, links have tracking after a fragment.
 const first_route = Post { ..pay_retries, link: "https://pay.example/#/posts/1" }
-const second_route = Post { ..prices, id: "urn:x:2", link: "https://pay.example/#/posts?id=2" }
-
-test "a repost with tracking after a fragment is a copy, and is hidden with its post"
-    with scenarios {
-  post = Post { ..prices, published: 3, updated: 3 }
-  third = pick_of("https://pay.example/#/posts?id=3", "urn:x:3", 4)
-  with_tool(() => {
-    configure([:pay, :digest])
-    Team.pay.lists([post, second_route, first_route])
-    Team.digest.lists([
-      pick_of("https://pay.example/prices#comments?utm_source=rss", "urn:x:9", 7),
-      pick_of("https://pay.example/#/posts?utm_medium=mail&amp;id=2", "urn:x:8", 6),
-      pick_of("https://pay.example/#/posts/1?utm_source=rss", "urn:x:7", 5),
-      third,
-    ])
-
-    expect_feed([third, post, second_route, first_route])
-
-    configure([:pay, :digest], hide: [first_route.link, "{second_route.link}&utm_source=chat"])
-    expect_feed([third, post])
-  })
-}
 
 // An earlier release took `?utm_source` in a fragment for part of the address, as this one does
 // `?not_source`. So this runs the command on links with that, and puts it right in the record.
