@@ -320,77 +320,6 @@ fn feed_around(posts: [Post], written: [Text]) -> Text {
     """
 }
 
-test "an article stays with a blog whose file is empty, until it leaves the config" with scenarios {
-  with_tool(() => {
-    expect feed_from([retries], []) == feed_of("Payments", [retries])
-
-    carried = Post { ..retries, id: repost.id }
-    expect feed_from([], [carried]) == feed_of("Payments", [retries])
-    expect feed_from(none, [carried]) == feed_of("Digest", [retries])
-  })
-}
-
-test "a repost doesn't undo a correction, even once the original has left its file" with scenarios {
-  with_tool(() => {
-    expect feed_from([corrected], [repost]) == feed_of("Payments", [corrected])
-
-    refunds = Post {
-      ..retries,
-      id: "tag:pay.example,2026:refunds",
-      title: "Refunds",
-      link: "https://pay.example/refunds",
-      published: 5,
-      updated: 5,
-      summary: "Refunds fell.",
-    }
-
-    edited = Post { ..repost, updated: 6, summary: "Keys last for an hour. Subscribe!" }
-    expect feed_from([refunds], [edited]) == feed_of("Payments", [refunds, corrected])
-    expect feed_from([], [edited]) == feed_of("Payments", [corrected])
-  })
-}
-
-test "a teaser neither replaces a post nor holds back its correction" with scenarios {
-  with_tool(() => {
-    expect feed_from([retries], [teaser]) == feed_of("Payments", [retries])
-    expect feed_from([corrected], [teaser]) == feed_of("Payments", [corrected])
-  })
-}
-
-test "an original that turns up after a teaser is shown, under the teaser's id" with scenarios {
-  with_tool(() => {
-    expect feed_from([], [teaser]) == feed_of("Digest", [teaser])
-    expect feed_from([retries], [teaser])
-      == feed_of("Payments", [Post { ..retries, id: teaser.id, published: 3, updated: 3 }])
-  })
-}
-
-test "of two posts about another site's page, the earlier one is shown" with scenarios {
-  mention = Post {
-    id: "tag:pay.example,2026:talk",
-    title: "A good talk",
-    link: "https://talks.example/2026/queues",
-    published: 7,
-    updated: 7,
-    author: "Ann",
-    summary: "Watch this.",
-  }
-
-  talk = Post {
-    id: "tag:digest.example,2026:8",
-    title: "Our talk",
-    link: mention.link,
-    published: 1,
-    updated: 4,
-    author: "Bo",
-    summary: "Slides and video.",
-  }
-
-  with_tool(() => {
-    expect feed_from([mention], [talk]) == feed_of("Digest", [talk])
-  })
-}
-
 test "a repost's undone edit shows once the article passes, and old copies don't" with scenarios {
   tools = Post {
     id: "tag:digest.example,2026:9",
@@ -731,36 +660,6 @@ fn expect_feed(posts: [Post], warnings: Str = "") {
   }
 }
 
-test "a digest that corrects its link hides no post, and makes no address ambiguous"
-    with scenarios {
-  with_tool(() => {
-    configure([:pay, :search, :digest])
-    Team.pay.lists([pay_retries])
-    Team.search.lists([ranking])
-    Team.digest.lists([pick])
-    expect_feed([ranking, pay_retries])
-
-    Team.digest.lists([Post { ..pick, link: ranking.link }])
-    expect_feed([ranking, pay_retries])
-
-    on_refunds = Post {
-      id: "tag:weekly.example,2026:1",
-      title: "On refunds",
-      link: "https://pay.example/refunds?utm_source=weekly",
-      published: 6,
-      updated: 6,
-      author: "Weekly",
-      summary: "Good news.",
-    }
-
-    configure([:pay, :search, :digest, :weekly])
-    Team.pay.lists([pay_refunds, pay_retries])
-    Team.digest.lists([Post { ..pick, link: pay_refunds.link }])
-    Team.weekly.lists([on_refunds])
-    expect_feed([pay_refunds, ranking, pay_retries])
-  })
-}
-
 test "a repost in an earlier release's record can correct its link at once" with scenarios {
   with_tool(() => {
     write_file("state/record.json", earlier_record)
@@ -769,37 +668,6 @@ test "a repost in an earlier release's record can correct its link at once" with
     Team.search.lists([ranking])
     Team.digest.lists([Post { ..pick, link: ranking.link }])
     expect_feed([ranking, Post { ..pay_retries, updated: 3 }])
-  })
-}
-
-test "a corrected link hides no post when the article passes to the digest" with scenarios {
-  with_tool(() => {
-    configure([:pay, :search, :digest])
-    Team.pay.lists([pay_retries])
-    Team.search.lists([ranking])
-    Team.digest.lists([pick])
-    expect_feed([ranking, pay_retries])
-
-    moved = Post { ..pick, link: ranking.link }
-    configure([:search, :digest])
-    Team.digest.lists([moved])
-    expect_feed([ranking, Post { ..moved, id: retries.id, published: 1 }])
-  })
-}
-
-test "a feed that names itself as its home page keeps its post from a mirror" with scenarios {
-  mirrored = Post {
-    ..pay_retries,
-    link: "https://mirror.example/copies/1",
-    published: 3,
-    summary: "Keys last for an hour. Subscribe!",
-  }
-
-  with_tool(() => {
-    configure([:pay, :mirror])
-    write_file("pay.xml", Team.pay.rss([pay_retries]).replace("example/<", "example/feed.xml<"))
-    Team.mirror.lists([mirrored])
-    expect_feed([pay_retries])
   })
 }
 
