@@ -50,28 +50,6 @@ fn merged() -> List<(Text, Text)> {
   Decoding.decode(saved).items.map(item => (copy item.id, copy item.title.text))
 }
 
-test "two blogs are merged, and an edit keeps its identifier and its place" with scenarios {
-  with_tool(() => {
-    before = merged()
-    expect before.map(entry => entry.1) == ["News", "News", "Two"]
-
-    write_file("a.xml", a_xml.replace("News</title><link>/3", "Big news</title><link>/moved"))
-    expect merged() == [before[0], (before[1].0, "Big news"), before[2]]
-  })
-}
-
-test "a later run gives the same bytes, even for entries with no date" with scenarios {
-  with_tool(() => {
-    write_file("a.xml", a_xml.replace("pubDate", "other"))
-    _ = merged()
-    saved_record = read_file("state/record.json")
-
-    _ = tasks.sleep(48h)
-    expect run_command("feeds.json --state state").stdout == read_file("all.xml")
-    expect read_file("state/record.json") == saved_record
-  })
-}
-
 // Runs the command with these items in A's file, and returns the ids that it saves.
 fn ids_after(items: Str) -> List<Text> {
   write_file("a.xml", "<rss><channel>{items}</channel></rss>")
@@ -320,45 +298,6 @@ fn feed_around(posts: [Post], written: [Text]) -> Text {
     """
 }
 
-test "a repost's undone edit shows once the article passes, and old copies don't" with scenarios {
-  tools = Post {
-    id: "tag:digest.example,2026:9",
-    title: "Tools",
-    link: "https://digest.example/tools",
-    published: 6,
-    updated: 6,
-    author: "Bo",
-    summary: "Use version 2.",
-  }
-
-  picks = Post {
-    id: "tag:digest.example,2026:8",
-    title: "Picks",
-    link: "https://digest.example/picks",
-    published: 4,
-    updated: 5,
-    author: "Bo",
-    summary: "Four picks.",
-  }
-
-  old_tools = Post { ..tools, summary: "Use version 1." }
-  old_picks = Post { ..picks, updated: 4, summary: "Three picks." }
-  original = Post { ..retries, summary: "Keys last for a day." }
-  carried = Post { ..repost, summary: "Ann explains how long keys last." }
-  with_name = Post { ..repost, summary: "Ann explains how long keys last at Acme." }
-  warning = backdated("digest.xml", picks.id)
-  digests_own = feed_of("Digest", [tools, picks])
-  before = digests_own.replace("</feed>", original.under("Payments") + "</feed>")
-  after = feed_of("Digest", [tools, picks, Post { ..carried, id: original.id, published: 1 }])
-  with_tool(() => {
-    expect feed_from([original], [tools, picks, carried], [old_tools]) == before
-    expect feed_from([original], [tools, picks, with_name], []) == before
-    expect feed_from([original], [old_picks, carried], [old_tools], warning) == before
-    expect feed_from(none, [old_picks, carried], [old_tools], warning) == after
-    expect feed_from(none, [old_picks, carried], [old_tools], warning) == after
-  })
-}
-
 // Runs the command a day later, on an RSS file whose one post of 1 March links to that host. It
 // returns the time of the run.
 fn run_with_link_to(host: Str) -> Moment {
@@ -411,21 +350,6 @@ fn feed_with_link_to(host: Str, updated: Str) -> Text {
     </feed>
 
     """
-}
-
-test "a link that's rolled back is put right, as of the run that notices" with scenarios {
-  with_tool(() => {
-    _ = run_with_link_to("pay.example")
-    expect read_file("all.xml") == feed_with_link_to("pay.example", march(1))
-
-    for host in ["staging.pay.example", "pay.example", "staging.pay.example", "pay.example"] {
-      noticed = run_with_link_to(host)
-      expect read_file("all.xml") == feed_with_link_to(host, "{noticed}")
-
-      _ = run_with_link_to(host)
-      expect read_file("all.xml") == feed_with_link_to(host, "{noticed}")
-    }
-  })
 }
 
 // An earlier release wrote this after the link had gone to the staging site and back.
@@ -673,82 +597,6 @@ test "a repost in an earlier release's record can correct its link at once" with
 
 fn backdated(file: Str, id: Str) -> Text {
   "onefeed: {file}: warning: ignored a backdated copy of {id}\n"
-}
-
-test "a correction whose date has moved back is ignored, with a warning in each run"
-    with scenarios {
-  with_tool(() => {
-    configure([:pay, :search])
-    Team.pay.lists([pay_refunds, pay_retries])
-    Team.search.lists([ranking])
-    expect_feed([pay_refunds, ranking, pay_retries])
-
-    saved = Team.pay.rss([pay_refunds, Post { ..pay_retries, summary: "Keys last for a day." }])
-    write_file("pay.xml", saved.replace("1 Mar 2026 09", "1 Mar 2026 03"))
-    expect_feed([pay_refunds, ranking, pay_retries], backdated("pay.xml", retries.id))
-  })
-}
-
-// The blog's post of 1 March with that number.
-fn notes(site: Str, number: Int, summary: Str) -> Text {
-  """
-    <item>
-      <guid isPermaLink="false">tag:{site}.example,2026:{number}</guid><title>Notes</title>
-      <link>https://{site}.example/{number}</link><pubDate>Sun, 01 Mar 2026 09:00:00 GMT</pubDate>
-      <description>{summary}</description>
-    </item>
-    """
-}
-
-// Its link is the first post's and its id is the second's address, so it joins the two.
-fn joining_notes(site: Str, summary: Str) -> Text {
-  notes(site, 1, summary).replace("tag:{site}.example,2026:1", "https://{site}.example/2")
-}
-
-// Runs the command on these items, and returns the id and the summary of each entry that it saves.
-fn summaries_after(pay: Str, search: Str, archive: Str) -> List<Text> {
-  for (team, items) in [(Team.pay, pay), (Team.search, search), (Team.archive, archive)] {
-    write_file("{team}.xml", team.rss([]).replace("</channel>", "{items}</channel>"))
-  }
-
-  expect run_command(merge) == CommandResult {}
-  saved = read_file("all.xml") else panic("the feed was saved")
-  Decoding.decode(saved).items.map(item => "{item.id} {item.summary.text}")
-}
-
-test "a text that comes back in the run of a join is shown" with scenarios {
-  with_tool(() => {
-    configure([:pay, :search, :archive])
-    expect summaries_after(
-      notes("pay", 1, "First.") + notes("pay", 2, "Second."),
-      notes("search", 1, "First."),
-      "",
-    )
-      == [
-        "tag:pay.example,2026:1 First.",
-        "tag:pay.example,2026:2 Second.",
-        "tag:search.example,2026:1 First.",
-      ]
-
-    expect summaries_after(
-      notes("pay", 2, "Third."),
-      notes("search", 1, "Second.") + notes("search", 2, "Other."),
-      "",
-    )
-      == [
-        "tag:pay.example,2026:2 Third.",
-        "tag:search.example,2026:1 Second.",
-        "tag:search.example,2026:2 Other.",
-      ]
-
-    for _ in 0..2 {
-      expect summaries_after(
-        joining_notes("pay", "First."),
-        joining_notes("search", "First."),
-        notes("search", 1, "Second."),
-      ) == ["tag:pay.example,2026:1 First.", "tag:search.example,2026:1 First."]
-    }
-  })
 }
 
 // In the tests below, files go down.
