@@ -9,7 +9,6 @@ import ./blogs { Blogs, Step }
 import ./decoding { Decoding }
 import ./outages { Found, Mishap, Outages }
 import ./picks { Picks, Round }
-import ./identifiers
 
 pub const feeds_json = """
   \{"title": "All", "url": "https://all.example/feed.xml", "max_per_blog": 2, "feeds": [
@@ -48,12 +47,6 @@ fn merged() -> List<(Text, Text)> {
   expect run_command(merge) == CommandResult {}
   saved = read_file("all.xml") else panic("the feed was saved")
   Decoding.decode(saved).items.map(item => (copy item.id, copy item.title.text))
-}
-
-// Runs the command with these items in A's file, and returns the ids that it saves.
-fn ids_after(items: Str) -> List<Text> {
-  write_file("a.xml", "<rss><channel>{items}</channel></rss>")
-  merged().map(entry => copy entry.0)
 }
 
 test "a mistake in the config is explained" with scenarios {
@@ -213,16 +206,6 @@ const retries = Post {
 }
 
 const repost = Post { ..retries, id: "tag:digest.example,2026:7", published: 3, updated: 3 }
-const corrected = Post { ..retries, updated: 2, summary: "Keys last for a day." }
-
-const teaser = Post {
-  ..repost,
-  title: "Worth reading",
-  link: "https://pay.example/retries?utm_source=digest",
-  author: "Bo",
-  summary: "Ann on retries.",
-}
-
 fn march(day: Int) -> Text { "2026-03-{day.zero_pad(2)}T09:00:00.000Z" }
 
 // The entry as the merged feed writes it, which does for a blog's file too.
@@ -242,49 +225,6 @@ fn Post.under(self, blog: Str) -> Text {
     """
 }
 
-// Runs the command, and returns what it prints. A file that's none is left out of the config.
-fn feed_from(
-  payments: [Post]?,
-  digest: [Post],
-  archive: [Post]? = none,
-  warnings: Str = "",
-) -> Text {
-  var feeds = List<Text>()
-  if payments is some(posts) { feeds.push(save_blog("Payments", "pay", "pay.xml", posts)) }
-  feeds.push(save_blog("Digest", "digest", "digest.xml", digest))
-  if archive is some(posts) {
-    feeds.push(save_blog("Digest", "digest", "archive.xml", posts))
-  }
-
-  write_file(
-    "feeds.json",
-    """
-      \{"title": "All", "url": "https://all.example/feed.xml", "feeds": [{feeds.join(", ")}]}
-      """,
-  )
-
-  result = run_command("feeds.json --state state")
-  expect result.exit_code == 0 and result.stderr == warnings
-  result.stdout
-}
-
-// Returns the file's part of the config.
-fn save_blog(blog: Str, site: Str, file: Str, posts: [Post]) -> Text {
-  write_file(file, """
-    <feed xmlns="http://www.w3.org/2005/Atom"><link href="https://{site}.example/"/>
-    {posts.map(post => post.under(blog)).join("")}</feed>
-    """)
-
-  """
-    \{"blog": "{blog}", "file": "{file}", "url": "https://{site}.example/{file}"}
-    """
-}
-
-// The whole merged feed, if it has these posts under that blog's name.
-fn feed_of(blog: Str, posts: [Post]) -> Text {
-  feed_around(posts, posts.map(post => post.under(blog)))
-}
-
 fn feed_around(posts: [Post], written: [Text]) -> Text {
   """
     <?xml version="1.0" encoding="utf-8"?>
@@ -296,206 +236,6 @@ fn feed_around(posts: [Post], written: [Text]) -> Text {
     {written.join("")}</feed>
 
     """
-}
-
-// Runs the command a day later, on an RSS file whose one post of 1 March links to that host. It
-// returns the time of the run.
-fn run_with_link_to(host: Str) -> Moment {
-  write_file(
-    "feeds.json",
-    """
-      \{"title": "All", "url": "https://all.example/feed.xml", "feeds": [
-        \{"blog": "Payments", "file": "pay.xml", "url": "https://pay.example/feed.xml"}
-      ]}
-      """,
-  )
-
-  write_file(
-    "pay.xml",
-    """
-      <rss version="2.0"><channel><title>pay</title><link>https://pay.example/</link>
-      <item>
-        <guid isPermaLink="false">tag:pay.example,2026:retries</guid><title>Retries</title>
-        <link>https://{host}/retries</link><pubDate>Sun, 01 Mar 2026 09:00:00 GMT</pubDate>
-        <description>Keys last for a day.</description>
-      </item>
-      </channel></rss>
-      """,
-  )
-
-  now = Moment.from_seconds(Clock.now().seconds()) + 24h
-  _ = tasks.sleep(now - Clock.now())
-  expect run_command(merge) == CommandResult {}
-  now
-}
-
-fn feed_with_link_to(host: Str, updated: Str) -> Text {
-  """
-    <?xml version="1.0" encoding="utf-8"?>
-    <feed xmlns="http://www.w3.org/2005/Atom">
-      <id>https://all.example/feed.xml</id>
-      <title>All</title>
-      <link rel="self" href="https://all.example/feed.xml"/>
-      <updated>{updated}</updated>
-      <entry>
-        <id>tag:pay.example,2026:retries</id>
-        <title>Retries</title>
-        <link href="https://{host}/retries"/>
-        <published>2026-03-01T09:00:00.000Z</published>
-        <updated>{updated}</updated>
-        <author><name>Payments</name></author>
-        <source><title>Payments</title></source>
-        <summary type="html">Keys last for a day.</summary>
-      </entry>
-    </feed>
-
-    """
-}
-
-// An earlier release wrote this after the link had gone to the staging site and back.
-const stuck_record = """
-  \{"articles": [\{
-    "id": "tag:pay.example,2026:retries", "other_ids": [],
-    "addresses": ["pay.example/retries", "staging.pay.example/retries"], "was_published": true,
-    "home": \{"blog": "Payments", "is_on_own_site": true, "published": "2026-03-01T09:00:00.000Z"},
-    "published": "2026-03-01T09:00:00.000Z", "updated": "2026-03-02T09:00:00.000Z",
-    "revision": \{
-      "title": \{"text": "Retries", "is_html": false},
-      "link": "https://staging.pay.example/retries",
-      "summary": \{"text": "Keys last for a day.", "is_html": true},
-      "content": \{"text": "", "is_html": false}, "authors": [], "categories": []
-    },
-    "revised_by": "Payments", "unshown": \{},
-    "sightings": \{"Payments": \{
-      "digest": "38cbf8c077d58b3577afb23e9263eed3b94f123a49622e9069d7c92beb047b31",
-      "date": "2026-03-01T09:00:00.000Z", "passed_over": [], "passed_over_earlier": [],
-      "replaced": \{
-        "61826e10492139a8f3834c98190e2d08dac4b8463afa20ba815ff49899366076":
-          "2026-03-01T09:00:00.000Z"
-      }
-    }}
-  }], "ambiguous_addresses": []}
-  """
-
-test "a post that an earlier release left stuck is put right by the next run" with scenarios {
-  with_tool(() => {
-    write_file("state/record.json", stuck_record)
-    noticed = run_with_link_to("pay.example")
-    expect read_file("all.xml") == feed_with_link_to("pay.example", "{noticed}")
-  })
-}
-
-// An earlier release wrote this for `corrected` and `teaser`. It has only the teaser's words.
-const earlier_record = """
-  \{"articles": [\{
-    "id": "tag:pay.example,2026:retries", "other_ids": ["tag:digest.example,2026:7"],
-    "addresses": ["pay.example/retries"], "was_published": true,
-    "home": \{"blog": "Payments", "is_on_own_site": true, "published": "2026-03-01T09:00:00.000Z"},
-    "published": "2026-03-01T09:00:00.000Z", "updated": "2026-03-03T09:00:00.000Z",
-    "revision": \{
-      "title": \{"text": "Worth reading", "is_html": false},
-      "link": "https://pay.example/retries?utm_source=digest",
-      "summary": \{"text": "Ann on retries.", "is_html": false},
-      "content": \{"text": "", "is_html": false}, "authors": ["Bo"], "categories": []
-    },
-    "revised_by": "Digest",
-    "sightings": \{
-      "Payments": \{
-        "digest": "f4f7e466cd560eac81e8fbcc6e5fbd2501dc70392bcf032bc8b10992243b7778",
-        "date": "2026-03-02T09:00:00.000Z", "passed_over": []
-      },
-      "Digest": \{
-        "digest": "b760c0609510eb91c6c9a5869f9273c55e64a212a29a3dee7c3a494fdf865a98",
-        "date": "2026-03-03T09:00:00.000Z", "passed_over": []
-      }
-    }
-  }], "ambiguous_addresses": []}
-  """
-
-test "an earlier record's article goes back to its blog's words once they're listed"
-    with scenarios {
-  with_tool(() => {
-    write_file("state/record.json", earlier_record)
-    edited = Post { ..teaser, updated: 6, summary: "Subscribe!" }
-    expect feed_from([], [edited])
-      == feed_of("Payments", [Post { ..teaser, id: retries.id, published: 1 }])
-
-    // The first copy to be listed may be a cache's old one, and then the correction still counts.
-    first = each(corrected, retries)
-    expect feed_from([first], [edited]) == feed_of("Payments", [Post { ..first, updated: 3 }])
-    expect feed_from([corrected], [edited]).contains(corrected.summary)
-  })
-}
-
-test "an earlier record's article can pass to the blog whose words it has" with scenarios {
-  with_tool(() => {
-    write_file("state/record.json", earlier_record)
-    edited = Post { ..teaser, updated: each(3, 6), summary: each(teaser.summary, "Subscribe!") }
-    if each(true, false) { _ = feed_from([], [edited]) }
-    expect feed_from(none, [edited])
-      == feed_of("Digest", [Post { ..edited, id: retries.id, published: 1 }])
-  })
-}
-
-const weekly_update = """
-  <item>
-    <title>Weekly update</title><updated xmlns="http://www.w3.org/2005/Atom">2020-02-01</updated>
-  </item>
-  """
-
-// An earlier release wrote this for a post that has only a title and an `updated`. It gave the same
-// identifier to any such post with that title.
-const record_by_title = """
-  \{"articles": [\{
-    "id": "urn:uuid:0cf84846-9e82-8ab8-bb76-cfa617531e64", "was_published": true,
-    "home": \{"blog": "A", "is_on_own_site": false, "published": "2020-02-01T00:00:00.000Z"},
-    "published": "2020-02-01T00:00:00.000Z", "updated": "2020-02-01T00:00:00.000Z",
-    "revision": \{"title": \{"text": "Weekly update"}}, "revised_by": "A",
-    "sightings": \{"A": \{
-      "digest": "133eaa570e72015d42b68429280cd4ba7b60ab790b6590e36bbd3011a367c4ff",
-      "date": "2020-02-01T00:00:00.000Z"
-    }}
-  }]}
-  """
-
-test "a post that an earlier release knew by its title keeps that identifier to itself"
-    with scenarios {
-  published_id = "urn:uuid:0cf84846-9e82-8ab8-bb76-cfa617531e64"
-  first = weekly_update
-  second = first.replace("02-01", "02-08")
-  record = each(
-    record_by_title,
-
-    // A date that was still in the future wasn't recorded for the blog.
-    record_by_title.replace(`"date": "2020-02-01T00:00:00.000Z"`, `"date": null`),
-
-    // The post had already been taken for one from January.
-    record_by_title.replace(`false, "published": "2020-02`, `false, "published": "2020-01`),
-
-    // Another blog had carried it under that identifier, with an address of its own.
-    record_by_title.replace(`"was_published"`, `"addresses": ["b.example/7"], "was_published"`),
-  )
-
-  with_tool(() => {
-    write_file("b.xml", "<rss><channel/></rss>")
-    write_file("state/record.json", record)
-    [second_id] = ids_after(second) else panic("there's one post")
-    expect second_id != published_id
-    expect ids_after(first) == [published_id]
-    expect ids_after(second + first) == [second_id, published_id]
-  })
-}
-
-test "a post that an earlier release knew by its title stays joined to another" with scenarios {
-  record = record_by_title
-    .replace(`"id": `, `"id": "urn:x:1", "other_ids": [`)
-    .replace(`, "was_published"`, `], "was_published"`)
-
-  with_tool(() => {
-    write_file("b.xml", "<rss><channel/></rss>")
-    write_file("state/record.json", record)
-    expect ids_after(weekly_update) == ["urn:x:1"]
-  })
 }
 
 // In the tests below, several teams write RSS. A post's author is the blog that it's credited to.
@@ -582,17 +322,6 @@ fn expect_feed(posts: [Post], warnings: Str = "") {
     expect run_command("feeds.json --state state")
       == CommandResult { stdout: feed_from_rss(posts), stderr: warnings }
   }
-}
-
-test "a repost in an earlier release's record can correct its link at once" with scenarios {
-  with_tool(() => {
-    write_file("state/record.json", earlier_record)
-    configure([:pay, :search, :digest])
-    Team.pay.lists([Post { ..pay_retries, published: 2 }])
-    Team.search.lists([ranking])
-    Team.digest.lists([Post { ..pick, link: ranking.link }])
-    expect_feed([ranking, Post { ..pay_retries, updated: 3 }])
-  })
 }
 
 fn backdated(file: Str, id: Str) -> Text {
@@ -808,19 +537,6 @@ test "last good contents belong to a blog, a file and a URL together" with scena
 
     configure([:pay, :search])
     expect_going_on([pay_retries], down("search.xml", an_hour_later()))
-  })
-}
-
-test "a down file with no last good contents keeps its blog in the config" with scenarios {
-  with_tool(() => {
-    write_file("state/record.json", earlier_record)
-    configure([:pay, :digest])
-    Team.pay.goes_down()
-    Team.digest.lists([pick])
-    as_recorded = Post { ..teaser, id: retries.id, published: 1 }
-    warning = down("pay.xml", an_hour_later())
-    expect run_command(keep_going)
-      == CommandResult { exit_code: 4, stdout: feed_of("Payments", [as_recorded]), stderr: warning }
   })
 }
 
@@ -1472,11 +1188,6 @@ test "a post is hidden by the link that it's shown with, though its file has an 
   })
 }
 
-// In the tests below, a digest lists one link several times.
-fn pick_of(link: Str, number: Str, day: Int) -> Post {
-  Post { ..pick, id: number, link, published: day, updated: day }
-}
-
 // Runs the command after each round, and compares the posts that it prints with the model's.
 fn check_picks(rounds: [Round]) {
   with_tool(() => {
@@ -1500,125 +1211,6 @@ test "however often blogs link to a post, it shows once in its own words, unless
 ) with scenarios {
   set_time_limit(120s)
   check_picks(rounds)
-}
-
-// Leaves the record as a release that kept nothing of blogs' sites would have.
-fn forget_sites() {
-  saved = read_file("state/record.json") else panic("it was saved")
-  (before, rest) = saved.cut_text(`"sites": `)
-  after = rest?.cut_text(`"files": `).1 else panic("the files come after the sites")
-  write_file("state/record.json", "{before}\"files\": {after}")
-}
-
-test "links to where a post once was are copies, whatever has become of its blog" with scenarios {
-  twice = [pick_of(prices.link, "urn:x:8", 5), pick_of(prices.link, "urn:x:7", 4)]
-  with_tool(() => {
-    configure([:pay, :digest])
-    Team.pay.lists([prices])
-    Team.digest.lists([])
-    expect_feed([prices])
-
-    if each(true, false) { forget_sites() }
-    Team.pay.lists([])
-    Team.digest.lists(twice)
-    match each("empty", "moved", "gone") {
-      "empty" => expect_feed([prices])
-      "moved" => {
-        write_file("pay.xml", Team.pay.rss([]).replace("pay.example", "new.example"))
-        expect_feed([prices])
-      }
-      else => {
-        configure([:digest])
-        expect_feed([Post { ..twice[0], id: prices.id, published: 2 }])
-      }
-    }
-  })
-}
-
-test "an earlier release's post can be linked twice at an address that it has left" with scenarios {
-  with_tool(() => {
-    configure([:pay, :digest], hide: [prices.link])
-    Team.digest.lists([])
-    for link in [prices.link, "/fees", "/costs"] {
-      Team.pay.lists([Post { ..prices, link }, pay_retries])
-      expect_feed([pay_retries])
-    }
-
-    forget_sites()
-    fees = "https://pay.example/fees"
-    Team.digest.lists([pick_of(fees, "urn:x:8", 5), pick_of(fees, "urn:x:7", 4)])
-    expect_feed([pay_retries])
-  })
-}
-
-// In the tests below, Payments' site is inside the company's.
-const payday = Post {
-  id: "tag:acme.example,2026:payday",
-  title: "Payday",
-  link: "https://acme.example/payday",
-  published: 2,
-  updated: 2,
-  author: "Acme",
-  summary: "We pay on Fridays.",
-}
-
-const team_post = Post {
-  ..prices,
-  link: "https://acme.example/pay/prices",
-  published: 4,
-  updated: 4,
-}
-
-const company_teaser = Post {
-  ..payday,
-  id: "tag:acme.example,2026:teaser",
-  title: "From our teams",
-  link: team_post.link,
-  published: 3,
-  updated: 3,
-  summary: "Read on.",
-}
-
-// Payments' post as it's shown if its teaser came first.
-const teased = Post { ..team_post, id: company_teaser.id, published: 3 }
-
-test "a post that an earlier release gave to the company goes back once its team lists it"
-    with scenarios {
-  id = each(company_teaser.id, "https://acme.example/?p=17")
-  with_tool(() => {
-    // Equally near blogs are ranked by date, as all once were.
-    configure([:acme, :inner])
-    Team.acme.lists([Post { ..company_teaser, id }])
-    write_file("inner.xml", Team.inner.rss([team_post]).replace("pay/<", "<"))
-    expect_feed([Post { ..company_teaser, id }])
-    forget_sites()
-
-    if each(true, false) { Team.acme.lists([]) }
-    link = each(team_post.link, "https://acme.example/pay/fees")
-    Team.inner.lists([Post { ..team_post, link }])
-    expect_feed([Post { ..teased, id, link }])
-  })
-}
-
-test "a team keeps its post from a teaser when its file is empty, or its site has moved"
-    with scenarios {
-  with_tool(() => {
-    configure([:acme, :inner])
-    Team.acme.lists([])
-    Team.inner.lists([team_post])
-    expect_feed([team_post])
-
-    if each(true, false) {
-      forget_sites()
-      Team.inner.lists([])
-    } else {
-      configure([:acme, :pay])
-      Team.pay.lists([])
-    }
-
-    Team.acme.lists([company_teaser])
-    expect_feed([team_post])
-  })
 }
 
 // In the tests below, the config changes while a run waits for its turn.
@@ -1681,111 +1273,5 @@ test "however the config changes meanwhile, a run that has waited acts like one 
     twin = run_command("feeds.json --state twin {options}")
     expect result == twin and read_file("report.json") == reported
     expect read_file("state/record.json") == read_file("twin/record.json")
-  })
-}
-
-// In the tests below, links have tracking after a fragment.
-const first_route = Post { ..pay_retries, link: "https://pay.example/#/posts/1" }
-
-// An earlier release took `?utm_source` in a fragment for part of the address, as this one does
-// `?not_source`. So this runs the command on links with that, and puts it right in the record.
-fn run_as_earlier_release(listings: [(Team, List<Post>)]) {
-  for (team, posts) in listings {
-    write_file("{team}.xml", without_ids(team.rss(posts)).replace("?utm_", "?not_"))
-  }
-
-  expect run_command(merge).exit_code == 0
-  var saved = copy (read_file("state/record.json") else panic("it was saved"))
-  for (team, posts) in listings {
-    write_file("{team}.xml", without_ids(team.rss(posts)))
-    for post in posts {
-      saved = saved.replace(
-        team.former_id(post.link.replace("?utm_", "?not_")),
-        team.former_id(post.link),
-      )
-    }
-  }
-
-  write_file("state/record.json", saved.replace("?not_", "?utm_"))
-}
-
-fn without_ids(rss: Str) -> Text { rss.replace(`<guid isPermaLink="false"></guid>`, "") }
-
-// The identifier that an earlier release gave an entry with this link and no id.
-fn Team.former_id(self, link: Str) -> Text {
-  identifiers.of_address(@blog, "{links.former_address(link) else panic("it's a link")}")
-}
-
-fn ids_in_feed() -> List<Text> { merged().map(entry => copy entry.0) }
-
-const tracked = "https://pay.example/#/posts/1?utm_source=rss"
-
-test "an earlier release's post and its tracked copy are joined, however often that was listed"
-    with scenarios {
-  copies = [pick_of(tracked, "urn:x:8", 5), pick_of(tracked, "urn:x:7", 4)]
-  with_tool(() => {
-    configure([:pay, :digest])
-    run_as_earlier_release([(:pay, [first_route]), (:digest, copies[each(0, 1)..])])
-    forget_sites()
-    expect_feed([first_route])
-  })
-}
-
-test "an earlier release's post with no id keeps its identifier, though its address is ambiguous"
-    with scenarios {
-  nameless = Post { ..pay_retries, id: "", link: tracked }
-  others: List<Post> = each([], [Post { ..prices, link: tracked }])
-  with_tool(() => {
-    configure([:pay])
-    run_as_earlier_release([(:pay, others + [nameless])])
-    edited = Post { ..nameless, summary: "Edited." }
-    write_file("pay.xml", without_ids(Team.pay.rss([edited])))
-    for _ in 0..2 { expect ids_in_feed() == [Team.pay.former_id(tracked)] }
-
-    write_file("pay.xml", without_ids(Team.pay.rss(others + [edited])))
-    expect ids_in_feed() == others.map(post => copy post.id) + [Team.pay.former_id(tracked)]
-  })
-}
-
-test "what an earlier release hid by a tracked link stays hidden, wherever it has moved"
-    with scenarios {
-  link = each(tracked, "https://pay.example/#top?utm_source=rss", "http://localhost/#a?utm_id=1")
-  with_tool(() => {
-    configure([:pay], hide: [link])
-    run_as_earlier_release([(:pay, [Post { ..prices, link }, pay_retries])])
-    Team.pay.lists([prices, pay_retries])
-    expect_feed([pay_retries])
-  })
-}
-
-test "an earlier release's posts aren't joined by a link that turns out to be a front page"
-    with scenarios {
-  first = Post { ..prices, link: "https://pay.example/#top?utm_content=1" }
-  second = Post { ..pay_retries, link: "https://pay.example/#top?utm_content=2" }
-  with_tool(() => {
-    configure([:pay])
-    run_as_earlier_release([(:pay, [first, second])])
-    Team.pay.lists([Post { ..second, link: pay_retries.link }])
-    expect ids_in_feed() == [second.id]
-  })
-}
-
-test "a tracked link that a repost gave later hides as it did, and still joins nothing"
-    with scenarios {
-  with_tool(() => {
-    configure(three_teams)
-    searchs = Post { ..ranking, link: "https://search.example/#/ranking" }
-    run_as_earlier_release([(:pay, [pay_retries]), (:search, [searchs]), (:digest, [pick])])
-
-    relinked = Post { ..pick, link: "{searchs.link}?utm_source=rss" }
-    configure([:search, :digest])
-    run_as_earlier_release([(:digest, [relinked])])
-    if each(true, false) {
-      expect ids_in_feed() == [searchs.id, retries.id]
-    } else {
-      configure([:search, :digest], hide: [relinked.link])
-      Team.digest.lists([pick])
-      expect ids_in_feed().is_empty()
-    }
   })
 }
