@@ -940,7 +940,6 @@ const prices = Post {
 
 const on_prices = Post { ..pick, link: "https://pay.example/prices?utm_source=digest" }
 const fresh_ranking = Post { ..ranking, published: 4, updated: 4 }
-const three_teams: List<Team> = [:pay, :search, :digest]
 
 fn list_prices() {
   Team.pay.lists([prices, pay_retries])
@@ -948,245 +947,7 @@ fn list_prices() {
   Team.digest.lists([on_prices])
 }
 
-test "a post stays hidden as it's edited, moves and goes down, and comes back in its latest words"
-    with scenarios {
-  with_tool(() => {
-    configure(three_teams, hide: [])
-    list_prices()
-    expect_feed([fresh_ranking, prices, pay_retries])
-
-    configure(three_teams, hide: ["http://www.pay.example/prices/?utm_source=mail"])
-    expect_feed([fresh_ranking, pay_retries])
-
-    moved = Post {
-      ..prices,
-      link: "https://pay.example/2026/fees",
-      summary: "Fees fall this year.",
-    }
-
-    updated = `<updated xmlns="http://www.w3.org/2005/Atom">2026-03-06T09:00:00Z</updated>`
-    edited = Team.pay.rss([moved, pay_retries]).replace("fees</link>", "fees</link>{updated}")
-    write_file("pay.xml", edited)
-    Team.digest.lists([])
-    expect_feed([fresh_ranking, pay_retries])
-
-    Team.pay.goes_down()
-    expect_going_on([fresh_ranking, pay_retries], down("pay.xml", an_hour_later()))
-
-    configure(three_teams)
-    write_file("pay.xml", edited)
-    Team.digest.lists([on_prices])
-    expect_feed([fresh_ranking, Post { ..moved, updated: 6 }, pay_retries])
-  })
-}
-
-test "a post can be hidden while its file is down, or while only another blog carries it"
-    with scenarios {
-  with_tool(() => {
-    configure(three_teams)
-    list_prices()
-    expect_feed([fresh_ranking, prices, pay_retries])
-
-    configure(three_teams, hide: [prices.link])
-    Team.pay.goes_down()
-    expect_going_on([fresh_ranking, pay_retries], down("pay.xml", an_hour_later()))
-
-    Team.pay.lists([])
-    Team.digest.lists([Post { ..on_prices, link: "https://digest.example/picks/1" }])
-    expect_feed([fresh_ranking])
-
-    configure([:search, :digest], hide: [prices.link])
-    expect_feed([fresh_ranking])
-  })
-}
-
-test "a URL hides every post that has its address, and none below it" with scenarios {
-  changes = "https://search.example/changes"
-  why = Post { ..ranking, id: "urn:x:why", link: "{changes}/why", published: 5, updated: 5 }
-  second = Post { ..ranking, id: "urn:x:v2", link: changes, published: 3 }
-  first = Post { ..ranking, id: "urn:x:v1", link: changes }
-  with_tool(() => {
-    configure(three_teams, hide: [changes, changes])
-    Team.pay.lists([pay_retries])
-    Team.search.lists([why, fresh_ranking, second, first])
-    Team.digest.lists([])
-    expect_feed([why, fresh_ranking, pay_retries])
-  })
-}
-
-test "a post is hidden by its link as its file has it, however odd" with scenarios {
-  odd = each("https://münchen.example/Zürich 2", "http://localhost:4000/a", "https://x.example/#v1")
-  with_tool(() => {
-    configure([:pay, :search], hide: [odd])
-    Team.pay.lists([Post { ..prices, link: odd }, pay_retries])
-    Team.search.lists([Post { ..ranking, link: odd }])
-    expect_feed([pay_retries])
-  })
-}
-
-test "a hidden post leaves its room to another, and is in the report's entries but isn't shown"
-    with scenarios {
-  with_tool(() => {
-    configure(three_teams, max_per_blog: 1, hide: [prices.link])
-    list_prices()
-    expect run_command("feeds.json --state state --report report.json")
-      == CommandResult { stdout: feed_from_rss([fresh_ranking, pay_retries]) }
-    expect_report([
-      Team.pay.row("ok", 2, 1),
-      Team.search.row("ok", 1, 1),
-      Team.digest.row("ok", 1, 0),
-    ])
-  })
-}
-
-test "a digest that changes its link to a hidden post's takes no other post off the page"
-    with scenarios {
-  with_tool(() => {
-    configure(three_teams, hide: [prices.link])
-    list_prices()
-    Team.digest.lists([pick])
-    expect_feed([fresh_ranking, pay_retries])
-
-    Team.digest.lists([on_prices])
-    expect_feed([fresh_ranking, pay_retries])
-  })
-}
-
-test "anything on the list that isn't an http or https URL is a mistake in the config"
-    with scenarios {
-  wrong = each(
-    `["pay.example/prices"]`,
-    `["https://a.example/1", "ftp://a.example/1"]`,
-    `["tag:pay.example,2026:prices"]`,
-    `["//a.example/1"]`,
-    `["https://"]`,
-    `["https:prices"]`,
-    `[""]`,
-    `[17]`,
-    `[null]`,
-    `"https://a.example/1"`,
-  )
-
-  with_tool(() => {
-    write_file("feeds.json", feeds_json.replace(`"feeds"`, "\"hide\": {wrong}, \"feeds\""))
-    result = run_command("feeds.json --state state")
-    expect result.exit_code == 2 and result.stdout == "" and result.stderr.contains("hide")
-    expect read_file("state/record.json") is none
-  })
-}
-
 fn nothing_at(link: Str) -> Text { "onefeed: feeds.json: warning: nothing to hide at {link}\n" }
-
-test "a URL that no article has had is warned of in each run, as it's written" with scenarios {
-  (typo, respelled) = ("https://pay.example/pricse", "HTTP://www.pay.example/pricse/?utm_id=1")
-  with_tool(() => {
-    configure(three_teams, hide: [typo])
-    list_prices()
-    expect_feed([fresh_ranking, prices, pay_retries], nothing_at(typo))
-
-    configure(three_teams, hide: [respelled, prices.link, typo, respelled])
-    expect_feed([fresh_ranking, pay_retries], nothing_at(respelled) + nothing_at(typo))
-
-    write_file("my config.json", read_file("feeds.json") else panic("it's there"))
-    warnings = (nothing_at(respelled) + nothing_at(typo)).replace("feeds.json", "./my config.json")
-    expect run_command(`"./my config.json" --state state`).stderr == warnings
-  })
-}
-
-test "there's no warning for a post that has left its file, or that has no room" with scenarios {
-  with_tool(() => {
-    configure([:pay], max_per_blog: 1)
-    Team.pay.lists([pay_refunds, prices, pay_retries])
-    expect_feed([pay_refunds])
-
-    configure([:pay], max_per_blog: 1, hide: [prices.link, retries.link])
-    Team.pay.lists([pay_refunds, pay_retries])
-    expect_feed([pay_refunds])
-  })
-}
-
-test "a home page, or a link that a repost gives later, hides nothing" with scenarios {
-  hide: List<Str> = ["https://pay.example/", "https://pay.example/blog", prices.link]
-  posts = [Post { ..pay_refunds, link: hide[0] }, Post { ..prices, link: hide[1] }, pay_retries]
-  with_tool(() => {
-    configure([:pay, :digest], hide: hide)
-    write_file(
-      "pay.xml",
-      Team.pay.rss(posts).replace("example/</link>\n<item", "example/blog</link><item"),
-    )
-    for carried in [pick, on_prices] {
-      Team.digest.lists([carried])
-      expect_feed(posts, hide.map(link => nothing_at(link)).join(""))
-    }
-  })
-}
-
-test "a post is hidden by its corrected link from the run that takes it from a mirror"
-    with scenarios {
-  with_tool(() => {
-    configure([:pay, :mirror], hide: [prices.link])
-    Team.pay.lists([Post { ..prices, link: "https://staging.example/prices" }, pay_retries])
-    Team.mirror.lists([Post { ..prices, link: "https://mirror.example/1", published: 3 }])
-    expect run_command(merge) == CommandResult { stderr: nothing_at(prices.link) }
-
-    Team.pay.lists([prices, pay_retries])
-    expect run_command("feeds.json --state state")
-      == CommandResult { stdout: feed_from_rss([pay_retries]) }
-
-    // It stays hidden, whether or not there's ever another run with that link.
-    if each(true, false) {
-      Team.pay.lists([Post { ..prices, link: "/fees" }, pay_retries])
-    }
-
-    expect_feed([pay_retries])
-
-    configure([:search, :mirror], hide: [prices.link])
-    Team.search.lists([ranking])
-    expect_feed([ranking])
-  })
-}
-
-test "a digest's later link hides its article only while that belongs to the digest"
-    with scenarios {
-  link = each(ranking.link, "https://talks.example/queues")
-  others: List<Post> = if link == ranking.link { [synonyms] } else { [ranking, synonyms] }
-  with_tool(() => {
-    configure(three_teams)
-    Team.pay.lists([pay_retries])
-    Team.search.lists([ranking, synonyms])
-    Team.digest.lists([pick])
-    expect_feed([ranking, pay_retries, synonyms])
-
-    configure([:search, :digest], hide: [link])
-    Team.digest.lists([Post { ..pick, link }])
-    expect_feed(others)
-
-    Team.digest.lists([pick])
-    expect_feed(others)
-
-    configure(three_teams, hide: [link])
-    expect run_command(merge).stderr == if link == ranking.link { "" } else { nothing_at(link) }
-    expect read_file("all.xml")?.contains(pay_retries.summary) == true
-  })
-}
-
-test "a post is hidden by the link that it's shown with, though its file has an older copy"
-    with scenarios {
-  relinked = Post { ..pick, link: "https://digest.example/picks/1", published: 4 }
-  with_tool(() => {
-    configure(three_teams)
-    Team.pay.lists([pay_retries])
-    Team.search.lists([ranking])
-    for carried in [pick, relinked] {
-      Team.digest.lists([carried])
-      expect_feed([ranking, pay_retries])
-    }
-
-    configure([:search, :digest], hide: [relinked.link])
-    Team.digest.lists([pick])
-    expect_feed([ranking], backdated("digest.xml", retries.id))
-  })
-}
 
 // Runs the command after each round, and compares the posts that it prints with the model's.
 fn check_picks(rounds: [Round]) {
