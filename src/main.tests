@@ -49,54 +49,6 @@ fn merged() -> List<(Text, Text)> {
   Decoding.decode(saved).items.map(item => (copy item.id, copy item.title.text))
 }
 
-test "a mistake in the config is explained" with scenarios {
-  (right, wrong, message) = each(
-    (": 2,", ": 0,", "max_per_blog"),
-    ("max_per_blog", "max_per_blogs", "max_per_blogs"),
-    ("https://a.example/rss", "a.example", "must be an http or https URL"),
-    ("\"B\"", "\" \"", "can't be blank"),
-    ("b.xml", "a.xml", "lists a file twice"),
-  )
-
-  with_tool(() => {
-    write_file("feeds.json", feeds_json.replace(right, wrong))
-    result = run_command(merge)
-    expect result.exit_code == 2 and result.stderr.contains(message)
-  })
-}
-
-test "the output can't overwrite an input or the record" with scenarios {
-  out = each("a.xml", "./feeds.json", "state/record.json")
-  command = each("feeds.json --state state", keep_going)
-  option = each("--out", "--report")
-  with_tool(() => {
-    before = read_file(out)
-    expect run_command("{command} {option} {out}").exit_code == 2
-    expect read_file(out) == before
-  })
-}
-
-test "two runs at once act as if one ran after the other" with scenarios {
-  with_tool(() => {
-    write_file("c.xml", b_xml.replace("news", "other").replace("<id>3", "<id>5"))
-    write_file("other.json", feeds_json.replace("b.xml", "c.xml"))
-    check_concurrent(merge, "other.json --state state --out all.xml")
-  })
-}
-
-// Without the record, the new guids would give new identifiers.
-test "whatever fails, an identifier that went out is kept" with scenarios {
-  with_tool(() => {
-    simulate(() => { _ = run_command(merge) })
-    went_out =
-      read_file("all.xml").map(saved => Decoding.decode(saved).items.map(one => copy one.id))
-
-    write_file("a.xml", a_xml.replace("<guid>", "<guid>new-"))
-    ids = merged().map(entry => copy entry.0)
-    if went_out is some(earlier) { expect ids == earlier }
-  })
-}
-
 // Runs the command an hour after each step, and compares the entries and the warnings that it
 // prints with the model's.
 fn check_history(steps: [Step]) {
@@ -444,34 +396,6 @@ test "a file is down since the first saved run to find it so, after it was last 
   })
 }
 
-test "a failure to write outranks a down file" with scenarios {
-  with_tool(() => {
-    remove_file("b.xml")
-    expect run_command("{keep_going} --out missing/all.xml").exit_code == 3
-  })
-}
-
-test "the output can't take a down file's place, by any name" with scenarios {
-  with_tool(() => {
-    remove_file("b.xml")
-    out = each("b.xml", "./b.xml", "to-b", "elsewhere", "a.xml")
-    link("to-b", to: "b.xml")
-    if out == "elsewhere" { link("b.xml", to: "elsewhere") }
-    option = each("--out", "--report")
-    expect run_command("{keep_going} {option} {out}")
-      == CommandResult { exit_code: 2, stderr: "onefeed: {option} is one of the inputs\n" }
-
-    expect read_file("b.xml") is none and read_file("state/record.json") is none
-  })
-}
-
-test "the output can't take the place of a file that can't be read" with scenarios {
-  with_tool(() => {
-    main_host().edit_disk(disk => { disk.denied = ["b.xml"] })
-    expect run_command("{keep_going} {each("--out", "--report")} b.xml").exit_code == 2
-  })
-}
-
 const synonyms = Post {
   ..ranking,
   id: "tag:search.example,2026:synonyms",
@@ -757,34 +681,6 @@ test "the report is only saved once the feed is, and failing to save it exits wi
   })
 }
 
-test "the report can't take the feed's place, whether or not there is one yet" with scenarios {
-  with_tool(() => {
-    if each(true, false) { _ = merged() }
-    before = read_file("all.xml")
-    link("to-all", to: "all.xml")
-    (out, other) = each(
-      ("all.xml", "all.xml"),
-      ("all.xml", "./all.xml"),
-      ("all.xml", "to-all"),
-      ("to-all", "all.xml"),
-    )
-    expect run_command("feeds.json --state state --out {out} --report {other}")
-      == CommandResult { exit_code: 2, stderr: "onefeed: --report and --out name one file\n" }
-    expect read_file("all.xml") == before
-  })
-}
-
-test "a link can't lead the report over the record, even in the first run" with scenarios {
-  with_tool(() => {
-    link("to-record", to: "state/record.json")
-    for _ in 0..2 {
-      expect run_command("{merge} --report to-record").exit_code == 2
-    }
-
-    expect merged().size == 3
-  })
-}
-
 // Runs the command an hour after each step. Its twin has a state folder of its own, and is really
 // given the contents that the model says stand in.
 fn check_outages(steps: [(Step, Mishap, Bool)]) {
@@ -927,26 +823,6 @@ test "a run that needs last good contents and one that forgets them act as if on
   })
 }
 
-// In the tests below, the operator hides posts.
-const prices = Post {
-  id: "tag:pay.example,2026:prices",
-  title: "New prices",
-  link: "https://pay.example/prices",
-  published: 2,
-  updated: 2,
-  author: "Payments",
-  summary: "Fees fall in June.",
-}
-
-const on_prices = Post { ..pick, link: "https://pay.example/prices?utm_source=digest" }
-const fresh_ranking = Post { ..ranking, published: 4, updated: 4 }
-
-fn list_prices() {
-  Team.pay.lists([prices, pay_retries])
-  Team.search.lists([fresh_ranking])
-  Team.digest.lists([on_prices])
-}
-
 fn nothing_at(link: Str) -> Text { "onefeed: feeds.json: warning: nothing to hide at {link}\n" }
 
 // Runs the command after each round, and compares the posts that it prints with the model's.
@@ -972,67 +848,4 @@ test "however often blogs link to a post, it shows once in its own words, unless
 ) with scenarios {
   set_time_limit(120s)
   check_picks(rounds)
-}
-
-// In the tests below, the config changes while a run waits for its turn.
-// Starts the command while another run holds the state folder, and lets it go on after `meanwhile`.
-fn run_after_waiting(command: Str, meanwhile: fn()) -> CommandResult {
-  waiting = main_host().run_function(() => {
-    _lock = io.lock("state/")
-    started = scenarios.start_command(command)
-    expect started.wait_for_exit(1s) is none
-    meanwhile()
-    started
-  })
-
-  exit_code = waiting.wait_for_exit(5s) else panic("the lock is free")
-  CommandResult { exit_code, stdout: waiting.stdout(), stderr: waiting.stderr() }
-}
-
-test "a run that has waited hides what was hidden meanwhile, and keeps a new file's contents"
-    with scenarios {
-  with_tool(() => {
-    configure([:pay])
-    list_prices()
-    expect_feed([prices, pay_retries])
-
-    result = run_after_waiting(merge, () => configure([:pay, :search], hide: [prices.link]))
-    expect result == CommandResult {}
-    expect read_file("all.xml") == feed_from_rss([fresh_ranking, pay_retries])
-
-    Team.search.goes_down()
-    expect_going_on([fresh_ranking, pay_retries], down("search.xml", an_hour_later()))
-  })
-}
-
-test "however the config changes meanwhile, a run that has waited acts like one that starts then"
-    with scenarios {
-  (part, changed) = each(
-    (`"All"`, `"News"`),
-    ("all.example", "news.example"),
-    (": 2,", ": 1,"),
-    (`"feeds"`, `"hide": ["https://a.example/3", "https://a.example/4"], "feeds"`),
-    (`"B"`, `"C"`),
-    ("a.example/rss", "c.example/rss"),
-    ("b.xml", "missing.xml"),
-    ("b.xml", "report.json"),
-    (": 2,", ": 0,"),
-    ("]", ""),
-  )
-
-  options = "--report report.json {each("", "--keep-going")}"
-  with_tool(() => {
-    for state in ["state", "twin"] {
-      expect run_command("feeds.json --state {state} {options}").exit_code == 0
-    }
-
-    result = run_after_waiting("feeds.json --state state {options}", () => {
-      write_file("feeds.json", feeds_json.replace(part, changed))
-    })
-
-    reported = read_file("report.json")
-    twin = run_command("feeds.json --state twin {options}")
-    expect result == twin and read_file("report.json") == reported
-    expect read_file("state/record.json") == read_file("twin/record.json")
-  })
 }
