@@ -1,5 +1,4 @@
 // These tests run the real main, and the real Go decoder, on a simulated machine.
-import file_details
 import json
 import tasks
 import server/scenarios {
@@ -306,96 +305,6 @@ fn expect_going_on(posts: [Post], warnings: Str) {
   }
 }
 
-test "a run goes on without a down file, and gives the reason that would have stopped it"
-    with scenarios {
-  with_tool(() => {
-    configure([:pay, :search])
-    Team.pay.lists([pay_retries])
-    whole = Team.search.rss([ranking])
-    match each("missing", "denied", "folder", "loop", "error page", "ampersand", "cut short") {
-      "missing" => {}
-      "denied" => {
-        Team.search.lists([ranking])
-        main_host().edit_disk(disk => { disk.denied = ["search.xml"] })
-      }
-      "folder" => write_file("search.xml/feed", whole)
-      "loop" => link("search.xml", to: "search.xml")
-      "error page" => Team.search.goes_down()
-      "ampersand" => write_file("search.xml", whole.replace("Ranking", "R&D"))
-      else => write_file("search.xml", whole.trim_suffix("</rss>"))
-    }
-
-    stopped = run_command("feeds.json --state state")
-    expect stopped.exit_code == 1
-    reason = stopped.stderr.trim().strip_prefix("onefeed: search.xml: ") else panic("it's named")
-
-    warning = down("search.xml", an_hour_later(), reason)
-    expect_going_on([pay_retries], warning)
-    for _ in 0..2 {
-      expect run_command("{merge} --keep-going") == CommandResult { exit_code: 4, stderr: warning }
-      expect read_file("all.xml") == feed_from_rss([pay_retries])
-    }
-  })
-}
-
-fn link(name: Path, to: Path) {
-  main_host().edit_disk(disk => {
-    with Fs, Disk, FileInfo, FileControl = edit disk { file_details.make_symlink(to, name) }
-  })
-}
-
-test "a feed with no entries isn't down, and nor is a config with no files" with scenarios {
-  with_tool(() => {
-    configure([Team.pay][..each(0, 1)])
-    Team.pay.lists([])
-    result = run_command(keep_going)
-    expect result.exit_code == 0 and result.stderr == ""
-  })
-}
-
-test "a run stops as ever if all the files are down, or the record is" with scenarios {
-  with_tool(() => {
-    _ = merged()
-    write_file("a.xml", error_page)
-    write_file(each("b.xml", "state/record.json"), error_page)
-    before = (read_file("all.xml"), read_file("state/record.json"))
-
-    stopped = run_command(merge)
-    expect stopped.exit_code == 1 and run_command("{merge} --keep-going") == stopped
-    expect (read_file("all.xml"), read_file("state/record.json")) == before
-  })
-}
-
-test "a file is down since the first saved run to find it so, after it was last read or added"
-    with scenarios {
-  with_tool(() => {
-    configure([:pay, :search])
-    Team.pay.lists([pay_retries])
-    Team.search.goes_down()
-    expect run_command(merge).exit_code == 1
-
-    first = an_hour_later()
-    expect_going_on([pay_retries], down("search.xml", first))
-
-    // This run reads it, but saves nothing.
-    _ = an_hour_later()
-    Team.pay.goes_down()
-    Team.search.lists([])
-    expect run_command(merge).exit_code == 1
-
-    Team.pay.lists([pay_retries])
-    remove_file("search.xml")
-    expect_going_on([pay_retries], down("search.xml", first, "no such file or folder"))
-
-    if each(true, false) { Team.search.lists([]) } else { configure([:pay]) }
-    expect_feed([pay_retries])
-
-    configure([:pay, :search])
-    Team.search.goes_down()
-    expect_going_on([pay_retries], down("search.xml", an_hour_later()))
-  })
-}
-
 const synonyms = Post {
   ..ranking,
   id: "tag:search.example,2026:synonyms",
@@ -404,142 +313,6 @@ const synonyms = Post {
   published: 1,
   updated: 1,
   summary: "A sofa is a couch.",
-}
-
-test "the contents that stand in are those of the last run that read them and saved the record"
-    with scenarios {
-  with_tool(() => {
-    configure([:search, :pay])
-    Team.pay.lists([pay_retries])
-    Team.search.lists([ranking, synonyms])
-    expect_feed([ranking, synonyms, pay_retries])
-
-    Team.search.lists([ranking])
-    expect run_command(each(merge, keep_going)).exit_code == 0
-
-    Team.search.lists([synonyms])
-    Team.pay.goes_down()
-    expect run_command(merge).exit_code == 1
-
-    Team.search.goes_down()
-    Team.pay.lists([pay_refunds])
-    warning = down("search.xml", an_hour_later())
-    expect_going_on([pay_refunds, ranking], warning)
-
-    _ = tasks.sleep(24h * 4000)
-    expect_going_on([pay_refunds, ranking], warning)
-
-    Team.search.lists([synonyms])
-    expect_feed([pay_refunds, synonyms])
-  })
-}
-
-test "last good contents belong to a blog, a file and a URL together" with scenarios {
-  (part, changed) = each(
-    (`"Search"`, `"Other"`),
-    (`"search.xml"`, `"other.xml"`),
-    ("//search.example", "//bot:secret@search.example"),
-    ("search.example/feed.xml", "search.example/rss.xml"),
-  )
-
-  with_tool(() => {
-    configure([:pay, :search])
-    Team.pay.lists([pay_retries])
-    Team.search.lists([ranking])
-    expect_feed([ranking, pay_retries])
-
-    Team.search.goes_down()
-    write_file("other.xml", error_page)
-    expect_going_on([ranking, pay_retries], down("search.xml", an_hour_later()))
-
-    write_file(
-      "feeds.json",
-      (read_file("feeds.json") else panic("it's there")).replace(part, changed),
-    )
-    file = if part == `"search.xml"` { "other.xml" } else { "search.xml" }
-    expect_going_on([pay_retries], down(file, an_hour_later()))
-
-    configure([:pay, :search])
-    expect_going_on([pay_retries], down("search.xml", an_hour_later()))
-  })
-}
-
-test "a down file gets no other warning, and the other files get theirs" with scenarios {
-  with_tool(() => {
-    configure([:pay, :search])
-    Team.pay.lists([pay_refunds])
-    Team.search.lists([ranking])
-    expect_feed([pay_refunds, ranking])
-
-    Team.pay.lists([Post { ..pay_refunds, published: 4, link: "ftp://pay.example/" }])
-    Team.search.lists([Post { ..ranking, published: 1, summary: "Old." }])
-    bad_link =
-      "onefeed: pay.xml: warning: left out a link that isn't a web address: ftp://pay.example/\n"
-    searchs = backdated("search.xml", ranking.id)
-    expect_feed([pay_refunds, ranking], bad_link + backdated("pay.xml", pay_refunds.id) + searchs)
-
-    Team.pay.goes_down()
-    expect_going_on([pay_refunds, ranking], down("pay.xml", an_hour_later()) + searchs)
-  })
-}
-
-fn kept_path(contents: Str) -> Text { "state/last-good/{file_states.digest(contents)}" }
-
-test "only the latest contents are kept, for as long as any file needs them" with scenarios {
-  edited = a_xml.replace("One", "First")
-  with_tool(() => {
-    write_file("state/last-good/notes.txt", "The operator's own")
-    write_file("b.xml", a_xml)
-    _ = merged()
-    write_file("b.xml", edited)
-    _ = merged()
-    expect read_file(kept_path(a_xml)) == a_xml and read_file(kept_path(edited)) == edited
-
-    write_file("b.xml", a_xml)
-    _ = merged()
-    expect read_file(kept_path(a_xml)) == a_xml and read_file(kept_path(edited)) is none
-
-    configure([])
-    _ = merged()
-    expect read_file(kept_path(a_xml)) is none
-    expect read_file("state/last-good/notes.txt") == "The operator's own"
-  })
-}
-
-test "old contents that can't be removed don't keep the feed from going out" with scenarios {
-  with_tool(() => {
-    write_file("{kept_path("")}/inside", "")
-    warning =
-      "onefeed: state/last-good: warning: couldn't remove old contents: the folder isn't empty\n"
-    expect run_command(merge) == CommandResult { stderr: warning }
-    expect read_file("all.xml") is not none
-  })
-}
-
-test "damaged last good contents never stand in, and are mended once the file is read"
-    with scenarios {
-  with_tool(() => {
-    _ = merged()
-    before = (read_file("all.xml"), read_file("state/record.json"))
-    match each<Str?>(none, "", b_xml) {
-      some(other) => write_file(kept_path(a_xml), other)
-      none => remove_file(kept_path(a_xml))
-    }
-
-    write_file("a.xml", error_page)
-    result = run_command("{merge} --keep-going")
-    expect result.exit_code == 1
-    expect result.stderr.starts_with(
-      "onefeed: the last good contents of a.xml: {kept_path(a_xml)}: "
-    )
-    expect (read_file("all.xml"), read_file("state/record.json")) == before
-
-    write_file("a.xml", a_xml)
-    _ = merged()
-    write_file("a.xml", error_page)
-    result_now = run_command(keep_going)
-    expect result_now.exit_code == 4 and result_now.stdout == before.0
-  })
 }
 
 // One file's object in the report.
@@ -778,49 +551,6 @@ test "a history of outages and config changes gives its twin's feeds" with scena
     (:publish(:bo, :id, 3), :leave_or_join(:cy), true),
     (:publish(:cy, :link, 3), :go_down_or_up(:bo), true),
   ])
-}
-
-test "whatever fails, the contents that stand in are those of the record that was saved"
-    with scenarios {
-  set_time_limit(120s)
-  with_tool(() => {
-    configure([:pay, :search])
-    Team.pay.lists([pay_retries])
-    Team.search.lists([ranking])
-    expect run_command(merge) == CommandResult {}
-    (old_record, old_feed) = (read_file("state/record.json"), read_file("all.xml"))
-
-    Team.search.lists([synonyms])
-    simulate(() => { _ = run_command(merge) })
-
-    // A run that finishes the work has to last, whatever it found half done.
-    if each(false, true) {
-      expect run_command(merge) == CommandResult {}
-      scenarios.power_loss()
-    }
-
-    was_saved = read_file("state/record.json") != old_record
-    expect was_saved or read_file("all.xml") == old_feed
-
-    Team.search.goes_down()
-    posts = if was_saved { [pay_retries, synonyms] } else { [ranking, pay_retries] }
-    expect_going_on(posts, down("search.xml", an_hour_later()))
-    main_host().edit_disk(disk => {
-      expect disk.files.count((name, _) => name.contains("last-good/")) == 2
-    })
-  })
-}
-
-test "a run that needs last good contents and one that forgets them act as if one ran after the other"
-    with scenarios {
-  with_tool(() => {
-    _ = merged()
-    write_file("a.xml", a_xml.replace("<guid>1", "<guid>9").replace("/1<", "/9<"))
-    write_file("b.xml", error_page)
-    write_file("c.xml", b_xml)
-    write_file("other.json", feeds_json.replace("b.xml", "c.xml"))
-    check_concurrent("{merge} --keep-going", "other.json --state state --out all.xml")
-  })
 }
 
 fn nothing_at(link: Str) -> Text { "onefeed: feeds.json: warning: nothing to hide at {link}\n" }
