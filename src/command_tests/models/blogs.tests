@@ -1,7 +1,7 @@
 // Three blogs that write RSS and Atom files, and a model of the feed that should come of them. The
 // model knows which post each copy is of, so it needs none of the program's matching.
 import json
-import ./samples { day }
+import ../../samples { day }
 
 pub table Blog | is_atom: Bool {
   ann          | false
