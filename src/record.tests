@@ -7,9 +7,30 @@ fn post(blog: Str, identifier: Str, address: Str, text: Str, dated: Int?) -> Ent
   Entry { ..samples.entry(blog, identifier, text, dated), addresses: [Address(address)] }
 }
 
+// The record as the next run would find it.
+fn reloaded(record: Record) -> Record { json.decode_saved<Record>(json.encode(record)) }
+
+// Expects a second run on `listed` to give `feed` again, and returns the record that it leaves.
+fn expect_same_again(
+  record: Record,
+  feed: [Article],
+  listed: [Entry],
+  blogs: Set<Text>,
+  limits: Limits,
+  now: Moment,
+  hide: Set<Address> = Set(),
+) -> Record {
+  var next = reloaded(record)
+  again = next.merge(listed, blogs, limits, now, hide)
+  expect again.map(one => (copy one.id, one.home, one.published, one.updated, one.revision))
+    == feed.map(one => (copy one.id, one.home, one.published, one.updated, one.revision))
+
+  next
+}
+
 // Returns the feed as "id=text" words. The record goes through its saved form first.
 fn Record.run(edit self, listed: [Entry], limits: Limits = roomy) -> Text {
-  self = json.decode_saved<Record>(json.encode(self))
+  self = reloaded(self)
   feed = @merge(listed, everyone, limits, day(100))
   feed.map(article => "{article.id}={article.revision.title.text}").join(" ")
 }
@@ -64,7 +85,7 @@ test "a blog that has left the config can't take an article that turns out to be
 
 // Returns the feed's one article as "blog: text, day", where that's the day of its `updated`.
 fn Record.shown(edit self, listed: [Entry], blogs: Set<Text> = everyone) -> Text {
-  self = json.decode_saved<Record>(json.encode(self))
+  self = reloaded(self)
   [article] = @merge(listed, blogs, roomy, day(100)) else panic("there's one article")
   days = (article.updated - day(0)).seconds() / 86_400
   "{article.home.blog}: {article.revision.title.text}, {days}"
@@ -497,11 +518,7 @@ test "running again gives the same feed, at any later time" (history: History, d
   var record = Record.new()
   for today, listing in history {
     feed = record.merge(entries_of(listing), everyone, tight, day(today))
-
-    var reloaded = json.decode_saved<Record>(json.encode(record))
-    again = reloaded.merge(entries_of(listing), everyone, tight, day(today + delay))
-    expect again.map(one => (copy one.id, one.home, one.published, one.updated, one.revision))
-      == feed.map(one => (copy one.id, one.home, one.published, one.updated, one.revision))
+    _ = expect_same_again(record, feed, entries_of(listing), everyone, tight, day(today + delay))
   }
 }
 
@@ -585,7 +602,7 @@ test "under a blog's name is the latest that it wrote, however articles join or 
     })
 
     ever_listed.extend(listed)
-    record = json.decode_saved<Record>(json.encode(record))
+    record = reloaded(record)
     for article in record.merge(listed, run.blogs(), roomy, day(100)) {
       own = ever_listed
         .filter(entry => entry.blog == article.home.blog)
@@ -693,7 +710,7 @@ test "a text never replaces one with a later date" (dates: [Several?; 4], runs: 
       file: "{one.file}",
     })
 
-    record = json.decode_saved<Record>(json.encode(record))
+    record = reloaded(record)
     for article in record.merge(listed, everyone, roomy, day(today)) {
       own = listed.first_where(entry => entry.revision == article.revision)
       expect shown == article.revision
@@ -736,7 +753,7 @@ test "what a blog last wrote is shown, even if it wrote the same before" (fetche
   var disagreeing = Set<Text>()  // the files whose last copy wasn't the text that was then shown
   for today, fetch in fetches {
     listed = fetch.listed()
-    record = json.decode_saved<Record>(json.encode(record))
+    record = reloaded(record)
     [article] = record.merge(listed, everyone, roomy, day(today)) else continue
 
     first = listed[0]
@@ -782,7 +799,7 @@ test "a copy that lost to another file's is no edit when it's the only one left"
     }
 
     for _, loser in losers {
-      var later = json.decode_saved<Record>(json.encode(record))
+      var later = reloaded(record)
       feed = later.merge([loser], everyone, roomy, day(today + 1))
       expect feed.map(one => (one.revision, one.updated)) == [(article.revision, article.updated)]
     }
@@ -831,11 +848,7 @@ test "running again changes nothing, however texts go back and forth" (runs: Dou
   for today, (fetch, extra) in runs {
     listed = fetch.listed() + (extra?.listed() else [])
     feed = record.merge(listed, everyone, roomy, day(today))
-
-    var reloaded = json.decode_saved<Record>(json.encode(record))
-    again = reloaded.merge(listed, everyone, roomy, day(today + 2))
-    expect again.map(one => (one.revision, one.updated))
-      == feed.map(one => (one.revision, one.updated))
+    _ = expect_same_again(record, feed, listed, everyone, roomy, day(today + 2))
   }
 }
 
@@ -872,7 +885,7 @@ fn Record.expect_posts(edit self, posts: [Several], picks: [Pick], left: Few? = 
 
   blogs = Run { listing: [], taken_out: left }.blogs()
   for _ in 0..2 {
-    self = json.decode_saved<Record>(json.encode(self))
+    self = reloaded(self)
     feed = @merge(listed, blogs, roomy, day(100))
     expect feed.map(one => (copy one.id, copy one.revision.title.text)).sorted()
       == expected.sorted()
@@ -911,11 +924,7 @@ test "running again gives the same feed, however articles pass between blogs" (r
   var record = Record.new()
   for today, run in runs {
     feed = record.merge(run.listed(), run.blogs(), roomy, day(today))
-
-    var reloaded = json.decode_saved<Record>(json.encode(record))
-    again = reloaded.merge(run.listed(), run.blogs(), roomy, day(today + 1))
-    expect again.map(one => (copy one.id, one.home, one.published, one.updated, one.revision))
-      == feed.map(one => (copy one.id, one.home, one.published, one.updated, one.revision))
+    _ = expect_same_again(record, feed, run.listed(), run.blogs(), roomy, day(today + 1))
   }
 }
 
@@ -939,10 +948,7 @@ test "however articles join or pass, a hidden link is never shown, and a second 
       expect is_shown or not is_unmatched
     }
 
-    record = json.decode_saved<Record>(json.encode(record))
-    again = record.merge(listed, run.blogs(), roomy, day(today), hide)
-    expect again.map(one => (copy one.id, one.revision))
-      == feed.map(one => (copy one.id, one.revision))
+    record = expect_same_again(record, feed, listed, run.blogs(), roomy, day(today), hide)
     expect record.unmatched(hide).has(address) == is_unmatched
   }
 }
@@ -1029,10 +1035,7 @@ test "where sites are nested, a link is only grounds for the nearest, and a seco
       }
     }
 
-    var reloaded = json.decode_saved<Record>(json.encode(record))
-    again = reloaded.merge(listed, run.blogs(), roomy, day(today + 1))
-    expect again.map(one => (copy one.id, one.home, one.published, one.updated, one.revision))
-      == feed.map(one => (copy one.id, one.home, one.published, one.updated, one.revision))
+    _ = expect_same_again(record, feed, listed, run.blogs(), roomy, day(today + 1))
   }
 }
 
