@@ -1,76 +1,56 @@
 import ./samples { day }
-
-const roomy = Limits { max_entries: 99, max_per_blog: 99 }
-const everyone = Set.of<Text>(["a", "b", "c", "mirror", "0", "1", "2", "3"])
-
-fn post(blog: Str, identifier: Str, address: Str, text: Str, dated: Int?) -> Entry {
-  Entry { ..samples.entry(blog, identifier, text, dated), addresses: [Address(address)] }
+import ./record_tests/drawn {
+  Drawn, Fetch, Fetches, Few, History, Pick, Picks, Run, Runs, Several, entries_of, original,
+}
+import ./record_tests/helpers {
+  answers_to, everyone, expect_same_again, feed_after, post, reloaded, roomy, shown_after, tight,
 }
 
-// The record as the next run would find it.
-fn reloaded(record: Record) -> Record { json.decode_saved<Record>(json.encode(record)) }
-
-// Expects a second run on `listed` to give `feed` again, and returns the record that it leaves.
-fn expect_same_again(
-  record: Record,
-  feed: [Article],
-  listed: [Entry],
-  blogs: Set<Text>,
-  limits: Limits,
-  now: Moment,
-  hide: Set<Address> = Set(),
-) -> Record {
-  var next = reloaded(record)
-  again = next.merge(listed, blogs, limits, now, hide)
-  expect again.map(one => (copy one.id, one.home, one.published, one.updated, one.revision))
-    == feed.map(one => (copy one.id, one.home, one.published, one.updated, one.revision))
-
-  next
-}
-
-// Returns the feed as "id=text" words. The record goes through its saved form first.
-fn Record.run(edit self, listed: [Entry], limits: Limits = roomy) -> Text {
-  self = reloaded(self)
-  feed = @merge(listed, everyone, limits, day(100))
-  feed.map(article => "{article.id}={article.revision.title.text}").join(" ")
-}
+pub fn articles_in(record: Record) -> List<Article> { record.articles }
 
 test "a syndicated article appears once, in the original's words and under its id" {
   var record = Record.new()
-  expect record.run([post("mirror", "m", "x", "revised", 3), post("a", "1", "x", "first", 1)])
-    == "1=first"
+  expect feed_after(edit record, [
+    post("mirror", "m", "x", "revised", 3),
+    post("a", "1", "x", "first", 1),
+  ]) == "1=first"
 }
 
 test "an article keeps its identifier as its id, its address and its text change" {
   var record = Record.new()
-  expect record.run([post("a", "1", "x", "first", 1)]) == "1=first"
-  expect record.run([post("a", "2", "x", "second", 2)]) == "1=second"
-  expect record.run([post("a", "2", "y", "third", 3)]) == "1=third"
-  expect record.run([]) == ""
-  expect record.run([post("b", "3", "x", "first", 1)]) == "1=third"
+  expect feed_after(edit record, [post("a", "1", "x", "first", 1)]) == "1=first"
+  expect feed_after(edit record, [post("a", "2", "x", "second", 2)]) == "1=second"
+  expect feed_after(edit record, [post("a", "2", "y", "third", 3)]) == "1=third"
+  expect feed_after(edit record, []) == ""
+  expect feed_after(edit record, [post("b", "3", "x", "first", 1)]) == "1=third"
 }
 
 test "matching titles don't merge" {
   var record = Record.new()
-  expect record.run([post("a", "1", "x", "Hi", 1), post("b", "2", "y", "Hi", 1)]) == "1=Hi 2=Hi"
+  expect feed_after(edit record, [post("a", "1", "x", "Hi", 1), post("b", "2", "y", "Hi", 1)])
+    == "1=Hi 2=Hi"
 }
 
 test "when two articles turn out to be one, the published identifier lasts" {
   var record = Record.new()
   posts = [post("a", "1", "x", "older", 1), post("b", "2", "y", "newer", 2)]
   is_roomy = each(true, false)
-  _ = record.run(posts, if is_roomy { roomy } else { Limits { max_entries: 1, max_per_blog: 1 } })
+  _ = feed_after(
+    edit record,
+    posts,
+    if is_roomy { roomy } else { Limits { max_entries: 1, max_per_blog: 1 } },
+  )
 
   expected = if is_roomy { "1=older" } else { "2=older" }
-  expect record.run(posts + [post("c", "1", "y", "older", 1)]) == expected
-  expect record.run(posts) == expected
+  expect feed_after(edit record, posts + [post("c", "1", "y", "older", 1)]) == expected
+  expect feed_after(edit record, posts) == expected
 }
 
 test "an article is still known by the addresses of one that it was joined with" {
   var record = Record.new()
-  _ = record.run([post("a", "1", "x", "text", 1), post("b", "2", "y", "text", 2)])
-  expect record.run([post("b", "2", "x", "text", 2)]) == "1=text"
-  expect record.run([post("c", "3", "y", "text", 3)]) == "1=text"
+  _ = feed_after(edit record, [post("a", "1", "x", "text", 1), post("b", "2", "y", "text", 2)])
+  expect feed_after(edit record, [post("b", "2", "x", "text", 2)]) == "1=text"
+  expect feed_after(edit record, [post("c", "3", "y", "text", 3)]) == "1=text"
 }
 
 test "a blog that has left the config can't take an article that turns out to be its own" {
@@ -83,61 +63,62 @@ test "a blog that has left the config can't take an article that turns out to be
   expect feed.map(article => copy article.home.blog) == ["a"]
 }
 
-// Returns the feed's one article as "blog: text, day", where that's the day of its `updated`.
-fn Record.shown(edit self, listed: [Entry], blogs: Set<Text> = everyone) -> Text {
-  self = reloaded(self)
-  [article] = @merge(listed, blogs, roomy, day(100)) else panic("there's one article")
-  days = (article.updated - day(0)).seconds() / 86_400
-  "{article.home.blog}: {article.revision.title.text}, {days}"
-}
-
 test "an article that passes to a blog shows its latest copy, though its file now has an older" {
   var record = Record.new()
-  expect record.shown([post("a", "1", "x", "own", 1), post("b", "1", "x", "new", 5)]) == "a: own, 1"
+  expect shown_after(edit record, [post("a", "1", "x", "own", 1), post("b", "1", "x", "new", 5)])
+    == "a: own, 1"
 
   older = Entry { ..post("b", "1", "x", "old", 3), file: each("b.xml", "archive.xml") }
-  expect record.shown([older], Set.of<Text>(["b"])) == "b: new, 5"
-  expect record.shown([post("a", "1", "x", "own", 1), older]) == "a: own, 5"
+  expect shown_after(edit record, [older], Set.of<Text>(["b"])) == "b: new, 5"
+  expect shown_after(edit record, [post("a", "1", "x", "own", 1), older]) == "a: own, 5"
 }
 
 test "joined articles show the winning blog's copy, and take no date from the others" {
   var record = Record.new()
   own = Entry { ..post("a", "3", "z", "own", 1), changed: day(each(2, 6)) }
-  _ = record.run([post("b", "1", "x", "teaser", 4), post("c", "2", "y", "repost", 3), own])
-  _ = record.run([post("c", "2", "y", "repost, edited", 9)])
+  _ = feed_after(edit record, [
+    post("b", "1", "x", "teaser", 4),
+    post("c", "2", "y", "repost", 3),
+    own,
+  ])
+  _ = feed_after(edit record, [post("c", "2", "y", "repost, edited", 9)])
 
   link = Entry { ..post("mirror", "1", "y", "link", 8), addresses: [Address("y"), Address("z")] }
-  expect record.shown([link]) == if own.changed == day(6) { "a: own, 6" } else { "a: own, 4" }
+  expect shown_after(edit record, [link])
+    == if own.changed == day(6) { "a: own, 6" } else { "a: own, 4" }
 }
 
 test "of one blog's joined articles, a repost's date doesn't make the older text look newer" {
   var record = Record.new()
-  _ = record.run([post("b", "1", "x", "teaser", 9)])
-  _ = record.run([post("a", "1", "x", "old", 1), post("a", "2", "y", "new", 2)])
-  expect record.shown([post("c", "1", "y", "link", 10)]) == "a: new, 9"
+  _ = feed_after(edit record, [post("b", "1", "x", "teaser", 9)])
+  _ = feed_after(edit record, [post("a", "1", "x", "old", 1), post("a", "2", "y", "new", 2)])
+  expect shown_after(edit record, [post("c", "1", "y", "link", 10)]) == "a: new, 9"
 }
 
 test "of one blog's joined articles, a repost's date doesn't make an older edit look newer" {
   var record = Record.new()
-  _ = record.run([post("b", "1", "x", "teaser", 9)])
-  _ = record.run([post("a", "1", "x", "old", 1), post("a", "2", "y", "new", 3)])
-  expect record.shown([post("a", "1", "x", "edited", 2)]) == "a: edited, 100"
-  expect record.shown([post("c", "1", "y", "link", 10)]) == "a: new, 100"
+  _ = feed_after(edit record, [post("b", "1", "x", "teaser", 9)])
+  _ = feed_after(edit record, [post("a", "1", "x", "old", 1), post("a", "2", "y", "new", 3)])
+  expect shown_after(edit record, [post("a", "1", "x", "edited", 2)]) == "a: edited, 100"
+  expect shown_after(edit record, [post("c", "1", "y", "link", 10)]) == "a: new, 100"
 }
 
 test "of one blog's joined articles, an undated edit is as late as the run that noticed it" {
   var record = Record.new()
   var posts = [post("a", "1", "x", "old", 1), post("a", "2", "y", "other", 5)]
   if each(true, false) { posts.reverse() }
-  _ = record.run(posts)
-  _ = record.run([post("a", "1", "x", "edited", 1)])
-  expect record.shown([post("c", "1", "y", "link", 10)]) == "a: edited, 100"
+  _ = feed_after(edit record, posts)
+  _ = feed_after(edit record, [post("a", "1", "x", "edited", 1)])
+  expect shown_after(edit record, [post("c", "1", "y", "link", 10)]) == "a: edited, 100"
 }
 
 test "an edit in the run that joins one blog's articles is no earlier than either of them" {
   var record = Record.new()
-  _ = record.run([post("a", "1", "x", "dated", 1), post("a", "2", "y", "undated", none)])
-  expect record.shown([post("a", "1", "y", "edited", 5)]) == "a: edited, 100"
+  _ = feed_after(edit record, [
+    post("a", "1", "x", "dated", 1),
+    post("a", "2", "y", "undated", none),
+  ])
+  expect shown_after(edit record, [post("a", "1", "y", "edited", 5)]) == "a: edited, 100"
 }
 
 test "a copy counts against the original's blog" {
@@ -149,52 +130,58 @@ test "a copy counts against the original's blog" {
     post("b", "4", "z", "own", 0),
   ]
 
-  expect record.run(posts, Limits { max_entries: 9, max_per_blog: 1 }) == "2=two 4=own"
+  expect feed_after(edit record, posts, Limits { max_entries: 9, max_per_blog: 1 }) == "2=two 4=own"
 }
 
 test "an old copy doesn't take over when the original leaves its blog's file" {
   var record = Record.new()
-  _ = record.run([post("a", "1", "x", "second", 2), post("b", "1", "x", "first", 2)])
-  expect record.run([post("a", "2", "y", "new", 5), post("b", "1", "x", "first, new footer", 2)])
-    == "2=new 1=second"
+  _ = feed_after(edit record, [post("a", "1", "x", "second", 2), post("b", "1", "x", "first", 2)])
+  expect feed_after(edit record, [
+    post("a", "2", "y", "new", 5),
+    post("b", "1", "x", "first, new footer", 2),
+  ]) == "2=new 1=second"
 }
 
 test "of one blog's copies, the latest wins in either order" {
   var record = Record.new(), posts = [post("a", "1", "x", "new", 2), post("a", "1", "x", "old", 1)]
   if each(true, false) { posts.reverse() }
-  expect record.run(posts) == "1=new"
+  expect feed_after(edit record, posts) == "1=new"
 }
 
 test "an archive's copy doesn't undo an undated edit when the post leaves the current file" {
   var record = Record.new()
   archived = Entry { ..post("a", "1", "x", "old", 1), file: "archive.xml" }
-  expect record.run([post("a", "1", "x", "new", 1), archived]) == "1=new"
-  expect record.run([archived]) == "1=new"
-  expect record.run([archived]) == "1=new"
+  expect feed_after(edit record, [post("a", "1", "x", "new", 1), archived]) == "1=new"
+  expect feed_after(edit record, [archived]) == "1=new"
+  expect feed_after(edit record, [archived]) == "1=new"
 }
 
 test "an archive's copy doesn't undo an undated edit once its article is joined with another" {
   var record = Record.new()
   archived = Entry { ..post("a", "1", "x", "old", 1), file: "archive.xml" }
-  _ = record.run([post("a", "1", "x", "new", 1), archived, post("a", "2", "y", "new", none)])
-  expect record.run([archived, post("c", "1", "y", "link", 2)]) == "1=new"
+  _ = feed_after(edit record, [
+    post("a", "1", "x", "new", 1),
+    archived,
+    post("a", "2", "y", "new", none),
+  ])
+  expect feed_after(edit record, [archived, post("c", "1", "y", "link", 2)]) == "1=new"
 }
 
 test "an archive's copy doesn't undo an undated edit by missing a run, unless it's redated" {
   var record = Record.new()
   archived = Entry { ..post("a", "1", "x", "old", 1), file: "archive.xml" }
-  _ = record.run([post("a", "1", "x", "new", 1), archived])
-  _ = record.run([post("a", "1", "x", "new", 1)])
+  _ = feed_after(edit record, [post("a", "1", "x", "new", 1), archived])
+  _ = feed_after(edit record, [post("a", "1", "x", "new", 1)])
   (date, expected) = each((1, "1=new"), (2, "1=old"))
-  expect record.run([Entry { ..archived, changed: day(date) }]) == expected
+  expect feed_after(edit record, [Entry { ..archived, changed: day(date) }]) == expected
 }
 
 test "an archive's copy doesn't undo an edit by having had a date in the future all along" {
   var record = Record.new()
   archived = Entry { ..post("a", "1", "x", "old", 900), file: "archive.xml" }
-  _ = record.run([post("a", "1", "x", "new", 900), archived])
-  expect record.run([post("a", "1", "x", "newer", each(1, none))]) == "1=newer"
-  expect record.run([archived]) == "1=newer"
+  _ = feed_after(edit record, [post("a", "1", "x", "new", 900), archived])
+  expect feed_after(edit record, [post("a", "1", "x", "newer", each(1, none))]) == "1=newer"
+  expect feed_after(edit record, [archived]) == "1=newer"
 }
 
 test "once its date has come, a copy that lost keeps out earlier-dated ones" {
@@ -203,110 +190,110 @@ test "once its date has come, a copy that lost keeps out earlier-dated ones" {
   (winner, loser) =
     (post("a", "1", "x", "new", 50), Entry { ..post("a", "1", "x", "old", 50), file })
   _ = record.merge([winner, loser], everyone, roomy, day(10))
-  expect record.run([loser, winner]) == expected
-  expect record.run([post("a", "1", "x", "older", 1)]) == expected
+  expect feed_after(edit record, [loser, winner]) == expected
+  expect feed_after(edit record, [post("a", "1", "x", "older", 1)]) == expected
 }
 
 test "an archive's copy doesn't undo an edit because a cache served its text with no date" {
   var record = Record.new()
   archived = Entry { ..post("a", "1", "x", "old", 2), file: "archive.xml" }
   fresh = Entry { ..post("a", "1", "x", "new", 2), file: "fresh.xml" }
-  _ = record.run([fresh, archived])
-  _ = record.run([fresh, post("a", "1", "x", "old", 1)])
-  _ = record.run([post("a", "1", "x", "old", none)])
-  expect record.run([archived]) == "1=new"
+  _ = feed_after(edit record, [fresh, archived])
+  _ = feed_after(edit record, [fresh, post("a", "1", "x", "old", 1)])
+  _ = feed_after(edit record, [post("a", "1", "x", "old", none)])
+  expect feed_after(edit record, [archived]) == "1=new"
 }
 
 test "a cache's old copy comes back by losing its date, unless it lost to another file" {
   var record = Record.new()
   (file, expected) = each(("fresh.xml", "1=new"), ("a.xml", "1=old"))
   cached = post("a", "1", "x", "old", 1)
-  _ = record.run([Entry { ..post("a", "1", "x", "new", 2), file }, cached])
-  expect record.run([cached]) == "1=new"
-  expect record.run([post("a", "1", "x", "old", none)]) == expected
+  _ = feed_after(edit record, [Entry { ..post("a", "1", "x", "new", 2), file }, cached])
+  expect feed_after(edit record, [cached]) == "1=new"
+  expect feed_after(edit record, [post("a", "1", "x", "old", none)]) == expected
 }
 
 test "after an edit with no later date, a stale file's text is shown until a fresh one is saved" {
   (first, second) = each((1, 1), (1, none), (none, none), (none, 2), (900, 2))
   var record = Record.new()
-  _ = record.run([post("a", "1", "x", "old", first)])
-  _ = record.run([post("a", "1", "x", "new", second)])
+  _ = feed_after(edit record, [post("a", "1", "x", "old", first)])
+  _ = feed_after(edit record, [post("a", "1", "x", "new", second)])
 
   stale = Entry { ..post("a", "1", "x", "old", first), file: each("a.xml", "archive.xml") }
-  expect record.shown([stale]) == "a: old, 100"
-  expect record.shown([Entry { ..stale, changed: none }]) == "a: old, 100"
-  expect record.shown([post("a", "1", "x", "new", second)]) == "a: new, 100"
+  expect shown_after(edit record, [stale]) == "a: old, 100"
+  expect shown_after(edit record, [Entry { ..stale, changed: none }]) == "a: old, 100"
+  expect shown_after(edit record, [post("a", "1", "x", "new", second)]) == "a: new, 100"
 }
 
 test "a blog can go back to an earlier text, unless it's dated before the mistake" {
   var record = Record.new()
-  _ = record.run([post("a", "1", "x", "first", 1)])
+  _ = feed_after(edit record, [post("a", "1", "x", "first", 1)])
   (dated, expected) = each((1, "1=first"), (2, "1=mistake"), (none, "1=first"))
-  expect record.run([post("a", "1", "x", "mistake", dated)]) == "1=mistake"
+  expect feed_after(edit record, [post("a", "1", "x", "mistake", dated)]) == "1=mistake"
   if each(true, false) {
-    expect record.run([post("a", "1", "x", "first", 1)]) == expected
+    expect feed_after(edit record, [post("a", "1", "x", "first", 1)]) == expected
   }
 
-  expect record.run([post("a", "1", "x", "first", 2)]) == "1=first"
+  expect feed_after(edit record, [post("a", "1", "x", "first", 2)]) == "1=first"
 }
 
 test "a stale file with an earlier date doesn't keep its text from coming back" {
   var record = Record.new()
-  _ = record.run([post("a", "1", "x", "first", 2)])
-  _ = record.run([post("a", "1", "x", "mistake", 2)])
-  expect record.run([post("a", "1", "x", "first", 1)]) == "1=mistake"
-  expect record.run([post("a", "1", "x", "first", 2)]) == "1=first"
+  _ = feed_after(edit record, [post("a", "1", "x", "first", 2)])
+  _ = feed_after(edit record, [post("a", "1", "x", "mistake", 2)])
+  expect feed_after(edit record, [post("a", "1", "x", "first", 1)]) == "1=mistake"
+  expect feed_after(edit record, [post("a", "1", "x", "first", 2)]) == "1=first"
 }
 
 test "a text comes back once its file no longer has a second copy above it" {
   var record = Record.new()
   (first, mistake) = (post("a", "1", "x", "first", 1), post("a", "1", "x", "mistake", 1))
-  _ = record.run([first])
-  expect record.run([mistake, first]) == "1=mistake"
-  expect record.run([first]) == "1=first"
+  _ = feed_after(edit record, [first])
+  expect feed_after(edit record, [mistake, first]) == "1=mistake"
+  expect feed_after(edit record, [first]) == "1=first"
 }
 
 test "a new text that was backdated is shown once its date is put right" {
   var record = Record.new()
-  _ = record.run([post("a", "1", "x", "first", 5)])
+  _ = feed_after(edit record, [post("a", "1", "x", "first", 5)])
   backdated = post("a", "1", "x", "corrected", 1)
   twin = Entry { ..backdated, file: each("a.xml", "second.xml") }
-  expect record.shown([backdated, twin]) == "a: first, 5"
-  expect record.shown([Entry { ..twin, changed: day(5) }]) == "a: corrected, 100"
+  expect shown_after(edit record, [backdated, twin]) == "a: first, 5"
+  expect shown_after(edit record, [Entry { ..twin, changed: day(5) }]) == "a: corrected, 100"
 }
 
 test "a new text is shown once its file no longer has the earlier one above it" {
   var record = Record.new()
   (first, corrected) = (post("a", "1", "x", "first", 1), post("a", "1", "x", "corrected", 1))
-  expect record.shown([first, corrected]) == "a: first, 1"
-  expect record.shown([corrected]) == "a: corrected, 100"
+  expect shown_after(edit record, [first, corrected]) == "a: first, 1"
+  expect shown_after(edit record, [corrected]) == "a: corrected, 100"
 }
 
 test "of two posts in one file that were joined, the one that's left is shown" {
   var record = Record.new()
   (kept, withdrawn) = (post("a", "1", "x", "kept", 1), post("a", "2", "y", "withdrawn", 1))
-  _ = record.run([kept, post("a", "2", "y", "draft", 1)])
-  _ = record.run([kept, withdrawn])
+  _ = feed_after(edit record, [kept, post("a", "2", "y", "draft", 1)])
+  _ = feed_after(edit record, [kept, withdrawn])
 
   link = Entry { ..post("c", "3", "x", "link", 2), addresses: [Address("x"), Address("y")] }
-  _ = record.run([kept, withdrawn, link])
-  expect record.run([kept]) == "1=kept"
+  _ = feed_after(edit record, [kept, withdrawn, link])
+  expect feed_after(edit record, [kept]) == "1=kept"
 }
 
 test "an archive's copy of a replaced text is only an edit once it has changed there" {
   var record = Record.new()
   archived = Entry { ..post("a", "1", "x", "old", 1), file: "archive.xml" }
   edited = post("a", "1", "x", "new", 1)
-  _ = record.run([post("a", "1", "x", "old", 1), archived])
-  expect record.run([edited, archived]) == "1=new"
-  if each(true, false) { _ = record.run([edited]) }
-  if each(true, false) { expect record.run([archived]) == "1=new" }
+  _ = feed_after(edit record, [post("a", "1", "x", "old", 1), archived])
+  expect feed_after(edit record, [edited, archived]) == "1=new"
+  if each(true, false) { _ = feed_after(edit record, [edited]) }
+  if each(true, false) { expect feed_after(edit record, [archived]) == "1=new" }
 
   if each(true, false) {
-    _ = record.run([Entry { ..edited, file: archived.file }])
-    expect record.run([archived]) == "1=old"
+    _ = feed_after(edit record, [Entry { ..edited, file: archived.file }])
+    expect feed_after(edit record, [archived]) == "1=old"
   } else {
-    expect record.run([Entry { ..archived, changed: day(2) }]) == "1=old"
+    expect feed_after(edit record, [Entry { ..archived, changed: day(2) }]) == "1=old"
   }
 }
 
@@ -315,26 +302,27 @@ test "an undo counts though an earlier file had that text all along" {
   first = post("a", "1", "x", "first", 1)
   second = Entry { ..first, file: "second.xml" }
   mistake = Entry { ..post("a", "1", "x", "mistake", 900), file: second.file }
-  _ = record.run([first, second])
-  expect record.run([first, mistake]) == "1=mistake"
-  expect record.run([first, second]) == "1=first"
+  _ = feed_after(edit record, [first, second])
+  expect feed_after(edit record, [first, mistake]) == "1=mistake"
+  expect feed_after(edit record, [first, second]) == "1=first"
 }
 
 test "an archive's copy doesn't undo an edit by getting the edit's date" {
   var record = Record.new()
-  _ = record.run([post("a", "1", "x", "old", 1)])
+  _ = feed_after(edit record, [post("a", "1", "x", "old", 1)])
   archived = Entry { ..post("a", "1", "x", "old", 2), file: "archive.xml" }
-  expect record.run([post("a", "1", "x", "new", 2), archived]) == "1=new"
-  expect record.run([archived]) == "1=new"
+  expect feed_after(edit record, [post("a", "1", "x", "new", 2), archived]) == "1=new"
+  expect feed_after(edit record, [archived]) == "1=new"
 }
 
 test "a copy that lost is only an edit once it reaches another file" {
   var record = Record.new()
   archived = Entry { ..post("a", "1", "x", "old", 1), file: "archive.xml" }
-  _ = record.run([post("a", "1", "x", "new", 1), archived])
-  _ = record.run([archived])
-  expect record.shown([post("a", "1", "x", "new", 1)]) == "a: new, 1"
-  expect record.shown([Entry { ..archived, file: each("a.xml", "moved.xml") }]) == "a: old, 100"
+  _ = feed_after(edit record, [post("a", "1", "x", "new", 1), archived])
+  _ = feed_after(edit record, [archived])
+  expect shown_after(edit record, [post("a", "1", "x", "new", 1)]) == "a: new, 1"
+  expect shown_after(edit record, [Entry { ..archived, file: each("a.xml", "moved.xml") }])
+    == "a: old, 100"
 }
 
 test "joined articles show their blog's later text, until it goes back to one of either's" {
@@ -345,58 +333,62 @@ test "joined articles show their blog's later text, until it goes back to one of
     _ = record.merge([post("a", id, address, text, none)], everyone, roomy, day(today))
   }
 
-  expect record.shown([post("c", "1", "y", "link", none)]) == "a: fourth, 3"
+  expect shown_after(edit record, [post("c", "1", "y", "link", none)]) == "a: fourth, 3"
   earlier = each("first", "second", "third")
-  expect record.shown([post("a", "1", "x", earlier, none)]) == "a: {earlier}, 100"
+  expect shown_after(edit record, [post("a", "1", "x", earlier, none)]) == "a: {earlier}, 100"
 }
 
 test "joining a blog's articles doesn't bring back the earlier text while it lists the later" {
   var record = Record.new()
   earlier = Entry { ..post("a", "1", "x", "earlier", 1), file: "second.xml" }
   later = post("a", "2", "y", "later", 1)
-  _ = record.run([earlier, post("a", "2", "y", "draft", 1)])
-  _ = record.run([earlier, later])
+  _ = feed_after(edit record, [earlier, post("a", "2", "y", "draft", 1)])
+  _ = feed_after(edit record, [earlier, later])
 
-  expect record.run([earlier, later, post("c", "1", "y", "link", 2)]) == "1=later"
-  expect record.run([earlier, later]) == "1=later"
-  expect record.run([earlier]) == "1=later"
+  expect feed_after(edit record, [earlier, later, post("c", "1", "y", "link", 2)]) == "1=later"
+  expect feed_after(edit record, [earlier, later]) == "1=later"
+  expect feed_after(edit record, [earlier]) == "1=later"
 }
 
 test "if a blog lists only the earlier of its joined articles' texts, that has come back" {
   var record = Record.new()
-  _ = record.run([post("a", "1", "x", "earlier", 1), post("a", "2", "y", "draft", 1)])
-  _ = record.run([post("a", "2", "y", "later", 1)])
-  expect record.run([post("a", "1", "y", "earlier", 1)]) == "1=earlier"
+  _ = feed_after(edit record, [post("a", "1", "x", "earlier", 1), post("a", "2", "y", "draft", 1)])
+  _ = feed_after(edit record, [post("a", "2", "y", "later", 1)])
+  expect feed_after(edit record, [post("a", "1", "y", "earlier", 1)]) == "1=earlier"
 }
 
 test "an edit that's undone in the run of a join is still an edit" {
   var record = Record.new()
   mistake = post("a", "1", "x", "mistake", 1)
-  _ = record.run([post("a", "1", "x", "first", 1)])
-  _ = record.run([mistake, post("a", "2", "y", "other", 1)])
-  expect record.run([post("a", "1", "y", "first", 1), Entry { ..mistake, file: "archive.xml" }])
-    == "1=first"
+  _ = feed_after(edit record, [post("a", "1", "x", "first", 1)])
+  _ = feed_after(edit record, [mistake, post("a", "2", "y", "other", 1)])
+  expect feed_after(edit record, [
+    post("a", "1", "y", "first", 1),
+    Entry { ..mistake, file: "archive.xml" },
+  ]) == "1=first"
 }
 
 test "of a blog's joined articles with one date, the one that it still lists is shown" {
   var record = Record.new()
-  _ = record.run([post("a", "1", "x", "withdrawn", 1)])
-  _ = record.run([post("a", "2", "y", "posted again", 1)])
-  expect record.run([post("a", "2", "y", "posted again", 1), post("c", "1", "y", "link", 2)])
-    == "1=posted again"
+  _ = feed_after(edit record, [post("a", "1", "x", "withdrawn", 1)])
+  _ = feed_after(edit record, [post("a", "2", "y", "posted again", 1)])
+  expect feed_after(edit record, [
+    post("a", "2", "y", "posted again", 1),
+    post("c", "1", "y", "link", 2),
+  ]) == "1=posted again"
 }
 
 test "an undated edit counts though it reached the blog's second file first" {
   var record = Record.new()
   second = Entry { ..post("a", "1", "x", "new", 1), file: "second.xml" }
-  _ = record.run([post("a", "1", "x", "old", 1), second])
-  expect record.run([post("a", "1", "x", "new", 1), second]) == "1=new"
+  _ = feed_after(edit record, [post("a", "1", "x", "old", 1), second])
+  expect feed_after(edit record, [post("a", "1", "x", "new", 1), second]) == "1=new"
 }
 
 // A record in which blog c has reposted a's post 1 under that identifier, and b has a post 2.
 fn with_repost(identifier: Str) -> Record {
   var record = Record.new()
-  _ = record.run([
+  _ = feed_after(edit record, [
     post("a", "1", "x", "one", 1),
     post("b", "2", "y", "two", 2),
     post("c", identifier, "x", "pick", 3),
@@ -408,41 +400,42 @@ fn with_repost(identifier: Str) -> Record {
 test "a repost stays with its article while it keeps its identifier, and no longer" {
   identifier = each("1", "7")
   var record = with_repost(identifier)
-  expect record.run([post("c", identifier, "y", "pick", 3)]) == "1=one"
-  expect record.run([post("c", "8", "y", "pick", 3)]) == "2=two"
+  expect feed_after(edit record, [post("c", identifier, "y", "pick", 3)]) == "1=one"
+  expect feed_after(edit record, [post("c", "8", "y", "pick", 3)]) == "2=two"
 }
 
 test "an address that a repost gives later leads nowhere, and isn't made ambiguous" {
   var record = with_repost("7")
   moved = post("c", "7", "z", "pick", 3)
-  expect record.run([moved]) == "1=one"
-  expect record.run([moved, post("c", "8", "z", "own", 4)]) == "8=own 1=one"
-  expect record.run([post("b", "9", "z", "pick", 5)]) == "8=own"
+  expect feed_after(edit record, [moved]) == "1=one"
+  expect feed_after(edit record, [moved, post("c", "8", "z", "own", 4)]) == "8=own 1=one"
+  expect feed_after(edit record, [post("b", "9", "z", "pick", 5)]) == "8=own"
 }
 
 test "an entry's new address counts once the article has passed to its blog" {
   var record = with_repost("7")
   blogs = Set.of<Text>(["b", "c"])
-  expect record.shown([post("c", "7", "x", "pick", 3)], blogs) == "c: pick, 3"
+  expect shown_after(edit record, [post("c", "7", "x", "pick", 3)], blogs) == "c: pick, 3"
 
   moved = Entry { ..post("c", "7", "z", "pick", 3), is_on_own_site: each(true, false) }
-  expect record.shown([moved], blogs) == "c: pick, 3"
-  expect record.shown([post("b", "9", "z", "link", 5)], blogs) == "c: pick, 3"
+  expect shown_after(edit record, [moved], blogs) == "c: pick, 3"
+  expect shown_after(edit record, [post("b", "9", "z", "link", 5)], blogs) == "c: pick, 3"
 }
 
 test "an author who corrects a link gets the article from a mirror, and is then found there" {
   var record = Record.new()
   staged = Entry { ..post("a", "1", "staging", "own", 1), is_on_own_site: false }
-  expect record.shown([staged, post("mirror", "1", "y", "copy", 2)]) == "mirror: copy, 2"
+  expect shown_after(edit record, [staged, post("mirror", "1", "y", "copy", 2)])
+    == "mirror: copy, 2"
 
   corrected = post("a", "1", "x", "own", 1)
-  expect record.shown([corrected]) == "a: own, 2"
-  expect record.shown([corrected, post("c", "7", "x", "pick", 3)]) == "a: own, 2"
+  expect shown_after(edit record, [corrected]) == "a: own, 2"
+  expect shown_after(edit record, [corrected, post("c", "7", "x", "pick", 3)]) == "a: own, 2"
 }
 
 test "articles that pass to their reposts aren't joined by an address that both gave later" {
   var record = with_repost("7")
-  _ = record.run([post("mirror", "8", "y", "pick", 3)])
+  _ = feed_after(edit record, [post("mirror", "8", "y", "pick", 3)])
   moved = [post("c", "7", "z", "pick", 3), post("mirror", "8", "z", "pick", 3)]
   for _ in 0..3 {
     feed = record.merge(moved, Set.of<Text>(["c", "mirror"]), roomy, day(100))
@@ -451,15 +444,15 @@ test "articles that pass to their reposts aren't joined by an address that both 
 }
 
 // Returns the backdated copies of a run as "file:id" words. The feed has room for one article.
-fn Record.warnings(edit self, listed: [Entry]) -> Text {
-  _ = @run(listed, Limits { max_entries: 1, max_per_blog: 1 })
-  @backdated(listed).map(ignored => "{ignored.file}:{ignored.id}").join(" ")
+fn warnings_after(edit record: Record, listed: [Entry]) -> Text {
+  _ = feed_after(edit record, listed, Limits { max_entries: 1, max_per_blog: 1 })
+  record.backdated(listed).map(ignored => "{ignored.file}:{ignored.id}").join(" ")
 }
 
 test "a backdated copy is named once, by its best file and its article's identifier" {
   var record = Record.new()
   newest = post("b", "2", "y", "newest", 9)
-  expect record.warnings([post("a", "1", "x", "first", 5), newest]) == ""
+  expect warnings_after(edit record, [post("a", "1", "x", "first", 5), newest]) == ""
 
   older = post("a", "new id", "x", "older", 2)
   best = Entry { ..post("a", "new id", "x", "corrected", 4), file: "second.xml" }
@@ -470,47 +463,29 @@ test "a backdated copy is named once, by its best file and its article's identif
     post("c", "7", "x", "pick", 6),
     newest,
   ]
-  expect record.warnings(listed) == "second.xml:1"
-  expect record.warnings(listed) == "second.xml:1"
+  expect warnings_after(edit record, listed) == "second.xml:1"
+  expect warnings_after(edit record, listed) == "second.xml:1"
 }
 
 test "there's no warning for the text that's shown, a repost, or a copy that lost" {
   var record = Record.new()
   archived = Entry { ..post("a", "1", "x", "old", 1), file: "archive.xml" }
-  expect record.warnings([post("a", "1", "x", "new", 5), archived, post("c", "7", "x", "pick", 6)])
-    == ""
-  expect record.warnings([post("a", "1", "x", "new", 4)]) == ""
-  expect record.warnings([post("c", "7", "x", "pick, edited", 5)]) == ""
-  expect record.warnings([archived]) == ""
-  expect record.warnings([Entry { ..archived, file: "a.xml" }]) == "a.xml:1"
+  expect warnings_after(edit record, [
+    post("a", "1", "x", "new", 5),
+    archived,
+    post("c", "7", "x", "pick", 6),
+  ]) == ""
+  expect warnings_after(edit record, [post("a", "1", "x", "new", 4)]) == ""
+  expect warnings_after(edit record, [post("c", "7", "x", "pick, edited", 5)]) == ""
+  expect warnings_after(edit record, [archived]) == ""
+  expect warnings_after(edit record, [Entry { ..archived, file: "a.xml" }]) == "a.xml:1"
 }
 
 test "a post that has only ever been hidden doesn't take a published one's identifier" {
   var record = Record.new()
   posts = [post("a", "1", "x", "older", 1), post("b", "2", "y", "newer", 2)]
   _ = record.merge(posts, everyone, roomy, day(100), Set.of([Address("x")]))
-  expect record.run(posts + [post("c", "1", "y", "older", 1)]) == "2=older"
-}
-
-// The tests below draw whole histories, from few enough values that entries often meet.
-type Few = u8 where it < 4
-type Several = u8 where it < 7
-data Drawn { blog: Few, file: Bool, id: Several, address: Several?, text: Few, dated: Several? }
-type Listing = List<Drawn> where it.size <= 10
-type History = List<Listing> where it.size <= 5
-
-const tight = Limits { max_entries: 3, max_per_blog: 2 }
-
-fn entries_of(listing: [Drawn]) -> List<Entry> {
-  listing.map(drawn => Entry {
-    ..samples.entry("{drawn.blog}", "{drawn.id}", "{drawn.text}", drawn.dated.map(n => Int(n))),
-    file: "{drawn.blog} {drawn.file}",
-    addresses: [drawn.address].filter_map(address => Address("{try address}")),
-  })
-}
-
-fn Article.answers_to(self, identifier: Str) -> Bool {
-  @id == identifier or @other_ids.has(identifier)
+  expect feed_after(edit record, posts + [post("c", "1", "y", "older", 1)]) == "2=older"
 }
 
 // Run n is on day n, so some of the drawn dates are in the future, and pass between two runs.
@@ -527,8 +502,8 @@ test "every listed entry is in the feed exactly once, given room" (history: Hist
   for today, listing in history {
     listed = entries_of(listing)
     feed = record.merge(listed, everyone, roomy, day(today))
-    expect listed.all(entry => feed.count(article => article.answers_to(entry.identifier)) == 1)
-    expect feed.all(article => listed.any(entry => article.answers_to(entry.identifier)))
+    expect listed.all(entry => feed.count(article => answers_to(article, entry.identifier)) == 1)
+    expect feed.all(article => listed.any(entry => answers_to(article, entry.identifier)))
     expect Set.of(feed.map(article => copy article.id)).size == feed.size
   }
 }
@@ -538,7 +513,8 @@ test "a published id lasts, unless it gives way to another published one" (histo
   for today, listing in history {
     feed = record.merge(entries_of(listing), everyone, tight, day(today))
     for id in published {
-      [heir] = record.articles.filter(article => article.answers_to(id)) else panic("{id} is lost")
+      [heir] =
+        articles_in(record).filter(article => answers_to(article, id)) else panic("{id} is lost")
       expect published.has(heir.id)
     }
 
@@ -555,36 +531,15 @@ test "titles never affect which articles there are" (history: History) {
   }
 }
 
-// In these histories, blogs also leave the config and come back, and have all kinds of grounds.
-// The runs are many and small, so that articles are often recorded before they turn out to be one.
-data Grounded { drawn: Drawn, is_on_own_site: Bool, published: Several? }
-type GroundedListing = List<Grounded> where it.size <= 3
-data Run { listing: GroundedListing, taken_out: Few? }
-type Runs = List<Run> where it.size <= 20
-
-fn Run.blogs(self) -> Set<Text> {
-  var blogs = copy everyone
-  if @taken_out is some(blog) { _ = blogs.swap_remove("{blog}") }
-  blogs
-}
-
-fn Run.listed(self) -> List<Entry> {
-  @listing.filter(one => one.drawn.blog != @taken_out).map(one => Entry {
-    ..entries_of([one.drawn])[0],
-    is_on_own_site: one.is_on_own_site,
-    published: one.published.map(number => day(number)),
-  })
-}
-
 test "an article stays with a blog in the config, unless another has better grounds" (runs: Runs) {
   var record = Record.new()
   for today, run in runs {
-    before = copy record.articles
+    before = articles_in(record)
     for article in record.merge(run.listed(), run.blogs(), roomy, day(today)) {
       expect run.blogs().has(article.home.blog)
 
       // When several turn out to be one, it can only stay with one of their blogs.
-      homes = before.filter(was => article.answers_to(was.id)).map(was => copy was.home)
+      homes = before.filter(was => answers_to(article, was.id)).map(was => copy was.home)
       staying = homes.filter(home => run.blogs().has(home.blog))
       expect staying.all(home => article.home.rank() <= home.rank())
       expect staying.has(article.home) or staying.all(home => article.home.rank() < home.rank())
@@ -606,7 +561,7 @@ test "under a blog's name is the latest that it wrote, however articles join or 
     for article in record.merge(listed, run.blogs(), roomy, day(100)) {
       own = ever_listed
         .filter(entry => entry.blog == article.home.blog)
-        .filter(entry => article.answers_to(entry.identifier))
+        .filter(entry => answers_to(article, entry.identifier))
 
       expect own.max_by(entry => entry.changed else Moment.epoch())?.revision == article.revision
     }
@@ -622,11 +577,11 @@ test "a blog with one file shows its first copy with the latest date, unless it'
     listed = run.listed().map(entry => Entry { ..entry, blog: "a", file: "a.xml" })
     ever_listed.extend(listed)
     for article in record.merge(listed, everyone, roomy, day(100)) {
-      own = listed.filter(entry => article.answers_to(entry.identifier))
+      own = listed.filter(entry => answers_to(article, entry.identifier))
       date = own.filter_map(entry => entry.changed).max()
       is_backdated = date is not none
         and ever_listed.any(
-          had => article.answers_to(had.identifier) and is_before(date, had.changed)
+          had => answers_to(article, had.identifier) and is_before(date, had.changed)
         )
 
       expect is_backdated
@@ -692,8 +647,9 @@ test "whoever carries whichever versions, its own blog's latest is shown" (runs:
     if copies.is_empty() { continue }
     listed = copies.map(one => post("{one.blog}", "1", "x", "{one.version}", Int(one.version)))
     for one in copies { latest[one.blog] = max(latest[one.blog], one.version) }
-    shown = record.run(listed)
-    expect shown == "1={latest[record.articles[0].home.blog.to_int() else panic("it's a number")]}"
+    shown = feed_after(edit record, listed)
+    expect shown
+      == "1={latest[articles_in(record)[0].home.blog.to_int() else panic("it's a number")]}"
   }
 }
 
@@ -720,32 +676,6 @@ test "a text never replaces one with a later date" (dates: [Several?; 4], runs: 
       if own?.changed is some(date) and date <= day(today) { latest_date = max(latest_date, date) }
     }
   }
-}
-
-// In these histories, a blog's two files go back and forth among a few texts and dates.
-type Three = u8 where it < 3
-data Fetched { text: Three, dated: Three? }
-type Fetch = both(Fetched) | each_file(Fetched?, Fetched?) | same_date(Three, Three, Three?)
-type Fetches = List<Fetch> where it.size <= 30
-
-fn Fetch.listed(self) -> List<Entry> {
-  files: List<Fetched?> = match self {
-    :both(one) => [one, one]
-    :each_file(first, second) => [first, second]
-    :same_date(first, second, dated) => [
-      Fetched { text: first, dated },
-      Fetched { text: second, dated },
-    ]
-  }
-
-  var listed = List<Entry>()
-  for file, fetched in files {
-    some(one) = fetched else continue
-    entry = post("a", "1", "x", "{one.text}", one.dated.map(date => Int(date)))
-    listed.push(Entry { ..entry, file: "{file}" })
-  }
-
-  listed
 }
 
 test "what a blog last wrote is shown, even if it wrote the same before" (fetches: Fetches) {
@@ -852,29 +782,12 @@ test "running again changes nothing, however texts go back and forth" (runs: Dou
   }
 }
 
-// In these histories, post n is at address n, and belongs to blog n % 4. Another blog's pick links
-// to its post when it's first listed, and to any address after that.
-data Pick { blog: Few, post: Several, later_link: Several }
-type Picks = List<Pick> where it.size <= 6
 data Edition { posts: List<Several>, picks: Picks }
 type Editions = List<Edition> where it.size <= 6
 
-fn original(number: Int) -> Entry {
-  post("{number % 4}", "post {number}", "{number}", "original {number}", 1)
-}
-
-fn Pick.identifier(self) -> Text { "{@blog} on {@post}" }
-
-fn Pick.linking_to(self, address: Int) -> Entry {
-  Entry {
-    ..post("{@blog}", @identifier(), "{address}", "pick", 2),
-    is_on_own_site: address % 4 == @blog,
-  }
-}
-
 // Expects the posts that are listed or picked, each once, under its own id and in its own words.
 // Only a post whose blog has left the config is in the words of a pick.
-fn Record.expect_posts(edit self, posts: [Several], picks: [Pick], left: Few? = none) {
+fn expect_posts(edit record: Record, posts: [Several], picks: [Pick], left: Few? = none) {
   own = posts.filter(number => number % 4 != left)
   picked = picks.filter(pick => pick.blog != left)
   listed =
@@ -885,8 +798,8 @@ fn Record.expect_posts(edit self, posts: [Several], picks: [Pick], left: Few? = 
 
   blogs = Run { listing: [], taken_out: left }.blogs()
   for _ in 0..2 {
-    self = reloaded(self)
-    feed = @merge(listed, blogs, roomy, day(100))
+    record = reloaded(record)
+    feed = record.merge(listed, blogs, roomy, day(100))
     expect feed.map(one => (copy one.id, copy one.revision.title.text)).sorted()
       == expected.sorted()
   }
@@ -912,12 +825,12 @@ test "whatever reposts link to later, each post is in the feed once, under its o
       picks.filter_map(pick => Pick { ..pick, later_link: try Several.of(pick.later_link + 1) })
     picks = drawn + moved
     seen.extend(picks.map(pick => pick.identifier()))
-    record.expect_posts(edition.posts, picks)
+    expect_posts(edit record, edition.posts, picks)
   }
 
   // Articles then pass to the picks' blogs, and the posts that were yet to come are published.
-  record.expect_posts(published.keys(), picks, left)
-  record.expect_posts([0, 1, 2, 3, 4, 5, 6], picks, left)
+  expect_posts(edit record, published.keys(), picks, left)
+  expect_posts(edit record, [0, 1, 2, 3, 4, 5, 6], picks, left)
 }
 
 test "running again gives the same feed, however articles pass between blogs" (runs: Runs) {
@@ -944,7 +857,7 @@ test "however articles join or pass, a hidden link is never shown, and a second 
     // With room for all, nothing is left out by a URL that's warned of.
     is_unmatched = record.unmatched(hide).has(address)
     for entry in listed {
-      is_shown = feed.any(article => article.answers_to(entry.identifier))
+      is_shown = feed.any(article => answers_to(article, entry.identifier))
       expect is_shown or not is_unmatched
     }
 
@@ -1022,11 +935,11 @@ test "where sites are nested, a link is only grounds for the nearest, and a seco
   record.note_home_pages(Map.of([0, 1, 2, 3], n => ("{n}", Set.of([Address(home_pages[n])]))))
   for today, run in runs {
     listed = run.listed().map(entry => nested(entry))
-    before = copy record.articles
+    before = articles_in(record)
     feed = record.merge(listed, run.blogs(), roomy, day(today))
     for article in feed {
-      own = listed.filter(entry => article.answers_to(entry.identifier))
-      if before.any(was => article.answers_to(was.id)) { continue }
+      own = listed.filter(entry => answers_to(article, entry.identifier))
+      if before.any(was => answers_to(article, was.id)) { continue }
 
       // Of a new article's copies that all have one link, a nearest one wins.
       if own.all(entry => entry.revision.link == own[0].revision.link) {
