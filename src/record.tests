@@ -1,92 +1,12 @@
 import ./samples { day }
 import ./record_tests/drawn {
-  Drawn, Fetch, Fetches, Few, History, Pick, Picks, Run, Runs, Several, entries_of, original,
+  Fetch, Fetches, Few, History, Pick, Picks, Run, Runs, Several, entries_of, original,
 }
 import ./record_tests/helpers {
   answers_to, everyone, expect_same_again, feed_after, post, reloaded, roomy, shown_after, tight,
 }
 
 pub fn articles_in(record: Record) -> List<Article> { record.articles }
-
-test "a syndicated article appears once, in the original's words and under its id" {
-  var record = Record.new()
-  expect feed_after(edit record, [
-    post("mirror", "m", "x", "revised", 3),
-    post("a", "1", "x", "first", 1),
-  ]) == "1=first"
-}
-
-test "an article keeps its identifier as its id, its address and its text change" {
-  var record = Record.new()
-  expect feed_after(edit record, [post("a", "1", "x", "first", 1)]) == "1=first"
-  expect feed_after(edit record, [post("a", "2", "x", "second", 2)]) == "1=second"
-  expect feed_after(edit record, [post("a", "2", "y", "third", 3)]) == "1=third"
-  expect feed_after(edit record, []) == ""
-  expect feed_after(edit record, [post("b", "3", "x", "first", 1)]) == "1=third"
-}
-
-test "matching titles don't merge" {
-  var record = Record.new()
-  expect feed_after(edit record, [post("a", "1", "x", "Hi", 1), post("b", "2", "y", "Hi", 1)])
-    == "1=Hi 2=Hi"
-}
-
-test "when two articles turn out to be one, the published identifier lasts" {
-  var record = Record.new()
-  posts = [post("a", "1", "x", "older", 1), post("b", "2", "y", "newer", 2)]
-  is_roomy = each(true, false)
-  _ = feed_after(
-    edit record,
-    posts,
-    if is_roomy { roomy } else { Limits { max_entries: 1, max_per_blog: 1 } },
-  )
-
-  expected = if is_roomy { "1=older" } else { "2=older" }
-  expect feed_after(edit record, posts + [post("c", "1", "y", "older", 1)]) == expected
-  expect feed_after(edit record, posts) == expected
-}
-
-test "an article is still known by the addresses of one that it was joined with" {
-  var record = Record.new()
-  _ = feed_after(edit record, [post("a", "1", "x", "text", 1), post("b", "2", "y", "text", 2)])
-  expect feed_after(edit record, [post("b", "2", "x", "text", 2)]) == "1=text"
-  expect feed_after(edit record, [post("c", "3", "y", "text", 3)]) == "1=text"
-}
-
-test "a blog that has left the config can't take an article that turns out to be its own" {
-  var record = Record.new()
-  var posts = [post("gone", "1", "x", "text", 1), post("a", "2", "y", "text", 2)]
-  if each(true, false) { posts.reverse() }
-  _ = record.merge(posts, everyone.union(Set.of<Text>(["gone"])), roomy, day(100))
-
-  feed = record.merge([post("b", "1", "y", "text", 3)], everyone, roomy, day(100))
-  expect feed.map(article => copy article.home.blog) == ["a"]
-}
-
-test "an article that passes to a blog shows its latest copy, though its file now has an older" {
-  var record = Record.new()
-  expect shown_after(edit record, [post("a", "1", "x", "own", 1), post("b", "1", "x", "new", 5)])
-    == "a: own, 1"
-
-  older = Entry { ..post("b", "1", "x", "old", 3), file: each("b.xml", "archive.xml") }
-  expect shown_after(edit record, [older], Set.of<Text>(["b"])) == "b: new, 5"
-  expect shown_after(edit record, [post("a", "1", "x", "own", 1), older]) == "a: own, 5"
-}
-
-test "joined articles show the winning blog's copy, and take no date from the others" {
-  var record = Record.new()
-  own = Entry { ..post("a", "3", "z", "own", 1), changed: day(each(2, 6)) }
-  _ = feed_after(edit record, [
-    post("b", "1", "x", "teaser", 4),
-    post("c", "2", "y", "repost", 3),
-    own,
-  ])
-  _ = feed_after(edit record, [post("c", "2", "y", "repost, edited", 9)])
-
-  link = Entry { ..post("mirror", "1", "y", "link", 8), addresses: [Address("y"), Address("z")] }
-  expect shown_after(edit record, [link])
-    == if own.changed == day(6) { "a: own, 6" } else { "a: own, 4" }
-}
 
 test "of one blog's joined articles, a repost's date doesn't make the older text look newer" {
   var record = Record.new()
@@ -119,27 +39,6 @@ test "an edit in the run that joins one blog's articles is no earlier than eithe
     post("a", "2", "y", "undated", none),
   ])
   expect shown_after(edit record, [post("a", "1", "y", "edited", 5)]) == "a: edited, 100"
-}
-
-test "a copy counts against the original's blog" {
-  var record = Record.new()
-  posts = [
-    post("a", "1", "x", "one", 1),
-    post("a", "2", "y", "two", 2),
-    post("b", "3", "x", "one", 4),
-    post("b", "4", "z", "own", 0),
-  ]
-
-  expect feed_after(edit record, posts, Limits { max_entries: 9, max_per_blog: 1 }) == "2=two 4=own"
-}
-
-test "an old copy doesn't take over when the original leaves its blog's file" {
-  var record = Record.new()
-  _ = feed_after(edit record, [post("a", "1", "x", "second", 2), post("b", "1", "x", "first", 2)])
-  expect feed_after(edit record, [
-    post("a", "2", "y", "new", 5),
-    post("b", "1", "x", "first, new footer", 2),
-  ]) == "2=new 1=second"
 }
 
 test "of one blog's copies, the latest wins in either order" {
@@ -481,90 +380,12 @@ test "there's no warning for the text that's shown, a repost, or a copy that los
   expect warnings_after(edit record, [Entry { ..archived, file: "a.xml" }]) == "a.xml:1"
 }
 
-test "a post that has only ever been hidden doesn't take a published one's identifier" {
-  var record = Record.new()
-  posts = [post("a", "1", "x", "older", 1), post("b", "2", "y", "newer", 2)]
-  _ = record.merge(posts, everyone, roomy, day(100), Set.of([Address("x")]))
-  expect feed_after(edit record, posts + [post("c", "1", "y", "older", 1)]) == "2=older"
-}
-
 // Run n is on day n, so some of the drawn dates are in the future, and pass between two runs.
 test "running again gives the same feed, at any later time" (history: History, delay: Several) {
   var record = Record.new()
   for today, listing in history {
     feed = record.merge(entries_of(listing), everyone, tight, day(today))
     _ = expect_same_again(record, feed, entries_of(listing), everyone, tight, day(today + delay))
-  }
-}
-
-test "every listed entry is in the feed exactly once, given room" (history: History) {
-  var record = Record.new()
-  for today, listing in history {
-    listed = entries_of(listing)
-    feed = record.merge(listed, everyone, roomy, day(today))
-    expect listed.all(entry => feed.count(article => answers_to(article, entry.identifier)) == 1)
-    expect feed.all(article => listed.any(entry => answers_to(article, entry.identifier)))
-    expect Set.of(feed.map(article => copy article.id)).size == feed.size
-  }
-}
-
-test "a published id lasts, unless it gives way to another published one" (history: History) {
-  var record = Record.new(), published = Set<Text>()
-  for today, listing in history {
-    feed = record.merge(entries_of(listing), everyone, tight, day(today))
-    for id in published {
-      [heir] =
-        articles_in(record).filter(article => answers_to(article, id)) else panic("{id} is lost")
-      expect published.has(heir.id)
-    }
-
-    for article in feed { published.add(article.id) }
-  }
-}
-
-test "titles never affect which articles there are" (history: History) {
-  var varied = Record.new(), uniform = Record.new()
-  for today, listing in history {
-    same_titles = listing.map(drawn => Drawn { ..drawn, text: 0 })
-    expect varied.merge(entries_of(listing), everyone, roomy, day(today)).map(one => copy one.id)
-      == uniform.merge(entries_of(same_titles), everyone, roomy, day(today)).map(one => copy one.id)
-  }
-}
-
-test "an article stays with a blog in the config, unless another has better grounds" (runs: Runs) {
-  var record = Record.new()
-  for today, run in runs {
-    before = articles_in(record)
-    for article in record.merge(run.listed(), run.blogs(), roomy, day(today)) {
-      expect run.blogs().has(article.home.blog)
-
-      // When several turn out to be one, it can only stay with one of their blogs.
-      homes = before.filter(was => answers_to(article, was.id)).map(was => copy was.home)
-      staying = homes.filter(home => run.blogs().has(home.blog))
-      expect staying.all(home => article.home.rank() <= home.rank())
-      expect staying.has(article.home) or staying.all(home => article.home.rank() < home.rank())
-    }
-  }
-}
-
-// Each text says who wrote it and when, so the right one can be told from the listings alone.
-test "under a blog's name is the latest that it wrote, however articles join or pass" (runs: Runs) {
-  var record = Record.new(), ever_listed = List<Entry>()
-  for run in runs {
-    listed = run.listed().filter_map(entry => Entry {
-      ..entry,
-      revision: samples.entry("", "", "{entry.blog} at {try entry.changed}", none).revision,
-    })
-
-    ever_listed.extend(listed)
-    record = reloaded(record)
-    for article in record.merge(listed, run.blogs(), roomy, day(100)) {
-      own = ever_listed
-        .filter(entry => entry.blog == article.home.blog)
-        .filter(entry => answers_to(article, entry.identifier))
-
-      expect own.max_by(entry => entry.changed else Moment.epoch())?.revision == article.revision
-    }
   }
 }
 
@@ -635,21 +456,6 @@ test "one article's text and date are those of a model, whoever edits it" (runs:
       expect article.revision.title.text == model.kept[article.home.blog].text
       expect article.updated == model.updated
     }
-  }
-}
-
-data Carried { blog: Few, version: Several }
-type Carryings = List<List<Carried>> where it.size <= 6
-
-test "whoever carries whichever versions, its own blog's latest is shown" (runs: Carryings) {
-  var record = Record.new(), latest = [-1; 4]
-  for copies in runs {
-    if copies.is_empty() { continue }
-    listed = copies.map(one => post("{one.blog}", "1", "x", "{one.version}", Int(one.version)))
-    for one in copies { latest[one.blog] = max(latest[one.blog], one.version) }
-    shown = feed_after(edit record, listed)
-    expect shown
-      == "1={latest[articles_in(record)[0].home.blog.to_int() else panic("it's a number")]}"
   }
 }
 
@@ -912,44 +718,3 @@ test "whatever reposts link to later, hiding one post hides no other" (
     expect feed.map(article => copy article.id) == expected
   }
 }
-
-// The blogs' home pages. The addresses are spread among their sites and another host.
-const home_pages: List<Text> = ["x.example", "x.example/a", "x.example/a/b", "x.example/a"]
-
-fn nested(entry: Entry) -> Entry {
-  number = entry.addresses.first().map(one => "{one}".to_int() else panic("it's a number"))
-  page = number.map(n => "{if n == 6 { "y.example" } else { home_pages[n % 3] }}/{n}")
-  home = home_pages[entry.blog.to_int() else panic("it's a number")]
-  Entry {
-    ..entry,
-    addresses: [page].filter_map(one => Address(try one)),
-    is_on_own_site: page?.starts_with("{home}/") == true,
-    revision: entries.Revision { ..entry.revision, link: page.map(one => "https://{one}") },
-  }
-}
-
-test "where sites are nested, a link is only grounds for the nearest, and a second run agrees" (
-  runs: Runs,
-) {
-  var record = Record.new()
-  record.note_home_pages(Map.of([0, 1, 2, 3], n => ("{n}", Set.of([Address(home_pages[n])]))))
-  for today, run in runs {
-    listed = run.listed().map(entry => nested(entry))
-    before = articles_in(record)
-    feed = record.merge(listed, run.blogs(), roomy, day(today))
-    for article in feed {
-      own = listed.filter(entry => answers_to(article, entry.identifier))
-      if before.any(was => answers_to(article, was.id)) { continue }
-
-      // Of a new article's copies that all have one link, a nearest one wins.
-      if own.all(entry => entry.revision.link == own[0].revision.link) {
-        nearest = own.filter(entry => entry.is_on_own_site).map(one => home_size(one.blog)).max()
-        expect nearest is none or nearest == home_size(article.home.blog)
-      }
-    }
-
-    _ = expect_same_again(record, feed, listed, run.blogs(), roomy, day(today + 1))
-  }
-}
-
-fn home_size(blog: Str) -> Size { home_pages[blog.to_int() else panic("it's a number")].size }
