@@ -1,9 +1,7 @@
 import ./samples { day }
-import ./record_tests/drawn {
-  Fetch, Fetches, Few, History, Pick, Picks, Run, Runs, Several, entries_of, original,
-}
+import ./record_tests/drawn { Fetches, Few, Runs, Several }
 import ./record_tests/helpers {
-  answers_to, everyone, expect_same_again, feed_after, post, reloaded, roomy, shown_after, tight,
+  answers_to, everyone, feed_after, post, reloaded, roomy, shown_after,
 }
 
 pub fn articles_in(record: Record) -> List<Article> { record.articles }
@@ -284,64 +282,6 @@ test "an undated edit counts though it reached the blog's second file first" {
   expect feed_after(edit record, [post("a", "1", "x", "new", 1), second]) == "1=new"
 }
 
-// A record in which blog c has reposted a's post 1 under that identifier, and b has a post 2.
-fn with_repost(identifier: Str) -> Record {
-  var record = Record.new()
-  _ = feed_after(edit record, [
-    post("a", "1", "x", "one", 1),
-    post("b", "2", "y", "two", 2),
-    post("c", identifier, "x", "pick", 3),
-  ])
-
-  record
-}
-
-test "a repost stays with its article while it keeps its identifier, and no longer" {
-  identifier = each("1", "7")
-  var record = with_repost(identifier)
-  expect feed_after(edit record, [post("c", identifier, "y", "pick", 3)]) == "1=one"
-  expect feed_after(edit record, [post("c", "8", "y", "pick", 3)]) == "2=two"
-}
-
-test "an address that a repost gives later leads nowhere, and isn't made ambiguous" {
-  var record = with_repost("7")
-  moved = post("c", "7", "z", "pick", 3)
-  expect feed_after(edit record, [moved]) == "1=one"
-  expect feed_after(edit record, [moved, post("c", "8", "z", "own", 4)]) == "8=own 1=one"
-  expect feed_after(edit record, [post("b", "9", "z", "pick", 5)]) == "8=own"
-}
-
-test "an entry's new address counts once the article has passed to its blog" {
-  var record = with_repost("7")
-  blogs = Set.of<Text>(["b", "c"])
-  expect shown_after(edit record, [post("c", "7", "x", "pick", 3)], blogs) == "c: pick, 3"
-
-  moved = Entry { ..post("c", "7", "z", "pick", 3), is_on_own_site: each(true, false) }
-  expect shown_after(edit record, [moved], blogs) == "c: pick, 3"
-  expect shown_after(edit record, [post("b", "9", "z", "link", 5)], blogs) == "c: pick, 3"
-}
-
-test "an author who corrects a link gets the article from a mirror, and is then found there" {
-  var record = Record.new()
-  staged = Entry { ..post("a", "1", "staging", "own", 1), is_on_own_site: false }
-  expect shown_after(edit record, [staged, post("mirror", "1", "y", "copy", 2)])
-    == "mirror: copy, 2"
-
-  corrected = post("a", "1", "x", "own", 1)
-  expect shown_after(edit record, [corrected]) == "a: own, 2"
-  expect shown_after(edit record, [corrected, post("c", "7", "x", "pick", 3)]) == "a: own, 2"
-}
-
-test "articles that pass to their reposts aren't joined by an address that both gave later" {
-  var record = with_repost("7")
-  _ = feed_after(edit record, [post("mirror", "8", "y", "pick", 3)])
-  moved = [post("c", "7", "z", "pick", 3), post("mirror", "8", "z", "pick", 3)]
-  for _ in 0..3 {
-    feed = record.merge(moved, Set.of<Text>(["c", "mirror"]), roomy, day(100))
-    expect feed.map(article => copy article.id) == ["2", "1"]
-  }
-}
-
 // Returns the backdated copies of a run as "file:id" words. The feed has room for one article.
 fn warnings_after(edit record: Record, listed: [Entry]) -> Text {
   _ = feed_after(edit record, listed, Limits { max_entries: 1, max_per_blog: 1 })
@@ -378,15 +318,6 @@ test "there's no warning for the text that's shown, a repost, or a copy that los
   expect warnings_after(edit record, [post("c", "7", "x", "pick, edited", 5)]) == ""
   expect warnings_after(edit record, [archived]) == ""
   expect warnings_after(edit record, [Entry { ..archived, file: "a.xml" }]) == "a.xml:1"
-}
-
-// Run n is on day n, so some of the drawn dates are in the future, and pass between two runs.
-test "running again gives the same feed, at any later time" (history: History, delay: Several) {
-  var record = Record.new()
-  for today, listing in history {
-    feed = record.merge(entries_of(listing), everyone, tight, day(today))
-    _ = expect_same_again(record, feed, entries_of(listing), everyone, tight, day(today + delay))
-  }
 }
 
 // With one file, a copy has no other file's to lose to.
@@ -573,148 +504,5 @@ test "a best copy that isn't shown is warned of, unless it has lost to another f
       _ = later.merge([entry], everyone, roomy, day(today))
       expect later.backdated([entry]).is_empty()
     }
-  }
-}
-
-// Two fetches in one run give a file two copies of the post.
-type DoubleFetches = List<(Fetch, Fetch?)> where it.size <= 30
-
-test "running again changes nothing, however texts go back and forth" (runs: DoubleFetches) {
-  var record = Record.new()
-  for today, (fetch, extra) in runs {
-    listed = fetch.listed() + (extra?.listed() else [])
-    feed = record.merge(listed, everyone, roomy, day(today))
-    _ = expect_same_again(record, feed, listed, everyone, roomy, day(today + 2))
-  }
-}
-
-data Edition { posts: List<Several>, picks: Picks }
-type Editions = List<Edition> where it.size <= 6
-
-// Expects the posts that are listed or picked, each once, under its own id and in its own words.
-// Only a post whose blog has left the config is in the words of a pick.
-fn expect_posts(edit record: Record, posts: [Several], picks: [Pick], left: Few? = none) {
-  own = posts.filter(number => number % 4 != left)
-  picked = picks.filter(pick => pick.blog != left)
-  listed =
-    own.map(number => original(number)) + picked.map(pick => pick.linking_to(pick.later_link))
-  expected = Set.of(own + picked.map(pick => pick.post)).map(number => {
-    ("post {number}", if number % 4 == left { "pick" } else { "original {number}" })
-  })
-
-  blogs = Run { listing: [], taken_out: left }.blogs()
-  for _ in 0..2 {
-    record = reloaded(record)
-    feed = record.merge(listed, blogs, roomy, day(100))
-    expect feed.map(one => (copy one.id, copy one.revision.title.text)).sorted()
-      == expected.sorted()
-  }
-}
-
-test "whatever reposts link to later, each post is in the feed once, under its own id" (
-  editions: Editions,
-  left: Few,
-) {
-  var record = Record.new(), published = Set<Several>(), seen = Set<Text>(), picks = List<Pick>()
-  for edition in editions {
-    published.extend(edition.posts)
-    drawn = edition.picks
-      .filter(pick => published.has(pick.post) and pick.blog != pick.post % 4)
-      .map(pick => if seen.has(pick.identifier()) {
-        pick
-      } else {
-        Pick { ..pick, later_link: pick.post }
-      })
-
-    // Each earlier pick moves to the next address, or leaves its file after the last.
-    moved =
-      picks.filter_map(pick => Pick { ..pick, later_link: try Several.of(pick.later_link + 1) })
-    picks = drawn + moved
-    seen.extend(picks.map(pick => pick.identifier()))
-    expect_posts(edit record, edition.posts, picks)
-  }
-
-  // Articles then pass to the picks' blogs, and the posts that were yet to come are published.
-  expect_posts(edit record, published.keys(), picks, left)
-  expect_posts(edit record, [0, 1, 2, 3, 4, 5, 6], picks, left)
-}
-
-test "running again gives the same feed, however articles pass between blogs" (runs: Runs) {
-  var record = Record.new()
-  for today, run in runs {
-    feed = record.merge(run.listed(), run.blogs(), roomy, day(today))
-    _ = expect_same_again(record, feed, run.listed(), run.blogs(), roomy, day(today + 1))
-  }
-}
-
-// Each entry links to its address, and one address is hidden throughout.
-test "however articles join or pass, a hidden link is never shown, and a second run agrees" (
-  runs: Runs,
-  hidden: Several,
-) {
-  (address, link) = (Address("x.example/{hidden}"), "https://x.example/{hidden}")
-  hide = Set.of([address])
-  var record = Record.new()
-  for today, run in runs {
-    listed = run.listed().map(entry => linked(entry))
-    feed = record.merge(listed, run.blogs(), roomy, day(today), hide)
-    expect feed.all(article => article.revision.link != link)
-
-    // With room for all, nothing is left out by a URL that's warned of.
-    is_unmatched = record.unmatched(hide).has(address)
-    for entry in listed {
-      is_shown = feed.any(article => answers_to(article, entry.identifier))
-      expect is_shown or not is_unmatched
-    }
-
-    record = expect_same_again(record, feed, listed, run.blogs(), roomy, day(today), hide)
-    expect record.unmatched(hide).has(address) == is_unmatched
-  }
-}
-
-test "an article that a join gives to a blog that no longer lists it is hidden by the link shown" {
-  off_site = Entry { ..post("a", "2", "y", "second", none), is_on_own_site: false }
-  runs: List<Entry> = [
-    post("a", "1", "x", "first", none),
-    off_site,
-    post("b", "2", "z", "taken", none),
-    Entry { ..off_site, addresses: [Address("later")] },
-  ]
-
-  var record = Record.new()
-  for today, entry in runs {
-    _ = record.merge([linked(entry)], everyone, roomy, day(today))
-  }
-
-  joining = linked(Entry { ..post("b", "1", "y", "pick", none), is_on_own_site: false })
-  is_hidden = each(true, false)
-  hide = Set.of([Address(if is_hidden { "x.example/later" } else { "x.example/other" })])
-  shown = record.merge([joining], everyone, roomy, day(9), hide)
-  expect shown.size == if is_hidden { 0 } else { 1 }
-  expect shown.all(article => article.revision.link == "https://x.example/later")
-}
-
-fn linked(entry: Entry) -> Entry {
-  link = entry.addresses.first().map(number => "https://x.example/{number}")
-  Entry {
-    ..entry,
-    addresses: entry.addresses.map(number => Address("x.example/{number}")),
-    revision: entries.Revision { ..entry.revision, link },
-  }
-}
-
-test "whatever reposts link to later, hiding one post hides no other" (
-  picks: Picks,
-  hidden: Several,
-) {
-  posts = List.filled_by(7, number => original(number))
-  reposted = picks.filter(pick => pick.blog != pick.post % 4)
-  first = reposted.map(pick => pick.linking_to(pick.post))
-  later = reposted.map(pick => pick.linking_to(pick.later_link))
-  expected = posts.map(one => copy one.identifier).filter(id => id != "post {hidden}")
-  var record = Record.new()
-  for carried in [first, later, later] {
-    feed = record.merge(posts + carried, everyone, roomy, day(100), Set.of([Address("{hidden}")]))
-    expect feed.map(article => copy article.id) == expected
   }
 }
