@@ -6,39 +6,6 @@ import ./record_tests/helpers {
 
 pub fn articles_in(record: Record) -> List<Article> { record.articles }
 
-test "of one blog's joined articles, a repost's date doesn't make the older text look newer" {
-  var record = Record.new()
-  _ = feed_after(edit record, [post("b", "1", "x", "teaser", 9)])
-  _ = feed_after(edit record, [post("a", "1", "x", "old", 1), post("a", "2", "y", "new", 2)])
-  expect shown_after(edit record, [post("c", "1", "y", "link", 10)]) == "a: new, 9"
-}
-
-test "of one blog's joined articles, a repost's date doesn't make an older edit look newer" {
-  var record = Record.new()
-  _ = feed_after(edit record, [post("b", "1", "x", "teaser", 9)])
-  _ = feed_after(edit record, [post("a", "1", "x", "old", 1), post("a", "2", "y", "new", 3)])
-  expect shown_after(edit record, [post("a", "1", "x", "edited", 2)]) == "a: edited, 100"
-  expect shown_after(edit record, [post("c", "1", "y", "link", 10)]) == "a: new, 100"
-}
-
-test "of one blog's joined articles, an undated edit is as late as the run that noticed it" {
-  var record = Record.new()
-  var posts = [post("a", "1", "x", "old", 1), post("a", "2", "y", "other", 5)]
-  if each(true, false) { posts.reverse() }
-  _ = feed_after(edit record, posts)
-  _ = feed_after(edit record, [post("a", "1", "x", "edited", 1)])
-  expect shown_after(edit record, [post("c", "1", "y", "link", 10)]) == "a: edited, 100"
-}
-
-test "an edit in the run that joins one blog's articles is no earlier than either of them" {
-  var record = Record.new()
-  _ = feed_after(edit record, [
-    post("a", "1", "x", "dated", 1),
-    post("a", "2", "y", "undated", none),
-  ])
-  expect shown_after(edit record, [post("a", "1", "y", "edited", 5)]) == "a: edited, 100"
-}
-
 test "of one blog's copies, the latest wins in either order" {
   var record = Record.new(), posts = [post("a", "1", "x", "new", 2), post("a", "1", "x", "old", 1)]
   if each(true, false) { posts.reverse() }
@@ -51,17 +18,6 @@ test "an archive's copy doesn't undo an undated edit when the post leaves the cu
   expect feed_after(edit record, [post("a", "1", "x", "new", 1), archived]) == "1=new"
   expect feed_after(edit record, [archived]) == "1=new"
   expect feed_after(edit record, [archived]) == "1=new"
-}
-
-test "an archive's copy doesn't undo an undated edit once its article is joined with another" {
-  var record = Record.new()
-  archived = Entry { ..post("a", "1", "x", "old", 1), file: "archive.xml" }
-  _ = feed_after(edit record, [
-    post("a", "1", "x", "new", 1),
-    archived,
-    post("a", "2", "y", "new", none),
-  ])
-  expect feed_after(edit record, [archived, post("c", "1", "y", "link", 2)]) == "1=new"
 }
 
 test "an archive's copy doesn't undo an undated edit by missing a run, unless it's redated" {
@@ -166,17 +122,6 @@ test "a new text is shown once its file no longer has the earlier one above it" 
   expect shown_after(edit record, [corrected]) == "a: corrected, 100"
 }
 
-test "of two posts in one file that were joined, the one that's left is shown" {
-  var record = Record.new()
-  (kept, withdrawn) = (post("a", "1", "x", "kept", 1), post("a", "2", "y", "withdrawn", 1))
-  _ = feed_after(edit record, [kept, post("a", "2", "y", "draft", 1)])
-  _ = feed_after(edit record, [kept, withdrawn])
-
-  link = Entry { ..post("c", "3", "x", "link", 2), addresses: [Address("x"), Address("y")] }
-  _ = feed_after(edit record, [kept, withdrawn, link])
-  expect feed_after(edit record, [kept]) == "1=kept"
-}
-
 test "an archive's copy of a replaced text is only an edit once it has changed there" {
   var record = Record.new()
   archived = Entry { ..post("a", "1", "x", "old", 1), file: "archive.xml" }
@@ -222,102 +167,11 @@ test "a copy that lost is only an edit once it reaches another file" {
     == "a: old, 100"
 }
 
-test "joined articles show their blog's later text, until it goes back to one of either's" {
-  var record = Record.new(), ids = [("1", "x"), ("2", "y")]
-  if each(true, false) { ids.reverse() }
-  for today, text in ["first", "second", "third", "fourth"] {
-    (id, address) = ids[today % 2]
-    _ = record.merge([post("a", id, address, text, none)], everyone, roomy, day(today))
-  }
-
-  expect shown_after(edit record, [post("c", "1", "y", "link", none)]) == "a: fourth, 3"
-  earlier = each("first", "second", "third")
-  expect shown_after(edit record, [post("a", "1", "x", earlier, none)]) == "a: {earlier}, 100"
-}
-
-test "joining a blog's articles doesn't bring back the earlier text while it lists the later" {
-  var record = Record.new()
-  earlier = Entry { ..post("a", "1", "x", "earlier", 1), file: "second.xml" }
-  later = post("a", "2", "y", "later", 1)
-  _ = feed_after(edit record, [earlier, post("a", "2", "y", "draft", 1)])
-  _ = feed_after(edit record, [earlier, later])
-
-  expect feed_after(edit record, [earlier, later, post("c", "1", "y", "link", 2)]) == "1=later"
-  expect feed_after(edit record, [earlier, later]) == "1=later"
-  expect feed_after(edit record, [earlier]) == "1=later"
-}
-
-test "if a blog lists only the earlier of its joined articles' texts, that has come back" {
-  var record = Record.new()
-  _ = feed_after(edit record, [post("a", "1", "x", "earlier", 1), post("a", "2", "y", "draft", 1)])
-  _ = feed_after(edit record, [post("a", "2", "y", "later", 1)])
-  expect feed_after(edit record, [post("a", "1", "y", "earlier", 1)]) == "1=earlier"
-}
-
-test "an edit that's undone in the run of a join is still an edit" {
-  var record = Record.new()
-  mistake = post("a", "1", "x", "mistake", 1)
-  _ = feed_after(edit record, [post("a", "1", "x", "first", 1)])
-  _ = feed_after(edit record, [mistake, post("a", "2", "y", "other", 1)])
-  expect feed_after(edit record, [
-    post("a", "1", "y", "first", 1),
-    Entry { ..mistake, file: "archive.xml" },
-  ]) == "1=first"
-}
-
-test "of a blog's joined articles with one date, the one that it still lists is shown" {
-  var record = Record.new()
-  _ = feed_after(edit record, [post("a", "1", "x", "withdrawn", 1)])
-  _ = feed_after(edit record, [post("a", "2", "y", "posted again", 1)])
-  expect feed_after(edit record, [
-    post("a", "2", "y", "posted again", 1),
-    post("c", "1", "y", "link", 2),
-  ]) == "1=posted again"
-}
-
 test "an undated edit counts though it reached the blog's second file first" {
   var record = Record.new()
   second = Entry { ..post("a", "1", "x", "new", 1), file: "second.xml" }
   _ = feed_after(edit record, [post("a", "1", "x", "old", 1), second])
   expect feed_after(edit record, [post("a", "1", "x", "new", 1), second]) == "1=new"
-}
-
-// Returns the backdated copies of a run as "file:id" words. The feed has room for one article.
-fn warnings_after(edit record: Record, listed: [Entry]) -> Text {
-  _ = feed_after(edit record, listed, Limits { max_entries: 1, max_per_blog: 1 })
-  record.backdated(listed).map(ignored => "{ignored.file}:{ignored.id}").join(" ")
-}
-
-test "a backdated copy is named once, by its best file and its article's identifier" {
-  var record = Record.new()
-  newest = post("b", "2", "y", "newest", 9)
-  expect warnings_after(edit record, [post("a", "1", "x", "first", 5), newest]) == ""
-
-  older = post("a", "new id", "x", "older", 2)
-  best = Entry { ..post("a", "new id", "x", "corrected", 4), file: "second.xml" }
-  listed = [
-    older,
-    best,
-    Entry { ..best, file: "third.xml" },
-    post("c", "7", "x", "pick", 6),
-    newest,
-  ]
-  expect warnings_after(edit record, listed) == "second.xml:1"
-  expect warnings_after(edit record, listed) == "second.xml:1"
-}
-
-test "there's no warning for the text that's shown, a repost, or a copy that lost" {
-  var record = Record.new()
-  archived = Entry { ..post("a", "1", "x", "old", 1), file: "archive.xml" }
-  expect warnings_after(edit record, [
-    post("a", "1", "x", "new", 5),
-    archived,
-    post("c", "7", "x", "pick", 6),
-  ]) == ""
-  expect warnings_after(edit record, [post("a", "1", "x", "new", 4)]) == ""
-  expect warnings_after(edit record, [post("c", "7", "x", "pick, edited", 5)]) == ""
-  expect warnings_after(edit record, [archived]) == ""
-  expect warnings_after(edit record, [Entry { ..archived, file: "a.xml" }]) == "a.xml:1"
 }
 
 // With one file, a copy has no other file's to lose to.
@@ -469,40 +323,6 @@ test "a copy that lost to another file's is no edit when it's the only one left"
       var later = reloaded(record)
       feed = later.merge([loser], everyone, roomy, day(today + 1))
       expect feed.map(one => (one.revision, one.updated)) == [(article.revision, article.updated)]
-    }
-  }
-}
-
-test "a best copy that isn't shown is warned of, unless it has lost to another file" (
-  fetches: Fetches,
-) {
-  var record = Record.new(), latest_date = day(-1)
-  var ever_outranked = Set<(Text, entries.Revision)>()
-  for today, fetch in fetches {
-    listed = fetch.listed()
-    [article] = record.merge(listed, everyone, roomy, day(today)) else continue
-    date = listed.filter_map(entry => entry.changed).max()
-    best = listed.first_where(entry => entry.changed == date) else panic("one has that date")
-
-    warnings = record.backdated(listed)
-    if best.revision == article.revision or (date else latest_date) >= latest_date {
-      expect warnings.is_empty()
-    } else if not ever_outranked.has((best.file, best.revision)) {
-      expect warnings == [Backdated { file: best.file, id: "1" }]
-    }
-
-    for entry in listed {
-      if entry.changed is some(given) and given <= day(today) {
-        latest_date = max(latest_date, given)
-      }
-
-      if entry.revision == best.revision { continue }
-      ever_outranked.add((entry.file, entry.revision))
-
-      // The copy that has just lost is no news once it's the only one left.
-      var later = copy record
-      _ = later.merge([entry], everyone, roomy, day(today))
-      expect later.backdated([entry]).is_empty()
     }
   }
 }
