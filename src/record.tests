@@ -1,328 +1,3 @@
-import ./samples { day }
-import ./record_tests/drawn { Fetches, Few, Runs, Several }
-import ./record_tests/helpers {
-  answers_to, everyone, feed_after, post, reloaded, roomy, shown_after,
-}
-
+// The tests of merging are in record_tests/, a file for each subject. They can't see a record's
+// fields, so they read its articles by this.
 pub fn articles_in(record: Record) -> List<Article> { record.articles }
-
-test "of one blog's copies, the latest wins in either order" {
-  var record = Record.new(), posts = [post("a", "1", "x", "new", 2), post("a", "1", "x", "old", 1)]
-  if each(true, false) { posts.reverse() }
-  expect feed_after(edit record, posts) == "1=new"
-}
-
-test "an archive's copy doesn't undo an undated edit when the post leaves the current file" {
-  var record = Record.new()
-  archived = Entry { ..post("a", "1", "x", "old", 1), file: "archive.xml" }
-  expect feed_after(edit record, [post("a", "1", "x", "new", 1), archived]) == "1=new"
-  expect feed_after(edit record, [archived]) == "1=new"
-  expect feed_after(edit record, [archived]) == "1=new"
-}
-
-test "an archive's copy doesn't undo an undated edit by missing a run, unless it's redated" {
-  var record = Record.new()
-  archived = Entry { ..post("a", "1", "x", "old", 1), file: "archive.xml" }
-  _ = feed_after(edit record, [post("a", "1", "x", "new", 1), archived])
-  _ = feed_after(edit record, [post("a", "1", "x", "new", 1)])
-  (date, expected) = each((1, "1=new"), (2, "1=old"))
-  expect feed_after(edit record, [Entry { ..archived, changed: day(date) }]) == expected
-}
-
-test "an archive's copy doesn't undo an edit by having had a date in the future all along" {
-  var record = Record.new()
-  archived = Entry { ..post("a", "1", "x", "old", 900), file: "archive.xml" }
-  _ = feed_after(edit record, [post("a", "1", "x", "new", 900), archived])
-  expect feed_after(edit record, [post("a", "1", "x", "newer", each(1, none))]) == "1=newer"
-  expect feed_after(edit record, [archived]) == "1=newer"
-}
-
-test "once its date has come, a copy that lost keeps out earlier-dated ones" {
-  var record = Record.new()
-  (file, expected) = each(("archive.xml", "1=new"), ("a.xml", "1=old"))
-  (winner, loser) =
-    (post("a", "1", "x", "new", 50), Entry { ..post("a", "1", "x", "old", 50), file })
-  _ = record.merge([winner, loser], everyone, roomy, day(10))
-  expect feed_after(edit record, [loser, winner]) == expected
-  expect feed_after(edit record, [post("a", "1", "x", "older", 1)]) == expected
-}
-
-test "an archive's copy doesn't undo an edit because a cache served its text with no date" {
-  var record = Record.new()
-  archived = Entry { ..post("a", "1", "x", "old", 2), file: "archive.xml" }
-  fresh = Entry { ..post("a", "1", "x", "new", 2), file: "fresh.xml" }
-  _ = feed_after(edit record, [fresh, archived])
-  _ = feed_after(edit record, [fresh, post("a", "1", "x", "old", 1)])
-  _ = feed_after(edit record, [post("a", "1", "x", "old", none)])
-  expect feed_after(edit record, [archived]) == "1=new"
-}
-
-test "a cache's old copy comes back by losing its date, unless it lost to another file" {
-  var record = Record.new()
-  (file, expected) = each(("fresh.xml", "1=new"), ("a.xml", "1=old"))
-  cached = post("a", "1", "x", "old", 1)
-  _ = feed_after(edit record, [Entry { ..post("a", "1", "x", "new", 2), file }, cached])
-  expect feed_after(edit record, [cached]) == "1=new"
-  expect feed_after(edit record, [post("a", "1", "x", "old", none)]) == expected
-}
-
-test "after an edit with no later date, a stale file's text is shown until a fresh one is saved" {
-  (first, second) = each((1, 1), (1, none), (none, none), (none, 2), (900, 2))
-  var record = Record.new()
-  _ = feed_after(edit record, [post("a", "1", "x", "old", first)])
-  _ = feed_after(edit record, [post("a", "1", "x", "new", second)])
-
-  stale = Entry { ..post("a", "1", "x", "old", first), file: each("a.xml", "archive.xml") }
-  expect shown_after(edit record, [stale]) == "a: old, 100"
-  expect shown_after(edit record, [Entry { ..stale, changed: none }]) == "a: old, 100"
-  expect shown_after(edit record, [post("a", "1", "x", "new", second)]) == "a: new, 100"
-}
-
-test "a blog can go back to an earlier text, unless it's dated before the mistake" {
-  var record = Record.new()
-  _ = feed_after(edit record, [post("a", "1", "x", "first", 1)])
-  (dated, expected) = each((1, "1=first"), (2, "1=mistake"), (none, "1=first"))
-  expect feed_after(edit record, [post("a", "1", "x", "mistake", dated)]) == "1=mistake"
-  if each(true, false) {
-    expect feed_after(edit record, [post("a", "1", "x", "first", 1)]) == expected
-  }
-
-  expect feed_after(edit record, [post("a", "1", "x", "first", 2)]) == "1=first"
-}
-
-test "a stale file with an earlier date doesn't keep its text from coming back" {
-  var record = Record.new()
-  _ = feed_after(edit record, [post("a", "1", "x", "first", 2)])
-  _ = feed_after(edit record, [post("a", "1", "x", "mistake", 2)])
-  expect feed_after(edit record, [post("a", "1", "x", "first", 1)]) == "1=mistake"
-  expect feed_after(edit record, [post("a", "1", "x", "first", 2)]) == "1=first"
-}
-
-test "a text comes back once its file no longer has a second copy above it" {
-  var record = Record.new()
-  (first, mistake) = (post("a", "1", "x", "first", 1), post("a", "1", "x", "mistake", 1))
-  _ = feed_after(edit record, [first])
-  expect feed_after(edit record, [mistake, first]) == "1=mistake"
-  expect feed_after(edit record, [first]) == "1=first"
-}
-
-test "a new text that was backdated is shown once its date is put right" {
-  var record = Record.new()
-  _ = feed_after(edit record, [post("a", "1", "x", "first", 5)])
-  backdated = post("a", "1", "x", "corrected", 1)
-  twin = Entry { ..backdated, file: each("a.xml", "second.xml") }
-  expect shown_after(edit record, [backdated, twin]) == "a: first, 5"
-  expect shown_after(edit record, [Entry { ..twin, changed: day(5) }]) == "a: corrected, 100"
-}
-
-test "a new text is shown once its file no longer has the earlier one above it" {
-  var record = Record.new()
-  (first, corrected) = (post("a", "1", "x", "first", 1), post("a", "1", "x", "corrected", 1))
-  expect shown_after(edit record, [first, corrected]) == "a: first, 1"
-  expect shown_after(edit record, [corrected]) == "a: corrected, 100"
-}
-
-test "an archive's copy of a replaced text is only an edit once it has changed there" {
-  var record = Record.new()
-  archived = Entry { ..post("a", "1", "x", "old", 1), file: "archive.xml" }
-  edited = post("a", "1", "x", "new", 1)
-  _ = feed_after(edit record, [post("a", "1", "x", "old", 1), archived])
-  expect feed_after(edit record, [edited, archived]) == "1=new"
-  if each(true, false) { _ = feed_after(edit record, [edited]) }
-  if each(true, false) { expect feed_after(edit record, [archived]) == "1=new" }
-
-  if each(true, false) {
-    _ = feed_after(edit record, [Entry { ..edited, file: archived.file }])
-    expect feed_after(edit record, [archived]) == "1=old"
-  } else {
-    expect feed_after(edit record, [Entry { ..archived, changed: day(2) }]) == "1=old"
-  }
-}
-
-test "an undo counts though an earlier file had that text all along" {
-  var record = Record.new()
-  first = post("a", "1", "x", "first", 1)
-  second = Entry { ..first, file: "second.xml" }
-  mistake = Entry { ..post("a", "1", "x", "mistake", 900), file: second.file }
-  _ = feed_after(edit record, [first, second])
-  expect feed_after(edit record, [first, mistake]) == "1=mistake"
-  expect feed_after(edit record, [first, second]) == "1=first"
-}
-
-test "an archive's copy doesn't undo an edit by getting the edit's date" {
-  var record = Record.new()
-  _ = feed_after(edit record, [post("a", "1", "x", "old", 1)])
-  archived = Entry { ..post("a", "1", "x", "old", 2), file: "archive.xml" }
-  expect feed_after(edit record, [post("a", "1", "x", "new", 2), archived]) == "1=new"
-  expect feed_after(edit record, [archived]) == "1=new"
-}
-
-test "a copy that lost is only an edit once it reaches another file" {
-  var record = Record.new()
-  archived = Entry { ..post("a", "1", "x", "old", 1), file: "archive.xml" }
-  _ = feed_after(edit record, [post("a", "1", "x", "new", 1), archived])
-  _ = feed_after(edit record, [archived])
-  expect shown_after(edit record, [post("a", "1", "x", "new", 1)]) == "a: new, 1"
-  expect shown_after(edit record, [Entry { ..archived, file: each("a.xml", "moved.xml") }])
-    == "a: old, 100"
-}
-
-test "an undated edit counts though it reached the blog's second file first" {
-  var record = Record.new()
-  second = Entry { ..post("a", "1", "x", "new", 1), file: "second.xml" }
-  _ = feed_after(edit record, [post("a", "1", "x", "old", 1), second])
-  expect feed_after(edit record, [post("a", "1", "x", "new", 1), second]) == "1=new"
-}
-
-// With one file, a copy has no other file's to lose to.
-test "a blog with one file shows its first copy with the latest date, unless it's backdated" (
-  runs: Runs,
-) {
-  var record = Record.new(), ever_listed = List<Entry>()
-  for run in runs {
-    listed = run.listed().map(entry => Entry { ..entry, blog: "a", file: "a.xml" })
-    ever_listed.extend(listed)
-    for article in record.merge(listed, everyone, roomy, day(100)) {
-      own = listed.filter(entry => answers_to(article, entry.identifier))
-      date = own.filter_map(entry => entry.changed).max()
-      is_backdated = date is not none
-        and ever_listed.any(
-          had => answers_to(article, had.identifier) and is_before(date, had.changed)
-        )
-
-      expect is_backdated
-        or own.first_where(entry => entry.changed == date)?.revision == article.revision
-    }
-  }
-}
-
-// A model of one article's text and `updated`. It's told which blog the article belongs to. Each
-// blog lists one copy at a time, so none loses to another.
-data Kept { text: Text, date: Moment? = none }
-data Model { kept: Map<Text, Kept> = Map(), blog: Text? = none, updated: Moment? = none }
-
-// Returns whether the entry is an edit.
-fn Kept.read(edit self, entry: Entry, now: Moment) -> Bool {
-  if entry.changed is some(date) {
-    if date < (@date else date) { return false }
-    if date <= now { @date = date }
-  }
-
-  text = entry.revision.title.text
-  replace(edit @text, text) != text
-}
-
-fn Model.run(edit self, listed: [Entry], blog: Str, now: Moment) {
-  var own_edit: Entry? = none
-  for entry in listed {
-    text = entry.revision.title.text
-    edit kept = @kept.get_or_insert(entry.blog, Kept { text })
-    if kept.read(entry, now) and entry.blog == blog { own_edit = entry }
-  }
-
-  date = @kept[blog].date
-  @updated = match @updated {
-    none => date else now
-    some(was) if @blog != blog => max(was, date else was)
-    some(was) if own_edit is none => was
-    some(was) => if own_edit?.changed is some(given) and was < given <= now { given } else { now }
-  }
-
-  @blog = blog
-}
-
-test "one article's text and date are those of a model, whoever edits it" (runs: Runs) {
-  var record = Record.new(), model = Model {}
-  for today, run in runs {
-    copies = run.listed().map(entry => Entry { ..entry, identifier: "1" })
-    listed = Map.of(copies, entry => (copy entry.blog, copy entry)).values()
-    for article in record.merge(listed, run.blogs(), roomy, day(today)) {
-      model.run(listed, article.home.blog, day(today))
-      expect article.revision.title.text == model.kept[article.home.blog].text
-      expect article.updated == model.updated
-    }
-  }
-}
-
-// Each version has a text of its own and one date, or none, whatever file serves it. A run lists
-// any versions in any of the blog's files, so nothing says what order they were written in.
-data Served { version: Few, file: Bool }
-type Servings = List<List<Served>> where it.size <= 12
-
-test "a text never replaces one with a later date" (dates: [Several?; 4], runs: Servings) {
-  var record = Record.new(), shown: entries.Revision? = none, latest_date = day(-1)
-  for today, served in runs {
-    listed = served.map(one => Entry {
-      ..post("a", "1", "x", "{one.version}", dates[one.version].map(date => Int(date))),
-      file: "{one.file}",
-    })
-
-    record = reloaded(record)
-    for article in record.merge(listed, everyone, roomy, day(today)) {
-      own = listed.first_where(entry => entry.revision == article.revision)
-      expect shown == article.revision
-        or (own is some(entry) and (entry.changed else latest_date) >= latest_date)
-
-      shown = article.revision
-      if own?.changed is some(date) and date <= day(today) { latest_date = max(latest_date, date) }
-    }
-  }
-}
-
-test "what a blog last wrote is shown, even if it wrote the same before" (fetches: Fetches) {
-  var record = Record.new(), latest_date = day(-1), shown: Article? = none
-  var disagreeing = Set<Text>()  // the files whose last copy wasn't the text that was then shown
-  for today, fetch in fetches {
-    listed = fetch.listed()
-    record = reloaded(record)
-    [article] = record.merge(listed, everyone, roomy, day(today)) else continue
-
-    first = listed[0]
-    if listed.all(entry => entry.revision == first.revision and entry.changed == first.changed)
-        and listed.any(entry => not disagreeing.has(entry.file))
-        and (first.changed else latest_date) >= latest_date {
-      expect article.revision == first.revision
-    }
-
-    if shown is some(was) {
-      expect article.id == was.id and article.published == was.published
-      expect if article.revision == was.revision {
-        article.updated == was.updated
-      } else {
-        article.updated == day(today)
-          or (article.updated > was.updated and listed.any(one => one.changed == article.updated))
-      }
-    }
-
-    for entry in listed {
-      if entry.changed is some(date) and date <= day(today) { latest_date = max(latest_date, date) }
-      _ = disagreeing.swap_remove(entry.file)
-      if entry.revision != article.revision { disagreeing.add(entry.file) }
-    }
-
-    shown = article
-  }
-}
-
-test "a copy that lost to another file's is no edit when it's the only one left" (
-  fetches: Fetches,
-) {
-  var record = Record.new(), losers = Map<Text, Entry>()
-  for today, fetch in fetches {
-    listed = fetch.listed()
-    [article] = record.merge(listed, everyone, roomy, day(today)) else continue
-    for entry in listed {
-      _ = losers.swap_remove(entry.file)
-      if entry.revision != article.revision
-          and listed.any(one => one.revision == article.revision) {
-        losers[entry.file] = entry
-      }
-    }
-
-    for _, loser in losers {
-      var later = reloaded(record)
-      feed = later.merge([loser], everyone, roomy, day(today + 1))
-      expect feed.map(one => (one.revision, one.updated)) == [(article.revision, article.updated)]
-    }
-  }
-}
