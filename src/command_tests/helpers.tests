@@ -11,6 +11,7 @@ pub table Team   | blog: Str  | url: Str {
   a              | "A"        | "https://a.example/rss"
   b              | "B"        | "https://b.example/atom"
   pay            | "Payments" | "https://pay.example/feed.xml"
+  pay_archive    | "Payments" | "https://pay.example/archive.xml"
   search         | "Search"   | "https://search.example/feed.xml"
   search_archive | "Search"   | "https://search.example/archive.xml"
   digest         | "Digest"   | "https://digest.example/feed.xml"
@@ -23,7 +24,12 @@ pub table Team   | blog: Str  | url: Str {
 
 pub const three_teams: List<Team> = [:pay, :search, :digest]
 
-pub fn configure(teams: [Team], max_per_blog: Int = 10, hide: [Str]? = none) {
+pub fn configure(
+  teams: [Team],
+  max_entries: Int = 50,
+  max_per_blog: Int = 10,
+  hide: [Str]? = none,
+) {
   feeds = teams.map(team => """
     \{"blog": "{team.blog}", "file": "{team}.xml", "url": "{team.url}"}
     """)
@@ -32,8 +38,8 @@ pub fn configure(teams: [Team], max_per_blog: Int = 10, hide: [Str]? = none) {
   write_file(
     "feeds.json",
     """
-      \{"title": "All", "url": "https://all.example/feed.xml", "max_per_blog": {max_per_blog},
-      {hide_field}"feeds": [{feeds.join(", ")}]}
+      \{"title": "All", "url": "https://all.example/feed.xml", {hide_field}
+      "max_entries": {max_entries}, "max_per_blog": {max_per_blog}, "feeds": [{feeds.join(", ")}]}
       """,
   )
 }

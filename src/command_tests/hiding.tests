@@ -6,7 +6,7 @@ import ./helpers {
   print_feed, printed, replace_in, save_feed, three_teams,
 }
 import ./posts {
-  Post, fresh_ranking, march, on_prices, pick, prices, ranking, refunds, retries, synonyms,
+  Post, fresh_ranking, march, on_prices, pick, pick_of, prices, ranking, refunds, retries, synonyms,
 }
 
 fn list_prices() {
@@ -242,5 +242,20 @@ test "a post is hidden by the link that it's shown with, though its file has an 
     configure([:search, :digest], hide: [relinked.link])
     Team.digest.lists([pick])
     expect_feed([ranking], backdated("digest.xml", retries.id))
+  })
+}
+
+test "a front page hides nothing, even when only another blog still carries the post"
+    with scenarios {
+  launch = Post { ..retries, title: "New site", link: "https://pay.example/" }
+  with_tool(() => {
+    configure([:pay, :digest])
+    Team.pay.lists([launch])
+    Team.digest.lists([pick_of(launch.link, launch.id, 2)])
+    expect_feed([launch])
+
+    configure([:pay, :digest], hide: [launch.link])
+    Team.pay.lists([])
+    expect_feed([launch], nothing_at(launch.link))
   })
 }

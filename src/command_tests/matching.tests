@@ -1,7 +1,9 @@
 // Which entries are one article, and which stay apart.
-import server/scenarios { write_file }
+import server/scenarios { run_command, write_file }
 import ../main { b_xml, feeds_json, with_tool }
-import ./helpers { Team, configure, expect_feed, merged, merged_ids, three_teams }
+import ./helpers {
+  Team, configure, expect_feed, merged, merged_ids, print_feed, printed, three_teams,
+}
 import ./posts { Post, march, on_prices, pick_of, prices, retries }
 
 test "posts with one title and no id or link stay apart, from one run to the next" with scenarios {
@@ -142,5 +144,54 @@ test "a repost with tracking after a fragment is a copy, and is hidden with its 
 
     configure([:pay, :digest], hide: [first_route.link, "{second_route.link}&utm_source=chat"])
     expect_feed([third, post])
+  })
+}
+
+fn weekly_update(team: Team, id: Str, link: Str, day: Int, summary: Str) -> Post {
+  Post { blog: team.blog, id, title: "Weekly update", link, published: march(day), summary }
+}
+
+test "posts with one title and local ids stay apart and in order, until the record is cut short"
+    with scenarios {
+  pays = weekly_update(:pay, "17", "https://pay.example/week/2", 3, "Refunds fell.")
+  nameless =
+    weekly_update(:pay, "", "http://www.pay.example/week/1/?utm_source=rss", 2, "Fees fell.")
+  searchs = weekly_update(:search, "17", "https://search.example/week/2", 3, "Pages load faster.")
+  oldest = weekly_update(:search, "16", "https://search.example/week/1", 2, "Synonyms work.")
+  newest: List<Post> = [
+    Post { ..pays, id: "urn:uuid:824a862b-bd1a-85d0-86d5-f267b824b302" },
+    Post { ..searchs, id: "urn:uuid:e3ffcebe-4e38-8242-bb3c-05d02bf60f9d" },
+  ]
+
+  third = Post { ..nameless, id: "urn:uuid:5bcd0862-4c86-865a-8212-61abc6323740" }
+  with_tool(() => {
+    configure([:pay, :search], max_entries: 3)
+    Team.pay.lists([pays, nameless])
+    Team.search.lists([searchs, oldest])
+    expect run_command(print_feed) == printed(newest + [third])
+
+    id = "tag:pay.example,2026:week1"
+    edited = weekly_update(:pay, id, "https://pay.example/week/1", 4, "Fees fell by half.")
+    configure([:search, :pay], max_entries: 3)
+    Team.pay.lists([pays, edited])
+    expect_feed(newest + [edited.in_place_of(third)])
+
+    write_file("state/record.json", `{"articles": [{"id": `)
+    stopped = run_command(print_feed)
+    expect stopped.exit_code == 1
+      and stopped.stdout == ""
+      and stopped.stderr.contains("record.json")
+  })
+}
+
+test "a post with an id in each of its blog's files is one post, however often it's linked"
+    with scenarios {
+  post = Post { ..prices, published: march(3) }
+  with_tool(() => {
+    configure([:digest, :pay, :pay_archive])
+    Team.digest.lists([pick_of(post.link, "8", 5), pick_of(post.link, "7", 4)])
+    Team.pay.lists([post])
+    Team.pay_archive.lists([Post { ..post, id: "17" }])
+    expect_feed([post])
   })
 }

@@ -395,3 +395,38 @@ test "a tracked link that a repost gave later hides as it did, and still joins n
     }
   })
 }
+
+// Such a release wrote this for a post with that link and no id.
+const tracked_record = """
+  \{"articles": [\{
+    "id": "urn:uuid:1ee67617-db2d-8116-954a-5b76b7252614", "other_ids": [],
+    "addresses": ["pay.example#/posts/1?utm_source=rss"], "was_published": true,
+    "home": \{"blog": "Payments", "is_on_own_site": true, "published": "2026-03-01T09:00:00.000Z"},
+    "published": "2026-03-01T09:00:00.000Z", "updated": "2026-03-01T09:00:00.000Z",
+    "revision": \{
+      "title": \{"text": "Retries", "is_html": false},
+      "link": "https://pay.example/#/posts/1?utm_source=rss",
+      "summary": \{"text": "Keys last for an hour.", "is_html": true},
+      "content": \{"text": "", "is_html": false}, "authors": [], "categories": []
+    },
+    "revised_by": "Payments", "unshown": \{},
+    "sightings": \{"Payments": \{
+      "digest": "c2c7f43d984c056f80d134906cb6736cc2ffb31aa96088f96b56ee26a001de80",
+      "date": "2026-03-01T09:00:00.000Z", "passed_over": [], "passed_over_earlier": [],
+      "replaced": \{}
+    }}
+  }], "ambiguous_addresses": [], "strays": [], "aliases": \{}}
+  """
+
+test "an earlier release's post with a tracked link takes an edit, and a plain link is a copy"
+    with scenarios {
+  recorded = Post { ..retries, id: "urn:uuid:1ee67617-db2d-8116-954a-5b76b7252614", link: tracked }
+  edited = Post { ..recorded, id: "", published: march(2), summary: "Keys last for a day." }
+  with_tool(() => {
+    write_file("state/record.json", tracked_record)
+    configure([:pay, :digest])
+    Team.pay.lists([edited])
+    Team.digest.lists([pick_of("https://pay.example/#/posts/1", "7", 3)])
+    expect_feed([edited.in_place_of(recorded)])
+  })
+}
