@@ -1,4 +1,7 @@
 // An article as the record remembers it, and the rules for whose text it shows, and which.
+//
+// It keeps each blog's latest text once, and `latest_of` finds it. `see_blog` takes in a blog's new
+// text without showing it, and `revise` then shows that of the blog that the article belongs to.
 import json { Json }
 import ./entries { Entry, Revision }
 import ./links { Address }
@@ -137,10 +140,28 @@ fn Article.set_aside(edit self) {
   }
 }
 
-// When the blog wrote its latest text, or none if the record has no text of that blog's.
-fn Article.last_wrote(self, blog: Text) -> Moment? {
-  if @unshown.get(blog) is some(version) { return version.written }
-  if @revised_by == blog { @written else @updated } else { none }
+// A view of a blog's latest text, wherever the article keeps it.
+data Latest { revision: read Revision, written: Moment }
+
+// It's in `unshown` while it waits to be shown, and in `revision` once it is. It's none if the
+// record has no text of that blog's.
+fn Article.latest_of(self, blog: Text) -> Latest? {
+  if @unshown.get(blog) is some(version) {
+    return Latest { revision: version.revision, written: version.written }
+  }
+
+  if @revised_by != blog { return none }
+  Latest { revision: @revision, written: @written else @updated }
+}
+
+fn Article.last_wrote(self, blog: Text) -> Moment? { @latest_of(blog)?.written }
+
+// Where the blog's latest text links to.
+pub fn Article.last_page_of(self, blog: Text) -> Address? { (try @latest_of(blog)).revision.page() }
+
+// Whether the entry says just what its blog last wrote.
+pub fn Article.is_latest(self, entry: Entry) -> Bool {
+  @latest_of(entry.blog) is some(latest) and latest.revision == entry.revision
 }
 
 // Takes in the copies from `best`'s blog, of which that one ranks first, without showing any.
@@ -386,23 +407,11 @@ pub fn Article.own_page(self) -> Address? {
   if @home.is_on_own_site and @addresses.has(page) { page } else { none }
 }
 
-// Where the latest text that the record has of the blog's links to.
-pub fn Article.last_page_of(self, blog: Text) -> Address? {
-  if @unshown.get(blog) is some(version) { return version.revision.page() }
-  if @revised_by == blog { @revision.page() } else { none }
-}
-
 // Whether a copy that differs from the text that's shown is kept out by its date alone.
 pub fn Article.ignores_as_backdated(self, entry: Entry) -> Bool {
   if entry.revision == @revision { return false }
   stamp = stamp_of(entry)
   @sightings.get(entry.blog) is some(seen) and seen.is_backdated(stamp) and not seen.has_lost(stamp)
-}
-
-// Whether the entry says just what its blog last wrote.
-pub fn Article.is_latest(self, entry: Entry) -> Bool {
-  if @unshown.get(entry.blog) is some(version) { return version.revision == entry.revision }
-  @revised_by == entry.blog and @revision == entry.revision
 }
 
 // Whether the entry is the text that its blog last had, with a date that it was recorded with.
