@@ -181,7 +181,7 @@ pub fn Article.see_blog(edit self, best: Entry, copies: [Entry], now: Moment) {
   }
 
   @see(@speaker(best, copies), now)
-  @pass_over(best, copies)
+  @note_losses(best, copies)
 }
 
 // A text that has lost in one file is still an edit if another file has changed to the same.
@@ -315,7 +315,7 @@ pub fn Article.revise(edit self) {
 }
 
 // Notes which of the copies from `best`'s blog have lost, and which of its files have caught up.
-fn Article.pass_over(edit self, best: Entry, copies: [Entry]) {
+fn Article.note_losses(edit self, best: Entry, copies: [Entry]) {
   claim identical(self, Article { ..old self, sightings: @sightings })
   claim every blog: Text { blog == best.blog or @has_same_of(blog, old self) }
 
@@ -330,13 +330,13 @@ fn Article.pass_over(edit self, best: Entry, copies: [Entry]) {
   stamps = copies.filter_map(entry => if entry.blog == best.blog { stamp_of(entry) } else { none })
   seen.catch_up(stamps)
   winner = stamp_of(best)
-  for stamp in stamps { seen.pass_over(stamp, winner) }
+  for stamp in stamps { seen.note_outranked(stamp, winner) }
 }
 
 // Notes that a copy has lost, if its text has given way to that of an article joined with its own.
-pub fn Article.hold_back(edit self, entry: Entry) {
+pub fn Article.note_lost_in_join(edit self, entry: Entry) {
   edit seen = @sightings.get(entry.blog) else panic("a blog's text came from a copy that was seen")
-  seen.hold_back(stamp_of(entry))
+  seen.note_lost_in_join(stamp_of(entry))
 }
 
 pub spec fn Article.is_known_as(self, id: Text) -> Bool { @id == id or @other_ids.has(id) }

@@ -151,3 +151,16 @@ test "an article follows its blog to a new name" {
   article.settle_home(origins.of(entry("renamed", "id", "", 1)), Set.of<Text>(["renamed"]))
   expect article.home.blog == "renamed"
 }
+
+// Records hold these two fields, under names that the code no longer uses.
+test "copies that have lost are saved the same way in every release" {
+  best = entry("home", "id", "first", 1)
+  archived = Entry { ..entry("home", "id", "old", 1), file: "archive.xml" }
+  lost = "[[\"archive.xml\",\"{stamp_of(archived).digest}\"]]"
+  var article = original()
+  article.see_blog(best, [best, archived], day(20))
+  expect json.encode(article).contains("\"passed_over\":{lost},\"passed_over_earlier\":[]")
+
+  article.see_blog(best, [best], day(20))
+  expect json.encode(article).contains("\"passed_over\":[],\"passed_over_earlier\":{lost}")
+}

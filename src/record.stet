@@ -901,7 +901,7 @@ fn keep_later_texts(edit survivor: Article, same: [Article], copies: [Entry]) {
     if blogs.has(entry.blog)
         and not files.has(entry.file)
         and same.any(was => was.is_latest(entry)) {
-      survivor.hold_back(entry)
+      survivor.note_lost_in_join(entry)
     }
   }
 }

@@ -1,4 +1,7 @@
 // What the record remembers of one blog's copies of an article, to tell an edit from an old copy.
+//
+// A copy has *lost* if a different text in another of the blog's files outranked it, as an edit in
+// the current file outranks an archive's copy. It's then no edit when it's the only one left.
 import codec
 import json
 import sha256
@@ -13,21 +16,35 @@ pub fn stamp_of(entry: Entry) -> Stamp {
 
 fn digest(revision: Revision) -> Text { codec.hex(sha256.sha256(json.encode(revision))) }
 
+// What loses is a text in one file, whatever its date. Records save it as this pair of the file and
+// the digest.
+type Listing = (Text, Text)
+
+fn Stamp.listing(self) -> Listing { (@file, @digest) }
+
 pub type Sighting {
-  pub readonly digest: Text,  // of the blog's latest text
-  pub readonly date: Moment?,  // the latest believable one that it gave
+  pub readonly digest: Text,    // of the blog's latest text
+  pub readonly date: Moment?,   // the latest believable one that it gave
   future_date: Moment? = none,  // the latest that it gave that text before that time had come
-  passed_over: Set<(Text, Text)> = Set(),  // the file and digest of each other copy that it had
-  passed_over_earlier: Set<(Text, Text)> = Set(),  // those from before its text was last listed
+
+  // The copies that have lost are in two sets, which differ in what a later date does. One that has
+  // lost lately was beside the latest text when that was last the blog's best copy, or has lost
+  // since. It may have been there all along, so a later date doesn't make it an edit. If it's only
+  // in `lost_earlier`, a run has listed the latest text without it, and a later date does.
+  lost_lately: Set<Listing> = Set(),
+  lost_earlier: Set<Listing> = Set(),
 
   // The digest of each text that has given way to another, and the latest date that it had. A copy
-  // of one that has also been passed over needs a later date than that.
+  // of one that has also lost, in either set, is an edit just if it has a later date than that.
   replaced: Map<Text, Moment?> = Map(),
 }
   // A copy that's backdated stays so.
   claim every method { not is_before(@date, old @date) }
 
-pub Sighting is json.Json
+pub Sighting is json.Json {
+  lost_lately as "passed_over"
+  lost_earlier as "passed_over_earlier"
+}
 
 pub fn Sighting.new(first: Stamp, now: Moment) -> Sighting {
   claim result.has_had(first) and result.date == believable(first.date, now)
@@ -61,8 +78,7 @@ pub fn Sighting.is_backdated(self, stamp: Stamp) -> Bool {
 }
 
 pub fn Sighting.has_lost(self, stamp: Stamp) -> Bool {
-  @passed_over.has((stamp.file, stamp.digest))
-    or @passed_over_earlier.has((stamp.file, stamp.digest))
+  @lost_lately.has(stamp.listing()) or @lost_earlier.has(stamp.listing())
 }
 
 // Whether a copy has lost, with a date that can't make it an edit, whatever text comes after.
@@ -90,10 +106,9 @@ pub fn Sighting.is_edit(self, stamp: Stamp) -> Bool {
 
   if stamp.digest == @digest or @is_old(stamp) { return false }
   if @replaced.has(stamp.digest) { return true }
-  if @passed_over.has((stamp.file, stamp.digest)) { return false }
+  if @lost_lately.has(stamp.listing()) { return false }
 
-  not @passed_over_earlier.has((stamp.file, stamp.digest))
-    or is_before(later(@date, @future_date), stamp.date)
+  not @lost_earlier.has(stamp.listing()) or is_before(later(@date, @future_date), stamp.date)
 }
 
 // Takes in the blog's best copy of a run.
@@ -127,17 +142,18 @@ pub fn Sighting.see(edit self, stamp: Stamp, now: Moment) {
   @date = later(@date, date)
   if stamp.digest == @digest {
     if date is none { @future_date = later(@future_date, stamp.date) }
-    @passed_over_earlier.add_all(@passed_over)
-    @passed_over.clear()
+
+    // Those that are still beside it lose again in this run, by `note_outranked`.
+    @lost_earlier.add_all(@lost_lately)
+    @lost_lately.clear()
   } else {
     // The same text may have lost in another file, with any date up to the latest.
     @retire(stamp.digest, later(@replaced.get(stamp.digest) else @date, stamp.date))
   }
 }
 
-// Notes a copy that was outranked by its blog's best, so that it doesn't look like an edit once
-// it's the only one left. It only loses if the best is another text, in another file.
-pub fn Sighting.pass_over(edit self, stamp: Stamp, best: Stamp) {
+// Notes that a copy has lost, if the blog's best is another text, in another file.
+pub fn Sighting.note_outranked(edit self, stamp: Stamp, best: Stamp) {
   spec loses =
     stamp.file != best.file and stamp.digest != best.digest and stamp.digest != old @digest
   claim @digest == old @digest and @date == old @date
@@ -150,7 +166,7 @@ pub fn Sighting.pass_over(edit self, stamp: Stamp, best: Stamp) {
   }
 
   if stamp.file == best.file or stamp.digest == best.digest or stamp.digest == @digest { return }
-  @passed_over.add((stamp.file, stamp.digest))
+  @lost_lately.add(stamp.listing())
 
   // When the winner's date is in the future, this one's may be later than any that's recorded.
   if @replaced.has(stamp.digest) or is_before(@date, stamp.date) {
@@ -167,28 +183,26 @@ pub fn Sighting.catch_up(edit self, listed: [Stamp]) {
     @has_lost(stamp) == ((old self).has_lost(stamp) and not @has_caught_up(stamp, listed))
   }
 
-  if @passed_over.is_empty() and @passed_over_earlier.is_empty() { return }
-  var files = Set<Text>(), still_losing = Set<(Text, Text)>()
+  if @lost_lately.is_empty() and @lost_earlier.is_empty() { return }
+  var files = Set<Text>(), still_losing = Set<Listing>()
   for at, stamp in listed {
     invariant every file: Text {
       files.has(file) == any one in listed[..at] { one.file == file and one.digest == @digest }
     }
 
-    invariant every lost: (Text, Text) {
-      still_losing.has(lost)
-        == (lost.1 != @digest
-          and any one in listed[..at] { one.file == lost.0 and one.digest == lost.1 })
+    invariant every file: Text {
+      every text: Text {
+        still_losing.has((file, text))
+          == (text != @digest
+            and any one in listed[..at] { one.file == file and one.digest == text })
+      }
     }
 
-    if stamp.digest == @digest {
-      files.add(stamp.file)
-    } else {
-      still_losing.add((stamp.file, stamp.digest))
-    }
+    if stamp.digest == @digest { files.add(stamp.file) } else { still_losing.add(stamp.listing()) }
   }
 
-  @passed_over.retain(lost => not files.has(lost.0) or still_losing.has(lost))
-  @passed_over_earlier.retain(lost => not files.has(lost.0) or still_losing.has(lost))
+  @lost_lately.retain(((file, text)) => not files.has(file) or still_losing.has((file, text)))
+  @lost_earlier.retain(((file, text)) => not files.has(file) or still_losing.has((file, text)))
 }
 
 // Whether the copy's file lists the latest text, and doesn't have the copy beside it.
@@ -198,13 +212,11 @@ spec fn Sighting.has_caught_up(self, stamp: Stamp, listed: [Stamp]) -> Bool {
       or not any one in listed { one.file == stamp.file and one.digest == stamp.digest })
 }
 
-// Notes that a copy has lost, if its text has given way to another.
-pub fn Sighting.hold_back(edit self, stamp: Stamp) {
+// Notes that a copy has lost, if its text gave way to another as two articles were joined.
+pub fn Sighting.note_lost_in_join(edit self, stamp: Stamp) {
   claim every other: Stamp { not (old self).has_lost(other) or @has_lost(other) }
 
-  if stamp.digest != @digest and @replaced.has(stamp.digest) {
-    @passed_over.add((stamp.file, stamp.digest))
-  }
+  if stamp.digest != @digest and @replaced.has(stamp.digest) { @lost_lately.add(stamp.listing()) }
 }
 
 // Takes in what's known of the same blog's copies from elsewhere, but keeps its own latest text.
@@ -233,8 +245,8 @@ pub fn Sighting.absorb(edit self, other: Sighting, is_earlier: Bool) {
 
   if is_earlier { @retire(other.digest, later(other.date, other.future_date)) }
   @date = later(@date, other.date)
-  @passed_over.add_all(other.passed_over)
-  @passed_over_earlier.add_all(other.passed_over_earlier)
+  @lost_lately.add_all(other.lost_lately)
+  @lost_earlier.add_all(other.lost_earlier)
 }
 
 fn Sighting.retire(edit self, text: Text, date: Moment?) {
