@@ -95,6 +95,17 @@ pub fn positions(all: [Article]) -> Map<Text, Size> {
   found
 }
 
+// Whether no identifier leads to two of them.
+pub spec fn are_distinct(all: [Article]) -> Bool {
+  every i in 0..all.size {
+    every j in 0..all.size {
+      every id: Text {
+        i == j or not all[i].is_known_as(id) or not all[j].is_known_as(id)
+      }
+    }
+  }
+}
+
 pub fn Article.add_keys(edit self, ids: [Text], addresses: [Address]) {
   claim every id: Text {
     @is_known_as(id) == ((old self).is_known_as(id) or ids.has(id))

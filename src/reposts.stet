@@ -1,9 +1,8 @@
 // Keeps a repost with its article, whatever it links to later.
 import json { Json }
-import ./articles { Article }
+import ./articles { Article, are_distinct }
 import ./entries { Entry }
 import ./links { Address }
-import ./record
 
 // An address that a repost gave later, and that won't count even if the article passes to its blog.
 pub data Stray { blog: Text, identifier: Text, address: Address }
@@ -22,7 +21,7 @@ pub fn counted(listed: [Entry], recorded: [Article], strays: Set<Stray>) -> List
   }
 
   // A repost has no address, and any other entry has all of its own but for strays.
-  claim if record.are_distinct(recorded) {
+  claim if are_distinct(recorded) {
     every i in 0..listed.size {
       not is_repost(listed[i], recorded) or result[i].addresses.is_empty()
     }
