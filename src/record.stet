@@ -6,11 +6,11 @@ import ./file_states { FileStates }
 import ./hiding { Aliases }
 import ./links { Address }
 import ./matching { Keys }
+import ./merge/lemmas
 import ./merge/terms {
-  continues, describes, differs_only_in_publishing, has_address, has_id, has_keys_of,
-  has_nearer_carrier, has_no_room, is_left_out, is_listed, is_on_one_side, is_part_of, keeps_blog,
-  keeps_identifier, keeps_keys, keeps_out, member_had_id, member_has_address, member_has_id,
-  share_only, shares_no_key,
+  continues, describes, differs_only_in_publishing, has_address, has_id, has_keys_of, has_no_room,
+  is_left_out, is_listed, is_on_one_side, is_part_of, keeps_blog, keeps_identifier, keeps_out,
+  member_had_id, member_has_address, member_has_id, share_only, shares_no_key,
 }
 import ./nesting
 import ./origins
@@ -120,69 +120,10 @@ pub fn Record.merge(
   hiding.note_aliases(edit @aliases, listed, @articles, @strays)
   spec merged = @articles
   feed = @fill_feed(candidates, limits, hide)
-  proof publishing_continues(old @articles, counted, merged, @articles, blogs, @sites)
-  proof stays_hidden(hide, old @articles, merged, feed)
-  proof is_hidden_at_once(hide, counted, merged, feed)
+  proof lemmas.publishing_continues(old @articles, counted, merged, @articles, blogs, @sites)
+  proof lemmas.stays_hidden(hide, old @articles, merged, feed)
+  proof lemmas.is_hidden_at_once(hide, counted, merged, feed)
   feed
-}
-
-proof fn publishing_continues(
-  recorded: [Article],
-  listed: [Entry],
-  merged: [Article],
-  published: [Article],
-  blogs: Set<Text>,
-  sites: Sites,
-) {
-  require differs_only_in_publishing(published, merged)
-  require every was in recorded {
-    any heir in merged { continues(heir, was, recorded, listed, blogs, sites) }
-  }
-
-  claim every was in recorded {
-    any heir in published { continues(heir, was, recorded, listed, blogs, sites) }
-  }
-
-  prove every i in 0..merged.size {
-    every blog: Text {
-      not has_nearer_carrier(blog, merged[i], recorded, listed, blogs, sites)
-        or has_nearer_carrier(blog, published[i], recorded, listed, blogs, sites)
-    }
-  }
-
-  prove every i in 0..merged.size {
-    every was in recorded {
-      not continues(merged[i], was, recorded, listed, blogs, sites)
-        or continues(published[i], was, recorded, listed, blogs, sites)
-    }
-  }
-}
-
-proof fn stays_hidden(hide: Set<Address>, recorded: [Article], merged: [Article], feed: [Article]) {
-  require keeps_out(hide, merged, feed)
-  require every was in recorded {
-    any heir in merged { keeps_keys(heir, was) }
-  }
-
-  claim keeps_out(hide, recorded, feed)
-}
-
-proof fn is_hidden_at_once(
-  hide: Set<Address>,
-  listed: [Entry],
-  merged: [Article],
-  feed: [Article],
-) {
-  require keeps_out(hide, merged, feed)
-  require every entry in listed {
-    any article in merged { has_keys_of(article, entry) }
-  }
-
-  claim every entry in listed {
-    every address in entry.addresses {
-      not hide.has(entries.unscoped(address)) or is_left_out(entry.identifier, feed)
-    }
-  }
 }
 
 // Publishes as many of the candidates that aren't hidden as there's room for.
@@ -216,7 +157,7 @@ fn Record.fill_feed(
   }
 
   picks = selection.choose(hiding.visible(candidates, @articles, @aliases, hide), limits)
-  proof none_is_repeated(picks)
+  proof lemmas.none_is_repeated(picks)
 
   feed = @publish(picks)
   prove every i in 0..@articles.size {
@@ -251,15 +192,6 @@ pub fn Record.backdated(self, listed: [Entry]) -> List<Backdated> {
     if not @articles[position].ignores_as_backdated(listed[best]) { return none }
     Backdated { file: listed[best].file, id: @articles[position].id }
   })
-}
-
-proof fn none_is_repeated(picks: [Candidate]) {
-  require every n: Size { picks.count(pick => pick.article == n) <= 1 }
-  claim every i in 0..picks.size {
-    every j in 0..i { picks[i].article != picks[j].article }
-  }
-
-  if not picks.is_empty() { none_is_repeated(picks[..picks.size - 1]) }
 }
 
 // Returns a candidate for each article that's listed.
@@ -477,60 +409,12 @@ fn article_of(
         or any entry in were_copies { entry.addresses.has(address) })
   }
 
-  proof continues_each(article, was_same, same, were_copies, recorded, listed, blogs, sites)
+  proof lemmas.continues_each(article, was_same, same, were_copies, recorded, listed, blogs, sites)
   prove every member in members {
     member >= recorded.size or any was in was_same { identical(was, recorded[member]) }
   }
 
   article
-}
-
-// What holds of the regraded articles holds of the recorded ones, but for a blog that's outdone.
-proof fn continues_each(
-  heir: Article,
-  same: [Article],
-  regraded: [Article],
-  copies: [Entry],
-  recorded: [Article],
-  listed: [Entry],
-  blogs: Set<Text>,
-  sites: Sites,
-) {
-  require every was in same {
-    keeps_keys(heir, was) and any one in recorded { identical(one, was) }
-  }
-
-  require every entry in copies {
-    has_keys_of(heir, entry) and any one in listed { identical(one, entry) }
-  }
-
-  require regraded.size == same.size and every i in 0..same.size {
-    regraded[i].is_same_but_for_site(same[i])
-      and (regraded[i].home == same[i].home
-        or nesting.is_outdone(same[i].home.blog, same, copies, blogs, sites))
-  }
-
-  require every was in regraded {
-    keeps_identifier(heir, was, regraded) and keeps_blog(heir, was, regraded, blogs)
-  }
-
-  claim every was in same { continues(heir, was, recorded, listed, blogs, sites) }
-
-  prove every i in 0..same.size {
-    not heir.goes_on_from(regraded[i]) or heir.goes_on_from(same[i])
-  }
-
-  prove every i in 0..same.size { keeps_identifier(heir, regraded[i], regraded) }
-  prove every i in 0..same.size { keeps_identifier(heir, same[i], same) }
-  prove every i in 0..same.size { keeps_identifier(heir, same[i], recorded) }
-  prove every blog: Text {
-    not nesting.is_outdone(blog, same, copies, blogs, sites)
-      or has_nearer_carrier(blog, heir, recorded, listed, blogs, sites)
-  }
-
-  prove every i in 0..same.size {
-    regraded[i].home != same[i].home or keeps_blog(heir, same[i], recorded, blogs)
-  }
 }
 
 fn made_of(same: [Article], copies: [Entry], blogs: Set<Text>, now: Moment) -> Article {
