@@ -9,7 +9,7 @@ import ./hiding { Aliases }
 import ./links { Address }
 import ./renewal
 import ./reposts { Stray }
-import ./sightings { is_before }
+import ./sightings { outranks }
 import ./sites { HomePages, Sites }
 
 // No article is ever dropped, since one that came back would look new.
@@ -55,7 +55,7 @@ pub fn Record.backdated(self, listed: [Entry]) -> List<Backdated> {
     position = positions.get(entry.identifier) else panic("each entry was merged")
     if entry.blog != @articles[position].home.blog { continue }
     edit best = best_copies.get_or_insert(position, at)
-    if is_before(listed[best].changed, entry.changed) { best = at }
+    if outranks(entry, listed[best]) { best = at }
   }
 
   best_copies.filter_map((position, best) => {

@@ -253,6 +253,10 @@ fn Sighting.retire(edit self, text: Text, date: Moment?) {
   @replaced[text] = later(@replaced.get(text) else none, date)
 }
 
+// Of a blog's copies of an article, the best has the latest date, and then is listed first. So this
+// is whether a copy takes the place of the best of those that are listed before it.
+pub fn outranks(entry: Entry, best: Entry) -> Bool { is_before(best.changed, entry.changed) }
+
 // No date comes before any date.
 pub fn is_before(first: Moment?, second: Moment?) -> Bool {
   second is some(end) and not (first is some(start) and start >= end)

@@ -8,7 +8,7 @@ import ../entries { Entry }
 import ../links { Address }
 import ../nesting
 import ../origins
-import ../sightings { is_before, stamp_of }
+import ../sightings { is_before, outranks, stamp_of }
 import ../sites { Sites }
 import ./lemmas
 import ./terms { continues, has_address, has_id, keeps_blog, keeps_identifier }
@@ -223,9 +223,9 @@ fn update_from_copies(
     }
   }
 
-  latest = latest_of_each_blog(copies).sorted_by(entry => origins.of(entry).rank())
-  var article = known else Article.new(latest[0], now)
-  article.settle_home(origins.of(latest[0]), blogs)
+  best_copies = best_of_each_blog(copies).sorted_by(entry => origins.of(entry).rank())
+  var article = known else Article.new(best_copies[0], now)
+  article.settle_home(origins.of(best_copies[0]), blogs)
   spec before = article
   for at, entry in copies {
     invariant every id: Text {
@@ -242,15 +242,15 @@ fn update_from_copies(
     article.add_keys([entry.identifier], entry.addresses)
   }
 
-  see_each_blog(edit article, latest, copies, now)
+  see_each_blog(edit article, best_copies, copies, now)
   article.revise()
   article
 }
 
-fn see_each_blog(edit article: Article, latest: [Entry], copies: [Entry], now: Moment) {
-  proved require has_one_per_blog(latest) and every best in latest { copies.has(best) }
+fn see_each_blog(edit article: Article, best_copies: [Entry], copies: [Entry], now: Moment) {
+  proved require has_one_per_blog(best_copies) and every best in best_copies { copies.has(best) }
   proved require every entry in copies {
-    any best in latest { best.blog == entry.blog }
+    any best in best_copies { best.blog == entry.blog }
   }
 
   claim article.goes_on_from(old article) and article.reads_as(old article)
@@ -264,16 +264,19 @@ fn see_each_blog(edit article: Article, latest: [Entry], copies: [Entry], now: M
     }
   }
 
-  for at, best in latest {
+  for at, best in best_copies {
     invariant article.goes_on_from(old article) and article.reads_as(old article)
-    invariant every i in at..latest.size { article.has_same_of(latest[i].blog, old article) }
+    invariant every i in at..best_copies.size {
+      article.has_same_of(best_copies[i].blog, old article)
+    }
+
     invariant article.is_behind() == (old article).is_behind() or any entry in copies {
       entry.blog == article.home.blog and not (old article).has_had(entry.blog, stamp_of(entry))
     }
 
     invariant every i in 0..at {
       every entry in copies {
-        if entry.blog == latest[i].blog
+        if entry.blog == best_copies[i].blog
             and (old article).must_count(entry)
             and is_undisputed(entry, copies) {
           article.text_of(entry.blog) == entry.revision
@@ -286,7 +289,7 @@ fn see_each_blog(edit article: Article, latest: [Entry], copies: [Entry], now: M
 }
 
 // Only one copy speaks for each blog, or two that differ would look like an edit on every run.
-fn latest_of_each_blog(copies: [Entry]) -> List<Entry> {
+fn best_of_each_blog(copies: [Entry]) -> List<Entry> {
   claim has_one_per_blog(result) and every entry in result { copies.has(entry) }
   claim every entry in copies {
     any best in result {
@@ -294,20 +297,18 @@ fn latest_of_each_blog(copies: [Entry]) -> List<Entry> {
     }
   }
 
-  var latest = Map<Text, Entry>()
+  var best_copies = Map<Text, Entry>()
   for at, entry in copies {
-    invariant every blog, one in latest { one.blog == blog and copies.has(one) }
+    invariant every blog, one in best_copies { one.blog == blog and copies.has(one) }
     invariant every done in copies[..at] {
-      latest.get(done.blog) is some(one) and not is_before(one.changed, done.changed)
+      best_copies.get(done.blog) is some(one) and not is_before(one.changed, done.changed)
     }
 
-    edit best = latest.get_or_insert(entry.blog, entry)
-    if entry.changed is some(date) and not (best.changed is some(had) and had >= date) {
-      best = entry
-    }
+    edit best = best_copies.get_or_insert(entry.blog, entry)
+    if outranks(entry, best) { best = entry }
   }
 
-  latest.values()
+  best_copies.values()
 }
 
 spec fn has_one_per_blog(some_copies: [Entry]) -> Bool {
