@@ -3,6 +3,7 @@ import json
 import sha256
 import url
 import uuid
+import ./links { is_local_host }
 
 // For an entry that states an id. Only a URL, a tag, a URN or a UUID means the same on every blog.
 // Another id, such as 17, is only unique within its own.
@@ -22,9 +23,7 @@ fn is_worldwide(id: Str) -> Bool {
   parts = url.parse(id) else return false
   match parts.normalized_scheme() {
     some("tag" | "urn") => true
-
-    // Every blog that was drafted on a laptop has a http://localhost/?p=1.
-    some("http" | "https") => parts.normalized_host() is not some("localhost" | "127.0.0.1")
+    some("http" | "https") => not (parts.normalized_host() is some(host) and is_local_host(host))
     else => false
   }
 }

@@ -76,10 +76,12 @@ pub fn renewed(address: Address) -> Address {
 // Whether this is a site's front page, which many articles may link to.
 pub fn is_front_page(address: Address) -> Bool { "{address}".find_in(ascii_set("/?#")) is none }
 
-// Whether it's on its writer's own machine. Every blog that was drafted on a laptop has a
+// Whether it's its writer's own machine. Every blog that was drafted on a laptop has a
 // http://localhost/?p=1.
+pub fn is_local_host(host: Str) -> Bool { host is "localhost" | "127.0.0.1" }
+
 pub fn is_local(address: Address) -> Bool {
-  "{address}".split_in(ascii_set(":/?#")).first() is some("localhost" | "127.0.0.1")
+  "{address}".split_in(ascii_set(":/?#")).first() is some(host) and is_local_host(host)
 }
 
 // Whether `address` is a page of the site, or the part of a site, that starts at `home`.
