@@ -122,8 +122,8 @@ pub fn Article.add_keys(edit self, ids: [Text], addresses: [Address]) {
   @addresses.extend(addresses)
 }
 
-pub fn Article.renew_addresses(edit self) {
-  @addresses = Set.of(@addresses.map(address => entries.renewed(address)))
+pub fn Article.respell_addresses(edit self, respelled: fn(Address) -> Address) {
+  @addresses = Set.of(@addresses.map(address => respelled(address)))
 }
 
 pub fn Article.mark_published(edit self) { @was_published = true }

@@ -3,8 +3,9 @@ import json { Json }
 import ./body_links
 import ./dates
 import ./decoding { Decoding, Item, Passage, Reference }
-import ./identifiers
+import ./identifiers { Identity }
 import ./links { Address }
+import ./old_records/former_identifiers { FormerIdentifier, TrackedReading }
 
 // A saved file: whose it is, its name, and the URL that it was saved from.
 pub data Source { blog: Text, file: Text, url: Text }
@@ -30,7 +31,7 @@ pub data Entry {
   blog: Text,
   file: Text,
   identifier: Text,
-  former_identifier: Text? = none,  // an earlier release's, which other posts may have had too
+  former_identifier: FormerIdentifier? = none,  // only an old record can have it
   addresses: List<Address> = [],
   is_on_own_site: Bool = true,  // whether its link is to a page of the blog that lists it
   published: Moment? = none,
@@ -48,8 +49,8 @@ pub data Feed {
 type Reader {
   source: Source,
   home_pages: List<Address> = [],
-  former_home_pages: List<Address> = [],  // as an earlier release cleaned them
-  repeats: Map<Text, Int> = Map(),        // how often each entry with no id or address has been met
+  repeats: Map<Text, Int> = Map(),  // how often each entry with no id or address has been met
+  tracked: TrackedReading,          // for old records
   feed: Feed = Feed {},
 }
 
@@ -65,7 +66,7 @@ pub fn read(source: Source, saved: [u8]) -> Feed {
   var reader = Reader {
     source,
     home_pages: home_pages.filter_map(page => links.clean(page)),
-    former_home_pages: home_pages.filter_map(page => links.former_address(page)),
+    tracked: TrackedReading.new(source.blog, home_pages),
     feed: Feed { sites: home_links(source, sites).filter_map(page => links.clean(page)) },
   }
 
@@ -98,12 +99,6 @@ fn Reader.add(edit self, item: Item) {
   published = @date(item.published)
   updated = @date(item.updated)
 
-  // An id that's a URL is an address too, since a copy's id is often the original's link.
-  former_addresses = (pages + [item.id]).filter_map(page => links.former_address(page))
-  var addresses = former_addresses.map(address => links.renewed(address))
-  is_as_before = addresses == former_addresses and @home_pages == @former_home_pages
-  addresses.retain(address => not @home_pages.has(address) and not links.is_front_page(address))
-
   revision = Revision {
     title: @prose(item.title, link),
     link,
@@ -113,17 +108,18 @@ fn Reader.add(edit self, item: Item) {
     categories: item.categories,
   }
 
-  (identifier, by_title) = match @key(item.id, addresses) {
-    some(key) => (key, none)
-    none => @identifiers_by_contents(item, link, if published is none { updated } else { none })
+  Identity { identifier: known_as, addresses } =
+    identifiers.of_item(@source.blog, item.id, pages, @home_pages, links.clean)
+  (identifier, by_title) = match known_as {
+    some(known) => (known, none)
+    none => @identifier_by_contents(item, link, if published is none { updated } else { none })
   }
 
-  former_key = if is_as_before { none } else { @former_key(item.id, former_addresses) }
   entry = Entry {
     blog: @source.blog,
     file: @source.file,
     identifier,
-    former_identifier: if former_key == identifier { none } else { former_key else by_title },
+    former_identifier: @tracked.of_item(item.id, pages, identifier) else by_title,
     addresses: addresses.map(address => @scoped(address)),
     is_on_own_site: link is some(page) and @is_own_page(page),
     published: published else updated,
@@ -143,39 +139,14 @@ spec fn is_dated(entry: Entry, published: Moment?, updated: Moment?) -> Bool {
   }
 }
 
-// The identifier of an entry that has an id or an address. It's never given a title.
-fn Reader.key(self, id: Str, addresses: [Address]) -> Text? {
-  claim if addresses.first() is some(address) {
-    result == identifiers.of_stated(@source.blog, id)
-      or result == identifiers.of_address(@source.blog, "{address}")
-  }
-
-  claim if id != "" and not (links.clean(id) is some(page) and @home_pages.has(page)) {
-    result == identifiers.of_stated(@source.blog, id)
-  }
-
-  is_home_page = links.clean(id) is some(address) and @home_pages.has(address)
-  if id != "" and not is_home_page { return identifiers.of_stated(@source.blog, id) }
-  identifiers.of_address(@source.blog, "{try addresses.first()}")
-}
-
-// The key that an earlier release gave it. `addresses` are that release's, with any home pages.
-fn Reader.former_key(self, id: Str, addresses: [Address]) -> Text? {
-  is_home_page = links.former_address(id) is some(page) and @former_home_pages.has(page)
-  if id != "" and not is_home_page { return identifiers.of_stated(@source.blog, id) }
-  first =
-    addresses.first_where(one => not @former_home_pages.has(one) and not links.is_front_page(one))
-  identifiers.of_address(@source.blog, "{try first}")
-}
-
-// Returns the identifier of an entry that has neither, and its former one if that's different.
+// Returns the identifier of an entry that has no id or address, and its former one if it has one.
 // `other_date` is what stands in for a missing publication date.
-fn Reader.identifiers_by_contents(
+fn Reader.identifier_by_contents(
   edit self,
   item: Item,
   link: Text?,
   other_date: Moment?,
-) -> (Text, Text?) {
+) -> (Text, FormerIdentifier?) {
   // A title alone mustn't merge two entries, whether they're in one file or in two.
   var contents: List<Text> = [item.summary.text, item.content.text, item.published]
   has_only_title = contents.all(part => part.is_empty())
@@ -192,7 +163,7 @@ fn Reader.identifiers_by_contents(
     return (plain, none)
   }
 
-  (@numbered(contents), plain)
+  (@numbered(contents), FormerIdentifier { id: plain, made_from: :title })
 }
 
 // Entries that say exactly the same in one file are told apart by their order.
@@ -211,12 +182,6 @@ fn Reader.scoped(self, address: Address) -> Address {
 
 // Takes off the blog that `scoped` may have added. A cleaned address has no space of its own.
 pub fn unscoped(address: Address) -> Address { Address("{address}".cut(' ').0) }
-
-// Like `links.renewed`, for an address that may have been scoped.
-pub fn renewed(address: Address) -> Address {
-  bare = unscoped(address)
-  Address("{links.renewed(bare)}{"{address}".trim_prefix("{bare}")}")
-}
 
 fn Reader.is_own_page(self, link: Str) -> Bool {
   address = links.clean(link) else return false

@@ -272,7 +272,7 @@ test "an entry whose address has changed has the identifier that it had as its f
     <item><guid>https://a.example/blog#top?utm_source=rss</guid></item>
     """)
 
-  expect feed.entries.map(entry => copy entry.former_identifier) == [
+  expect feed.entries.map(entry => copy entry.former_identifier?.id) == [
     "urn:uuid:a86c0758-d9b1-8112-b4f2-5dc96b9df78b",
     "urn:uuid:346ab6c6-aa46-8324-9e31-95c1d5e47a02",
     "urn:uuid:74eef7b0-769a-8f38-a00b-deb318aba9fe",

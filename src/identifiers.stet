@@ -3,7 +3,42 @@ import json
 import sha256
 import url
 import uuid
-import ./links { is_local_host }
+import ./links { Address, is_local_host }
+
+// What an item is known by. It has no identifier yet if it has neither an id nor an address.
+pub data Identity { identifier: Text?, addresses: List<Address> }
+
+// `pages` are the item's links, and `clean` makes an address of one. Many items may link to a front
+// page or to one of `home_pages`, so those identify none. It's never given a title.
+pub fn of_item(
+  blog: Str,
+  id: Str,
+  pages: [Text],
+  home_pages: [Address],
+  clean: fn(Str) -> Address?,
+) -> Identity {
+  claim if result.addresses.first() is some(address) {
+    result.identifier == of_stated(blog, id) or result.identifier == of_address(blog, "{address}")
+  }
+
+  claim if id != "" and not (clean(id) is some(page) and home_pages.has(page)) {
+    result.identifier == of_stated(blog, id)
+  }
+
+  // An id that's a URL is an address too, since a copy's id is often the original's link.
+  id_address = clean(id)
+  var addresses = pages.filter_map(page => clean(page))
+  if id_address is some(address) { addresses.push(address) }
+  addresses.retain(address => not home_pages.has(address) and not links.is_front_page(address))
+
+  identifier: Text? = if id != "" and not (id_address is some(page) and home_pages.has(page)) {
+    of_stated(blog, id)
+  } else {
+    addresses.first().map(address => of_address(blog, "{address}"))
+  }
+
+  Identity { identifier, addresses }
+}
 
 // For an entry that states an id. Only a URL, a tag, a URN or a UUID means the same on every blog.
 // Another id, such as 17, is only unique within its own.

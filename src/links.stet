@@ -34,11 +34,13 @@ pub fn resolve_within(base: Str?, reference: Str) -> Text? {
 }
 
 // Returns none unless `link` is an http or https URL.
-pub fn clean(link: Str) -> Address? { renewed(try former_address(link)) }
+pub fn clean(link: Str) -> Address? {
+  (page, fragment) = try page_and_fragment(link)
+  address_in(page, without_tracking(fragment))
+}
 
-// The address that an earlier release gave the link, which has any tracking after its fragment.
-// Saved records hold these, and identifiers that were made from them.
-pub fn former_address(link: Str) -> Address? {
+// Returns the cleaned address of the link's page, and all of its fragment.
+pub fn page_and_fragment(link: Str) -> (Text, Text)? {
   absolute = try resolve_within(none, link)
   parts = try url.parse(absolute)
   default_port: u16 = match try parts.normalized_scheme() {
@@ -48,29 +50,27 @@ pub fn former_address(link: Str) -> Address? {
   }
 
   host = try parts.normalized_host()
-  var address = copy host.trim_prefix("www.")
-  if parts.port is some(port) and port != default_port { address.add(":{port}") }
-  address.add(clean_path(parts.path))
+  var page = copy host.trim_prefix("www.")
+  if parts.port is some(port) and port != default_port { page.add(":{port}") }
+  page.add(clean_path(parts.path))
 
   query = clean_query(parts.query else "")
-  if not query.is_empty() { address.add("?{query}") }
+  if not query.is_empty() { page.add("?{query}") }
 
-  // A fragment counts, since a changelog's entries often differ in nothing else.
-  fragment = normalize_escapes(parts.fragment else "")
-  if not is_incidental_fragment(fragment) { address.add("#{fragment}") }
-
-  Address(address)
+  (page, normalize_escapes(parts.fragment else ""))
 }
 
-// Takes the tracking out of what follows a `?` in the fragment, as in
-// `#/posts?id=1&utm_source=rss`.
-pub fn renewed(address: Address) -> Address {
-  text = "{address}"
-  (page, some(fragment)) = text.cut('#') else return address
-  (route, some(query)) = fragment.cut('?') else return address
+// A fragment counts, since a changelog's entries often differ in nothing else.
+pub fn address_in(take page: Text, fragment: Str) -> Address {
+  if not is_incidental_fragment(fragment) { page.add("#{fragment}") }
+  Address(page)
+}
+
+// Takes the tracking out of what follows a `?` in a fragment, as in `#/posts?id=1&utm_source=rss`.
+pub fn without_tracking(fragment: Str) -> Text {
+  (route, some(query)) = fragment.cut('?') else return fragment
   pairs = query.split('&').filter(pair => not pair.is_empty() and not is_tracking(pair))
-  kept = if pairs.is_empty() { "{route}" } else { "{route}?{pairs.join("&")}" }
-  Address(if is_incidental_fragment(kept) { "{page}" } else { "{page}#{kept}" })
+  if pairs.is_empty() { route } else { "{route}?{pairs.join("&")}" }
 }
 
 // Whether this is a site's front page, which many articles may link to.

@@ -7,7 +7,7 @@ import ./entries { Entry }
 import ./file_states { FileStates }
 import ./hiding { Aliases }
 import ./links { Address }
-import ./renewal
+import ./old_records/renewal
 import ./reposts { Stray }
 import ./sightings { outranks }
 import ./sites { HomePages, Sites }

@@ -1,8 +1,8 @@
 // State folders from earlier releases. Each part of this file has one kind of old record.
 import server/scenarios { run_command, write_file }
 import ../identifiers
-import ../links
 import ../main { with_tool }
+import ../old_records/former_identifiers { tracked_address }
 import ./helpers {
   Team, after, configure, contents_of, down, expect_feed, keep_going, merged, merged_ids,
   print_feed, printed, save_feed, three_teams,
@@ -320,7 +320,7 @@ fn run_keeping_tracking(listings: [(Team, List<Post>)]) {
 
 // The identifier that such a release gave an entry with this link and no id.
 fn former_id(team: Team, link: Str) -> Text {
-  identifiers.of_address(team.blog, "{links.former_address(link) else panic("it's a link")}")
+  identifiers.of_address(team.blog, "{tracked_address(link) else panic("it's a link")}")
 }
 
 const tracked = "https://pay.example/#/posts/1?utm_source=rss"

@@ -3,6 +3,7 @@ import ../articles { Article }
 import ../entries { Entry }
 import ../links { Address }
 import ../matching { Keys }
+import ../old_records/recognition
 import ./terms { member_had_id, member_has_address, member_has_id }
 
 // Returns the keys of each recorded article, and then those of each entry.
@@ -36,18 +37,14 @@ fn of_article(article: Article) -> Keys {
   Keys { identifiers: [article.id] + article.other_ids.keys(), addresses: article.addresses.keys() }
 }
 
-// A former identifier only leads to an article that was this very post. An entry with no address
-// is known by its text, and any other is the same post however it's edited.
 fn of_entry(entry: Entry, recorded: [Article], positions: Map<Text, Size>) -> Keys {
-  claim every id in result.identifiers { id == entry.identifier or id == entry.former_identifier }
+  claim every id in result.identifiers {
+    id == entry.identifier or id == entry.former_identifier?.id
+  }
+
   claim result.file == entry.file
 
   var identifiers: List<Text> = [entry.identifier]
-  if entry.former_identifier is some(former) and positions.get(former) is some(position) {
-    if not entry.addresses.is_empty() or recorded[position].was_listed_as(entry) {
-      identifiers.push(former)
-    }
-  }
-
+  if recognition.former_identifier(entry, recorded, positions) is some(id) { identifiers.push(id) }
   Keys { file: entry.file, identifiers, addresses: entry.addresses }
 }

@@ -197,7 +197,7 @@ pub spec fn member_has_id(member: Int, id: Text, recorded: [Article], listed: [E
 
 pub spec fn member_had_id(member: Int, id: Text, recorded: [Article], listed: [Entry]) -> Bool {
   member_has_id(member, id, recorded, listed)
-    or (listed.get(member - recorded.size) is some(entry) and entry.former_identifier == id)
+    or (listed.get(member - recorded.size) is some(entry) and entry.former_identifier?.id == id)
 }
 
 pub spec fn member_has_address(

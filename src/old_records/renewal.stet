@@ -1,16 +1,16 @@
-// Cleans the addresses in a record again, since an earlier release kept tracking after a fragment.
-import ./articles { Article }
-import ./entries { renewed }
-import ./hiding { Alias, Aliases }
-import ./links { Address }
-import ./reposts { Stray }
+// Cleans the addresses in a record again, since it may be from a release that kept tracking.
+import ../articles { Article }
+import ../entries
+import ../hiding { Alias, Aliases }
+import ../links { Address }
+import ../reposts { Stray }
 
 // Articles that now have an address in common are left for the merge to join.
 pub fn renew_articles(edit all: List<Article>, edit ambiguous: Set<Address>) {
   for edit article in all {
     stale = article.addresses.filter(address => renewed(address) != address)
     if stale.is_empty() { continue }
-    article.renew_addresses()
+    article.respell_addresses(renewed)
 
     // A front page still hides an article that had it, but it mustn't join any.
     ambiguous.extend(stale.map(one => renewed(one)).filter(one => links.is_front_page(one)))
@@ -45,4 +45,13 @@ pub fn renew_aliases(edit aliases: Aliases) {
   for _, edit given in aliases {
     given = Set.of(given.map(alias => Alias { ..alias, address: renewed(alias.address) }))
   }
+}
+
+// Today's form of a saved address. Any blog that it's scoped to comes after it, and stays.
+fn renewed(address: Address) -> Address {
+  bare = "{entries.unscoped(address)}"
+  (page, some(fragment)) = bare.cut('#') else return address
+  if not fragment.has('?') { return address }
+  cleaned = links.address_in(page, links.without_tracking(fragment))
+  Address("{cleaned}{"{address}".trim_prefix(bare)}")
 }
