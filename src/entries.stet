@@ -6,6 +6,7 @@ import ./decoding { Decoding, Item, Passage, Reference }
 import ./identifiers { Identity }
 import ./links { Address }
 import ./old_records/former_identifiers { FormerIdentifier, TrackedReading }
+import ./sites { Site }
 
 // A saved file: whose it is, its name, and the URL that it was saved from.
 pub data Source { blog: Text, file: Text, url: Text }
@@ -33,22 +34,18 @@ pub data Entry {
   identifier: Text,
   former_identifier: FormerIdentifier? = none,  // only an old record can have it
   addresses: List<Address> = [],
-  is_on_own_site: Bool = true,  // whether its link is to a page of the blog that lists it
+  is_on_own_site: Bool = true,  // whether its link is on the site that its file names
   published: Moment? = none,
   changed: Moment? = none,  // the latest of the dates that it gives
   revision: Revision,
 }
 
 // The warnings are about links and dates that had to be left out.
-pub data Feed {
-  entries: List<Entry> = [],
-  sites: List<Address> = [],  // the home pages that the blog's own links are below
-  warnings: List<Text> = [],
-}
+pub data Feed { entries: List<Entry> = [], site: Site = Set(), warnings: List<Text> = [] }
 
 type Reader {
   source: Source,
-  home_pages: List<Address> = [],
+  home_pages: List<Address> = [],   // all that the file names, which are no article's address
   repeats: Map<Text, Int> = Map(),  // how often each entry with no id or address has been met
   tracked: TrackedReading,          // for old records
   feed: Feed = Feed {},
@@ -59,19 +56,23 @@ const site_root: List<Reference> = [Reference { target: "/" }]
 pub fn read(source: Source, saved: [u8]) -> Feed {
   document = Decoding.decode(saved)
 
-  // A feed that names itself as its home page hasn't said where its posts are.
-  own_url = links.clean(source.url)
-  sites = document.home_pages.filter(page => address_of(source, page) != own_url)
   home_pages = home_links(source, document.home_pages)
   var reader = Reader {
     source,
     home_pages: home_pages.filter_map(page => links.clean(page)),
     tracked: TrackedReading.new(source.blog, home_pages),
-    feed: Feed { sites: home_links(source, sites).filter_map(page => links.clean(page)) },
+    feed: Feed { site: site_of(source, document.home_pages) },
   }
 
   for item in document.items { reader.add(item) }
   reader.feed
+}
+
+// A feed that names itself as its home page hasn't said where its posts are.
+fn site_of(source: Source, named: [Reference]) -> Site {
+  own_url = links.clean(source.url)
+  others = named.filter(page => address_of(source, page) != own_url)
+  Set.of(home_links(source, others).filter_map(page => links.clean(page)))
 }
 
 fn home_links(source: Source, named: [Reference]) -> List<Text> {
@@ -121,7 +122,7 @@ fn Reader.add(edit self, item: Item) {
     identifier,
     former_identifier: @tracked.of_item(item.id, pages, identifier) else by_title,
     addresses: addresses.map(address => @scoped(address)),
-    is_on_own_site: link is some(page) and @is_own_page(page),
+    is_on_own_site: revision.page() is some(page) and sites.is_on(@feed.site, page),
     published: published else updated,
     changed: [published, updated].filter_map(date => date).max(),
     revision,
@@ -182,11 +183,6 @@ fn Reader.scoped(self, address: Address) -> Address {
 
 // Takes off the blog that `scoped` may have added. A cleaned address has no space of its own.
 pub fn unscoped(address: Address) -> Address { Address("{address}".cut(' ').0) }
-
-fn Reader.is_own_page(self, link: Str) -> Bool {
-  address = links.clean(link) else return false
-  @feed.sites.any(home => links.is_below(address, home))
-}
 
 fn Reader.web_page(edit self, reference: Reference) -> Text? {
   if resolve(@source, reference) is some(link) and links.clean(link) is not none { return link }

@@ -38,7 +38,7 @@ test "an item's link is resolved against the feed, and its body's links against 
         },
       },
     ],
-    sites: [Address("a.example/blog")],
+    site: Set.of([Address("a.example/blog")]),
   }
 }
 

@@ -17,7 +17,7 @@ import ./file_states { FileStates, Finding, Problem }
 import ./links
 import ./record { Record }
 import ./reports
-import ./sites { HomePages }
+import ./sites { Site }
 
 // Merges saved RSS and Atom feeds into one Atom feed, with each article in it once.
 data Options {
@@ -74,13 +74,13 @@ fn is_stream(path: Path) -> Bool {
 // The entries and the findings are both in the config's order.
 data Inputs {
   listed: List<Entry> = [],
-  home_pages: HomePages = Map(),
+  sites: Map<Text, Site> = Map(),
   findings: List<Finding> = [],
   unkept: Map<Text, List<u8>> = Map(),  // by digest, the good contents that have yet to be saved
 }
 
 fn Inputs.add(edit self, blog: Text, take feed: Feed) {
-  @home_pages.get_or_insert(blog, Set()).extend(feed.sites)
+  @sites.get_or_insert(blog, Set()).add_all(feed.site)
   @listed.append(take feed.entries)
 }
 
@@ -296,7 +296,7 @@ fn run(options: Options) -> u8 {
   record_path: Path = "{state}/record.json"
   kept: Path = "{state}/last-good"
   var history = load_record(record_path)
-  Inputs { listed, home_pages, findings, unkept } =
+  Inputs { listed, sites: named_sites, findings, unkept } =
     read_inputs(config, options.keep_going, history.files, kept)
   now = Moment.from_seconds(Clock.now().seconds())
   history.files.note(findings, now)
@@ -304,7 +304,7 @@ fn run(options: Options) -> u8 {
   keep_contents(unkept, kept)
 
   hide = config.hidden_addresses()
-  history.note_home_pages(home_pages)
+  history.note_sites(named_sites)
   feed = history.merge(listed, config.blogs(), config.limits(), now, hide)
   for ignored in history.backdated(listed) {
     if down.has(ignored.file) { continue }

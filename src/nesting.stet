@@ -117,7 +117,7 @@ fn loses_all(blog: Text, pages: [Address], rivals: Set<Text>, sites: Sites) -> B
     any page in pages { has_nearer(blog, page, rivals, sites) }
   }
 
-  own = pages.filter(page => sites.is_on_site(blog, page))
+  own = pages.filter(page => sites.is_or_was_on(blog, page))
   if own.is_empty() { none } else { own.all(page => has_nearer(blog, page, rivals, sites)) }
 }
 

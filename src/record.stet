@@ -7,10 +7,11 @@ import ./entries { Entry }
 import ./file_states { FileStates }
 import ./hiding { Aliases }
 import ./links { Address }
+import ./old_records/recovery
 import ./old_records/renewal
 import ./reposts { Stray }
 import ./sightings { outranks }
-import ./sites { HomePages, Sites }
+import ./sites { Site, Sites }
 
 // No article is ever dropped, since one that came back would look new.
 pub type Record {
@@ -33,9 +34,11 @@ pub fn Record.renew_addresses(edit self) {
   renewal.renew_aliases(edit @aliases)
 }
 
-// Takes in the home pages that the files name now, before their entries are merged.
-pub fn Record.note_home_pages(edit self, named: HomePages) {
-  @sites.note_home_pages(named, @articles)
+// Takes in each blog's site as its files name it now, before their entries are merged.
+pub fn Record.note_sites(edit self, named: Map<Text, Site>) {
+  known = @sites.blogs()
+  @sites.note(named)
+  recovery.recover_pages(edit @sites, known, @articles)
 }
 
 // Returns the addresses in `hide` that no article has had, in this run or an earlier one.

@@ -1,89 +1,100 @@
-// What the record knows of each blog's own site, to tell a post there from other blogs' copies.
+// Blogs' own sites, which tell a post there from other blogs' copies of it.
+//
+// "On its own site" is asked at three stages:
+// - `Entry.is_on_own_site` is whether an entry's link is on the `Site` that its file names now.
+// - `Sites` is what the record remembers, from all of a blog's files and from earlier runs.
+// - `Origin.is_on_own_site` is a blog's grounds for an article. It's the first of these, unless the
+//   second shows that another blog is nearer to the link (nesting.stet).
 import json { Json }
-import ./articles { Article }
-import ./entries { Entry }
 import ./links { Address }
 
-// By blog, the home pages that its own links are below.
-pub type HomePages = Map<Text, Set<Address>>
+// A blog's own site is all that's below these home pages.
+pub type Site = Set<Address>
 
-// How near a home page is to an address below it, which is the size of the home page's own address.
-type Nearness = Size
-
-// For a home page that only an earlier release saw.
-const unknown: Nearness = 0
-
-pub type Sites {
-  home_pages: HomePages = Map(),  // as each blog last named them
-
-  // By blog, each address at which it has listed a post while that was on its own site.
-  pages: Map<Text, Map<Address, Nearness>> = Map(),
+pub fn is_on(site: Site, address: Address) -> Bool {
+  site.any(home => links.is_below(address, home))
 }
 
-pub Sites is Json
+// How near a blog's home page is to an address. Of two home pages above it, the longer is nearer.
+type Nearness =
+  | off_site
+  | unknown  // it's on the site, but the record is from before sites were kept
+  | below(home_size: Size)
+
+// A record saves a nearness as the size of the home page's address, or as this if it's unknown.
+const unknown_size: Size = 0
+
+fn nearness_of(home_size: Size?) -> Nearness {
+  size = home_size else return :off_site
+  if size == unknown_size { :unknown } else { :below(size) }
+}
+
+pub type Sites {
+  by_blog: Map<Text, Site> = Map(),  // as each blog's files last named it
+
+  // By blog, each address at which it has listed a post while that was on its own site, and the
+  // size of its nearest home page then.
+  pages: Map<Text, Map<Address, Size>> = Map(),
+}
+
+pub Sites is Json { by_blog as "home_pages" }
 
 pub fn Sites.new() -> Sites { Sites {} }
 
-// Takes in the home pages that a run's files name. An earlier release kept no pages, so a blog's
-// are worked out from the recorded articles when it first names any.
-pub fn Sites.note_home_pages(edit self, named: HomePages, recorded: [Article]) {
-  is_first_time = @home_pages.is_empty()
-  newcomers = Set.of(named.keys().filter(blog => not @home_pages.has(blog)))
-  for blog, home_pages in named { @home_pages[blog] = home_pages }
-  if newcomers.is_empty() { return }
+pub fn Sites.blogs(self) -> Set<Text> { Set.of(@by_blog.keys()) }
 
-  for article in recorded {
-    addresses = article.addresses.keys()
-    for blog in article.carriers() {
-      if newcomers.has(blog) { @note_pages(blog, addresses) }
-    }
-
-    // Its blog may have moved or left the config, and then there's only the link to go by.
-    owner = article.home.blog
-    if is_first_time and not addresses.any(address => @is_on_site(owner, address)) {
-      if article.own_page() is some(page) { @pages.get_or_insert(owner, Map())[page] = unknown }
-    }
-  }
+// Takes in the sites that a run's files name.
+pub fn Sites.note(edit self, named: Map<Text, Site>) {
+  for blog, site in named { @by_blog[blog] = site }
 }
 
-// `counted` has only the addresses that count.
-pub fn Sites.note_posts(edit self, counted: [Entry]) {
-  for entry in counted { @note_pages(entry.blog, entry.addresses) }
-}
-
-fn Sites.note_pages(edit self, blog: Text, addresses: [Address]) {
+// Takes in the addresses of one of the blog's posts, and keeps those that are on its site.
+pub fn Sites.note_pages(edit self, blog: Text, addresses: [Address]) {
   for address in addresses {
-    nearness = @nearness(blog, address) else continue
-    @pages.get_or_insert(blog, Map())[address] = nearness
+    size = @home_size(blog, address) else continue
+    @pages.get_or_insert(blog, Map())[address] = size
   }
+}
+
+pub fn Sites.note_page_of_unknown_home(edit self, blog: Text, page: Address) {
+  @pages.get_or_insert(blog, Map())[page] = unknown_size
 }
 
 // Whether the blog's entries with this address are copies of a post on another blog's site.
 pub fn Sites.is_copy(self, blog: Text, address: Address) -> Bool {
   own = @nearness(blog, address)
-  @pages.any((_, pages) => {
-    pages.get(address) is some(theirs) and not (own is some(mine) and mine >= theirs)
+  @pages.any((_, pages) => match (own, nearness_of(pages.get(address))) {
+    (_, :off_site) => false
+    (:off_site, _) => true
+    (_, :unknown) => false
+    (:unknown, _) => true
+    (:below(mine), :below(theirs)) => mine < theirs
   })
 }
 
-// Whether the address is on both blogs' sites, and the rival's home page is nearer to it.
+// Whether the address is on both blogs' sites, and the rival's home page is known to be nearer.
 pub fn Sites.is_nearer(self, rival: Text, blog: Text, address: Address) -> Bool {
-  @nearness(blog, address) is some(mine)
-    and @nearness(rival, address) is some(theirs)
-    and unknown < mine < theirs
+  @nearness(blog, address) is :below(mine)
+    and @nearness(rival, address) is :below(theirs)
+    and mine < theirs
 }
 
-pub fn Sites.is_on_site(self, blog: Text, address: Address) -> Bool {
-  @nearness(blog, address) is not none
+// Whether the address is on the blog's site, or was when the blog listed a post there.
+pub fn Sites.is_or_was_on(self, blog: Text, address: Address) -> Bool {
+  @nearness(blog, address) is not :off_site
 }
 
-// It's none unless the address is on the blog's site, or was when the blog listed a post there.
-fn Sites.nearness(self, blog: Text, address: Address) -> Nearness? {
-  var nearest: Nearness? = if @pages.get(blog) is some(pages) { pages.get(address) } else { none }
-  named = @home_pages.get(blog) else return nearest
-  for home in named {
-    if links.is_below(address, home) { nearest = max("{home}".size, nearest else unknown) }
+fn Sites.nearness(self, blog: Text, address: Address) -> Nearness {
+  nearness_of(@home_size(blog, address))
+}
+
+// Of the blog's nearest home page above the address, now or when it listed a post there.
+fn Sites.home_size(self, blog: Text, address: Address) -> Size? {
+  var longest: Size? = if @pages.get(blog) is some(pages) { pages.get(address) } else { none }
+  site = @by_blog.get(blog) else return longest
+  for home in site {
+    if links.is_below(address, home) { longest = max("{home}".size, longest else 0) }
   }
 
-  nearest
+  longest
 }

@@ -119,7 +119,7 @@ fn Record.take_in(edit self, listed: [Entry], blogs: Set<Text>, now: Moment) -> 
 
   recorded = replace(edit @articles, [])
   member_keys = keys.of_members(recorded, listed)
-  @sites.note_posts(listed)
+  note_posts(edit @sites, listed)
   blog_of = Map.of(listed, entry => (copy entry.file, copy entry.blog))
   groups = matching.group(
     member_keys,
@@ -232,6 +232,11 @@ fn Record.take_in(edit self, listed: [Entry], blogs: Set<Text>, now: Moment) -> 
   }
 
   candidates
+}
+
+// `counted` has only the addresses that count.
+fn note_posts(edit known: Sites, counted: [Entry]) {
+  for entry in counted { known.note_pages(entry.blog, entry.addresses) }
 }
 
 // Publishes as many of the candidates that aren't hidden as there's room for.

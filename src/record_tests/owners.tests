@@ -138,7 +138,7 @@ test "where sites are nested, a link is only grounds for the nearest, and a seco
   runs: Runs,
 ) {
   var record = Record.new()
-  record.note_home_pages(Map.of([0, 1, 2, 3], n => ("{n}", Set.of([Address(home_pages[n])]))))
+  record.note_sites(Map.of([0, 1, 2, 3], n => ("{n}", Set.of([Address(home_pages[n])]))))
   for today, run in runs {
     listed = run.listed().map(entry => nested(entry))
     before = articles_in(record)
