@@ -58,14 +58,14 @@ pub type Article {
 pub Article is Json
 
 // `now` stands in for a missing date, once, so that later runs don't move the article.
-pub fn Article.new(first: Entry, now: Moment) -> Article {
+pub fn Article.new(first: Entry, home: Origin, now: Moment) -> Article {
   claim result.id == first.identifier and result.revision == first.revision
   claim result.published <= now and result.updated <= now
 
   updated = believable(first.changed, now) else now
   Article {
     id: first.identifier,
-    home: origins.of(first),
+    home,
     published: believable(first.published, now) else updated,
     updated,
     revision: first.revision,

@@ -1,12 +1,12 @@
 import ./entries { Prose }
 import ./origins
-import ./samples { day, entry }
+import ./samples { day, entry, first_seen }
 
 const blogs = Set.of<Text>(["home", "mirror", "another"])
 
 // An article that the blog "home" dated on day 1, and that was first seen on day 10.
 fn original(dated: Int? = 1) -> Article {
-  var article = Article.new(entry("home", "id", "first", dated), day(10))
+  var article = first_seen(entry("home", "id", "first", dated))
   article.take_in("home", "first", dated, today: 10)
   article
 }
@@ -43,7 +43,7 @@ test "an edit with no new date counts from when it's noticed, and only once" {
 // Whether `second` is shown when it follows `first` with no new date, and counts as an edit.
 fn is_shown_as_edit(first: Revision, second: Revision) -> Bool {
   listed = Entry { ..entry("home", "id", "", 1), revision: first }
-  var article = Article.new(listed, day(10))
+  var article = first_seen(listed)
   article.see(listed, day(10))
   article.see(Entry { ..listed, revision: second }, day(20))
   article.revise()
@@ -126,7 +126,7 @@ test "a date in the future neither pins an article nor blocks its correction" {
 
 test "absorbing an article keeps its identifier as an alias, and its own blog's later revision" {
   blog = each("home", "mirror")
-  var article = original(), other = Article.new(entry(blog, "alias", "second", 2), day(10))
+  var article = original(), other = first_seen(entry(blog, "alias", "second", 2))
   other.take_in(blog, "second", 2)
   article.absorb(other, blogs)
   expect article.id == "id" and article.other_ids.keys() == ["alias"]

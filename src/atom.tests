@@ -1,9 +1,9 @@
 import ./decoding { Decoding }
 import ./entries { Entry, Revision }
-import ./samples { day, entry }
+import ./samples { day, entry, first_seen }
 
 fn feed_of(revision: Revision) -> Text {
-  article = Article.new(Entry { ..entry("R&D", "urn:x:1", "", 1), revision }, day(9))
+  article = first_seen(Entry { ..entry("R&D", "urn:x:1", "", 1), revision })
   write("All <posts>", "https://all.example/feed?a&b", [article])
 }
 
@@ -44,7 +44,7 @@ test "an entry with no link has content" {
 }
 
 test "the feed is as new as its latest edit, wherever that article is in it" {
-  feed = [1, 5, 3].map(date => Article.new(entry("A", "urn:x:{date}", "", date), day(9)))
+  feed = [1, 5, 3].map(date => first_seen(entry("A", "urn:x:{date}", "", date)))
   head = write("All", "https://all.example/", feed).cut_text("<entry>").0
   expect head.contains("<updated>{day(5)}</updated>")
 }

@@ -2,35 +2,45 @@
 import ./articles { Article }
 import ./entries { Entry }
 import ./links { Address }
+import ./origins { Origin }
 import ./sites { Sites }
 
-// Takes a blog's grounds of a link on its own site away if another that carries the article is
-// nearer to that link. `same` and `copies` are all of one article, and `blogs` are in the config.
-pub fn regrade(edit same: List<Article>, edit copies: List<Entry>, blogs: Set<Text>, sites: Sites) {
+// The blogs that may take an article's link off another's site: those in the config that have
+// carried it, unless only one blog has. `same` and `copies` are all of that article.
+pub fn rivals_for(same: [Article], copies: [Entry], blogs: Set<Text>) -> Set<Text> {
+  claim every rival in result { blogs.has(rival) and is_carrier(rival, same, copies) }
+
+  carriers = same.flat_map(article => article.carriers()) + copies.map(entry => copy entry.blog)
+  if carriers.all(blog => blog == carriers[0]) { return Set() }
+  Set.of(carriers.filter(blog => blogs.has(blog)))
+}
+
+// The grounds that an entry gives its blog. Its link is none of them if a rival is nearer to it.
+pub fn grounds_of(entry: Entry, rivals: Set<Text>, sites: Sites) -> Origin {
+  grounds = origins.of(entry)
+  is_outranked = not rivals.is_empty()
+    and entry.revision.page() is some(page)
+    and has_nearer(entry.blog, page, rivals, sites)
+
+  if is_outranked { grounds.off_site() } else { grounds }
+}
+
+// Does the same to the grounds that recorded articles have for their blogs.
+pub fn regrade(edit same: List<Article>, copies: [Entry], rivals: Set<Text>, sites: Sites) {
+  proved require every rival in rivals { is_carrier(rival, same, copies) }
+
   claim same.size == (old same).size and every i in 0..same.size {
     same[i].is_same_but_for_site((old same)[i])
       and (same[i].home == (old same)[i].home
-        or is_outdone((old same)[i].home.blog, old same, old copies, blogs, sites))
+        or is_outdone((old same)[i].home.blog, old same, copies, rivals, sites))
   }
 
-  claim copies.size == (old copies).size and every i in 0..copies.size {
-    identical(copies[i], Entry { ..(old copies)[i], is_on_own_site: copies[i].is_on_own_site })
-  }
-
-  carriers = same.flat_map(article => article.carriers()) + copies.map(entry => copy entry.blog)
-  if carriers.all(blog => blog == carriers[0]) { return }
-
-  rivals = Set.of(carriers.filter(blog => blogs.has(blog)))
-  prove every rival in rivals { blogs.has(rival) and is_carrier(rival, same, copies) }
+  if rivals.is_empty() { return }
   displaced = Set.of(same.map(article => copy article.home.blog))
     .filter(blog => is_displaced(blog, same, copies, rivals, sites))
 
   prove every blog: Text {
     not displaced.has(blog) or is_outdone(blog, same, copies, rivals, sites)
-  }
-
-  prove every blog: Text {
-    not displaced.has(blog) or is_outdone(blog, old same, old copies, blogs, sites)
   }
 
   for at, edit article in same {
@@ -42,15 +52,9 @@ pub fn regrade(edit same: List<Article>, edit copies: List<Entry>, blogs: Set<Te
 
     if displaced.has(article.home.blog) { article.give_up_site() }
   }
-
-  for edit entry in copies {
-    if entry.revision.page() is some(page) and has_nearer(entry.blog, page, rivals, sites) {
-      entry.is_on_own_site = false
-    }
-  }
 }
 
-// Whether a blog in the config that carries the article is nearer than `blog` to one of its pages.
+// Whether one of `blogs` that carries the article is nearer than `blog` to one of its pages.
 pub spec fn is_outdone(
   blog: Text,
   same: [Article],

@@ -1,13 +1,13 @@
 // Makes one article of what matching has put in one group. That takes three steps:
 //
-// 1. `nesting.regrade` settles whose site a link is on, if one blog's is inside another's.
+// 1. `nesting` settles whose site a link is on, if one blog's is inside another's.
 // 2. `join_recorded` joins the group's recorded articles, if it has several.
 // 3. `update_from_copies` takes in the group's entries, and settles the article's blog and text.
 import ../articles { Article }
 import ../entries { Entry }
 import ../links { Address }
 import ../nesting
-import ../origins
+import ../origins { Origin }
 import ../sightings { is_before, outranks, stamp_of }
 import ../sites { Sites }
 import ./lemmas
@@ -37,24 +37,28 @@ pub fn of_group(
   claim every member in members { member < recorded.size or result.shows_own_words() }
 
   var same = members.filter(member => member < recorded.size).map(member => recorded[member])
-  var copies =
+  copies =
     members.filter(member => member >= recorded.size).map(member => listed[member - recorded.size])
-  spec (was_same, were_copies) = (same, copies)
-  nesting.regrade(edit same, edit copies, blogs, sites)
-  article = join_and_update(same, copies, blogs, now)
+  rivals = nesting.rivals_for(same, copies, blogs)
+  spec was_same = same
+  nesting.regrade(edit same, copies, rivals, sites)
+  article =
+    join_and_update(same, copies, entry => nesting.grounds_of(entry, rivals, sites), blogs, now)
   prove every id: Text {
     article.is_known_as(id)
       == ((any was in was_same { was.is_known_as(id) })
-        or any entry in were_copies { entry.identifier == id })
+        or any entry in copies { entry.identifier == id })
   }
 
   prove every address: Address {
     article.addresses.has(address)
       == ((any was in was_same { was.addresses.has(address) })
-        or any entry in were_copies { entry.addresses.has(address) })
+        or any entry in copies { entry.addresses.has(address) })
   }
 
-  proof lemmas.continues_each(article, was_same, same, were_copies, recorded, listed, blogs, sites)
+  proof lemmas.continues_each(
+    article, was_same, same, copies, rivals, recorded, listed, blogs, sites,
+  )
   prove every member in members {
     member >= recorded.size or any was in was_same { identical(was, recorded[member]) }
   }
@@ -63,7 +67,13 @@ pub fn of_group(
 }
 
 // `same` are the group's recorded articles, and `copies` are its entries. Either may be empty.
-fn join_and_update(same: [Article], copies: [Entry], blogs: Set<Text>, now: Moment) -> Article {
+fn join_and_update(
+  same: [Article],
+  copies: [Entry],
+  grounds_of: fn(Entry) -> Origin,
+  blogs: Set<Text>,
+  now: Moment,
+) -> Article {
   claim every id: Text {
     result.is_known_as(id)
       == ((any was in same { was.is_known_as(id) })
@@ -85,7 +95,7 @@ fn join_and_update(same: [Article], copies: [Entry], blogs: Set<Text>, now: Mome
   known = join_recorded(same, copies, blogs)
   if copies.is_empty() { return known else panic("a group has a member") }
   spec survivor = known
-  article = update_from_copies(known, copies, blogs, now)
+  article = update_from_copies(known, copies, grounds_of, blogs, now)
   prove every kept in same {
     if survivor is some(one) and one.goes_on_from(kept) { article.goes_on_from(kept) }
   }
@@ -180,6 +190,7 @@ fn keep_later_texts(edit survivor: Article, same: [Article], copies: [Entry]) {
 fn update_from_copies(
   take known: Article?,
   copies: [Entry],
+  grounds_of: fn(Entry) -> Origin,
   blogs: Set<Text>,
   now: Moment,
 ) -> Article {
@@ -223,9 +234,12 @@ fn update_from_copies(
     }
   }
 
-  best_copies = best_of_each_blog(copies).sorted_by(entry => origins.of(entry).rank())
-  var article = known else Article.new(best_copies[0], now)
-  article.settle_home(origins.of(best_copies[0]), blogs)
+  unranked = best_of_each_blog(copies)
+  grounds = Map.of(unranked, entry => (copy entry.blog, grounds_of(entry)))
+  best_copies = unranked.sorted_by(entry => grounds[entry.blog].rank())
+  first = best_copies[0]
+  var article = known else Article.new(first, grounds[first.blog], now)
+  article.settle_home(grounds[first.blog], blogs)
   spec before = article
   for at, entry in copies {
     invariant every id: Text {

@@ -93,11 +93,13 @@ pub proof fn continues_each(
   same: [Article],
   regraded: [Article],
   copies: [Entry],
+  rivals: Set<Text>,
   recorded: [Article],
   listed: [Entry],
   blogs: Set<Text>,
   sites: Sites,
 ) {
+  require every rival in rivals { blogs.has(rival) }
   require every was in same {
     keeps_keys(heir, was) and any one in recorded { identical(one, was) }
   }
@@ -109,7 +111,7 @@ pub proof fn continues_each(
   require regraded.size == same.size and every i in 0..same.size {
     regraded[i].is_same_but_for_site(same[i])
       and (regraded[i].home == same[i].home
-        or nesting.is_outdone(same[i].home.blog, same, copies, blogs, sites))
+        or nesting.is_outdone(same[i].home.blog, same, copies, rivals, sites))
   }
 
   require every was in regraded {
@@ -126,7 +128,7 @@ pub proof fn continues_each(
   prove every i in 0..same.size { keeps_identifier(heir, same[i], same) }
   prove every i in 0..same.size { keeps_identifier(heir, same[i], recorded) }
   prove every blog: Text {
-    not nesting.is_outdone(blog, same, copies, blogs, sites)
+    not nesting.is_outdone(blog, same, copies, rivals, sites)
       or has_nearer_carrier(blog, heir, recorded, listed, blogs, sites)
   }
 
