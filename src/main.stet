@@ -1,23 +1,20 @@
 // onefeed CONFIG --state FOLDER [--out FILE] [--keep-going] [--report FILE]
 //
-// Merges the saved feeds that CONFIG lists into one Atom feed.
+// Merges the saved feeds that CONFIG lists into one Atom feed. This file has the steps of a
+// run, and its parts in command/ have the chores.
+part command/inputs, command/last_good, command/messages
+
 import cli
 import file_details
-import file_trees
 import io
 import json
 import settings
-import system
 import ./articles { Article }
 import ./atom
 import ./config { Config, SavedFeed }
-import ./decoding { NotAFeed }
-import ./entries { Entry, Feed, Source }
-import ./file_states { FileStates, Finding, Problem }
 import ./links
 import ./record { Record }
 import ./reports
-import ./sites { Site }
 
 // Merges saved RSS and Atom feeds into one Atom feed, with each article in it once.
 data Options {
@@ -69,111 +66,6 @@ fn config_as_it_stands(options: Options, take earlier: Config) -> Config {
 // If it can't be looked up, reading it will say why.
 fn is_stream(path: Path) -> Bool {
   (io.stat(path) catch _ { none }) is some(found) and found.kind is not (:file | :folder)
-}
-
-// The entries and the findings are both in the config's order.
-data Inputs {
-  listed: List<Entry> = [],
-  sites: Map<Text, Site> = Map(),
-  findings: List<Finding> = [],
-  unkept: Map<Text, List<u8>> = Map(),  // by digest, the good contents that have yet to be saved
-}
-
-fn Inputs.add(edit self, blog: Text, take feed: Feed) {
-  @sites.get_or_insert(blog, Set()).add_all(feed.site)
-  @listed.append(take feed.entries)
-}
-
-// `kept` is the folder of last good contents.
-fn read_inputs(config: Config, keep_going: Bool, states: FileStates, kept: Path) -> Inputs {
-  // Nothing stands in without --keep-going, and only what the record names for that very file.
-  claim before stand_in(source, _, digest) { keep_going and states.of(source).last_good == digest }
-
-  var inputs = Inputs {}
-  for saved in config.feeds {
-    source = Source { blog: saved.blog, file: saved.name(), url: saved.url }
-    last_good = states.of(source).last_good
-    (bytes, feed) = read_feed(saved.file, source) catch problem {
-      if not keep_going { fail Failure.bad_input(problem.message) }
-      inputs.findings.push(Finding { source, outcome: :down(problem) })
-      if last_good is some(digest) { inputs.add(source.blog, stand_in(source, kept, digest)) }
-      continue
-    }
-
-    for warning in feed.warnings { warn(source.file, warning) }
-    inputs.add(source.blog, feed)
-
-    // Only a saved record shows that they've reached the disk, and they may be damaged since.
-    digest = file_states.digest(bytes)
-    is_kept = last_good == digest and ((io.read("{kept}/{digest}") == bytes) catch _ { false })
-    if not is_kept { inputs.unkept[digest] = bytes }
-    inputs.findings.push(Finding { source, outcome: :good(digest) })
-  }
-
-  problems = inputs.findings.filter_map(finding => finding.problem())
-  if problems.size == config.feeds.size and problems.first() is some(first) {
-    fail Failure.bad_input(first.message)
-  }
-
-  inputs
-}
-
-fn read_feed(path: Path, source: Source) -> (List<u8>, Feed) {
-  bytes = io.read(path) catch e { fail Problem { reason: "{e.reason}", message: e.unquoted() } }
-  feed = entries.read(source, bytes) catch NotAFeed(e) {
-    fail Problem { reason: e.reason, message: "{source.file}: {e.reason}" }
-  }
-
-  (bytes, feed)
-}
-
-// Last good contents are part of the record, so damage to them stops the run too.
-fn stand_in(source: Source, kept: Path, digest: Str) -> Feed {
-  claim before entries.read(read_as, bytes) {
-    read_as == source and file_states.digest(bytes) == digest
-  }
-
-  path: Path = "{kept}/{digest}"
-  context = "the last good contents of {source.file}: {path}"
-  bytes = io.read(path) catch e { fail Failure.bad_input("{context}: {e.reason}") }
-  if file_states.digest(bytes) != digest { fail Failure.bad_input("{context}: it's damaged") }
-
-  entries.read(source, bytes) catch e { fail Failure.bad_input("{context}: {e.reason}") }
-}
-
-// New contents go beside the old, so a crash leaves either record with all that it names.
-fn keep_contents(take unkept: Map<Text, List<u8>>, kept: Path) {
-  folder = io.Folder.open_or_create(kept)
-  for digest, bytes in unkept { folder.save(digest, bytes) }
-}
-
-// Removes the contents that the record doesn't name, and any that a crash left half saved.
-fn forget_contents(states: FileStates, kept: Path) {
-  claim before io.Folder.remove(_, name) {
-    every source: Source { states.of(source).last_good != name }
-  }
-
-  needed = states.needed()
-  folder = io.Folder.open_to_edit(kept)
-  for name in folder.list_names() {
-    is_ours = file_states.is_digest(name) or file_trees.is_unfinished(name)
-    if is_ours and not needed.has(name) { folder.remove(name, durable: false) }
-  }
-
-  folder.sync()
-}
-
-// Returns the names of the files that are down.
-fn warn_of_down_files(findings: [Finding], states: FileStates) -> Set<Text> {
-  var down = Set<Text>()
-  for finding in findings {
-    problem = finding.problem() else continue
-    since = states.of(finding.source).down_since else panic("each finding was noted")
-    warn(finding.source.file, "down since {since}: {problem.reason}")
-    down.add(finding.source.file)
-  }
-
-  down
 }
 
 // Only a missing record means a first run. Starting afresh after damage would change identifiers.
@@ -255,7 +147,7 @@ fn run(options: Options) -> u8 {
   claim before io.save(_, _) { Record.merge returned _ }
 
   // New contents are saved before the record that names them, and old ones only removed after it.
-  claim before io.save(_, _) { keep_contents returned _ }
+  claim before io.save(_, _) { save_contents returned _ }
   claim before io.Folder.remove(_, _) { io.save returned _ }
 
   // The report is only saved once the feed is written.
@@ -294,14 +186,14 @@ fn run(options: Options) -> u8 {
   config = config_as_it_stands(options, earlier)
 
   record_path: Path = "{state}/record.json"
-  kept: Path = "{state}/last-good"
+  last_good_folder: Path = "{state}/last-good"
   var history = load_record(record_path)
-  Inputs { listed, sites: named_sites, findings, unkept } =
-    read_inputs(config, options.keep_going, history.files, kept)
+  Inputs { listed, sites: named_sites, findings, unsaved } =
+    read_inputs(config, options.keep_going, history.files, last_good_folder)
   now = Moment.from_seconds(Clock.now().seconds())
   history.files.note(findings, now)
   down = warn_of_down_files(findings, history.files)
-  keep_contents(unkept, kept)
+  save_contents(unsaved, last_good_folder)
 
   hide = config.hidden_addresses()
   history.note_sites(named_sites)
@@ -319,8 +211,8 @@ fn run(options: Options) -> u8 {
   rows = reports.rows(findings, history.files, listed, feed)
 
   save_record(history, record_path, out, report_path)
-  forget_contents(history.files, kept) catch e {
-    warn("{kept}", "couldn't remove old contents: {e.reason}")
+  forget_contents(history.files, last_good_folder) catch e {
+    warn("{last_good_folder}", "couldn't remove old contents: {e.reason}")
   }
 
   io.save_or_print(out, add => add(atom.write(config.title, config.url, feed)))
@@ -342,19 +234,13 @@ spec fn hides_all(feed: [Article], config: Config) -> Bool {
   }
 }
 
-fn report(exit_code: u8, message: Str) -> u8 {
-  io.report(exit_code, "onefeed: {system.unquoted_line(message)}")
-}
-
-fn warn(file: Str, message: Str) { _ = report(0, "{file}: warning: {message}") }
-
 fn main() -> u8 {
   options = cli.read<Options>("onefeed") catch e { return cli.report(e) }
   run(options) catch e {
     match e {
-      Failure(:bad_input(message)) => report(1, message)
-      Failure(:bad_usage(message)) => report(2, message)
-      io.Error(error) => report(3, error.unquoted())
+      Failure(:bad_input(message)) => print_message(1, message)
+      Failure(:bad_usage(message)) => print_message(2, message)
+      io.Error(error) => print_message(3, error.unquoted())
     }
   }
 }
