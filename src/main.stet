@@ -2,10 +2,9 @@
 //
 // Merges the saved feeds that CONFIG lists into one Atom feed. This file has the steps of a
 // run, and its parts in command/ have the chores.
-part command/inputs, command/last_good, command/messages
+part command/inputs, command/last_good, command/messages, command/overwriting
 
 import cli
-import file_details
 import io
 import json
 import settings
@@ -41,15 +40,7 @@ fn load_config() -> Config {
 // Returns the config, unless an output would overwrite something.
 fn load_checked_config(options: Options) -> Config {
   config = load_config()
-  out = options.out?.path()
-  if out is some(path) { refuse_overwriting("--out", path, options, config) }
-  if options.report?.path() is some(path) {
-    refuse_overwriting("--report", path, options, config)
-    if out is some(other) and names_one_file(path, other) {
-      fail Failure.bad_usage("--report and --out name one file")
-    }
-  }
-
+  refuse_overwriting(options, config)
   config
 }
 
@@ -100,42 +91,6 @@ fn save_record(history: Record, path: Path, out: Path?, report_path: Path?) {
 
 fn save_report(rows: [reports.Row], path: Path) {
   io.save_or_print(path, add => add(json.pretty(json.encode(rows)) + "\n"))
-}
-
-// `option` is the one that names the output.
-fn refuse_overwriting(option: Str, out: Path, options: Options, config: Config) {
-  if options.keep_going and config.feeds.any(saved => names_one_file(out, saved.file)) {
-    fail Failure.bad_usage("{option} is one of the inputs")
-  }
-
-  if io.is_within(out, options.state.path()) {
-    fail Failure.bad_usage("{option} can't be in the --state folder")
-  }
-
-  // A feed that can't be looked at is bad input, and not a failure to write.
-  needed: [SavedFeed] = if options.keep_going { [] } else { config.feeds }
-  for saved in needed {
-    _ = io.stat(saved.file) catch e { fail Failure.bad_input(e.unquoted()) }
-  }
-
-  if io.is_same_file(out, options.config.path())
-      or needed.any(saved => io.is_same_file(out, saved.file)) {
-    fail Failure.bad_usage("{option} is one of the inputs")
-  }
-}
-
-// Neither has to exist, even at the end of a link. A path that can't be looked up leads to no file,
-// so only its spelling is compared.
-fn names_one_file(first: Path, second: Path) -> Bool {
-  {
-    if (io.stat(first) else io.stat(second)) is not none { return io.is_same_file(first, second) }
-
-    // Looking into a missing folder makes the runtime complain, so the names are compared first.
-    (one, other) = (file_details.resolve_link(first), file_details.resolve_link(second))
-    one.name() == other.name() and io.is_within(one, other) and io.is_within(other, one)
-  } catch _ {
-    "{first}" == "{second}"
-  }
 }
 
 // Returns the exit code.
