@@ -2,12 +2,12 @@
 //
 // Merges the saved feeds that CONFIG lists into one Atom feed. This file has the steps of a
 // run, and its parts in command/ have the chores.
-part command/inputs, command/last_good, command/messages, command/overwriting
+part command/configuring, command/inputs, command/last_good
+part command/messages, command/overwriting, command/state
 
 import cli
 import io
 import json
-import settings
 import ./articles { Article }
 import ./atom
 import ./config { Config, SavedFeed }
@@ -30,68 +30,6 @@ Options is cli.Cli {
 
 // Each holds the message for the user.
 type Failure = bad_input(Text) | bad_usage(Text)
-
-fn load_config() -> Config {
-  settings.load(() => settings.read_json<Config>(cli.given<Options>().config.path())) catch e {
-    fail Failure.bad_usage("{e}")
-  }
-}
-
-// Returns the config, unless an output would overwrite something.
-fn load_checked_config(options: Options) -> Config {
-  config = load_config()
-  refuse_overwriting(options, config)
-  config
-}
-
-// Reads the config again, unless it came from a pipe, which can only be read once.
-fn config_as_it_stands(options: Options, take earlier: Config) -> Config {
-  claim if succeeds {
-    (last is_stream returned true and identical(result, old earlier))
-      or (last load_config returned fresh and identical(result, fresh))
-  }
-
-  if is_stream(options.config.path()) { earlier } else { load_checked_config(options) }
-}
-
-// If it can't be looked up, reading it will say why.
-fn is_stream(path: Path) -> Bool {
-  (io.stat(path) catch _ { none }) is some(found) and found.kind is not (:file | :folder)
-}
-
-// Only a missing record means a first run. Starting afresh after damage would change identifiers.
-fn load_record(path: Path) -> Record {
-  saved = io.read(path) catch e {
-    if e.reason is :missing { return Record.new() }
-    fail Failure.bad_input(e.unquoted())
-  }
-
-  var history = json.decode_saved<Record>(saved) catch e { fail Failure.bad_input("{path}: {e}") }
-  history.renew_addresses()
-  history
-}
-
-fn save_record(history: Record, path: Path, out: Path?, report_path: Path?) {
-  claim if succeeds { io.save returned _ }
-
-  // No output will be written over it. A link to a file can only be told once the file exists.
-  claim before io.is_same_file(_, _) { io.save returned _ }
-  claim if succeeds and out is some(feed) { io.is_same_file(feed, path) returned false }
-  claim if succeeds and report_path is some(rows) { io.is_same_file(rows, path) returned false }
-
-  io.save(path, json.pretty(json.encode(history)) + "\n")
-  if out is some(feed) and io.is_same_file(feed, path) {
-    fail Failure.bad_usage("--out is a link to the record")
-  }
-
-  if report_path is some(rows) and io.is_same_file(rows, path) {
-    fail Failure.bad_usage("--report is a link to the record")
-  }
-}
-
-fn save_report(rows: [reports.Row], path: Path) {
-  io.save_or_print(path, add => add(json.pretty(json.encode(rows)) + "\n"))
-}
 
 // Returns the exit code.
 fn run(options: Options) -> u8 {
@@ -135,44 +73,38 @@ fn run(options: Options) -> u8 {
 
   // A mistake in the config is reported at once, and leaves no state folder behind.
   earlier = load_checked_config(options)
-  (state, out, report_path) = (options.state.path(), options.out?.path(), options.report?.path())
-  io.make_folders(state)
-  _lock = io.lock("{state}/")
+  _lock = take_turn(options.state.path())
   config = config_as_it_stands(options, earlier)
 
-  record_path: Path = "{state}/record.json"
-  last_good_folder: Path = "{state}/last-good"
-  var history = load_record(record_path)
+  var history = load_record(options.record_path())
   Inputs { listed, sites: named_sites, findings, unsaved } =
-    read_inputs(config, options.keep_going, history.files, last_good_folder)
+    read_inputs(config, options.keep_going, history.files, options.last_good_folder())
   now = Moment.from_seconds(Clock.now().seconds())
   history.files.note(findings, now)
   down = warn_of_down_files(findings, history.files)
-  save_contents(unsaved, last_good_folder)
+  save_contents(unsaved, options.last_good_folder())
 
   hide = config.hidden_addresses()
   history.note_sites(named_sites)
   feed = history.merge(listed, config.blogs(), config.limits(), now, hide)
-  for ignored in history.backdated(listed) {
-    if down.has(ignored.file) { continue }
-    warn(ignored.file, "ignored a backdated copy of {ignored.id}")
-  }
-
-  for link in config.links_to(history.unmatched(hide)) {
-    warn("{options.config.path()}", "nothing to hide at {link}")
-  }
+  warn_of_backdated_copies(history.backdated(listed), down)
+  warn_of_unmatched_links(config.links_to(history.unmatched(hide)), options.config.path())
 
   // This is the last use of `listed`, which is then freed before the record is encoded.
   rows = reports.rows(findings, history.files, listed, feed)
 
-  save_record(history, record_path, out, report_path)
-  forget_contents(history.files, last_good_folder) catch e {
-    warn("{last_good_folder}", "couldn't remove old contents: {e.reason}")
-  }
-
-  io.save_or_print(out, add => add(atom.write(config.title, config.url, feed)))
-  if report_path is some(path) { save_report(rows, path) }
+  save_state(history, options)
+  write_feed(feed, config, options.out?.path())
+  if options.report?.path() is some(path) { save_report(rows, path) }
   if down.is_empty() { 0 } else { 4 }
+}
+
+fn write_feed(feed: [Article], config: Config, out: Path?) {
+  io.save_or_print(out, add => add(atom.write(config.title, config.url, feed)))
+}
+
+fn save_report(rows: [reports.Row], path: Path) {
+  io.save_or_print(path, add => add(json.pretty(json.encode(rows)) + "\n"))
 }
 
 spec fn keeps_to(feed: [Article], config: Config) -> Bool {

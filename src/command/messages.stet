@@ -2,6 +2,7 @@
 part of main
 
 import system
+import ../record { Backdated }
 
 // Returns the exit code that it's given.
 fn print_message(exit_code: u8, message: Str) -> u8 {
@@ -21,4 +22,17 @@ fn warn_of_down_files(findings: [Finding], states: FileStates) -> Set<Text> {
   }
 
   down
+}
+
+// A file that's `down` has had its one warning.
+fn warn_of_backdated_copies(copies: [Backdated], down: Set<Text>) {
+  for ignored in copies {
+    if not down.has(ignored.file) {
+      warn(ignored.file, "ignored a backdated copy of {ignored.id}")
+    }
+  }
+}
+
+fn warn_of_unmatched_links(unmatched: Set<Text>, config_path: Path) {
+  for link in unmatched { warn("{config_path}", "nothing to hide at {link}") }
 }
