@@ -87,6 +87,7 @@ fn run(options: Options) -> u8 {
   hide = config.hidden_addresses()
   history.note_sites(named_sites)
   feed = history.merge(listed, config.blogs(), config.limits(), now, hide)
+  proof hides_each_link(feed, config, hide)
   warn_of_backdated_copies(history.backdated(listed), down)
   warn_of_unmatched_links(config.links_to(history.unmatched(hide)), options.config.path())
 
@@ -119,6 +120,18 @@ spec fn hides_all(feed: [Article], config: Config) -> Bool {
       every link in config.hide { links.clean(link) != entries.unscoped(address) }
     }
   }
+}
+
+proof fn hides_each_link(feed: [Article], config: Config, hide: Set<links.Address>) {
+  require every address: links.Address {
+    hide.has(address) == any link in config.hide { links.clean(link) == address }
+  }
+
+  require every article in feed {
+    every address in article.addresses { not hide.has(entries.unscoped(address)) }
+  }
+
+  claim hides_all(feed, config)
 }
 
 fn main() -> u8 {

@@ -10,7 +10,12 @@ import ./sites { Sites }
 pub fn rivals_for(same: [Article], copies: [Entry], blogs: Set<Text>) -> Set<Text> {
   claim every rival in result { blogs.has(rival) and is_carrier(rival, same, copies) }
 
-  carriers = same.flat_map(article => article.carriers()) + copies.map(entry => copy entry.blog)
+  earlier = same.flat_map(article => article.carriers())
+  prove every blog in earlier { is_carrier(blog, same, copies) }
+  present = copies.map(entry => copy entry.blog)
+  prove every blog in present { is_carrier(blog, same, copies) }
+
+  carriers = earlier + present
   if carriers.all(blog => blog == carriers[0]) { return Set() }
   Set.of(carriers.filter(blog => blogs.has(blog)))
 }
