@@ -27,7 +27,7 @@ pub type Article {
   written: Moment? = none,  // when `revision` was written, unless that's `updated`
 
   // The blog that `revision` came from, or none if the article has passed to another since. In a
-  // record from an earlier release, it may be a blog that only reposted the article.
+  // record from a release that let reposts revise, it may be a blog that only reposted the article.
   revised_by: Text?,
 
   // Each blog's latest text that's yet to be shown. It's kept in case the article passes to that
@@ -267,7 +267,7 @@ fn Article.see(edit self, entry: Entry, now: Moment) {
   had = @last_wrote(entry.blog) else {
     @unshown[entry.blog] = Version { revision: entry.revision, written: date else now }
 
-    // An earlier release may have kept a blog's last date without its text.
+    // A release that let reposts revise may have kept a blog's last date without its text.
     var first = Sighting.new(stamp, now)
     if date is none and @sightings.get(entry.blog) is some(earlier) {
       first.absorb(earlier, is_earlier: false)

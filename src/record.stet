@@ -1,4 +1,5 @@
-// The record of past decisions, which is saved between runs. merge/ has how a run changes it.
+// The record of past decisions, which is saved between runs. merge/ has how a run changes it, and
+// old_records/ has the allowances for one that an earlier release saved.
 part merge/merging
 
 import json { Json }
@@ -27,7 +28,7 @@ pub Record is Json { is_saved = true }
 
 pub fn Record.new() -> Record { Record {} }
 
-// Brings the addresses that an earlier release saved up to date.
+// Cleans the addresses again, in case a release that kept tracking saved them.
 pub fn Record.renew_addresses(edit self) {
   renewal.renew_articles(edit @articles, edit @ambiguous_addresses)
   renewal.renew_strays(edit @strays)

@@ -18,7 +18,7 @@ pub fn is_on(site: Site, address: Address) -> Bool {
 // How near a blog's home page is to an address. Of two home pages above it, the longer is nearer.
 type Nearness =
   | off_site
-  | unknown  // it's on the site, but the record is from before sites were kept
+  | unknown  // it's on the site, but the record is from a release that kept no sites
   | below(home_size: Size)
 
 // A record saves a nearness as the size of the home page's address, or as this if it's unknown.

@@ -1,4 +1,4 @@
-// Works out which addresses were on whose site, for a record from before sites were kept.
+// Works out which addresses were on whose site, for a record from a release that kept no sites.
 import ../articles { Article }
 import ../sites { Sites }
 
