@@ -32,7 +32,7 @@ pub data Entry {
   blog: Text,
   file: Text,
   identifier: Text,
-  former_identifier: FormerIdentifier? = none,  // only an old record can have it
+  former_identifier: FormerIdentifier? = none,  // which an old record may know it by
   addresses: List<Address> = [],
   is_on_own_site: Bool = true,  // whether its link is on the site that its file names
   published: Moment? = none,
@@ -55,7 +55,6 @@ const site_root: List<Reference> = [Reference { target: "/" }]
 
 pub fn read(source: Source, saved: [u8]) -> Feed {
   document = Decoding.decode(saved)
-
   home_pages = home_links(source, document.home_pages)
   var reader = Reader {
     source,

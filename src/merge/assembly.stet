@@ -234,9 +234,9 @@ fn update_from_copies(
     }
   }
 
-  unranked = best_of_each_blog(copies)
-  grounds = Map.of(unranked, entry => (copy entry.blog, grounds_of(entry)))
-  best_copies = unranked.sorted_by(entry => grounds[entry.blog].rank())
+  var best_copies = best_of_each_blog(copies)
+  grounds = Map.of(best_copies, entry => (copy entry.blog, grounds_of(entry)))
+  best_copies.sort_by(entry => grounds[entry.blog].rank())
   first = best_copies[0]
   var article = known else Article.new(first, grounds[first.blog], now)
   article.settle_home(grounds[first.blog], blogs)
