@@ -12,10 +12,7 @@ pub fn rivals_for(same: [Article], copies: [Entry], blogs: Set<Text>) -> Set<Tex
 
   earlier = same.flat_map(article => article.carriers())
   prove every blog in earlier { is_carrier(blog, same, copies) }
-  present = copies.map(entry => copy entry.blog)
-  prove every blog in present { is_carrier(blog, same, copies) }
-
-  carriers = earlier + present
+  carriers = earlier + copies.map(entry => copy entry.blog)
   if carriers.all(blog => blog == carriers[0]) { return Set() }
   Set.of(carriers.filter(blog => blogs.has(blog)))
 }
