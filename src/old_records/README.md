@@ -1,7 +1,7 @@
 # Old records
 A state folder from any earlier release has to open, and keep its identifiers. A record doesn't say
-which release saved it, so each allowance runs every time, and does nothing to today's records. The
-code calls each kind of old record by the words in bold.
+which release saved it, so each allowance is tried in every run. The code calls each kind of old record
+by the words in bold.
 
 | The record is from a release that | So it has | The allowance |
 |-|-|-|
